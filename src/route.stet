@@ -1,0 +1,62 @@
+// Follows a courier's cash through the stops that they have left.
+
+import ./money { Balance, Pesos }
+import ./places { Place }
+
+pub type StopKind = pickup | handover
+
+// The courier pays first, and receives afterward. At a pickup they pay the restaurant. At a
+// handover they pay the customer's change, which can't come out of the bill that it's change for.
+pub data Stop { order: Text, kind: StopKind, place: Place, pays: Pesos, receives: Pesos }
+
+// The first stop where a route goes wrong, and by how many pesos.
+pub data Breach { stop: Size, kind: BreachKind, by: Int }
+
+pub type BreachKind = short | over_limit
+
+pub spec fn cash_after(cash: Int, stops: [Stop]) -> Int {
+  cash + stops.sum(stop => stop.receives - stop.pays)
+}
+
+// Whether a courier who arrives with `cash` can pay, and leaves with between zero and the limit.
+pub spec fn is_safe_stop(cash: Int, stop: Stop, limit: Int) -> Bool {
+  (stop.pays == 0 or stop.pays <= cash) and 0 <= cash - stop.pays + stop.receives <= limit
+}
+
+pub spec fn is_safe(cash: Int, stops: [Stop], limit: Int) -> Bool {
+  every i in 0..stops.size { is_safe_stop(cash_after(cash, stops[..i]), stops[i], limit) }
+}
+
+pub fn Stop.net(self) -> Int { @receives - @pays }
+
+// The least that a courier can arrive with. It's negative where the stop only brings cash in.
+pub fn Stop.least_cash(self) -> Int {
+  if @pays > 0 { @pays } else { -@receives }
+}
+
+pub fn Stop.most_cash(self, limit: Pesos) -> Int { limit - @net() }
+
+// What the courier carries now isn't held to the limit, so a purchase may bring them back under it.
+pub fn first_breach(cash: Balance, stops: [Stop], limit: Pesos) -> Breach? {
+  claim (result is none) == is_safe(cash, stops, limit)
+  claim if result is some(breach) {
+    breach.stop < stops.size
+      and breach.by > 0
+      and is_safe(cash, stops[..breach.stop], limit)
+      and not is_safe_stop(cash_after(cash, stops[..breach.stop]), stops[breach.stop], limit)
+  }
+
+  var carried: Balance = cash
+  for at, stop in stops {
+    invariant carried == cash_after(cash, stops[..at])
+    invariant is_safe(cash, stops[..at], limit)
+
+    missing = stop.least_cash() - carried
+    if missing > 0 { return Breach { stop: at, kind: :short, by: missing } }
+    excess = carried - stop.most_cash(limit)
+    if excess > 0 { return Breach { stop: at, kind: :over_limit, by: excess } }
+    carried += stop.net()
+  }
+
+  none
+}
