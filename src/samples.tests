@@ -1,8 +1,12 @@
 // Short ways to write the values that several modules' tests need.
 
 import ./money { Pesos }
+import ./orders { Order }
 import ./places { Place }
 import ./route { Stop }
+import ./terms { Terms }
+
+pub const usual_terms = Terms { low: 20, target: 50, high: 150, limit: 200 }
 
 // A place in Bogotá, on one street that runs north. Each block is about 111 meters.
 pub fn block(number: Int) -> Place {
@@ -15,4 +19,8 @@ pub fn buy(price: Pesos, at: Int = 0) -> Stop {
 
 pub fn sell(price: Pesos, at: Int = 0, change: Pesos = 0) -> Stop {
   Stop { order: "", kind: :handover, place: block(at), pays: change, receives: price + change }
+}
+
+pub fn order(id: Str, purchase: Pesos = 0, collection: Pesos = 0, change: Pesos = 0) -> Order {
+  Order { id, restaurant: block(1), customer: block(2), purchase, collection, change }
 }

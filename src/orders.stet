@@ -1,0 +1,38 @@
+// Orders, and the stops that they add to a route.
+
+import ./money { Pesos, max_pesos }
+import ./places { Place }
+import ./route { Stop }
+
+pub data Order {
+  id: Text,
+  restaurant: Place,
+  customer: Place,
+  // The cash that the courier pays the restaurant.
+  purchase: Pesos,
+  // The cash that the customer owes.
+  collection: Pesos,
+  // The change that the customer will need, if they have said which bill they'll pay with.
+  change: Pesos,
+} where collection + change <= max_pesos
+
+// Where an order's stops go, as positions in the route before the order is added. The route's size
+// means its end.
+pub data Placement { pickup_before: Int, handover_before: Int }
+
+pub fn Placement.fits(self, stop_count: Size) -> Bool {
+  0 <= @pickup_before <= @handover_before <= stop_count
+}
+
+pub fn Order.pickup(self) -> Stop {
+  claim result.order == @id and result.pays == @purchase and result.receives == 0
+
+  Stop { order: @id, kind: :pickup, place: @restaurant, pays: @purchase, receives: 0 }
+}
+
+pub fn Order.handover(self) -> Stop {
+  claim result.order == @id and result.pays == @change and result.net() == @collection
+
+  receives = @collection + @change
+  Stop { order: @id, kind: :handover, place: @customer, pays: @change, receives }
+}
