@@ -1,0 +1,3 @@
+module couriercash
+
+go 1.22

@@ -1,0 +1,144 @@
+package steward
+
+// #include "library.h"
+import "C"
+
+import (
+	"fmt"
+	"math"
+	"runtime"
+	"unicode/utf8"
+	"unsafe"
+)
+
+// MaxPesos is the largest amount that a call accepts.
+var MaxPesos = Pesos(C.max_pesos())
+
+// arguments converts one call's arguments, and keeps the first reason to refuse them. The library
+// tests them too, but it answers a bad one by stopping the call, which would cost us its state.
+type arguments struct {
+	pins runtime.Pinner
+	err  error
+}
+
+func (a *arguments) require(ok bool, rule string, value any) {
+	if !ok && a.err == nil {
+		a.err = fmt.Errorf("%w: %s, but got %#v", ErrInvalid, rule, value)
+	}
+}
+
+func (a *arguments) str(id string) C.steward_Str {
+	// An empty id is a field that wasn't set, and would make different events look like repeats.
+	a.require(id != "" && utf8.ValidString(id), "an id must be UTF-8 and not empty", id)
+	if id == "" {
+		return C.steward_Str{}
+	}
+	data := unsafe.StringData(id)
+	a.pins.Pin(data)
+	return C.steward_Str{data: (*C.char)(unsafe.Pointer(data)), size: C.size_t(len(id))}
+}
+
+func (a *arguments) text(id string) C.steward_Text {
+	str := a.str(id)
+	return C.steward_Text{data: str.data, size: str.size}
+}
+
+func (a *arguments) pesos(amount Pesos) C.int64_t {
+	a.require(0 <= amount && amount <= MaxPesos, "an amount must be from 0 to MaxPesos", amount)
+	return C.int64_t(amount)
+}
+
+func (a *arguments) place(p Place) C.steward_Place {
+	a.require(math.Abs(p.Latitude) <= 90 && math.Abs(p.Longitude) <= 180, "a place must be on the map", p)
+	return C.steward_Place{
+		latitude:  C.int64_t(math.Round(p.Latitude * 1e6)),
+		longitude: C.int64_t(math.Round(p.Longitude * 1e6)),
+	}
+}
+
+func (a *arguments) terms(t Terms) *C.steward_Terms {
+	a.require(t.Low <= t.Target && t.Target <= t.High && t.High <= t.Limit,
+		"terms must have Low <= Target <= High <= Limit", t)
+	return &C.steward_Terms{
+		low: a.pesos(t.Low), target: a.pesos(t.Target), high: a.pesos(t.High), limit: a.pesos(t.Limit),
+	}
+}
+
+func (a *arguments) order(o Order) *C.steward_Order {
+	a.pesos(o.Collection + o.Change)
+	return &C.steward_Order{
+		id: a.text(o.ID), restaurant: a.place(o.Restaurant), customer: a.place(o.Customer),
+		purchase: a.pesos(o.Purchase), collection: a.pesos(o.Collection), change: a.pesos(o.Change),
+	}
+}
+
+func (a *arguments) candidate(c Candidate) C.steward_Candidate {
+	converted := C.steward_Candidate{courier: a.text(c.Courier)}
+	if c.Placement != nil {
+		converted.placement.is_some = true
+		converted.placement.value.pickup_before = C.int64_t(c.Placement.PickupBefore)
+		converted.placement.value.handover_before = C.int64_t(c.Placement.HandoverBefore)
+	}
+	return converted
+}
+
+// member reads a C union, which cgo presents as bytes, as its member of type T.
+func member[T, Union any](union *Union) *T { return (*T)(unsafe.Pointer(union)) }
+
+// goSlice converts a C list's items. It takes the address of the list's pointer, since an empty
+// list's may be one that Go mustn't hold.
+func goSlice[From, To any](data **From, size C.size_t, convert func(*From) To) []To {
+	var converted []To
+	for i := range int(size) {
+		converted = append(converted, convert(&unsafe.Slice(*data, size)[i]))
+	}
+	return converted
+}
+
+func goString(text *C.steward_Text) string {
+	return string(goSlice(&text.data, text.size, func(c *C.char) byte { return byte(*c) }))
+}
+
+func goPlace(p C.steward_Place) Place {
+	return Place{float64(p.latitude) / 1e6, float64(p.longitude) / 1e6}
+}
+
+var problems = [...]error{
+	C.steward_Problem_unknown_courier:  ErrUnknownCourier,
+	C.steward_Problem_already_enrolled: ErrAlreadyEnrolled,
+	C.steward_Problem_bad_placement:    ErrBadPlacement,
+}
+
+func goProblem[Union any](union *Union) error { return problems[*member[C.steward_Problem](union)] }
+
+var stopKinds = [...]StopKind{C.steward_StopKind_pickup: Pickup, C.steward_StopKind_handover: Handover}
+
+func goStop(s *C.steward_Stop) Stop {
+	return Stop{goString(&s.order), stopKinds[s.kind], goPlace(s.place), Pesos(s.pays), Pesos(s.receives)}
+}
+
+func goStanding(s *C.steward_Standing) Standing {
+	terms := Terms{Pesos(s.terms.low), Pesos(s.terms.target), Pesos(s.terms.high), Pesos(s.terms.limit)}
+	return Standing{Pesos(s.cash), terms, goSlice(&s.stops.data, s.stops.size, goStop)}
+}
+
+var breachKinds = [...]BreachKind{C.steward_BreachKind_short: Short, C.steward_BreachKind_over_limit: OverLimit}
+
+func goBreach(b *C.steward_Breach) Breach {
+	return Breach{int(b.stop), breachKinds[b.kind], Pesos(b.by)}
+}
+
+var outcomes = [...]Outcome{
+	C.steward_Verdict_approved:       Approved,
+	C.steward_Verdict_unsafe:         Unsafe,
+	C.steward_Verdict_already_theirs: AlreadyTheirs,
+	C.steward_Verdict_taken:          Taken,
+}
+
+func goVerdict(v *C.steward_Verdict) Verdict {
+	verdict := Verdict{Outcome: outcomes[v.kind]}
+	if verdict.Outcome == Unsafe {
+		verdict.Breach = goBreach(member[C.steward_Breach](&v.anon0))
+	}
+	return verdict
+}

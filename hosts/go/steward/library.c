@@ -1,0 +1,2 @@
+#include "lib/steward_rt.c"
+#include "lib/steward_try.c"

@@ -1,0 +1,143 @@
+// Package steward decides which couriers can take cash orders, and when they should deposit or
+// collect change. The decisions are made by the Stet library in lib/, which this package wraps.
+package steward
+
+// #cgo LDFLAGS: ${SRCDIR}/lib/libsteward.a
+// #include "library.h"
+import "C"
+
+import (
+	_ "embed"
+	"fmt"
+	"runtime"
+	"sync"
+)
+
+// Go's build cache doesn't look at an archive in LDFLAGS. Embedding it makes Go notice a new one.
+//
+//go:embed lib/libsteward.a
+var _ string
+
+// Steward holds a fleet's cash and routes. Any number of goroutines may call it at once.
+type Steward struct {
+	mutex  sync.RWMutex
+	handle *C.steward_Steward // It's nil once the Steward is closed.
+}
+
+// New returns a Steward with no couriers. Close it to free its memory.
+func New() *Steward {
+	s := &Steward{handle: new(C.steward_Steward)}
+	C.steward_Steward_new(s.handle)
+	return s
+}
+
+// Close frees the Steward's memory. It may be called more than once.
+func (s *Steward) Close() {
+	s.mutex.Lock()
+	defer s.mutex.Unlock()
+	if s.handle != nil {
+		C.steward_drop_Steward(s.handle)
+		s.handle = nil
+	}
+}
+
+// run makes one call of the library, unless its arguments were refused.
+func (s *Steward) run(args *arguments, call func() C.steward_TryStatus) error {
+	defer args.pins.Unpin()
+	if s.handle == nil {
+		return ErrClosed
+	}
+	if args.err != nil {
+		return args.err
+	}
+
+	// The reason that a call stopped belongs to its thread.
+	runtime.LockOSThread()
+	defer runtime.UnlockOSThread()
+	if call() != C.steward_RETURNED {
+		return fmt.Errorf("%w: %s", ErrStopped, C.GoString(C.steward_stopped()))
+	}
+	return nil
+}
+
+func (s *Steward) read(args *arguments, call func() C.steward_TryStatus) error {
+	s.mutex.RLock()
+	defer s.mutex.RUnlock()
+	return s.run(args, call)
+}
+
+func (s *Steward) edit(args *arguments, call func() C.steward_TryStatus) error {
+	s.mutex.Lock()
+	defer s.mutex.Unlock()
+	return s.run(args, func() C.steward_TryStatus {
+		status := call()
+		if status != C.steward_RETURNED {
+			s.handle = nil // A half-edited handle can't be used, or even freed.
+		}
+		return status
+	})
+}
+
+// editOrFail is edit, for a call that returns nothing but its problem.
+func (s *Steward) editOrFail(args *arguments, call func(*C.steward_NothingOrProblem) C.steward_TryStatus) error {
+	var result C.steward_NothingOrProblem
+	if err := s.edit(args, func() C.steward_TryStatus { return call(&result) }); err != nil {
+		return err
+	}
+	if result.kind != C.steward_NothingOrProblem_ok {
+		return goProblem(&result.anon0)
+	}
+	return nil
+}
+
+// Enroll adds a courier, with the cash that they carry now.
+func (s *Steward) Enroll(courier string, terms Terms, cash Pesos) error {
+	var args arguments
+	id, cTerms, cCash := args.str(courier), args.terms(terms), args.pesos(cash)
+	return s.editOrFail(&args, func(result *C.steward_NothingOrProblem) C.steward_TryStatus {
+		return C.steward_try_Steward_enroll(nil, s.handle, id, cTerms, cCash, result)
+	})
+}
+
+// SetTerms changes a courier's terms. Orders that were already approved stay on their route.
+func (s *Steward) SetTerms(courier string, terms Terms) error {
+	var args arguments
+	id, cTerms := args.str(courier), args.terms(terms)
+	return s.editOrFail(&args, func(result *C.steward_NothingOrProblem) C.steward_TryStatus {
+		return C.steward_try_Steward_set_terms(nil, s.handle, id, cTerms, result)
+	})
+}
+
+// Standing returns a courier's cash, terms and remaining stops.
+func (s *Steward) Standing(courier string) (Standing, error) {
+	var args arguments
+	var result C.steward_StandingOrProblem
+	id := args.str(courier)
+	if err := s.read(&args, func() C.steward_TryStatus {
+		return C.steward_try_Steward_standing(nil, s.handle, id, &result)
+	}); err != nil {
+		return Standing{}, err
+	}
+	if result.kind != C.steward_StandingOrProblem_ok {
+		return Standing{}, goProblem(&result.anon0)
+	}
+	standing := member[C.steward_Standing](&result.anon0)
+	defer C.steward_drop_Standing(standing)
+	return goStanding(standing), nil
+}
+
+// Offer adds an order to a courier's route, if their cash stays within bounds at every stop.
+func (s *Steward) Offer(order Order, candidate Candidate) (Verdict, error) {
+	var args arguments
+	var result C.steward_VerdictOrProblem
+	cOrder, cCandidate := args.order(order), args.candidate(candidate)
+	if err := s.edit(&args, func() C.steward_TryStatus {
+		return C.steward_try_Steward_offer(nil, s.handle, cOrder, &cCandidate, &result)
+	}); err != nil {
+		return Verdict{}, err
+	}
+	if result.kind != C.steward_VerdictOrProblem_ok {
+		return Verdict{}, goProblem(&result.anon0)
+	}
+	return goVerdict(member[C.steward_Verdict](&result.anon0)), nil
+}

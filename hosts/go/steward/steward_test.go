@@ -1,0 +1,116 @@
+package steward
+
+import (
+	"errors"
+	"fmt"
+	"math"
+	"reflect"
+	"sync"
+	"sync/atomic"
+	"testing"
+)
+
+var (
+	terms      = Terms{Low: 20_000, Target: 50_000, High: 150_000, Limit: 200_000}
+	restaurant = Place{4.648283, -74.062841}
+	customer   = Place{4.656, -74.059}
+	ana        = Candidate{Courier: "ana"}
+	beto       = Candidate{Courier: "beto"}
+)
+
+// fleet has Ana with the given cash, and Beto with 50,000.
+func fleet(t *testing.T, anaCash Pesos) *Steward {
+	s := New()
+	t.Cleanup(s.Close)
+	fails(t, s.Enroll("ana", terms, anaCash), nil)
+	fails(t, s.Enroll("beto", terms, 50_000), nil)
+	return s
+}
+
+func must[T any](value T, err error) T {
+	if err != nil {
+		panic(err)
+	}
+	return value
+}
+
+func errorOf[T any](_ T, err error) error { return err }
+
+func equal[T any](t *testing.T, got, want T) {
+	t.Helper()
+	if !reflect.DeepEqual(got, want) {
+		t.Errorf("got %+v, want %+v", got, want)
+	}
+}
+
+func fails(t *testing.T, got, want error) {
+	t.Helper()
+	if !errors.Is(got, want) {
+		t.Errorf("got error %v, want %v", got, want)
+	}
+}
+
+// together runs a function in several goroutines at once.
+func together(count int, work func(i int)) {
+	var group sync.WaitGroup
+	for i := range count {
+		group.Add(1)
+		go func() {
+			defer group.Done()
+			work(i)
+		}()
+	}
+	group.Wait()
+}
+
+func TestOffer(t *testing.T) {
+	s := fleet(t, 80_000)
+	order := Order{"pedido-ñ", restaurant, customer, 30_000, 37_000, 13_000}
+	equal(t, must(s.Offer(order, ana)), Verdict{Outcome: Approved})
+	equal(t, must(s.Offer(order, ana)), Verdict{Outcome: AlreadyTheirs})
+	equal(t, must(s.Offer(order, beto)), Verdict{Outcome: Taken})
+	equal(t, must(s.Standing("ana")), Standing{80_000, terms, []Stop{
+		{"pedido-ñ", Pickup, restaurant, 30_000, 0},
+		{"pedido-ñ", Handover, customer, 13_000, 50_000},
+	}})
+
+	large := Order{ID: "b", Collection: 113_001}
+	equal(t, must(s.Offer(large, ana)), Verdict{Unsafe, Breach{3, OverLimit, 1}})
+	equal(t, must(s.Offer(Order{ID: "c", Purchase: 60_000}, Candidate{"ana", &Placement{1, 2}})),
+		Verdict{Unsafe, Breach{1, Short, 10_000}})
+	fails(t, s.SetTerms("ana", Terms{Limit: 200_001}), nil)
+	equal(t, must(s.Offer(large, ana)).Outcome, Approved)
+}
+
+func TestBadCallsLeaveTheStewardUsable(t *testing.T) {
+	s := fleet(t, 80_000)
+	for _, order := range []Order{
+		{}, {ID: "\xff"}, {ID: "a", Purchase: -1}, {ID: "a", Collection: MaxPesos + 1},
+		{ID: "a", Collection: MaxPesos, Change: 1}, {ID: "a", Collection: 5, Change: -1},
+		{ID: "a", Customer: Place{Latitude: math.NaN()}}, {ID: "a", Restaurant: Place{Longitude: 180.1}},
+	} {
+		fails(t, errorOf(s.Offer(order, ana)), ErrInvalid)
+	}
+	for _, bad := range []Terms{{1, 0, 5, 5}, {0, 6, 5, 9}, {0, 0, 6, 5}, {-1, 0, 0, 0}} {
+		fails(t, s.SetTerms("ana", bad), ErrInvalid)
+	}
+	fails(t, s.Enroll("ana", terms, 0), ErrAlreadyEnrolled)
+	fails(t, errorOf(s.Standing("carla")), ErrUnknownCourier)
+	fails(t, errorOf(s.Offer(Order{ID: "a"}, Candidate{"ana", &Placement{0, 1}})), ErrBadPlacement)
+	equal(t, must(s.Standing("ana")), Standing{Cash: 80_000, Terms: terms})
+
+	s.Close()
+	fails(t, errorOf(s.Standing("ana")), ErrClosed)
+}
+
+func TestOffersAtTheSameTimeShareOneLimit(t *testing.T) {
+	s := fleet(t, 50_000)
+	var approved atomic.Int64
+	together(64, func(i int) {
+		if must(s.Offer(Order{ID: fmt.Sprint(i), Collection: 10_000}, ana)).Outcome == Approved {
+			approved.Add(1)
+		}
+		must(s.Standing("ana"))
+	})
+	equal(t, approved.Load(), 15)
+}

@@ -1,0 +1,101 @@
+package steward
+
+import "errors"
+
+// Pesos is an amount of whole Colombian pesos.
+type Pesos int64
+
+// Place is a position in degrees. It's kept to a millionth of a degree.
+type Place struct{ Latitude, Longitude float64 }
+
+// Terms say how much cash a courier should carry, with Low <= Target <= High <= Limit. A courier
+// who will end their route below Low or above High is sent on an errand that brings them back to
+// Target. No order may take them past Limit.
+type Terms struct{ Low, Target, High, Limit Pesos }
+
+// Order is the cash side of an order. Leave an amount zero if it isn't paid in cash.
+type Order struct {
+	ID                   string
+	Restaurant, Customer Place
+	Purchase             Pesos // What the courier pays the restaurant.
+	Collection           Pesos // What the customer owes.
+	Change               Pesos // The change that the customer will need.
+}
+
+// Placement says where an order's stops go, as positions in Standing.Stops before it's added.
+// len(Stops) means the end of the route.
+type Placement struct{ PickupBefore, HandoverBefore int }
+
+// Candidate is a courier who might take an order. With no Placement, it goes at the end.
+type Candidate struct {
+	Courier   string
+	Placement *Placement
+}
+
+// StopKind tells a restaurant's stop from a customer's.
+type StopKind string
+
+const (
+	Pickup   StopKind = "pickup"
+	Handover StopKind = "handover"
+)
+
+// Stop is a stop that a courier has left. They pay first, and receive afterward.
+type Stop struct {
+	Order          string
+	Kind           StopKind
+	Place          Place
+	Pays, Receives Pesos
+}
+
+// Standing is a courier's state. Cash is negative if they have paid out more than they were known
+// to have.
+type Standing struct {
+	Cash  Pesos
+	Terms Terms
+	Stops []Stop
+}
+
+// BreachKind says which bound a route breaks.
+type BreachKind string
+
+const (
+	Short     BreachKind = "short"
+	OverLimit BreachKind = "over the limit"
+)
+
+// Breach is the first stop where a route goes wrong, and by how much.
+type Breach struct {
+	Stop int
+	Kind BreachKind
+	By   Pesos
+}
+
+// Outcome is the answer to an offer.
+type Outcome string
+
+const (
+	Approved      Outcome = "approved"
+	Unsafe        Outcome = "unsafe"         // It would take the courier's cash out of bounds.
+	AlreadyTheirs Outcome = "already theirs" // An earlier offer gave it to this courier.
+	Taken         Outcome = "taken"          // An earlier offer gave it to another courier.
+)
+
+// Verdict is an Outcome, with a Breach if that's Unsafe. The breach's Stop counts the added stops.
+type Verdict struct {
+	Outcome Outcome
+	Breach  Breach
+}
+
+// A call that returns one of these errors has changed nothing.
+var (
+	ErrInvalid         = errors.New("steward: invalid argument")
+	ErrUnknownCourier  = errors.New("steward: no such courier")
+	ErrAlreadyEnrolled = errors.New("steward: the courier is already enrolled")
+	ErrBadPlacement    = errors.New("steward: the placement isn't on the courier's route")
+	ErrClosed          = errors.New("steward: closed")
+)
+
+// ErrStopped means that the library couldn't finish a call, as when memory runs out. If the call
+// was changing the Steward, its state is lost, and later calls return ErrClosed.
+var ErrStopped = errors.New("steward: the call stopped")
