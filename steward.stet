@@ -4,13 +4,20 @@
 must not panic
 
 import ./src/courier { Courier }
-import ./src/money { Balance, Pesos }
+import ./src/ledger { EntryKey, EntryKind, effect }
+import ./src/money { Balance, Pesos, max_balance }
 import ./src/orders { Order, Placement }
 import ./src/route { Breach, Stop, first_breach, is_safe }
 import ./src/terms { Terms }
 
 // A call that fails has changed nothing.
-pub type Problem = unknown_courier | already_enrolled | bad_placement
+pub type Problem =
+  | unknown_courier
+  | already_enrolled
+  | bad_placement
+  // The same event was reported before, with another amount or for another courier.
+  | conflict
+  | balance_out_of_range
 
 pub type Verdict =
   | approved
@@ -25,15 +32,49 @@ pub type Verdict =
 // goes at the end.
 pub data Candidate { courier: Text, placement: Placement? = none }
 
+// Cash that has changed hands. For a handover, the amount is what the courier kept after giving
+// change. The reference is an order's id for a pickup or a handover, and otherwise a notice's id.
+pub data Report { kind: EntryKind, courier: Text, reference: Text, amount: Pesos }
+
+pub type Receipt =
+  | counted
+  // It was counted, but the stop wasn't on the courier's route.
+  | unplanned
+  // It had been counted before, and nothing changed.
+  | repeated
+
 pub data Standing { cash: Balance, terms: Terms, stops: List<Stop> }
 
 pub type Steward {
   couriers: Map<Text, Courier>,
   // The courier that each order was approved for.
   holders: Map<Text, Text>,
+  // The courier that each notice of a deposit or of change was counted for.
+  notices: Map<EntryKey, Text>,
+}
+  // No notice is in two couriers' cash.
+  claim every id, courier in @couriers {
+    every key, _ in courier.ledger.entries {
+      if key.kind.is_notice { @notices.get(key) == id }
+    }
+  }
+
+  // Nothing that was counted is ever forgotten or changed.
+  claim every method {
+    every id, before in old @couriers {
+      @couriers.get(id) is some(after)
+        and every key, amount in before.ledger.entries { after.ledger.entries.get(key) == amount }
+    }
+  }
+
+pub fn Report.key(self) -> EntryKey { EntryKey { kind: @kind, reference: @reference } }
+
+// The amount that's in a courier's cash for an event, if it has been counted.
+pub spec fn Steward.counted(self, courier: Str, key: EntryKey) -> Int? {
+  try (try @couriers.get(courier)).ledger.entries.get(key)
 }
 
-export fn Steward.new() -> Steward { Steward { couriers: Map(), holders: Map() } }
+export fn Steward.new() -> Steward { Steward { couriers: Map(), holders: Map(), notices: Map() } }
 
 export fn Steward.enroll(edit self, courier: Str, terms: Terms, cash: Pesos) fails Problem {
   if @couriers.has(courier) { fail :already_enrolled }
@@ -84,4 +125,53 @@ export fn Steward.offer(edit self, order: Order, candidate: Candidate) -> Verdic
   courier.stops = stops
   @holders[order.id] = candidate.courier
   :approved
+}
+
+// Records cash that has changed hands. It has already happened, so it's recorded even if it takes
+// the courier out of bounds.
+export fn Steward.report(edit self, report: Report) -> Receipt fails Problem {
+  spec key = report.key()
+
+  claim if fails or result is :repeated {
+    identical(self, old self)
+  } else {
+    (old self).counted(report.courier, key) is none
+      and @couriers.get(report.courier) is some(after)
+      and (old @couriers).get(report.courier) is some(before)
+      and after.ledger.cash == before.ledger.cash + effect(report.kind, report.amount)
+  }
+
+  claim if succeeds { @counted(report.courier, key) == report.amount }
+  claim every other: Text {
+    other == report.courier or identical(@couriers.get(other), (old @couriers).get(other))
+  }
+
+  // A new event is never refused, whatever the courier's route and terms are.
+  claim if (old @couriers).get(report.courier) is some(before)
+      and not before.ledger.entries.has(key)
+      and not (report.kind.is_notice and (old @notices).has(key))
+      and -max_balance <= before.ledger.cash + effect(report.kind, report.amount) <= max_balance {
+    succeeds and result is not :repeated
+  }
+
+  event = report.key()
+  edit courier = @couriers.get(report.courier) else fail :unknown_courier
+  if report.kind.is_notice and @notices.get(event) is some(owner) and owner != report.courier {
+    fail :conflict
+  }
+
+  is_new = courier.ledger.record(event, report.amount) catch problem {
+    match problem {
+      :conflict => fail Problem.conflict
+      :out_of_range => fail Problem.balance_out_of_range
+    }
+  }
+
+  if not is_new { return :repeated }
+  if report.kind.is_notice {
+    @notices[event] = report.courier
+    return :counted
+  }
+
+  if courier.complete_stop(event) { :counted } else { :unplanned }
 }

@@ -1,6 +1,6 @@
 // One courier's cash and route.
 
-import ./ledger { Ledger }
+import ./ledger { EntryKey, Ledger }
 import ./money { Pesos }
 import ./orders { Order, Placement }
 import ./route { Stop }
@@ -21,9 +21,9 @@ pub fn Courier.route_with(self, order: Order, placement: Placement?) -> List<Sto
   claim if result is some(route) {
     route
       == @stops[..at.pickup_before]
-        + [order.pickup()]
+        + @unless_reported(order.pickup())
         + @stops[at.pickup_before..at.handover_before]
-        + [order.handover()]
+        + @unless_reported(order.handover())
         + @stops[at.handover_before..]
   }
 
@@ -31,7 +31,25 @@ pub fn Courier.route_with(self, order: Order, placement: Placement?) -> List<Sto
   if not chosen.fits(@stops.size) { return none }
 
   var stops = @stops
-  stops.insert(chosen.handover_before, order.handover())
-  stops.insert(chosen.pickup_before, order.pickup())
+  pickup = order.pickup()
+  handover = order.handover()
+  if not @has_made(handover) { stops.insert(chosen.handover_before, handover) }
+  if not @has_made(pickup) { stops.insert(chosen.pickup_before, pickup) }
   stops
+}
+
+// A stop's report may come before its offer. Its money is then in the cash already, and no later
+// report would take it off the route.
+fn Courier.has_made(self, stop: Stop) -> Bool { @ledger.entries.has(stop.key()) }
+
+spec fn Courier.unless_reported(self, stop: Stop) -> [Stop] {
+  if @ledger.entries.has(stop.key()) { [] } else { [stop] }
+}
+
+// Takes a stop off the route, wherever it is, since couriers don't always keep to the plan. Returns
+// false if it wasn't there.
+pub fn Courier.complete_stop(edit self, key: EntryKey) -> Bool {
+  at = @stops.find_where(stop => stop.key() == key) else return false
+  _ = @stops.remove(at)
+  true
 }

@@ -2,11 +2,11 @@
 
 import ./money { Balance, Pesos, max_balance }
 
-pub table EntryKind | is_inflow: Bool {
-  pickup            | false
-  handover          | true
-  deposit           | false
-  change            | true
+pub table EntryKind | is_inflow: Bool | is_notice: Bool {
+  pickup            | false           | false
+  handover          | true            | false
+  deposit           | false           | true
+  change            | true            | true
 }
 
 // Reports with the same key are about the same event. The reference is an order's id for a pickup

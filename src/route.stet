@@ -1,5 +1,6 @@
 // Follows a courier's cash through the stops that they have left.
 
+import ./ledger { EntryKey }
 import ./money { Balance, Pesos }
 import ./places { Place }
 
@@ -25,6 +26,11 @@ pub spec fn is_safe_stop(cash: Int, stop: Stop, limit: Int) -> Bool {
 
 pub spec fn is_safe(cash: Int, stops: [Stop], limit: Int) -> Bool {
   every i in 0..stops.size { is_safe_stop(cash_after(cash, stops[..i]), stops[i], limit) }
+}
+
+// The report that completes this stop.
+pub fn Stop.key(self) -> EntryKey {
+  EntryKey { kind: if @kind is :pickup { :pickup } else { :handover }, reference: @order }
 }
 
 pub fn Stop.net(self) -> Int { @receives - @pays }

@@ -104,9 +104,11 @@ func goPlace(p C.steward_Place) Place {
 }
 
 var problems = [...]error{
-	C.steward_Problem_unknown_courier:  ErrUnknownCourier,
-	C.steward_Problem_already_enrolled: ErrAlreadyEnrolled,
-	C.steward_Problem_bad_placement:    ErrBadPlacement,
+	C.steward_Problem_unknown_courier:      ErrUnknownCourier,
+	C.steward_Problem_already_enrolled:     ErrAlreadyEnrolled,
+	C.steward_Problem_bad_placement:        ErrBadPlacement,
+	C.steward_Problem_conflict:             ErrConflict,
+	C.steward_Problem_balance_out_of_range: ErrBalanceOutOfRange,
 }
 
 func goProblem[Union any](union *Union) error { return problems[*member[C.steward_Problem](union)] }
@@ -141,4 +143,10 @@ func goVerdict(v *C.steward_Verdict) Verdict {
 		verdict.Breach = goBreach(member[C.steward_Breach](&v.anon0))
 	}
 	return verdict
+}
+
+var receipts = [...]Receipt{
+	C.steward_Receipt_counted:   Counted,
+	C.steward_Receipt_unplanned: Unplanned,
+	C.steward_Receipt_repeated:  Repeated,
 }

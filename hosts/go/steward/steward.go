@@ -141,3 +141,40 @@ func (s *Steward) Offer(order Order, candidate Candidate) (Verdict, error) {
 	}
 	return goVerdict(member[C.steward_Verdict](&result.anon0)), nil
 }
+
+// ReportPickup records the cash that a courier paid a restaurant, which may be zero.
+func (s *Steward) ReportPickup(courier, order string, paid Pesos) (Receipt, error) {
+	return s.report(C.steward_EntryKind_pickup, courier, order, paid)
+}
+
+// ReportHandover records the cash that a courier kept from a customer, after giving change.
+func (s *Steward) ReportHandover(courier, order string, kept Pesos) (Receipt, error) {
+	return s.report(C.steward_EntryKind_handover, courier, order, kept)
+}
+
+// ReportDeposit records a deposit. Its notice's id has to be unique in the whole fleet.
+func (s *Steward) ReportDeposit(courier, notice string, amount Pesos) (Receipt, error) {
+	return s.report(C.steward_EntryKind_deposit, courier, notice, amount)
+}
+
+// ReportChange records change that a courier collected. Its notice's id has to be unique too.
+func (s *Steward) ReportChange(courier, notice string, amount Pesos) (Receipt, error) {
+	return s.report(C.steward_EntryKind_change, courier, notice, amount)
+}
+
+func (s *Steward) report(kind C.steward_EntryKind, courier, reference string, amount Pesos) (Receipt, error) {
+	var args arguments
+	var result C.steward_ReceiptOrProblem
+	report := C.steward_Report{
+		kind: kind, courier: args.text(courier), reference: args.text(reference), amount: args.pesos(amount),
+	}
+	if err := s.edit(&args, func() C.steward_TryStatus {
+		return C.steward_try_Steward_report(nil, s.handle, &report, &result)
+	}); err != nil {
+		return "", err
+	}
+	if result.kind != C.steward_ReceiptOrProblem_ok {
+		return "", goProblem(&result.anon0)
+	}
+	return receipts[*member[C.steward_Receipt](&result.anon0)], nil
+}

@@ -114,3 +114,28 @@ func TestOffersAtTheSameTimeShareOneLimit(t *testing.T) {
 	})
 	equal(t, approved.Load(), 15)
 }
+
+func TestReports(t *testing.T) {
+	s := fleet(t, 80_000)
+	must(s.Offer(Order{ID: "a", Purchase: 30_000, Collection: 37_000}, ana))
+	equal(t, must(s.ReportPickup("ana", "a", 30_000)), Counted)
+	equal(t, must(s.ReportHandover("ana", "a", 37_000)), Counted)
+	equal(t, must(s.ReportHandover("ana", "b", 500)), Unplanned)
+	equal(t, must(s.ReportDeposit("ana", "n", 60_000)), Counted)
+	equal(t, must(s.ReportChange("ana", "n", 2_000)), Counted)
+	fails(t, errorOf(s.ReportDeposit("beto", "n", 60_000)), ErrConflict)
+	fails(t, errorOf(s.ReportDeposit("ana", "m", -1)), ErrInvalid)
+	equal(t, must(s.Standing("ana")), Standing{Cash: 29_500, Terms: terms})
+}
+
+func TestANoticeSentManyTimesAtOnceCountsOnce(t *testing.T) {
+	s := fleet(t, 180_000)
+	var counted atomic.Int64
+	together(64, func(i int) {
+		if must(s.ReportDeposit("ana", fmt.Sprint(i%4), 10_000)) == Counted {
+			counted.Add(1)
+		}
+	})
+	equal(t, counted.Load(), 4)
+	equal(t, must(s.Standing("ana")).Cash, 140_000)
+}

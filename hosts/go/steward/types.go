@@ -87,13 +87,24 @@ type Verdict struct {
 	Breach  Breach
 }
 
+// Receipt says what became of a report.
+type Receipt string
+
+const (
+	Counted   Receipt = "counted"
+	Unplanned Receipt = "unplanned" // It was counted, but the stop wasn't on the courier's route.
+	Repeated  Receipt = "repeated"  // It had been counted before, and nothing changed.
+)
+
 // A call that returns one of these errors has changed nothing.
 var (
-	ErrInvalid         = errors.New("steward: invalid argument")
-	ErrUnknownCourier  = errors.New("steward: no such courier")
-	ErrAlreadyEnrolled = errors.New("steward: the courier is already enrolled")
-	ErrBadPlacement    = errors.New("steward: the placement isn't on the courier's route")
-	ErrClosed          = errors.New("steward: closed")
+	ErrInvalid           = errors.New("steward: invalid argument")
+	ErrUnknownCourier    = errors.New("steward: no such courier")
+	ErrAlreadyEnrolled   = errors.New("steward: the courier is already enrolled")
+	ErrBadPlacement      = errors.New("steward: the placement isn't on the courier's route")
+	ErrConflict          = errors.New("steward: this was reported before, with another amount or courier")
+	ErrBalanceOutOfRange = errors.New("steward: the courier's cash would be too large to count")
+	ErrClosed            = errors.New("steward: closed")
 )
 
 // ErrStopped means that the library couldn't finish a call, as when memory runs out. If the call
