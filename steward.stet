@@ -3,7 +3,7 @@
 // A panic would cost the dispatch service every courier's state.
 must not panic
 
-import ./src/courier { Courier }
+import ./src/courier { Courier, Debt }
 import ./src/ledger { EntryKey, EntryKind, effect }
 import ./src/money { Balance, Pesos, max_balance }
 import ./src/orders { Order, Placement }
@@ -18,6 +18,9 @@ pub type Problem =
   // The same event was reported before, with another amount or for another courier.
   | conflict
   | balance_out_of_range
+  | not_theirs
+  // The courier has already picked the order up or handed it over.
+  | already_started
 
 pub type Verdict =
   | approved
@@ -27,6 +30,7 @@ pub type Verdict =
   | already_theirs
   // An earlier offer gave the order to another courier.
   | taken
+  | canceled
 
 // A courier who might take an order, and where it would go on their route. With no placement, it
 // goes at the end.
@@ -51,12 +55,24 @@ pub type Steward {
   holders: Map<Text, Text>,
   // The courier that each notice of a deposit or of change was counted for.
   notices: Map<EntryKey, Text>,
+  canceled: Set<Text>,
 }
   // No notice is in two couriers' cash.
   claim every id, courier in @couriers {
     every key, _ in courier.ledger.entries {
       if key.kind.is_notice { @notices.get(key) == id }
     }
+  }
+
+  // An order's stops are on one route at most, and on none once it's canceled.
+  claim every id, courier in @couriers {
+    every stop in courier.stops {
+      @holders.get(stop.order) == id and not @canceled.has(stop.order)
+    }
+  }
+
+  claim every method {
+    every order in old @canceled { @canceled.has(order) }
   }
 
   // Nothing that was counted is ever forgotten or changed.
@@ -74,7 +90,9 @@ pub spec fn Steward.counted(self, courier: Str, key: EntryKey) -> Int? {
   try (try @couriers.get(courier)).ledger.entries.get(key)
 }
 
-export fn Steward.new() -> Steward { Steward { couriers: Map(), holders: Map(), notices: Map() } }
+export fn Steward.new() -> Steward {
+  Steward { couriers: Map(), holders: Map(), notices: Map(), canceled: Set() }
+}
 
 export fn Steward.enroll(edit self, courier: Str, terms: Terms, cash: Pesos) fails Problem {
   if @couriers.has(courier) { fail :already_enrolled }
@@ -108,11 +126,13 @@ export fn Steward.offer(edit self, order: Order, candidate: Candidate) -> Verdic
   claim if (old @couriers).get(candidate.courier) is some(before)
       and before.route_with(order, candidate.placement) is some(stops)
       and is_safe(before.ledger.cash, stops, before.terms.limit)
-      and not (old @holders).has(order.id) {
+      and not (old @holders).has(order.id)
+      and not (old @canceled).has(order.id) {
     succeeds and result is :approved
   }
 
   edit courier = @couriers.get(candidate.courier) else fail :unknown_courier
+  if @canceled.has(order.id) { return :canceled }
   if @holders.get(order.id) is some(holder) {
     return if holder == candidate.courier { :already_theirs } else { :taken }
   }
@@ -174,4 +194,47 @@ export fn Steward.report(edit self, report: Report) -> Receipt fails Problem {
   }
 
   if courier.complete_stop(event) { :counted } else { :unplanned }
+}
+
+// Cancels an order for good. It needn't have been offered yet.
+export fn Steward.cancel(edit self, order: Str) {
+  claim @canceled.has(order)
+
+  @canceled.add(order)
+  if @holders.get(order) is some(holder) and edit @couriers.get(holder) is some(courier) {
+    courier.drop_order(order)
+  }
+}
+
+// Takes back an order that a courier hasn't started, so that it can be offered again.
+export fn Steward.withdraw(edit self, courier: Str, order: Str) fails Problem {
+  claim if fails { identical(self, old self) }
+
+  edit found = @couriers.get(courier) else fail :unknown_courier
+  if @holders.get(order) != courier { fail :not_theirs }
+
+  // If another courier went on to deliver it, this one's money would never become a debt.
+  if found.has_started(order) { fail :already_started }
+  found.drop_order(order)
+  @holders.swap_remove(order)
+}
+
+// What a courier fronted for canceled orders, in the order that the pickups were reported.
+export fn Steward.debts(self, courier: Str) -> List<Debt> fails Problem {
+  claim fails == not @couriers.has(courier)
+  claim if succeeds {
+    every order: Text, amount: Pesos {
+      result.count(debt => debt == Debt { order, amount })
+        == if amount > 0
+            and @canceled.has(order)
+            and @counted(courier, EntryKey { kind: :pickup, reference: order }) == amount {
+              1
+            } else {
+              0
+            }
+    }
+  }
+
+  found = @couriers.get(courier) else fail :unknown_courier
+  found.debts(@canceled)
 }

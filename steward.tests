@@ -134,3 +134,72 @@ test "a pickup that was never approved is counted, and isn't projected again" {
   expect steward.offer(order("a", purchase: 45, collection: 60), ana) == :approved
   expect steward.standing("ana").cash == 5 and steward.route("ana") == "handover a"
 }
+
+test "what was paid for a canceled order is owed, whichever is reported first" {
+  var steward = fleet(50)
+  expect steward.offer(order("a", purchase: 30, collection: 40), ana) == :approved
+  is_cancel_first = each(false, true)
+  if is_cancel_first { steward.cancel("a") }
+  expect steward.debts("ana") == []
+  _ = steward.report(by_ana(:pickup, "a", 32))
+  if not is_cancel_first { steward.cancel("a") }
+
+  expect steward.debts("ana") == [Debt { order: "a", amount: 32 }] and steward.debts("beto") == []
+  expect steward.standing("ana").cash == 18 and steward.route("ana") == ""
+}
+
+test "repeats don't add to a debt" {
+  var steward = fleet(50)
+  for _ in 0..2 {
+    _ = steward.report(by_ana(:pickup, "a", 30))
+    steward.cancel("a")
+  }
+
+  expect steward.debts("ana") == [Debt { order: "a", amount: 30 }]
+}
+
+test "an order that's canceled after its handover is still owed" {
+  var steward = fleet(50)
+  _ = steward.report(by_ana(:pickup, "a", 30))
+  _ = steward.report(by_ana(:handover, "a", 40))
+  expect steward.debts("ana") == []
+  steward.cancel("a")
+  expect steward.debts("ana") == [Debt { order: "a", amount: 30 }]
+  expect steward.standing("ana").cash == 60
+}
+
+test "nothing is owed where nothing was fronted" {
+  var steward = fleet(50)
+  _ = steward.report(by_ana(:pickup, "a", 0))
+  _ = steward.report(by_ana(:deposit, "a", 10))
+  steward.cancel("a")
+  expect steward.debts("ana") == []
+}
+
+test "a cancellation can overtake its offer" {
+  var steward = fleet(50)
+  steward.cancel("a")
+  expect steward.offer(order("a"), ana) == :canceled
+}
+
+test "an order can be withdrawn until it's started" {
+  var steward = fleet(50)
+  expect steward.offer(order("a"), beto) == :approved
+  steward.withdraw("beto", "a")
+  expect steward.route("beto") == ""
+  expect steward.offer(order("a"), ana) == :approved
+  expect steward.withdraw("beto", "a") fails :not_theirs
+  _ = steward.report(by_ana(each(:pickup, :handover), "a", 0))
+  expect steward.withdraw("ana", "a") fails :already_started
+}
+
+test "two couriers who paid for the same canceled order are both owed" {
+  var steward = fleet(50)
+  expect steward.offer(order("a", purchase: 30), ana) == :approved
+  steward.withdraw("ana", "a")
+  expect steward.offer(order("a", purchase: 30), beto) == :approved
+  expect steward.report(by_ana(:pickup, "a", 30)) == :unplanned
+  expect steward.report(Report { ..by_ana(:pickup, "a", 30), courier: "beto" }) == :counted
+  steward.cancel("a")
+  expect steward.debts(each("ana", "beto")) == [Debt { order: "a", amount: 30 }]
+}

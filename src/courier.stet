@@ -53,3 +53,42 @@ pub fn Courier.complete_stop(edit self, key: EntryKey) -> Bool {
   _ = @stops.remove(at)
   true
 }
+
+pub fn Courier.drop_order(edit self, order: Str) { @stops.retain(stop => stop.order != order) }
+
+pub fn Courier.has_started(self, order: Str) -> Bool {
+  @ledger.entries.has(pickup_of(order))
+    or @ledger.entries.has(EntryKey { kind: :handover, reference: order })
+}
+
+// Money that a courier fronted for an order that was canceled.
+pub data Debt { order: Text, amount: Pesos }
+
+fn pickup_of(order: Str) -> EntryKey { EntryKey { kind: :pickup, reference: order } }
+
+spec fn Courier.is_owed(self, order: Str, amount: Int, canceled: Set<Text>) -> Bool {
+  amount > 0 and canceled.has(order) and @ledger.entries.get(pickup_of(order)) == amount
+}
+
+// Debts are worked out from the pickups and the cancellations, and not stored, so it doesn't matter
+// which of the two was reported first.
+pub fn Courier.debts(self, canceled: Set<Text>) -> List<Debt> {
+  claim every order: Text, amount: Pesos {
+    result.count(debt => debt == Debt { order, amount })
+      == if @is_owed(order, amount, canceled) { 1 } else { 0 }
+  }
+
+  var debts = List<Debt>()
+  for key, paid in @ledger.entries {
+    invariant every order: Text, amount: Pesos {
+      debts.count(debt => debt == Debt { order, amount })
+        == if @is_owed(order, amount, canceled) and not _rest.has(pickup_of(order)) { 1 } else { 0 }
+    }
+
+    if key.kind is :pickup and paid > 0 and canceled.has(key.reference) {
+      debts.push(Debt { order: key.reference, amount: paid })
+    }
+  }
+
+  debts
+}

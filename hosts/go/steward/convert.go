@@ -109,6 +109,8 @@ var problems = [...]error{
 	C.steward_Problem_bad_placement:        ErrBadPlacement,
 	C.steward_Problem_conflict:             ErrConflict,
 	C.steward_Problem_balance_out_of_range: ErrBalanceOutOfRange,
+	C.steward_Problem_not_theirs:           ErrNotTheirs,
+	C.steward_Problem_already_started:      ErrAlreadyStarted,
 }
 
 func goProblem[Union any](union *Union) error { return problems[*member[C.steward_Problem](union)] }
@@ -135,6 +137,7 @@ var outcomes = [...]Outcome{
 	C.steward_Verdict_unsafe:         Unsafe,
 	C.steward_Verdict_already_theirs: AlreadyTheirs,
 	C.steward_Verdict_taken:          Taken,
+	C.steward_Verdict_canceled:       Canceled,
 }
 
 func goVerdict(v *C.steward_Verdict) Verdict {
@@ -150,3 +153,5 @@ var receipts = [...]Receipt{
 	C.steward_Receipt_unplanned: Unplanned,
 	C.steward_Receipt_repeated:  Repeated,
 }
+
+func goDebt(d *C.steward_Debt) Debt { return Debt{goString(&d.order), Pesos(d.amount)} }

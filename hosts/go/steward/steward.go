@@ -178,3 +178,38 @@ func (s *Steward) report(kind C.steward_EntryKind, courier, reference string, am
 	}
 	return receipts[*member[C.steward_Receipt](&result.anon0)], nil
 }
+
+// Cancel cancels an order for good. What any courier has paid for it, or is later reported to have
+// paid, is owed to them.
+func (s *Steward) Cancel(order string) error {
+	var args arguments
+	id := args.str(order)
+	return s.edit(&args, func() C.steward_TryStatus { return C.steward_try_Steward_cancel(nil, s.handle, id) })
+}
+
+// Withdraw takes back an order that a courier hasn't started, so that it can be offered again.
+func (s *Steward) Withdraw(courier, order string) error {
+	var args arguments
+	courierID, orderID := args.str(courier), args.str(order)
+	return s.editOrFail(&args, func(result *C.steward_NothingOrProblem) C.steward_TryStatus {
+		return C.steward_try_Steward_withdraw(nil, s.handle, courierID, orderID, result)
+	})
+}
+
+// Debts lists all that a courier has ever fronted for canceled orders, with one entry for each order.
+func (s *Steward) Debts(courier string) ([]Debt, error) {
+	var args arguments
+	var result C.steward_DebtListOrProblem
+	id := args.str(courier)
+	if err := s.read(&args, func() C.steward_TryStatus {
+		return C.steward_try_Steward_debts(nil, s.handle, id, &result)
+	}); err != nil {
+		return nil, err
+	}
+	if result.kind != C.steward_DebtListOrProblem_ok {
+		return nil, goProblem(&result.anon0)
+	}
+	debts := member[C.steward_DebtList](&result.anon0)
+	defer C.steward_drop_DebtList(debts)
+	return goSlice(&debts.data, debts.size, goDebt), nil
+}

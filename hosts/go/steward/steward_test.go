@@ -139,3 +139,39 @@ func TestANoticeSentManyTimesAtOnceCountsOnce(t *testing.T) {
 	equal(t, counted.Load(), 4)
 	equal(t, must(s.Standing("ana")).Cash, 140_000)
 }
+
+func TestWithdraw(t *testing.T) {
+	s := fleet(t, 80_000)
+	must(s.Offer(Order{ID: "a"}, ana))
+	fails(t, s.Withdraw("beto", "a"), ErrNotTheirs)
+	fails(t, s.Withdraw("ana", "a"), nil)
+	equal(t, must(s.Offer(Order{ID: "a"}, beto)).Outcome, Approved)
+	must(s.ReportPickup("beto", "a", 0))
+	fails(t, s.Withdraw("beto", "a"), ErrAlreadyStarted)
+}
+
+func TestAPickupThatRacesItsCancellationIsOwed(t *testing.T) {
+	s := fleet(t, 80_000)
+	for i := range 32 {
+		must(s.Offer(Order{ID: fmt.Sprint(i), Purchase: 1_000}, ana))
+	}
+	together(64, func(i int) {
+		if order := fmt.Sprint(i / 2); i%2 == 0 {
+			must(s.ReportPickup("ana", order, 1_000))
+		} else {
+			fails(t, s.Cancel(order), nil)
+		}
+	})
+
+	owed := map[string]Pesos{}
+	for _, debt := range must(s.Debts("ana")) {
+		owed[debt.Order] += debt.Amount
+	}
+	equal(t, len(owed), 32)
+	for i := range 32 {
+		equal(t, owed[fmt.Sprint(i)], 1_000)
+	}
+	equal(t, must(s.Debts("beto")), nil)
+	equal(t, must(s.Offer(Order{ID: "0"}, beto)).Outcome, Canceled)
+	equal(t, must(s.Standing("ana")), Standing{Cash: 48_000, Terms: terms})
+}

@@ -79,6 +79,7 @@ const (
 	Unsafe        Outcome = "unsafe"         // It would take the courier's cash out of bounds.
 	AlreadyTheirs Outcome = "already theirs" // An earlier offer gave it to this courier.
 	Taken         Outcome = "taken"          // An earlier offer gave it to another courier.
+	Canceled      Outcome = "canceled"
 )
 
 // Verdict is an Outcome, with a Breach if that's Unsafe. The breach's Stop counts the added stops.
@@ -96,6 +97,12 @@ const (
 	Repeated  Receipt = "repeated"  // It had been counted before, and nothing changed.
 )
 
+// Debt is money that a courier fronted for an order that was canceled.
+type Debt struct {
+	Order  string
+	Amount Pesos
+}
+
 // A call that returns one of these errors has changed nothing.
 var (
 	ErrInvalid           = errors.New("steward: invalid argument")
@@ -104,6 +111,8 @@ var (
 	ErrBadPlacement      = errors.New("steward: the placement isn't on the courier's route")
 	ErrConflict          = errors.New("steward: this was reported before, with another amount or courier")
 	ErrBalanceOutOfRange = errors.New("steward: the courier's cash would be too large to count")
+	ErrNotTheirs         = errors.New("steward: the courier doesn't have that order")
+	ErrAlreadyStarted    = errors.New("steward: the courier has already started that order")
 	ErrClosed            = errors.New("steward: closed")
 )
 
