@@ -7,7 +7,7 @@ import ./src/courier { Courier, Debt }
 import ./src/ledger { EntryKey, EntryKind, effect }
 import ./src/money { Balance, Pesos, max_balance }
 import ./src/orders { Order, Placement }
-import ./src/route { Breach, Stop, first_breach, is_safe }
+import ./src/route { Breach, Stop, first_breach, is_safe, project }
 import ./src/terms { Terms }
 
 // A call that fails has changed nothing.
@@ -47,7 +47,13 @@ pub type Receipt =
   // It had been counted before, and nothing changed.
   | repeated
 
-pub data Standing { cash: Balance, terms: Terms, stops: List<Stop> }
+pub data Standing {
+  cash: Balance,
+  terms: Terms,
+  stops: List<Stop>,
+  // The cash that the courier will leave each of the stops with.
+  projected: List<Balance>,
+}
 
 pub type Steward {
   couriers: Map<Text, Courier>,
@@ -107,7 +113,13 @@ export fn Steward.set_terms(edit self, courier: Str, terms: Terms) fails Problem
 
 export fn Steward.standing(self, courier: Str) -> Standing fails Problem {
   found = @couriers.get(courier) else fail :unknown_courier
-  Standing { cash: found.ledger.cash, terms: found.terms, stops: found.stops }
+  projected = project(found.ledger.cash, found.stops) else fail :balance_out_of_range
+  Standing {
+    cash: found.ledger.cash,
+    terms: found.terms,
+    stops: found.stops,
+    projected: projected[1..],
+  }
 }
 
 // Adds an order to a courier's route, if their cash stays within bounds at every stop.

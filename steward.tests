@@ -34,6 +34,7 @@ test "an offer is judged with the orders that the courier already has" {
     == :unsafe(Breach { stop: 3, kind: :over_limit, by: 1 })
   expect steward.offer(order("b", collection: 50), ana) == :approved
   expect steward.route("ana") == "pickup a, handover a, pickup b, handover b"
+  expect steward.standing("ana").projected == [50, 150, 150, 200]
 }
 
 test "a purchase can be paid for by an earlier handover, but not by a later one" {

@@ -1,7 +1,7 @@
 // Follows a courier's cash through the stops that they have left.
 
 import ./ledger { EntryKey }
-import ./money { Balance, Pesos }
+import ./money { Balance, Pesos, max_balance }
 import ./places { Place }
 
 pub type StopKind = pickup | handover
@@ -41,6 +41,28 @@ pub fn Stop.least_cash(self) -> Int {
 }
 
 pub fn Stop.most_cash(self, limit: Pesos) -> Int { limit - @net() }
+
+// The cash now, and then after each stop. Returns none if it would be too large to count.
+pub fn project(cash: Balance, stops: [Stop]) -> List<Balance>? {
+  claim if result is some(projected) {
+    projected.size == stops.size + 1
+      and every i in 0..=stops.size { projected[i] == cash_after(cash, stops[..i]) }
+  } else {
+    any i in 0..=stops.size {
+      not -max_balance <= cash_after(cash, stops[..i]) <= max_balance
+    }
+  }
+
+  var projected: List<Balance> = [cash]
+  for at, stop in stops {
+    invariant projected.size == at + 1
+    invariant every i in 0..=at { projected[i] == cash_after(cash, stops[..i]) }
+
+    projected.push(try Balance.of(projected[at] + stop.net()))
+  }
+
+  projected
+}
 
 // What the courier carries now isn't held to the limit, so a purchase may bring them back under it.
 pub fn first_breach(cash: Balance, stops: [Stop], limit: Pesos) -> Breach? {

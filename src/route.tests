@@ -30,3 +30,6 @@ test "a stop with no cash is held to the bounds too" {
 }
 
 expect first_breach(500, [], 100) is none
+
+expect project(50, [buy(80), sell(37, change: 63)]) == [50, -30, 7]
+expect project(max_balance, [sell(1)]) is none

@@ -123,7 +123,8 @@ func goStop(s *C.steward_Stop) Stop {
 
 func goStanding(s *C.steward_Standing) Standing {
 	terms := Terms{Pesos(s.terms.low), Pesos(s.terms.target), Pesos(s.terms.high), Pesos(s.terms.limit)}
-	return Standing{Pesos(s.cash), terms, goSlice(&s.stops.data, s.stops.size, goStop)}
+	projected := goSlice(&s.projected.data, s.projected.size, func(cash *C.int64_t) Pesos { return Pesos(*cash) })
+	return Standing{Pesos(s.cash), terms, goSlice(&s.stops.data, s.stops.size, goStop), projected}
 }
 
 var breachKinds = [...]BreachKind{C.steward_BreachKind_short: Short, C.steward_BreachKind_over_limit: OverLimit}

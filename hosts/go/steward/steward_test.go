@@ -72,7 +72,7 @@ func TestOffer(t *testing.T) {
 	equal(t, must(s.Standing("ana")), Standing{80_000, terms, []Stop{
 		{"pedido-ñ", Pickup, restaurant, 30_000, 0},
 		{"pedido-ñ", Handover, customer, 13_000, 50_000},
-	}})
+	}, []Pesos{50_000, 87_000}})
 
 	large := Order{ID: "b", Collection: 113_001}
 	equal(t, must(s.Offer(large, ana)), Verdict{Unsafe, Breach{3, OverLimit, 1}})

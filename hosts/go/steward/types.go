@@ -51,9 +51,10 @@ type Stop struct {
 // Standing is a courier's state. Cash is negative if they have paid out more than they were known
 // to have.
 type Standing struct {
-	Cash  Pesos
-	Terms Terms
-	Stops []Stop
+	Cash      Pesos
+	Terms     Terms
+	Stops     []Stop
+	Projected []Pesos // The cash that they will leave each of the stops with.
 }
 
 // BreachKind says which bound a route breaks.
