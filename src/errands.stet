@@ -1,8 +1,194 @@
 // Chooses when and where a courier should deposit or collect change, and how much.
 
-import ./money { Pesos }
-import ./route { Stop, cash_after, is_safe }
+import ./money { Balance, Pesos }
+import ./places { Place, detour }
+import ./route { Breach, Stop, cash_after, first_breach, is_safe, is_safe_stop, project }
 import ./terms { Terms }
+
+pub data CashPoint { id: Text, place: Place, takes_deposits: Bool, gives_change: Bool }
+
+pub type ErrandKind = deposit | collect_change
+
+pub data Errand {
+  kind: ErrandKind,
+  amount: Int,
+  point: CashPoint,
+  // A position in the route. The route's size means after its last stop.
+  before_stop: Size,
+  // Whether the route goes out of bounds without it.
+  is_urgent: Bool,
+}
+
+pub type Advice =
+  | carry_on
+  | go(Errand)
+  // The courier needs an errand that no cash point offers.
+  | no_cash_point(ErrandKind)
+  // This stop moves more cash than the limit allows, so no errand can make it safe.
+  | stuck(Breach)
+
+fn CashPoint.offers(self, kind: ErrandKind) -> Bool {
+  match kind {
+    :deposit => @takes_deposits
+    :collect_change => @gives_change
+  }
+}
+
+// The cash that a courier has when they leave the cash point.
+pub spec fn Errand.cash_left(self, cash: Int, stops: [Stop]) -> Int {
+  cash_after(cash, stops.first_items(@before_stop))
+    + if @kind is :deposit { -@amount } else { @amount }
+}
+
+// Returns none if the route's cash would be too large to count.
+pub fn advise(
+  cash: Balance,
+  stops: [Stop],
+  terms: Terms,
+  here: Place,
+  points: [CashPoint],
+) -> Advice? {
+  // A courier is left alone just when their route is safe, and ends between their marks. So a
+  // purchase that drains them in time saves them the trip.
+  claim if result is some(advice) {
+    (advice is :carry_on)
+      == (is_safe(cash, stops, terms.limit) and terms.low <= cash_after(cash, stops) <= terms.high)
+  }
+
+  claim if result is some(:go(errand)) { errand.is_sound(cash, stops, terms, points) }
+
+  projected = try project(cash, stops)
+  trip = Trip { here, stops, projected }
+  if first_breach(cash, stops, terms.limit) is some(breach) {
+    return trip.errand_before(breach, terms, points)
+  }
+
+  // An errand that can wait goes last. It then delays no order, and a purchase may yet replace it.
+  final = projected[stops.size]
+  if terms.low <= final <= terms.high { return :carry_on }
+  kind: ErrandKind = if final > terms.high { :deposit } else { :collect_change }
+  point = trip.nearest(points, kind, stops.size) else return :no_cash_point(kind)
+  :go(Errand {
+    kind,
+    amount: (terms.target - final).abs(),
+    point,
+    before_stop: stops.size,
+    is_urgent: false,
+  })
+}
+
+// What has to be true of any errand that a courier is sent on.
+pub spec fn Errand.is_sound(
+  self,
+  cash: Int,
+  stops: [Stop],
+  terms: Terms,
+  points: [CashPoint],
+) -> Bool {
+  left = @cash_left(cash, stops)
+  @amount > 0
+    and 0 <= left <= terms.limit
+    and points.has(@point)
+    and (if @kind is :deposit { @point.takes_deposits } else { @point.gives_change })
+    and @before_stop <= stops.size
+    and is_safe(cash, stops[..@before_stop], terms.limit)
+    and @is_urgent == not is_safe(cash, stops, terms.limit)
+    and if @is_urgent {
+      // It gets the courier further than they'd get without it.
+      any end in @before_stop..=stops.size {
+        is_safe(left, stops[@before_stop..end], terms.limit)
+          and not is_safe(cash, stops[..end], terms.limit)
+      }
+    } else {
+      @before_stop == stops.size and left == terms.target
+    }
+}
+
+type Trip { here: Place, stops: [Stop], projected: [Balance] }
+  where projected.size == stops.size + 1
+
+fn Trip.detour_to(self, point: CashPoint, before_stop: Size) -> Int {
+  require before_stop <= @stops.size
+
+  from = if before_stop == 0 { @here } else { @stops[before_stop - 1].place }
+  detour(from, point.place, @stops.get(before_stop)?.place)
+}
+
+fn Trip.nearest(self, points: [CashPoint], kind: ErrandKind, before_stop: Size) -> CashPoint? {
+  require before_stop <= @stops.size
+
+  points.filter(point => point.offers(kind)).min_by(point => @detour_to(point, before_stop))
+}
+
+// Of the errands that keep the courier within bounds the longest, picks the one with the shortest
+// detour, and the earliest if there's a tie.
+fn Trip.errand_before(self, breach: Breach, terms: Terms, points: [CashPoint]) -> Advice {
+  spec cash = @projected[0]
+
+  proved require every i in 0..=@stops.size { @projected[i] == cash_after(cash, @stops[..i]) }
+  proved require first_breach(cash, @stops, terms.limit) == breach
+  claim result is not :carry_on
+  claim if result is :go(errand) { errand.is_sound(cash, @stops, terms, points) }
+
+  // An errand just before the breach has the fewest stops to satisfy, so none can cover more.
+  covered_until = breach.stop + provision_for(@stops[breach.stop..], terms).stops_covered
+  if covered_until == breach.stop { return :stuck(breach) }
+
+  kind: ErrandKind = if breach.kind is :short { :collect_change } else { :deposit }
+  var best: Errand? = none, shortest = Int.max_value()
+  for before_stop in 0..breach.stop + 1 {
+    invariant if best is some(errand) { errand.is_sound(cash, @stops, terms, points) }
+
+    provision = provision_for(@stops[before_stop..], terms)
+    if before_stop + provision.stops_covered < covered_until { continue }
+
+    point = @nearest(points, kind, before_stop) else break
+    length = @detour_to(point, before_stop)
+    if length < shortest {
+      amount = (provision.cash - @projected[before_stop]).abs()
+      errand = Errand { kind, amount, point, before_stop, is_urgent: true }
+      proof gets_past_breach(errand, provision, breach, cash, @stops, terms, points)
+      best = errand
+      shortest = length
+    }
+  }
+
+  if best is some(errand) { :go(errand) } else { :no_cash_point(kind) }
+}
+
+// Setting out with a provision that covers the breach takes an errand of the breach's kind.
+proof fn gets_past_breach(
+  errand: Errand,
+  provision: Provision,
+  breach: Breach,
+  cash: Balance,
+  stops: [Stop],
+  terms: Terms,
+  points: [CashPoint],
+) {
+  spec start = errand.before_stop
+  spec end = start + provision.stops_covered
+  spec arrival = cash_after(cash, stops[..start])
+
+  require first_breach(cash, stops, terms.limit) == breach
+  require start <= breach.stop < end <= stops.size
+  require provision.cash <= terms.limit and is_safe(provision.cash, stops[start..end], terms.limit)
+  require errand.is_urgent and errand.amount == (provision.cash - arrival).abs()
+  require (errand.kind is :deposit) == (breach.kind is :over_limit)
+  require points.has(errand.point) and errand.point.offers(errand.kind)
+
+  claim errand.is_sound(cash, stops, terms, points)
+
+  spec between = stops[start..breach.stop]
+  prove stops[..breach.stop] == stops[..start] + between
+  prove cash_after(cash, stops[..breach.stop]) == cash_after(arrival, between)
+  prove stops[start..end][..breach.stop - start] == between
+  prove is_safe_stop(cash_after(provision.cash, between), stops[breach.stop], terms.limit)
+  prove errand.amount > 0 and errand.cash_left(cash, stops) == provision.cash
+  prove is_safe(cash, stops[..start], terms.limit)
+  prove stops[..end][..breach.stop] == stops[..breach.stop]
+  prove not is_safe(cash, stops[..end], terms.limit)
+}
 
 // The cash to set out with, and how many stops it lasts for.
 data Provision { cash: Pesos, stops_covered: Size }

@@ -74,6 +74,14 @@ pub fn first_breach(cash: Balance, stops: [Stop], limit: Pesos) -> Breach? {
       and not is_safe_stop(cash_after(cash, stops[..breach.stop]), stops[breach.stop], limit)
   }
 
+  claim if result is some(breach) {
+    arrival = cash_after(cash, stops[..breach.stop])
+    match breach.kind {
+      :short => arrival + breach.by == stops[breach.stop].least_cash()
+      :over_limit => arrival + stops[breach.stop].net() - breach.by == limit
+    }
+  }
+
   var carried: Balance = cash
   for at, stop in stops {
     invariant carried == cash_after(cash, stops[..at])

@@ -1,5 +1,6 @@
 // Short ways to write the values that several modules' tests need.
 
+import ./errands { CashPoint }
 import ./money { Pesos }
 import ./orders { Order }
 import ./places { Place }
@@ -23,4 +24,12 @@ pub fn sell(price: Pesos, at: Int = 0, change: Pesos = 0) -> Stop {
 
 pub fn order(id: Str, purchase: Pesos = 0, collection: Pesos = 0, change: Pesos = 0) -> Order {
   Order { id, restaurant: block(1), customer: block(2), purchase, collection, change }
+}
+
+pub fn bank(at: Int) -> CashPoint {
+  CashPoint { id: "bank {at}", place: block(at), takes_deposits: true, gives_change: false }
+}
+
+pub fn kiosk(at: Int) -> CashPoint {
+  CashPoint { id: "kiosk {at}", place: block(at), takes_deposits: false, gives_change: true }
 }
