@@ -4,10 +4,12 @@
 must not panic
 
 import ./src/courier { Courier, Debt }
+import ./src/errands { Advice, CashPoint }
 import ./src/ledger { EntryKey, EntryKind, effect }
 import ./src/money { Balance, Pesos, max_balance }
 import ./src/orders { Order, Placement }
-import ./src/route { Breach, Stop, first_breach, is_safe, project }
+import ./src/places { Place }
+import ./src/route { Breach, Stop, cash_after, first_breach, is_safe, project }
 import ./src/terms { Terms }
 
 // A call that fails has changed nothing.
@@ -62,6 +64,7 @@ pub type Steward {
   // The courier that each notice of a deposit or of change was counted for.
   notices: Map<EntryKey, Text>,
   canceled: Set<Text>,
+  cash_points: List<CashPoint>,
 }
   // No notice is in two couriers' cash.
   claim every id, courier in @couriers {
@@ -97,7 +100,7 @@ pub spec fn Steward.counted(self, courier: Str, key: EntryKey) -> Int? {
 }
 
 export fn Steward.new() -> Steward {
-  Steward { couriers: Map(), holders: Map(), notices: Map(), canceled: Set() }
+  Steward { couriers: Map(), holders: Map(), notices: Map(), canceled: Set(), cash_points: [] }
 }
 
 export fn Steward.enroll(edit self, courier: Str, terms: Terms, cash: Pesos) fails Problem {
@@ -249,4 +252,23 @@ export fn Steward.debts(self, courier: Str) -> List<Debt> fails Problem {
 
   found = @couriers.get(courier) else fail :unknown_courier
   found.debts(@canceled)
+}
+
+// Replaces the cash points with those that are open now.
+export fn Steward.set_cash_points(edit self, points: [CashPoint]) { @cash_points = points }
+
+// Says what a courier who is at `here` should do about their cash. Advice reserves nothing, and no
+// offer counts on an errand until its notice is reported.
+export fn Steward.advise(self, courier: Str, here: Place) -> Advice fails Problem {
+  claim if succeeds and @couriers.get(courier) is some(advised) {
+    Courier { terms, ledger, stops } = advised
+    is_fine = is_safe(ledger.cash, stops, terms.limit)
+      and terms.low <= cash_after(ledger.cash, stops) <= terms.high
+    (result is :carry_on) == is_fine
+      and if result is :go(errand) { errand.is_sound(ledger.cash, stops, terms, @cash_points) }
+  }
+
+  found = @couriers.get(courier) else fail :unknown_courier
+  errands.advise(found.ledger.cash, found.stops, found.terms, here, @cash_points)
+    else fail :balance_out_of_range
 }

@@ -1,4 +1,4 @@
-import ./src/samples { order, usual_terms }
+import ./src/samples { bank, block, order, usual_terms }
 
 // Ana carries the given cash, and Beto carries 50. Both have a limit of 200.
 fn fleet(ana_cash: Pesos) -> Steward {
@@ -203,4 +203,34 @@ test "two couriers who paid for the same canceled order are both owed" {
   expect steward.report(Report { ..by_ana(:pickup, "a", 30), courier: "beto" }) == :counted
   steward.cancel("a")
   expect steward.debts(each("ana", "beto")) == [Debt { order: "a", amount: 30 }]
+}
+
+test "when a draining purchase is canceled, the courier is sent to deposit instead" {
+  var steward = fleet(180)
+  steward.set_cash_points([bank(1)])
+  expect steward.offer(order("a", purchase: 150), ana) == :approved
+  expect steward.offer(order("b", collection: 100), ana) == :approved
+  expect steward.advise("ana", block(0)) == :carry_on
+
+  steward.cancel("a")
+  expect steward.advise("ana", block(0)) == :go(errands.Errand {
+    kind: :deposit,
+    amount: 180,
+    point: bank(1),
+    before_stop: 0,
+    is_urgent: true,
+  })
+
+  expect steward.offer(order("c"), ana) is :unsafe(_)
+
+  _ = steward.report(by_ana(:deposit, "n", 180))
+  expect steward.advise("ana", block(1)) == :carry_on
+}
+
+test "a cash point that has closed isn't used" {
+  var steward = fleet(180)
+  steward.set_cash_points([bank(1)])
+  steward.set_cash_points([])
+  expect steward.advise("ana", block(0)) == :no_cash_point(:deposit)
+  expect steward.advise("carla", block(0)) fails :unknown_courier
 }

@@ -82,6 +82,26 @@ func (a *arguments) candidate(c Candidate) C.steward_Candidate {
 	return converted
 }
 
+func (a *arguments) cashPoint(p CashPoint) C.steward_CashPoint {
+	return C.steward_CashPoint{
+		id: a.text(p.ID), place: a.place(p.Place),
+		takes_deposits: C.bool(p.TakesDeposits), gives_change: C.bool(p.GivesChange),
+	}
+}
+
+// cSlice converts a slice's items, and keeps them in place for the call.
+func cSlice[From, To any](a *arguments, items []From, convert func(From) To) (*To, C.size_t) {
+	if len(items) == 0 {
+		return nil, 0
+	}
+	converted := make([]To, len(items))
+	for i, item := range items {
+		converted[i] = convert(item)
+	}
+	a.pins.Pin(&converted[0])
+	return &converted[0], C.size_t(len(items))
+}
+
 // member reads a C union, which cgo presents as bytes, as its member of type T.
 func member[T, Union any](union *Union) *T { return (*T)(unsafe.Pointer(union)) }
 
@@ -156,3 +176,34 @@ var receipts = [...]Receipt{
 }
 
 func goDebt(d *C.steward_Debt) Debt { return Debt{goString(&d.order), Pesos(d.amount)} }
+
+var errandKinds = [...]ErrandKind{
+	C.steward_ErrandKind_deposit:        Deposit,
+	C.steward_ErrandKind_collect_change: CollectChange,
+}
+
+func goErrand(e *C.steward_Errand) Errand {
+	p := &e.point
+	point := CashPoint{goString(&p.id), goPlace(p.place), bool(p.takes_deposits), bool(p.gives_change)}
+	return Errand{errandKinds[e.kind], Pesos(e.amount), point, int(e.before_stop), bool(e.is_urgent)}
+}
+
+var actions = [...]Action{
+	C.steward_Advice_carry_on:      CarryOn,
+	C.steward_Advice_go:            Go,
+	C.steward_Advice_no_cash_point: NoCashPoint,
+	C.steward_Advice_stuck:         Stuck,
+}
+
+func goAdvice(a *C.steward_Advice) Advice {
+	advice := Advice{Action: actions[a.kind]}
+	switch advice.Action {
+	case Go:
+		advice.Errand = goErrand(member[C.steward_Errand](&a.anon0))
+	case NoCashPoint:
+		advice.Errand.Kind = errandKinds[*member[C.steward_ErrandKind](&a.anon0)]
+	case Stuck:
+		advice.Breach = goBreach(member[C.steward_Breach](&a.anon0))
+	}
+	return advice
+}

@@ -213,3 +213,32 @@ func (s *Steward) Debts(courier string) ([]Debt, error) {
 	defer C.steward_drop_DebtList(debts)
 	return goSlice(&debts.data, debts.size, goDebt), nil
 }
+
+// SetCashPoints replaces the cash points with those that are open now.
+func (s *Steward) SetCashPoints(points []CashPoint) error {
+	var args arguments
+	var cPoints C.steward_CashPointSlice
+	cPoints.data, cPoints.size = cSlice(&args, points, args.cashPoint)
+	return s.edit(&args, func() C.steward_TryStatus {
+		return C.steward_try_Steward_set_cash_points(nil, s.handle, cPoints)
+	})
+}
+
+// Advise says what a courier who is at the given place should do about their cash. It changes
+// nothing, so ask again whenever their cash, route or terms change.
+func (s *Steward) Advise(courier string, here Place) (Advice, error) {
+	var args arguments
+	var result C.steward_AdviceOrProblem
+	id, place := args.str(courier), args.place(here)
+	if err := s.read(&args, func() C.steward_TryStatus {
+		return C.steward_try_Steward_advise(nil, s.handle, id, &place, &result)
+	}); err != nil {
+		return Advice{}, err
+	}
+	if result.kind != C.steward_AdviceOrProblem_ok {
+		return Advice{}, goProblem(&result.anon0)
+	}
+	advice := member[C.steward_Advice](&result.anon0)
+	defer C.steward_drop_Advice(advice)
+	return goAdvice(advice), nil
+}

@@ -175,3 +175,22 @@ func TestAPickupThatRacesItsCancellationIsOwed(t *testing.T) {
 	equal(t, must(s.Offer(Order{ID: "0"}, beto)).Outcome, Canceled)
 	equal(t, must(s.Standing("ana")), Standing{Cash: 48_000, Terms: terms})
 }
+
+func TestAdvise(t *testing.T) {
+	s := fleet(t, 10_000)
+	bank := CashPoint{ID: "bank", Place: customer, TakesDeposits: true}
+	kiosk := CashPoint{ID: "kiosk", Place: restaurant, GivesChange: true}
+	advice := func() Advice { return must(s.Advise("ana", restaurant)) }
+
+	fails(t, s.SetCashPoints(nil), nil)
+	equal(t, advice(), Advice{Action: NoCashPoint, Errand: Errand{Kind: CollectChange}})
+	fails(t, s.SetCashPoints([]CashPoint{bank, kiosk}), nil)
+	equal(t, advice(), Advice{Action: Go, Errand: Errand{CollectChange, 40_000, kiosk, 0, false}})
+
+	must(s.Offer(Order{ID: "a", Restaurant: restaurant, Customer: customer, Collection: 100_000}, ana))
+	equal(t, advice(), Advice{Action: CarryOn})
+	fails(t, s.SetTerms("ana", Terms{Limit: 100_000}), nil)
+	equal(t, advice(), Advice{Action: Go, Errand: Errand{Deposit, 10_000, bank, 1, true}})
+	fails(t, s.SetTerms("ana", Terms{Limit: 99_999}), nil)
+	equal(t, advice(), Advice{Action: Stuck, Breach: Breach{1, OverLimit, 10_001}})
+}

@@ -104,6 +104,47 @@ type Debt struct {
 	Amount Pesos
 }
 
+// CashPoint is somewhere to deposit or collect change.
+type CashPoint struct {
+	ID                         string
+	Place                      Place
+	TakesDeposits, GivesChange bool
+}
+
+// ErrandKind says which way an errand moves cash.
+type ErrandKind string
+
+const (
+	Deposit       ErrandKind = "deposit"
+	CollectChange ErrandKind = "collect change"
+)
+
+// Errand is a visit to a cash point.
+type Errand struct {
+	Kind       ErrandKind
+	Amount     Pesos
+	Point      CashPoint
+	BeforeStop int  // A position in Standing.Stops. Zero means now, and len(Stops) after the last.
+	Urgent     bool // Whether the route goes out of bounds without it.
+}
+
+// Action is what a courier should do about their cash.
+type Action string
+
+const (
+	CarryOn     Action = "carry on"
+	Go          Action = "go"            // Run the Errand.
+	NoCashPoint Action = "no cash point" // No cash point offers the Errand.Kind that's needed.
+	Stuck       Action = "stuck"         // The Breach's stop moves more cash than the limit allows.
+)
+
+// Advice is an Action, with the details that it mentions.
+type Advice struct {
+	Action Action
+	Errand Errand
+	Breach Breach
+}
+
 // A call that returns one of these errors has changed nothing.
 var (
 	ErrInvalid           = errors.New("steward: invalid argument")
