@@ -3,6 +3,8 @@
 // A panic would cost the dispatch service every courier's state.
 must not panic
 
+import bytes { Bytes }
+import crc
 import ./src/courier { Courier, Debt }
 import ./src/errands { Advice, CashPoint }
 import ./src/ledger { EntryKey, EntryKind, effect }
@@ -23,6 +25,7 @@ pub type Problem =
   | not_theirs
   // The courier has already picked the order up or handed it over.
   | already_started
+  | bad_snapshot
 
 pub type Verdict =
   | approved
@@ -92,6 +95,8 @@ pub type Steward {
     }
   }
 
+Steward is Bytes
+
 pub fn Report.key(self) -> EntryKey { EntryKey { kind: @kind, reference: @reference } }
 
 // The amount that's in a courier's cash for an event, if it has been counted.
@@ -146,20 +151,42 @@ export fn Steward.offer(edit self, order: Order, candidate: Candidate) -> Verdic
     succeeds and result is :approved
   }
 
-  edit courier = @couriers.get(candidate.courier) else fail :unknown_courier
+  verdict = @judge(order, candidate)
+  if verdict is :approved {
+    edit courier = @couriers[candidate.courier]
+    courier.stops = courier.route_with(order, candidate.placement) else panic("it was judged")
+    @holders[order.id] = candidate.courier
+  }
+
+  verdict
+}
+
+fn Steward.judge(self, order: Order, candidate: Candidate) -> Verdict fails Problem {
+  courier = @couriers.get(candidate.courier) else fail :unknown_courier
   if @canceled.has(order.id) { return :canceled }
   if @holders.get(order.id) is some(holder) {
     return if holder == candidate.courier { :already_theirs } else { :taken }
   }
 
   stops = courier.route_with(order, candidate.placement) else fail :bad_placement
-  if first_breach(courier.ledger.cash, stops, courier.terms.limit) is some(breach) {
-    return :unsafe(breach)
+  breach = first_breach(courier.ledger.cash, stops, courier.terms.limit) else return :approved
+  :unsafe(breach)
+}
+
+// The positions of the candidates who could take an order, best first. An order that drains cash
+// goes to whoever will be furthest above their target, and one that adds cash to whoever will be
+// furthest below it. Ties keep the caller's order.
+export fn Steward.rank(self, order: Order, candidates: [Candidate]) -> List<Size> fails Problem {
+  direction = (order.collection - order.purchase).sign()
+  var able = List<(Size, Int)>()
+  for position, candidate in candidates {
+    if @judge(order, candidate) is not :approved { continue }
+    surplus = @couriers[candidate.courier].surplus() else fail :balance_out_of_range
+    able.push((position, direction * surplus))
   }
 
-  courier.stops = stops
-  @holders[order.id] = candidate.courier
-  :approved
+  able.sort_by(((_, cost)) => cost)
+  able.map(((position, _)) => position)
 }
 
 // Records cash that has changed hands. It has already happened, so it's recorded even if it takes
@@ -271,4 +298,20 @@ export fn Steward.advise(self, courier: Str, here: Place) -> Advice fails Proble
   found = @couriers.get(courier) else fail :unknown_courier
   errands.advise(found.ledger.cash, found.stops, found.terms, here, @cash_points)
     else fail :balance_out_of_range
+}
+
+// The whole state, for the dispatch service to store. It begins with a checksum, since a damaged
+// amount could otherwise load as a different one.
+export fn Steward.save(self) -> List<u8> {
+  claim Steward.load(result) == self
+
+  body = bytes.encode(self)
+  concat([crc.crc32(0, body).be_bytes(), body])
+}
+
+export fn Steward.load(snapshot: [u8]) -> Steward fails Problem {
+  checksum = snapshot.be32(0) else fail :bad_snapshot
+  body = snapshot[4..]
+  if crc.crc32(0, body) != checksum { fail :bad_snapshot }
+  bytes.try_decode<Steward>(body) else fail :bad_snapshot
 }

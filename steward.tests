@@ -234,3 +234,56 @@ test "a cash point that has closed isn't used" {
   expect steward.advise("ana", block(0)) == :no_cash_point(:deposit)
   expect steward.advise("carla", block(0)) fails :unknown_courier
 }
+
+test "a purchase goes to the courier with the most to drain, and a sale to the one with the least" {
+  steward = fleet(120)
+  expect steward.rank(order("a", purchase: 40), [beto, ana]) == [1, 0]
+  expect steward.rank(order("a", purchase: 40, collection: 45), [ana, beto]) == [1, 0]
+  expect steward.rank(order("a"), each([ana, beto], [beto, ana])) == [0, 1]
+}
+
+test "ranking goes by the end of each route, and by each courier's own target" {
+  var steward = fleet(120)
+  expect steward.offer(order("a", collection: 80), beto) == :approved
+  expect steward.rank(order("b", purchase: 40), [ana, beto]) == [1, 0]
+  steward.set_terms("beto", Terms { ..usual_terms, target: 70 })
+  expect steward.rank(order("b", purchase: 40), [beto, ana]) == [1, 0]
+}
+
+test "ranking leaves out those who would be refused" {
+  var steward = fleet(120)
+  expect steward.rank(order("a", purchase: 51), [beto, ana]) == [1]
+  expect steward.rank(order("a", collection: 81), [beto, ana]) == [0]
+  expect steward.rank(order("a"), [ana, Candidate { courier: "carla" }]) fails :unknown_courier
+  steward.cancel("a")
+  expect steward.rank(order("a"), [beto, ana]) == []
+}
+
+fn busy_fleet() -> Steward {
+  var steward = fleet(100)
+  steward.set_cash_points([bank(1)])
+  _ = steward.offer(order("a", purchase: 30), ana)
+  _ = steward.offer(order("b", collection: 30), beto)
+  _ = steward.report(by_ana(:pickup, "a", 30))
+  _ = steward.report(by_ana(:deposit, "n", 20))
+  steward.cancel("a")
+  steward
+}
+
+test "a restart forgets no notice, debt or order" {
+  var steward = Steward.load(busy_fleet().save())
+  expect steward == busy_fleet()
+  expect steward.report(by_ana(:deposit, "n", 20)) == :repeated
+  expect steward.debts("ana") == [Debt { order: "a", amount: 30 }]
+  expect steward.offer(order("b"), ana) == :taken
+}
+
+test "a snapshot that's damaged or cut short is refused" {
+  snapshot = busy_fleet().save()
+  for at in 0..snapshot.size {
+    var damaged = copy snapshot
+    damaged[at] ^= 1
+    expect Steward.load(damaged) fails :bad_snapshot
+    expect Steward.load(snapshot[..at]) fails :bad_snapshot
+  }
+}

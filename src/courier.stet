@@ -3,13 +3,20 @@
 import ./ledger { EntryKey, Ledger }
 import ./money { Pesos }
 import ./orders { Order, Placement }
-import ./route { Stop }
+import ./route { Stop, project }
 import ./terms { Terms }
 
 pub data Courier { terms: Terms, ledger: Ledger, stops: List<Stop> }
 
 pub fn Courier.new(terms: Terms, cash: Pesos) -> Courier {
   Courier { terms, ledger: Ledger.new(cash), stops: [] }
+}
+
+// How far above their target the courier will end their route. Returns none if that's too large to
+// count.
+pub fn Courier.surplus(self) -> Int? {
+  projected = try project(@ledger.cash, @stops)
+  projected[@stops.size] - @terms.target
 }
 
 // The route with an order added, at its end if there's no placement. Returns none if the placement

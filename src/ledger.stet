@@ -1,5 +1,6 @@
 // One courier's cash, and the reports that it's made of.
 
+import bytes { Bytes }
 import ./money { Balance, Pesos, max_balance }
 
 pub table EntryKind | is_inflow: Bool | is_notice: Bool {
@@ -21,6 +22,8 @@ pub type Ledger {
   // Each event is in the cash exactly once.
   claim @cash
     == @opening_cash + @entries.entry_list().sum(entry => effect(entry.key.kind, entry.value))
+
+pub Ledger is Bytes
 
 pub type LedgerProblem = conflict | out_of_range
 

@@ -131,6 +131,7 @@ var problems = [...]error{
 	C.steward_Problem_balance_out_of_range: ErrBalanceOutOfRange,
 	C.steward_Problem_not_theirs:           ErrNotTheirs,
 	C.steward_Problem_already_started:      ErrAlreadyStarted,
+	C.steward_Problem_bad_snapshot:         ErrBadSnapshot,
 }
 
 func goProblem[Union any](union *Union) error { return problems[*member[C.steward_Problem](union)] }

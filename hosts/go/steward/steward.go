@@ -7,10 +7,12 @@ package steward
 import "C"
 
 import (
+	"bytes"
 	_ "embed"
 	"fmt"
 	"runtime"
 	"sync"
+	"unsafe"
 )
 
 // Go's build cache doesn't look at an archive in LDFLAGS. Embedding it makes Go notice a new one.
@@ -50,7 +52,10 @@ func (s *Steward) run(args *arguments, call func() C.steward_TryStatus) error {
 	if args.err != nil {
 		return args.err
 	}
+	return try(call)
+}
 
+func try(call func() C.steward_TryStatus) error {
 	// The reason that a call stopped belongs to its thread.
 	runtime.LockOSThread()
 	defer runtime.UnlockOSThread()
@@ -140,6 +145,28 @@ func (s *Steward) Offer(order Order, candidate Candidate) (Verdict, error) {
 		return Verdict{}, goProblem(&result.anon0)
 	}
 	return goVerdict(member[C.steward_Verdict](&result.anon0)), nil
+}
+
+// Rank returns the candidates who could take an order, best first. An order that drains cash goes
+// to whoever will be furthest above their target, and one that adds cash to whoever will be furthest
+// below it. Ties keep their order. It reserves nothing, so an Offer may still be refused.
+func (s *Steward) Rank(order Order, candidates []Candidate) ([]Candidate, error) {
+	var args arguments
+	var result C.steward_IntListOrProblem
+	var cCandidates C.steward_CandidateSlice
+	cOrder := args.order(order)
+	cCandidates.data, cCandidates.size = cSlice(&args, candidates, args.candidate)
+	if err := s.read(&args, func() C.steward_TryStatus {
+		return C.steward_try_Steward_rank(nil, s.handle, cOrder, cCandidates, &result)
+	}); err != nil {
+		return nil, err
+	}
+	if result.kind != C.steward_IntListOrProblem_ok {
+		return nil, goProblem(&result.anon0)
+	}
+	positions := member[C.steward_IntList](&result.anon0)
+	defer C.steward_drop_IntList(positions)
+	return goSlice(&positions.data, positions.size, func(at *C.int64_t) Candidate { return candidates[*at] }), nil
 }
 
 // ReportPickup records the cash that a courier paid a restaurant, which may be zero.
@@ -241,4 +268,30 @@ func (s *Steward) Advise(courier string, here Place) (Advice, error) {
 	advice := member[C.steward_Advice](&result.anon0)
 	defer C.steward_drop_Advice(advice)
 	return goAdvice(advice), nil
+}
+
+// Save returns the whole state, for Load. Calls that change the Steward wait until it's done.
+func (s *Steward) Save() ([]byte, error) {
+	var snapshot C.steward_U8List
+	if err := s.read(&arguments{}, func() C.steward_TryStatus {
+		return C.steward_try_Steward_save(nil, s.handle, &snapshot)
+	}); err != nil {
+		return nil, err
+	}
+	defer C.steward_drop_U8List(&snapshot)
+	return bytes.Clone(unsafe.Slice((*byte)(snapshot.data), snapshot.size)), nil
+}
+
+// Load returns a Steward with the state that Save returned. Close it to free its memory.
+func Load(snapshot []byte) (*Steward, error) {
+	var result C.steward_StewardOrProblem
+	input := C.steward_Bytes{data: (*C.uint8_t)(unsafe.SliceData(snapshot)), size: C.size_t(len(snapshot))}
+	if err := try(func() C.steward_TryStatus { return C.steward_try_Steward_load(nil, input, &result) }); err != nil {
+		return nil, err
+	}
+	if result.kind != C.steward_StewardOrProblem_ok {
+		return nil, goProblem(&result.anon0)
+	}
+	handle := *member[C.steward_Steward](&result.anon0)
+	return &Steward{handle: &handle}, nil
 }

@@ -194,3 +194,27 @@ func TestAdvise(t *testing.T) {
 	fails(t, s.SetTerms("ana", Terms{Limit: 99_999}), nil)
 	equal(t, advice(), Advice{Action: Stuck, Breach: Breach{1, OverLimit, 10_001}})
 }
+
+func TestRank(t *testing.T) {
+	s := fleet(t, 120_000)
+	both := []Candidate{beto, ana}
+	equal(t, must(s.Rank(Order{ID: "a", Purchase: 40_000}, both)), []Candidate{ana, beto})
+	equal(t, must(s.Rank(Order{ID: "a", Collection: 90_000}, both)), []Candidate{beto})
+	equal(t, must(s.Rank(Order{ID: "a"}, nil)), nil)
+	fails(t, errorOf(s.Rank(Order{ID: "a"}, []Candidate{{Courier: "carla"}})), ErrUnknownCourier)
+}
+
+func TestSaveAndLoad(t *testing.T) {
+	s := fleet(t, 80_000)
+	must(s.Offer(Order{ID: "a", Purchase: 30_000}, ana))
+	must(s.ReportDeposit("ana", "n", 10_000))
+	snapshot := must(s.Save())
+	fails(t, errorOf(Load(snapshot[:len(snapshot)-1])), ErrBadSnapshot)
+	fails(t, errorOf(Load(nil)), ErrBadSnapshot)
+
+	restarted := must(Load(snapshot))
+	defer restarted.Close()
+	clear(snapshot)
+	equal(t, must(restarted.ReportDeposit("ana", "n", 10_000)), Repeated)
+	equal(t, must(restarted.Standing("ana")), must(s.Standing("ana")))
+}

@@ -155,6 +155,7 @@ var (
 	ErrBalanceOutOfRange = errors.New("steward: the courier's cash would be too large to count")
 	ErrNotTheirs         = errors.New("steward: the courier doesn't have that order")
 	ErrAlreadyStarted    = errors.New("steward: the courier has already started that order")
+	ErrBadSnapshot       = errors.New("steward: the snapshot is damaged, or isn't one")
 	ErrClosed            = errors.New("steward: closed")
 )
 
