@@ -72,7 +72,7 @@ pub type Steward {
   // No notice is in two couriers' cash.
   claim every id, courier in @couriers {
     every key, _ in courier.ledger.entries {
-      if key.kind.is_notice { @notices.get(key) == id }
+      if key.kind is :deposit | :change { @notices.get(key) == id }
     }
   }
 
@@ -83,6 +83,7 @@ pub type Steward {
     }
   }
 
+  // A cancellation is never undone.
   claim every method {
     every order in old @canceled { @canceled.has(order) }
   }
@@ -95,9 +96,14 @@ pub type Steward {
     }
   }
 
-Steward is Bytes
+  // Only a report moves a courier's cash.
+  claim every method except [report] {
+    every id, before in old @couriers {
+      @couriers.get(id) is some(after) and identical(after.ledger, before.ledger)
+    }
+  }
 
-pub fn Report.key(self) -> EntryKey { EntryKey { kind: @kind, reference: @reference } }
+Steward is Bytes
 
 // The amount that's in a courier's cash for an event, if it has been counted.
 pub spec fn Steward.counted(self, courier: Str, key: EntryKey) -> Int? {
@@ -109,17 +115,30 @@ export fn Steward.new() -> Steward {
 }
 
 export fn Steward.enroll(edit self, courier: Str, terms: Terms, cash: Pesos) fails Problem {
+  claim fails == (old @couriers).has(courier)
+  claim if succeeds {
+    @couriers.get(courier) is some(added) and added.ledger.cash == cash and added.terms == terms
+  }
+
   if @couriers.has(courier) { fail :already_enrolled }
   @couriers[courier] = Courier.new(terms, cash)
 }
 
 // Orders that were approved under the old terms stay on the route.
 export fn Steward.set_terms(edit self, courier: Str, terms: Terms) fails Problem {
+  claim if (old @couriers).get(courier) is some(before) {
+    succeeds and identical(@couriers.get(courier), some(Courier { ..before, terms }))
+  }
+
   edit found = @couriers.get(courier) else fail :unknown_courier
   found.terms = terms
 }
 
 export fn Steward.standing(self, courier: Str) -> Standing fails Problem {
+  claim if succeeds {
+    @couriers.get(courier) is some(shown) and result.cash == shown.ledger.cash
+  }
+
   found = @couriers.get(courier) else fail :unknown_courier
   projected = project(found.ledger.cash, found.stops) else fail :balance_out_of_range
   Standing {
@@ -192,7 +211,7 @@ export fn Steward.rank(self, order: Order, candidates: [Candidate]) -> List<Size
 // Records cash that has changed hands. It has already happened, so it's recorded even if it takes
 // the courier out of bounds.
 export fn Steward.report(edit self, report: Report) -> Receipt fails Problem {
-  spec key = report.key()
+  spec key = EntryKey { kind: report.kind, reference: report.reference }
 
   claim if fails or result is :repeated {
     identical(self, old self)
@@ -211,12 +230,12 @@ export fn Steward.report(edit self, report: Report) -> Receipt fails Problem {
   // A new event is never refused, whatever the courier's route and terms are.
   claim if (old @couriers).get(report.courier) is some(before)
       and not before.ledger.entries.has(key)
-      and not (report.kind.is_notice and (old @notices).has(key))
+      and not (report.kind is :deposit | :change and (old @notices).has(key))
       and -max_balance <= before.ledger.cash + effect(report.kind, report.amount) <= max_balance {
     succeeds and result is not :repeated
   }
 
-  event = report.key()
+  event = EntryKey { kind: report.kind, reference: report.reference }
   edit courier = @couriers.get(report.courier) else fail :unknown_courier
   if report.kind.is_notice and @notices.get(event) is some(owner) and owner != report.courier {
     fail :conflict
@@ -266,14 +285,9 @@ export fn Steward.debts(self, courier: Str) -> List<Debt> fails Problem {
   claim fails == not @couriers.has(courier)
   claim if succeeds {
     every order: Text, amount: Pesos {
-      result.count(debt => debt == Debt { order, amount })
-        == if amount > 0
-            and @canceled.has(order)
-            and @counted(courier, EntryKey { kind: :pickup, reference: order }) == amount {
-              1
-            } else {
-              0
-            }
+      paid = @counted(courier, EntryKey { kind: :pickup, reference: order })
+      is_owed = amount > 0 and paid == amount and @canceled.has(order)
+      result.count(debt => debt == Debt { order, amount }) == if is_owed { 1 } else { 0 }
     }
   }
 
