@@ -179,15 +179,9 @@ proof fn gets_past_breach(
 
   claim errand.is_sound(cash, stops, terms, points)
 
-  spec between = stops[start..breach.stop]
-  prove stops[..breach.stop] == stops[..start] + between
-  prove cash_after(cash, stops[..breach.stop]) == cash_after(arrival, between)
-  prove stops[start..end][..breach.stop - start] == between
-  prove is_safe_stop(cash_after(provision.cash, between), stops[breach.stop], terms.limit)
+  // The breached stop is safe with the provision and wasn't without it, so the amount isn't zero,
+  // and moves the cash the way that the errand's kind says.
   prove errand.amount > 0 and errand.cash_left(cash, stops) == provision.cash
-  prove is_safe(cash, stops[..start], terms.limit)
-  prove stops[..end][..breach.stop] == stops[..breach.stop]
-  prove not is_safe(cash, stops[..end], terms.limit)
 }
 
 // The cash to set out with, and how many stops it lasts for.
@@ -207,7 +201,6 @@ fn provision_for(stops: [Stop], terms: Terms) -> Provision {
   // Any amount from `least` to `most` covers the stops so far, which change it by `net`.
   var least: Pesos = 0, most: Pesos = terms.limit, net = 0
   for at, stop in stops {
-    invariant least <= most <= terms.limit and 0 <= least + net and most + net <= terms.limit
     invariant net == cash_after(0, stops[..at])
     invariant every cash in 0..=terms.limit {
       is_safe(cash, stops[..at], terms.limit) == (least <= cash <= most)

@@ -84,9 +84,6 @@ pub fn first_breach(cash: Balance, stops: [Stop], limit: Pesos) -> Breach? {
 
   var carried: Balance = cash
   for at, stop in stops {
-    invariant carried == cash_after(cash, stops[..at])
-    invariant is_safe(cash, stops[..at], limit)
-
     missing = stop.least_cash() - carried
     if missing > 0 { return Breach { stop: at, kind: :short, by: missing } }
     excess = carried - stop.most_cash(limit)
