@@ -8,7 +8,9 @@
 - **Paying a debt.** The spec only has it recorded. Debts are listed by order and never leave the
   list, so finance has to remember which ones it has paid.
 - **How late a repeat can come.** The spec gives no limit, so every order and notice is remembered
-  for good, and memory grows with them.
+  for good, and memory and snapshots grow with them.
+- **A pickup that's reported after its order was withdrawn.** It's counted as `Unplanned`, but is a
+  debt only if the order is canceled. If another courier delivers it, dispatch has to settle that.
 
 ## Rules that must always hold
 1. An order is approved only if my cash stays between zero and my limit at every stop that I have left.
@@ -16,5 +18,30 @@
    to the peso.
 3. A deposit notice that's sent twice counts once.
 4. If I paid for an order and it's canceled, I'm owed that money, whichever was reported first.
-5. I'm never sent to deposit money that I don't have or need for my next stops, or to collect more
-   than I may carry.
+5. I'm never sent to deposit money that I won't have, or to collect more than I may carry, and I'm
+   never sent at all if my own orders will put my cash right in time.
+
+## Other rules
+- The limit applies as a courier leaves each stop, so one who is over it now may take a purchase that
+  brings them back under at their next stop.
+- The change for a customer's bill has to be in hand on arrival. Denominations aren't tracked.
+- No approval counts on a debt, or on an errand that hasn't been reported yet.
+- Dispatch chooses where an order's stops go on the route. By default it's the end.
+- A report's amount replaces the planned one. It's counted even if it takes the cash out of bounds,
+  comes out of turn, or is for a stop that wasn't planned.
+- A stop stays on the route until it's reported, even if it moves no cash. One that was reported
+  before its offer isn't added.
+- A pickup or a handover counts once for each courier and order. Any repeat with another amount is
+  refused as a conflict, and so is a notice that comes back for another courier.
+- Ids are compared exactly, and can't be empty. Notices from different banks need different ids.
+  Deposits and change have separate ones.
+- A cancellation is final, and may come before the offer.
+- An order can't be withdrawn once the courier has reported one of its stops. Cancel it, and make a
+  new one.
+- An errand that can wait goes after the last stop, to the nearest point in a straight line.
+- An urgent errand ends the route as near the target as its stops allow. If two detours tie, the
+  earlier one wins, and then the point that's listed first. Only the next errand is advised.
+- Ranking puts first whoever will be furthest above their target if the order drains cash, and
+  furthest below it if the order adds cash. Ties keep dispatch's order. One unknown courier or bad
+  placement fails the whole ranking.
+- An amount is at most 10^12 pesos, which keeps sums from overflowing.
