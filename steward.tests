@@ -287,3 +287,12 @@ test "a snapshot that's damaged or cut short is refused" {
     expect Steward.load(snapshot[..at]) fails :bad_snapshot
   }
 }
+
+fn with_checksum(body: [u8]) -> List<u8> { concat([crc.crc32(0, body).be_bytes(), body]) }
+
+test "a snapshot with a good checksum is refused if it doesn't hold a steward" {
+  body = busy_fleet().save()[4..]
+  expect Steward.load(with_checksum(body)) == busy_fleet()
+  expect Steward.load(with_checksum(body[..each(0, body.size - 1)])) fails :bad_snapshot
+  expect Steward.load(with_checksum(body + [0])) fails :bad_snapshot
+}
