@@ -103,6 +103,32 @@ pub type Steward {
     }
   }
 
+  // Only `set_terms` changes a courier's terms.
+  claim every method except [set_terms] {
+    every id, before in old @couriers {
+      @couriers.get(id) is some(after) and after.terms == before.terms
+    }
+  }
+
+  // Only `cancel` makes an order canceled, so nothing else turns a pickup into a debt.
+  claim every method except [cancel] { identical(@canceled, old @canceled) }
+
+  // Only `enroll` adds a courier.
+  claim every method except [enroll] {
+    every id, _ in @couriers { (old @couriers).has(id) }
+  }
+
+  // Only `set_cash_points` changes where a courier may be sent.
+  claim every method except [set_cash_points] { @cash_points == old @cash_points }
+
+  // Only a report uses up a notice's id.
+  claim every method except [report] { identical(@notices, old @notices) }
+
+  // A call that fails has changed nothing.
+  claim every method {
+    if fails { identical(self, old self) }
+  }
+
 Steward is Bytes
 
 // The amount that's in a courier's cash for an event, if it has been counted.
@@ -110,15 +136,31 @@ pub spec fn Steward.counted(self, courier: Str, key: EntryKey) -> Int? {
   try (try @couriers.get(courier)).ledger.entries.get(key)
 }
 
+// Whether every courier but this one is just as they were, or still isn't enrolled.
+spec fn Steward.changed_only(self, courier: Str, before: Steward) -> Bool {
+  every other: Text {
+    other == courier or identical(@couriers.get(other), before.couriers.get(other))
+  }
+}
+
 export fn Steward.new() -> Steward {
+  claim result.couriers.is_empty() and result.holders.is_empty() and result.notices.is_empty()
+  claim result.canceled.is_empty() and result.cash_points.is_empty()
+
   Steward { couriers: Map(), holders: Map(), notices: Map(), canceled: Set(), cash_points: [] }
 }
 
 export fn Steward.enroll(edit self, courier: Str, terms: Terms, cash: Pesos) fails Problem {
   claim fails == (old @couriers).has(courier)
   claim if succeeds {
-    @couriers.get(courier) is some(added) and added.ledger.cash == cash and added.terms == terms
+    @couriers.get(courier) is some(added)
+      and added.ledger.cash == cash
+      and added.terms == terms
+      and added.ledger.entries.is_empty()
+      and added.stops.is_empty()
   }
+
+  claim @changed_only(courier, old self)
 
   if @couriers.has(courier) { fail :already_enrolled }
   @couriers[courier] = Courier.new(terms, cash)
@@ -128,7 +170,11 @@ export fn Steward.enroll(edit self, courier: Str, terms: Terms, cash: Pesos) fai
 export fn Steward.set_terms(edit self, courier: Str, terms: Terms) fails Problem {
   claim if (old @couriers).get(courier) is some(before) {
     succeeds and identical(@couriers.get(courier), some(Courier { ..before, terms }))
+  } else {
+    fails :unknown_courier
   }
+
+  claim @changed_only(courier, old self)
 
   edit found = @couriers.get(courier) else fail :unknown_courier
   found.terms = terms
@@ -160,6 +206,8 @@ export fn Steward.offer(edit self, order: Order, candidate: Candidate) -> Verdic
   } else {
     identical(self, old self)
   }
+
+  claim @changed_only(candidate.courier, old self)
 
   // An order that's free and safe is never refused.
   claim if (old @couriers).get(candidate.courier) is some(before)
@@ -223,9 +271,7 @@ export fn Steward.report(edit self, report: Report) -> Receipt fails Problem {
   }
 
   claim if succeeds { @counted(report.courier, key) == report.amount }
-  claim every other: Text {
-    other == report.courier or identical(@couriers.get(other), (old @couriers).get(other))
-  }
+  claim @changed_only(report.courier, old self)
 
   // A new event is never refused, whatever the courier's route and terms are.
   claim if (old @couriers).get(report.courier) is some(before)
@@ -259,7 +305,9 @@ export fn Steward.report(edit self, report: Report) -> Receipt fails Problem {
 
 // Cancels an order for good. It needn't have been offered yet.
 export fn Steward.cancel(edit self, order: Str) {
-  claim @canceled.has(order)
+  claim every id: Text {
+    @canceled.has(id) == (id == order or (old @canceled).has(id))
+  }
 
   @canceled.add(order)
   if @holders.get(order) is some(holder) and edit @couriers.get(holder) is some(courier) {
@@ -269,7 +317,7 @@ export fn Steward.cancel(edit self, order: Str) {
 
 // Takes back an order that a courier hasn't started, so that it can be offered again.
 export fn Steward.withdraw(edit self, courier: Str, order: Str) fails Problem {
-  claim if fails { identical(self, old self) }
+  claim @changed_only(courier, old self)
 
   edit found = @couriers.get(courier) else fail :unknown_courier
   if @holders.get(order) != courier { fail :not_theirs }
@@ -296,7 +344,11 @@ export fn Steward.debts(self, courier: Str) -> List<Debt> fails Problem {
 }
 
 // Replaces the cash points with those that are open now.
-export fn Steward.set_cash_points(edit self, points: [CashPoint]) { @cash_points = points }
+export fn Steward.set_cash_points(edit self, points: [CashPoint]) {
+  claim @cash_points == points
+
+  @cash_points = points
+}
 
 // Says what a courier who is at `here` should do about their cash. Advice reserves nothing, and no
 // offer counts on an errand until its notice is reported.
