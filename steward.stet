@@ -113,6 +113,15 @@ pub type Steward {
   // Only `cancel` makes an order canceled, so nothing else turns a pickup into a debt.
   claim every method except [cancel] { identical(@canceled, old @canceled) }
 
+  // No other call touches a route, or changes who has an order.
+  claim every method except [offer, report, cancel, withdraw] {
+    every id, before in old @couriers {
+      @couriers.get(id) is some(after) and after.stops == before.stops
+    }
+  }
+
+  claim every method except [offer, withdraw] { identical(@holders, old @holders) }
+
   // Only `enroll` adds a courier.
   claim every method except [enroll] {
     every id, _ in @couriers { (old @couriers).has(id) }
@@ -208,6 +217,13 @@ export fn Steward.offer(edit self, order: Order, candidate: Candidate) -> Verdic
   }
 
   claim @changed_only(candidate.courier, old self)
+  claim if succeeds and result is :approved {
+    not (old @holders).has(order.id) and @holders.get(order.id) == candidate.courier
+  }
+
+  claim every other: Text {
+    other == order.id or @holders.get(other) == (old @holders).get(other)
+  }
 
   // An order that's free and safe is never refused.
   claim if (old @couriers).get(candidate.courier) is some(before)
@@ -273,6 +289,18 @@ export fn Steward.report(edit self, report: Report) -> Receipt fails Problem {
   claim if succeeds { @counted(report.courier, key) == report.amount }
   claim @changed_only(report.courier, old self)
 
+  // It takes off its own stop, if that's on the route, and leaves the others in order.
+  claim if succeeds
+      and result is not :repeated
+      and (old @couriers).get(report.courier) is some(before)
+      and @couriers.get(report.courier) is some(after) {
+    if before.stops.find_where(stop => stop.is_made_by(key)) is some(at) {
+      after.stops == before.stops[..at] + before.stops[at + 1..] and result is :counted
+    } else {
+      after.stops == before.stops and (result is :unplanned) == (report.kind is :pickup | :handover)
+    }
+  }
+
   // A new event is never refused, whatever the courier's route and terms are.
   claim if (old @couriers).get(report.courier) is some(before)
       and not before.ledger.entries.has(key)
@@ -309,6 +337,12 @@ export fn Steward.cancel(edit self, order: Str) {
     @canceled.has(id) == (id == order or (old @canceled).has(id))
   }
 
+  // Every route loses just this order's stops, and keeps the others in order.
+  claim every id, before in old @couriers {
+    @couriers.get(id) is some(after)
+      and after.stops == before.stops.filter(stop => stop.order != order)
+  }
+
   @canceled.add(order)
   if @holders.get(order) is some(holder) and edit @couriers.get(holder) is some(courier) {
     courier.drop_order(order)
@@ -317,7 +351,24 @@ export fn Steward.cancel(edit self, order: Str) {
 
 // Takes back an order that a courier hasn't started, so that it can be offered again.
 export fn Steward.withdraw(edit self, courier: Str, order: Str) fails Problem {
+  claim succeeds
+    == ((old @couriers).has(courier)
+      and (old @holders).get(order) == courier
+      and (old self).counted(courier, EntryKey { kind: :pickup, reference: order }) is none
+      and (old self).counted(courier, EntryKey { kind: :handover, reference: order }) is none)
+
+  // The route loses just this order's stops, and keeps the others in order.
+  claim if succeeds {
+    (old @couriers).get(courier) is some(before)
+      and @couriers.get(courier) is some(after)
+      and after.stops == before.stops.filter(stop => stop.order != order)
+      and not @holders.has(order)
+  }
+
   claim @changed_only(courier, old self)
+  claim every other: Text {
+    other == order or @holders.get(other) == (old @holders).get(other)
+  }
 
   edit found = @couriers.get(courier) else fail :unknown_courier
   if @holders.get(order) != courier { fail :not_theirs }

@@ -26,12 +26,15 @@ pub fn Placement.fits(self, stop_count: Size) -> Bool {
 
 pub fn Order.pickup(self) -> Stop {
   claim result.order == @id and result.pays == @purchase and result.receives == 0
+  claim result.kind is :pickup and result.place == @restaurant
 
   Stop { order: @id, kind: :pickup, place: @restaurant, pays: @purchase, receives: 0 }
 }
 
 pub fn Order.handover(self) -> Stop {
-  claim result.order == @id and result.pays == @change and result.net() == @collection
+  claim result.order == @id and result.pays == @change
+  claim result.receives - result.pays == @collection
+  claim result.kind is :handover and result.place == @customer
 
   receives = @collection + @change
   Stop { order: @id, kind: :handover, place: @customer, pays: @change, receives }

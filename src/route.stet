@@ -28,8 +28,15 @@ pub spec fn is_safe(cash: Int, stops: [Stop], limit: Int) -> Bool {
   every i in 0..stops.size { is_safe_stop(cash_after(cash, stops[..i]), stops[i], limit) }
 }
 
+// Whether a report with this key says that the stop was made.
+pub spec fn Stop.is_made_by(self, key: EntryKey) -> Bool {
+  key.reference == @order and (@kind, key.kind) is (:pickup, :pickup) | (:handover, :handover)
+}
+
 // The report that completes this stop.
 pub fn Stop.key(self) -> EntryKey {
+  claim @is_made_by(result)
+
   EntryKey { kind: if @kind is :pickup { :pickup } else { :handover }, reference: @order }
 }
 
