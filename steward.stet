@@ -122,6 +122,12 @@ pub type Steward {
 
   claim every method except [offer, withdraw] { identical(@holders, old @holders) }
 
+  // No approval overlooks a stop that's still to come, or counts on one that won't be made. This
+  // isn't a claim on the state, because `load` would have to test that for every order ever given.
+  claim every method {
+    if (old self).has_true_routes() { @has_true_routes() }
+  }
+
   // Only `enroll` adds a courier.
   claim every method except [enroll] {
     every id, _ in @couriers { (old @couriers).has(id) }
@@ -145,6 +151,20 @@ pub spec fn Steward.counted(self, courier: Str, key: EntryKey) -> Int? {
   try (try @couriers.get(courier)).ledger.entries.get(key)
 }
 
+// Whether each courier's route has, once each, just the stops that they have yet to make for the
+// orders that they were given.
+spec fn Steward.has_true_routes(self) -> Bool {
+  (every _, holder in @holders { @couriers.has(holder) }) and every id, courier in @couriers {
+    every key: EntryKey {
+      is_due = key.kind is :pickup | :handover
+        and @holders.get(key.reference) == id
+        and not @canceled.has(key.reference)
+        and not courier.ledger.entries.has(key)
+      courier.stops.count(stop => stop.is_made_by(key)) == if is_due { 1 } else { 0 }
+    }
+  }
+}
+
 // Whether every courier but this one is just as they were, or still isn't enrolled.
 spec fn Steward.changed_only(self, courier: Str, before: Steward) -> Bool {
   every other: Text {
@@ -155,6 +175,7 @@ spec fn Steward.changed_only(self, courier: Str, before: Steward) -> Bool {
 export fn Steward.new() -> Steward {
   claim result.couriers.is_empty() and result.holders.is_empty() and result.notices.is_empty()
   claim result.canceled.is_empty() and result.cash_points.is_empty()
+  claim result.has_true_routes()
 
   Steward { couriers: Map(), holders: Map(), notices: Map(), canceled: Set(), cash_points: [] }
 }
@@ -421,6 +442,7 @@ export fn Steward.advise(self, courier: Str, here: Place) -> Advice fails Proble
 // amount could otherwise load as a different one.
 export fn Steward.save(self) -> List<u8> {
   claim Steward.load(result) == self
+  claim if @has_true_routes() { Steward.load(result).has_true_routes() }
 
   body = bytes.encode(self)
   concat([crc.crc32(0, body).be_bytes(), body])

@@ -61,7 +61,14 @@ pub fn Courier.complete_stop(edit self, key: EntryKey) -> Bool {
   true
 }
 
-pub fn Courier.drop_order(edit self, order: Str) { @stops.retain(stop => stop.order != order) }
+pub fn Courier.drop_order(edit self, order: Str) {
+  claim every key: EntryKey {
+    @stops.count(stop => stop.is_made_by(key))
+      == if key.reference == order { 0 } else { (old @stops).count(stop => stop.is_made_by(key)) }
+  }
+
+  @stops.retain(stop => stop.order != order)
+}
 
 pub fn Courier.has_started(self, order: Str) -> Bool {
   @ledger.entries.has(pickup_of(order))
