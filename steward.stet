@@ -11,7 +11,7 @@ import ./src/ledger { EntryKey, EntryKind, effect }
 import ./src/money { Balance, Pesos, max_balance }
 import ./src/orders { Order, Placement }
 import ./src/places { Place }
-import ./src/route { Breach, Stop, cash_after, first_breach, is_safe, project }
+import ./src/route { Breach, Stop, cash_after, first_breach, is_countable, is_safe, project }
 import ./src/terms { Terms }
 
 // A call that fails has changed nothing.
@@ -211,8 +211,17 @@ export fn Steward.set_terms(edit self, courier: Str, terms: Terms) fails Problem
 }
 
 export fn Steward.standing(self, courier: Str) -> Standing fails Problem {
+  claim succeeds
+    == (@couriers.get(courier) is some(shown) and is_countable(shown.ledger.cash, shown.stops))
   claim if succeeds {
-    @couriers.get(courier) is some(shown) and result.cash == shown.ledger.cash
+    @couriers.get(courier) is some(shown)
+      and result.cash == shown.ledger.cash
+      and result.terms == shown.terms
+      and result.stops == shown.stops
+      and result.projected.size == shown.stops.size
+      and every i, cash in result.projected {
+        cash == cash_after(result.cash, shown.stops[..i + 1])
+      }
   }
 
   found = @couriers.get(courier) else fail :unknown_courier
@@ -223,6 +232,15 @@ export fn Steward.standing(self, courier: Str) -> Standing fails Problem {
     stops: found.stops,
     projected: projected[1..],
   }
+}
+
+// Whether an offer names no courier, or puts a free order somewhere that isn't on their route.
+spec fn Steward.is_malformed(self, order: Order, candidate: Candidate) -> Bool {
+  courier = @couriers.get(candidate.courier) else return true
+  not @canceled.has(order.id)
+    and not @holders.has(order.id)
+    and candidate.placement is some(at)
+    and not 0 <= at.pickup_before <= at.handover_before <= courier.stops.size
 }
 
 // Adds an order to a courier's route, if their cash stays within bounds at every stop.
@@ -254,6 +272,22 @@ export fn Steward.offer(edit self, order: Order, candidate: Candidate) -> Verdic
       and not (old @canceled).has(order.id) {
     succeeds and result is :approved
   }
+
+  // A refusal gives a true reason.
+  claim if succeeds {
+    holder = (old @holders).get(order.id)
+    match result {
+      :approved => not (old @canceled).has(order.id)
+      :canceled => (old @canceled).has(order.id)
+      :already_theirs => holder == candidate.courier
+      :taken => holder is not none and holder != candidate.courier
+      :unsafe(breach) => (old @couriers).get(candidate.courier) is some(before)
+        and before.route_with(order, candidate.placement) is some(stops)
+        and first_breach(before.ledger.cash, stops, before.terms.limit) == breach
+    }
+  }
+
+  claim fails == (old self).is_malformed(order, candidate)
 
   verdict = @judge(order, candidate)
   if verdict is :approved {
@@ -309,6 +343,18 @@ export fn Steward.report(edit self, report: Report) -> Receipt fails Problem {
 
   claim if succeeds { @counted(report.courier, key) == report.amount }
   claim @changed_only(report.courier, old self)
+
+  // A repeat is called one, and is refused if it has another amount.
+  claim if (old self).counted(report.courier, key) is some(amount) {
+    if amount == report.amount { succeeds and result is :repeated } else { fails :conflict }
+  }
+
+  // It counts no other event, and uses up no other notice's id.
+  claim every other: EntryKey {
+    other == key
+      or (@counted(report.courier, other) == (old self).counted(report.courier, other)
+        and @notices.get(other) == (old @notices).get(other))
+  }
 
   // It takes off its own stop, if that's on the route, and leaves the others in order.
   claim if succeeds

@@ -28,6 +28,11 @@ pub spec fn is_safe(cash: Int, stops: [Stop], limit: Int) -> Bool {
   every i in 0..stops.size { is_safe_stop(cash_after(cash, stops[..i]), stops[i], limit) }
 }
 
+// Whether the cash stays small enough to count, all along the route.
+pub spec fn is_countable(cash: Int, stops: [Stop]) -> Bool {
+  every i in 0..=stops.size { -max_balance <= cash_after(cash, stops[..i]) <= max_balance }
+}
+
 // Whether a report with this key says that the stop was made.
 pub spec fn Stop.is_made_by(self, key: EntryKey) -> Bool {
   key.reference == @order and (@kind, key.kind) is (:pickup, :pickup) | (:handover, :handover)
