@@ -300,6 +300,9 @@ export fn Steward.offer(edit self, order: Order, candidate: Candidate) -> Verdic
 }
 
 fn Steward.judge(self, order: Order, candidate: Candidate) -> Verdict fails Problem {
+  claim fails == @is_malformed(order, candidate)
+  claim if succeeds { (result is :approved) == @can_take(order, candidate) }
+
   courier = @couriers.get(candidate.courier) else fail :unknown_courier
   if @canceled.has(order.id) { return :canceled }
   if @holders.get(order.id) is some(holder) {
@@ -311,13 +314,64 @@ fn Steward.judge(self, order: Order, candidate: Candidate) -> Verdict fails Prob
   :unsafe(breach)
 }
 
+// Whether an order is free, and would keep a candidate's cash within bounds.
+spec fn Steward.can_take(self, order: Order, candidate: Candidate) -> Bool {
+  @couriers.get(candidate.courier) is some(courier)
+    and not @canceled.has(order.id)
+    and not @holders.has(order.id)
+    and courier.route_with(order, candidate.placement) is some(stops)
+    and is_safe(courier.ledger.cash, stops, courier.terms.limit)
+}
+
+// How much a candidate's cash needs an order. It's more for a better choice.
+spec fn Steward.need_for(self, order: Order, candidate: Candidate) -> Int {
+  courier = @couriers.get(candidate.courier) else return 0
+  above_target = cash_after(courier.ledger.cash, courier.stops) - courier.terms.target
+  if order.purchase > order.collection { return above_target }
+  if order.purchase < order.collection { -above_target } else { 0 }
+}
+
 // The positions of the candidates who could take an order, best first. An order that drains cash
 // goes to whoever will be furthest above their target, and one that adds cash to whoever will be
 // furthest below it. Ties keep the caller's order.
 export fn Steward.rank(self, order: Order, candidates: [Candidate]) -> List<Size> fails Problem {
+  claim if succeeds {
+    (every position in result { position < candidates.size })
+      and every position, candidate in candidates {
+        result.has(position) == @can_take(order, candidate)
+      }
+  }
+
+  claim if succeeds {
+    every j in 0..result.size, i in 0..j {
+      first = @need_for(order, candidates[result[i]])
+      second = @need_for(order, candidates[result[j]])
+      first > second or (first == second and result[i] < result[j])
+    }
+  }
+
+  claim fails == any candidate in candidates {
+    @is_malformed(order, candidate)
+      or (@can_take(order, candidate)
+        and @couriers.get(candidate.courier) is some(courier)
+        and not is_countable(courier.ledger.cash, courier.stops))
+  }
+
   direction = (order.collection - order.purchase).sign()
   var able = List<(Size, Int)>()
   for position, candidate in candidates {
+    invariant every (at, cost) in able {
+      at < position
+        and @can_take(order, candidates[at])
+        and cost == -@need_for(order, candidates[at])
+    }
+
+    invariant every at in 0..position {
+      if @can_take(order, candidates[at]) { able.any(entry => entry.0 == at) }
+    }
+
+    invariant every j in 0..able.size, i in 0..j { able[i].0 < able[j].0 }
+
     if @judge(order, candidate) is not :approved { continue }
     surplus = @couriers[candidate.courier].surplus() else fail :balance_out_of_range
     able.push((position, direction * surplus))

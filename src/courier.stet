@@ -3,7 +3,7 @@
 import ./ledger { EntryKey, Ledger }
 import ./money { Pesos }
 import ./orders { Order, Placement }
-import ./route { Stop, project }
+import ./route { Stop, cash_after, is_countable, project }
 import ./terms { Terms }
 
 pub data Courier { terms: Terms, ledger: Ledger, stops: List<Stop> }
@@ -15,6 +15,9 @@ pub fn Courier.new(terms: Terms, cash: Pesos) -> Courier {
 // How far above their target the courier will end their route. Returns none if that's too large to
 // count.
 pub fn Courier.surplus(self) -> Int? {
+  claim (result is not none) == is_countable(@ledger.cash, @stops)
+  claim if result is some(surplus) { surplus == cash_after(@ledger.cash, @stops) - @terms.target }
+
   projected = try project(@ledger.cash, @stops)
   projected[@stops.size] - @terms.target
 }
