@@ -525,12 +525,16 @@ export fn Steward.set_cash_points(edit self, points: [CashPoint]) {
 // Says what a courier who is at `here` should do about their cash. Advice reserves nothing, and no
 // offer counts on an errand until its notice is reported.
 export fn Steward.advise(self, courier: Str, here: Place) -> Advice fails Problem {
+  claim succeeds
+    == (@couriers.get(courier) is some(advised)
+      and is_countable(advised.ledger.cash, advised.stops))
   claim if succeeds and @couriers.get(courier) is some(advised) {
     Courier { terms, ledger, stops } = advised
     is_fine = is_safe(ledger.cash, stops, terms.limit)
       and terms.low <= cash_after(ledger.cash, stops) <= terms.high
     (result is :carry_on) == is_fine
       and if result is :go(errand) { errand.is_sound(ledger.cash, stops, terms, @cash_points) }
+      and result.has_true_excuse(ledger.cash, stops, terms, @cash_points)
   }
 
   found = @couriers.get(courier) else fail :unknown_courier

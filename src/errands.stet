@@ -2,7 +2,9 @@
 
 import ./money { Balance, Pesos }
 import ./places { Place, detour }
-import ./route { Breach, Stop, cash_after, first_breach, is_safe, is_safe_stop, project }
+import ./route {
+  Breach, Stop, cash_after, first_breach, is_countable, is_safe, is_safe_stop, project,
+}
 import ./terms { Terms }
 
 pub data CashPoint { id: Text, place: Place, takes_deposits: Bool, gives_change: Bool }
@@ -56,6 +58,8 @@ pub fn advise(
   }
 
   claim if result is some(:go(errand)) { errand.is_sound(cash, stops, terms, points) }
+  claim if result is some(advice) { advice.has_true_excuse(cash, stops, terms, points) }
+  claim (result is not none) == is_countable(cash, stops)
 
   projected = try project(cash, stops)
   trip = Trip { here, stops, projected }
@@ -104,6 +108,34 @@ pub spec fn Errand.is_sound(
     }
 }
 
+// What has to be true if a courier who needs an errand isn't sent on one.
+pub spec fn Advice.has_true_excuse(
+  self,
+  cash: Balance,
+  stops: [Stop],
+  terms: Terms,
+  points: [CashPoint],
+) -> Bool {
+  match self {
+    :carry_on | :go(_) => true
+    :stuck(breach) => first_breach(cash, stops, terms.limit) == breach
+      and every carried in 0..=terms.limit {
+        not is_safe_stop(carried, stops[breach.stop], terms.limit)
+      }
+    :no_cash_point(kind) => {
+      has_too_much = if first_breach(cash, stops, terms.limit) is some(breach) {
+        breach.kind is :over_limit
+      } else {
+        cash_after(cash, stops) > terms.high
+      }
+
+      (kind is :deposit) == has_too_much and every point in points {
+        not if has_too_much { point.takes_deposits } else { point.gives_change }
+      }
+    }
+  }
+}
+
 type Trip { here: Place, stops: [Stop], projected: [Balance] }
   where projected.size == stops.size + 1
 
@@ -129,6 +161,7 @@ fn Trip.errand_before(self, breach: Breach, terms: Terms, points: [CashPoint]) -
   proved require first_breach(cash, @stops, terms.limit) == breach
   claim result is not :carry_on
   claim if result is :go(errand) { errand.is_sound(cash, @stops, terms, points) }
+  claim result.has_true_excuse(cash, @stops, terms, points)
 
   // An errand just before the breach has the fewest stops to satisfy, so none can cover more.
   covered_until = breach.stop + provision_for(@stops[breach.stop..], terms).stops_covered
@@ -138,6 +171,9 @@ fn Trip.errand_before(self, breach: Breach, terms: Terms, points: [CashPoint]) -
   var best: Errand? = none, shortest = Int.max_value()
   for before_stop in 0..breach.stop + 1 {
     invariant if best is some(errand) { errand.is_sound(cash, @stops, terms, points) }
+
+    invariant if before_stop > breach.stop { best is not none }
+    invariant if best is none { shortest == Int.max_value() }
 
     provision = provision_for(@stops[before_stop..], terms)
     if before_stop + provision.stops_covered < covered_until { continue }
