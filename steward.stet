@@ -533,8 +533,12 @@ export fn Steward.advise(self, courier: Str, here: Place) -> Advice fails Proble
     is_fine = is_safe(ledger.cash, stops, terms.limit)
       and terms.low <= cash_after(ledger.cash, stops) <= terms.high
     (result is :carry_on) == is_fine
-      and if result is :go(errand) { errand.is_sound(ledger.cash, stops, terms, @cash_points) }
       and result.has_true_excuse(ledger.cash, stops, terms, @cash_points)
+      and if result is :go(errand) {
+        errand.is_sound(ledger.cash, stops, terms, @cash_points)
+          and errand.goes_furthest(ledger.cash, stops, terms.limit)
+          and errand.is_nearest(here, stops, @cash_points)
+      }
   }
 
   found = @couriers.get(courier) else fail :unknown_courier

@@ -58,6 +58,10 @@ pub fn advise(
   }
 
   claim if result is some(:go(errand)) { errand.is_sound(cash, stops, terms, points) }
+  claim if result is some(:go(errand)) {
+    errand.goes_furthest(cash, stops, terms.limit) and errand.is_nearest(here, stops, points)
+  }
+
   claim if result is some(advice) { advice.has_true_excuse(cash, stops, terms, points) }
   claim (result is not none) == is_countable(cash, stops)
 
@@ -106,6 +110,27 @@ pub spec fn Errand.is_sound(
     } else {
       @before_stop == stops.size and left == terms.target
     }
+}
+
+// Whether no other errand, of any amount and before any stop, would get the courier further.
+pub spec fn Errand.goes_furthest(self, cash: Int, stops: [Stop], limit: Int) -> Bool {
+  every end in @before_stop..=stops.size, start in 0..=end, other in 0..=limit {
+    if is_safe(cash, stops[..start], limit) and is_safe(other, stops[start..end], limit) {
+      is_safe(@cash_left(cash, stops), stops[@before_stop..end], limit)
+    }
+  }
+}
+
+// Whether no point that offers the errand is less out of the way, on the errand's leg of the route.
+pub spec fn Errand.is_nearest(self, here: Place, stops: [Stop], points: [CashPoint]) -> Bool {
+  from = stops.get(@before_stop - 1)?.place else here
+  to = stops.get(@before_stop)?.place
+  every other in points {
+    is_rival = if @kind is :deposit { other.takes_deposits } else { other.gives_change }
+    if is_rival {
+      detour(from, @point.place, to) <= detour(from, other.place, to)
+    }
+  }
 }
 
 // What has to be true if a courier who needs an errand isn't sent on one.
@@ -161,6 +186,10 @@ fn Trip.errand_before(self, breach: Breach, terms: Terms, points: [CashPoint]) -
   proved require first_breach(cash, @stops, terms.limit) == breach
   claim result is not :carry_on
   claim if result is :go(errand) { errand.is_sound(cash, @stops, terms, points) }
+  claim if result is :go(errand) {
+    errand.goes_furthest(cash, @stops, terms.limit) and errand.is_nearest(@here, @stops, points)
+  }
+
   claim result.has_true_excuse(cash, @stops, terms, points)
 
   // An errand just before the breach has the fewest stops to satisfy, so none can cover more.
@@ -171,6 +200,10 @@ fn Trip.errand_before(self, breach: Breach, terms: Terms, points: [CashPoint]) -
   var best: Errand? = none, shortest = Int.max_value()
   for before_stop in 0..breach.stop + 1 {
     invariant if best is some(errand) { errand.is_sound(cash, @stops, terms, points) }
+
+    invariant if best is some(errand) {
+      errand.goes_furthest(cash, @stops, terms.limit) and errand.is_nearest(@here, @stops, points)
+    }
 
     invariant if before_stop > breach.stop { best is not none }
     invariant if best is none { shortest == Int.max_value() }
@@ -184,6 +217,7 @@ fn Trip.errand_before(self, breach: Breach, terms: Terms, points: [CashPoint]) -
       amount = (provision.cash - @projected[before_stop]).abs()
       errand = Errand { kind, amount, point, before_stop, is_urgent: true }
       proof gets_past_breach(errand, provision, breach, cash, @stops, terms, points)
+      proof covers_the_most(errand, breach.stop, covered_until, cash, @stops, terms.limit)
       best = errand
       shortest = length
     }
@@ -218,6 +252,75 @@ proof fn gets_past_breach(
   // The breached stop is safe with the provision and wasn't without it, so the amount isn't zero,
   // and moves the cash the way that the errand's kind says.
   prove errand.amount > 0 and errand.cash_left(cash, stops) == provision.cash
+}
+
+// An errand that comes before the breach has to get through the same stops as one made just there.
+proof fn covers_the_most(
+  errand: Errand,
+  breach_at: Size,
+  until: Int,
+  cash: Int,
+  stops: [Stop],
+  limit: Int,
+) {
+  require errand.before_stop <= breach_at < until <= stops.size
+  require not is_safe(cash, stops[..breach_at + 1], limit)
+  require is_safe(errand.cash_left(cash, stops), stops[errand.before_stop..until], limit)
+  require if until < stops.size {
+    every carried in 0..=limit { not is_safe(carried, stops[breach_at..until + 1], limit) }
+  }
+
+  claim errand.goes_furthest(cash, stops, limit)
+
+  prove every end in errand.before_stop..=stops.size, start in 0..=end, other in 0..=limit {
+    if is_safe(cash, stops[..start], limit) and is_safe(other, stops[start..end], limit) {
+      is_safe(errand.cash_left(cash, stops), stops[errand.before_stop..end], limit)
+    }
+  } by {
+    prove start <= breach_at
+    if end > until {
+      safe_in_part(other, stops, start, breach_at, until + 1, end, limit)
+    } else {
+      safe_in_part(
+        errand.cash_left(cash, stops),
+        stops,
+        errand.before_stop,
+        errand.before_stop,
+        end,
+        until,
+        limit,
+      )
+    }
+  }
+}
+
+// If the stops from `start` to `end` are safe, so are those from `from` to `to`, which lie inside.
+proof fn safe_in_part(
+  cash: Int,
+  stops: [Stop],
+  start: Int,
+  from: Int,
+  to: Int,
+  end: Int,
+  limit: Int,
+) {
+  spec arrival = cash_after(cash, stops[start..from])
+
+  require 0 <= start <= from <= to <= end <= stops.size
+  require is_safe(cash, stops[start..end], limit)
+
+  claim is_safe(arrival, stops[from..to], limit)
+  claim from == start or 0 <= arrival <= limit
+
+  prove every i in 0..to - from {
+    is_safe_stop(cash_after(arrival, stops[from..to][..i]), stops[from..to][i], limit)
+  } by {
+    prove is_safe_stop(
+      cash_after(cash, stops[start..end][..from - start + i]),
+      stops[start..end][from - start + i],
+      limit,
+    )
+  }
 }
 
 // The cash to set out with, and how many stops it lasts for.
