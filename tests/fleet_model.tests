@@ -3,8 +3,9 @@
 
 import /steward { Candidate, Report, Steward }
 import /src/ledger { EntryKind }
+import /src/money { Pesos }
 import /src/orders { Placement }
-import /src/samples { order }
+import /src/samples { block, order }
 import /src/terms { Terms }
 
 // There are few ids and amounts, so that steps often meet each other and the bounds.
@@ -12,6 +13,16 @@ type Who = ana | beto
 type Id = a | b | c | d
 type Amount = Int where 0 <= it <= 6
 type Position = Int where 0 <= it <= 4
+
+table Grade | low: Amount | target: Amount | high: Pesos | limit: Pesos {
+  usual     | 2           | 5              | 8           | 10
+  tight     | 0           | 1              | 3           | 6
+  wide      | 4           | 6              | 12          | 15
+}
+
+fn Grade.terms(self) -> Terms {
+  Terms { low: @low, target: @target, high: @high, limit: @limit }
+}
 
 data Proposal {
   who: Who,
@@ -24,18 +35,28 @@ data Proposal {
 
 data Event { who: Who, kind: EntryKind, id: Id, amount: Amount }
 
-type Step = offer(Proposal) | report(Event) | cancel(Id) | withdraw(Who, Id) | restart
+type Step =
+  | offer(Proposal)
+  | report(Event)
+  | cancel(Id)
+  | withdraw(Who, Id)
+  | set_terms(Who, Grade)
+  | restart
 
 data Visit { who: Who, kind: EntryKind, id: Id, gain: Int, change: Int }
 
 const opening_cash = 5
-const limit = 10
 
 type Model {
   events: List<Event> = [],
   visits: List<Visit> = [],
   given: List<(Who, Id)> = [],
   canceled: List<Id> = [],
+  grades: List<(Who, Grade)> = [],
+}
+
+fn Model.grade(self, who: Who) -> Grade {
+  if @grades.last_where(set => set.0 == who) is some(set) { set.1 } else { :usual }
 }
 
 fn Model.cash(self, who: Who) -> Int {
@@ -49,6 +70,38 @@ fn Model.route(self, who: Who) -> List<Visit> { @visits.filter(visit => visit.wh
 
 fn Model.has_seen(self, who: Who, kind: EntryKind, id: Id) -> Bool {
   @events.any(event => (event.who, event.kind, event.id) == (who, kind, id))
+}
+
+fn Model.can_make(self, who: Who, route: [Visit]) -> Bool {
+  var cash = @cash(who)
+  for visit in route {
+    if visit.change > 0 and cash < visit.change { return false }
+    cash += visit.gain
+    if cash < 0 or cash > @grade(who).limit { return false }
+  }
+
+  true
+}
+
+fn Model.final_cash(self, who: Who) -> Int { @cash(who) + @route(who).sum(visit => visit.gain) }
+
+fn Model.may_carry_on(self, who: Who) -> Bool {
+  @can_make(who, @route(who)) and @grade(who).low <= @final_cash(who) <= @grade(who).high
+}
+
+// Those who would be approved, with the best first.
+fn Model.rank(self, proposal: Proposal) -> List<Who> {
+  var able = List<Who>()
+  for who in Who.all {
+    var trial = copy self
+    if trial.offer(Proposal { ..proposal, who, at: none }) == "approved" { able.push(who) }
+  }
+
+  [first, second] = able[..] else return able
+  lead = (@final_cash(second) - @grade(second).target) - (@final_cash(first) - @grade(first).target)
+  is_second_better = (proposal.purchase > proposal.collection and lead > 0)
+    or (proposal.purchase < proposal.collection and lead < 0)
+  if is_second_better { [second, first] } else { [first, second] }
 }
 
 fn Model.offer(edit self, proposal: Proposal) -> Text {
@@ -80,12 +133,7 @@ fn Model.offer(edit self, proposal: Proposal) -> Text {
   }
 
   route.retain(visit => not @has_seen(who, visit.kind, visit.id))
-  var cash = @cash(who)
-  for visit in route {
-    if visit.change > 0 and cash < visit.change { return "unsafe" }
-    cash += visit.gain
-    if cash < 0 or cash > limit { return "unsafe" }
-  }
+  if not @can_make(who, route) { return "unsafe" }
 
   @visits = @visits.filter(visit => visit.who != who) + route
   @given.push((who, id))
@@ -137,6 +185,11 @@ fn offer(edit real: Steward, proposal: Proposal) -> Text {
   if verdict is :unsafe(_) { "unsafe" } else { "{verdict}" }
 }
 
+fn rank(real: Steward, proposal: Proposal) -> List<Who> {
+  offered = order(proposal.id.name, proposal.purchase, proposal.collection, proposal.change)
+  real.rank(offered, Who.all.map(who => Candidate { courier: who.name })).map(at => Who.all[at])
+}
+
 fn report(edit real: Steward, event: Event) -> Text {
   Event { who, kind, id, amount } = event
   receipt = real.report(Report {
@@ -156,17 +209,22 @@ fn withdraw(edit real: Steward, who: Who, id: Id) -> Text {
   "withdrawn"
 }
 
-test "the steward agrees with a plain model" (steps: List<Step>) {
+fn compare(steps: [Step]) {
   var real = Steward.new(), model = Model {}
-  for who in Who.all {
-    real.enroll(who.name, Terms { low: 2, target: 5, high: 8, limit }, opening_cash)
-  }
+  for who in Who.all { real.enroll(who.name, Grade.usual.terms(), opening_cash) }
 
   for step in steps {
     match step {
-      :offer(proposal) => expect offer(edit real, proposal) == model.offer(proposal)
+      :offer(proposal) => {
+        expect rank(real, proposal) == model.rank(proposal)
+        expect offer(edit real, proposal) == model.offer(proposal)
+      }
       :report(event) => expect report(edit real, event) == model.report(event)
       :withdraw(who, id) => expect withdraw(edit real, who, id) == model.withdraw(who, id)
+      :set_terms(who, grade) => {
+        real.set_terms(who.name, grade.terms())
+        model.grades.push((who, grade))
+      }
       :restart => real = Steward.load(real.save())
       :cancel(id) => {
         real.cancel(id.name)
@@ -177,9 +235,24 @@ test "the steward agrees with a plain model" (steps: List<Step>) {
     for who in Who.all {
       standing = real.standing(who.name)
       expect standing.cash == model.cash(who)
+      expect standing.terms == model.grade(who).terms()
+      expect (real.advise(who.name, block(0)) is :carry_on) == model.may_carry_on(who)
       expect standing.stops.map(stop => "{stop.kind} {stop.order} {stop.receives - stop.pays}")
         == model.route(who).map(visit => "{visit.kind} {visit.id} {visit.gain}")
       expect real.debts(who.name).map(debt => (debt.order, Int(debt.amount))) == model.debts(who)
     }
   }
+}
+
+test "the steward agrees with a plain model" (steps: List<Step>) { compare(steps) }
+
+// Generated steps soon cancel every order, so this tries each step on routes that are still full.
+test "the steward agrees with the model when its routes are busy" (steps: List<Step>) {
+  start: List<Step> = [
+    :offer(Proposal { who: :ana, id: :a, purchase: 3, collection: 4, change: 1, at: none }),
+    :offer(Proposal { who: :ana, id: :b, purchase: 1, collection: 2, change: 0, at: (1, 2) }),
+    :offer(Proposal { who: :beto, id: :c, purchase: 0, collection: 5, change: 2, at: none }),
+  ]
+
+  compare(start + steps)
 }
