@@ -277,19 +277,8 @@ proof fn covers_the_most(
       is_safe(errand.cash_left(cash, stops), stops[errand.before_stop..end], limit)
     }
   } by {
-    prove start <= breach_at
     if end > until {
       safe_in_part(other, stops, start, breach_at, until + 1, end, limit)
-    } else {
-      safe_in_part(
-        errand.cash_left(cash, stops),
-        stops,
-        errand.before_stop,
-        errand.before_stop,
-        end,
-        until,
-        limit,
-      )
     }
   }
 }
@@ -311,16 +300,6 @@ proof fn safe_in_part(
 
   claim is_safe(arrival, stops[from..to], limit)
   claim from == start or 0 <= arrival <= limit
-
-  prove every i in 0..to - from {
-    is_safe_stop(cash_after(arrival, stops[from..to][..i]), stops[from..to][i], limit)
-  } by {
-    prove is_safe_stop(
-      cash_after(cash, stops[start..end][..from - start + i]),
-      stops[start..end][from - start + i],
-      limit,
-    )
-  }
 }
 
 // The cash to set out with, and how many stops it lasts for.
