@@ -49,10 +49,18 @@ pub fn Stop.net(self) -> Int { @receives - @pays }
 
 // The least that a courier can arrive with. It's negative where the stop only brings cash in.
 pub fn Stop.least_cash(self) -> Int {
+  claim every cash: Balance {
+    (cash >= result) == ((@pays == 0 or @pays <= cash) and cash - @pays + @receives >= 0)
+  }
+
   if @pays > 0 { @pays } else { -@receives }
 }
 
-pub fn Stop.most_cash(self, limit: Pesos) -> Int { limit - @net() }
+pub fn Stop.most_cash(self, limit: Pesos) -> Int {
+  claim result - @pays + @receives == limit
+
+  limit - @net()
+}
 
 // The cash now, and then after each stop. Returns none if it would be too large to count.
 pub fn project(cash: Balance, stops: [Stop]) -> List<Balance>? {
@@ -90,7 +98,7 @@ pub fn first_breach(cash: Balance, stops: [Stop], limit: Pesos) -> Breach? {
     arrival = cash_after(cash, stops[..breach.stop])
     match breach.kind {
       :short => arrival + breach.by == stops[breach.stop].least_cash()
-      :over_limit => arrival + stops[breach.stop].net() - breach.by == limit
+      :over_limit => cash_after(cash, stops[..breach.stop + 1]) - breach.by == limit
     }
   }
 
