@@ -296,3 +296,21 @@ test "a snapshot with a good checksum is refused if it doesn't hold a steward" {
   expect Steward.load(with_checksum(body[..each(0, body.size - 1)])) fails :bad_snapshot
   expect Steward.load(with_checksum(body + [0])) fails :bad_snapshot
 }
+
+test "a snapshot with a good checksum is refused if it contradicts itself" {
+  var steward = fleet(50)
+  _ = steward.offer(order("waiting"), ana)
+  _ = steward.report(by_ana(:deposit, "notice", 10))
+  steward.enroll("carla", usual_terms, 0x4567)
+  steward.cancel("Waiting")
+  var body = copy steward.save()[4..]
+  expect Steward.load(with_checksum(body)) == steward
+
+  // Carla's cash, the notice and the order are each saved more than once, and this changes just one
+  // copy. Changing "Waiting" instead cancels the order that's on Ana's route.
+  carla_cash = u16(0x4567).le_bytes()
+  part = each(carla_cash[..], "notice".bytes, "waiting".bytes, "Waiting".bytes)
+  at = body.find_bytes(part) else panic("it was saved")
+  body[at] ^= 0x20
+  expect Steward.load(with_checksum(body)) fails :bad_snapshot
+}
