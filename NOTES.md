@@ -20,13 +20,18 @@
 4. If I paid for an order and it's canceled, I'm owed that money, whichever was reported first.
 5. I'm never sent to deposit money that I won't have, or to collect more than I may carry, and I'm
    never sent at all if my own orders will put my cash right in time.
+6. My route has just the stops that I still have to make, once each and in the order that dispatch
+   gave them, and my terms change only when they're set.
+7. An upgrade loses nothing: every build loads the snapshots that earlier ones saved.
 
 ## Other rules
 - The limit applies as a courier leaves each stop, so one who is over it now may take a purchase that
   brings them back under at their next stop.
 - The change for a customer's bill has to be in hand on arrival. Denominations aren't tracked.
 - No approval counts on a debt, or on an errand that hasn't been reported yet.
-- Dispatch chooses where an order's stops go on the route. By default it's the end.
+- Dispatch chooses where an order's stops go on the route. By default it's the end. A placement that's
+  off the route, or has the handover first, is refused. It isn't looked at if the order is already
+  canceled or given out.
 - A report's amount replaces the planned one. It's counted even if it takes the cash out of bounds,
   comes out of turn, or is for a stop that wasn't planned.
 - A stop stays on the route until it's reported, even if it moves no cash. One that was reported

@@ -47,26 +47,66 @@ A simulated city of 10,000 couriers, 2,000 cash points and a million orders took
 with all its calls. Its snapshot was 72 MB, and took 0.4 s to save and 0.7 s to load.
 
 ## What's proved
+**Orders and routes**
 - An order is approved only if the courier can pay at every remaining stop, and leaves each with
-  between zero and their limit. A refusal changes nothing. An order that's safe, placed on the route,
-  and neither given out nor canceled is always approved.
+  between zero and their limit. An order that's safe, placed on the route, and neither given out nor
+  canceled is always approved. A refusal gives a true reason, and changes nothing.
+- A courier's route has, once each, just the stops that they haven't reported for the orders that
+  they were given and that aren't canceled or withdrawn. `Standing` shows it, with the cash after
+  each stop.
+- A report, a cancellation or a withdrawal takes off just its own stops, and leaves the others in
+  order. An approval adds its stops where it was told to. Nothing else touches a route.
+- An order can be withdrawn just when it's that courier's and they have reported neither stop.
+- Only `SetTerms` changes a courier's terms, and only those of the courier that it names.
+- `Rank` lists just the candidates who would be approved, once each, in the order that NOTES.md gives.
+
+**Cash and debts**
 - A courier's cash is what they were enrolled with, plus each reported handover and collection of
-  change, less each pickup and deposit. Nothing else moves it.
-- A deposit notice is counted once, and for one courier. A repeat changes nothing. A new report
-  for an enrolled courier is always counted, short of a balance of 10^18 pesos.
+  change, less each pickup and deposit. Nothing else moves it, and a report counts no other event.
+- A deposit notice is counted once, and for one courier. A repeat changes nothing, and is refused if
+  it has another amount. A new report for an enrolled courier is always counted, short of a balance
+  of 10^18 pesos.
 - A courier's debts are exactly what they paid at the pickups of canceled orders, each listed once.
   No pickup or cancellation is ever forgotten, so it doesn't matter which came first.
-- A courier is told to carry on just when their route is safe and ends between their two marks.
-- An errand goes to a listed point that offers it, comes before the first unsafe stop, and leaves the
-  courier between zero and their limit. An urgent one gets them safely past that stop, and any other
-  brings them to their target.
-- A snapshot loads as the state that was saved.
+- Only `Cancel` makes an order canceled, and only the one that it names.
+
+**Advice**
+- An enrolled courier always gets advice, short of a balance of 10^18 pesos on their route. They're
+  told to carry on just when the route is safe and ends between their two marks.
+- An errand goes to a point from the last `SetCashPoints` that offers it, and no such point is a
+  shorter detour on that leg of the route, on a flat map. It comes before the first unsafe stop, and
+  leaves the courier between zero and their limit.
+- An urgent errand gets them safely past that stop, and through as many more as any one errand could.
+  Any other comes after the last stop, and brings them to their target.
+- `Stuck` means that no cash from zero to the limit would make the first unsafe stop safe, and
+  `NoCashPoint` that no point offers the errand that's needed.
+
+**Every call**
+- A call that would change the state, and fails, has changed nothing.
+- A snapshot loads, in the build that saved it, as the state that was saved.
 - No call with valid arguments panics. Running out of memory isn't covered.
 
+## Where the proofs stop
+- They're about the Stet library, one call at a time, and not the Go package around it.
+- An approval is judged once. A later cancellation, withdrawal, report or change of terms can make the
+  route unsafe, and it's for dispatch to call `Advise` then.
+- That a route has just the stops that are due is proved for a Steward that began with `New`, and was
+  only ever loaded from what `Save` returned. `Load` doesn't check it.
+- The rules about what only one call may change cover each method of Steward, including any that's
+  added. A function in steward.stet that isn't a method could go around them. None does.
+
 ## What's only tested
-- That reports, cancellations and withdrawals take the right stops off a route, against a plain model.
-- That an urgent errand covers as many stops as any could, by the shortest detour, and that `Stuck`
-  means that none would help. That's compared with a search of every errand on small routes.
-- Ranking, distances, the nearest point for an errand that can wait, `NoCashPoint`, and refusing a
-  damaged snapshot.
-- The Go package, including its locking. It checks each argument's range at run time.
+- That snapshots from earlier builds still load, with the files in tests/snapshots/, and that a
+  damaged one is refused.
+- Which leg of the route an urgent errand is on, against a search of every errand on small routes.
+  Which amount it moves if several would do, and how ties between points are broken.
+- The order that debts are listed in, and that a restart keeps it. Which error most refused calls
+  give, and that an order that's both canceled and given out is called `Canceled`. A plain model
+  checks these over generated steps, along with cash, terms, routes and ranking.
+- The Go package: that each value reaches the library and comes back as it was given, that each method
+  takes the right lock, and that goroutines can share a Steward.
+
+## What's checked at run time
+- The Go package checks each argument's range before the library sees it.
+- `Load` checks a snapshot's checksum and ranges, that each courier's cash adds up, that no notice is
+  in two couriers' cash, and that no stop is for an order that's canceled or isn't that courier's.
