@@ -227,6 +227,23 @@ test "when a draining purchase is canceled, the courier is sent to deposit inste
   expect steward.advise("ana", block(1)) == :carry_on
 }
 
+test "a courier with too much for a purchase that's larger than their limit is sent to deposit" {
+  var steward = fleet(190)
+  steward.set_cash_points([bank(1)])
+  expect steward.offer(order("a", purchase: 110), ana) == :approved
+  steward.set_terms("ana", Terms { low: 10, target: 20, high: 50, limit: 60 })
+  expect steward.advise("ana", block(0)) == :go(errands.Errand {
+    kind: :deposit,
+    amount: 60,
+    point: bank(1),
+    before_stop: 0,
+    is_urgent: true,
+  })
+
+  _ = steward.report(by_ana(:deposit, "n", 60))
+  expect steward.advise("ana", block(1)) == :carry_on
+}
+
 test "a cash point that has closed isn't used" {
   var steward = fleet(180)
   steward.set_cash_points([bank(1)])
