@@ -143,8 +143,9 @@ pub spec fn Advice.has_true_excuse(
 ) -> Bool {
   match self {
     :carry_on | :go(_) => true
+    // Neither a deposit of any size would help, nor change up to the limit.
     :stuck(breach) => first_breach(cash, stops, terms.limit) == breach
-      and every carried in 0..=terms.limit {
+      and every carried in 0..=max(cash_after(cash, stops[..breach.stop]), terms.limit) {
         not is_safe_stop(carried, stops[breach.stop], terms.limit)
       }
     :no_cash_point(kind) => {
