@@ -75,11 +75,12 @@ with all its calls. Its snapshot was 72 MB, and took 0.4 s to save and 0.7 s to 
   told to carry on just when the route is safe and ends between their two marks.
 - An errand goes to a point from the last `SetCashPoints` that offers it, and no such point is a
   shorter detour on that leg of the route, on a flat map. It comes before the first unsafe stop, and
-  leaves the courier between zero and their limit.
-- An urgent errand gets them safely past that stop, and through as many more as any one errand could.
-  Any other comes after the last stop, and brings them to their target.
-- `Stuck` means that no cash from zero to the limit would make the first unsafe stop safe, and
-  `NoCashPoint` that no point offers the errand that's needed.
+  leaves the courier between zero and their limit. The one exception is a deposit by a courier who has
+  too much for their next stop, when that costs more than their limit. It leaves them enough to pay.
+- An urgent errand gets them safely past that stop, and through as many more as any one errand that
+  keeps those bounds could. Any other comes after the last stop, and brings them to their target.
+- `Stuck` means that the first unsafe stop wouldn't be safe after a deposit of any size, or after
+  collecting change up to the limit. `NoCashPoint` means that no point offers the errand that's needed.
 
 **Every call**
 - A call that would change the state, and fails, has changed nothing.

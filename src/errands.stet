@@ -26,7 +26,7 @@ pub type Advice =
   | go(Errand)
   // The courier needs an errand that no cash point offers.
   | no_cash_point(ErrandKind)
-  // This stop moves more cash than the limit allows, so no errand can make it safe.
+  // This stop moves more cash than the limit allows, and no errand can make it safe.
   | stuck(Breach)
 
 fn CashPoint.offers(self, kind: ErrandKind) -> Bool {
@@ -95,7 +95,8 @@ pub spec fn Errand.is_sound(
 ) -> Bool {
   left = @cash_left(cash, stops)
   @amount > 0
-    and 0 <= left <= terms.limit
+    and left >= 0
+    and (left <= terms.limit or @is_before_large_purchase(cash, stops, terms.limit))
     and points.has(@point)
     and (if @kind is :deposit { @point.takes_deposits } else { @point.gives_change })
     and @before_stop <= stops.size
@@ -112,9 +113,20 @@ pub spec fn Errand.is_sound(
     }
 }
 
+// Whether this is a deposit to make at once, by a courier who has too much for their next stop but
+// couldn't pay for it from within the limit. No other errand may leave them over it.
+spec fn Errand.is_before_large_purchase(self, cash: Int, stops: [Stop], limit: Int) -> Bool {
+  @kind is :deposit
+    and @before_stop == 0
+    and stops.first() is some(next)
+    and next.pays > limit
+    and not is_safe_stop(cash, next, limit)
+}
+
 // Whether no other errand, of any amount and before any stop, would get the courier further.
 pub spec fn Errand.goes_furthest(self, cash: Int, stops: [Stop], limit: Int) -> Bool {
-  every end in @before_stop..=stops.size, start in 0..=end, other in 0..=limit {
+  most = if @is_before_large_purchase(cash, stops, limit) { max(cash, limit) } else { limit }
+  every end in @before_stop..=stops.size, start in 0..=end, other in 0..=most {
     if is_safe(cash, stops[..start], limit) and is_safe(other, stops[start..end], limit) {
       is_safe(@cash_left(cash, stops), stops[@before_stop..end], limit)
     }
@@ -193,8 +205,12 @@ fn Trip.errand_before(self, breach: Breach, terms: Terms, points: [CashPoint]) -
 
   claim result.has_true_excuse(cash, @stops, terms, points)
 
+  // A purchase that's larger than the limit can still be paid from cash that's already in hand.
+  is_large_purchase = @stops[breach.stop].pays > terms.limit
+  ceiling = if is_large_purchase { max(@projected[breach.stop], terms.limit) } else { terms.limit }
+
   // An errand just before the breach has the fewest stops to satisfy, so none can cover more.
-  covered_until = breach.stop + provision_for(@stops[breach.stop..], terms).stops_covered
+  covered_until = breach.stop + provision_for(@stops[breach.stop..], terms, ceiling).stops_covered
   if covered_until == breach.stop { return :stuck(breach) }
 
   kind: ErrandKind = if breach.kind is :short { :collect_change } else { :deposit }
@@ -209,7 +225,7 @@ fn Trip.errand_before(self, breach: Breach, terms: Terms, points: [CashPoint]) -
     invariant if before_stop > breach.stop { best is not none }
     invariant if best is none { shortest == Int.max_value() }
 
-    provision = provision_for(@stops[before_stop..], terms)
+    provision = provision_for(@stops[before_stop..], terms, ceiling)
     if before_stop + provision.stops_covered < covered_until { continue }
 
     point = @nearest(points, kind, before_stop) else break
@@ -218,7 +234,7 @@ fn Trip.errand_before(self, breach: Breach, terms: Terms, points: [CashPoint]) -
       amount = (provision.cash - @projected[before_stop]).abs()
       errand = Errand { kind, amount, point, before_stop, is_urgent: true }
       proof gets_past_breach(errand, provision, breach, cash, @stops, terms, points)
-      proof covers_the_most(errand, breach.stop, covered_until, cash, @stops, terms.limit)
+      proof covers_the_most(errand, breach.stop, covered_until, cash, @stops, terms.limit, ceiling)
       best = errand
       shortest = length
     }
@@ -243,7 +259,9 @@ proof fn gets_past_breach(
 
   require first_breach(cash, stops, terms.limit) == breach
   require start <= breach.stop < end <= stops.size
-  require provision.cash <= terms.limit and is_safe(provision.cash, stops[start..end], terms.limit)
+  require provision.cash >= 0 and is_safe(provision.cash, stops[start..end], terms.limit)
+  require provision.cash <= terms.limit
+    or (breach.stop == 0 and provision.cash <= cash and stops[0].pays > terms.limit)
   require errand.is_urgent and errand.amount == (provision.cash - arrival).abs()
   require (errand.kind is :deposit) == (breach.kind is :over_limit)
   require points.has(errand.point) and errand.point.offers(errand.kind)
@@ -263,17 +281,22 @@ proof fn covers_the_most(
   cash: Int,
   stops: [Stop],
   limit: Int,
+  ceiling: Int,
 ) {
+  spec is_large = errand.is_before_large_purchase(cash, stops, limit)
+  spec most = if is_large { max(cash, limit) } else { limit }
+
+  require ceiling >= most and ceiling >= limit
   require errand.before_stop <= breach_at < until <= stops.size
   require not is_safe(cash, stops[..breach_at + 1], limit)
   require is_safe(errand.cash_left(cash, stops), stops[errand.before_stop..until], limit)
   require if until < stops.size {
-    every carried in 0..=limit { not is_safe(carried, stops[breach_at..until + 1], limit) }
+    every carried in 0..=ceiling { not is_safe(carried, stops[breach_at..until + 1], limit) }
   }
 
   claim errand.goes_furthest(cash, stops, limit)
 
-  prove every end in errand.before_stop..=stops.size, start in 0..=end, other in 0..=limit {
+  prove every end in errand.before_stop..=stops.size, start in 0..=end, other in 0..=most {
     if is_safe(cash, stops[..start], limit) and is_safe(other, stops[start..end], limit) {
       is_safe(errand.cash_left(cash, stops), stops[errand.before_stop..end], limit)
     }
@@ -304,24 +327,26 @@ proof fn safe_in_part(
 }
 
 // The cash to set out with, and how many stops it lasts for.
-data Provision { cash: Pesos, stops_covered: Size }
+data Provision { cash: Balance, stops_covered: Size }
 
-// Finds the cash that keeps as many of these stops within bounds as any amount could. If several
-// amounts cover them all, it picks the one that ends nearest the target.
-fn provision_for(stops: [Stop], terms: Terms) -> Provision {
-  claim result.cash <= terms.limit and result.stops_covered <= stops.size
+// Finds the cash, up to `ceiling`, that keeps as many of these stops within bounds as any such
+// amount could. If several amounts cover them all, it picks the one that ends nearest the target.
+fn provision_for(stops: [Stop], terms: Terms, ceiling: Balance) -> Provision {
+  require ceiling >= 0
+
+  claim 0 <= result.cash <= ceiling and result.stops_covered <= stops.size
   claim is_safe(result.cash, stops[..result.stops_covered], terms.limit)
   claim if result.stops_covered < stops.size {
-    every cash in 0..=terms.limit {
+    every cash in 0..=ceiling {
       not is_safe(cash, stops[..result.stops_covered + 1], terms.limit)
     }
   }
 
   // Any amount from `least` to `most` covers the stops so far, which change it by `net`.
-  var least: Pesos = 0, most: Pesos = terms.limit, net = 0
+  var least: Balance = 0, most: Balance = ceiling, net = 0
   for at, stop in stops {
     invariant net == cash_after(0, stops[..at])
-    invariant every cash in 0..=terms.limit {
+    invariant every cash in 0..=ceiling {
       is_safe(cash, stops[..at], terms.limit) == (least <= cash <= most)
     }
 

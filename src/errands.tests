@@ -1,7 +1,7 @@
 import ./samples { bank, block, buy, kiosk, sell, usual_terms }
 
 fn provision(stops: [Stop]) -> (Int, Int) {
-  found = provision_for(stops, usual_terms)
+  found = provision_for(stops, usual_terms, usual_terms.limit)
   (found.cash, found.stops_covered)
 }
 
@@ -69,6 +69,15 @@ test "a deposit leaves what a later purchase needs" {
 test "a deposit waits for the cash to come in, though that means turning back" {
   expect advice(10, [sell(150, at: 4), sell(150, at: 8)], [bank(2)])
     == "deposit 160 at bank 2 before 1"
+}
+
+test "a deposit leaves a courier over the limit only if their next stop costs more than it" {
+  expect advice(500, [buy(200)]) == "deposit 300 at bank 5 before 0"
+  expect advice(500, [buy(201)]) == "deposit 249 at bank 5 before 0"
+  expect advice(500, [buy(201), buy(120)]) == "deposit 129 at bank 5 before 0"
+  expect advice(500, [buy(201)], [kiosk(5)]) == "nowhere to deposit"
+  expect advice(each(200, 249), [buy(250)]) == "stuck at 0"
+  expect advice(500, [sell(1, change: 201)]) == "stuck at 0"
 }
 
 test "change is collected before the stop that needs it" {

@@ -13,13 +13,23 @@ const blocks = [9, 2, 11]
 
 data Attempt { point: CashPoint, before_stop: Int, moved: Int }
 
+// A deposit may leave a courier over the limit if nothing else gets them through their next stop.
+fn may_stay_over(attempt: Attempt, opening_cash: Int, next: Stop) -> Bool {
+  attempt.moved < 0
+    and attempt.before_stop == 0
+    and next.pays > small_terms.limit
+    and opening_cash - next.pays > small_terms.limit
+}
+
 // How many stops a courier gets through before their cash goes out of bounds.
 fn stops_made(opening_cash: Int, stops: [Stop], attempt: Attempt?) -> Int {
   var cash = opening_cash
   for at, stop in stops {
     if attempt is some(errand) and errand.before_stop == at {
       cash += errand.moved
-      if cash < 0 or cash > small_terms.limit { return at }
+      if cash < 0 or (cash > small_terms.limit and not may_stay_over(errand, opening_cash, stop)) {
+        return at
+      }
     }
 
     if stop.pays > max(cash, 0) { return at }
@@ -42,7 +52,7 @@ fn every_attempt(stop_count: Int) -> List<Attempt> {
   var attempts = List<Attempt>()
   for before_stop in 0..stop_count {
     for point in points {
-      for amount in 1..=8 {
+      for amount in 1..=13 {
         attempts.push(Attempt {
           point,
           before_stop,
@@ -99,7 +109,7 @@ fn stops_on(at: Int) -> List<Stop> {
 
 test "no errand gets a courier further, or as far with a shorter detour" {
   attempts = every_attempt(blocks.size)
-  cash = each(-2..=7)
+  cash = each(-2..=13)
   for first in stops_on(blocks[0]) {
     for second in stops_on(blocks[1]) {
       for third in stops_on(blocks[2]) { check_advice(cash, [first, second, third], attempts) }

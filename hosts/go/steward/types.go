@@ -135,7 +135,7 @@ const (
 	CarryOn     Action = "carry on"
 	Go          Action = "go"            // Run the Errand.
 	NoCashPoint Action = "no cash point" // No cash point offers the Errand.Kind that's needed.
-	Stuck       Action = "stuck"         // The Breach's stop moves more cash than the limit allows.
+	Stuck       Action = "stuck"         // No errand can make the Breach's stop safe.
 )
 
 // Advice is an Action, with the details that it mentions.
