@@ -151,6 +151,10 @@ func TestIdsAreComparedExactly(t *testing.T) {
 	equal(t, must(s.Debts("ana")), owed)
 }
 
+// This only compiles if MaxPesos is a constant. If a caller could raise it, an amount that the library
+// refuses would get through, and cost them the whole state.
+const _ = MaxPesos
+
 func TestTheLargestValuesCrossWhole(t *testing.T) {
 	const most = 1_000_000_000_000
 	equal(t, MaxPesos, most)
