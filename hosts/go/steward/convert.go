@@ -11,8 +11,8 @@ import (
 	"unsafe"
 )
 
-// MaxPesos is the largest amount that a call accepts.
-var MaxPesos = Pesos(C.max_pesos())
+// MaxPesos is the largest amount that a call accepts. It's max_pesos in src/money.stet.
+const MaxPesos Pesos = 1_000_000_000_000
 
 // arguments converts one call's arguments, and keeps the first reason to refuse them. The library
 // tests them too, but it answers a bad one by stopping the call, which would cost us its state.

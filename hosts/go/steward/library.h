@@ -4,6 +4,3 @@
 #undef steward_Str
 #undef steward_Text
 #undef steward_IntList
-
-// cgo can't read a static constant directly.
-static inline int64_t max_pesos(void) { return steward_max_pesos; }
