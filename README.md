@@ -78,7 +78,8 @@ with all its calls. Its snapshot was 72 MB, and took 0.4 s to save and 0.7 s to 
   leaves the courier between zero and their limit. The one exception is a deposit by a courier who has
   too much for their next stop, when that costs more than their limit. It leaves them enough to pay.
 - An urgent errand gets them safely past that stop, and through as many more as any one errand that
-  keeps those bounds could. Any other comes after the last stop, and brings them to their target.
+  keeps those bounds could. If that's the whole route, no other safe amount on that leg would end it
+  nearer their target. An errand that isn't urgent comes after the last stop, and brings them to it.
 - `Stuck` means that the first unsafe stop wouldn't be safe after a deposit of any size, or after
   collecting change up to the limit. `NoCashPoint` means that no point offers the errand that's needed.
 
@@ -100,7 +101,7 @@ with all its calls. Its snapshot was 72 MB, and took 0.4 s to save and 0.7 s to 
 - That snapshots from earlier builds still load, with the files in tests/snapshots/, and that a
   damaged one is refused.
 - Which leg of the route an urgent errand is on, against a search of every errand on small routes.
-  Which amount it moves if several would do, and how ties between points are broken.
+  Which amount it moves if no one errand can cover the route, and how ties between points are broken.
 - The order that debts are listed in, and that a restart keeps it. Which error most refused calls
   give, and that an order that's both canceled and given out is called `Canceled`. A plain model
   checks these over generated steps, along with cash, terms, routes and ranking.

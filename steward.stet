@@ -537,6 +537,7 @@ export fn Steward.advise(self, courier: Str, here: Place) -> Advice fails Proble
       and if result is :go(errand) {
         errand.is_sound(ledger.cash, stops, terms, @cash_points)
           and errand.goes_furthest(ledger.cash, stops, terms.limit)
+          and errand.ends_nearest_target(ledger.cash, stops, terms)
           and errand.is_nearest(here, stops, @cash_points)
       }
   }

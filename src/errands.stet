@@ -62,6 +62,7 @@ pub fn advise(
     errand.goes_furthest(cash, stops, terms.limit) and errand.is_nearest(here, stops, points)
   }
 
+  claim if result is some(:go(errand)) { errand.ends_nearest_target(cash, stops, terms) }
   claim if result is some(advice) { advice.has_true_excuse(cash, stops, terms, points) }
   claim (result is not none) == is_countable(cash, stops)
 
@@ -95,8 +96,7 @@ pub spec fn Errand.is_sound(
 ) -> Bool {
   left = @cash_left(cash, stops)
   @amount > 0
-    and left >= 0
-    and (left <= terms.limit or @is_before_large_purchase(cash, stops, terms.limit))
+    and 0 <= left <= @most_left(cash, stops, terms.limit)
     and points.has(@point)
     and (if @kind is :deposit { @point.takes_deposits } else { @point.gives_change })
     and @before_stop <= stops.size
@@ -113,22 +113,35 @@ pub spec fn Errand.is_sound(
     }
 }
 
-// Whether this is a deposit to make at once, by a courier who has too much for their next stop but
-// couldn't pay for it from within the limit. No other errand may leave them over it.
-spec fn Errand.is_before_large_purchase(self, cash: Int, stops: [Stop], limit: Int) -> Bool {
-  @kind is :deposit
+// The most that an errand may leave a courier with. It's their limit, except for a deposit that's
+// made at once by one who has too much for their next stop, when that costs more than the limit.
+spec fn Errand.most_left(self, cash: Int, stops: [Stop], limit: Int) -> Int {
+  is_before_large_purchase = @kind is :deposit
     and @before_stop == 0
     and stops.first() is some(next)
     and next.pays > limit
     and not is_safe_stop(cash, next, limit)
+  if is_before_large_purchase { max(cash, limit) } else { limit }
 }
 
 // Whether no other errand, of any amount and before any stop, would get the courier further.
 pub spec fn Errand.goes_furthest(self, cash: Int, stops: [Stop], limit: Int) -> Bool {
-  most = if @is_before_large_purchase(cash, stops, limit) { max(cash, limit) } else { limit }
+  most = @most_left(cash, stops, limit)
   every end in @before_stop..=stops.size, start in 0..=end, other in 0..=most {
     if is_safe(cash, stops[..start], limit) and is_safe(other, stops[start..end], limit) {
       is_safe(@cash_left(cash, stops), stops[@before_stop..end], limit)
+    }
+  }
+}
+
+// Whether an errand that sees the courier to the end of their route leaves them as near their
+// target there as any other amount would that's moved at the same place.
+pub spec fn Errand.ends_nearest_target(self, cash: Int, stops: [Stop], terms: Terms) -> Bool {
+  rest = stops[min(@before_stop, stops.size)..]
+  miss = cash_after(@cash_left(cash, stops), rest) - terms.target
+  every other in 0..=@most_left(cash, stops, terms.limit) {
+    if is_safe(other, rest, terms.limit) {
+      miss.abs() <= (cash_after(other, rest) - terms.target).abs()
     }
   }
 }
@@ -203,6 +216,7 @@ fn Trip.errand_before(self, breach: Breach, terms: Terms, points: [CashPoint]) -
     errand.goes_furthest(cash, @stops, terms.limit) and errand.is_nearest(@here, @stops, points)
   }
 
+  claim if result is :go(errand) { errand.ends_nearest_target(cash, @stops, terms) }
   claim result.has_true_excuse(cash, @stops, terms, points)
 
   // A purchase that's larger than the limit can still be paid from cash that's already in hand.
@@ -222,6 +236,7 @@ fn Trip.errand_before(self, breach: Breach, terms: Terms, points: [CashPoint]) -
       errand.goes_furthest(cash, @stops, terms.limit) and errand.is_nearest(@here, @stops, points)
     }
 
+    invariant if best is some(errand) { errand.ends_nearest_target(cash, @stops, terms) }
     invariant if before_stop > breach.stop { best is not none }
     invariant if best is none { shortest == Int.max_value() }
 
@@ -283,10 +298,9 @@ proof fn covers_the_most(
   limit: Int,
   ceiling: Int,
 ) {
-  spec is_large = errand.is_before_large_purchase(cash, stops, limit)
-  spec most = if is_large { max(cash, limit) } else { limit }
+  spec most = errand.most_left(cash, stops, limit)
 
-  require ceiling >= most and ceiling >= limit
+  require ceiling >= most
   require errand.before_stop <= breach_at < until <= stops.size
   require not is_safe(cash, stops[..breach_at + 1], limit)
   require is_safe(errand.cash_left(cash, stops), stops[errand.before_stop..until], limit)
@@ -339,6 +353,13 @@ fn provision_for(stops: [Stop], terms: Terms, ceiling: Balance) -> Provision {
   claim if result.stops_covered < stops.size {
     every cash in 0..=ceiling {
       not is_safe(cash, stops[..result.stops_covered + 1], terms.limit)
+    }
+  }
+
+  claim every cash in 0..=ceiling {
+    if is_safe(cash, stops, terms.limit) {
+      (cash_after(result.cash, stops) - terms.target).abs()
+        <= (cash_after(cash, stops) - terms.target).abs()
     }
   }
 
