@@ -8,8 +8,9 @@ import /src/terms { Terms }
 const small_terms = Terms { low: 1, target: 2, high: 4, limit: 5 }
 const points = [bank(0), bank(7), kiosk(3), kiosk(12)]
 
-// The block that each stop of a route is on. The courier starts on block 1.
-const blocks = [9, 2, 11]
+// The block that each stop of a route is on. The courier starts on block 1. On the first route
+// every leg passes a bank and a kiosk, so the detours tie. On the others, the best leg varies.
+const routes = [[9, 2, 11], [2, 5, 9], [2, 1, 8], [4, 8, 13]]
 
 data Attempt { point: CashPoint, before_stop: Int, moved: Int }
 
@@ -108,6 +109,7 @@ fn stops_on(at: Int) -> List<Stop> {
 }
 
 test "no errand gets a courier further, or as far with a shorter detour" {
+  blocks = routes[each(0..routes.size)]
   attempts = every_attempt(blocks.size)
   cash = each(-2..=13)
   for first in stops_on(blocks[0]) {
