@@ -1,6 +1,14 @@
 # Notes
 
 ## Open questions about the spec
+- **A placement that has gone stale.** It's a pair of positions, and a report that arrives between
+  `Standing` and `Offer` shifts them. The order is then approved at another place than dispatch meant,
+  and the route that the courier is really sent on may be unsafe. So dispatch has to let no other call
+  change that route in between. A placement could name its neighboring stops, which changes the API.
+- **An order or a payment that changes.** A second offer is `AlreadyTheirs` whatever its amounts, and
+  the first ones stay in the projection. Dispatch has to withdraw it first, or cancel it if it's
+  started. A pickup's amount can't be corrected or added to, so if 3,000 is reported for 30,000, the
+  debt is 3,000. Both would need a call that amends.
 - **An order that's canceled after its handover.** The spec says "always", so what the courier paid
   the restaurant is owed even then. What the customer paid stays in the courier's cash.
 - **An order with no cash in it,** offered to a courier who is over the limit or below zero. The spec
@@ -10,7 +18,19 @@
 - **How late a repeat can come.** The spec gives no limit, so every order and notice is remembered
   for good, and memory and snapshots grow with them.
 - **A pickup that's reported after its order was withdrawn.** It's counted as `Unplanned`, but is a
-  debt only if the order is canceled. If another courier delivers it, dispatch has to settle that.
+  debt only if the order is canceled. The order can still be approved for another courier, and if
+  they deliver it, dispatch has to settle that.
+- **Change for a route that needs two errands.** If the second is for change too, the first collects
+  all that's safe, though that saves no trip. It does so even if the later stop costs more than the
+  limit, and will be `Stuck`. Collecting only what the stops in between need would leave less to lose.
+- **A short detour, or fewer trips.** An urgent errand takes the shortest detour that makes the route
+  safe. So a courier may deposit a little now and be sent again after their last stop, where one
+  deposit on a later leg would have done for both.
+- **A courier with no stops who is over the limit.** They're sent to deposit at once, but it isn't
+  marked urgent, however much they carry. That mark only means that a stop would be unsafe.
+- **A snapshot that was edited on purpose.** The checksum only catches damage. With a new one, a
+  snapshot that lacks a stop or has another amount loads, and approvals trust it. If someone could
+  edit the stored file, the service has to sign it.
 
 ## Rules that must always hold
 1. An order is approved only if my cash stays between zero and my limit at every stop that I have left.
@@ -44,8 +64,11 @@
 - An order can't be withdrawn once the courier has reported one of its stops. Cancel it, and make a
   new one.
 - An errand that can wait goes after the last stop, to the nearest point in a straight line.
-- An urgent errand ends the route as near the target as its stops allow. If two detours tie, the
-  earlier one wins, and then the point that's listed first. Only the next errand is advised.
+- If two detours for an urgent errand tie, the earlier one wins, and then the point that's listed
+  first. Only the next errand is advised. If it can't cover the route, it leaves as little as it can
+  for the one after it to move.
+- A courier who is `Stuck` is sent on no errand, whatever they carry, until dispatch changes their
+  route or terms.
 - Ranking puts first whoever will be furthest above their target if the order drains cash, and
   furthest below it if the order adds cash. Ties keep dispatch's order. One unknown courier or bad
   placement fails the whole ranking.

@@ -40,8 +40,11 @@ fmt.Println(debts) // [{o-1 120000}]
 | Ask about a courier | `Advise` after each change to their cash, route or terms, `Standing`, `Debts` |
 | Survive a restart | `Save`, `Load` |
 
-Any number of goroutines may share a Steward. It writes nothing to disk, so the service has to store
-a snapshot, and after a restart make the calls since then again, in the same order.
+Any number of goroutines may share a Steward, but it only locks one call at a time. So if you give a
+`Placement`, let no other call change that courier's route between reading it and the `Offer`.
+
+It writes nothing to disk, so the service has to store a snapshot, and after a restart make the calls
+since then again, in the same order.
 
 A simulated city of 10,000 couriers, 2,000 cash points and a million orders took 37 s on one core,
 with all its calls. Its snapshot was 72 MB, and took 0.4 s to save and 0.7 s to load.
@@ -79,7 +82,7 @@ with all its calls. Its snapshot was 72 MB, and took 0.4 s to save and 0.7 s to 
   too much for their next stop, when that costs more than their limit. It leaves them enough to pay.
 - An urgent errand gets them safely past that stop, and through as many more as any one errand that
   keeps those bounds could. If that's the whole route, no other safe amount on that leg would end it
-  nearer their target. An errand that isn't urgent comes after the last stop, and brings them to it.
+  nearer their target. An errand that can wait comes last, and brings them to their target.
 - `Stuck` means that the first unsafe stop wouldn't be safe after a deposit of any size, or after
   collecting change up to the limit. `NoCashPoint` means that no point offers the errand that's needed.
 

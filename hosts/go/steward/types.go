@@ -23,7 +23,8 @@ type Order struct {
 }
 
 // Placement says where an order's stops go, as positions in Standing.Stops before it's added.
-// len(Stops) means the end of the route.
+// len(Stops) means the end of the route. Any call that changes the route shifts the positions, so let
+// none in for that courier between reading the stops and the Offer.
 type Placement struct{ PickupBefore, HandoverBefore int }
 
 // Candidate is a courier who might take an order. With no Placement, it goes at the end.
