@@ -13,6 +13,7 @@ type Who = ana | beto
 type Id = a | b | c | d
 type Amount = Int where 0 <= it <= 6
 type Position = Int where 0 <= it <= 4
+type Delay = Int where 0 <= it <= 3
 
 table Grade | low: Amount | target: Amount | high: Pesos | limit: Pesos {
   usual     | 2           | 5              | 8           | 10
@@ -30,7 +31,9 @@ data Proposal {
   purchase: Amount,
   collection: Amount,
   change: Amount,
+  // Dispatch picks these from the route as it was `steps_ago`. One past its last stop is its end.
   at: (Position, Position)?,
+  steps_ago: Delay = 0,
 }
 
 data Event { who: Who, kind: EntryKind, id: Id, amount: Amount }
@@ -50,6 +53,8 @@ const opening_cash = 5
 type Model {
   events: List<Event> = [],
   visits: List<Visit> = [],
+  // The visits that were left before each step.
+  history: List<List<Visit>> = [],
   given: List<(Who, Id)> = [],
   canceled: List<Id> = [],
   grades: List<(Who, Grade)> = [],
@@ -67,6 +72,23 @@ fn Model.cash(self, who: Who) -> Int {
 }
 
 fn Model.route(self, who: Who) -> List<Visit> { @visits.filter(visit => visit.who == who) }
+
+// The route that dispatch read before it made a proposal.
+fn Model.route_read_for(self, proposal: Proposal) -> List<Visit> {
+  visits = @history[max(0, @history.size - 1 - proposal.steps_ago)]
+  visits.filter(visit => visit.who == proposal.who)
+}
+
+// The visits that dispatch means the pickup and the handover to go just before.
+fn Model.meant_by(self, proposal: Proposal) -> (Visit?, Visit?) {
+  (first, second) = proposal.at else return (none, none)
+  route = @route_read_for(proposal)
+  (route.get(first), route.get(second))
+}
+
+fn is_same_stop(one: Visit?, other: Visit?) -> Bool {
+  (one?.kind, one?.id) == (other?.kind, other?.id)
+}
 
 fn Model.has_seen(self, who: Who, kind: EntryKind, id: Id) -> Bool {
   @events.any(event => (event.who, event.kind, event.id) == (who, kind, id))
@@ -105,32 +127,30 @@ fn Model.rank(self, proposal: Proposal) -> List<Who> {
 }
 
 fn Model.offer(edit self, proposal: Proposal) -> Text {
-  Proposal { who, id, purchase, collection, change, at } = proposal
+  Proposal { who, id, purchase, collection, change, .. } = proposal
   if @canceled.has(id) { return "canceled" }
   if @given.has((who, id)) { return "already_theirs" }
   if @given.any(given => given.1 == id) { return "taken" }
 
   current = @route(who)
-  (first, second) = if at is some(chosen) {
-    (Int(chosen.0), Int(chosen.1))
-  } else {
-    (current.size, current.size)
-  }
-
-  if first > second or second > current.size { return "bad_placement" }
-
-  var route = List<Visit>()
+  (after_pickup, after_handover) = @meant_by(proposal)
+  var route = List<Visit>(), added = List<EntryKind>()
   for i in 0..=current.size {
-    if i == first {
+    if is_same_stop(current.get(i), after_pickup) {
       route.push(Visit { who, kind: :pickup, id, gain: -purchase, change: 0 })
+      added.push(:pickup)
     }
 
-    if i == second {
+    if is_same_stop(current.get(i), after_handover) {
       route.push(Visit { who, kind: :handover, id, gain: collection, change })
+      added.push(:handover)
     }
 
     if i < current.size { route.push(current[i]) }
   }
+
+  if added.size < 2 { return "route_changed" }
+  if added[0] is :handover { return "bad_placement" }
 
   route.retain(visit => not @has_seen(who, visit.kind, visit.id))
   if not @can_make(who, route) { return "unsafe" }
@@ -175,9 +195,13 @@ fn Model.debts(self, who: Who) -> List<(Text, Int)> {
     .map(event => ("{event.id}", Int(event.amount)))
 }
 
-fn offer(edit real: Steward, proposal: Proposal) -> Text {
+fn offer(edit real: Steward, proposal: Proposal, route_read: [Visit]) -> Text {
   offered = order(proposal.id.name, proposal.purchase, proposal.collection, proposal.change)
-  placement = proposal.at.map(at => Placement { pickup_before: at.0, handover_before: at.1 })
+  placement = proposal.at.map(at => Placement {
+    pickup_before: min(at.0, route_read.size),
+    handover_before: min(at.1, route_read.size),
+  })
+
   candidate = Candidate { courier: proposal.who.name, placement }
   ranked = real.rank(offered, [candidate]) catch problem { return problem.name }
   verdict = real.offer(offered, candidate) catch problem { return problem.name }
@@ -214,10 +238,11 @@ fn compare(steps: [Step]) {
   for who in Who.all { real.enroll(who.name, Grade.usual.terms(), opening_cash) }
 
   for step in steps {
+    model.history.push(model.visits)
     match step {
       :offer(proposal) => {
         expect rank(real, proposal) == model.rank(proposal)
-        expect offer(edit real, proposal) == model.offer(proposal)
+        expect offer(edit real, proposal, model.route_read_for(proposal)) == model.offer(proposal)
       }
       :report(event) => expect report(edit real, event) == model.report(event)
       :withdraw(who, id) => expect withdraw(edit real, who, id) == model.withdraw(who, id)
