@@ -1,10 +1,6 @@
 # Notes
 
 ## Open questions about the spec
-- **A placement that has gone stale.** It's a pair of positions, and a report that arrives between
-  `Standing` and `Offer` shifts them. The order is then approved at another place than dispatch meant,
-  and the route that the courier is really sent on may be unsafe. So dispatch has to let no other call
-  change that route in between. A placement could name its neighboring stops, which changes the API.
 - **An order or a payment that changes.** A second offer is `AlreadyTheirs` whatever its amounts, and
   the first ones stay in the projection. Dispatch has to withdraw it first, or cancel it if it's
   started. A pickup's amount can't be corrected or added to, so if 3,000 is reported for 30,000, the
@@ -34,6 +30,7 @@
 
 ## Rules that must always hold
 1. An order is approved only if my cash stays between zero and my limit at every stop that I have left.
+   Its stops go just where dispatch named, whatever was reported since dispatch looked.
 2. The cash that I'm said to carry is what I started with, plus what I took in, less what I paid out,
    to the peso.
 3. A deposit notice that's sent twice counts once.
@@ -49,9 +46,11 @@
   brings them back under at their next stop.
 - The change for a customer's bill has to be in hand on arrival. Denominations aren't tracked.
 - No approval counts on a debt, or on an errand that hasn't been reported yet.
-- Dispatch chooses where an order's stops go on the route. By default it's the end. A placement that's
-  off the route, or has the handover first, is refused. It isn't looked at if the order is already
-  canceled or given out.
+- Dispatch chooses where each of an order's stops goes, by naming the stop that it goes just before,
+  or else the end of the route. That's the default. If both name the same place, the pickup goes first.
+- If a named stop isn't on that courier's route now, the offer is refused as `RouteChanged`. Otherwise
+  a placement with the handover first is an error. Both hold even for a stop that the courier has
+  already reported. A placement isn't looked at if the order is already canceled or given out.
 - A report's amount replaces the planned one. It's counted even if it takes the cash out of bounds,
   comes out of turn, or is for a stop that wasn't planned.
 - A stop stays on the route until it's reported, even if it moves no cash. One that was reported
@@ -70,6 +69,6 @@
 - A courier who is `Stuck` is sent on no errand, whatever they carry, until dispatch changes their
   route or terms.
 - Ranking puts first whoever will be furthest above their target if the order drains cash, and
-  furthest below it if the order adds cash. Ties keep dispatch's order. One unknown courier or bad
-  placement fails the whole ranking.
+  furthest below it if the order adds cash. Ties keep dispatch's order. A candidate whose route has
+  changed is left out, but one unknown courier or bad placement fails the whole ranking.
 - An amount is at most 10^12 pesos, which keeps sums from overflowing.

@@ -40,8 +40,9 @@ fmt.Println(debts) // [{o-1 120000}]
 | Ask about a courier | `Advise` after each change to their cash, route or terms, `Standing`, `Debts` |
 | Survive a restart | `Save`, `Load` |
 
-Any number of goroutines may share a Steward, but it only locks one call at a time. So if you give a
-`Placement`, let no other call change that courier's route between reading it and the `Offer`.
+Any number of goroutines may share a Steward. To put an order in the middle of a route, give a
+`Placement` that names the stops to go before, as in `Placement{PickupBefore: stop.ID()}`. If one has
+left the route since you read it, the outcome is `RouteChanged`, so read it again.
 
 It writes nothing to disk, so the service has to store a snapshot, and after a restart make the calls
 since then again, in the same order.

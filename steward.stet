@@ -18,6 +18,7 @@ import ./src/terms { Terms }
 pub type Problem =
   | unknown_courier
   | already_enrolled
+  // The placement puts the handover before the pickup.
   | bad_placement
   // The same event was reported before, with another amount or for another courier.
   | conflict
@@ -36,6 +37,8 @@ pub type Verdict =
   // An earlier offer gave the order to another courier.
   | taken
   | canceled
+  // The placement names a stop that isn't on the courier's route now.
+  | route_changed
 
 // A courier who might take an order, and where it would go on their route. With no placement, it
 // goes at the end.
@@ -234,13 +237,13 @@ export fn Steward.standing(self, courier: Str) -> Standing fails Problem {
   }
 }
 
-// Whether an offer names no courier, or puts a free order somewhere that isn't on their route.
+// Whether an offer names no courier, or puts a free order's handover before its pickup.
 spec fn Steward.is_malformed(self, order: Order, candidate: Candidate) -> Bool {
   courier = @couriers.get(candidate.courier) else return true
   not @canceled.has(order.id)
     and not @holders.has(order.id)
-    and candidate.placement is some(at)
-    and not 0 <= at.pickup_before <= at.handover_before <= courier.stops.size
+    and courier.locate(candidate.placement) is some((pickup_at, handover_at))
+    and handover_at < pickup_at
 }
 
 // Adds an order to a courier's route, if their cash stays within bounds at every stop.
@@ -281,6 +284,10 @@ export fn Steward.offer(edit self, order: Order, candidate: Candidate) -> Verdic
       :canceled => (old @canceled).has(order.id)
       :already_theirs => holder == candidate.courier
       :taken => holder is not none and holder != candidate.courier
+      :route_changed => holder is none
+        and not (old @canceled).has(order.id)
+        and (old @couriers).get(candidate.courier) is some(before)
+        and before.locate(candidate.placement) is none
       :unsafe(breach) => (old @couriers).get(candidate.courier) is some(before)
         and before.route_with(order, candidate.placement) is some(stops)
         and first_breach(before.ledger.cash, stops, before.terms.limit) == breach
@@ -309,6 +316,7 @@ fn Steward.judge(self, order: Order, candidate: Candidate) -> Verdict fails Prob
     return if holder == candidate.courier { :already_theirs } else { :taken }
   }
 
+  if courier.locate(candidate.placement) is none { return :route_changed }
   stops = courier.route_with(order, candidate.placement) else fail :bad_placement
   breach = first_breach(courier.ledger.cash, stops, courier.terms.limit) else return :approved
   :unsafe(breach)

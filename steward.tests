@@ -1,4 +1,5 @@
-import ./src/samples { bank, block, order, usual_terms }
+import ./src/route { StopId }
+import ./src/samples { bank, block, handover_of, order, pickup_of, usual_terms }
 
 // Ana carries the given cash, and Beto carries 50. Both have a limit of 200.
 fn fleet(ana_cash: Pesos) -> Steward {
@@ -11,7 +12,7 @@ fn fleet(ana_cash: Pesos) -> Steward {
 const ana = Candidate { courier: "ana" }
 const beto = Candidate { courier: "beto" }
 
-fn ana_at(pickup_before: Int, handover_before: Int) -> Candidate {
+fn ana_at(pickup_before: StopId?, handover_before: StopId?) -> Candidate {
   Candidate { courier: "ana", placement: Placement { pickup_before, handover_before } }
 }
 
@@ -40,17 +41,22 @@ test "an offer is judged with the orders that the courier already has" {
 test "a purchase can be paid for by an earlier handover, but not by a later one" {
   var steward = fleet(0)
   expect steward.offer(order("a", collection: 100), ana) == :approved
-  expect steward.offer(order("b", purchase: 80), ana_at(1, 2))
+  expect steward.offer(order("b", purchase: 80), ana_at(handover_of("a"), none))
     == :unsafe(Breach { stop: 1, kind: :short, by: 80 })
-  expect steward.offer(order("b", purchase: 80), ana_at(2, 2)) == :approved
+  expect steward.offer(order("b", purchase: 80), ana_at(none, none)) == :approved
 }
 
 test "an added order can't spend what a later pickup needs" {
   var steward = fleet(100)
   expect steward.offer(order("a", purchase: 80), ana) == :approved
-  expect steward.offer(order("b", purchase: 30, collection: 40), ana_at(0, 1))
-    == :unsafe(Breach { stop: 1, kind: :short, by: 10 })
-  expect steward.offer(order("b", purchase: 30, collection: 40), ana_at(0, 0)) == :approved
+  expect steward.offer(
+    order("b", purchase: 30, collection: 40),
+    ana_at(pickup_of("a"), handover_of("a")),
+  ) == :unsafe(Breach { stop: 1, kind: :short, by: 10 })
+  expect steward.offer(
+    order("b", purchase: 30, collection: 40),
+    ana_at(pickup_of("a"), pickup_of("a")),
+  ) == :approved
   expect steward.route("ana") == "pickup b, handover b, pickup a, handover a"
 }
 
@@ -63,8 +69,27 @@ test "a courier over the limit can only take a purchase that drains them" {
 test "a placement has to be on the route, with the pickup first" {
   var steward = fleet(50)
   expect steward.offer(order("a"), ana) == :approved
-  bad = each(ana_at(-1, 0), ana_at(2, 1), ana_at(2, 3))
-  expect steward.offer(order("b"), bad) fails :bad_placement
+  expect steward.offer(order("c"), beto) == :approved
+  before = steward
+  expect steward.offer(order("b"), ana_at(none, handover_of("a"))) fails :bad_placement
+
+  // These are nobody's stop, Beto's, and the order's own.
+  missing = each(pickup_of("z"), handover_of("c"), pickup_of("b"))
+  other = each(none, some(pickup_of("a")))
+  stale = each(ana_at(missing, other), ana_at(other, missing))
+  expect steward.offer(order("b"), stale) == :route_changed
+  expect steward == before
+}
+
+test "an order that's canceled or given out is called so, whatever its placement" {
+  var steward = fleet(50)
+  expect steward.offer(order("a"), ana) == :approved
+  expect steward.offer(order("b"), beto) == :approved
+  steward.cancel("c")
+  misplaced = ana_at(none, pickup_of(each("a", "z")))
+  expect steward.offer(order("a"), misplaced) == :already_theirs
+  expect steward.offer(order("b"), misplaced) == :taken
+  expect steward.offer(order("c"), misplaced) == :canceled
 }
 
 test "an order is given out once" {

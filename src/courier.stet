@@ -3,7 +3,7 @@
 import ./ledger { EntryKey, Ledger }
 import ./money { Pesos }
 import ./orders { Order, Placement }
-import ./route { Stop, cash_after, is_countable, project }
+import ./route { Stop, StopId, cash_after, is_countable, project }
 import ./terms { Terms }
 
 pub data Courier { terms: Terms, ledger: Ledger, stops: List<Stop> }
@@ -22,29 +22,50 @@ pub fn Courier.surplus(self) -> Int? {
   projected[@stops.size] - @terms.target
 }
 
-// The route with an order added, at its end if there's no placement. Returns none if the placement
-// isn't on the route.
-pub fn Courier.route_with(self, order: Order, placement: Placement?) -> List<Stop>? {
-  spec at = placement else Placement { pickup_before: @stops.size, handover_before: @stops.size }
-
-  claim (result is not none) == (0 <= at.pickup_before <= at.handover_before <= @stops.size)
-  claim if result is some(route) {
-    route
-      == @stops[..at.pickup_before]
-        + @unless_reported(order.pickup())
-        + @stops[at.pickup_before..at.handover_before]
-        + @unless_reported(order.handover())
-        + @stops[at.handover_before..]
+// Where the place just before a stop is on the route now, or the route's end if no stop is named.
+// Returns none if the stop isn't on the route.
+pub fn Courier.position_before(self, next: StopId?) -> Size? {
+  claim match (next, result) {
+    (none, _) => result == @stops.size
+    (some(id), some(at)) =>
+      at < @stops.size and (@stops[at].order, @stops[at].kind) == (id.order, id.kind)
+    (some(id), none) => every stop in @stops { (stop.order, stop.kind) != (id.order, id.kind) }
   }
 
-  chosen = placement else Placement { pickup_before: @stops.size, handover_before: @stops.size }
-  if not chosen.fits(@stops.size) { return none }
+  id = next else return @stops.size
+  @stops.find_where(stop => stop.is_named(id))
+}
+
+// Where a placement's pickup and handover go on the route now. Returns none if it names a stop that
+// isn't on the route.
+pub fn Courier.locate(self, placement: Placement?) -> (Size, Size)? {
+  named = placement else return (@stops.size, @stops.size)
+  (try @position_before(named.pickup_before), try @position_before(named.handover_before))
+}
+
+// The route with an order added, at its end if there's no placement. Returns none if the placement
+// isn't on the route, or has the handover first.
+pub fn Courier.route_with(self, order: Order, placement: Placement?) -> List<Stop>? {
+  claim if @locate(placement) is some((first, second)) and first <= second {
+    result is some(route)
+      and route
+        == @stops[..first]
+          + @unless_reported(order.pickup())
+          + @stops[first..second]
+          + @unless_reported(order.handover())
+          + @stops[second..]
+  } else {
+    result is none
+  }
+
+  (pickup_at, handover_at) = try @locate(placement)
+  if handover_at < pickup_at { return none }
 
   var stops = @stops
   pickup = order.pickup()
   handover = order.handover()
-  if not @has_made(handover) { stops.insert(chosen.handover_before, handover) }
-  if not @has_made(pickup) { stops.insert(chosen.pickup_before, pickup) }
+  if not @has_made(handover) { stops.insert(handover_at, handover) }
+  if not @has_made(pickup) { stops.insert(pickup_at, pickup) }
   stops
 }
 

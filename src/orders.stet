@@ -2,7 +2,7 @@
 
 import ./money { Pesos, max_pesos }
 import ./places { Place }
-import ./route { Stop }
+import ./route { Stop, StopId }
 
 pub data Order {
   id: Text,
@@ -16,13 +16,9 @@ pub data Order {
   change: Pesos,
 } where collection + change <= max_pesos
 
-// Where an order's stops go, as positions in the route before the order is added. The route's size
-// means its end.
-pub data Placement { pickup_before: Int, handover_before: Int }
-
-pub fn Placement.fits(self, stop_count: Size) -> Bool {
-  0 <= @pickup_before <= @handover_before <= stop_count
-}
+// The stop that each of an order's stops goes just before, or none for the end of the route. If
+// both name the same place, the pickup goes first.
+pub data Placement { pickup_before: StopId? = none, handover_before: StopId? = none }
 
 pub fn Order.pickup(self) -> Stop {
   claim result.order == @id and result.pays == @purchase and result.receives == 0

@@ -10,6 +10,9 @@ pub type StopKind = pickup | handover
 // handover they pay the customer's change, which can't come out of the bill that it's change for.
 pub data Stop { order: Text, kind: StopKind, place: Place, pays: Pesos, receives: Pesos }
 
+// Names a stop. Unlike a position, it means the same one however the route changes around it.
+pub data StopId { order: Text, kind: StopKind }
+
 // The first stop where a route goes wrong, and by how many pesos.
 pub data Breach { stop: Size, kind: BreachKind, by: Int }
 
@@ -37,6 +40,8 @@ pub spec fn is_countable(cash: Int, stops: [Stop]) -> Bool {
 pub spec fn Stop.is_made_by(self, key: EntryKey) -> Bool {
   key.reference == @order and (@kind, key.kind) is (:pickup, :pickup) | (:handover, :handover)
 }
+
+pub fn Stop.is_named(self, id: StopId) -> Bool { @order == id.order and @kind == id.kind }
 
 // The report that completes this stop.
 pub fn Stop.key(self) -> EntryKey {

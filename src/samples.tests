@@ -4,7 +4,7 @@ import ./errands { CashPoint }
 import ./money { Pesos }
 import ./orders { Order }
 import ./places { Place }
-import ./route { Stop }
+import ./route { Stop, StopId }
 import ./terms { Terms }
 
 pub const usual_terms = Terms { low: 20, target: 50, high: 150, limit: 200 }
@@ -25,6 +25,9 @@ pub fn sell(price: Pesos, at: Int = 0, change: Pesos = 0) -> Stop {
 pub fn order(id: Str, purchase: Pesos = 0, collection: Pesos = 0, change: Pesos = 0) -> Order {
   Order { id, restaurant: block(1), customer: block(2), purchase, collection, change }
 }
+
+pub fn pickup_of(id: Str) -> StopId { StopId { order: id, kind: :pickup } }
+pub fn handover_of(id: Str) -> StopId { StopId { order: id, kind: :handover } }
 
 pub fn bank(at: Int) -> CashPoint {
   CashPoint { id: "bank {at}", place: block(at), takes_deposits: true, gives_change: false }

@@ -5,6 +5,7 @@ import /steward { Candidate, Report, Steward }
 import /src/ledger { EntryKind }
 import /src/money { Pesos }
 import /src/orders { Placement }
+import /src/route { StopId }
 import /src/samples { block, order }
 import /src/terms { Terms }
 
@@ -195,11 +196,15 @@ fn Model.debts(self, who: Who) -> List<(Text, Int)> {
     .map(event => ("{event.id}", Int(event.amount)))
 }
 
+fn Visit.stop_id(self) -> StopId {
+  StopId { order: @id.name, kind: if @kind is :pickup { :pickup } else { :handover } }
+}
+
 fn offer(edit real: Steward, proposal: Proposal, route_read: [Visit]) -> Text {
   offered = order(proposal.id.name, proposal.purchase, proposal.collection, proposal.change)
   placement = proposal.at.map(at => Placement {
-    pickup_before: min(at.0, route_read.size),
-    handover_before: min(at.1, route_read.size),
+    pickup_before: route_read.get(at.0)?.stop_id(),
+    handover_before: route_read.get(at.1)?.stop_id(),
   })
 
   candidate = Candidate { courier: proposal.who.name, placement }

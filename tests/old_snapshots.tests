@@ -10,7 +10,7 @@ import /src/ledger { EntryKind }
 import /src/money { Pesos, max_pesos }
 import /src/orders { Order, Placement }
 import /src/places { Place }
-import /src/route { Stop }
+import /src/route { Stop, StopId }
 import /src/terms { Terms }
 
 // Each of these holds the state that `evening` ends in. The first release wrote 0001, from Go.
@@ -44,7 +44,7 @@ fn evening() -> Steward {
 
   _ = steward.offer(order("started", 30_000, 37_000, 13_000), to("ana"))
   _ = steward.report(event(:pickup, "ana", "started", 31_000))
-  around = Placement { pickup_before: 0, handover_before: 1 }
+  around = Placement { pickup_before: StopId { order: "started", kind: :handover } }
   _ = steward.offer(order("waiting", 20_000), to("ana", around))
   _ = steward.offer(order("spilled", 15_000, 18_000), to("ana"))
   _ = steward.report(event(:pickup, "ana", "spilled", 15_000))

@@ -5,15 +5,17 @@ import /src/errands { CashPoint }
 import /src/ledger { EntryKind }
 import /src/money { Pesos }
 import /src/orders { Placement }
-import /src/route { Breach, StopKind }
-import /src/samples { block, order }
+import /src/route { Breach, StopId }
+import /src/samples { block, handover_of, order, pickup_of }
 import /src/terms { Terms }
 
 const usual = Terms { low: 20_000, target: 50_000, high: 150_000, limit: 200_000 }
 const point = CashPoint { id: "shop", place: block(3), takes_deposits: true, gives_change: true }
 const a = order("a", collection: 80_000)
 const b = order("b", purchase: 150_000)
+const d = order("d", purchase: 30_000)
 const ana = Candidate { courier: "ana" }
+const beto = Candidate { courier: "beto" }
 
 fn fleet() -> Steward {
   var steward = Steward.new()
@@ -39,16 +41,41 @@ fn report(
   steward.report(Report { kind, courier, reference, amount })
 }
 
-fn position(steward: Steward, kind: StopKind) -> Int {
-  steward.standing("ana").stops.find_where(stop => stop.kind == kind) else panic("she has it")
+fn ana_at(pickup_before: StopId?, handover_before: StopId?) -> Candidate {
+  Candidate { courier: "ana", placement: Placement { pickup_before, handover_before } }
 }
 
 test "a report that comes after dispatch has read the route doesn't move a placement" {
   var steward = ana_has_a()
-  at = position(steward, :handover)
-  early = Candidate { ..ana, placement: Placement { pickup_before: at, handover_before: at } }
+  early = ana_at(handover_of("a"), handover_of("a"))
   expect steward.offer(b, early) == :unsafe(Breach { stop: 1, kind: :short, by: 50_000 })
   expect report(edit steward, "ana", :pickup, "a", 0) == :counted
   expect steward.offer(b, early) == :unsafe(Breach { stop: 0, kind: :short, by: 50_000 })
   expect steward.offer(b, ana) == :approved
+}
+
+test "a placement before a stop that's gone is refused, and left out of a ranking" {
+  var steward = ana_has_a()
+  match each("delivered", "canceled", "withdrawn") {
+    "canceled" => steward.cancel("a")
+    "withdrawn" => steward.withdraw("ana", "a")
+    else => {
+      expect report(edit steward, "ana", :pickup, "a", 0) == :counted
+      expect report(edit steward, "ana", :handover, "a", 80_000) == :counted
+    }
+  }
+
+  stale = ana_at(handover_of("a"), handover_of("a"))
+  expect steward.offer(d, stale) == :route_changed
+  expect steward.standing("ana").stops == []
+  expect steward.rank(d, [stale, beto]) == [1]
+}
+
+test "an order may go around a stop, with its pickup first" {
+  var steward = ana_has_a()
+  expect steward.offer(d, ana_at(handover_of("a"), pickup_of("a"))) fails :bad_placement
+  expect report(edit steward, "ana", :pickup, "a", 0) == :counted
+  expect steward.offer(d, ana_at(handover_of("a"), none)) == :approved
+  expect steward.standing("ana").stops == [d.pickup(), a.handover(), d.handover()]
+  expect steward.standing("ana").projected == [70_000, 150_000, 150_000]
 }

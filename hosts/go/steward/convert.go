@@ -7,6 +7,7 @@ import (
 	"fmt"
 	"math"
 	"runtime"
+	"slices"
 	"unicode/utf8"
 	"unsafe"
 )
@@ -72,12 +73,22 @@ func (a *arguments) order(o Order) *C.steward_Order {
 	}
 }
 
+func (a *arguments) stopID(id StopID) C.steward_StopIdOrNone {
+	if id == (StopID{}) {
+		return C.steward_StopIdOrNone{}
+	}
+	kind := slices.Index(stopKinds[:], id.Kind)
+	a.require(kind >= 0, "a stop's kind must be Pickup or Handover", id.Kind)
+	value := C.steward_StopId{order: a.text(id.Order), kind: C.steward_StopKind(kind)}
+	return C.steward_StopIdOrNone{is_some: true, value: value}
+}
+
 func (a *arguments) candidate(c Candidate) C.steward_Candidate {
 	converted := C.steward_Candidate{courier: a.text(c.Courier)}
 	if c.Placement != nil {
 		converted.placement.is_some = true
-		converted.placement.value.pickup_before = C.int64_t(c.Placement.PickupBefore)
-		converted.placement.value.handover_before = C.int64_t(c.Placement.HandoverBefore)
+		converted.placement.value.pickup_before = a.stopID(c.Placement.PickupBefore)
+		converted.placement.value.handover_before = a.stopID(c.Placement.HandoverBefore)
 	}
 	return converted
 }
@@ -160,6 +171,7 @@ var outcomes = [...]Outcome{
 	C.steward_Verdict_already_theirs: AlreadyTheirs,
 	C.steward_Verdict_taken:          Taken,
 	C.steward_Verdict_canceled:       Canceled,
+	C.steward_Verdict_route_changed:  RouteChanged,
 }
 
 func goVerdict(v *C.steward_Verdict) Verdict {

@@ -35,7 +35,7 @@ func evening(t *testing.T) *Steward {
 
 	must(s.Offer(order("started", 30_000, 37_000, 13_000), ana))
 	must(s.ReportPickup("ana", "started", 31_000))
-	must(s.Offer(order("waiting", 20_000, 0, 0), Candidate{"ana", &Placement{0, 1}}))
+	must(s.Offer(order("waiting", 20_000, 0, 0), anaAt(handoverOf("started"), end)))
 	must(s.Offer(order("spilled", 15_000, 18_000, 0), ana))
 	must(s.ReportPickup("ana", "spilled", 15_000))
 	fails(t, s.Cancel("spilled"), nil)
@@ -109,12 +109,15 @@ func TestRankJudgesEachCandidateAtItsOwnPlacement(t *testing.T) {
 	must(s.Offer(Order{ID: "a", Collection: 100_000}, ana))
 	must(s.Offer(Order{ID: "b", Purchase: 50_000}, ana))
 	order := Order{ID: "c", Purchase: 80_000, Collection: 80_000}
-	at := func(pickup, handover int) Candidate { return Candidate{"ana", &Placement{pickup, handover}} }
+	first, between := pickupOf("a"), pickupOf("b")
+	affordable, spread := anaAt(between, between), anaAt(between, handoverOf("b"))
 
-	equal(t, must(s.Rank(order, []Candidate{at(0, 0), ana, at(2, 2), at(1, 2), at(2, 3), at(4, 4)})),
-		[]Candidate{at(2, 2)})
-	equal(t, must(s.Offer(order, at(2, 3))), Verdict{Unsafe, Breach{3, Short, 30_000}})
-	equal(t, must(s.Offer(order, at(2, 2))).Outcome, Approved)
+	equal(t, must(s.Rank(order, []Candidate{
+		anaAt(first, first), ana, anaAt(pickupOf("gone"), between), affordable,
+		anaAt(handoverOf("a"), between), spread, anaAt(end, end),
+	})), []Candidate{affordable})
+	equal(t, must(s.Offer(order, spread)), Verdict{Unsafe, Breach{3, Short, 30_000}})
+	equal(t, must(s.Offer(order, affordable)).Outcome, Approved)
 }
 
 func TestRankKeepsTheOrderOfCandidatesWhoTie(t *testing.T) {
@@ -128,10 +131,22 @@ func TestABadPlacementIsRefusedAndNotPutRight(t *testing.T) {
 	s := fleet(t, 50_000)
 	must(s.Offer(Order{ID: "a"}, ana))
 	before := must(s.Save())
-	for _, bad := range []Placement{{1, 0}, {2, 1}, {-1, 0}, {0, -1}, {2, 3}, {3, 3}, {1 << 32, 1}, {0, 1 << 32}} {
-		candidate := Candidate{"ana", &bad}
-		fails(t, errorOf(s.Offer(Order{ID: "b"}, candidate)), ErrBadPlacement)
-		fails(t, errorOf(s.Rank(Order{ID: "b"}, []Candidate{beto, candidate})), ErrBadPlacement)
+	for _, bad := range []Candidate{anaAt(handoverOf("a"), pickupOf("a")), anaAt(end, handoverOf("a"))} {
+		fails(t, errorOf(s.Offer(Order{ID: "b"}, bad)), ErrBadPlacement)
+		fails(t, errorOf(s.Rank(Order{ID: "b"}, []Candidate{beto, bad})), ErrBadPlacement)
+	}
+	for _, missing := range []StopID{pickupOf("z"), handoverOf("A"), pickupOf("b")} {
+		for _, stale := range []Candidate{anaAt(missing, end), anaAt(end, missing)} {
+			equal(t, must(s.Offer(Order{ID: "b"}, stale)), Verdict{Outcome: RouteChanged})
+			equal(t, must(s.Rank(Order{ID: "b"}, []Candidate{stale, beto})), []Candidate{beto})
+		}
+	}
+	// A name that's half filled in mustn't be taken for the end of the route, or for a pickup.
+	for _, garbled := range []StopID{{Order: "a"}, {Kind: Pickup}, {"a", "deposit"}, pickupOf("\xff")} {
+		for _, invalid := range []Candidate{anaAt(garbled, end), anaAt(pickupOf("a"), garbled)} {
+			fails(t, errorOf(s.Offer(Order{ID: "b"}, invalid)), ErrInvalid)
+			fails(t, errorOf(s.Rank(Order{ID: "b"}, []Candidate{beto, invalid})), ErrInvalid)
+		}
 	}
 	equal(t, must(s.Save()), before)
 }

@@ -16,6 +16,7 @@ var (
 	customer   = Place{4.656, -74.059}
 	ana        = Candidate{Courier: "ana"}
 	beto       = Candidate{Courier: "beto"}
+	end        = StopID{}
 )
 
 // fleet has Ana with the given cash, and Beto with 50,000.
@@ -25,6 +26,13 @@ func fleet(t *testing.T, anaCash Pesos) *Steward {
 	fails(t, s.Enroll("ana", terms, anaCash), nil)
 	fails(t, s.Enroll("beto", terms, 50_000), nil)
 	return s
+}
+
+func pickupOf(order string) StopID   { return StopID{order, Pickup} }
+func handoverOf(order string) StopID { return StopID{order, Handover} }
+
+func anaAt(pickupBefore, handoverBefore StopID) Candidate {
+	return Candidate{"ana", &Placement{pickupBefore, handoverBefore}}
 }
 
 func must[T any](value T, err error) T {
@@ -76,7 +84,7 @@ func TestOffer(t *testing.T) {
 
 	large := Order{ID: "b", Collection: 113_001}
 	equal(t, must(s.Offer(large, ana)), Verdict{Unsafe, Breach{3, OverLimit, 1}})
-	equal(t, must(s.Offer(Order{ID: "c", Purchase: 60_000}, Candidate{"ana", &Placement{1, 2}})),
+	equal(t, must(s.Offer(Order{ID: "c", Purchase: 60_000}, anaAt(handoverOf("pedido-ñ"), end))),
 		Verdict{Unsafe, Breach{1, Short, 10_000}})
 	fails(t, s.SetTerms("ana", Terms{Limit: 200_001}), nil)
 	equal(t, must(s.Offer(large, ana)).Outcome, Approved)
@@ -96,7 +104,7 @@ func TestBadCallsLeaveTheStewardUsable(t *testing.T) {
 	}
 	fails(t, s.Enroll("ana", terms, 0), ErrAlreadyEnrolled)
 	fails(t, errorOf(s.Standing("carla")), ErrUnknownCourier)
-	fails(t, errorOf(s.Offer(Order{ID: "a"}, Candidate{"ana", &Placement{0, 1}})), ErrBadPlacement)
+	equal(t, must(s.Offer(Order{ID: "a"}, anaAt(end, pickupOf("b")))), Verdict{Outcome: RouteChanged})
 	equal(t, must(s.Standing("ana")), Standing{Cash: 80_000, Terms: terms})
 
 	s.Close()
@@ -113,6 +121,31 @@ func TestOffersAtTheSameTimeShareOneLimit(t *testing.T) {
 		must(s.Standing("ana"))
 	})
 	equal(t, approved.Load(), 15)
+}
+
+func TestAnOfferThatRacesAReportGoesWhereItWasPlaced(t *testing.T) {
+	for range 200 {
+		s := fleet(t, 100_000)
+		must(s.Offer(Order{ID: "a", Collection: 80_000}, ana))
+		handover := must(s.Standing("ana")).Stops[1].ID()
+		together(3, func(i int) {
+			switch i {
+			case 0:
+				must(s.ReportPickup("ana", "a", 0))
+			case 1:
+				verdict := must(s.Offer(Order{ID: "b", Purchase: 150_000}, anaAt(handover, handover)))
+				equal(t, verdict.Outcome, Unsafe)
+			case 2:
+				verdict := must(s.Offer(Order{ID: "d", Purchase: 30_000}, anaAt(handover, end)))
+				equal(t, verdict.Outcome, Approved)
+			}
+		})
+		var route []StopID
+		for _, stop := range must(s.Standing("ana")).Stops {
+			route = append(route, stop.ID())
+		}
+		equal(t, route, []StopID{pickupOf("d"), handover, handoverOf("d")})
+	}
 }
 
 func TestReports(t *testing.T) {

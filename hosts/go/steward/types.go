@@ -22,10 +22,9 @@ type Order struct {
 	Change               Pesos // The change that the customer will need.
 }
 
-// Placement says where an order's stops go, as positions in Standing.Stops before it's added.
-// len(Stops) means the end of the route. Any call that changes the route shifts the positions, so let
-// none in for that courier between reading the stops and the Offer.
-type Placement struct{ PickupBefore, HandoverBefore int }
+// Placement names the stop that each of an order's stops goes just before. Leave one zero for the
+// end of the route. If both name the same place, the pickup goes first.
+type Placement struct{ PickupBefore, HandoverBefore StopID }
 
 // Candidate is a courier who might take an order. With no Placement, it goes at the end.
 type Candidate struct {
@@ -41,6 +40,13 @@ const (
 	Handover StopKind = "handover"
 )
 
+// StopID names a stop, and means the same one however the route changes around it. The zero StopID
+// names none, and stands for the end of the route.
+type StopID struct {
+	Order string
+	Kind  StopKind
+}
+
 // Stop is a stop that a courier has left. They pay first, and receive afterward.
 type Stop struct {
 	Order          string
@@ -48,6 +54,9 @@ type Stop struct {
 	Place          Place
 	Pays, Receives Pesos
 }
+
+// ID names the stop, as a Placement does.
+func (s Stop) ID() StopID { return StopID{s.Order, s.Kind} }
 
 // Standing is a courier's state. Cash is negative if they have paid out more than they were known
 // to have.
@@ -82,6 +91,7 @@ const (
 	AlreadyTheirs Outcome = "already theirs" // An earlier offer gave it to this courier.
 	Taken         Outcome = "taken"          // An earlier offer gave it to another courier.
 	Canceled      Outcome = "canceled"
+	RouteChanged  Outcome = "route changed" // The Placement names a stop that isn't on the route now.
 )
 
 // Verdict is an Outcome, with a Breach if that's Unsafe. The breach's Stop counts the added stops.
@@ -151,7 +161,7 @@ var (
 	ErrInvalid           = errors.New("steward: invalid argument")
 	ErrUnknownCourier    = errors.New("steward: no such courier")
 	ErrAlreadyEnrolled   = errors.New("steward: the courier is already enrolled")
-	ErrBadPlacement      = errors.New("steward: the placement isn't on the courier's route")
+	ErrBadPlacement      = errors.New("steward: the placement has the handover before the pickup")
 	ErrConflict          = errors.New("steward: this was reported before, with another amount or courier")
 	ErrBalanceOutOfRange = errors.New("steward: the courier's cash would be too large to count")
 	ErrNotTheirs         = errors.New("steward: the courier doesn't have that order")
