@@ -258,6 +258,11 @@ export fn Steward.offer(edit self, order: Order, candidate: Candidate) -> Verdic
     identical(self, old self)
   }
 
+  // Its stops go just where dispatch named, whenever dispatch read the route.
+  claim if succeeds and result is :approved and @couriers.get(candidate.courier) is some(after) {
+    order.is_placed_on(after.stops, candidate.placement else Placement {})
+  }
+
   claim @changed_only(candidate.courier, old self)
   claim if succeeds and result is :approved {
     not (old @holders).has(order.id) and @holders.get(order.id) == candidate.courier
