@@ -62,6 +62,8 @@
 - A cancellation is final, and may come before the offer.
 - An order can't be withdrawn once the courier has reported one of its stops. Cancel it, and make a
   new one.
+- An errand names the stop that it comes before, or none if it comes after the last. Its position, like
+  a breach's, is only right until the route changes.
 - An errand that can wait goes after the last stop, to the nearest point in a straight line.
 - If two detours for an urgent errand tie, the earlier one wins, and then the point that's listed
   first. Only the next errand is advised. If it can't cover the route, it leaves as little as it can

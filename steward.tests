@@ -243,6 +243,7 @@ test "when a draining purchase is canceled, the courier is sent to deposit inste
     amount: 180,
     point: bank(1),
     before_stop: 0,
+    next_stop: pickup_of("b"),
     is_urgent: true,
   })
 
@@ -262,6 +263,7 @@ test "a courier with too much for a purchase that's larger than their limit is s
     amount: 60,
     point: bank(1),
     before_stop: 0,
+    next_stop: pickup_of("a"),
     is_urgent: true,
   })
 

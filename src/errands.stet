@@ -3,7 +3,7 @@
 import ./money { Balance, Pesos }
 import ./places { Place, detour }
 import ./route {
-  Breach, Stop, cash_after, first_breach, is_countable, is_safe, is_safe_stop, project,
+  Breach, Stop, StopId, cash_after, first_breach, is_countable, is_safe, is_safe_stop, project,
 }
 import ./terms { Terms }
 
@@ -17,6 +17,9 @@ pub data Errand {
   point: CashPoint,
   // A position in the route. The route's size means after its last stop.
   before_stop: Size,
+  // The stop at that position, by a name that stays right if the route changes. It's none if the
+  // errand comes after the last stop.
+  next_stop: StopId?,
   // Whether the route goes out of bounds without it.
   is_urgent: Bool,
 }
@@ -82,6 +85,7 @@ pub fn advise(
     amount: (terms.target - final).abs(),
     point,
     before_stop: stops.size,
+    next_stop: none,
     is_urgent: false,
   })
 }
@@ -100,6 +104,8 @@ pub spec fn Errand.is_sound(
     and points.has(@point)
     and (if @kind is :deposit { @point.takes_deposits } else { @point.gives_change })
     and @before_stop <= stops.size
+    and (@next_stop?.order, @next_stop?.kind)
+      == (stops.get(@before_stop)?.order, stops.get(@before_stop)?.kind)
     and is_safe(cash, stops[..@before_stop], terms.limit)
     and @is_urgent == not is_safe(cash, stops, terms.limit)
     and if @is_urgent {
@@ -247,7 +253,8 @@ fn Trip.errand_before(self, breach: Breach, terms: Terms, points: [CashPoint]) -
     length = @detour_to(point, before_stop)
     if length < shortest {
       amount = (provision.cash - @projected[before_stop]).abs()
-      errand = Errand { kind, amount, point, before_stop, is_urgent: true }
+      next_stop = @stops[before_stop].id()
+      errand = Errand { kind, amount, point, before_stop, next_stop, is_urgent: true }
       proof gets_past_breach(errand, provision, breach, cash, @stops, terms, points)
       proof covers_the_most(errand, breach.stop, covered_until, cash, @stops, terms.limit, ceiling)
       best = errand
@@ -279,6 +286,7 @@ proof fn gets_past_breach(
     or (breach.stop == 0 and provision.cash <= cash and stops[0].pays > terms.limit)
   require errand.is_urgent and errand.amount == (provision.cash - arrival).abs()
   require (errand.kind is :deposit) == (breach.kind is :over_limit)
+  require errand.next_stop == stops[start].id()
   require points.has(errand.point) and errand.point.offers(errand.kind)
 
   claim errand.is_sound(cash, stops, terms, points)

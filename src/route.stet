@@ -41,6 +41,8 @@ pub spec fn Stop.is_made_by(self, key: EntryKey) -> Bool {
   key.reference == @order and (@kind, key.kind) is (:pickup, :pickup) | (:handover, :handover)
 }
 
+pub fn Stop.id(self) -> StopId { StopId { order: @order, kind: @kind } }
+
 pub fn Stop.is_named(self, id: StopId) -> Bool { @order == id.order and @kind == id.kind }
 
 // The report that completes this stop.

@@ -1,7 +1,7 @@
 // The owner's worked cases, with their own amounts.
 
 import /steward { Candidate, Receipt, Report, Steward }
-import /src/errands { CashPoint }
+import /src/errands { CashPoint, Errand }
 import /src/ledger { EntryKind }
 import /src/money { Pesos }
 import /src/orders { Placement }
@@ -78,4 +78,27 @@ test "an order may go around a stop, with its pickup first" {
   expect steward.offer(d, ana_at(handover_of("a"), none)) == :approved
   expect steward.standing("ana").stops == [d.pickup(), a.handover(), d.handover()]
   expect steward.standing("ana").projected == [70_000, 150_000, 150_000]
+}
+
+test "an errand names the stop that it comes before" {
+  var steward = ana_has_a()
+  expect report(edit steward, "ana", :pickup, "a", 0) == :counted
+  expect steward.advise("ana", block(0)) == :go(Errand {
+    kind: :deposit,
+    amount: 130_000,
+    point,
+    before_stop: 1,
+    next_stop: none,
+    is_urgent: false,
+  })
+
+  steward.set_terms("ana", Terms { ..usual, limit: 160_000 })
+  expect steward.advise("ana", block(0)) == :go(Errand {
+    kind: :deposit,
+    amount: 100_000,
+    point,
+    before_stop: 0,
+    next_stop: handover_of("a"),
+    is_urgent: true,
+  })
 }

@@ -115,5 +115,5 @@ func TestLongRoute(t *testing.T) {
 		equal(t, must(s.Offer(Order{ID: fmt.Sprint(i), Collection: 50}, ana)).Outcome, Approved)
 	}
 	must(s.ReportChange("ana", "n", 1))
-	equal(t, must(s.Advise("ana", Place{})).Errand, Errand{Deposit, 100_001, bank, 0, true})
+	equal(t, must(s.Advise("ana", Place{})).Errand, Errand{Deposit, 100_001, bank, 0, pickupOf("0"), true})
 }

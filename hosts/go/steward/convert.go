@@ -153,6 +153,13 @@ func goStop(s *C.steward_Stop) Stop {
 	return Stop{goString(&s.order), stopKinds[s.kind], goPlace(s.place), Pesos(s.pays), Pesos(s.receives)}
 }
 
+func goStopID(id *C.steward_StopIdOrNone) StopID {
+	if !id.is_some {
+		return StopID{}
+	}
+	return StopID{goString(&id.value.order), stopKinds[id.value.kind]}
+}
+
 func goStanding(s *C.steward_Standing) Standing {
 	terms := Terms{Pesos(s.terms.low), Pesos(s.terms.target), Pesos(s.terms.high), Pesos(s.terms.limit)}
 	projected := goSlice(&s.projected.data, s.projected.size, func(cash *C.int64_t) Pesos { return Pesos(*cash) })
@@ -198,7 +205,8 @@ var errandKinds = [...]ErrandKind{
 func goErrand(e *C.steward_Errand) Errand {
 	p := &e.point
 	point := CashPoint{goString(&p.id), goPlace(p.place), bool(p.takes_deposits), bool(p.gives_change)}
-	return Errand{errandKinds[e.kind], Pesos(e.amount), point, int(e.before_stop), bool(e.is_urgent)}
+	next := goStopID(&e.next_stop)
+	return Errand{errandKinds[e.kind], Pesos(e.amount), point, int(e.before_stop), next, bool(e.is_urgent)}
 }
 
 var actions = [...]Action{

@@ -95,7 +95,7 @@ func TestAdviceDependsOnWhereTheCourierIs(t *testing.T) {
 	}
 	fails(t, s.SetCashPoints(banks), nil)
 	for _, bank := range banks {
-		equal(t, must(s.Advise("ana", bank.Place)), Advice{Action: Go, Errand: Errand{Deposit, 130_000, bank, 0, false}})
+		equal(t, must(s.Advise("ana", bank.Place)), Advice{Action: Go, Errand: Errand{Deposit, 130_000, bank, 0, end, false}})
 		equal(t, must(s.Advise("beto", bank.Place)), Advice{Action: CarryOn})
 	}
 
@@ -177,7 +177,7 @@ func TestTheLargestValuesCrossWhole(t *testing.T) {
 	largest, northEast, southWest := Terms{most - 3, most - 2, most - 1, most}, Place{90, 180}, Place{-90, -180}
 	bank := CashPoint{"bank", southWest, true, false}
 	fails(t, s.SetCashPoints([]CashPoint{bank}), nil)
-	equal(t, must(s.Advise("ana", northEast)).Errand, Errand{Deposit, most - 50_000, bank, 0, false})
+	equal(t, must(s.Advise("ana", northEast)).Errand, Errand{Deposit, most - 50_000, bank, 0, end, false})
 	equal(t, must(s.Offer(Order{ID: "a"}, ana)), Verdict{Unsafe, Breach{0, OverLimit, most - 200_000}})
 
 	fails(t, s.SetTerms("ana", largest), nil)

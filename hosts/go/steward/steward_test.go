@@ -218,12 +218,12 @@ func TestAdvise(t *testing.T) {
 	fails(t, s.SetCashPoints(nil), nil)
 	equal(t, advice(), Advice{Action: NoCashPoint, Errand: Errand{Kind: CollectChange}})
 	fails(t, s.SetCashPoints([]CashPoint{bank, kiosk}), nil)
-	equal(t, advice(), Advice{Action: Go, Errand: Errand{CollectChange, 40_000, kiosk, 0, false}})
+	equal(t, advice(), Advice{Action: Go, Errand: Errand{CollectChange, 40_000, kiosk, 0, end, false}})
 
 	must(s.Offer(Order{ID: "a", Restaurant: restaurant, Customer: customer, Collection: 100_000}, ana))
 	equal(t, advice(), Advice{Action: CarryOn})
 	fails(t, s.SetTerms("ana", Terms{Limit: 100_000}), nil)
-	equal(t, advice(), Advice{Action: Go, Errand: Errand{Deposit, 10_000, bank, 1, true}})
+	equal(t, advice(), Advice{Action: Go, Errand: Errand{Deposit, 10_000, bank, 1, handoverOf("a"), true}})
 	fails(t, s.SetTerms("ana", Terms{Limit: 99_999}), nil)
 	equal(t, advice(), Advice{Action: Stuck, Breach: Breach{1, OverLimit, 10_001}})
 }

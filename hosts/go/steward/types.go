@@ -135,8 +135,9 @@ type Errand struct {
 	Kind       ErrandKind
 	Amount     Pesos
 	Point      CashPoint
-	BeforeStop int  // A position in Standing.Stops. Zero means now, and len(Stops) after the last.
-	Urgent     bool // Whether the route goes out of bounds without it.
+	BeforeStop int    // A position in Standing.Stops. Zero means now, and len(Stops) after the last.
+	NextStop   StopID // The stop at that position, or zero if none. It stays right if the route changes.
+	Urgent     bool   // Whether the route goes out of bounds without it.
 }
 
 // Action is what a courier should do about their cash.
