@@ -1,6 +1,7 @@
 // The owner's worked cases, with their own amounts.
 
 import /steward { Candidate, Receipt, Report, Steward }
+import /src/courier { Debt }
 import /src/errands { CashPoint, Errand }
 import /src/ledger { EntryKind }
 import /src/money { Pesos }
@@ -13,6 +14,7 @@ const usual = Terms { low: 20_000, target: 50_000, high: 150_000, limit: 200_000
 const point = CashPoint { id: "shop", place: block(3), takes_deposits: true, gives_change: true }
 const a = order("a", collection: 80_000)
 const b = order("b", purchase: 150_000)
+const c = order("c", purchase: 40_000)
 const d = order("d", purchase: 30_000)
 const ana = Candidate { courier: "ana" }
 const beto = Candidate { courier: "beto" }
@@ -101,4 +103,51 @@ test "an errand names the stop that it comes before" {
     next_stop: handover_of("a"),
     is_urgent: true,
   })
+}
+
+const debt_for_c = Debt { order: "c", amount: 40_000 }
+
+// A build from before such a purchase was owed wrote this, from Go, once both couriers had reported
+// c's pickup. Never rewrite it.
+const bought_twice: [u8] = embed "bought_twice.snapshot"
+
+fn c_passed_to_beto() -> Steward {
+  var steward = fleet()
+  expect steward.offer(c, ana) == :approved
+  steward.withdraw("ana", "c")
+  expect steward.offer(c, beto) == :approved
+  steward
+}
+
+fn check_ana_is_owed_once(take steward: Steward) {
+  expect steward.standing("ana").cash == 60_000
+  expect steward.debts("ana") == [debt_for_c] and steward.debts("beto") == []
+  steward.cancel("c")
+  expect steward.debts("ana") == [debt_for_c] and steward.debts("beto") == [debt_for_c]
+}
+
+test "what a courier paid is owed once another has the order and has started it" {
+  var steward = c_passed_to_beto()
+  for courier in each(["ana", "beto"], ["beto", "ana"]) {
+    expect steward.debts("ana") == []
+    receipt = report(edit steward, courier, :pickup, "c", 40_000)
+    expect receipt == if courier == "ana" { :unplanned } else { :counted }
+  }
+
+  check_ana_is_owed_once(steward)
+}
+
+test "a snapshot from before such a debt was owed shows it" {
+  check_ana_is_owed_once(Steward.load(bought_twice))
+}
+
+test "nothing is owed if the order goes back to the courier who paid" {
+  var steward = c_passed_to_beto()
+  expect report(edit steward, "ana", :pickup, "c", 40_000) == :unplanned
+  expect steward.standing("ana").cash == 60_000 and steward.debts("ana") == []
+  steward.withdraw("beto", "c")
+  expect steward.offer(c, ana) == :approved
+  expect steward.standing("ana").stops == [c.handover()]
+  expect report(edit steward, "ana", :handover, "c", 0) == :counted
+  expect steward.debts(each("ana", "beto")) == []
 }
