@@ -99,6 +99,13 @@ pub type Steward {
     }
   }
 
+  // No later call takes a debt away, or changes its amount.
+  claim every method {
+    every courier: Text, order: Text, amount: Pesos {
+      if (old self).owes(courier, order, amount) { @owes(courier, order, amount) }
+    }
+  }
+
   // Only a report moves a courier's cash.
   claim every method except [report] {
     every id, before in old @couriers {
@@ -113,7 +120,7 @@ pub type Steward {
     }
   }
 
-  // Only `cancel` makes an order canceled, so nothing else turns a pickup into a debt.
+  // Only `cancel` makes an order canceled.
   claim every method except [cancel] { identical(@canceled, old @canceled) }
 
   // No other call touches a route, or changes who has an order.
@@ -152,6 +159,19 @@ Steward is Bytes
 // The amount that's in a courier's cash for an event, if it has been counted.
 pub spec fn Steward.counted(self, courier: Str, key: EntryKey) -> Int? {
   try (try @couriers.get(courier)).ledger.entries.get(key)
+}
+
+// Whether a courier paid this much for an order that's canceled, or that's another courier's who
+// has reported one of its stops.
+spec fn Steward.owes(self, courier: Str, order: Str, amount: Int) -> Bool {
+  pickup = EntryKey { kind: :pickup, reference: order }
+  handover = EntryKey { kind: :handover, reference: order }
+  is_started_by_another = @holders.get(order) is some(holder)
+    and holder != courier
+    and (@counted(holder, pickup) is not none or @counted(holder, handover) is not none)
+  amount > 0
+    and @counted(courier, pickup) == amount
+    and (@canceled.has(order) or is_started_by_another)
 }
 
 // Whether each courier's route has, once each, just the stops that they have yet to make for the
@@ -518,8 +538,7 @@ export fn Steward.debts(self, courier: Str) -> List<Debt> fails Problem {
   claim fails == not @couriers.has(courier)
   claim if succeeds {
     every order: Text, amount: Pesos {
-      paid = @counted(courier, EntryKey { kind: :pickup, reference: order })
-      is_owed = amount > 0 and paid == amount and @canceled.has(order)
+      is_owed = @owes(courier, order, amount)
       result.count(debt => debt == Debt { order, amount }) == if is_owed { 1 } else { 0 }
     }
   }

@@ -189,10 +189,19 @@ fn Model.withdraw(edit self, who: Who, id: Id) -> Text {
   "withdrawn"
 }
 
+fn Model.is_started_by_another(self, who: Who, id: Id) -> Bool {
+  @events.any(
+    event => event.kind is :pickup | :handover
+      and event.id == id
+      and event.who != who
+      and @given.has((event.who, id))
+  )
+}
+
 fn Model.debts(self, who: Who) -> List<(Text, Int)> {
   @events
     .filter(event => event.who == who and event.kind is :pickup and event.amount > 0)
-    .filter(event => @canceled.has(event.id))
+    .filter(event => @canceled.has(event.id) or @is_started_by_another(who, event.id))
     .map(event => ("{event.id}", Int(event.amount)))
 }
 
