@@ -13,9 +13,6 @@
   list, so finance has to remember which ones it has paid.
 - **How late a repeat can come.** The spec gives no limit, so every order and notice is remembered
   for good, and memory and snapshots grow with them.
-- **A pickup that's reported after its order was withdrawn.** It's counted as `Unplanned`, but is a
-  debt only if the order is canceled. The order can still be approved for another courier, and if
-  they deliver it, dispatch has to settle that.
 - **Change for a route that needs two errands.** If the second is for change too, the first collects
   all that's safe, though that saves no trip. It does so even if the later stop costs more than the
   limit, and will be `Stuck`. Collecting only what the stops in between need would leave less to lose.
@@ -34,7 +31,8 @@
 2. The cash that I'm said to carry is what I started with, plus what I took in, less what I paid out,
    to the peso.
 3. A deposit notice that's sent twice counts once.
-4. If I paid for an order and it's canceled, I'm owed that money, whichever was reported first.
+4. If I paid for an order that's canceled, or that another courier was given and has started, I'm owed
+   that money, once, whichever was reported first. No later call takes it away.
 5. I'm never sent to deposit money that I won't have, or to collect more than I may carry, and I'm
    never sent at all if my own orders will put my cash right in time.
 6. My route has just the stops that I still have to make, once each and in the order that dispatch
@@ -60,6 +58,11 @@
 - Ids are compared exactly, and can't be empty. Notices from different banks need different ids.
   Deposits and change have separate ones.
 - A cancellation is final, and may come before the offer.
+- What a courier paid is owed once the order is another courier's, and that courier has reported one of
+  its stops, whether or not it was ever the first one's. Until then it's only owed if it's canceled,
+  since dispatch can still give it to the one who paid. So a late report by a courier that it was
+  withdrawn from makes no debt to anyone else.
+- Debts are listed in the order of their pickups, so a new one may come before an older one.
 - An order can't be withdrawn once the courier has reported one of its stops. Cancel it, and make a
   new one.
 - An errand names the stop that it comes before, or none if it comes after the last. Its position, like

@@ -527,13 +527,22 @@ export fn Steward.withdraw(edit self, courier: Str, order: Str) fails Problem {
   edit found = @couriers.get(courier) else fail :unknown_courier
   if @holders.get(order) != courier { fail :not_theirs }
 
-  // If another courier went on to deliver it, this one's money would never become a debt.
+  // A started order stays with its courier, since another courier may be owed because of it.
   if found.has_started(order) { fail :already_started }
   found.drop_order(order)
   @holders.swap_remove(order)
 }
 
-// What a courier fronted for canceled orders, in the order that the pickups were reported.
+// Whether an order is canceled, or another courier has it and has started it. Until then, dispatch
+// could still give it to this one.
+fn Steward.is_lost_to(self, courier: Str, order: Str) -> Bool {
+  if @canceled.has(order) { return true }
+  holder = @holders.get(order) else return false
+  holder != courier and @couriers.get(holder) is some(other) and other.has_started(order)
+}
+
+// What a courier fronted for orders that are lost to them, in the order that the pickups were
+// reported.
 export fn Steward.debts(self, courier: Str) -> List<Debt> fails Problem {
   claim fails == not @couriers.has(courier)
   claim if succeeds {
@@ -544,7 +553,7 @@ export fn Steward.debts(self, courier: Str) -> List<Debt> fails Problem {
   }
 
   found = @couriers.get(courier) else fail :unknown_courier
-  found.debts(@canceled)
+  found.debts(order => @is_lost_to(courier, order))
 }
 
 // Replaces the cash points with those that are open now.

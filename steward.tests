@@ -111,6 +111,10 @@ fn by_ana(kind: EntryKind, reference: Str, amount: Pesos) -> Report {
   Report { kind, courier: "ana", reference, amount }
 }
 
+fn by_beto(kind: EntryKind, reference: Str, amount: Pesos) -> Report {
+  Report { kind, courier: "beto", reference, amount }
+}
+
 test "reports move the cash by what was really paid, and finish their stops" {
   var steward = fleet(50)
   expect steward.offer(order("a", purchase: 30, collection: 40), ana) == :approved
@@ -225,9 +229,51 @@ test "two couriers who paid for the same canceled order are both owed" {
   steward.withdraw("ana", "a")
   expect steward.offer(order("a", purchase: 30), beto) == :approved
   expect steward.report(by_ana(:pickup, "a", 30)) == :unplanned
-  expect steward.report(Report { ..by_ana(:pickup, "a", 30), courier: "beto" }) == :counted
+  expect steward.report(by_beto(:pickup, "a", 30)) == :counted
   steward.cancel("a")
   expect steward.debts(each("ana", "beto")) == [Debt { order: "a", amount: 30 }]
+}
+
+test "a purchase is owed once another courier has the order and has started it, in any order" {
+  var steward = fleet(50)
+  start = by_beto(each(:pickup, :handover), "a", 0)
+  var steps: List<Text> = ["ana pays", "beto is given it", "beto starts"]
+  while not steps.is_empty() {
+    expect steward.debts("ana") == []
+    match steps.remove(each(0..steps.size)) {
+      "ana pays" => _ = steward.report(by_ana(:pickup, "a", 30))
+      "beto starts" => _ = steward.report(start)
+      else => expect steward.offer(order("a"), beto) == :approved
+    }
+  }
+
+  expect steward.withdraw("beto", "a") fails :already_started
+  expect steward.debts("ana") == [Debt { order: "a", amount: 30 }]
+}
+
+test "nothing is owed for an order that's free, or that its courier hasn't started" {
+  var steward = fleet(50)
+  _ = steward.report(by_ana(:pickup, "a", 30))
+  expect steward.offer(order("a"), beto) == :approved
+  _ = steward.report(by_beto(each(:deposit, :change), "a", 1))
+  expect steward.debts("ana") == []
+
+  steward.withdraw("beto", "a")
+  _ = steward.report(by_beto(:pickup, "a", 20))
+  expect steward.debts("ana") == [] and steward.debts("beto") == []
+
+  expect steward.offer(order("a"), ana) == :approved
+  expect steward.debts("ana") == [] and steward.debts("beto") == [Debt { order: "a", amount: 20 }]
+}
+
+test "debts of both kinds are listed in the order of their pickups" {
+  var steward = fleet(50)
+  for id in ["c", "a", "b"] { _ = steward.report(by_ana(:pickup, id, 10)) }
+  steward.cancel("b")
+  steward.cancel("c")
+  expect steward.offer(order("a"), beto) == :approved
+  _ = steward.report(by_beto(:pickup, "a", 0))
+  expect steward.debts("ana").map(debt => debt.order) == ["c", "a", "b"]
 }
 
 test "when a draining purchase is canceled, the courier is sent to deposit instead" {

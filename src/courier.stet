@@ -99,31 +99,32 @@ pub fn Courier.has_started(self, order: Str) -> Bool {
     or @ledger.entries.has(EntryKey { kind: :handover, reference: order })
 }
 
-// Money that a courier fronted for an order that was canceled.
+// Money that a courier fronted for an order that was canceled, or that another courier has and has
+// started.
 pub data Debt { order: Text, amount: Pesos }
 
 fn pickup_of(order: Str) -> EntryKey { EntryKey { kind: :pickup, reference: order } }
 
-spec fn Courier.is_owed(self, order: Str, amount: Int, canceled: Set<Text>) -> Bool {
-  amount > 0 and canceled.has(order) and @ledger.entries.get(pickup_of(order)) == amount
+spec fn Courier.has_paid(self, order: Str, amount: Int) -> Bool {
+  amount > 0 and @ledger.entries.get(pickup_of(order)) == amount
 }
 
-// Debts are worked out from the pickups and the cancellations, and not stored, so it doesn't matter
-// which of the two was reported first.
-pub fn Courier.debts(self, canceled: Set<Text>) -> List<Debt> {
+// What the courier paid for the orders that `is_lost` picks. Debts are worked out and not stored,
+// so it doesn't matter whether the pickup was reported before its order was lost, or after.
+pub fn Courier.debts(self, is_lost: pure fn(Str) -> Bool) -> List<Debt> {
   claim every order: Text, amount: Pesos {
     result.count(debt => debt == Debt { order, amount })
-      == if @is_owed(order, amount, canceled) { 1 } else { 0 }
+      == if @has_paid(order, amount) and is_lost(order) { 1 } else { 0 }
   }
 
   var debts = List<Debt>()
   for key, paid in @ledger.entries {
     invariant every order: Text, amount: Pesos {
-      debts.count(debt => debt == Debt { order, amount })
-        == if @is_owed(order, amount, canceled) and not _rest.has(pickup_of(order)) { 1 } else { 0 }
+      is_listed = @has_paid(order, amount) and is_lost(order) and not _rest.has(pickup_of(order))
+      debts.count(debt => debt == Debt { order, amount }) == if is_listed { 1 } else { 0 }
     }
 
-    if key.kind is :pickup and paid > 0 and canceled.has(key.reference) {
+    if key.kind is :pickup and paid > 0 and is_lost(key.reference) {
       debts.push(Debt { order: key.reference, amount: paid })
     }
   }

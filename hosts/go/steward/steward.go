@@ -223,7 +223,8 @@ func (s *Steward) Withdraw(courier, order string) error {
 	})
 }
 
-// Debts lists all that a courier has ever fronted for canceled orders, with one entry for each order.
+// Debts lists every Debt that a courier has ever been owed, with one entry for each order, in the
+// order of the pickups.
 func (s *Steward) Debts(courier string) ([]Debt, error) {
 	var args arguments
 	var result C.steward_DebtListOrProblem

@@ -209,6 +209,27 @@ func TestAPickupThatRacesItsCancellationIsOwed(t *testing.T) {
 	equal(t, must(s.Standing("ana")), Standing{Cash: 48_000, Terms: terms})
 }
 
+func TestAPickupThatRacesAnotherCouriersIsOwed(t *testing.T) {
+	s := fleet(t, 80_000)
+	for i := range 32 {
+		order := Order{ID: fmt.Sprint(i), Purchase: 1_000}
+		must(s.Offer(order, ana))
+		fails(t, s.Withdraw("ana", order.ID), nil)
+		together(3, func(call int) {
+			switch call {
+			case 0:
+				must(s.ReportPickup("ana", order.ID, 1_000))
+			case 1:
+				equal(t, must(s.Offer(order, beto)).Outcome, Approved)
+			case 2:
+				must(s.ReportPickup("beto", order.ID, 1_000))
+			}
+		})
+		equal(t, must(s.Debts("ana"))[i:], []Debt{{order.ID, 1_000}})
+	}
+	equal(t, must(s.Debts("beto")), nil)
+}
+
 func TestAdvise(t *testing.T) {
 	s := fleet(t, 10_000)
 	bank := CashPoint{ID: "bank", Place: customer, TakesDeposits: true}

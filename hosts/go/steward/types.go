@@ -109,7 +109,8 @@ const (
 	Repeated  Receipt = "repeated"  // It had been counted before, and nothing changed.
 )
 
-// Debt is money that a courier fronted for an order that was canceled.
+// Debt is money that a courier fronted for an order that was canceled, or that another courier has
+// and has started.
 type Debt struct {
 	Order  string
 	Amount Pesos
