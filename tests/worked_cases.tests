@@ -2,7 +2,7 @@
 
 import /steward { Candidate, Receipt, Report, Steward }
 import /src/courier { Debt }
-import /src/errands { CashPoint, Errand }
+import /src/errands { CashPoint, Errand, ErrandKind }
 import /src/ledger { EntryKind }
 import /src/money { Pesos }
 import /src/orders { Placement }
@@ -150,4 +150,22 @@ test "nothing is owed if the order goes back to the courier who paid" {
   expect steward.standing("ana").stops == [c.handover()]
   expect report(edit steward, "ana", :handover, "c", 0) == :counted
   expect steward.debts(each("ana", "beto")) == []
+}
+
+fn errand_now(kind: ErrandKind, amount: Int, is_urgent: Bool) -> Errand {
+  Errand { kind, amount, point, before_stop: 0, next_stop: none, is_urgent }
+}
+
+test "a courier with no stops is sent urgently if they're over the limit or below zero" {
+  var steward = fleet()
+  steward.enroll("far over", usual, 900_000)
+  steward.enroll("just over", usual, 200_001)
+  steward.enroll("full", usual, 200_000)
+  steward.enroll("short", usual, 10_000)
+  expect report(edit steward, "short", :deposit, "n", 15_000) == :counted
+
+  expect steward.advise("far over", block(0)) == :go(errand_now(:deposit, 850_000, true))
+  expect steward.advise("just over", block(0)) == :go(errand_now(:deposit, 150_001, true))
+  expect steward.advise("full", block(0)) == :go(errand_now(:deposit, 150_000, false))
+  expect steward.advise("short", block(0)) == :go(errand_now(:collect_change, 55_000, true))
 }
