@@ -583,6 +583,12 @@ export fn Steward.advise(self, courier: Str, here: Place) -> Advice fails Proble
       }
   }
 
+  // Nobody is told that an errand can wait if they'd get to it over their limit or below zero.
+  claim if succeeds and result is :go(errand) and @couriers.get(courier) is some(advised) {
+    arrival = cash_after(advised.ledger.cash, advised.stops.first_items(errand.before_stop))
+    errand.is_urgent or 0 <= arrival <= advised.terms.limit
+  }
+
   found = @couriers.get(courier) else fail :unknown_courier
   errands.advise(found.ledger.cash, found.stops, found.terms, here, @cash_points)
     else fail :balance_out_of_range

@@ -99,6 +99,8 @@ pub spec fn Errand.is_sound(
   points: [CashPoint],
 ) -> Bool {
   left = @cash_left(cash, stops)
+  has_unsafe_stop = not is_safe(cash, stops, terms.limit)
+  is_idle_out_of_bounds = stops.is_empty() and (cash > terms.limit or cash < 0)
   @amount > 0
     and 0 <= left <= @most_left(cash, stops, terms.limit)
     and points.has(@point)
@@ -107,8 +109,8 @@ pub spec fn Errand.is_sound(
     and (@next_stop?.order, @next_stop?.kind)
       == (stops.get(@before_stop)?.order, stops.get(@before_stop)?.kind)
     and is_safe(cash, stops[..@before_stop], terms.limit)
-    and @is_urgent == not is_safe(cash, stops, terms.limit)
-    and if @is_urgent {
+    and @is_urgent == (has_unsafe_stop or is_idle_out_of_bounds)
+    and if has_unsafe_stop {
       // It gets the courier further than they'd get without it.
       any end in @before_stop..=stops.size {
         is_safe(left, stops[@before_stop..end], terms.limit)
