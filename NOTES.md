@@ -19,8 +19,6 @@
 - **A short detour, or fewer trips.** An urgent errand takes the shortest detour that makes the route
   safe. So a courier may deposit a little now and be sent again after their last stop, where one
   deposit on a later leg would have done for both.
-- **A courier with no stops who is over the limit.** They're sent to deposit at once, but it isn't
-  marked urgent, however much they carry. That mark only means that a stop would be unsafe.
 - **A snapshot that was edited on purpose.** The checksum only catches damage. With a new one, a
   snapshot that lacks a stop or has another amount loads, and approvals trust it. If someone could
   edit the stored file, the service has to sign it.
@@ -67,6 +65,8 @@
   new one.
 - An errand names the stop that it comes before, or none if it comes after the last. Its position, like
   a breach's, is only right until the route changes.
+- An errand is urgent if a stop would be unsafe without it. For a courier with no stops, it's urgent
+  just when their cash is over their limit or below zero, and takes them to their target either way.
 - An errand that can wait goes after the last stop, to the nearest point in a straight line.
 - If two detours for an urgent errand tie, the earlier one wins, and then the point that's listed
   first. Only the next errand is advised. If it can't cover the route, it leaves as little as it can

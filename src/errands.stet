@@ -20,7 +20,8 @@ pub data Errand {
   // The stop at that position, by a name that stays right if the route changes. It's none if the
   // errand comes after the last stop.
   next_stop: StopId?,
-  // Whether the route goes out of bounds without it.
+  // Whether the route goes out of bounds without it, or the courier has no stops and is out of
+  // them.
   is_urgent: Bool,
 }
 
@@ -86,7 +87,8 @@ pub fn advise(
     point,
     before_stop: stops.size,
     next_stop: none,
-    is_urgent: false,
+    // A safe route ends within bounds, so only a courier with no stops can be outside them here.
+    is_urgent: not 0 <= final <= terms.limit,
   })
 }
 

@@ -42,7 +42,19 @@ test "a courier between the marks carries on, and one past them goes back to the
   expect advice(each(20, 150), []) == "carry on"
   expect advice(151, []) == "deposit 101 at bank 5 after 0"
   expect advice(19, []) == "collect_change 31 at kiosk 5 after 0"
-  expect advice(-10, []) == "collect_change 60 at kiosk 5 after 0"
+  expect advice(-10, []) == "collect_change 60 at kiosk 5 before 0"
+}
+
+test "with no stops, an errand is urgent from one peso past either bound" {
+  expect advice(200, []) == "deposit 150 at bank 5 after 0"
+  expect advice(201, []) == "deposit 151 at bank 5 before 0"
+  expect advice(0, []) == "collect_change 50 at kiosk 5 after 0"
+  expect advice(-1, []) == "collect_change 51 at kiosk 5 before 0"
+}
+
+test "an errand can wait if the next stop brings the courier back within bounds" {
+  expect advice(240, [buy(60)]) == "deposit 130 at bank 5 after 1"
+  expect advice(-10, [sell(20)]) == "collect_change 40 at kiosk 5 after 1"
 }
 
 test "a purchase saves a deposit, and a handover saves collecting change" {

@@ -177,7 +177,7 @@ func TestTheLargestValuesCrossWhole(t *testing.T) {
 	largest, northEast, southWest := Terms{most - 3, most - 2, most - 1, most}, Place{90, 180}, Place{-90, -180}
 	bank := CashPoint{"bank", southWest, true, false}
 	fails(t, s.SetCashPoints([]CashPoint{bank}), nil)
-	equal(t, must(s.Advise("ana", northEast)).Errand, Errand{Deposit, most - 50_000, bank, 0, end, false})
+	equal(t, must(s.Advise("ana", northEast)).Errand, Errand{Deposit, most - 50_000, bank, 0, end, true})
 	equal(t, must(s.Offer(Order{ID: "a"}, ana)), Verdict{Unsafe, Breach{0, OverLimit, most - 200_000}})
 
 	fails(t, s.SetTerms("ana", largest), nil)

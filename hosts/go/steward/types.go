@@ -138,7 +138,7 @@ type Errand struct {
 	Point      CashPoint
 	BeforeStop int    // A position in Standing.Stops. Zero means now, and len(Stops) after the last.
 	NextStop   StopID // The stop at that position, or zero if none. It stays right if the route changes.
-	Urgent     bool   // Whether the route goes out of bounds without it.
+	Urgent     bool   // Whether the route goes out of bounds without it or, with no stops, the cash is now.
 }
 
 // Action is what a courier should do about their cash.
