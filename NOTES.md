@@ -5,23 +5,8 @@
   the first ones stay in the projection. Dispatch has to withdraw it first, or cancel it if it's
   started. A pickup's amount can't be corrected or added to, so if 3,000 is reported for 30,000, the
   debt is 3,000. Both would need a call that amends.
-- **An order that's canceled after its handover.** The spec says "always", so what the courier paid
-  the restaurant is owed even then. What the customer paid stays in the courier's cash.
-- **An order with no cash in it,** offered to a courier who is over the limit or below zero. The spec
-  says "only if", so it's refused until they have run their errand.
 - **Paying a debt.** The spec only has it recorded. Debts are listed by order and never leave the
   list, so finance has to remember which ones it has paid.
-- **How late a repeat can come.** The spec gives no limit, so every order and notice is remembered
-  for good, and memory and snapshots grow with them.
-- **Change for a route that needs two errands.** If the second is for change too, the first collects
-  all that's safe, though that saves no trip. It does so even if the later stop costs more than the
-  limit, and will be `Stuck`. Collecting only what the stops in between need would leave less to lose.
-- **A short detour, or fewer trips.** An urgent errand takes the shortest detour that makes the route
-  safe. So a courier may deposit a little now and be sent again after their last stop, where one
-  deposit on a later leg would have done for both.
-- **A snapshot that was edited on purpose.** The checksum only catches damage. With a new one, a
-  snapshot that lacks a stop or has another amount loads, and approvals trust it. If someone could
-  edit the stored file, the service has to sign it.
 
 ## Rules that must always hold
 1. An order is approved only if my cash stays between zero and my limit at every stop that I have left.
@@ -40,6 +25,8 @@
 ## Other rules
 - The limit applies as a courier leaves each stop, so one who is over it now may take a purchase that
   brings them back under at their next stop.
+- An order with no cash in it is refused for a courier who would be over the limit or below zero at
+  its stops, until they have run their errand.
 - The change for a customer's bill has to be in hand on arrival. Denominations aren't tracked.
 - No approval counts on a debt, or on an errand that hasn't been reported yet.
 - Dispatch chooses where each of an order's stops goes, by naming the stop that it goes just before,
@@ -53,9 +40,12 @@
   before its offer isn't added.
 - A pickup or a handover counts once for each courier and order. Any repeat with another amount is
   refused as a conflict, and so is a notice that comes back for another courier.
+- A repeat can come at any time, so every order and notice is remembered for good, and memory and
+  snapshots grow with them.
 - Ids are compared exactly, and can't be empty. Notices from different banks need different ids.
   Deposits and change have separate ones.
-- A cancellation is final, and may come before the offer.
+- A cancellation is final, and may come before the offer. If it comes after the handover, what the
+  courier paid the restaurant is still owed, and what the customer paid stays in their cash.
 - What a courier paid is owed once the order is another courier's, and that courier has reported one of
   its stops, whether or not it was ever the first one's. Until then it's only owed if it's canceled,
   since dispatch can still give it to the one who paid. So a late report by a courier that it was
@@ -68,12 +58,17 @@
 - An errand is urgent if a stop would be unsafe without it. For a courier with no stops, it's urgent
   just when their cash is over their limit or below zero, and takes them to their target either way.
 - An errand that can wait goes after the last stop, to the nearest point in a straight line.
+- An urgent errand takes the shortest detour that makes the route safe, even if a deposit on a later
+  leg would have saved a second trip after the last stop.
 - If two detours for an urgent errand tie, the earlier one wins, and then the point that's listed
   first. Only the next errand is advised. If it can't cover the route, it leaves as little as it can
-  for the one after it to move.
+  for the one after it to move. So if both are for change, the first collects all that's safe, even
+  if the later stop costs more than the limit and will be `Stuck`.
 - A courier who is `Stuck` is sent on no errand, whatever they carry, until dispatch changes their
   route or terms.
 - Ranking puts first whoever will be furthest above their target if the order drains cash, and
   furthest below it if the order adds cash. Ties keep dispatch's order. A candidate whose route has
   changed is left out, but one unknown courier or bad placement fails the whole ranking.
 - An amount is at most 10^12 pesos, which keeps sums from overflowing.
+- A snapshot's checksum only catches damage. One that was edited on purpose, with a new checksum, may
+  load, and approvals trust it. If someone could edit the stored file, the service has to sign it.
