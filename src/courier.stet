@@ -22,25 +22,31 @@ pub fn Courier.surplus(self) -> Int? {
   projected[@stops.size] - @terms.target
 }
 
-// Where the place just before a stop is on the route now, or the route's end if no stop is named.
-// Returns none if the stop isn't on the route.
-pub fn Courier.position_before(self, next: StopId?) -> Size? {
-  claim match (next, result) {
-    (none, _) => result == @stops.size
-    (some(id), some(at)) =>
-      at < @stops.size and (@stops[at].order, @stops[at].kind) == (id.order, id.kind)
-    (some(id), none) => every stop in @stops { (stop.order, stop.kind) != (id.order, id.kind) }
-  }
-
-  id = next else return @stops.size
-  @stops.find_where(stop => stop.is_named(id))
+// Whether a position is just before the named stop, or is the route's end if none is named.
+spec fn Courier.is_just_before(self, at: Int, next: StopId?) -> Bool {
+  0 <= at <= @stops.size
+    and (@stops.get(at)?.order, @stops.get(at)?.kind) == (next?.order, next?.kind)
 }
 
 // Where a placement's pickup and handover go on the route now. Returns none if it names a stop that
 // isn't on the route.
 pub fn Courier.locate(self, placement: Placement?) -> (Size, Size)? {
+  spec wanted = placement else Placement {}
+
+  claim if result is some((first, second)) {
+    @is_just_before(first, wanted.pickup_before) and @is_just_before(second, wanted.handover_before)
+  } else {
+    (every at in 0..=@stops.size { not @is_just_before(at, wanted.pickup_before) })
+      or every at in 0..=@stops.size { not @is_just_before(at, wanted.handover_before) }
+  }
+
   named = placement else return (@stops.size, @stops.size)
   (try @position_before(named.pickup_before), try @position_before(named.handover_before))
+}
+
+fn Courier.position_before(self, next: StopId?) -> Size? {
+  id = next else return @stops.size
+  @stops.find_where(stop => stop.is_named(id))
 }
 
 // The route with an order added, at its end if there's no placement. Returns none if the placement
