@@ -31,9 +31,11 @@
 - No approval counts on a debt, or on an errand that hasn't been reported yet.
 - Dispatch chooses where each of an order's stops goes, by naming the stop that it goes just before,
   or else the end of the route. That's the default. If both name the same place, the pickup goes first.
+- A stop is named by its order and kind alone, so its name is good again if that order is withdrawn and
+  then approved for the same courier.
 - If a named stop isn't on that courier's route now, the offer is refused as `RouteChanged`. Otherwise
-  a placement with the handover first is an error. Both hold even for a stop that the courier has
-  already reported. A placement isn't looked at if the order is already canceled or given out.
+  a placement with the handover first is an error. Both places are checked even if one of the order's
+  own stops was reported already, but neither is if the order is canceled or given out.
 - A report's amount replaces the planned one. It's counted even if it takes the cash out of bounds,
   comes out of turn, or is for a stop that wasn't planned.
 - A stop stays on the route until it's reported, even if it moves no cash. One that was reported
@@ -48,8 +50,8 @@
   courier paid the restaurant is still owed, and what the customer paid stays in their cash.
 - What a courier paid is owed once the order is another courier's, and that courier has reported one of
   its stops, whether or not it was ever the first one's. Until then it's only owed if it's canceled,
-  since dispatch can still give it to the one who paid. So a late report by a courier that it was
-  withdrawn from makes no debt to anyone else.
+  since dispatch can still give it to the one who paid. A courier that it was withdrawn from doesn't
+  count as having it, so their late report puts nothing on anyone else's list.
 - Debts are listed in the order of their pickups, so a new one may come before an older one.
 - An order can't be withdrawn once the courier has reported one of its stops. Cancel it, and make a
   new one.

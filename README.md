@@ -55,11 +55,13 @@ with all its calls. Its snapshot was 72 MB, and took 0.4 s to save and 0.7 s to 
 - An order is approved only if the courier can pay at every remaining stop, and leaves each with
   between zero and their limit. An order that's safe, placed on the route, and neither given out nor
   canceled is always approved. A refusal gives a true reason, and changes nothing.
+- An approved order's stops go just before the stops that its placement names, or last where it names
+  none. A free order is refused as `RouteChanged` just when a named stop isn't on the route.
 - A courier's route has, once each, just the stops that they haven't reported for the orders that
   they were given and that aren't canceled or withdrawn. `Standing` shows it, with the cash after
   each stop.
 - A report, a cancellation or a withdrawal takes off just its own stops, and leaves the others in
-  order. An approval adds its stops where it was told to. Nothing else touches a route.
+  order. An approval only adds its own. Nothing else touches a route.
 - An order can be withdrawn just when it's that courier's and they have reported neither stop.
 - Only `SetTerms` changes a courier's terms, and only those of the courier that it names.
 - `Rank` lists just the candidates who would be approved, once each, in the order that NOTES.md gives.
@@ -70,8 +72,9 @@ with all its calls. Its snapshot was 72 MB, and took 0.4 s to save and 0.7 s to 
 - A deposit notice is counted once, and for one courier. A repeat changes nothing, and is refused if
   it has another amount. A new report for an enrolled courier is always counted, short of a balance
   of 10^18 pesos.
-- A courier's debts are exactly what they paid at the pickups of canceled orders, each listed once.
-  No pickup or cancellation is ever forgotten, so it doesn't matter which came first.
+- A courier's debts are exactly what they paid at the pickups of orders that are canceled, or that
+  another courier has and has reported a stop of. Each is listed once, whichever of those came first,
+  and no later call takes it away or changes its amount.
 - Only `Cancel` makes an order canceled, and only the one that it names.
 
 **Advice**
@@ -81,9 +84,12 @@ with all its calls. Its snapshot was 72 MB, and took 0.4 s to save and 0.7 s to 
   shorter detour on that leg of the route, on a flat map. It comes before the first unsafe stop, and
   leaves the courier between zero and their limit. The one exception is a deposit by a courier who has
   too much for their next stop, when that costs more than their limit. It leaves them enough to pay.
-- An urgent errand gets them safely past that stop, and through as many more as any one errand that
-  keeps those bounds could. If that's the whole route, no other safe amount on that leg would end it
-  nearer their target. An errand that can wait comes last, and brings them to their target.
+- An errand names the stop that it comes before, or none if it comes after the last.
+- An errand is urgent just when a stop would be unsafe without it, or the courier has no stops and is
+  over their limit or below zero.
+- An errand for an unsafe stop gets them safely past it, and through as many more as any one errand
+  that keeps those bounds could. If that's the whole route, no other safe amount on that leg would end
+  it nearer their target. Any other errand comes last, and brings them to their target.
 - `Stuck` means that the first unsafe stop wouldn't be safe after a deposit of any size, or after
   collecting change up to the limit. `NoCashPoint` means that no point offers the errand that's needed.
 
@@ -102,8 +108,8 @@ with all its calls. Its snapshot was 72 MB, and took 0.4 s to save and 0.7 s to 
   added. A function in steward.stet that isn't a method could go around them. None does.
 
 ## What's only tested
-- That snapshots from earlier builds still load, with the files in tests/snapshots/, and that a
-  damaged one is refused.
+- That snapshots from earlier builds still load, with their debts showing, and that a damaged one
+  is refused.
 - Which leg of the route an urgent errand is on, against a search of every errand on small routes.
   Which amount it moves if no one errand can cover the route, and how ties between points are broken.
 - The order that debts are listed in, and that a restart keeps it. Which error most refused calls
