@@ -17,11 +17,10 @@ pub data Errand {
   point: CashPoint,
   // A position in the route. The route's size means after its last stop.
   before_stop: Size,
-  // The stop at that position, by a name that stays right if the route changes. It's none if the
+  // The stop at that position, by a name that can't shift as a position does. It's none if the
   // errand comes after the last stop.
   next_stop: StopId?,
-  // Whether the route goes out of bounds without it, or the courier has no stops and is out of
-  // them.
+  // Whether a stop is unsafe without it, or the courier has no stops and is out of bounds.
   is_urgent: Bool,
 }
 

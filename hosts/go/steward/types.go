@@ -137,8 +137,8 @@ type Errand struct {
 	Amount     Pesos
 	Point      CashPoint
 	BeforeStop int    // A position in Standing.Stops. Zero means now, and len(Stops) after the last.
-	NextStop   StopID // The stop at that position, or zero if none. It stays right if the route changes.
-	Urgent     bool   // Whether the route goes out of bounds without it or, with no stops, the cash is now.
+	NextStop   StopID // The stop at that position, or zero if none. Unlike a position, it can't shift.
+	Urgent     bool   // Whether a stop is unsafe without it, or they have no stops and are out of bounds.
 }
 
 // Action is what a courier should do about their cash.
