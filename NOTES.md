@@ -5,22 +5,30 @@
   the first ones stay in the projection. Dispatch has to withdraw it first, or cancel it if it's
   started. A pickup's amount can't be corrected or added to, so if 3,000 is reported for 30,000, the
   debt is 3,000. Both would need a call that amends.
-- **Paying a debt.** The spec only has it recorded. Debts are listed by order and never leave the
-  list, so finance has to remember which ones it has paid.
+- **A lost order that was paid for with the courier's own money.** If it takes them below zero, they're
+  sent to collect that much, and are owed it too. Collecting doesn't lower the debt, so one who does
+  both gets the money twice. The rules ask for each, so finance should look at a statement that closes
+  below zero with something still owed.
 
 ## Rules that must always hold
 1. An order is approved only if my cash stays between zero and my limit at every stop that I have left.
    Its stops go just where dispatch named, whatever was reported since dispatch looked.
-2. The cash that I'm said to carry is what I started with, plus what I took in, less what I paid out,
-   to the peso.
+2. The cash that I'm said to carry is what I started with, plus what I took in, less what I paid out
+   and what I was repaid from it, to the peso.
 3. A deposit notice that's sent twice counts once.
 4. If I paid for an order that's canceled, or that another courier was given and has started, I'm owed
-   that money, once, whichever was reported first. No later call takes it away.
+   that money, once, whichever was reported first. No later call takes it off my list, which shows how
+   much of it is repaid.
 5. I'm never sent to deposit money that I won't have, or to collect more than I may carry, and I'm
    never sent at all if my own orders will put my cash right in time.
 6. My route has just the stops that I still have to make, once each and in the order that dispatch
    gave them, and my terms change only when they're set.
 7. An upgrade loses nothing: every build loads the snapshots that earlier ones saved.
+8. I'm never repaid more for an order than I'm owed for it, and each repayment counts once, wholly
+   against my debts.
+9. Each statement adds up to the peso, opens with the cash that the one before closed with, and never
+   changes. Nothing counted is missed or appears on two.
+10. A repayment never leaves me short for an order that I've been given.
 
 ## Other rules
 - The limit applies as a courier leaves each stop, so one who is over it now may take a purchase that
@@ -35,17 +43,18 @@
   then approved for the same courier.
 - If a named stop isn't on that courier's route now, the offer is refused as `RouteChanged`. Otherwise
   a placement with the handover first is an error. Both places are checked even if one of the order's
-  own stops was reported already, but neither is if the order is canceled or given out.
+  own stops was reported already, but neither is if the order is canceled or given out, or the
+  courier is off shift.
 - A report's amount replaces the planned one. It's counted even if it takes the cash out of bounds,
   comes out of turn, or is for a stop that wasn't planned.
 - A stop stays on the route until it's reported, even if it moves no cash. One that was reported
   before its offer isn't added.
 - A pickup or a handover counts once for each courier and order. Any repeat with another amount is
   refused as a conflict, and so is a notice that comes back for another courier.
-- A repeat can come at any time, so every order and notice is remembered for good, and memory and
-  snapshots grow with them.
-- Ids are compared exactly, and can't be empty. Notices from different banks need different ids.
-  Deposits and change have separate ones.
+- A repeat can come at any time, so every order, notice, repayment and statement is remembered for
+  good, and memory and snapshots grow with them.
+- Ids and statements' names are compared exactly, and can't be empty. Notices from different banks need
+  different ids. Deposits, change and repayments have separate ones.
 - A cancellation is final, and may come before the offer. If it comes after the handover, what the
   courier paid the restaurant is still owed, and what the customer paid stays in their cash.
 - What a courier paid is owed once the order is another courier's, and that courier has reported one of
@@ -58,7 +67,8 @@
 - An errand names the stop that it comes before, or none if it comes after the last. Its position, like
   a breach's, is only right until the route changes.
 - An errand is urgent if a stop would be unsafe without it. For a courier with no stops, it's urgent
-  just when their cash is over their limit or below zero, and takes them to their target either way.
+  just when their cash is over their limit or below zero. On shift, it takes them to their target
+  either way.
 - An errand that can wait goes after the last stop, to the nearest point in a straight line.
 - An urgent errand takes the shortest detour that makes the route safe, even if a deposit on a later
   leg would have saved a second trip after the last stop.
@@ -69,8 +79,42 @@
 - A courier who is `Stuck` is sent on no errand, whatever they carry, until dispatch changes their
   route or terms.
 - Ranking puts first whoever will be furthest above their target if the order drains cash, and
-  furthest below it if the order adds cash. Ties keep dispatch's order. A candidate whose route has
-  changed is left out, but one unknown courier or bad placement fails the whole ranking.
-- An amount is at most 10^12 pesos, which keeps sums from overflowing.
+  furthest below it if the order adds cash. Ties keep dispatch's order. A candidate who is off shift
+  or whose route has changed is left out, but one unknown courier or bad placement fails the whole
+  ranking.
+- An amount that dispatch gives is at most 10^12 pesos, which keeps sums from overflowing. Settling may
+  repay more than that at once, and is refused only if a figure wouldn't fit in 64 bits.
 - A snapshot's checksum only catches damage. One that was edited on purpose, with a new checksum, may
   load, and approvals trust it. If someone could edit the stored file, the service has to sign it.
+
+### Repaying
+- Dispatch asks before money moves, for an amount above zero, by transfer or from the courier's cash.
+  Only the second lowers their cash.
+- A repayment's id is unique in the fleet. A repeat changes nothing and says so, and one with another
+  courier, amount or way is a conflict. A refusal leaves the id unused.
+- A new one is refused if it's more than is still owed. Otherwise one from cash is refused if they'd be
+  below zero now, or short at any remaining stop, even one that they were short at anyway. Being over
+  the limit doesn't matter.
+- It pays the debts that are listed at that moment, in their order, the last perhaps in part, and never
+  moves to another debt afterward.
+
+### Shifts
+- Couriers are enrolled on shift. Ending or starting a shift twice changes nothing.
+- Off shift, they keep their stops, and reports and repayments still count. An offer of an order that's
+  neither canceled nor given out is refused as `OffShift`, whatever its placement.
+- While one of their stops is unsafe, their advice is as on shift. Otherwise it ignores their marks and
+  target, and goes by their cash after the last stop. They may hold back what they're still owed, up to
+  their limit, and deposit the rest. If they're below zero, they collect enough to reach zero. The
+  errand's place, cash point and urgency are as on shift.
+
+### Settling
+- It's refused if the courier is on shift, or else if they have stops left. A refusal leaves the name
+  unused.
+- It first repays from their cash as much of what they're still owed as that cash covers, which uses no
+  repayment's id. Whatever cash or debt remains is carried over, even cash below zero.
+- A statement has everything counted since the one before, or since enrollment, so a late report goes
+  on the next. Its repayments from cash include the one that settling made.
+- A name that the courier has used gives the same statement and changes nothing, even on shift.
+  Different couriers may use the same name.
+- A snapshot from before shifts loads with everyone on shift, nothing repaid and no statements, so a
+  courier's first statement goes back to their enrollment.
