@@ -39,6 +39,7 @@ pub type Verdict =
   | canceled
   // The placement names a stop that isn't on the courier's route now.
   | route_changed
+  | off_shift
 
 // A courier who might take an order, and where it would go on their route. With no placement, it
 // goes at the end.
@@ -61,6 +62,7 @@ pub data Standing {
   stops: List<Stop>,
   // The cash that the courier will leave each of the stops with.
   projected: List<Balance>,
+  is_on_shift: Bool,
 }
 
 pub type Steward {
@@ -117,6 +119,13 @@ pub type Steward {
   claim every method except [set_terms] {
     every id, before in old @couriers {
       @couriers.get(id) is some(after) and after.terms == before.terms
+    }
+  }
+
+  // Only `set_shift` starts or ends a shift.
+  claim every method except [set_shift] {
+    every id, before in old @couriers {
+      @couriers.get(id) is some(after) and after.is_on_shift == before.is_on_shift
     }
   }
 
@@ -211,6 +220,7 @@ export fn Steward.enroll(edit self, courier: Str, terms: Terms, cash: Pesos) fai
       and added.terms == terms
       and added.ledger.entries.is_empty()
       and added.stops.is_empty()
+      and added.is_on_shift
   }
 
   claim @changed_only(courier, old self)
@@ -233,6 +243,20 @@ export fn Steward.set_terms(edit self, courier: Str, terms: Terms) fails Problem
   found.terms = terms
 }
 
+// Starts or ends a courier's shift. They keep their stops either way.
+export fn Steward.set_shift(edit self, courier: Str, is_on_shift: Bool) fails Problem {
+  claim if (old @couriers).get(courier) is some(before) {
+    succeeds and identical(@couriers.get(courier), some(Courier { ..before, is_on_shift }))
+  } else {
+    fails :unknown_courier
+  }
+
+  claim @changed_only(courier, old self)
+
+  edit found = @couriers.get(courier) else fail :unknown_courier
+  found.is_on_shift = is_on_shift
+}
+
 export fn Steward.standing(self, courier: Str) -> Standing fails Problem {
   claim succeeds
     == (@couriers.get(courier) is some(shown) and is_countable(shown.ledger.cash, shown.stops))
@@ -241,6 +265,7 @@ export fn Steward.standing(self, courier: Str) -> Standing fails Problem {
       and result.cash == shown.ledger.cash
       and result.terms == shown.terms
       and result.stops == shown.stops
+      and result.is_on_shift == shown.is_on_shift
       and result.projected.size == shown.stops.size
       and every i, cash in result.projected {
         cash == cash_after(result.cash, shown.stops[..i + 1])
@@ -254,14 +279,17 @@ export fn Steward.standing(self, courier: Str) -> Standing fails Problem {
     terms: found.terms,
     stops: found.stops,
     projected: projected[1..],
+    is_on_shift: found.is_on_shift,
   }
 }
 
-// Whether an offer names no courier, or puts a free order's handover before its pickup.
+// Whether an offer names no courier, or puts a free order's handover before its pickup for one who
+// is on shift.
 spec fn Steward.is_malformed(self, order: Order, candidate: Candidate) -> Bool {
   courier = @couriers.get(candidate.courier) else return true
   not @canceled.has(order.id)
     and not @holders.has(order.id)
+    and courier.is_on_shift
     and courier.locate(candidate.placement) is some((pickup_at, handover_at))
     and handover_at < pickup_at
 }
@@ -271,6 +299,7 @@ export fn Steward.offer(edit self, order: Order, candidate: Candidate) -> Verdic
   claim if succeeds and result is :approved {
     @couriers.get(candidate.courier) is some(after)
       and (old @couriers).get(candidate.courier) is some(before)
+      and before.is_on_shift
       and is_safe(after.ledger.cash, after.stops, after.terms.limit)
       and before.route_with(order, candidate.placement) == after.stops
       and identical(after, Courier { ..before, stops: after.stops })
@@ -292,8 +321,9 @@ export fn Steward.offer(edit self, order: Order, candidate: Candidate) -> Verdic
     other == order.id or @holders.get(other) == (old @holders).get(other)
   }
 
-  // An order that's free and safe is never refused.
+  // An order that's free and safe is never refused to a courier who is on shift.
   claim if (old @couriers).get(candidate.courier) is some(before)
+      and before.is_on_shift
       and before.route_with(order, candidate.placement) is some(stops)
       and is_safe(before.ledger.cash, stops, before.terms.limit)
       and not (old @holders).has(order.id)
@@ -309,11 +339,17 @@ export fn Steward.offer(edit self, order: Order, candidate: Candidate) -> Verdic
       :canceled => (old @canceled).has(order.id)
       :already_theirs => holder == candidate.courier
       :taken => holder is not none and holder != candidate.courier
+      :off_shift => holder is none
+        and not (old @canceled).has(order.id)
+        and (old @couriers).get(candidate.courier) is some(before)
+        and not before.is_on_shift
       :route_changed => holder is none
         and not (old @canceled).has(order.id)
         and (old @couriers).get(candidate.courier) is some(before)
+        and before.is_on_shift
         and before.locate(candidate.placement) is none
       :unsafe(breach) => (old @couriers).get(candidate.courier) is some(before)
+        and before.is_on_shift
         and before.route_with(order, candidate.placement) is some(stops)
         and first_breach(before.ledger.cash, stops, before.terms.limit) == breach
     }
@@ -341,15 +377,17 @@ fn Steward.judge(self, order: Order, candidate: Candidate) -> Verdict fails Prob
     return if holder == candidate.courier { :already_theirs } else { :taken }
   }
 
+  if not courier.is_on_shift { return :off_shift }
   if courier.locate(candidate.placement) is none { return :route_changed }
   stops = courier.route_with(order, candidate.placement) else fail :bad_placement
   breach = first_breach(courier.ledger.cash, stops, courier.terms.limit) else return :approved
   :unsafe(breach)
 }
 
-// Whether an order is free, and would keep a candidate's cash within bounds.
+// Whether an order is free, and a candidate is on shift and would stay within bounds with it.
 spec fn Steward.can_take(self, order: Order, candidate: Candidate) -> Bool {
   @couriers.get(candidate.courier) is some(courier)
+    and courier.is_on_shift
     and not @canceled.has(order.id)
     and not @holders.has(order.id)
     and courier.route_with(order, candidate.placement) is some(stops)
@@ -570,7 +608,7 @@ export fn Steward.advise(self, courier: Str, here: Place) -> Advice fails Proble
     == (@couriers.get(courier) is some(advised)
       and is_countable(advised.ledger.cash, advised.stops))
   claim if succeeds and @couriers.get(courier) is some(advised) {
-    Courier { terms, ledger, stops } = advised
+    Courier { terms, ledger, stops, .. } = advised
     is_fine = is_safe(ledger.cash, stops, terms.limit)
       and terms.low <= cash_after(ledger.cash, stops) <= terms.high
     (result is :carry_on) == is_fine

@@ -349,6 +349,48 @@ test "ranking leaves out those who would be refused" {
   expect steward.rank(order("a"), [beto, ana]) == []
 }
 
+test "ending or starting a shift twice changes nothing" {
+  var steward = fleet(50)
+  expect steward.standing("ana").is_on_shift
+  for is_on_shift in [true, false, true] {
+    steward.set_shift("ana", is_on_shift)
+    expect steward.standing("ana").is_on_shift == is_on_shift
+    expect steward.standing("beto").is_on_shift
+    before = steward
+    steward.set_shift("ana", is_on_shift)
+    expect steward == before
+  }
+
+  expect steward.set_shift("carla", each(true, false)) fails :unknown_courier
+}
+
+test "a courier who is off shift keeps their stops, and their reports count" {
+  var steward = fleet(50)
+  expect steward.offer(order("a", purchase: 30), ana) == :approved
+  steward.set_shift("ana", false)
+  expect steward.route("ana") == "pickup a, handover a"
+  expect steward.report(by_ana(:pickup, "a", 30)) == :counted
+  expect steward.standing("ana").cash == 20 and steward.route("ana") == "handover a"
+}
+
+test "a free order is refused off shift whatever its placement, and any other is called what it is" {
+  var steward = fleet(50)
+  expect steward.offer(order("a"), ana) == :approved
+  expect steward.offer(order("b"), beto) == :approved
+  steward.cancel("c")
+  steward.set_shift("ana", false)
+  before = steward
+
+  // The second placement has the handover first, and the third names a stop that's gone.
+  placed = each(ana, ana_at(none, pickup_of("a")), ana_at(pickup_of("z"), none))
+  expect steward.offer(order("d", purchase: each(0, 51)), placed) == :off_shift
+  expect steward.rank(order("d"), [placed, beto]) == [1]
+  expect steward.offer(order("a"), placed) == :already_theirs
+  expect steward.offer(order("b"), placed) == :taken
+  expect steward.offer(order("c"), placed) == :canceled
+  expect steward == before
+}
+
 fn busy_fleet() -> Steward {
   var steward = fleet(100)
   steward.set_cash_points([bank(1)])

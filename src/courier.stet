@@ -6,7 +6,7 @@ import ./orders { Order, Placement }
 import ./route { Stop, StopId, cash_after, is_countable, project }
 import ./terms { Terms }
 
-pub data Courier { terms: Terms, ledger: Ledger, stops: List<Stop> }
+pub data Courier { terms: Terms, ledger: Ledger, stops: List<Stop>, is_on_shift: Bool = true }
 
 pub fn Courier.new(terms: Terms, cash: Pesos) -> Courier {
   Courier { terms, ledger: Ledger.new(cash), stops: [] }

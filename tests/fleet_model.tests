@@ -45,6 +45,7 @@ type Step =
   | cancel(Id)
   | withdraw(Who, Id)
   | set_terms(Who, Grade)
+  | set_shift(Who, Bool)
   | restart
 
 data Visit { who: Who, kind: EntryKind, id: Id, gain: Int, change: Int }
@@ -59,6 +60,7 @@ type Model {
   given: List<(Who, Id)> = [],
   canceled: List<Id> = [],
   grades: List<(Who, Grade)> = [],
+  off_shift: List<Who> = [],
 }
 
 fn Model.grade(self, who: Who) -> Grade {
@@ -132,6 +134,7 @@ fn Model.offer(edit self, proposal: Proposal) -> Text {
   if @canceled.has(id) { return "canceled" }
   if @given.has((who, id)) { return "already_theirs" }
   if @given.any(given => given.1 == id) { return "taken" }
+  if @off_shift.has(who) { return "off_shift" }
 
   current = @route(who)
   (after_pickup, after_handover) = @meant_by(proposal)
@@ -264,6 +267,11 @@ fn compare(steps: [Step]) {
         real.set_terms(who.name, grade.terms())
         model.grades.push((who, grade))
       }
+      :set_shift(who, is_on_shift) => {
+        real.set_shift(who.name, is_on_shift)
+        model.off_shift.retain(other => other != who)
+        if not is_on_shift { model.off_shift.push(who) }
+      }
       :restart => real = Steward.load(real.save())
       :cancel(id) => {
         real.cancel(id.name)
@@ -275,6 +283,7 @@ fn compare(steps: [Step]) {
       standing = real.standing(who.name)
       expect standing.cash == model.cash(who)
       expect standing.terms == model.grade(who).terms()
+      expect standing.is_on_shift == not model.off_shift.has(who)
       expect (real.advise(who.name, block(0)) is :carry_on) == model.may_carry_on(who)
       expect standing.stops.map(stop => "{stop.kind} {stop.order} {stop.receives - stop.pays}")
         == model.route(who).map(visit => "{visit.kind} {visit.id} {visit.gain}")

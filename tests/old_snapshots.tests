@@ -13,7 +13,7 @@ import /src/places { Place }
 import /src/route { Stop, StopId }
 import /src/terms { Terms }
 
-// Each of these holds the state that `evening` ends in. The first release wrote 0001, from Go.
+// Each of these holds the state that `state_in` gives. The first release wrote 0001, from Go.
 const snapshots = embed "snapshots/"
 
 const chapinero = Place { latitude: 4_648_283, longitude: -74_062_841 }
@@ -33,7 +33,7 @@ fn event(kind: EntryKind, courier: Str, reference: Str, amount: Pesos) -> Report
   Report { kind, courier, reference, amount }
 }
 
-// This uses every field and case that a snapshot can hold.
+// This uses every field and case that the first snapshot could hold.
 fn evening() -> Steward {
   var steward = Steward.new()
   steward.enroll("ana", wide_terms, 120_000)
@@ -62,15 +62,27 @@ fn evening() -> Steward {
   steward
 }
 
+// Each later snapshot goes on from the one before, to use what its format added.
+fn state_in(generation: Size) -> Steward {
+  var steward = evening()
+  if generation >= 1 {
+    steward.enroll("elena", wide_terms, 90_000)
+    steward.set_shift("elena", false)
+  }
+
+  steward
+}
+
 fn upgraded(generation: Size) -> Steward { Steward.load(snapshots[generation].1) }
 
 test "an old snapshot loads as the state that it was saved from" {
-  expect upgraded(each(0..snapshots.size)) == evening()
+  generation = each(0..snapshots.size)
+  expect upgraded(generation) == state_in(generation)
 }
 
 // If this fails, the format has changed. Add a snapshot, so that later builds have to read it too.
 test "the newest snapshot is what this build writes" {
-  expect evening().save() == snapshots[snapshots.size - 1].1
+  expect state_in(snapshots.size - 1).save() == snapshots[snapshots.size - 1].1
 }
 
 test "an upgrade keeps each courier's cash, terms and route" {
@@ -84,10 +96,11 @@ test "an upgrade keeps each courier's cash, terms and route" {
       Stop { order: "waiting", kind: :handover, place: leticia, pays: 0, receives: 0 },
     ],
     projected: [50_000, 87_000, 87_000],
+    is_on_shift: true,
   }
 
   expect steward.standing("iñaki")
-    == Standing { cash: -3_000, terms: tight_terms, stops: [], projected: [] }
+    == Standing { cash: -3_000, terms: tight_terms, stops: [], projected: [], is_on_shift: true }
   expect steward.standing("carla").cash == 1_000_000_007_000
 }
 

@@ -49,6 +49,8 @@ var calls = map[string]struct {
 	"ReportChange":   {true, "courier id amount", reportBy((*Steward).ReportChange)},
 	"Cancel":         {true, "id", func(s *Steward, in inputs) error { return s.Cancel(in.id) }},
 	"Withdraw":       {true, "courier id", func(s *Steward, in inputs) error { return s.Withdraw(in.courier, in.id) }},
+	"StartShift":     {true, "courier", func(s *Steward, in inputs) error { return s.StartShift(in.courier) }},
+	"EndShift":       {true, "courier", func(s *Steward, in inputs) error { return s.EndShift(in.courier) }},
 	"Rank": {false, "courier id place amount", func(s *Steward, in inputs) error {
 		return errorOf(s.Rank(in.order(), []Candidate{beto, {Courier: in.courier}}))
 	}},

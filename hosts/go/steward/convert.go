@@ -163,7 +163,7 @@ func goStopID(id *C.steward_StopIdOrNone) StopID {
 func goStanding(s *C.steward_Standing) Standing {
 	terms := Terms{Pesos(s.terms.low), Pesos(s.terms.target), Pesos(s.terms.high), Pesos(s.terms.limit)}
 	projected := goSlice(&s.projected.data, s.projected.size, func(cash *C.int64_t) Pesos { return Pesos(*cash) })
-	return Standing{Pesos(s.cash), terms, goSlice(&s.stops.data, s.stops.size, goStop), projected}
+	return Standing{Pesos(s.cash), terms, goSlice(&s.stops.data, s.stops.size, goStop), projected, bool(s.is_on_shift)}
 }
 
 var breachKinds = [...]BreachKind{C.steward_BreachKind_short: Short, C.steward_BreachKind_over_limit: OverLimit}
@@ -179,6 +179,7 @@ var outcomes = [...]Outcome{
 	C.steward_Verdict_taken:          Taken,
 	C.steward_Verdict_canceled:       Canceled,
 	C.steward_Verdict_route_changed:  RouteChanged,
+	C.steward_Verdict_off_shift:      OffShift,
 }
 
 func goVerdict(v *C.steward_Verdict) Verdict {

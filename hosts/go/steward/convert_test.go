@@ -18,7 +18,7 @@ var (
 	tightTerms = Terms{10_000, 30_000, 90_000, 95_000}
 )
 
-// evening makes the same calls as its namesake in tests/old_snapshots.tests.
+// evening makes the same calls as tests/old_snapshots.tests does for its newest snapshot.
 func evening(t *testing.T) *Steward {
 	order := func(id string, purchase, collection, change Pesos) Order {
 		return Order{id, chapinero, leticia, purchase, collection, change}
@@ -49,6 +49,9 @@ func evening(t *testing.T) *Steward {
 	fails(t, s.Withdraw("iñaki", "declined"), nil)
 	must(s.ReportDeposit("iñaki", "n-1", 50_000))
 	must(s.ReportChange("carla", "n-1", 7_000))
+
+	fails(t, s.Enroll("elena", terms, 90_000), nil)
+	fails(t, s.EndShift("elena"), nil)
 	return s
 }
 
@@ -80,8 +83,8 @@ func TestAnOldSnapshotLoads(t *testing.T) {
 			{"waiting", Pickup, chapinero, 20_000, 0},
 			{"started", Handover, leticia, 13_000, 50_000},
 			{"waiting", Handover, leticia, 0, 0},
-		}, []Pesos{50_000, 87_000, 87_000}})
-		equal(t, must(s.Standing("iñaki")), Standing{Cash: -3_000, Terms: tightTerms})
+		}, []Pesos{50_000, 87_000, 87_000}, true})
+		equal(t, must(s.Standing("iñaki")), Standing{Cash: -3_000, Terms: tightTerms, OnShift: true})
 		equal(t, must(s.Debts("ana")), []Debt{{"spilled", 15_000}, {"early", 4_000}})
 		equal(t, must(s.ReportDeposit("iñaki", "n-1", 50_000)), Repeated)
 	}
@@ -186,7 +189,7 @@ func TestTheLargestValuesCrossWhole(t *testing.T) {
 	equal(t, must(s.Standing("ana")), Standing{most, largest, []Stop{
 		{"a", Pickup, northEast, most, 0}, {"a", Handover, southWest, 0, most},
 		{"b", Pickup, southWest, 0, 0}, {"b", Handover, northEast, most, most},
-	}, []Pesos{0, most, most, most}})
+	}, []Pesos{0, most, most, most}, true})
 	must(s.ReportPickup("ana", "a", most))
 	fails(t, s.Cancel("a"), nil)
 	equal(t, must(s.Debts("ana")), []Debt{{"a", most}})

@@ -113,7 +113,21 @@ func (s *Steward) SetTerms(courier string, terms Terms) error {
 	})
 }
 
-// Standing returns a courier's cash, terms and remaining stops.
+// StartShift lets a courier be given orders again. Couriers are enrolled on shift.
+func (s *Steward) StartShift(courier string) error { return s.setShift(courier, true) }
+
+// EndShift stops a courier from being given orders. They keep the stops that they have.
+func (s *Steward) EndShift(courier string) error { return s.setShift(courier, false) }
+
+func (s *Steward) setShift(courier string, onShift bool) error {
+	var args arguments
+	id := args.str(courier)
+	return s.editOrFail(&args, func(result *C.steward_NothingOrProblem) C.steward_TryStatus {
+		return C.steward_try_Steward_set_shift(nil, s.handle, id, C.bool(onShift), result)
+	})
+}
+
+// Standing returns a courier's cash, terms and remaining stops, and whether they're on shift.
 func (s *Steward) Standing(courier string) (Standing, error) {
 	var args arguments
 	var result C.steward_StandingOrProblem

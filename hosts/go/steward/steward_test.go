@@ -80,7 +80,7 @@ func TestOffer(t *testing.T) {
 	equal(t, must(s.Standing("ana")), Standing{80_000, terms, []Stop{
 		{"pedido-ñ", Pickup, restaurant, 30_000, 0},
 		{"pedido-ñ", Handover, customer, 13_000, 50_000},
-	}, []Pesos{50_000, 87_000}})
+	}, []Pesos{50_000, 87_000}, true})
 
 	large := Order{ID: "b", Collection: 113_001}
 	equal(t, must(s.Offer(large, ana)), Verdict{Unsafe, Breach{3, OverLimit, 1}})
@@ -105,7 +105,7 @@ func TestBadCallsLeaveTheStewardUsable(t *testing.T) {
 	fails(t, s.Enroll("ana", terms, 0), ErrAlreadyEnrolled)
 	fails(t, errorOf(s.Standing("carla")), ErrUnknownCourier)
 	equal(t, must(s.Offer(Order{ID: "a"}, anaAt(end, pickupOf("b")))), Verdict{Outcome: RouteChanged})
-	equal(t, must(s.Standing("ana")), Standing{Cash: 80_000, Terms: terms})
+	equal(t, must(s.Standing("ana")), Standing{Cash: 80_000, Terms: terms, OnShift: true})
 
 	s.Close()
 	fails(t, errorOf(s.Standing("ana")), ErrClosed)
@@ -158,7 +158,7 @@ func TestReports(t *testing.T) {
 	equal(t, must(s.ReportChange("ana", "n", 2_000)), Counted)
 	fails(t, errorOf(s.ReportDeposit("beto", "n", 60_000)), ErrConflict)
 	fails(t, errorOf(s.ReportDeposit("ana", "m", -1)), ErrInvalid)
-	equal(t, must(s.Standing("ana")), Standing{Cash: 29_500, Terms: terms})
+	equal(t, must(s.Standing("ana")), Standing{Cash: 29_500, Terms: terms, OnShift: true})
 }
 
 func TestANoticeSentManyTimesAtOnceCountsOnce(t *testing.T) {
@@ -206,7 +206,7 @@ func TestAPickupThatRacesItsCancellationIsOwed(t *testing.T) {
 	}
 	equal(t, must(s.Debts("beto")), nil)
 	equal(t, must(s.Offer(Order{ID: "0"}, beto)).Outcome, Canceled)
-	equal(t, must(s.Standing("ana")), Standing{Cash: 48_000, Terms: terms})
+	equal(t, must(s.Standing("ana")), Standing{Cash: 48_000, Terms: terms, OnShift: true})
 }
 
 func TestAPickupThatRacesAnotherCouriersIsOwed(t *testing.T) {
@@ -256,6 +256,17 @@ func TestRank(t *testing.T) {
 	equal(t, must(s.Rank(Order{ID: "a", Collection: 90_000}, both)), []Candidate{beto})
 	equal(t, must(s.Rank(Order{ID: "a"}, nil)), nil)
 	fails(t, errorOf(s.Rank(Order{ID: "a"}, []Candidate{{Courier: "carla"}})), ErrUnknownCourier)
+}
+
+func TestShifts(t *testing.T) {
+	s := fleet(t, 80_000)
+	fails(t, s.EndShift("ana"), nil)
+	equal(t, must(s.Standing("ana")), Standing{Cash: 80_000, Terms: terms, OnShift: false})
+	equal(t, must(s.Offer(Order{ID: "a"}, ana)), Verdict{Outcome: OffShift})
+	equal(t, must(s.Rank(Order{ID: "a"}, []Candidate{ana, beto})), []Candidate{beto})
+	fails(t, s.StartShift("ana"), nil)
+	equal(t, must(s.Standing("ana")).OnShift, true)
+	equal(t, must(s.Offer(Order{ID: "a"}, ana)).Outcome, Approved)
 }
 
 func TestSaveAndLoad(t *testing.T) {

@@ -65,6 +65,7 @@ type Standing struct {
 	Terms     Terms
 	Stops     []Stop
 	Projected []Pesos // The cash that they will leave each of the stops with.
+	OnShift   bool
 }
 
 // BreachKind says which bound a route breaks.
@@ -92,6 +93,7 @@ const (
 	Taken         Outcome = "taken"          // An earlier offer gave it to another courier.
 	Canceled      Outcome = "canceled"
 	RouteChanged  Outcome = "route changed" // The Placement names a stop that isn't on the route now.
+	OffShift      Outcome = "off shift"
 )
 
 // Verdict is an Outcome, with a Breach if that's Unsafe. The breach's Stop counts the added stops.
