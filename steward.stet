@@ -5,13 +5,15 @@ must not panic
 
 import bytes { Bytes }
 import crc
-import ./src/courier { Courier, Debt }
+import ./src/courier { Courier, Debt, still_owed }
 import ./src/errands { Advice, CashPoint }
-import ./src/ledger { EntryKey, EntryKind, effect }
+import ./src/ledger { EntryKey, EntryKind, Way, effect }
 import ./src/money { Balance, Pesos, max_balance }
 import ./src/orders { Order, Placement }
 import ./src/places { Place }
-import ./src/route { Breach, Stop, cash_after, first_breach, is_countable, is_safe, project }
+import ./src/route {
+  Breach, Stop, can_spare, cash_after, first_breach, is_countable, is_safe, project,
+}
 import ./src/terms { Terms }
 
 // A call that fails has changed nothing.
@@ -20,13 +22,16 @@ pub type Problem =
   | already_enrolled
   // The placement puts the handover before the pickup.
   | bad_placement
-  // The same event was reported before, with another amount or for another courier.
+  // The same event or repayment was counted before, with another amount, courier or way.
   | conflict
   | balance_out_of_range
   | not_theirs
   // The courier has already picked the order up or handed it over.
   | already_started
   | bad_snapshot
+  | more_than_owed
+  // A repayment from cash would leave the courier below zero, or short at one of their stops.
+  | needs_cash
 
 pub type Verdict =
   | approved
@@ -48,6 +53,9 @@ pub data Candidate { courier: Text, placement: Placement? = none }
 // Cash that has changed hands. For a handover, the amount is what the courier kept after giving
 // change. The reference is an order's id for a pickup or a handover, and otherwise a notice's id.
 pub data Report { kind: EntryKind, courier: Text, reference: Text, amount: Pesos }
+
+// Money that dispatch means to pay a courier, against what they're owed.
+pub data Repayment { courier: Text, amount: Pesos, way: Way } where amount > 0
 
 pub type Receipt =
   | counted
@@ -73,6 +81,8 @@ pub type Steward {
   notices: Map<EntryKey, Text>,
   canceled: Set<Text>,
   cash_points: List<CashPoint>,
+  // Each repayment that was counted, by its id.
+  repayments: Map<Text, Repayment> = Map(),
 }
   // No notice is in two couriers' cash.
   claim every id, courier in @couriers {
@@ -108,8 +118,8 @@ pub type Steward {
     }
   }
 
-  // Only a report moves a courier's cash.
-  claim every method except [report] {
+  // Only a report or a repayment moves a courier's cash.
+  claim every method except [report, repay] {
     every id, before in old @couriers {
       @couriers.get(id) is some(after) and identical(after.ledger, before.ledger)
     }
@@ -586,12 +596,36 @@ export fn Steward.debts(self, courier: Str) -> List<Debt> fails Problem {
   claim if succeeds {
     every order: Text, amount: Pesos {
       is_owed = @owes(courier, order, amount)
-      result.count(debt => debt == Debt { order, amount }) == if is_owed { 1 } else { 0 }
+      result.count(debt => debt.order == order and debt.amount == amount)
+        == if is_owed { 1 } else { 0 }
     }
   }
 
   found = @couriers.get(courier) else fail :unknown_courier
   found.debts(order => @is_lost_to(courier, order))
+}
+
+// Counts a repayment against a courier's debts. Unlike a report, it comes before the money moves,
+// and so it may be refused.
+export fn Steward.repay(edit self, id: Str, repayment: Repayment) -> Receipt fails Problem {
+  if not @couriers.has(repayment.courier) { fail :unknown_courier }
+  if @repayments.get(id) is some(earlier) {
+    if earlier != repayment { fail :conflict }
+    return :repeated
+  }
+
+  debts = @debts(repayment.courier)
+  if repayment.amount > still_owed(debts) { fail :more_than_owed }
+
+  edit courier = @couriers[repayment.courier]
+  if repayment.way is :from_cash
+      and not can_spare(courier.ledger.cash, courier.stops, repayment.amount) {
+    fail :needs_cash
+  }
+
+  courier.repay(debts, repayment.amount, repayment.way)
+  @repayments[id] = repayment
+  :counted
 }
 
 // Replaces the cash points with those that are open now.

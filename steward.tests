@@ -391,6 +391,63 @@ test "a free order is refused off shift whatever its placement, and any other is
   expect steward == before
 }
 
+fn Steward.lose(edit self, order: Str, paid: Pesos) {
+  _ = @report(by_ana(:pickup, order, paid))
+  @cancel(order)
+}
+
+fn to_ana(amount: Pesos, way: Way) -> Repayment { Repayment { courier: "ana", amount, way } }
+
+test "a repayment pays the debts in order, and lowers the cash only if it comes from there" {
+  var steward = fleet(100)
+  for id in ["c", "a", "b"] { steward.lose(id, 10) }
+  expect steward.repay("r1", to_ana(4, :by_transfer)) == :counted
+  expect steward.standing("ana").cash == 70
+  expect steward.repay("r2", to_ana(13, :from_cash)) == :counted
+  expect steward.standing("ana").cash == 57
+  expect steward.debts("ana").map(debt => "{debt.order} {debt.repaid}/{debt.amount}")
+    == ["c 10/10", "a 7/10", "b 0/10"]
+}
+
+test "a repayment's id is used once, and not by a refusal or a notice" {
+  var steward = fleet(100)
+  steward.lose("a", 30)
+  _ = steward.report(by_ana(each(:deposit, :change), "r", 1))
+  expect steward.repay("r", to_ana(31, :by_transfer)) fails :more_than_owed
+  repayment = to_ana(30, :by_transfer)
+  expect steward.repay("r", repayment) == :counted
+
+  before = steward
+  expect steward.repay("r", repayment) == :repeated
+  expect steward.repay("r", Repayment { ..repayment, amount: 29 }) fails :conflict
+  expect steward.repay("r", Repayment { ..repayment, way: :from_cash }) fails :conflict
+  expect steward.repay("r", Repayment { ..repayment, courier: "beto" }) fails :conflict
+  expect steward.repay("r", Repayment { ..repayment, courier: "carla" }) fails :unknown_courier
+  expect steward.repay("s", to_ana(1, :by_transfer)) fails :more_than_owed
+  expect steward == before
+}
+
+test "a repayment from cash leaves enough for a stop that comes after one over the limit" {
+  var steward = fleet(100)
+  steward.lose("a", 50)
+  expect steward.offer(order("b", collection: 100), ana) == :approved
+  expect steward.offer(order("c", purchase: 120, collection: 1, change: 10), ana) == :approved
+  steward.set_terms("ana", Terms { low: 0, target: 0, high: 0, limit: 10 })
+  expect steward.repay("r", to_ana(21, :from_cash)) fails :needs_cash
+  expect steward.repay("r", to_ana(20, :from_cash)) == :counted
+}
+
+test "a repayment can't come from cash that the courier has yet to collect" {
+  var steward = fleet(60)
+  steward.lose("a", 50)
+  expect steward.offer(order("b", collection: 100), ana) == :approved
+  _ = steward.report(by_ana(:pickup, "b", 0))
+  expect steward.repay("r", to_ana(11, :from_cash)) fails :needs_cash
+  expect steward.repay("r", to_ana(10, :from_cash)) == :counted
+  _ = steward.report(by_ana(:deposit, "n", 5))
+  expect steward.repay("s", to_ana(40, :by_transfer)) == :counted
+}
+
 fn busy_fleet() -> Steward {
   var steward = fleet(100)
   steward.set_cash_points([bank(1)])

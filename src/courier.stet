@@ -1,7 +1,7 @@
 // One courier's cash and route.
 
-import ./ledger { EntryKey, Ledger }
-import ./money { Pesos }
+import ./ledger { EntryKey, Ledger, Way, pickup_of }
+import ./money { Balance, Pesos }
 import ./orders { Order, Placement }
 import ./route { Stop, StopId, cash_after, is_countable, project }
 import ./terms { Terms }
@@ -106,10 +106,15 @@ pub fn Courier.has_started(self, order: Str) -> Bool {
 }
 
 // Money that a courier fronted for an order that was canceled, or that another courier has and has
-// started.
-pub data Debt { order: Text, amount: Pesos }
+// started. The amount stays whole, however much of it is repaid.
+pub data Debt { order: Text, amount: Pesos, repaid: Pesos = 0 } where repaid <= amount
 
-fn pickup_of(order: Str) -> EntryKey { EntryKey { kind: :pickup, reference: order } }
+// Each debt fits in an Int, but there's no limit to how many there are.
+pub fn still_owed(debts: [Debt]) -> i128 {
+  var total = i128(0)
+  for debt in debts { total += debt.amount - debt.repaid }
+  total
+}
 
 spec fn Courier.has_paid(self, order: Str, amount: Int) -> Bool {
   amount > 0 and @ledger.entries.get(pickup_of(order)) == amount
@@ -119,7 +124,7 @@ spec fn Courier.has_paid(self, order: Str, amount: Int) -> Bool {
 // so it doesn't matter whether the pickup was reported before its order was lost, or after.
 pub fn Courier.debts(self, is_lost: pure fn(Str) -> Bool) -> List<Debt> {
   claim every order: Text, amount: Pesos {
-    result.count(debt => debt == Debt { order, amount })
+    result.count(debt => debt.order == order and debt.amount == amount)
       == if @has_paid(order, amount) and is_lost(order) { 1 } else { 0 }
   }
 
@@ -127,13 +132,27 @@ pub fn Courier.debts(self, is_lost: pure fn(Str) -> Bool) -> List<Debt> {
   for key, paid in @ledger.entries {
     invariant every order: Text, amount: Pesos {
       is_listed = @has_paid(order, amount) and is_lost(order) and not _rest.has(pickup_of(order))
-      debts.count(debt => debt == Debt { order, amount }) == if is_listed { 1 } else { 0 }
+      debts.count(debt => debt.order == order and debt.amount == amount)
+        == if is_listed { 1 } else { 0 }
     }
 
     if key.kind is :pickup and paid > 0 and is_lost(key.reference) {
-      debts.push(Debt { order: key.reference, amount: paid })
+      repaid = @ledger.repaid_for(key.reference)
+      debts.push(Debt { order: key.reference, amount: paid, repaid })
     }
   }
 
   debts
+}
+
+// Pays the courier's debts in the order that they're listed, the last perhaps in part.
+pub fn Courier.repay(edit self, debts: [Debt], amount: Balance, way: Way) {
+  var left = amount
+  for debt in debts {
+    part = min(left, debt.amount - debt.repaid)
+    if part > 0 {
+      @ledger.repay(debt.order, part, way)
+      left -= part
+    }
+  }
 }

@@ -1,4 +1,4 @@
-// One courier's cash, and the reports that it's made of.
+// One courier's cash, and the reports and repayments that it's made of.
 
 import bytes { Bytes }
 import ./money { Balance, Pesos, max_balance }
@@ -14,14 +14,31 @@ pub table EntryKind | is_inflow: Bool | is_notice: Bool {
 // or a handover, and a notice's id for a deposit or for change.
 pub data EntryKey { kind: EntryKind, reference: Text }
 
+pub fn pickup_of(order: Str) -> EntryKey { EntryKey { kind: :pickup, reference: order } }
+
+// How a courier is repaid. `from_cash` has them keep some of the cash that they carry.
+pub type Way = by_transfer | from_cash
+
+// How much of one order's purchase has been repaid, in each way.
+pub data Repaid { by_transfer: Pesos = 0, from_cash: Pesos = 0 }
+
 pub type Ledger {
   pub readonly opening_cash: Pesos,
   pub readonly cash: Balance,
   pub readonly entries: Map<EntryKey, Pesos>,
+  pub readonly repaid: Map<Text, Repaid> = Map(),
 }
   // Each event is in the cash exactly once.
   claim @cash
-    == @opening_cash + @entries.entry_list().sum(entry => effect(entry.key.kind, entry.value))
+    == @opening_cash
+      + @entries.entry_list().sum(entry => effect(entry.key.kind, entry.value))
+      - @repaid.values().sum(repaid => repaid.from_cash)
+
+  // No more is repaid for an order than was paid for it.
+  claim every order, repaid in @repaid {
+    @entries.get(EntryKey { kind: :pickup, reference: order }) is some(paid)
+      and repaid.by_transfer + repaid.from_cash <= paid
+  }
 
 pub Ledger is Bytes
 
@@ -63,4 +80,24 @@ pub fn Ledger.record(edit self, key: EntryKey, amount: Pesos) -> Bool fails Ledg
   @cash = Balance.of(@cash + moved) else fail :out_of_range
   @entries[key] = amount
   true
+}
+
+pub fn Ledger.repaid_for(self, order: Str) -> Pesos {
+  repaid = @repaid.get(order) else return 0
+  repaid.by_transfer + repaid.from_cash
+}
+
+pub fn Ledger.repay(edit self, order: Str, amount: Pesos, way: Way) {
+  proved require @entries.get(pickup_of(order)) is some(paid)
+    and @repaid_for(order) + amount <= paid
+  proved require way is :by_transfer or amount <= @cash
+
+  edit repaid = @repaid.get_or_insert(order, Repaid {})
+  match way {
+    :by_transfer => repaid.by_transfer += amount
+    :from_cash => {
+      repaid.from_cash += amount
+      @cash -= amount
+    }
+  }
 }

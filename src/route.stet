@@ -120,3 +120,16 @@ pub fn first_breach(cash: Balance, stops: [Stop], limit: Pesos) -> Breach? {
 
   none
 }
+
+// Whether a courier who hands over some of their cash isn't below zero then, or short at any stop.
+// Unlike `first_breach`, this goes on past a stop that leaves them over their limit.
+pub fn can_spare(cash: Balance, stops: [Stop], amount: Pesos) -> Bool {
+  var carried = i128(cash) - amount
+  if carried < 0 { return false }
+  for stop in stops {
+    if carried < stop.pays { return false }
+    carried += stop.net()
+  }
+
+  true
+}

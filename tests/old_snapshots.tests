@@ -3,7 +3,7 @@
 //
 // Never rewrite a file in snapshots/. If the format has to change, add the next file beside it.
 
-import /steward { Candidate, Report, Standing, Steward }
+import /steward { Candidate, Repayment, Report, Standing, Steward }
 import /src/courier { Debt }
 import /src/errands { CashPoint }
 import /src/ledger { EntryKind }
@@ -68,6 +68,12 @@ fn state_in(generation: Size) -> Steward {
   if generation >= 1 {
     steward.enroll("elena", wide_terms, 90_000)
     steward.set_shift("elena", false)
+  }
+
+  if generation >= 2 {
+    _ = steward.report(event(:pickup, "elena", "early", 25_000))
+    _ = steward.repay("r-1", Repayment { courier: "elena", amount: 6_000, way: :by_transfer })
+    _ = steward.repay("r-2", Repayment { courier: "elena", amount: 8_000, way: :from_cash })
   }
 
   steward

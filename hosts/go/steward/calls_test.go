@@ -51,6 +51,9 @@ var calls = map[string]struct {
 	"Withdraw":       {true, "courier id", func(s *Steward, in inputs) error { return s.Withdraw(in.courier, in.id) }},
 	"StartShift":     {true, "courier", func(s *Steward, in inputs) error { return s.StartShift(in.courier) }},
 	"EndShift":       {true, "courier", func(s *Steward, in inputs) error { return s.EndShift(in.courier) }},
+	"Repay": {true, "courier id amount", func(s *Steward, in inputs) error {
+		return errorOf(s.Repay(in.courier, in.id, in.amount, ByTransfer))
+	}},
 	"Rank": {false, "courier id place amount", func(s *Steward, in inputs) error {
 		return errorOf(s.Rank(in.order(), []Candidate{beto, {Courier: in.courier}}))
 	}},
@@ -164,7 +167,7 @@ func TestASnapshotThatIsTakenDuringOtherCallsIsWhole(t *testing.T) {
 
 			restarted := must(Load(must(s.Save())))
 			debts := must(restarted.Debts("ana"))
-			equal(t, slices.Contains(debts, Debt{id, 1}), true)
+			equal(t, slices.Contains(debts, Debt{id, 1, 0}), true)
 			equal(t, must(restarted.Standing("ana")).Cash, -Pesos(len(debts)))
 			restarted.Close()
 		}

@@ -93,6 +93,15 @@ func (a *arguments) candidate(c Candidate) C.steward_Candidate {
 	return converted
 }
 
+var ways = [...]Way{C.steward_Way_by_transfer: ByTransfer, C.steward_Way_from_cash: FromCash}
+
+func (a *arguments) repayment(courier string, amount Pesos, way Way) *C.steward_Repayment {
+	a.require(amount > 0, "a repayment must be above zero", amount)
+	cWay := slices.Index(ways[:], way)
+	a.require(cWay >= 0, "a way must be ByTransfer or FromCash", way)
+	return &C.steward_Repayment{courier: a.text(courier), amount: a.pesos(amount), way: C.steward_Way(cWay)}
+}
+
 func (a *arguments) cashPoint(p CashPoint) C.steward_CashPoint {
 	return C.steward_CashPoint{
 		id: a.text(p.ID), place: a.place(p.Place),
@@ -143,6 +152,8 @@ var problems = [...]error{
 	C.steward_Problem_not_theirs:           ErrNotTheirs,
 	C.steward_Problem_already_started:      ErrAlreadyStarted,
 	C.steward_Problem_bad_snapshot:         ErrBadSnapshot,
+	C.steward_Problem_more_than_owed:       ErrMoreThanOwed,
+	C.steward_Problem_needs_cash:           ErrNeedsCash,
 }
 
 func goProblem[Union any](union *Union) error { return problems[*member[C.steward_Problem](union)] }
@@ -196,7 +207,9 @@ var receipts = [...]Receipt{
 	C.steward_Receipt_repeated:  Repeated,
 }
 
-func goDebt(d *C.steward_Debt) Debt { return Debt{goString(&d.order), Pesos(d.amount)} }
+func goDebt(d *C.steward_Debt) Debt {
+	return Debt{goString(&d.order), Pesos(d.amount), Pesos(d.repaid)}
+}
 
 var errandKinds = [...]ErrandKind{
 	C.steward_ErrandKind_deposit:        Deposit,

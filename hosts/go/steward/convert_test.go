@@ -52,6 +52,9 @@ func evening(t *testing.T) *Steward {
 
 	fails(t, s.Enroll("elena", terms, 90_000), nil)
 	fails(t, s.EndShift("elena"), nil)
+	must(s.ReportPickup("elena", "early", 25_000))
+	must(s.Repay("elena", "r-1", 6_000, ByTransfer))
+	must(s.Repay("elena", "r-2", 8_000, FromCash))
 	return s
 }
 
@@ -85,7 +88,7 @@ func TestAnOldSnapshotLoads(t *testing.T) {
 			{"waiting", Handover, leticia, 0, 0},
 		}, []Pesos{50_000, 87_000, 87_000}, true})
 		equal(t, must(s.Standing("iñaki")), Standing{Cash: -3_000, Terms: tightTerms, OnShift: true})
-		equal(t, must(s.Debts("ana")), []Debt{{"spilled", 15_000}, {"early", 4_000}})
+		equal(t, must(s.Debts("ana")), []Debt{{"spilled", 15_000, 0}, {"early", 4_000, 0}})
 		equal(t, must(s.ReportDeposit("iñaki", "n-1", 50_000)), Repeated)
 	}
 }
@@ -164,7 +167,7 @@ func TestIdsAreComparedExactly(t *testing.T) {
 		equal(t, must(s.ReportPickup("ana", id, 1)), Unplanned)
 		equal(t, must(s.Debts("ana")), owed)
 		fails(t, s.Cancel(id), nil)
-		owed = append(owed, Debt{id, 1})
+		owed = append(owed, Debt{id, 1, 0})
 	}
 	equal(t, must(s.Debts("ana")), owed)
 }
@@ -192,7 +195,9 @@ func TestTheLargestValuesCrossWhole(t *testing.T) {
 	}, []Pesos{0, most, most, most}, true})
 	must(s.ReportPickup("ana", "a", most))
 	fails(t, s.Cancel("a"), nil)
-	equal(t, must(s.Debts("ana")), []Debt{{"a", most}})
+	equal(t, must(s.Debts("ana")), []Debt{{"a", most, 0}})
+	must(s.Repay("ana", "r", most, ByTransfer))
+	equal(t, must(s.Debts("ana")), []Debt{{"a", most, most}})
 }
 
 func TestAPlaceIsRoundedToTheNearestMillionthOfADegree(t *testing.T) {
@@ -211,6 +216,8 @@ func TestTheLibraryKeepsItsOwnCopyOfEachId(t *testing.T) {
 		must(s.Offer(Order{ID: lend("a")}, Candidate{Courier: lend("carla")}))
 		must(s.ReportDeposit(lend("carla"), lend("n"), 1))
 		fails(t, s.Cancel(lend("b")), nil)
+		must(s.ReportPickup("carla", "b", 1))
+		must(s.Repay(lend("carla"), lend("r"), 1, ByTransfer))
 		reuse()
 		return must(s.Save())
 	}

@@ -256,6 +256,23 @@ func (s *Steward) Debts(courier string) ([]Debt, error) {
 	return goSlice(&debts.data, debts.size, goDebt), nil
 }
 
+// Repay counts a repayment against a courier's debts, in the order that they're listed now. Call it
+// before the money moves, since it may be refused. Its id has to be unique in the whole fleet.
+func (s *Steward) Repay(courier, id string, amount Pesos, way Way) (Receipt, error) {
+	var args arguments
+	var result C.steward_ReceiptOrProblem
+	cID, repayment := args.str(id), args.repayment(courier, amount, way)
+	if err := s.edit(&args, func() C.steward_TryStatus {
+		return C.steward_try_Steward_repay(nil, s.handle, cID, repayment, &result)
+	}); err != nil {
+		return "", err
+	}
+	if result.kind != C.steward_ReceiptOrProblem_ok {
+		return "", goProblem(&result.anon0)
+	}
+	return receipts[*member[C.steward_Receipt](&result.anon0)], nil
+}
+
 // SetCashPoints replaces the cash points with those that are open now.
 func (s *Steward) SetCashPoints(points []CashPoint) error {
 	var args arguments

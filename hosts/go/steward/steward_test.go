@@ -225,7 +225,7 @@ func TestAPickupThatRacesAnotherCouriersIsOwed(t *testing.T) {
 				must(s.ReportPickup("beto", order.ID, 1_000))
 			}
 		})
-		equal(t, must(s.Debts("ana"))[i:], []Debt{{order.ID, 1_000}})
+		equal(t, must(s.Debts("ana"))[i:], []Debt{{order.ID, 1_000, 0}})
 	}
 	equal(t, must(s.Debts("beto")), nil)
 }
@@ -267,6 +267,61 @@ func TestShifts(t *testing.T) {
 	fails(t, s.StartShift("ana"), nil)
 	equal(t, must(s.Standing("ana")).OnShift, true)
 	equal(t, must(s.Offer(Order{ID: "a"}, ana)).Outcome, Approved)
+}
+
+// anaLoses has Ana pay for an order that's then canceled.
+func anaLoses(t *testing.T, s *Steward, order string, paid Pesos) {
+	must(s.ReportPickup("ana", order, paid))
+	fails(t, s.Cancel(order), nil)
+}
+
+func TestRepay(t *testing.T) {
+	s := fleet(t, 50_000)
+	anaLoses(t, s, "a", 40_000)
+	fails(t, errorOf(s.Repay("ana", "r", 0, ByTransfer)), ErrInvalid)
+	fails(t, errorOf(s.Repay("ana", "r", 1, "")), ErrInvalid)
+	fails(t, errorOf(s.Repay("ana", "r", 40_001, FromCash)), ErrMoreThanOwed)
+	fails(t, errorOf(s.Repay("ana", "r", 10_001, FromCash)), ErrNeedsCash)
+	equal(t, must(s.Repay("ana", "r", 4_000, FromCash)), Counted)
+	equal(t, must(s.Repay("ana", "r", 4_000, FromCash)), Repeated)
+	fails(t, errorOf(s.Repay("ana", "r", 4_000, ByTransfer)), ErrConflict)
+	equal(t, must(s.Repay("ana", "s", 20_000, ByTransfer)), Counted)
+	equal(t, must(s.Debts("ana")), []Debt{{"a", 40_000, 24_000}})
+	equal(t, must(s.Standing("ana")).Cash, 6_000)
+}
+
+func TestRepaymentsAtTheSameTimeShareOneDebt(t *testing.T) {
+	s := fleet(t, 100_000)
+	anaLoses(t, s, "a", 10_500)
+	var counted atomic.Int64
+	together(64, func(i int) {
+		receipt, err := s.Repay("ana", fmt.Sprint(i/2), 1_000, FromCash)
+		if receipt == Counted {
+			counted.Add(1)
+		} else if receipt != Repeated {
+			fails(t, err, ErrMoreThanOwed)
+		}
+	})
+	equal(t, counted.Load(), 10)
+	equal(t, must(s.Debts("ana")), []Debt{{"a", 10_500, 10_000}})
+	equal(t, must(s.Standing("ana")).Cash, 79_500)
+}
+
+func TestAnOfferAndARepaymentCantBothHaveTheSameCash(t *testing.T) {
+	for range 200 {
+		s := fleet(t, 100_000)
+		anaLoses(t, s, "a", 40_000)
+		var approved bool
+		var refusal error
+		together(2, func(i int) {
+			if i == 0 {
+				approved = must(s.Offer(Order{ID: "b", Purchase: 30_000}, ana)).Outcome == Approved
+			} else {
+				refusal = errorOf(s.Repay("ana", "r", 40_000, FromCash))
+			}
+		})
+		equal(t, refusal, map[bool]error{true: ErrNeedsCash, false: nil}[approved])
+	}
 }
 
 func TestSaveAndLoad(t *testing.T) {

@@ -102,7 +102,7 @@ type Verdict struct {
 	Breach  Breach
 }
 
-// Receipt says what became of a report.
+// Receipt says what became of a report or a repayment.
 type Receipt string
 
 const (
@@ -112,11 +112,19 @@ const (
 )
 
 // Debt is money that a courier fronted for an order that was canceled, or that another courier has
-// and has started.
+// and has started. Amount stays whole, however much of it is Repaid.
 type Debt struct {
-	Order  string
-	Amount Pesos
+	Order          string
+	Amount, Repaid Pesos
 }
+
+// Way is how a courier is repaid.
+type Way string
+
+const (
+	ByTransfer Way = "by transfer"
+	FromCash   Way = "from cash" // They keep some of the cash that they carry, which lowers it.
+)
 
 // CashPoint is somewhere to deposit or collect change.
 type CashPoint struct {
@@ -166,11 +174,13 @@ var (
 	ErrUnknownCourier    = errors.New("steward: no such courier")
 	ErrAlreadyEnrolled   = errors.New("steward: the courier is already enrolled")
 	ErrBadPlacement      = errors.New("steward: the placement has the handover before the pickup")
-	ErrConflict          = errors.New("steward: this was reported before, with another amount or courier")
+	ErrConflict          = errors.New("steward: this was counted before, with another amount, courier or way")
 	ErrBalanceOutOfRange = errors.New("steward: the courier's cash would be too large to count")
 	ErrNotTheirs         = errors.New("steward: the courier doesn't have that order")
 	ErrAlreadyStarted    = errors.New("steward: the courier has already started that order")
 	ErrBadSnapshot       = errors.New("steward: the snapshot is damaged, or isn't one")
+	ErrMoreThanOwed      = errors.New("steward: that's more than the courier is still owed")
+	ErrNeedsCash         = errors.New("steward: the courier would be below zero, or short at a stop")
 	ErrClosed            = errors.New("steward: closed")
 )
 
