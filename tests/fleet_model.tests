@@ -1,8 +1,8 @@
 // Compares the steward with a plain model, which keeps lists of what happened and adds them up
 // afresh for each question.
 
-import /steward { Candidate, Report, Steward }
-import /src/ledger { EntryKind }
+import /steward { Candidate, Repayment, Report, Steward }
+import /src/ledger { EntryKind, Way }
 import /src/money { Pesos }
 import /src/orders { Placement }
 import /src/route { StopId }
@@ -13,6 +13,7 @@ import /src/terms { Terms }
 type Who = ana | beto
 type Id = a | b | c | d
 type Amount = Int where 0 <= it <= 6
+type Payout = Int where 1 <= it <= 6
 type Position = Int where 0 <= it <= 4
 type Delay = Int where 0 <= it <= 3
 
@@ -39,6 +40,8 @@ data Proposal {
 
 data Event { who: Who, kind: EntryKind, id: Id, amount: Amount }
 
+data Request { who: Who, id: Id, amount: Payout, way: Way }
+
 type Step =
   | offer(Proposal)
   | report(Event)
@@ -46,9 +49,13 @@ type Step =
   | withdraw(Who, Id)
   | set_terms(Who, Grade)
   | set_shift(Who, Bool)
+  | repay(Request)
   | restart
 
 data Visit { who: Who, kind: EntryKind, id: Id, gain: Int, change: Int }
+
+// One peso that was repaid, and the order that it went to.
+data Coin { who: Who, order: Id, way: Way }
 
 const opening_cash = 5
 
@@ -61,6 +68,8 @@ type Model {
   canceled: List<Id> = [],
   grades: List<(Who, Grade)> = [],
   off_shift: List<Who> = [],
+  requests: List<Request> = [],
+  coins: List<Coin> = [],
 }
 
 fn Model.grade(self, who: Who) -> Grade {
@@ -71,7 +80,8 @@ fn Model.cash(self, who: Who) -> Int {
   theirs = @events.filter(event => event.who == who)
   taken_in = theirs.filter(event => event.kind is :handover | :change).sum(event => event.amount)
   paid_out = theirs.filter(event => event.kind is :pickup | :deposit).sum(event => event.amount)
-  opening_cash + taken_in - paid_out
+  kept = @coins.count(coin => coin.who == who and coin.way is :from_cash)
+  opening_cash + taken_in - paid_out - kept
 }
 
 fn Model.route(self, who: Who) -> List<Visit> { @visits.filter(visit => visit.who == who) }
@@ -201,11 +211,42 @@ fn Model.is_started_by_another(self, who: Who, id: Id) -> Bool {
   )
 }
 
-fn Model.debts(self, who: Who) -> List<(Text, Int)> {
+fn Model.debts(self, who: Who) -> List<(Id, Int, Int)> {
   @events
     .filter(event => event.who == who and event.kind is :pickup and event.amount > 0)
     .filter(event => @canceled.has(event.id) or @is_started_by_another(who, event.id))
-    .map(event => ("{event.id}", Int(event.amount)))
+    .map(event => (event.id, Int(event.amount), @repaid(who, event.id)))
+}
+
+fn Model.repaid(self, who: Who, id: Id) -> Int {
+  @coins.count(coin => coin.who == who and coin.order == id)
+}
+
+fn Model.owed(self, who: Who) -> Int { @debts(who).sum(((_, amount, repaid)) => amount - repaid) }
+
+// Repays one peso of the first debt that has any left.
+fn Model.repay_one(edit self, who: Who, way: Way) {
+  debt = @debts(who).first_where(((_, amount, repaid)) => repaid < amount) else panic("it's owed")
+  @coins.push(Coin { who, order: debt.0, way })
+}
+
+fn Model.repay(edit self, request: Request) -> Text {
+  Request { who, id, amount, way } = request
+  if @requests.has(request) { return "repeated" }
+  if @requests.any(seen => seen.id == id) { return "conflict" }
+  if amount > @owed(who) { return "more_than_owed" }
+  if way is :from_cash {
+    var cash = @cash(who) - amount
+    if cash < 0 { return "needs_cash" }
+    for visit in @route(who) {
+      if cash < visit.change or cash + visit.gain < 0 { return "needs_cash" }
+      cash += visit.gain
+    }
+  }
+
+  @requests.push(request)
+  for _ in 0..amount { @repay_one(who, way) }
+  "counted"
 }
 
 fn Visit.stop_id(self) -> StopId {
@@ -250,6 +291,12 @@ fn withdraw(edit real: Steward, who: Who, id: Id) -> Text {
   "withdrawn"
 }
 
+fn repay(edit real: Steward, request: Request) -> Text {
+  repayment = Repayment { courier: request.who.name, amount: request.amount, way: request.way }
+  receipt = real.repay(request.id.name, repayment) catch problem { return problem.name }
+  receipt.name
+}
+
 fn compare(steps: [Step]) {
   var real = Steward.new(), model = Model {}
   for who in Who.all { real.enroll(who.name, Grade.usual.terms(), opening_cash) }
@@ -263,6 +310,7 @@ fn compare(steps: [Step]) {
       }
       :report(event) => expect report(edit real, event) == model.report(event)
       :withdraw(who, id) => expect withdraw(edit real, who, id) == model.withdraw(who, id)
+      :repay(request) => expect repay(edit real, request) == model.repay(request)
       :set_terms(who, grade) => {
         real.set_terms(who.name, grade.terms())
         model.grades.push((who, grade))
@@ -287,7 +335,8 @@ fn compare(steps: [Step]) {
       expect (real.advise(who.name, block(0)) is :carry_on) == model.may_carry_on(who)
       expect standing.stops.map(stop => "{stop.kind} {stop.order} {stop.receives - stop.pays}")
         == model.route(who).map(visit => "{visit.kind} {visit.id} {visit.gain}")
-      expect real.debts(who.name).map(debt => (debt.order, Int(debt.amount))) == model.debts(who)
+      expect real.debts(who.name).map(debt => "{debt.order} {debt.amount} {debt.repaid}")
+        == model.debts(who).map(((id, amount, repaid)) => "{id} {amount} {repaid}")
     }
   }
 }
@@ -300,6 +349,23 @@ test "the steward agrees with the model when its routes are busy" (steps: List<S
     :offer(Proposal { who: :ana, id: :a, purchase: 3, collection: 4, change: 1, at: none }),
     :offer(Proposal { who: :ana, id: :b, purchase: 1, collection: 2, change: 0, at: (1, 2) }),
     :offer(Proposal { who: :beto, id: :c, purchase: 0, collection: 5, change: 2, at: none }),
+  ]
+
+  compare(start + steps)
+}
+
+// Generated steps seldom pile up debts. Here Ana has two, an earlier purchase that may yet become
+// one, and a stop that needs change. Beto has one debt, and no stops.
+test "the steward agrees with the model when its couriers are owed" (steps: List<Step>) {
+  start: List<Step> = [
+    :report(Event { who: :ana, kind: :change, id: :a, amount: 6 }),
+    :offer(Proposal { who: :ana, id: :a, purchase: 1, collection: 3, change: 2, at: none }),
+    :report(Event { who: :ana, kind: :pickup, id: :a, amount: 1 }),
+    :report(Event { who: :ana, kind: :pickup, id: :c, amount: 2 }),
+    :report(Event { who: :ana, kind: :pickup, id: :b, amount: 3 }),
+    :report(Event { who: :beto, kind: :pickup, id: :b, amount: 3 }),
+    :cancel(:b),
+    :cancel(:c),
   ]
 
   compare(start + steps)

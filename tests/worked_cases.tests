@@ -1,11 +1,11 @@
 // The owner's worked cases, with their own amounts.
 
-import /steward { Candidate, Receipt, Report, Steward }
+import /steward { Candidate, Receipt, Repayment, Report, Steward }
 import /src/courier { Debt }
 import /src/errands { CashPoint, Errand, ErrandKind }
-import /src/ledger { EntryKind }
+import /src/ledger { EntryKind, Way }
 import /src/money { Pesos }
-import /src/orders { Placement }
+import /src/orders { Order, Placement }
 import /src/route { Breach, StopId }
 import /src/samples { block, handover_of, order, pickup_of }
 import /src/terms { Terms }
@@ -168,4 +168,64 @@ test "a courier with no stops is sent urgently if they're over the limit or belo
   expect steward.advise("just over", block(0)) == :go(errand_now(:deposit, 150_001, true))
   expect steward.advise("full", block(0)) == :go(errand_now(:deposit, 150_000, false))
   expect steward.advise("short", block(0)) == :go(errand_now(:collect_change, 55_000, true))
+}
+
+fn ana_buys(edit steward: Steward, bought: Order) {
+  expect steward.offer(bought, ana) == :approved
+  expect report(edit steward, "ana", :pickup, bought.id, bought.purchase) == :counted
+}
+
+fn ana_lost_c() -> Steward {
+  var steward = fleet()
+  ana_buys(edit steward, c)
+  steward.cancel("c")
+  steward
+}
+
+fn to_ana(amount: Pesos, way: Way) -> Repayment { Repayment { courier: "ana", amount, way } }
+
+fn repaid(lost: Order, amount: Pesos) -> Debt {
+  Debt { order: lost.id, amount: lost.purchase, repaid: amount }
+}
+
+test "a repayment counts once, and for no more than is owed" {
+  var steward = ana_lost_c()
+  r1 = to_ana(15_000, :by_transfer)
+  expect steward.repay("r1", r1) == :counted
+  expect steward.standing("ana").cash == 60_000 and steward.debts("ana") == [repaid(c, 15_000)]
+  expect steward.repay("r1", r1) == :repeated
+  expect steward.repay("r1", to_ana(16_000, :by_transfer)) fails :conflict
+  expect steward.repay("r1", to_ana(15_000, :from_cash)) fails :conflict
+  expect steward.repay("r1", Repayment { ..r1, courier: "beto" }) fails :conflict
+
+  expect steward.repay("r2", to_ana(25_001, :from_cash)) fails :more_than_owed
+  expect steward.repay("r2", to_ana(25_000, :from_cash)) == :counted
+  expect steward.standing("ana").cash == 35_000 and steward.debts("ana") == [repaid(c, 40_000)]
+
+  steward = Steward.load(steward.save())
+  expect steward.repay("r1", r1) == :repeated
+  expect report(edit steward, "ana", :deposit, "r1", 5_000) == :counted
+}
+
+test "a repayment stays with its debt when an earlier purchase becomes one" {
+  var steward = fleet()
+  expect steward.offer(c, ana) == :approved and steward.offer(d, ana) == :approved
+  expect report(edit steward, "ana", :pickup, "c", 40_000) == :counted
+  expect report(edit steward, "ana", :pickup, "d", 30_000) == :counted
+  steward.cancel("d")
+  expect steward.repay("r1", to_ana(20_000, :by_transfer)) == :counted
+  steward.cancel("c")
+  expect steward.debts("ana") == [repaid(c, 0), repaid(d, 20_000)]
+  expect steward.repay("r2", to_ana(45_000, :by_transfer)) == :counted
+  expect steward.debts("ana") == [repaid(c, 40_000), repaid(d, 25_000)]
+}
+
+test "a repayment from cash leaves enough for the orders that a courier has" {
+  var steward = ana_lost_c()
+  expect steward.offer(d, ana) == :approved
+  expect steward.repay("r1", to_ana(40_001, :from_cash)) fails :more_than_owed
+  expect steward.repay("r1", to_ana(30_001, :from_cash)) fails :needs_cash
+  expect steward.repay("r1", to_ana(30_000, :from_cash)) == :counted
+  expect steward.standing("ana").projected == [0, 0]
+  expect steward.repay("r2", to_ana(10_000, :by_transfer)) == :counted
 }
