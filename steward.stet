@@ -5,7 +5,7 @@ must not panic
 
 import bytes { Bytes }
 import crc
-import ./src/courier { Courier, Debt, still_owed }
+import ./src/courier { Courier, Debt, still_owed, unpaid }
 import ./src/errands { Advice, CashPoint }
 import ./src/ledger { EntryKey, EntryKind, Way, effect }
 import ./src/money { Balance, Pesos, max_balance }
@@ -642,7 +642,8 @@ export fn Steward.advise(self, courier: Str, here: Place) -> Advice fails Proble
     == (@couriers.get(courier) is some(advised)
       and is_countable(advised.ledger.cash, advised.stops))
   claim if succeeds and @couriers.get(courier) is some(advised) {
-    Courier { terms, ledger, stops, .. } = advised
+    Courier { ledger, stops, .. } = advised
+    terms = advised.terms_to_meet(unpaid(@debts(courier)))
     is_fine = is_safe(ledger.cash, stops, terms.limit)
       and terms.low <= cash_after(ledger.cash, stops) <= terms.high
     (result is :carry_on) == is_fine
@@ -662,7 +663,13 @@ export fn Steward.advise(self, courier: Str, here: Place) -> Advice fails Proble
   }
 
   found = @couriers.get(courier) else fail :unknown_courier
-  errands.advise(found.ledger.cash, found.stops, found.terms, here, @cash_points)
+  goal = if found.is_on_shift {
+    found.terms
+  } else {
+    found.off_shift_terms(still_owed(@debts(courier)))
+  }
+
+  errands.advise(found.ledger.cash, found.stops, goal, here, @cash_points)
     else fail :balance_out_of_range
 }
 

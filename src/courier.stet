@@ -3,7 +3,7 @@
 import ./ledger { EntryKey, Ledger, Way, pickup_of }
 import ./money { Balance, Pesos }
 import ./orders { Order, Placement }
-import ./route { Stop, StopId, cash_after, is_countable, project }
+import ./route { Stop, StopId, cash_after, first_breach, is_countable, is_safe, project }
 import ./terms { Terms }
 
 pub data Courier { terms: Terms, ledger: Ledger, stops: List<Stop>, is_on_shift: Bool = true }
@@ -20,6 +20,27 @@ pub fn Courier.surplus(self) -> Int? {
 
   projected = try project(@ledger.cash, @stops)
   projected[@stops.size] - @terms.target
+}
+
+// The terms that advice has to meet. Off shift and with a safe route, there's just one right amount
+// to end it with: the cash after the last stop, brought to between zero and what may be held back.
+pub spec fn Courier.terms_to_meet(self, owed: Int) -> Terms {
+  if @is_on_shift or not is_safe(@ledger.cash, @stops, @terms.limit) { return @terms }
+  kept = max(0, min(cash_after(@ledger.cash, @stops), min(owed, @terms.limit)))
+  Terms { low: kept, target: kept, high: kept, limit: @terms.limit }
+}
+
+// The terms that advice goes by once the courier's shift has ended. An unsafe stop still comes
+// first. Otherwise they may end their route with anything from zero to what they may hold back.
+pub fn Courier.off_shift_terms(self, owed: i128) -> Terms {
+  require owed >= 0
+
+  if first_breach(@ledger.cash, @stops, @terms.limit) is not none { return @terms }
+  held_back = Int(min(owed, @terms.limit))
+
+  // A safe route ends at zero or above, so only a courier with no stops has anything to collect.
+  target = if @stops.is_empty() and @ledger.cash < 0 { 0 } else { held_back }
+  Terms { low: 0, target, high: held_back, limit: @terms.limit }
 }
 
 // Whether a position is just before the named stop, or is the route's end if none is named.
@@ -109,8 +130,12 @@ pub fn Courier.has_started(self, order: Str) -> Bool {
 // started. The amount stays whole, however much of it is repaid.
 pub data Debt { order: Text, amount: Pesos, repaid: Pesos = 0 } where repaid <= amount
 
+pub spec fn unpaid(debts: [Debt]) -> Int { debts.sum(debt => debt.amount - debt.repaid) }
+
 // Each debt fits in an Int, but there's no limit to how many there are.
 pub fn still_owed(debts: [Debt]) -> i128 {
+  claim result == unpaid(debts) and result >= 0
+
   var total = i128(0)
   for debt in debts { total += debt.amount - debt.repaid }
   total

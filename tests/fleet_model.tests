@@ -6,7 +6,7 @@ import /src/ledger { EntryKind, Way }
 import /src/money { Pesos }
 import /src/orders { Placement }
 import /src/route { StopId }
-import /src/samples { block, order }
+import /src/samples { bank, block, kiosk, order }
 import /src/terms { Terms }
 
 // There are few ids and amounts, so that steps often meet each other and the bounds.
@@ -120,8 +120,17 @@ fn Model.can_make(self, who: Who, route: [Visit]) -> Bool {
 
 fn Model.final_cash(self, who: Who) -> Int { @cash(who) + @route(who).sum(visit => visit.gain) }
 
-fn Model.may_carry_on(self, who: Who) -> Bool {
-  @can_make(who, @route(who)) and @grade(who).low <= @final_cash(who) <= @grade(who).high
+// What a courier whose stops are safe should collect after the last. A deposit is negative.
+fn Model.last_errand(self, who: Who) -> Int {
+  final = @final_cash(who)
+  grade = @grade(who)
+  if not @off_shift.has(who) {
+    return if grade.low <= final <= grade.high { 0 } else { grade.target - final }
+  }
+
+  if final < 0 { return -final }
+  held_back = min(final, min(@owed(who), grade.limit))
+  held_back - final
 }
 
 // Those who would be approved, with the best first.
@@ -297,9 +306,26 @@ fn repay(edit real: Steward, request: Request) -> Text {
   receipt.name
 }
 
+fn check_advice(real: Steward, model: Model, who: Who) {
+  advice = real.advise(who.name, block(0))
+  if not model.can_make(who, model.route(who)) {
+    var on_shift = copy real
+    on_shift.set_shift(who.name, true)
+    expect advice is not :carry_on and advice == on_shift.advise(who.name, block(0))
+  } else if model.last_errand(who) == 0 {
+    expect advice is :carry_on
+  } else {
+    :go(errand) = advice else panic("there's cash to move")
+    moved = if errand.kind is :deposit { -errand.amount } else { errand.amount }
+    expect moved == model.last_errand(who) and errand.before_stop == model.route(who).size
+    expect errand.is_urgent == not 0 <= model.final_cash(who) <= model.grade(who).limit
+  }
+}
+
 fn compare(steps: [Step]) {
   var real = Steward.new(), model = Model {}
   for who in Who.all { real.enroll(who.name, Grade.usual.terms(), opening_cash) }
+  real.set_cash_points([bank(1), kiosk(2)])
 
   for step in steps {
     model.history.push(model.visits)
@@ -332,7 +358,7 @@ fn compare(steps: [Step]) {
       expect standing.cash == model.cash(who)
       expect standing.terms == model.grade(who).terms()
       expect standing.is_on_shift == not model.off_shift.has(who)
-      expect (real.advise(who.name, block(0)) is :carry_on) == model.may_carry_on(who)
+      check_advice(real, model, who)
       expect standing.stops.map(stop => "{stop.kind} {stop.order} {stop.receives - stop.pays}")
         == model.route(who).map(visit => "{visit.kind} {visit.id} {visit.gain}")
       expect real.debts(who.name).map(debt => "{debt.order} {debt.amount} {debt.repaid}")

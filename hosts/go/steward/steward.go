@@ -284,7 +284,8 @@ func (s *Steward) SetCashPoints(points []CashPoint) error {
 }
 
 // Advise says what a courier who is at the given place should do about their cash. It changes
-// nothing, so ask again whenever their cash, route or terms change.
+// nothing, so ask again whenever their cash, route, terms, shift or debts change. Off shift, they're
+// sent to deposit all but what they're still owed, and never keep more than their limit.
 func (s *Steward) Advise(courier string, here Place) (Advice, error) {
 	var args arguments
 	var result C.steward_AdviceOrProblem

@@ -8,9 +8,9 @@ type Pesos int64
 // Place is a position in degrees. It's kept to a millionth of a degree.
 type Place struct{ Latitude, Longitude float64 }
 
-// Terms say how much cash a courier should carry, with Low <= Target <= High <= Limit. A courier
-// who will end their route below Low or above High is sent on an errand that brings them back to
-// Target. No order may take them past Limit.
+// Terms say how much cash a courier should carry, with Low <= Target <= High <= Limit. A courier on
+// shift who will end their route below Low or above High is sent on an errand that brings them back
+// to Target. No order may take them past Limit.
 type Terms struct{ Low, Target, High, Limit Pesos }
 
 // Order is the cash side of an order. Leave an amount zero if it isn't paid in cash.
