@@ -14,6 +14,7 @@ import ./src/places { Place }
 import ./src/route {
   Breach, Stop, can_spare, cash_after, first_breach, is_countable, is_safe, project,
 }
+import ./src/statements { Statement }
 import ./src/terms { Terms }
 
 // A call that fails has changed nothing.
@@ -32,6 +33,8 @@ pub type Problem =
   | more_than_owed
   // A repayment from cash would leave the courier below zero, or short at one of their stops.
   | needs_cash
+  | on_shift
+  | stops_left
 
 pub type Verdict =
   | approved
@@ -118,8 +121,8 @@ pub type Steward {
     }
   }
 
-  // Only a report or a repayment moves a courier's cash.
-  claim every method except [report, repay] {
+  // Only a report or a repayment moves a courier's cash, and settling may make a repayment.
+  claim every method except [report, repay, settle] {
     every id, before in old @couriers {
       @couriers.get(id) is some(after) and identical(after.ledger, before.ledger)
     }
@@ -626,6 +629,27 @@ export fn Steward.repay(edit self, id: Str, repayment: Repayment) -> Receipt fai
   courier.repay(debts, repayment.amount, repayment.way)
   @repayments[id] = repayment
   :counted
+}
+
+// Repays what a courier's cash covers of their debts, and returns a statement of everything since
+// their last. A name that they have used gives the statement that it gave then.
+export fn Steward.settle(edit self, courier: Str, name: Str) -> Statement fails Problem {
+  found = @couriers.get(courier) else fail :unknown_courier
+  if found.ledger.statements.first_where(made => made.name == name) is some(made) { return made }
+  if found.is_on_shift { fail :on_shift }
+  if not found.stops.is_empty() { fail :stops_left }
+
+  debts = @debts(courier)
+  @couriers[courier].settle(name, debts) else fail :balance_out_of_range
+}
+
+// A courier's statements, oldest first.
+export fn Steward.statements(self, courier: Str) -> List<Statement> fails Problem {
+  claim fails == not @couriers.has(courier)
+  claim if succeeds { result == @couriers[courier].ledger.statements }
+
+  found = @couriers.get(courier) else fail :unknown_courier
+  found.ledger.statements
 }
 
 // Replaces the cash points with those that are open now.

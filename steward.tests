@@ -501,6 +501,68 @@ test "off shift, advice goes by the end of the route, and is as on shift while a
   expect steward.errand() == "deposit 15 before 0"
 }
 
+test "settling is refused on shift, and then with stops left, and that leaves the name unused" {
+  var steward = fleet(50)
+  expect steward.offer(order("a"), ana) == :approved
+  expect steward.settle("ana", "sat") fails :on_shift
+  steward.set_shift("ana", false)
+  expect steward.settle("ana", "sat") fails :stops_left
+  expect steward.settle("carla", "sat") fails :unknown_courier
+  expect steward.statements("carla") fails :unknown_courier
+  expect steward.statements("ana") == []
+  steward.cancel("a")
+  expect steward.settle("ana", "sat")
+    == Statement { name: "sat", opening_cash: 50, closing_cash: 50 }
+}
+
+test "each statement has just what was counted since the one before" {
+  var steward = fleet(50)
+  steward.set_shift("ana", false)
+  for day in 0..3 {
+    steward.lose("lost {day}", 100)
+    _ = steward.report(by_ana(:handover, "sold {day}", 200))
+    _ = steward.report(by_ana(:change, "n{day}", 7))
+    _ = steward.report(by_ana(:deposit, "n{day}", 16))
+    _ = steward.repay("t{day}", to_ana(10, :by_transfer))
+    _ = steward.repay("c{day}", to_ana(5, :from_cash))
+    expect steward.settle("ana", "day {day}") == Statement {
+      name: "day {day}",
+      opening_cash: 50 + day,
+      handovers: 200,
+      change: 7,
+      pickups: 100,
+      deposits: 16,
+      repaid_from_cash: 90,
+      transfers: 10,
+      closing_cash: 51 + day,
+    }
+  }
+
+  expect steward.statements("ana").map(made => made.name) == ["day 0", "day 1", "day 2"]
+  expect steward.statements("beto") == []
+}
+
+test "settling again under a name changes nothing, whatever has happened since" {
+  var steward = going_home(10, 0)
+  statement = steward.settle("ana", "sat")
+  steward.lose("a", 4)
+  steward.set_shift("ana", true)
+  expect steward.offer(order("b"), ana) == :approved
+  before = steward
+  expect steward.settle("ana", "sat") == statement
+  expect steward == before
+}
+
+test "settling may repay more at once than any one amount" {
+  most = 1_000_000_000_000
+  var steward = going_home(0, 0)
+  for id in ["a", "b", "c"] { steward.lose(id, most) }
+  for id in ["1", "2", "3", "4", "5"] { _ = steward.report(by_ana(:change, id, most)) }
+  statement = steward.settle("ana", "sat")
+  expect statement.repaid_from_cash == 2 * most and statement.still_owed == most
+  expect steward.debts("ana").map(debt => Int(debt.repaid)) == [most, most, 0]
+}
+
 fn busy_fleet() -> Steward {
   var steward = fleet(100)
   steward.set_cash_points([bank(1)])

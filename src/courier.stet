@@ -4,6 +4,7 @@ import ./ledger { EntryKey, Ledger, Way, pickup_of }
 import ./money { Balance, Pesos }
 import ./orders { Order, Placement }
 import ./route { Stop, StopId, cash_after, first_breach, is_countable, is_safe, project }
+import ./statements { Statement }
 import ./terms { Terms }
 
 pub data Courier { terms: Terms, ledger: Ledger, stops: List<Stop>, is_on_shift: Bool = true }
@@ -180,4 +181,15 @@ pub fn Courier.repay(edit self, debts: [Debt], amount: Balance, way: Way) {
       left -= part
     }
   }
+}
+
+// Repays as much of the courier's debts as their cash covers, and adds a statement. Returns none,
+// and changes nothing, if one of its figures would be too large to count.
+pub fn Courier.settle(edit self, name: Str, debts: [Debt]) -> Statement? {
+  owed = still_owed(debts)
+  covered = Int(min(owed, max(@ledger.cash, 0)))
+  statement = try @ledger.draft(name, covered, owed - covered)
+  @repay(debts, covered, :from_cash)
+  @ledger.add_statement(statement)
+  statement
 }

@@ -1,7 +1,8 @@
-// One courier's cash, and the reports and repayments that it's made of.
+// One courier's cash, the reports and repayments that it's made of, and their statements.
 
 import bytes { Bytes }
 import ./money { Balance, Pesos, max_balance }
+import ./statements { Figure, Statement }
 
 pub table EntryKind | is_inflow: Bool | is_notice: Bool {
   pickup            | false           | false
@@ -27,6 +28,8 @@ pub type Ledger {
   pub readonly cash: Balance,
   pub readonly entries: Map<EntryKey, Pesos>,
   pub readonly repaid: Map<Text, Repaid> = Map(),
+  // Oldest first.
+  pub readonly statements: List<Statement> = [],
 }
   // Each event is in the cash exactly once.
   claim @cash
@@ -101,3 +104,62 @@ pub fn Ledger.repay(edit self, order: Str, amount: Pesos, way: Way) {
     }
   }
 }
+
+// One figure's total since the courier was enrolled.
+fn Ledger.lifetime_total(self, figure: Figure) -> i128 {
+  match figure {
+    :handovers => @reported(:handover)
+    :change => @reported(:change)
+    :pickups => @reported(:pickup)
+    :deposits => @reported(:deposit)
+    :repaid_from_cash => @repaid_by(:from_cash)
+    :transfers => @repaid_by(:by_transfer)
+  }
+}
+
+fn Ledger.reported(self, kind: EntryKind) -> i128 {
+  var total = i128(0)
+  for key, amount in @entries {
+    if key.kind == kind { total += amount }
+  }
+
+  total
+}
+
+fn Ledger.repaid_by(self, way: Way) -> i128 {
+  var total = i128(0)
+  for _, repaid in @repaid {
+    total += if way is :from_cash { repaid.from_cash } else { repaid.by_transfer }
+  }
+
+  total
+}
+
+// The part of a figure that's on no statement yet. It's worked out, so that a report has no running
+// total to overflow, and a snapshot from before statements needs no upgrade.
+fn Ledger.unstated(self, figure: Figure) -> i128 {
+  var left = @lifetime_total(figure)
+  for statement in @statements { left -= statement.total(figure) }
+  left
+}
+
+// The next statement, as it will be once `kept` more has been repaid from cash. Returns none if a
+// figure is too large to count.
+pub fn Ledger.draft(self, name: Str, kept: Balance, still_owed: i128) -> Statement? {
+  proved require 0 <= kept <= max(@cash, 0)
+
+  Statement {
+    name,
+    opening_cash: @statements.last()?.closing_cash else @opening_cash,
+    handovers: try Int.of(@unstated(:handovers)),
+    change: try Int.of(@unstated(:change)),
+    pickups: try Int.of(@unstated(:pickups)),
+    deposits: try Int.of(@unstated(:deposits)),
+    repaid_from_cash: try Int.of(@unstated(:repaid_from_cash) + kept),
+    transfers: try Int.of(@unstated(:transfers)),
+    closing_cash: @cash - kept,
+    still_owed: try Int.of(still_owed),
+  }
+}
+
+pub fn Ledger.add_statement(edit self, statement: Statement) { @statements.push(statement) }

@@ -76,6 +76,15 @@ fn state_in(generation: Size) -> Steward {
     _ = steward.repay("r-2", Repayment { courier: "elena", amount: 8_000, way: :from_cash })
   }
 
+  if generation >= 3 {
+    _ = steward.report(event(:handover, "elena", "stray", 3_000))
+    _ = steward.report(event(:change, "elena", "n-2", 2_000))
+    _ = steward.report(event(:deposit, "elena", "n-2", 55_000))
+    _ = steward.settle("elena", "sábado")
+    _ = steward.report(event(:deposit, "elena", "n-3", 1_000))
+    _ = steward.settle("elena", "domingo")
+  }
+
   steward
 }
 

@@ -154,6 +154,8 @@ var problems = [...]error{
 	C.steward_Problem_bad_snapshot:         ErrBadSnapshot,
 	C.steward_Problem_more_than_owed:       ErrMoreThanOwed,
 	C.steward_Problem_needs_cash:           ErrNeedsCash,
+	C.steward_Problem_on_shift:             ErrOnShift,
+	C.steward_Problem_stops_left:           ErrStopsLeft,
 }
 
 func goProblem[Union any](union *Union) error { return problems[*member[C.steward_Problem](union)] }
@@ -209,6 +211,15 @@ var receipts = [...]Receipt{
 
 func goDebt(d *C.steward_Debt) Debt {
 	return Debt{goString(&d.order), Pesos(d.amount), Pesos(d.repaid)}
+}
+
+func goStatement(s *C.steward_Statement) Statement {
+	return Statement{
+		Name: goString(&s.name), OpeningCash: Pesos(s.opening_cash),
+		Handovers: Pesos(s.handovers), Change: Pesos(s.change),
+		Pickups: Pesos(s.pickups), Deposits: Pesos(s.deposits), RepaidFromCash: Pesos(s.repaid_from_cash),
+		Transfers: Pesos(s.transfers), ClosingCash: Pesos(s.closing_cash), StillOwed: Pesos(s.still_owed),
+	}
 }
 
 var errandKinds = [...]ErrandKind{

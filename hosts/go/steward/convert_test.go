@@ -55,6 +55,12 @@ func evening(t *testing.T) *Steward {
 	must(s.ReportPickup("elena", "early", 25_000))
 	must(s.Repay("elena", "r-1", 6_000, ByTransfer))
 	must(s.Repay("elena", "r-2", 8_000, FromCash))
+	must(s.ReportHandover("elena", "stray", 3_000))
+	must(s.ReportChange("elena", "n-2", 2_000))
+	must(s.ReportDeposit("elena", "n-2", 55_000))
+	must(s.Settle("elena", "sábado"))
+	must(s.ReportDeposit("elena", "n-3", 1_000))
+	must(s.Settle("elena", "domingo"))
 	return s
 }
 
@@ -91,6 +97,22 @@ func TestAnOldSnapshotLoads(t *testing.T) {
 		equal(t, must(s.Debts("ana")), []Debt{{"spilled", 15_000, 0}, {"early", 4_000, 0}})
 		equal(t, must(s.ReportDeposit("iñaki", "n-1", 50_000)), Repeated)
 	}
+}
+
+func TestAStatementsFiguresComeBackInTheirPlaces(t *testing.T) {
+	s := evening(t)
+	saturday := Statement{
+		Name: "sábado", OpeningCash: 90_000, Handovers: 3_000, Change: 2_000, Pickups: 25_000,
+		Deposits: 55_000, RepaidFromCash: 15_000, Transfers: 6_000, ClosingCash: 0, StillOwed: 4_000,
+	}
+	sunday := Statement{Name: "domingo", Deposits: 1_000, ClosingCash: -1_000, StillOwed: 4_000}
+	equal(t, must(s.Settle("elena", "sábado")), saturday)
+	equal(t, must(s.Statements("elena")), []Statement{saturday, sunday})
+	equal(t, must(s.Statements("ana")), nil)
+
+	fails(t, errorOf(s.Settle("ana", "sábado")), ErrOnShift)
+	fails(t, s.EndShift("ana"), nil)
+	fails(t, errorOf(s.Settle("ana", "sábado")), ErrStopsLeft)
 }
 
 func TestAdviceDependsOnWhereTheCourierIs(t *testing.T) {
@@ -218,6 +240,8 @@ func TestTheLibraryKeepsItsOwnCopyOfEachId(t *testing.T) {
 		fails(t, s.Cancel(lend("b")), nil)
 		must(s.ReportPickup("carla", "b", 1))
 		must(s.Repay(lend("carla"), lend("r"), 1, ByTransfer))
+		fails(t, s.EndShift("ana"), nil)
+		must(s.Settle("ana", lend("sat")))
 		reuse()
 		return must(s.Save())
 	}

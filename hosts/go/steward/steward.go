@@ -273,6 +273,44 @@ func (s *Steward) Repay(courier, id string, amount Pesos, way Way) (Receipt, err
 	return receipts[*member[C.steward_Receipt](&result.anon0)], nil
 }
 
+// Settle repays what a courier's cash covers of their debts, and returns their next Statement. They
+// have to be off shift, with no stops left. A name that they have used before gives the same
+// Statement again, and changes nothing.
+func (s *Steward) Settle(courier, name string) (Statement, error) {
+	var args arguments
+	var result C.steward_StatementOrProblem
+	id, cName := args.str(courier), args.str(name)
+	if err := s.edit(&args, func() C.steward_TryStatus {
+		return C.steward_try_Steward_settle(nil, s.handle, id, cName, &result)
+	}); err != nil {
+		return Statement{}, err
+	}
+	if result.kind != C.steward_StatementOrProblem_ok {
+		return Statement{}, goProblem(&result.anon0)
+	}
+	statement := member[C.steward_Statement](&result.anon0)
+	defer C.steward_drop_Statement(statement)
+	return goStatement(statement), nil
+}
+
+// Statements lists a courier's statements, oldest first.
+func (s *Steward) Statements(courier string) ([]Statement, error) {
+	var args arguments
+	var result C.steward_StatementListOrProblem
+	id := args.str(courier)
+	if err := s.read(&args, func() C.steward_TryStatus {
+		return C.steward_try_Steward_statements(nil, s.handle, id, &result)
+	}); err != nil {
+		return nil, err
+	}
+	if result.kind != C.steward_StatementListOrProblem_ok {
+		return nil, goProblem(&result.anon0)
+	}
+	statements := member[C.steward_StatementList](&result.anon0)
+	defer C.steward_drop_StatementList(statements)
+	return goSlice(&statements.data, statements.size, goStatement), nil
+}
+
 // SetCashPoints replaces the cash points with those that are open now.
 func (s *Steward) SetCashPoints(points []CashPoint) error {
 	var args arguments

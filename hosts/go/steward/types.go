@@ -126,6 +126,17 @@ const (
 	FromCash   Way = "from cash" // They keep some of the cash that they carry, which lowers it.
 )
 
+// Statement is everything that was counted for a courier since their previous one, or since they
+// were enrolled. Transfers don't pass through their cash.
+type Statement struct {
+	Name                              string
+	OpeningCash                       Pesos
+	Handovers, Change                 Pesos // These add to the cash.
+	Pickups, Deposits, RepaidFromCash Pesos // These take from it.
+	Transfers                         Pesos
+	ClosingCash, StillOwed            Pesos
+}
+
 // CashPoint is somewhere to deposit or collect change.
 type CashPoint struct {
 	ID                         string
@@ -175,12 +186,14 @@ var (
 	ErrAlreadyEnrolled   = errors.New("steward: the courier is already enrolled")
 	ErrBadPlacement      = errors.New("steward: the placement has the handover before the pickup")
 	ErrConflict          = errors.New("steward: this was counted before, with another amount, courier or way")
-	ErrBalanceOutOfRange = errors.New("steward: the courier's cash would be too large to count")
+	ErrBalanceOutOfRange = errors.New("steward: the courier's cash, or a total of it, would be too large to count")
 	ErrNotTheirs         = errors.New("steward: the courier doesn't have that order")
 	ErrAlreadyStarted    = errors.New("steward: the courier has already started that order")
 	ErrBadSnapshot       = errors.New("steward: the snapshot is damaged, or isn't one")
 	ErrMoreThanOwed      = errors.New("steward: that's more than the courier is still owed")
 	ErrNeedsCash         = errors.New("steward: the courier would be below zero, or short at a stop")
+	ErrOnShift           = errors.New("steward: the courier is on shift")
+	ErrStopsLeft         = errors.New("steward: the courier has stops left")
 	ErrClosed            = errors.New("steward: closed")
 )
 

@@ -1,0 +1,32 @@
+// What settling with a courier puts on record.
+
+import ./money { Balance }
+
+// Everything that was counted for a courier since their previous statement, or since they were
+// enrolled. Transfers don't pass through their cash.
+pub data Statement {
+  name: Text,
+  opening_cash: Balance,
+  handovers: Int = 0,
+  change: Int = 0,
+  pickups: Int = 0,
+  deposits: Int = 0,
+  repaid_from_cash: Int = 0,
+  transfers: Int = 0,
+  closing_cash: Balance,
+  still_owed: Int = 0,
+}
+
+// The totals that a statement has, each of one kind of report or repayment.
+pub type Figure = handovers | change | pickups | deposits | repaid_from_cash | transfers
+
+pub fn Statement.total(self, figure: Figure) -> Int {
+  match figure {
+    :handovers => @handovers
+    :change => @change
+    :pickups => @pickups
+    :deposits => @deposits
+    :repaid_from_cash => @repaid_from_cash
+    :transfers => @transfers
+  }
+}
