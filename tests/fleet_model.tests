@@ -7,6 +7,7 @@ import /src/money { Pesos }
 import /src/orders { Placement }
 import /src/route { StopId }
 import /src/samples { bank, block, kiosk, order }
+import /src/statements { Statement }
 import /src/terms { Terms }
 
 // There are few ids and amounts, so that steps often meet each other and the bounds.
@@ -50,12 +51,16 @@ type Step =
   | set_terms(Who, Grade)
   | set_shift(Who, Bool)
   | repay(Request)
+  | settle(Who, Id)
   | restart
 
 data Visit { who: Who, kind: EntryKind, id: Id, gain: Int, change: Int }
 
 // One peso that was repaid, and the order that it went to.
 data Coin { who: Who, order: Id, way: Way }
+
+// A statement, and how many events and coins there had been when it was made.
+data Closing { who: Who, statement: Statement, events: Size, coins: Size }
 
 const opening_cash = 5
 
@@ -70,6 +75,7 @@ type Model {
   off_shift: List<Who> = [],
   requests: List<Request> = [],
   coins: List<Coin> = [],
+  closings: List<Closing> = [],
 }
 
 fn Model.grade(self, who: Who) -> Grade {
@@ -258,6 +264,43 @@ fn Model.repay(edit self, request: Request) -> Text {
   "counted"
 }
 
+fn Model.statements(self, who: Who) -> List<Statement> {
+  @closings.filter(closing => closing.who == who).map(closing => closing.statement)
+}
+
+fn Model.settle(edit self, who: Who, name: Id) -> Text {
+  for made in @statements(who) {
+    if made.name == name.name { return "{made}" }
+  }
+
+  if not @off_shift.has(who) { return "on_shift" }
+  if @route(who).size > 0 { return "stops_left" }
+  while @cash(who) > 0 and @owed(who) > 0 { @repay_one(who, :from_cash) }
+
+  previous = @closings.last_where(closing => closing.who == who)
+  events = @events[(previous?.events else 0)..].filter(event => event.who == who)
+  coins = @coins[(previous?.coins else 0)..].filter(coin => coin.who == who)
+  statement = Statement {
+    name: name.name,
+    opening_cash: previous?.statement.closing_cash else opening_cash,
+    handovers: total(events, :handover),
+    change: total(events, :change),
+    pickups: total(events, :pickup),
+    deposits: total(events, :deposit),
+    repaid_from_cash: coins.count(coin => coin.way is :from_cash),
+    transfers: coins.count(coin => coin.way is :by_transfer),
+    closing_cash: @cash(who),
+    still_owed: @owed(who),
+  }
+
+  @closings.push(Closing { who, statement, events: @events.size, coins: @coins.size })
+  "{statement}"
+}
+
+fn total(events: [Event], kind: EntryKind) -> Int {
+  events.filter(event => event.kind == kind).sum(event => event.amount)
+}
+
 fn Visit.stop_id(self) -> StopId {
   StopId { order: @id.name, kind: if @kind is :pickup { :pickup } else { :handover } }
 }
@@ -306,6 +349,11 @@ fn repay(edit real: Steward, request: Request) -> Text {
   receipt.name
 }
 
+fn settle(edit real: Steward, who: Who, name: Id) -> Text {
+  statement = real.settle(who.name, name.name) catch problem { return problem.name }
+  "{statement}"
+}
+
 fn check_advice(real: Steward, model: Model, who: Who) {
   advice = real.advise(who.name, block(0))
   if not model.can_make(who, model.route(who)) {
@@ -337,6 +385,7 @@ fn compare(steps: [Step]) {
       :report(event) => expect report(edit real, event) == model.report(event)
       :withdraw(who, id) => expect withdraw(edit real, who, id) == model.withdraw(who, id)
       :repay(request) => expect repay(edit real, request) == model.repay(request)
+      :settle(who, name) => expect settle(edit real, who, name) == model.settle(who, name)
       :set_terms(who, grade) => {
         real.set_terms(who.name, grade.terms())
         model.grades.push((who, grade))
@@ -358,6 +407,7 @@ fn compare(steps: [Step]) {
       expect standing.cash == model.cash(who)
       expect standing.terms == model.grade(who).terms()
       expect standing.is_on_shift == not model.off_shift.has(who)
+      expect real.statements(who.name) == model.statements(who)
       check_advice(real, model, who)
       expect standing.stops.map(stop => "{stop.kind} {stop.order} {stop.receives - stop.pays}")
         == model.route(who).map(visit => "{visit.kind} {visit.id} {visit.gain}")
@@ -381,7 +431,7 @@ test "the steward agrees with the model when its routes are busy" (steps: List<S
 }
 
 // Generated steps seldom pile up debts. Here Ana has two, an earlier purchase that may yet become
-// one, and a stop that needs change. Beto has one debt, and no stops.
+// one, and a stop that needs change. Beto has one debt and no stops, and is off shift.
 test "the steward agrees with the model when its couriers are owed" (steps: List<Step>) {
   start: List<Step> = [
     :report(Event { who: :ana, kind: :change, id: :a, amount: 6 }),
@@ -392,7 +442,20 @@ test "the steward agrees with the model when its couriers are owed" (steps: List
     :report(Event { who: :beto, kind: :pickup, id: :b, amount: 3 }),
     :cancel(:b),
     :cancel(:c),
+    :set_shift(:beto, false),
   ]
 
   compare(start + steps)
+}
+
+test "the steward agrees with the model over several days" (days: [List<Step>; 3]) {
+  var steps = List<Step>()
+  for at, day in days {
+    steps += day
+    for who in Who.all {
+      steps.extend([:set_shift(who, false), :settle(who, Id.all[at]), :set_shift(who, true)])
+    }
+  }
+
+  compare(steps)
 }
