@@ -48,6 +48,22 @@ func main() {
 		receipt := must(fleet.ReportDeposit("Ana", "notice-17", 130_000))
 		fmt.Printf("notice-17 is %s, and Ana carries $%d\n", receipt, must(fleet.Standing("Ana")).Cash)
 	}
+
+	// Finance transfers most of what Beto is owed. He keeps the rest from his cash, and deposits what's left.
+	must(fleet.Repay("Beto", "transfer-4", 105_000, steward.ByTransfer))
+	check(fleet.EndShift("Beto"))
+	fmt.Println("Beto is repaid $105000 by transfer, and his shift ends")
+	advise(fleet, "Beto")
+	must(fleet.ReportDeposit("Beto", "notice-18", 5_000))
+	settle(fleet, "Beto", "Saturday")
+}
+
+func settle(fleet *steward.Steward, courier, name string) {
+	s := must(fleet.Settle(courier, name))
+	fmt.Printf("%s's statement for %s opens with $%d\n", courier, s.Name, s.OpeningCash)
+	fmt.Printf("  in: handovers $%d, change $%d\n", s.Handovers, s.Change)
+	fmt.Printf("  out: pickups $%d, deposits $%d, repaid from cash $%d\n", s.Pickups, s.Deposits, s.RepaidFromCash)
+	fmt.Printf("  closes with $%d, with $%d transferred and $%d still owed\n", s.ClosingCash, s.Transfers, s.StillOwed)
 }
 
 // dispatch offers an order down the ranking, since another goroutine could have changed a courier's

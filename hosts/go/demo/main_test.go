@@ -14,4 +14,10 @@ func Example() {
 	// Ana: deposit, $130000 at Calle 63
 	// notice-17 is counted, and Ana carries $50000
 	// notice-17 is repeated, and Ana carries $50000
+	// Beto is repaid $105000 by transfer, and his shift ends
+	// Beto: deposit, $5000 at Calle 63
+	// Beto's statement for Saturday opens with $130000
+	//   in: handovers $0, change $0
+	//   out: pickups $115000, deposits $5000, repaid from cash $10000
+	//   closes with $0, with $105000 transferred and $0 still owed
 }

@@ -104,6 +104,21 @@ func TestCity(t *testing.T) {
 		}
 		equal(t, total, owed[courier])
 	}
+
+	// Everyone finishes their route, runs their last errand and is settled with.
+	start = time.Now()
+	for _, courier := range couriers {
+		fails(t, s.EndShift(courier), nil)
+		for len(must(s.Standing(courier)).Stops) > 0 {
+			advance(courier)
+		}
+		advance(courier)
+		statement := must(s.Settle(courier, "tonight"))
+		equal(t, statement.RepaidFromCash, pockets[courier])
+		equal(t, statement.ClosingCash, 0)
+		equal(t, statement.StillOwed, owed[courier]-pockets[courier])
+	}
+	t.Logf("settled in %v", time.Since(start))
 }
 
 // TestLongRoute has the slowest advice for its size, as the breach is at the last stop.

@@ -324,6 +324,40 @@ func TestAnOfferAndARepaymentCantBothHaveTheSameCash(t *testing.T) {
 	}
 }
 
+func TestWhatRacesASettlementIsOnJustOneStatement(t *testing.T) {
+	s := fleet(t, 100_000)
+	fails(t, s.EndShift("ana"), nil)
+	var returned [8][20]Statement
+	together(len(returned), func(worker int) {
+		for day := range returned[worker] {
+			id := fmt.Sprint(worker, "-", day)
+			anaLoses(t, s, id, 100)
+			must(s.ReportDeposit("ana", id, 7))
+			if _, err := s.Repay("ana", id, 30, ByTransfer); err != nil {
+				fails(t, err, ErrMoreThanOwed)
+			}
+			returned[worker][day] = must(s.Settle("ana", fmt.Sprint(day)))
+		}
+	})
+	must(s.Settle("ana", "last"))
+
+	statements := must(s.Statements("ana"))
+	for _, seen := range returned {
+		equal(t, seen[:], statements[:len(statements)-1])
+	}
+	var cash, pickups, deposits, repaid Pesos = 100_000, 0, 0, 0
+	for _, made := range statements {
+		equal(t, made.OpeningCash, cash)
+		cash -= made.Pickups + made.Deposits + made.RepaidFromCash
+		equal(t, made.ClosingCash, cash)
+		pickups += made.Pickups
+		deposits += made.Deposits
+		repaid += made.RepaidFromCash + made.Transfers
+	}
+	equal(t, []Pesos{pickups, deposits, repaid}, []Pesos{16_000, 1_120, 16_000})
+	equal(t, must(s.Standing("ana")).Cash, cash)
+}
+
 func TestSaveAndLoad(t *testing.T) {
 	s := fleet(t, 80_000)
 	must(s.Offer(Order{ID: "a", Purchase: 30_000}, ana))
