@@ -12,7 +12,7 @@ import ./src/money { Balance, Pesos, max_balance }
 import ./src/orders { Order, Placement }
 import ./src/places { Place }
 import ./src/route {
-  Breach, Stop, can_spare, cash_after, first_breach, is_countable, is_safe, project,
+  Breach, Stop, can_spare, cash_after, first_breach, is_countable, is_never_short, is_safe, project,
 }
 import ./src/statements { Statement }
 import ./src/terms { Terms }
@@ -121,6 +121,23 @@ pub type Steward {
     }
   }
 
+  // No courier is repaid more for an order than they're owed for it.
+  claim every method {
+    if (old self).repays_only_debts() { @repays_only_debts() }
+  }
+
+  // What has been repaid for an order stays with it.
+  claim every method {
+    every id, before in old @couriers {
+      @couriers.get(id) is some(after) and every order: Text {
+        after.ledger.repaid_for(order) >= before.ledger.repaid_for(order)
+      }
+    }
+  }
+
+  // Only `repay` uses up a repayment's id.
+  claim every method except [repay] { identical(@repayments, old @repayments) }
+
   // Only a report or a repayment moves a courier's cash, and settling may make a repayment.
   claim every method except [report, repay, settle] {
     every id, before in old @couriers {
@@ -196,6 +213,17 @@ spec fn Steward.owes(self, courier: Str, order: Str, amount: Int) -> Bool {
     and (@canceled.has(order) or is_started_by_another)
 }
 
+// Whether all that was repaid for each order is within a debt for that order.
+spec fn Steward.repays_only_debts(self) -> Bool {
+  every id, courier in @couriers {
+    every order: Text {
+      repaid = courier.ledger.repaid_for(order)
+      paid = courier.ledger.entries.get(EntryKey { kind: :pickup, reference: order }) else 0
+      repaid == 0 or (repaid <= paid and @owes(id, order, paid))
+    }
+  }
+}
+
 // Whether each courier's route has, once each, just the stops that they have yet to make for the
 // orders that they were given.
 spec fn Steward.has_true_routes(self) -> Bool {
@@ -220,7 +248,8 @@ spec fn Steward.changed_only(self, courier: Str, before: Steward) -> Bool {
 export fn Steward.new() -> Steward {
   claim result.couriers.is_empty() and result.holders.is_empty() and result.notices.is_empty()
   claim result.canceled.is_empty() and result.cash_points.is_empty()
-  claim result.has_true_routes()
+  claim result.repayments.is_empty()
+  claim result.has_true_routes() and result.repays_only_debts()
 
   Steward { couriers: Map(), holders: Map(), notices: Map(), canceled: Set(), cash_points: [] }
 }
@@ -232,6 +261,7 @@ export fn Steward.enroll(edit self, courier: Str, terms: Terms, cash: Pesos) fai
       and added.ledger.cash == cash
       and added.terms == terms
       and added.ledger.entries.is_empty()
+      and added.ledger.repaid.is_empty()
       and added.stops.is_empty()
       and added.is_on_shift
   }
@@ -482,6 +512,13 @@ export fn Steward.report(edit self, report: Report) -> Receipt fails Problem {
   claim if succeeds { @counted(report.courier, key) == report.amount }
   claim @changed_only(report.courier, old self)
 
+  // It repays nothing, and changes no statement.
+  claim if (old @couriers).get(report.courier) is some(before) {
+    @couriers.get(report.courier) is some(after)
+      and identical(after.ledger.repaid, before.ledger.repaid)
+      and after.ledger.statements == before.ledger.statements
+  }
+
   // A repeat is called one, and is refused if it has another amount.
   claim if (old self).counted(report.courier, key) is some(amount) {
     if amount == report.amount { succeeds and result is :repeated } else { fails :conflict }
@@ -604,6 +641,12 @@ export fn Steward.debts(self, courier: Str) -> List<Debt> fails Problem {
     }
   }
 
+  claim if succeeds {
+    every debt in result {
+      debt.repaid == @couriers[courier].ledger.repaid_for(debt.order)
+    }
+  }
+
   found = @couriers.get(courier) else fail :unknown_courier
   found.debts(order => @is_lost_to(courier, order))
 }
@@ -611,6 +654,49 @@ export fn Steward.debts(self, courier: Str) -> List<Debt> fails Problem {
 // Counts a repayment against a courier's debts. Unlike a report, it comes before the money moves,
 // and so it may be refused.
 export fn Steward.repay(edit self, id: Str, repayment: Repayment) -> Receipt fails Problem {
+  spec amount = repayment.amount
+
+  // It's counted unless there's a reason not to, and the reason that's given is the first.
+  claim if (old @couriers).get(repayment.courier) is some(before) {
+    if (old @repayments).get(id) is some(earlier) {
+      if earlier == repayment { succeeds and result is :repeated } else { fails :conflict }
+    } else if amount > unpaid((old self).debts(repayment.courier)) {
+      fails :more_than_owed
+    } else if repayment.way is :from_cash
+        and not is_never_short(before.ledger.cash - amount, before.stops) {
+      fails :needs_cash
+    } else {
+      succeeds and result is :counted
+    }
+  } else {
+    fails :unknown_courier
+  }
+
+  // It counts once, and wholly against the debts that were listed.
+  claim if fails or result is :repeated {
+    identical(self, old self)
+  } else {
+    (old @couriers).get(repayment.courier) is some(before)
+      and @couriers.get(repayment.courier) is some(after)
+      and after.ledger.has_repaid_since(before.ledger, amount, repayment.way)
+      and after.has_paid_in_order(before, (old self).debts(repayment.courier), amount)
+      and after.ledger.statements == before.ledger.statements
+  }
+
+  claim if succeeds { @repayments.get(id) == repayment }
+  claim every other: Text {
+    other == id or @repayments.get(other) == (old @repayments).get(other)
+  }
+
+  claim @changed_only(repayment.courier, old self)
+
+  // No repayment makes a safe route unsafe.
+  claim if (old @couriers).get(repayment.courier) is some(before)
+      and is_safe(before.ledger.cash, before.stops, before.terms.limit) {
+    @couriers.get(repayment.courier) is some(after)
+      and is_safe(after.ledger.cash, after.stops, after.terms.limit)
+  }
+
   if not @couriers.has(repayment.courier) { fail :unknown_courier }
   if @repayments.get(id) is some(earlier) {
     if earlier != repayment { fail :conflict }

@@ -146,9 +146,18 @@ spec fn Courier.has_paid(self, order: Str, amount: Int) -> Bool {
   amount > 0 and @ledger.entries.get(pickup_of(order)) == amount
 }
 
+// Whether each of these debts is for another order, and has the amounts that are in the ledger.
+spec fn Courier.agrees_with(self, debts: [Debt]) -> Bool {
+  (every j in 0..debts.size, i in 0..j { debts[i].order != debts[j].order })
+    and every debt in debts {
+      @has_paid(debt.order, debt.amount) and debt.repaid == @ledger.repaid_for(debt.order)
+    }
+}
+
 // What the courier paid for the orders that `is_lost` picks. Debts are worked out and not stored,
 // so it doesn't matter whether the pickup was reported before its order was lost, or after.
 pub fn Courier.debts(self, is_lost: pure fn(Str) -> Bool) -> List<Debt> {
+  claim @agrees_with(result) and every debt in result { is_lost(debt.order) }
   claim every order: Text, amount: Pesos {
     result.count(debt => debt.order == order and debt.amount == amount)
       == if @has_paid(order, amount) and is_lost(order) { 1 } else { 0 }
@@ -156,6 +165,8 @@ pub fn Courier.debts(self, is_lost: pure fn(Str) -> Bool) -> List<Debt> {
 
   var debts = List<Debt>()
   for key, paid in @ledger.entries {
+    invariant @agrees_with(debts)
+    invariant every debt in debts { is_lost(debt.order) and not _rest.has(pickup_of(debt.order)) }
     invariant every order: Text, amount: Pesos {
       is_listed = @has_paid(order, amount) and is_lost(order) and not _rest.has(pickup_of(order))
       debts.count(debt => debt.order == order and debt.amount == amount)
@@ -171,10 +182,38 @@ pub fn Courier.debts(self, is_lost: pure fn(Str) -> Bool) -> List<Debt> {
   debts
 }
 
+// Whether each debt has been paid what it lacked, out of what those before it left of the amount,
+// and no other order has been paid anything.
+pub spec fn Courier.has_paid_in_order(self, before: Courier, debts: [Debt], amount: Int) -> Bool {
+  (every i, debt in debts {
+    @ledger.repaid_for(debt.order)
+      == min(debt.amount, debt.repaid + max(0, amount - unpaid(debts[..i])))
+  })
+    and every order: Text {
+      @ledger.repaid.get(order) == before.ledger.repaid.get(order)
+        or any debt in debts { debt.order == order }
+    }
+}
+
 // Pays the courier's debts in the order that they're listed, the last perhaps in part.
 pub fn Courier.repay(edit self, debts: [Debt], amount: Balance, way: Way) {
+  proved require @agrees_with(debts) and 0 <= amount <= unpaid(debts)
+  proved require way is :by_transfer or amount <= max(@ledger.cash, 0)
+  claim @ledger.has_repaid_since(old @ledger, amount, way)
+  claim @has_paid_in_order(old self, debts, amount)
+  claim every order: Text { @ledger.repaid_for(order) >= (old @ledger).repaid_for(order) }
+  claim identical(self, Courier { ..old self, ledger: @ledger })
+  claim @ledger.statements == old @ledger.statements
+
   var left = amount
-  for debt in debts {
+  for at, debt in debts {
+    invariant left == max(0, amount - unpaid(debts[..at])) and left <= amount
+    invariant @ledger.has_repaid_since(old @ledger, amount - left, way)
+    invariant @has_paid_in_order(old self, debts[..at], amount)
+    invariant every i in at..debts.size { @ledger.repaid_for(debts[i].order) == debts[i].repaid }
+    invariant every order: Text { @ledger.repaid_for(order) >= (old @ledger).repaid_for(order) }
+    invariant @ledger.statements == old @ledger.statements
+
     part = min(left, debt.amount - debt.repaid)
     if part > 0 {
       @ledger.repay(debt.order, part, way)
@@ -186,6 +225,8 @@ pub fn Courier.repay(edit self, debts: [Debt], amount: Balance, way: Way) {
 // Repays as much of the courier's debts as their cash covers, and adds a statement. Returns none,
 // and changes nothing, if one of its figures would be too large to count.
 pub fn Courier.settle(edit self, name: Str, debts: [Debt]) -> Statement? {
+  proved require @agrees_with(debts)
+
   owed = still_owed(debts)
   covered = Int(min(owed, max(@ledger.cash, 0)))
   statement = try @ledger.draft(name, covered, owed - covered)

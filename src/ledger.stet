@@ -90,10 +90,33 @@ pub fn Ledger.repaid_for(self, order: Str) -> Pesos {
   repaid.by_transfer + repaid.from_cash
 }
 
+// All that has been repaid in one way, whichever orders it was for.
+pub spec fn Ledger.all_repaid(self, way: Way) -> Int {
+  match way {
+    :by_transfer => @repaid.values().sum(repaid => repaid.by_transfer)
+    :from_cash => @repaid.values().sum(repaid => repaid.from_cash)
+  }
+}
+
+// Whether this is an earlier ledger with just that much more repaid, in that way.
+pub spec fn Ledger.has_repaid_since(self, before: Ledger, amount: Int, way: Way) -> Bool {
+  kept = if way is :from_cash { amount } else { 0 }
+  @all_repaid(:from_cash) == before.all_repaid(:from_cash) + kept
+    and @all_repaid(:by_transfer) == before.all_repaid(:by_transfer) + amount - kept
+    and @cash == before.cash - kept
+    and @opening_cash == before.opening_cash
+    and identical(@entries, before.entries)
+}
+
 pub fn Ledger.repay(edit self, order: Str, amount: Pesos, way: Way) {
   proved require @entries.get(pickup_of(order)) is some(paid)
     and @repaid_for(order) + amount <= paid
   proved require way is :by_transfer or amount <= @cash
+  claim @has_repaid_since(old self, amount, way) and @statements == old @statements
+  claim @repaid_for(order) == (old self).repaid_for(order) + amount
+  claim every other: Text {
+    other == order or @repaid.get(other) == (old @repaid).get(other)
+  }
 
   edit repaid = @repaid.get_or_insert(order, Repaid {})
   match way {

@@ -31,6 +31,13 @@ pub spec fn is_safe(cash: Int, stops: [Stop], limit: Int) -> Bool {
   every i in 0..stops.size { is_safe_stop(cash_after(cash, stops[..i]), stops[i], limit) }
 }
 
+// Whether a courier isn't below zero now, and can pay at each stop and leave it with zero or more.
+pub spec fn is_never_short(cash: Int, stops: [Stop]) -> Bool {
+  cash >= 0 and every i in 0..stops.size {
+    stops[i].pays <= cash_after(cash, stops[..i]) and cash_after(cash, stops[..i + 1]) >= 0
+  }
+}
+
 // Whether the cash stays small enough to count, all along the route.
 pub spec fn is_countable(cash: Int, stops: [Stop]) -> Bool {
   every i in 0..=stops.size { -max_balance <= cash_after(cash, stops[..i]) <= max_balance }
@@ -124,6 +131,8 @@ pub fn first_breach(cash: Balance, stops: [Stop], limit: Pesos) -> Breach? {
 // Whether a courier who hands over some of their cash isn't below zero then, or short at any stop.
 // Unlike `first_breach`, this goes on past a stop that leaves them over their limit.
 pub fn can_spare(cash: Balance, stops: [Stop], amount: Pesos) -> Bool {
+  claim result == is_never_short(cash - amount, stops)
+
   var carried = i128(cash) - amount
   if carried < 0 { return false }
   for stop in stops {
