@@ -135,6 +135,13 @@ pub type Steward {
     }
   }
 
+  // Only settling adds a statement, and none is ever changed.
+  claim every method except [settle] {
+    every id, before in old @couriers {
+      @couriers.get(id) is some(after) and after.ledger.statements == before.ledger.statements
+    }
+  }
+
   // Only `repay` uses up a repayment's id.
   claim every method except [repay] { identical(@repayments, old @repayments) }
 
@@ -262,6 +269,7 @@ export fn Steward.enroll(edit self, courier: Str, terms: Terms, cash: Pesos) fai
       and added.terms == terms
       and added.ledger.entries.is_empty()
       and added.ledger.repaid.is_empty()
+      and added.ledger.statements.is_empty()
       and added.stops.is_empty()
       and added.is_on_shift
   }
@@ -512,11 +520,10 @@ export fn Steward.report(edit self, report: Report) -> Receipt fails Problem {
   claim if succeeds { @counted(report.courier, key) == report.amount }
   claim @changed_only(report.courier, old self)
 
-  // It repays nothing, and changes no statement.
+  // It repays nothing.
   claim if (old @couriers).get(report.courier) is some(before) {
     @couriers.get(report.courier) is some(after)
       and identical(after.ledger.repaid, before.ledger.repaid)
-      and after.ledger.statements == before.ledger.statements
   }
 
   // A repeat is called one, and is refused if it has another amount.
@@ -680,7 +687,6 @@ export fn Steward.repay(edit self, id: Str, repayment: Repayment) -> Receipt fai
       and @couriers.get(repayment.courier) is some(after)
       and after.ledger.has_repaid_since(before.ledger, amount, repayment.way)
       and after.has_paid_in_order(before, (old self).debts(repayment.courier), amount)
-      and after.ledger.statements == before.ledger.statements
   }
 
   claim if succeeds { @repayments.get(id) == repayment }
@@ -720,6 +726,32 @@ export fn Steward.repay(edit self, id: Str, repayment: Repayment) -> Receipt fai
 // Repays what a courier's cash covers of their debts, and returns a statement of everything since
 // their last. A name that they have used gives the statement that it gave then.
 export fn Steward.settle(edit self, courier: Str, name: Str) -> Statement fails Problem {
+  claim if (old @couriers).get(courier) is some(before) {
+    debts = (old self).debts(courier)
+    if before.ledger.statements.first_where(made => made.name == name) is some(made) {
+      succeeds and result == made and identical(self, old self)
+    } else if before.is_on_shift {
+      fails :on_shift
+    } else if not before.stops.is_empty() {
+      fails :stops_left
+    } else if not before.can_be_stated(debts) {
+      fails :balance_out_of_range
+    } else {
+      succeeds and result.name == name and @couriers[courier].is_settled(before, debts, result)
+    }
+  } else {
+    fails :unknown_courier
+  }
+
+  claim @changed_only(courier, old self)
+
+  // It never takes cash below zero, or any from a courier who has a stop left.
+  claim if (old @couriers).get(courier) is some(before) {
+    @couriers.get(courier) is some(after)
+      and (after.ledger.cash == before.ledger.cash
+        or (after.ledger.cash >= 0 and after.stops.is_empty()))
+  }
+
   found = @couriers.get(courier) else fail :unknown_courier
   if found.ledger.statements.first_where(made => made.name == name) is some(made) { return made }
   if found.is_on_shift { fail :on_shift }

@@ -1,10 +1,10 @@
 // One courier's cash and route.
 
-import ./ledger { EntryKey, Ledger, Way, pickup_of }
+import ./ledger { EntryKey, Ledger, Way, fits, pickup_of }
 import ./money { Balance, Pesos }
 import ./orders { Order, Placement }
 import ./route { Stop, StopId, cash_after, first_breach, is_countable, is_safe, project }
-import ./statements { Statement }
+import ./statements { Figure, Statement }
 import ./terms { Terms }
 
 pub data Courier { terms: Terms, ledger: Ledger, stops: List<Stop>, is_on_shift: Bool = true }
@@ -222,10 +222,37 @@ pub fn Courier.repay(edit self, debts: [Debt], amount: Balance, way: Way) {
   }
 }
 
+// As much of these debts as the courier's cash covers.
+spec fn Courier.covers(self, debts: [Debt]) -> Int { max(0, min(@ledger.cash, unpaid(debts))) }
+
+// Whether each figure of the statement that settling would make fits in an Int.
+pub spec fn Courier.can_be_stated(self, debts: [Debt]) -> Bool {
+  fits(unpaid(debts) - @covers(debts))
+    and every figure: Figure { fits(@ledger.due(figure, @covers(debts))) }
+}
+
+// Whether this is an earlier courier, who had these debts, after being settled with.
+pub spec fn Courier.is_settled(self, before: Courier, debts: [Debt], statement: Statement) -> Bool {
+  covered = before.covers(debts)
+  @ledger.has_repaid_since(before.ledger, covered, :from_cash)
+    and @has_paid_in_order(before, debts, covered)
+    and @ledger.statements == before.ledger.statements + [statement]
+    and statement.closing_cash == @ledger.cash
+    and statement.still_owed == unpaid(debts) - covered
+    // Nothing that was counted is missed, or is on two statements.
+    and every figure: Figure { @ledger.all_stated(figure) == @ledger.all_counted(figure) }
+}
+
 // Repays as much of the courier's debts as their cash covers, and adds a statement. Returns none,
 // and changes nothing, if one of its figures would be too large to count.
 pub fn Courier.settle(edit self, name: Str, debts: [Debt]) -> Statement? {
   proved require @agrees_with(debts)
+  claim (result is not none) == (old self).can_be_stated(debts)
+  claim if result is some(statement) {
+    statement.name == name and @is_settled(old self, debts, statement)
+  } else {
+    identical(self, old self)
+  }
 
   owed = still_owed(debts)
   covered = Int(min(owed, max(@ledger.cash, 0)))

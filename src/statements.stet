@@ -17,6 +17,11 @@ pub data Statement {
   still_owed: Int = 0,
 }
 
+// How much its totals say that the cash rose by.
+pub spec fn Statement.net(self) -> Int {
+  @handovers + @change - @pickups - @deposits - @repaid_from_cash
+}
+
 // The totals that a statement has, each of one kind of report or repayment.
 pub type Figure = handovers | change | pickups | deposits | repaid_from_cash | transfers
 
