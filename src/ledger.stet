@@ -155,8 +155,9 @@ pub spec fn Ledger.all_stated(self, figure: Figure) -> Int {
   @statements.sum(made => made.total(figure))
 }
 
+// The bounds here and in `unstated` only show that the sums fit in an i128.
 fn Ledger.lifetime_total(self, figure: Figure) -> i128 {
-  claim result == @all_counted(figure)
+  claim result == @all_counted(figure) and 0 <= result <= 1 << 100
 
   match figure {
     :handovers => @reported(:handover)
@@ -193,10 +194,15 @@ fn Ledger.repaid_by(self, way: Way) -> i128 {
 // The part of a figure that's on no statement yet. It's worked out, so that a report has no running
 // total to overflow, and a snapshot from before statements needs no upgrade.
 fn Ledger.unstated(self, figure: Figure) -> i128 {
-  claim result == @all_counted(figure) - @all_stated(figure)
+  claim result == @all_counted(figure) - @all_stated(figure) and result.abs() <= 1 << 120
 
   var left = @lifetime_total(figure)
-  for statement in @statements { left -= statement.total(figure) }
+  for at, statement in @statements {
+    invariant (left - @all_counted(figure)).abs() <= at * (1 << 63)
+
+    left -= statement.total(figure)
+  }
+
   left
 }
 
