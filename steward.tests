@@ -618,3 +618,29 @@ test "a snapshot with a good checksum is refused if it contradicts itself" {
   body[at] ^= 0x20
   expect Steward.load(with_checksum(body)) fails :bad_snapshot
 }
+
+test "a snapshot with a good checksum is refused if a statement doesn't add up" {
+  var steward = going_home(0, 0)
+  _ = steward.report(by_ana(:change, "n", 0x1100))
+  _ = steward.report(by_ana(:change, "m", 0x2200))
+  _ = steward.report(by_ana(:deposit, "n", 0x0100))
+  expect steward.settle("ana", "sat").change == 0x3300
+  var body = copy steward.save()[4..]
+  expect Steward.load(with_checksum(body)) == steward
+
+  at = body.find_bytes(u16(0x3300).le_bytes()) else panic("it was saved")
+  body[at] += 1
+  expect Steward.load(with_checksum(body)) fails :bad_snapshot
+}
+
+test "a snapshot with a good checksum is refused if it has repaid more than a debt" {
+  var steward = going_home(0, 0x3300)
+  _ = steward.repay("r", to_ana(0x1000, :by_transfer))
+  _ = steward.repay("s", to_ana(0x2200, :by_transfer))
+  var body = copy steward.save()[4..]
+  expect Steward.load(with_checksum(body)) == steward
+
+  at = body.find_bytes(u16(0x3200).le_bytes()) else panic("it was saved")
+  body[at + 1] += 2
+  expect Steward.load(with_checksum(body)) fails :bad_snapshot
+}
