@@ -6,9 +6,9 @@
   started. A pickup's amount can't be corrected or added to, so if 3,000 is reported for 30,000, the
   debt is 3,000. Both would need a call that amends.
 - **A lost order that was paid for with the courier's own money.** If it takes them below zero, they're
-  sent to collect that much, and are owed it too. Collecting doesn't lower the debt, so one who does
-  both gets the money twice. The rules ask for each, so finance should look at a statement that closes
-  below zero with something still owed.
+  sent to collect enough to make that up, and are owed it too. Collecting doesn't lower the debt, so
+  one who collects and is repaid gets the money twice. The rules ask for each, so finance should look
+  at a statement that closes below zero with something still owed.
 
 ## Rules that must always hold
 1. An order is approved only if my cash stays between zero and my limit at every stop that I have left.

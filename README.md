@@ -1,7 +1,8 @@
 # Courier Cash Steward
 A library for a Go dispatch service. It follows each courier's cash through their remaining stops,
 approves or refuses added orders, steers cash purchases to the couriers who carry the most, and says
-when and where to deposit or collect change. SPEC.md has the brief, and NOTES.md the finer rules.
+when and where to deposit or collect change. It also repays what couriers are owed, and settles their
+shifts. SPEC.md has the brief, and NOTES.md the finer rules.
 
 ## Build and run
 It needs Go 1.22 and a C compiler.
@@ -28,7 +29,12 @@ fmt.Println(verdict.Outcome, advice.Action) // approved carry on
 fleet.ReportPickup("ana", "o-1", 120_000)
 fleet.Cancel("o-1")
 debts, _ := fleet.Debts("ana")
-fmt.Println(debts) // [{o-1 120000}]
+fmt.Println(debts) // [{o-1 120000 0}]
+
+fleet.Repay("ana", "r-1", 50_000, steward.ByTransfer)
+fleet.EndShift("ana")
+statement, _ := fleet.Settle("ana", "saturday")
+fmt.Println(statement.RepaidFromCash, statement.StillOwed) // 60000 10000
 ```
 
 | To | Call |
@@ -37,7 +43,9 @@ fmt.Println(debts) // [{o-1 120000}]
 | Give out an order | `Rank` the nearby couriers, and `Offer` it down the list. An approval puts it on the route. |
 | Take one back | `Withdraw` if the courier declines it, or `Cancel` |
 | Say that cash moved | `ReportPickup`, `ReportHandover`, `ReportDeposit`, `ReportChange` |
-| Ask about a courier | `Advise` after each change to their cash, route or terms, `Standing`, `Debts` |
+| Ask about a courier | `Advise` after each change to their cash, route, terms, shift or debts, `Standing`, `Debts` |
+| Pay what they're owed | `Repay`, before the money moves. A refusal is `ErrMoreThanOwed` or `ErrNeedsCash`. |
+| Close their day | `EndShift`, `Advise`, `Settle`, and later `StartShift`. `Statements` lists what was settled. |
 | Survive a restart | `Save`, `Load` |
 
 Any number of goroutines may share a Steward. To put an order in the middle of a route, give a
@@ -45,30 +53,36 @@ Any number of goroutines may share a Steward. To put an order in the middle of a
 left the route since you read it, the outcome is `RouteChanged`, so read it again.
 
 It writes nothing to disk, so the service has to store a snapshot, and after a restart make the calls
-since then again, in the same order.
+since then again, in the same order. A build from before shifts can't load this one's snapshots.
 
 A simulated city of 10,000 couriers, 2,000 cash points and a million orders took 37 s on one core,
-with all its calls. Its snapshot was 72 MB, and took 0.4 s to save and 0.7 s to load.
+with all its calls. Its snapshot was 72 MB, and took 0.4 s to save and 0.7 s to load. `Repay`, `Settle`
+and advice off shift read the courier's whole history, as `Debts` does. For one courier with a million
+debts, each took under 0.4 s.
 
 ## What's proved
 **Orders and routes**
 - An order is approved only if the courier can pay at every remaining stop, and leaves each with
-  between zero and their limit. An order that's safe, placed on the route, and neither given out nor
-  canceled is always approved. A refusal gives a true reason, and changes nothing.
+  between zero and their limit. They have to be on shift too. If they are, an order that's safe,
+  placed on the route, and neither given out nor canceled is always approved. A refusal gives a true
+  reason, and changes nothing.
 - An approved order's stops go just before the stops that its placement names, or last where it names
-  none. A free order is refused as `RouteChanged` just when a named stop isn't on the route.
+  none. A free order is refused as `OffShift` just when the courier is, and otherwise as
+  `RouteChanged` just when a named stop isn't on the route.
 - A courier's route has, once each, just the stops that they haven't reported for the orders that
   they were given and that aren't canceled or withdrawn. `Standing` shows it, with the cash after
   each stop.
 - A report, a cancellation or a withdrawal takes off just its own stops, and leaves the others in
   order. An approval only adds its own. Nothing else touches a route.
 - An order can be withdrawn just when it's that courier's and they have reported neither stop.
-- Only `SetTerms` changes a courier's terms, and only those of the courier that it names.
+- Only `SetTerms` changes a courier's terms, and only those of the courier that it names. Couriers are
+  enrolled on shift, and only `EndShift` and `StartShift` change that. They change nothing else.
 - `Rank` lists just the candidates who would be approved, once each, in the order that NOTES.md gives.
 
 **Cash and debts**
 - A courier's cash is what they were enrolled with, plus each reported handover and collection of
-  change, less each pickup and deposit. Nothing else moves it, and a report counts no other event.
+  change, less each pickup, deposit and repayment from cash. Nothing else moves it, and a report
+  counts no other event.
 - A deposit notice is counted once, and for one courier. A repeat changes nothing, and is refused if
   it has another amount. A new report for an enrolled courier is always counted, short of a balance
   of 10^18 pesos.
@@ -77,9 +91,30 @@ with all its calls. Its snapshot was 72 MB, and took 0.4 s to save and 0.7 s to 
   and no later call takes it away or changes its amount.
 - Only `Cancel` makes an order canceled, and only the one that it names.
 
+**Repayments**
+- Nobody is repaid more for an order than they're owed for it. `Debts` shows what's repaid of each,
+  and that never goes down.
+- A repayment's id counts once in the fleet. A repeat changes nothing, and is refused if it has another
+  courier, amount or way. A new one is counted unless it's more than is still owed, or is from cash and
+  would leave the courier below zero, or short at a remaining stop. It's refused for the first of those.
+- All of it goes to the debts that `Debts` lists then, in that order, and none to anything else.
+- No repayment makes a safe route unsafe. Settling takes cash only from a courier with no stops, and
+  never takes it below zero.
+
+**Statements**
+- Settling under a new name succeeds just when the courier is off shift with no stops, and each figure
+  fits in 64 bits. It repays as much of their debts as their cash covers, in order. The statement closes
+  with their cash, and with what they were owed less that repayment.
+- Each statement adds up, and opens with the cash that the one before closed with, or that the courier
+  was enrolled with. Once it's made, each of the six totals, added up over all their statements, is all
+  that was ever counted of that kind. So nothing is missed, or is on two.
+- A name that the courier has used returns its statement, and changes nothing. No call changes or
+  removes a statement, and `Statements` lists them oldest first.
+
 **Advice**
 - An enrolled courier always gets advice, short of a balance of 10^18 pesos on their route. They're
-  told to carry on just when the route is safe and ends between their two marks.
+  told to carry on just when the route is safe and ends between their two marks. Off shift, it has to
+  end between zero and what they may hold back, which is what they're still owed, up to their limit.
 - An errand goes to a point from the last `SetCashPoints` that offers it, and no such point is a
   shorter detour on that leg of the route, on a flat map. It comes before the first unsafe stop, and
   leaves the courier between zero and their limit. The one exception is a deposit by a courier who has
@@ -89,7 +124,8 @@ with all its calls. Its snapshot was 72 MB, and took 0.4 s to save and 0.7 s to 
   over their limit or below zero.
 - An errand for an unsafe stop gets them safely past it, and through as many more as any one errand
   that keeps those bounds could. If that's the whole route, no other safe amount on that leg would end
-  it nearer their target. Any other errand comes last, and brings them to their target.
+  it nearer their target. Any other errand comes last, and brings them to their target. Off shift,
+  it brings them down to what they may hold back, or up to zero.
 - `Stuck` means that the first unsafe stop wouldn't be safe after a deposit of any size, or after
   collecting change up to the limit. `NoCashPoint` means that no point offers the errand that's needed.
 
@@ -102,23 +138,27 @@ with all its calls. Its snapshot was 72 MB, and took 0.4 s to save and 0.7 s to 
 - They're about the Stet library, one call at a time, and not the Go package around it.
 - An approval is judged once. A later cancellation, withdrawal, report or change of terms can make the
   route unsafe, and it's for dispatch to call `Advise` then.
-- That a route has just the stops that are due is proved for a Steward that began with `New`, and was
-  only ever loaded from what `Save` returned. `Load` doesn't check it.
+- That a route has just the stops that are due, and that only debts are repaid, are proved for a
+  Steward that began with `New`, and was only ever loaded from what `Save` returned. `Load` doesn't
+  check those, or a statement's totals against the reports, or the record of repayments' ids.
 - The rules about what only one call may change cover each method of Steward, including any that's
   added. A function in steward.stet that isn't a method could go around them. None does.
 
 ## What's only tested
-- That snapshots from earlier builds still load, with their debts showing, and that a damaged one
-  is refused.
+- That snapshots from earlier builds still load, with their debts showing and everyone on shift, and
+  that a damaged one is refused.
 - Which leg of the route an urgent errand is on, against a search of every errand on small routes.
   Which amount it moves if no one errand can cover the route, and how ties between points are broken.
+- That advice for an unsafe stop is the very same on shift and off. Each is proved to keep the rules above.
 - The order that debts are listed in, and that a restart keeps it. Which error most refused calls
   give, and that an order that's both canceled and given out is called `Canceled`. A plain model
-  checks these over generated steps, along with cash, terms, routes and ranking.
+  checks these over generated steps, along with cash, terms, routes, ranking, repayments and statements.
 - The Go package: that each value reaches the library and comes back as it was given, that each method
   takes the right lock, and that goroutines can share a Steward.
 
 ## What's checked at run time
 - The Go package checks each argument's range before the library sees it.
 - `Load` checks a snapshot's checksum and ranges, that each courier's cash adds up, that no notice is
-  in two couriers' cash, and that no stop is for an order that's canceled or isn't that courier's.
+  in two couriers' cash, and that no stop is for an order that's canceled or isn't that courier's. It
+  also checks that no more is repaid for an order than was paid for it, and that statements add up and
+  follow on.
