@@ -1,14 +1,14 @@
 # Notes
 
 ## Open questions about the spec
-- **An order or a payment that changes.** A second offer is `AlreadyTheirs` whatever its amounts, and
-  the first ones stay in the projection. Dispatch has to withdraw it first, or cancel it if it's
-  started. A pickup's amount can't be corrected or added to, so if 3,000 is reported for 30,000, the
-  debt is 3,000. Both would need a call that amends.
-- **A lost order that was paid for with the courier's own money.** If it takes them below zero, they're
-  sent to collect enough to make that up, and are owed it too. Collecting doesn't lower the debt, so
-  one who collects and is repaid gets the money twice. The rules ask for each, so finance should look
-  at a statement that closes below zero with something still owed.
+- **A pickup that was repaid for more than its right amount.** If 40,000 was reported and repaid, and
+  the right amount is 4,000, the correction would leave the courier repaid more than they're owed,
+  which breaks rule 8. So it's refused, though the ticket on corrections lists no such refusal. It can
+  be corrected down to what was repaid, and no further. Going lower would need a way to take a
+  repayment back. Should there be one?
+- **A debt that's corrected to zero.** Nothing was paid, so it isn't listed, like any pickup of zero.
+  If it's corrected upward again, it's back in its old place. Listing it for 0 instead would need a
+  history of corrections. Is leaving it out right?
 
 ## Rules that must always hold
 1. An order is approved only if my cash stays between zero and my limit at every stop that I have left.
@@ -17,8 +17,8 @@
    and what I was repaid from it, to the peso.
 3. A deposit notice that's sent twice counts once.
 4. If I paid for an order that's canceled, or that another courier was given and has started, I'm owed
-   that money, once, whichever was reported first. No later call takes it off my list, which shows how
-   much of it is repaid.
+   that money, once, whichever was reported first. No later call takes what I paid off my list, which
+   shows how much of it is repaid. Only correcting that pickup changes what I'm said to have paid.
 5. I'm never sent to deposit money that I won't have, or to collect more than I may carry, and I'm
    never sent at all if my own orders will put my cash right in time.
 6. My route has just the stops that I still have to make, once each and in the order that dispatch
@@ -29,6 +29,9 @@
 9. Each statement adds up to the peso, opens with the cash that the one before closed with, and never
    changes. Nothing counted is missed or appears on two.
 10. A repayment never leaves me short for an order that I've been given.
+11. A correction that counts moves my cash by exactly the difference, and sending it twice in a row
+    moves it once.
+12. A correction changes no other report, and nobody else's cash.
 
 ## Other rules
 - The limit applies as a courier leaves each stop, so one who is over it now may take a purchase that
@@ -45,6 +48,8 @@
   a placement with the handover first is an error. Both places are checked even if one of the order's
   own stops was reported already, but neither is if the order is canceled or given out, or the
   courier is off shift.
+- An approved order's planned amounts can't be changed. A second offer is `AlreadyTheirs` whatever its
+  amounts, so dispatch has to withdraw the order first, or cancel it if it's started.
 - A report's amount replaces the planned one. It's counted even if it takes the cash out of bounds,
   comes out of turn, or is for a stop that wasn't planned.
 - A stop stays on the route until it's reported, even if it moves no cash. One that was reported
@@ -61,6 +66,7 @@
   its stops, whether or not it was ever the first one's. Until then it's only owed if it's canceled,
   since dispatch can still give it to the one who paid. A courier that it was withdrawn from doesn't
   count as having it, so their late report puts nothing on anyone else's list.
+- A lost purchase is owed in full, whoever's money paid for it. Collecting change doesn't lower that.
 - Debts are listed in the order of their pickups, so a new one may come before an older one.
 - An order can't be withdrawn once the courier has reported one of its stops. Cancel it, and make a
   new one.
@@ -86,6 +92,24 @@
   repay more than that at once, and is refused only if a figure wouldn't fit in 64 bits.
 - A snapshot's checksum only catches damage. One that was edited on purpose, with a new checksum, may
   load, and approvals trust it. If someone could edit the stored file, the service has to sign it.
+
+### Correcting
+- A correction names a courier, a kind of report, its order or notice, the amount on record and the
+  right amount, which may be zero. The first of these that applies is the answer:
+  1. It's refused if the courier is unknown, or has no such report.
+  2. It's a repeat if the report has the right amount already.
+  3. It's a conflict if the amount on record isn't the one named.
+  4. It's refused if it would take a pickup below what has been repaid for that order, or the cash
+     past the 10^18 pesos that can be counted.
+  5. It counts, on or off shift, even if it takes the cash over the limit or below zero.
+- Cash, approvals, advice and debts then go by the right amount, and a debt keeps its place. Routes
+  don't change. A report that's corrected to zero has still been made, so its order is still started,
+  and its notice's id is still used.
+- A report that's on no statement yet shows on the next with its right amount. Otherwise the difference
+  goes into the same total on the next, which may take that total below zero.
+- Corrections have no ids or history. So a report that's sent again with its mistyped amount is a
+  conflict, and with the right one a repeat. An old correction that's sent again counts again if the
+  amount has since been corrected back.
 
 ### Repaying
 - Dispatch asks before money moves, for an amount above zero, by transfer or from the courier's cash.
