@@ -23,7 +23,8 @@ pub type Problem =
   | already_enrolled
   // The placement puts the handover before the pickup.
   | bad_placement
-  // The same event or repayment was counted before, with another amount, courier or way.
+  // The same event or repayment was counted before, with another amount, courier or way. For a
+  // correction, the amount on record isn't the one that it names.
   | conflict
   | balance_out_of_range
   | not_theirs
@@ -35,6 +36,9 @@ pub type Problem =
   | needs_cash
   | on_shift
   | stops_left
+  | no_such_report
+  // A correction would take a pickup below what has been repaid for its order.
+  | already_repaid
 
 pub type Verdict =
   | approved
@@ -56,6 +60,15 @@ pub data Candidate { courier: Text, placement: Placement? = none }
 // Cash that has changed hands. For a handover, the amount is what the courier kept after giving
 // change. The reference is an order's id for a pickup or a handover, and otherwise a notice's id.
 pub data Report { kind: EntryKind, courier: Text, reference: Text, amount: Pesos }
+
+// Names one of a courier's reports, the amount that's on record for it, and the right amount.
+pub data Correction {
+  kind: EntryKind,
+  courier: Text,
+  reference: Text,
+  recorded: Pesos,
+  right: Pesos,
+}
 
 // Money that dispatch means to pay a courier, against what they're owed.
 pub data Repayment { courier: Text, amount: Pesos, way: Way } where amount > 0
@@ -106,16 +119,24 @@ pub type Steward {
     every order in old @canceled { @canceled.has(order) }
   }
 
-  // Nothing that was counted is ever forgotten or changed.
+  // Nothing that was counted is ever forgotten.
   claim every method {
+    every id, before in old @couriers {
+      @couriers.get(id) is some(after)
+        and every key, _ in before.ledger.entries { after.ledger.entries.has(key) }
+    }
+  }
+
+  // Only a correction changes an amount that was counted.
+  claim every method except [correct] {
     every id, before in old @couriers {
       @couriers.get(id) is some(after)
         and every key, amount in before.ledger.entries { after.ledger.entries.get(key) == amount }
     }
   }
 
-  // No later call takes a debt away, or changes its amount.
-  claim every method {
+  // No other call takes a debt away, or changes its amount.
+  claim every method except [correct] {
     every courier: Text, order: Text, amount: Pesos {
       if (old self).owes(courier, order, amount) { @owes(courier, order, amount) }
     }
@@ -145,8 +166,9 @@ pub type Steward {
   // Only `repay` uses up a repayment's id.
   claim every method except [repay] { identical(@repayments, old @repayments) }
 
-  // Only a report or a repayment moves a courier's cash, and settling may make a repayment.
-  claim every method except [report, repay, settle] {
+  // Only a report, a correction or a repayment moves a courier's cash, and settling may make a
+  // repayment.
+  claim every method except [report, correct, repay, settle] {
     every id, before in old @couriers {
       @couriers.get(id) is some(after) and identical(after.ledger, before.ledger)
     }
@@ -578,6 +600,22 @@ export fn Steward.report(edit self, report: Report) -> Receipt fails Problem {
   }
 
   if courier.complete_stop(event) { :counted } else { :unplanned }
+}
+
+// Gives a report its right amount, even if that takes the courier out of bounds. Debts and the next
+// statement are worked out from the reports, and so they follow.
+export fn Steward.correct(edit self, correction: Correction) -> Receipt fails Problem {
+  Correction { kind, courier, reference, recorded, right } = correction
+  event = EntryKey { kind, reference }
+  edit found = @couriers.get(courier) else fail :unknown_courier
+  amount = found.ledger.entries.get(event) else fail :no_such_report
+  if amount == right { return :repeated }
+  if amount != recorded { fail :conflict }
+
+  // A repayment can't be taken back, and nobody may be repaid more than they're owed.
+  if kind is :pickup and right < found.ledger.repaid_for(reference) { fail :already_repaid }
+  if not found.ledger.correct(event, right) { fail :balance_out_of_range }
+  :counted
 }
 
 // Cancels an order for good. It needn't have been offered yet.

@@ -563,6 +563,96 @@ test "settling may repay more at once than any one amount" {
   expect steward.debts("ana").map(debt => Int(debt.repaid)) == [most, most, 0]
 }
 
+fn amend(kind: EntryKind, reference: Str, recorded: Pesos, right: Pesos) -> Correction {
+  Correction { kind, courier: "ana", reference, recorded, right }
+}
+
+test "a correction leaves all as if the right amount had been reported, and counts once" {
+  var mistyped = fleet(50), exact = fleet(50)
+  wrong_kind = each(EntryKind.all)
+  (recorded, right) = each((30, 3), (30, 300), (30, 0), (0, 30))
+  for kind in EntryKind.all {
+    _ = mistyped.report(by_ana(kind, "a", if kind == wrong_kind { recorded } else { 7 }))
+    _ = exact.report(by_ana(kind, "a", if kind == wrong_kind { right } else { 7 }))
+  }
+
+  expect mistyped.correct(amend(wrong_kind, "a", recorded, right)) == :counted
+  expect mistyped.save() == exact.save()
+  expect mistyped.correct(amend(wrong_kind, "a", recorded, right)) == :repeated
+  expect mistyped.save() == exact.save()
+}
+
+test "a correction that doesn't count gives the first reason, and changes nothing" {
+  var steward = going_home(0, 30)
+  expect steward.repay("r", to_ana(20, :by_transfer)) == :counted
+  before = steward
+  too_low = amend(:pickup, "lost", 30, 19)
+  expect steward.correct(Correction { ..too_low, courier: "carla" }) fails :unknown_courier
+  expect steward.correct(Correction { ..too_low, courier: "beto" }) fails :no_such_report
+  expect steward.correct(amend(:pickup, "lost", each(29, 30), 30)) == :repeated
+  expect steward.correct(Correction { ..too_low, recorded: 29 }) fails :conflict
+  expect steward.correct(too_low) fails :already_repaid
+  expect steward == before
+}
+
+test "a pickup can be corrected down to what was repaid for it, and no further" {
+  var steward = going_home(12, 30)
+  match each("by transfer", "from cash", "by settling") {
+    "by transfer" => _ = steward.repay("r", to_ana(12, :by_transfer))
+    "from cash" => _ = steward.repay("r", to_ana(12, :from_cash))
+    else => _ = steward.settle("ana", "sat")
+  }
+
+  expect steward.correct(amend(:pickup, "lost", 30, each(0, 11))) fails :already_repaid
+  expect steward.correct(amend(:pickup, "lost", 30, 12)) == :counted
+  expect steward.debts("ana") == [Debt { order: "lost", amount: 12, repaid: 12 }]
+  expect steward.repay("s", to_ana(1, :by_transfer)) fails :more_than_owed
+  expect Steward.load(steward.save()) == steward
+
+  expect steward.correct(amend(:pickup, "lost", 12, 13)) == :counted
+  expect steward.repay("s", to_ana(1, :by_transfer)) == :counted
+}
+
+test "a repayment holds up no other report with its order's id" {
+  var steward = going_home(0, 30)
+  expect steward.repay("r", to_ana(30, :by_transfer)) == :counted
+  kind = each(EntryKind.handover, :deposit, :change)
+  _ = steward.report(by_ana(kind, "lost", 30))
+  expect steward.correct(amend(kind, "lost", 30, 0)) == :counted
+}
+
+test "a debt that's corrected to zero isn't listed, and has its place if it's corrected back" {
+  var steward = fleet(100)
+  for id in ["c", "a", "b"] { steward.lose(id, 10) }
+  expect steward.correct(amend(:pickup, "c", 10, 0)) == :counted
+  expect steward.debts("ana").map(debt => debt.order) == ["a", "b"]
+  steward = Steward.load(steward.save())
+  expect steward.correct(amend(:pickup, "c", 0, 5)) == :counted
+  expect steward.debts("ana").map(debt => "{debt.order} {debt.amount}") == ["c 5", "a 10", "b 10"]
+}
+
+test "an order is still started once its report is corrected to zero" {
+  var steward = fleet(50)
+  expect steward.offer(order("a", purchase: 30), ana) == :approved
+  _ = steward.report(by_beto(:pickup, "a", 30))
+  kind = each(EntryKind.pickup, :handover)
+  _ = steward.report(by_ana(kind, "a", 30))
+  route = steward.route("ana")
+  expect steward.correct(amend(kind, "a", 30, 0)) == :counted
+  expect steward.route("ana") == route
+  expect steward.withdraw("ana", "a") fails :already_started
+  expect steward.debts("beto") == [Debt { order: "a", amount: 30 }]
+}
+
+test "a notice that's sent again doesn't undo its correction" {
+  var steward = fleet(100)
+  _ = steward.report(by_ana(:deposit, "n", 500))
+  expect steward.correct(amend(:deposit, "n", 500, 50)) == :counted
+  expect steward.report(by_ana(:deposit, "n", 500)) fails :conflict
+  expect steward.report(by_ana(:deposit, "n", 50)) == :repeated
+  expect steward.standing("ana").cash == 50
+}
+
 fn busy_fleet() -> Steward {
   var steward = fleet(100)
   steward.set_cash_points([bank(1)])

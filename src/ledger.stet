@@ -91,6 +91,19 @@ pub fn Ledger.record(edit self, key: EntryKey, amount: Pesos) -> Bool fails Ledg
   true
 }
 
+// Gives an event that was counted its right amount. It keeps its place among the entries, and so
+// among the debts. Returns false, and changes nothing, if the cash would be too large to count.
+pub fn Ledger.correct(edit self, key: EntryKey, right: Pesos) -> Bool {
+  proved require @entries.has(key)
+  proved require key.kind is not :pickup or right >= @repaid_for(key.reference)
+
+  difference = right - @entries[key]
+  moved = if key.kind.is_inflow { difference } else { -difference }
+  @cash = Balance.of(@cash + moved) else return false
+  @entries[key] = right
+  true
+}
+
 pub fn Ledger.repaid_for(self, order: Str) -> Pesos {
   repaid = @repaid.get(order) else return 0
   repaid.by_transfer + repaid.from_cash

@@ -31,4 +31,9 @@ test "a balance that would overflow is refused" {
   for n in 0..max_balance / max_pesos { _ = ledger.record(key(:change, "{n}"), max_pesos) }
   expect ledger.record(key(:change, "one more"), 1) fails :out_of_range
   expect ledger.cash == max_balance
+
+  expect ledger.record(key(:deposit, "n"), 1) and ledger.record(key(:change, "one more"), 0)
+  expect not ledger.correct(key(:change, "one more"), 2)
+  expect ledger.entries[key(:change, "one more")] == 0 and ledger.cash == max_balance - 1
+  expect ledger.correct(key(:change, "one more"), 1) and ledger.cash == max_balance
 }

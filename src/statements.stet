@@ -3,7 +3,8 @@
 import ./money { Balance }
 
 // Everything that was counted for a courier since their previous statement, or since they were
-// enrolled. Transfers don't pass through their cash.
+// enrolled. Transfers don't pass through their cash. Correcting a report that's on an earlier
+// statement puts the difference into its total, which may then be below zero.
 pub data Statement {
   name: Text,
   opening_cash: Balance,
