@@ -1,7 +1,7 @@
 // Compares the steward with a plain model, which keeps lists of what happened and adds them up
 // afresh for each question.
 
-import /steward { Candidate, Repayment, Report, Steward }
+import /steward { Candidate, Correction, Repayment, Report, Steward }
 import /src/ledger { EntryKind, Way }
 import /src/money { Pesos }
 import /src/orders { Placement }
@@ -41,11 +41,17 @@ data Proposal {
 
 data Event { who: Who, kind: EntryKind, id: Id, amount: Amount }
 
+// Corrects an event, which has the amount that dispatch says is on record.
+data Amendment { event: Event, right: Amount }
+
 data Request { who: Who, id: Id, amount: Payout, way: Way }
 
 type Step =
   | offer(Proposal)
   | report(Event)
+  | correct(Amendment)
+  // A generated amendment seldom names an event that happened, so this picks one, from the latest.
+  | correct_recent(Position, Amount)
   | cancel(Id)
   | withdraw(Who, Id)
   | set_terms(Who, Grade)
@@ -58,6 +64,9 @@ data Visit { who: Who, kind: EntryKind, id: Id, gain: Int, change: Int }
 
 // One peso that was repaid, and the order that it went to.
 data Coin { who: Who, order: Id, way: Way }
+
+// What a correction added to an event that was on a statement already.
+data Difference { who: Who, kind: EntryKind, amount: Int }
 
 // A statement, and how many events and coins there had been when it was made.
 data Closing { who: Who, statement: Statement, events: Size, coins: Size }
@@ -76,6 +85,8 @@ type Model {
   requests: List<Request> = [],
   coins: List<Coin> = [],
   closings: List<Closing> = [],
+  // Those that are waiting for their courier's next statement.
+  differences: List<Difference> = [],
 }
 
 fn Model.grade(self, who: Who) -> Grade {
@@ -204,6 +215,22 @@ fn Model.report(edit self, event: Event) -> Text {
   if is_notice or @visits.size < planned { "counted" } else { "unplanned" }
 }
 
+fn Model.correct(edit self, amendment: Amendment) -> Text {
+  Event { who, kind, id, .. } = amendment.event
+  right = amendment.right
+  if not @has_seen(who, kind, id) { return "no_such_report" }
+  if @events.has(Event { who, kind, id, amount: right }) { return "repeated" }
+  at = @events.find(amendment.event) else return "conflict"
+  if kind is :pickup and @repaid(who, id) > right { return "already_repaid" }
+
+  @events[at].amount = right
+  if @closings.any(closing => closing.who == who and at < closing.events) {
+    @differences.push(Difference { who, kind, amount: right - amendment.event.amount })
+  }
+
+  "counted"
+}
+
 fn Model.cancel(edit self, id: Id) {
   @canceled.push(id)
   @visits.retain(visit => visit.id != id)
@@ -280,13 +307,14 @@ fn Model.settle(edit self, who: Who, name: Id) -> Text {
   previous = @closings.last_where(closing => closing.who == who)
   events = @events[(previous?.events else 0)..].filter(event => event.who == who)
   coins = @coins[(previous?.coins else 0)..].filter(coin => coin.who == who)
+  differences = @differences.filter(difference => difference.who == who)
   statement = Statement {
     name: name.name,
     opening_cash: previous?.statement.closing_cash else opening_cash,
-    handovers: total(events, :handover),
-    change: total(events, :change),
-    pickups: total(events, :pickup),
-    deposits: total(events, :deposit),
+    handovers: total(events, differences, :handover),
+    change: total(events, differences, :change),
+    pickups: total(events, differences, :pickup),
+    deposits: total(events, differences, :deposit),
     repaid_from_cash: coins.count(coin => coin.way is :from_cash),
     transfers: coins.count(coin => coin.way is :by_transfer),
     closing_cash: @cash(who),
@@ -294,11 +322,13 @@ fn Model.settle(edit self, who: Who, name: Id) -> Text {
   }
 
   @closings.push(Closing { who, statement, events: @events.size, coins: @coins.size })
+  @differences.retain(difference => difference.who != who)
   "{statement}"
 }
 
-fn total(events: [Event], kind: EntryKind) -> Int {
+fn total(events: [Event], differences: [Difference], kind: EntryKind) -> Int {
   events.filter(event => event.kind == kind).sum(event => event.amount)
+    + differences.filter(difference => difference.kind == kind).sum(difference => difference.amount)
 }
 
 fn Visit.stop_id(self) -> StopId {
@@ -335,6 +365,20 @@ fn report(edit real: Steward, event: Event) -> Text {
     return problem.name
   }
 
+  receipt.name
+}
+
+fn correct(edit real: Steward, amendment: Amendment) -> Text {
+  Event { who, kind, id, amount } = amendment.event
+  correction = Correction {
+    kind,
+    courier: who.name,
+    reference: id.name,
+    recorded: amount,
+    right: amendment.right,
+  }
+
+  receipt = real.correct(correction) catch problem { return problem.name }
   receipt.name
 }
 
@@ -383,6 +427,12 @@ fn compare(steps: [Step]) {
         expect offer(edit real, proposal, model.route_read_for(proposal)) == model.offer(proposal)
       }
       :report(event) => expect report(edit real, event) == model.report(event)
+      :correct(amendment) => expect correct(edit real, amendment) == model.correct(amendment)
+      :correct_recent(back, right) => {
+        event = model.events.reversed().get(back) else continue
+        amendment = Amendment { event, right }
+        expect correct(edit real, amendment) == model.correct(amendment)
+      }
       :withdraw(who, id) => expect withdraw(edit real, who, id) == model.withdraw(who, id)
       :repay(request) => expect repay(edit real, request) == model.repay(request)
       :settle(who, name) => expect settle(edit real, who, name) == model.settle(who, name)
@@ -458,4 +508,21 @@ test "the steward agrees with the model over several days" (days: [List<Step>; 3
   }
 
   compare(steps)
+}
+
+// Ana has one report of each kind on a statement, with her debt partly repaid, and one on none yet.
+test "the steward agrees with the model when settled reports are corrected" (steps: List<Step>) {
+  start: List<Step> = [
+    :report(Event { who: :ana, kind: :handover, id: :b, amount: 2 }),
+    :report(Event { who: :ana, kind: :change, id: :a, amount: 1 }),
+    :report(Event { who: :ana, kind: :deposit, id: :a, amount: 1 }),
+    :report(Event { who: :ana, kind: :pickup, id: :a, amount: 4 }),
+    :cancel(:a),
+    :set_shift(:ana, false),
+    :settle(:ana, :a),
+    :report(Event { who: :ana, kind: :deposit, id: :b, amount: 2 }),
+  ]
+
+  end: List<Step> = [:set_shift(:ana, false), :settle(:ana, :d)]
+  compare(start + steps + end)
 }
