@@ -49,6 +49,14 @@ func main() {
 		fmt.Printf("notice-17 is %s, and Ana carries $%d\n", receipt, must(fleet.Standing("Ana")).Cash)
 	}
 
+	// Ana's next deposit is typed with a zero too many, and dispatch corrects it.
+	must(fleet.ReportDeposit("Ana", "notice-19", 100_000))
+	fmt.Println("notice-19 is reported as $100000")
+	advise(fleet, "Ana")
+	must(fleet.CorrectDeposit("Ana", "notice-19", 100_000, 10_000))
+	fmt.Println("notice-19 is corrected to $10000")
+	advise(fleet, "Ana")
+
 	// Finance transfers most of what Beto is owed. He keeps the rest from his cash, and deposits what's left.
 	must(fleet.Repay("Beto", "transfer-4", 105_000, steward.ByTransfer))
 	check(fleet.EndShift("Beto"))

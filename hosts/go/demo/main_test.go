@@ -14,6 +14,10 @@ func Example() {
 	// Ana: deposit, $130000 at Calle 63
 	// notice-17 is counted, and Ana carries $50000
 	// notice-17 is repeated, and Ana carries $50000
+	// notice-19 is reported as $100000
+	// Ana: collect change, $100000 at Calle 82
+	// notice-19 is corrected to $10000
+	// Ana: carry on
 	// Beto is repaid $105000 by transfer, and his shift ends
 	// Beto: deposit, $5000 at Calle 63
 	// Beto's statement for Saturday opens with $130000

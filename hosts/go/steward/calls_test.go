@@ -17,11 +17,12 @@ import (
 type inputs struct {
 	courier, id string
 	amount      Pesos
+	recorded    Pesos
 	place       Place
 	terms       Terms
 }
 
-var valid = inputs{"ana", "a", 1_000, restaurant, terms}
+var valid = inputs{"ana", "a", 1_000, 2_000, restaurant, terms}
 
 func (in inputs) order() Order {
 	return Order{ID: in.id, Restaurant: in.place, Customer: in.place, Purchase: in.amount}
@@ -51,6 +52,11 @@ var calls = map[string]struct {
 	"Withdraw":       {true, "courier id", func(s *Steward, in inputs) error { return s.Withdraw(in.courier, in.id) }},
 	"StartShift":     {true, "courier", func(s *Steward, in inputs) error { return s.StartShift(in.courier) }},
 	"EndShift":       {true, "courier", func(s *Steward, in inputs) error { return s.EndShift(in.courier) }},
+
+	"CorrectPickup":   {true, "courier id recorded amount", correctBy((*Steward).CorrectPickup)},
+	"CorrectHandover": {true, "courier id recorded amount", correctBy((*Steward).CorrectHandover)},
+	"CorrectDeposit":  {true, "courier id recorded amount", correctBy((*Steward).CorrectDeposit)},
+	"CorrectChange":   {true, "courier id recorded amount", correctBy((*Steward).CorrectChange)},
 	"Repay": {true, "courier id amount", func(s *Steward, in inputs) error {
 		return errorOf(s.Repay(in.courier, in.id, in.amount, ByTransfer))
 	}},
@@ -67,6 +73,12 @@ var calls = map[string]struct {
 
 func reportBy(method func(*Steward, string, string, Pesos) (Receipt, error)) func(*Steward, inputs) error {
 	return func(s *Steward, in inputs) error { return errorOf(method(s, in.courier, in.id, in.amount)) }
+}
+
+func correctBy(method func(*Steward, string, string, Pesos, Pesos) (Receipt, error)) func(*Steward, inputs) error {
+	return func(s *Steward, in inputs) error {
+		return errorOf(method(s, in.courier, in.id, in.recorded, in.amount))
+	}
 }
 
 func TestEveryMethodIsListed(t *testing.T) {
@@ -92,6 +104,7 @@ func TestEveryBadArgumentIsRefusedAndChangesNothing(t *testing.T) {
 	}
 	for _, amount := range []Pesos{-1, MaxPesos + 1, math.MinInt64, math.MaxInt64} {
 		with("amount", func(in *inputs) { in.amount = amount })
+		with("recorded", func(in *inputs) { in.recorded = amount })
 	}
 	for _, place := range []Place{
 		{90.000001, 0}, {-90.000001, 0}, {0, 180.000001}, {0, -180.000001},

@@ -156,6 +156,8 @@ var problems = [...]error{
 	C.steward_Problem_needs_cash:           ErrNeedsCash,
 	C.steward_Problem_on_shift:             ErrOnShift,
 	C.steward_Problem_stops_left:           ErrStopsLeft,
+	C.steward_Problem_no_such_report:       ErrNoSuchReport,
+	C.steward_Problem_already_repaid:       ErrAlreadyRepaid,
 }
 
 func goProblem[Union any](union *Union) error { return problems[*member[C.steward_Problem](union)] }

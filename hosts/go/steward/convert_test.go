@@ -217,6 +217,8 @@ func TestTheLargestValuesCrossWhole(t *testing.T) {
 	}, []Pesos{0, most, most, most}, true})
 	must(s.ReportPickup("ana", "a", most))
 	fails(t, s.Cancel("a"), nil)
+	equal(t, must(s.CorrectPickup("ana", "a", most, 0)), Counted)
+	equal(t, must(s.CorrectPickup("ana", "a", 0, most)), Counted)
 	equal(t, must(s.Debts("ana")), []Debt{{"a", most, 0}})
 	must(s.Repay("ana", "r", most, ByTransfer))
 	equal(t, must(s.Debts("ana")), []Debt{{"a", most, most}})
@@ -260,6 +262,8 @@ func TestCashThatIsTooLargeToCountIsRefused(t *testing.T) {
 		must(s.ReportChange("ana", strconv.Itoa(i), MaxPesos))
 	}
 	fails(t, errorOf(s.ReportChange("ana", "one more", 1)), ErrBalanceOutOfRange)
+	must(s.ReportChange("ana", "nothing", 0))
+	fails(t, errorOf(s.CorrectChange("ana", "nothing", 0, 1)), ErrBalanceOutOfRange)
 	fails(t, errorOf(s.Standing("ana")), ErrBalanceOutOfRange)
 	fails(t, errorOf(s.Advise("ana", chapinero)), ErrBalanceOutOfRange)
 	fails(t, s.Cancel("a"), nil)

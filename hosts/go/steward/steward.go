@@ -220,6 +220,45 @@ func (s *Steward) report(kind C.steward_EntryKind, courier, reference string, am
 	return receipts[*member[C.steward_Receipt](&result.anon0)], nil
 }
 
+// CorrectPickup changes a pickup's amount from the one on record to the right one, which may be zero.
+// A Debt for the order follows it, but can't go below what has been Repaid.
+func (s *Steward) CorrectPickup(courier, order string, recorded, right Pesos) (Receipt, error) {
+	return s.correct(C.steward_EntryKind_pickup, courier, order, recorded, right)
+}
+
+// CorrectHandover changes a handover's amount from the one on record to the right one.
+func (s *Steward) CorrectHandover(courier, order string, recorded, right Pesos) (Receipt, error) {
+	return s.correct(C.steward_EntryKind_handover, courier, order, recorded, right)
+}
+
+// CorrectDeposit changes a deposit's amount from the one on record to the right one.
+func (s *Steward) CorrectDeposit(courier, notice string, recorded, right Pesos) (Receipt, error) {
+	return s.correct(C.steward_EntryKind_deposit, courier, notice, recorded, right)
+}
+
+// CorrectChange changes a collection of change from the amount on record to the right one.
+func (s *Steward) CorrectChange(courier, notice string, recorded, right Pesos) (Receipt, error) {
+	return s.correct(C.steward_EntryKind_change, courier, notice, recorded, right)
+}
+
+func (s *Steward) correct(kind C.steward_EntryKind, courier, reference string, recorded, right Pesos) (Receipt, error) {
+	var args arguments
+	var result C.steward_ReceiptOrProblem
+	correction := C.steward_Correction{
+		kind: kind, courier: args.text(courier), reference: args.text(reference),
+		recorded: args.pesos(recorded), right: args.pesos(right),
+	}
+	if err := s.edit(&args, func() C.steward_TryStatus {
+		return C.steward_try_Steward_correct(nil, s.handle, &correction, &result)
+	}); err != nil {
+		return "", err
+	}
+	if result.kind != C.steward_ReceiptOrProblem_ok {
+		return "", goProblem(&result.anon0)
+	}
+	return receipts[*member[C.steward_Receipt](&result.anon0)], nil
+}
+
 // Cancel cancels an order for good. What any courier has paid for it, or is later reported to have
 // paid, is owed to them.
 func (s *Steward) Cancel(order string) error {
@@ -237,8 +276,8 @@ func (s *Steward) Withdraw(courier, order string) error {
 	})
 }
 
-// Debts lists every Debt that a courier has ever been owed, with one entry for each order, in the
-// order of the pickups.
+// Debts lists a courier's debts, repaid or not, with one entry for each order, in the order of the
+// pickups. A pickup of zero makes none, even if it was corrected to that.
 func (s *Steward) Debts(courier string) ([]Debt, error) {
 	var args arguments
 	var result C.steward_DebtListOrProblem

@@ -358,6 +358,73 @@ func TestWhatRacesASettlementIsOnJustOneStatement(t *testing.T) {
 	equal(t, must(s.Standing("ana")).Cash, cash)
 }
 
+func TestCorrections(t *testing.T) {
+	s := fleet(t, 100_000)
+	anaLoses(t, s, "a", 1)
+	must(s.ReportHandover("ana", "a", 2))
+	must(s.ReportDeposit("ana", "a", 3))
+	must(s.ReportChange("ana", "a", 4))
+	equal(t, must(s.CorrectPickup("ana", "a", 1, 10_000)), Counted)
+	equal(t, must(s.CorrectHandover("ana", "a", 2, 20_000)), Counted)
+	equal(t, must(s.CorrectDeposit("ana", "a", 3, 30_000)), Counted)
+	equal(t, must(s.CorrectChange("ana", "a", 4, 40_000)), Counted)
+	equal(t, must(s.CorrectChange("ana", "a", 4, 40_000)), Repeated)
+	fails(t, errorOf(s.CorrectChange("ana", "a", 4, 5)), ErrConflict)
+	fails(t, errorOf(s.CorrectChange("beto", "a", 40_000, 5)), ErrNoSuchReport)
+
+	fails(t, s.EndShift("ana"), nil)
+	equal(t, must(s.Settle("ana", "sat")), Statement{
+		Name: "sat", OpeningCash: 100_000, Handovers: 20_000, Change: 40_000, Pickups: 10_000,
+		Deposits: 30_000, RepaidFromCash: 10_000, ClosingCash: 110_000,
+	})
+	fails(t, errorOf(s.CorrectPickup("ana", "a", 10_000, 9_999)), ErrAlreadyRepaid)
+	must(s.CorrectDeposit("ana", "a", 30_000, 3_000))
+	equal(t, must(s.Settle("ana", "sun")),
+		Statement{Name: "sun", OpeningCash: 110_000, Deposits: -27_000, ClosingCash: 137_000})
+}
+
+func TestJustOneOfTheCorrectionsThatRaceCounts(t *testing.T) {
+	s := fleet(t, 100_000)
+	must(s.ReportDeposit("ana", "n", 500_000))
+	var counted, repeated, winner atomic.Int64
+	together(64, func(i int) {
+		right := Pesos(50_000 + i%4)
+		switch receipt, err := s.CorrectDeposit("ana", "n", 500_000, right); receipt {
+		case Counted:
+			counted.Add(1)
+			winner.Store(int64(right))
+		case Repeated:
+			repeated.Add(1)
+		default:
+			fails(t, err, ErrConflict)
+		}
+	})
+	equal(t, []int64{counted.Load(), repeated.Load()}, []int64{1, 15})
+	equal(t, must(s.Standing("ana")).Cash, 100_000-Pesos(winner.Load()))
+}
+
+func TestARepaymentThatRacesACorrectionIsNeverMoreThanTheDebt(t *testing.T) {
+	for range 200 {
+		s := fleet(t, 100_000)
+		anaLoses(t, s, "a", 40_000)
+		var refusals [2]error
+		together(2, func(i int) {
+			if i == 0 {
+				refusals[i] = errorOf(s.Repay("ana", "r", 40_000, ByTransfer))
+			} else {
+				refusals[i] = errorOf(s.CorrectPickup("ana", "a", 40_000, 4_000))
+			}
+		})
+		if refusals[0] == nil {
+			fails(t, refusals[1], ErrAlreadyRepaid)
+			equal(t, must(s.Debts("ana")), []Debt{{"a", 40_000, 40_000}})
+		} else {
+			equal(t, refusals, [2]error{ErrMoreThanOwed, nil})
+			equal(t, must(s.Debts("ana")), []Debt{{"a", 4_000, 0}})
+		}
+	}
+}
+
 func TestSaveAndLoad(t *testing.T) {
 	s := fleet(t, 80_000)
 	must(s.Offer(Order{ID: "a", Purchase: 30_000}, ana))

@@ -102,7 +102,7 @@ type Verdict struct {
 	Breach  Breach
 }
 
-// Receipt says what became of a report or a repayment.
+// Receipt says what became of a report, a correction or a repayment.
 type Receipt string
 
 const (
@@ -127,7 +127,8 @@ const (
 )
 
 // Statement is everything that was counted for a courier since their previous one, or since they
-// were enrolled. Transfers don't pass through their cash.
+// were enrolled. Transfers don't pass through their cash. Correcting a report that's on an earlier
+// Statement puts the difference into its total, which may then be below zero.
 type Statement struct {
 	Name                              string
 	OpeningCash                       Pesos
@@ -194,6 +195,8 @@ var (
 	ErrNeedsCash         = errors.New("steward: the courier would be below zero, or short at a stop")
 	ErrOnShift           = errors.New("steward: the courier is on shift")
 	ErrStopsLeft         = errors.New("steward: the courier has stops left")
+	ErrNoSuchReport      = errors.New("steward: the courier has no such report")
+	ErrAlreadyRepaid     = errors.New("steward: more than that has been repaid for the order")
 	ErrClosed            = errors.New("steward: closed")
 )
 
