@@ -135,7 +135,7 @@ pub type Steward {
     }
   }
 
-  // No other call takes a debt away, or changes its amount.
+  // Only a correction changes a debt's amount, or takes it away.
   claim every method except [correct] {
     every courier: Text, order: Text, amount: Pesos {
       if (old self).owes(courier, order, amount) { @owes(courier, order, amount) }
@@ -605,6 +605,54 @@ export fn Steward.report(edit self, report: Report) -> Receipt fails Problem {
 // Gives a report its right amount, even if that takes the courier out of bounds. Debts and the next
 // statement are worked out from the reports, and so they follow.
 export fn Steward.correct(edit self, correction: Correction) -> Receipt fails Problem {
+  spec key = EntryKey { kind: correction.kind, reference: correction.reference }
+
+  // It's counted unless there's a reason not to, and the reason that's given is the first.
+  claim if (old @couriers).get(correction.courier) is some(before) {
+    cash = before.ledger.cash + effect(key.kind, correction.right - correction.recorded)
+    on_record = before.ledger.entries.get(key)
+    if on_record is none {
+      fails :no_such_report
+    } else if on_record == correction.right {
+      succeeds and result is :repeated
+    } else if on_record != correction.recorded {
+      fails :conflict
+    } else if key.kind is :pickup and correction.right < before.ledger.repaid_for(key.reference) {
+      fails :already_repaid
+    } else if not -max_balance <= cash <= max_balance {
+      fails :balance_out_of_range
+    } else {
+      succeeds and result is :counted and @couriers[correction.courier].ledger.cash == cash
+    }
+  } else {
+    fails :unknown_courier
+  }
+
+  // It leaves the right amount on record, so sending it again is a repeat, which changes nothing.
+  claim if fails or result is :repeated {
+    identical(self, old self)
+  } else {
+    (old @couriers).get(correction.courier) is some(before)
+      and @couriers.get(correction.courier) is some(after)
+      and after.ledger.is_corrected(before.ledger, key, correction.right)
+  }
+
+  claim @changed_only(correction.courier, old self)
+
+  // Nobody gains or loses a debt by it, unless it's that debt's own pickup that's corrected.
+  claim every id: Text, order: Text, paid: Pesos {
+    (id == correction.courier and key == EntryKey { kind: :pickup, reference: order })
+      or @owes(id, order, paid) == (old self).owes(id, order, paid)
+  }
+
+  // A corrected debt is still owed, unless nothing was paid.
+  claim if succeeds
+      and key.kind is :pickup
+      and correction.right > 0
+      and (old self).owes(correction.courier, key.reference, correction.recorded) {
+    @owes(correction.courier, key.reference, correction.right)
+  }
+
   Correction { kind, courier, reference, recorded, right } = correction
   event = EntryKey { kind, reference }
   edit found = @couriers.get(courier) else fail :unknown_courier

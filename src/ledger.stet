@@ -91,11 +91,33 @@ pub fn Ledger.record(edit self, key: EntryKey, amount: Pesos) -> Bool fails Ledg
   true
 }
 
+// Whether this is an earlier ledger with just one event's amount changed, and with the difference
+// in its cash and in that kind's total.
+pub spec fn Ledger.is_corrected(self, before: Ledger, key: EntryKey, right: Int) -> Bool {
+  recorded = before.entries.get(key) else return false
+  difference = right - recorded
+  @entries.get(key) == right
+    and @entries.keys() == before.entries.keys()
+    and @cash == before.cash + effect(key.kind, difference)
+    and @opening_cash == before.opening_cash
+    and identical(@repaid, before.repaid)
+    and (every other: EntryKey {
+      other == key or @entries.get(other) == before.entries.get(other)
+    })
+    and every kind: EntryKind {
+      @all_reported(kind)
+        == before.all_reported(kind) + if kind == key.kind { difference } else { 0 }
+    }
+}
+
 // Gives an event that was counted its right amount. It keeps its place among the entries, and so
 // among the debts. Returns false, and changes nothing, if the cash would be too large to count.
 pub fn Ledger.correct(edit self, key: EntryKey, right: Pesos) -> Bool {
   proved require @entries.has(key)
   proved require key.kind is not :pickup or right >= @repaid_for(key.reference)
+  claim result
+    == (-max_balance <= old @cash + effect(key.kind, right - (old @entries)[key]) <= max_balance)
+  claim if result { @is_corrected(old self, key, right) } else { identical(self, old self) }
 
   difference = right - @entries[key]
   moved = if key.kind.is_inflow { difference } else { -difference }
