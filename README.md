@@ -1,8 +1,8 @@
 # Courier Cash Steward
 A library for a Go dispatch service. It follows each courier's cash through their remaining stops,
 approves or refuses added orders, steers cash purchases to the couriers who carry the most, and says
-when and where to deposit or collect change. It also repays what couriers are owed, and settles their
-shifts. SPEC.md has the brief, and NOTES.md the finer rules.
+when and where to deposit or collect change. It also corrects mistyped amounts, repays what couriers
+are owed, and settles their shifts. SPEC.md has the brief, and NOTES.md the finer rules.
 
 ## Build and run
 It needs Go 1.22 and a C compiler.
@@ -43,6 +43,7 @@ fmt.Println(statement.RepaidFromCash, statement.StillOwed) // 60000 10000
 | Give out an order | `Rank` the nearby couriers, and `Offer` it down the list. An approval puts it on the route. |
 | Take one back | `Withdraw` if the courier declines it, or `Cancel` |
 | Say that cash moved | `ReportPickup`, `ReportHandover`, `ReportDeposit`, `ReportChange` |
+| Fix a mistyped amount | `CorrectPickup`, `CorrectHandover`, `CorrectDeposit`, `CorrectChange`, with the amount on record and the right one. A refusal is `ErrNoSuchReport`, `ErrConflict` or `ErrAlreadyRepaid`. |
 | Ask about a courier | `Advise` after each change to their cash, route, terms, shift or debts, `Standing`, `Debts` |
 | Pay what they're owed | `Repay`, before the money moves. A refusal is `ErrMoreThanOwed` or `ErrNeedsCash`. |
 | Close their day | `EndShift`, `Advise`, `Settle`, and later `StartShift`. `Statements` lists what was settled. |
@@ -58,7 +59,17 @@ since then again, in the same order. A build from before shifts can't load this 
 A simulated city of 10,000 couriers, 2,000 cash points and a million orders took 37 s on one core,
 with all its calls. Its snapshot was 72 MB, and took 0.4 s to save and 0.7 s to load. `Repay`, `Settle`
 and advice off shift read the courier's whole history, as `Debts` does. For one courier with a million
-debts, each took under 0.4 s.
+debts, each took under 0.4 s, and correcting all million took 0.8 s.
+
+## A warning for finance
+**A lost purchase has already lowered the cash to be handed in, and a repayment comes on top of that.**
+It's owed in full, whoever's money paid for it, and collecting change doesn't lower the debt. Say that
+a courier starts with 100,000 of the company's cash, and pays 40,000 for an order that's canceled. They
+now have 60,000 to account for, and are owed 40,000 as well. Once that's repaid from their cash, they
+hand in 20,000. One who paid with their own money may be sent to collect that much, and is still owed it.
+
+Check a pickup's amount before repaying it or settling, which repays too. A repayment can't be taken
+back, so the pickup can't then be corrected to less than was repaid.
 
 ## What's proved
 **Orders and routes**
@@ -81,15 +92,27 @@ debts, each took under 0.4 s.
 
 **Cash and debts**
 - A courier's cash is what they were enrolled with, plus each reported handover and collection of
-  change, less each pickup, deposit and repayment from cash. Nothing else moves it, and a report
-  counts no other event.
+  change, less each pickup, deposit and repayment from cash. A corrected report counts at its right
+  amount. Nothing else moves the cash, and a report counts no other event.
 - A deposit notice is counted once, and for one courier. A repeat changes nothing, and is refused if
   it has another amount. A new report for an enrolled courier is always counted, short of a balance
   of 10^18 pesos.
 - A courier's debts are exactly what they paid at the pickups of orders that are canceled, or that
   another courier has and has reported a stop of. Each is listed once, whichever of those came first,
-  and no later call takes it away or changes its amount.
+  and only correcting its own pickup changes its amount. It leaves the list only if that's corrected
+  to zero.
 - Only `Cancel` makes an order canceled, and only the one that it names.
+
+**Corrections**
+- A correction is refused if the courier has no such report. Otherwise it's a repeat if the report has
+  the right amount, and otherwise a conflict if it hasn't the amount that's named. Any other counts,
+  unless it would take a pickup below what was repaid for it, or the balance past 10^18 pesos.
+- One that counts moves the courier's cash by exactly the difference. Sent again straight away, it's a
+  repeat, and changes nothing.
+- It changes no other report or debt, nobody else's cash, and no route, repayment or statement. The
+  report keeps its place among the others, and has still been made, even at zero.
+- It moves the total for its own kind of report by the difference, and no other. The next statement
+  shows whatever part of each total the earlier ones don't.
 
 **Repayments**
 - Nobody is repaid more for an order than they're owed for it. `Debts` shows what's repaid of each,
@@ -107,7 +130,7 @@ debts, each took under 0.4 s.
   with their cash, and with what they were owed less that repayment.
 - Each statement adds up, and opens with the cash that the one before closed with, or that the courier
   was enrolled with. Once it's made, each of the six totals, added up over all their statements, is all
-  that was ever counted of that kind. So nothing is missed, or is on two.
+  that was ever counted of that kind, as corrected so far. So nothing is missed, or is on two.
 - A name that the courier has used returns its statement, and changes nothing. No call changes or
   removes a statement, and `Statements` lists them oldest first.
 
@@ -150,9 +173,10 @@ debts, each took under 0.4 s.
 - Which leg of the route an urgent errand is on, against a search of every errand on small routes.
   Which amount it moves if no one errand can cover the route, and how ties between points are broken.
 - That advice for an unsafe stop is the very same on shift and off. Each is proved to keep the rules above.
-- The order that debts are listed in, and that a restart keeps it. Which error most refused calls
-  give, and that an order that's both canceled and given out is called `Canceled`. A plain model
-  checks these over generated steps, along with cash, terms, routes, ranking, repayments and statements.
+- The order that debts are listed in, and that restarts and corrections keep it. Which error most
+  refused calls give, and that an order that's both canceled and given out is called `Canceled`. A
+  plain model checks these over generated steps, along with cash, terms, routes, ranking, corrections,
+  repayments and statements.
 - The Go package: that each value reaches the library and comes back as it was given, that each method
   takes the right lock, and that goroutines can share a Steward.
 
