@@ -72,17 +72,17 @@ Check a pickup's amount before repaying it or settling, which repays too. A repa
 back, so the pickup can't then be corrected to less than was repaid.
 
 ## What's proved
+A stop is *safe* if the courier can pay there, and leaves with between zero and their limit. A route
+is safe if all its stops are. An order is *free* if it's neither given out nor canceled.
+
 **Orders and routes**
-- An order is approved only if the courier can pay at every remaining stop, and leaves each with
-  between zero and their limit. They have to be on shift too. If they are, an order that's safe,
-  placed on the route, and neither given out nor canceled is always approved. A refusal gives a true
-  reason, and changes nothing.
+- An order is approved just when it's free, the courier is on shift, its placement fits their route,
+  and the route is safe with it. A refusal gives a true reason, and changes nothing.
 - An approved order's stops go just before the stops that its placement names, or last where it names
   none. A free order is refused as `OffShift` just when the courier is, and otherwise as
   `RouteChanged` just when a named stop isn't on the route.
-- A courier's route has, once each, just the stops that they haven't reported for the orders that
-  they were given and that aren't canceled or withdrawn. `Standing` shows it, with the cash after
-  each stop.
+- A courier's route is the stops of their orders that they haven't reported, once each. A canceled or
+  withdrawn order has none. `Standing` shows the route, with the cash after each stop.
 - A report, a cancellation or a withdrawal takes off just its own stops, and leaves the others in
   order. An approval only adds its own. Nothing else touches a route.
 - An order can be withdrawn just when it's that courier's and they have reported neither stop.
@@ -95,12 +95,11 @@ back, so the pickup can't then be corrected to less than was repaid.
   change, less each pickup, deposit and repayment from cash. A corrected report counts at its right
   amount. Nothing else moves the cash, and a report counts no other event.
 - A deposit notice is counted once, and for one courier. A repeat changes nothing, and is refused if
-  it has another amount. A new report for an enrolled courier is always counted, short of a balance
-  of 10^18 pesos.
-- A courier's debts are exactly what they paid at the pickups of orders that are canceled, or that
-  another courier has and has reported a stop of. Each is listed once, whichever of those came first,
-  and only correcting its own pickup changes its amount. It leaves the list only if that's corrected
-  to zero.
+  its amount isn't the one on record now, as after a correction. A new report for an enrolled courier
+  is always counted, short of a balance of 10^18 pesos.
+- A courier is owed just what they paid for orders that are canceled, or that another courier was
+  given and has reported a stop of. Each debt is listed once. Only correcting its pickup changes its
+  amount, and it leaves the list only if that's corrected to zero.
 - Only `Cancel` makes an order canceled, and only the one that it names.
 
 **Corrections**
@@ -109,10 +108,9 @@ back, so the pickup can't then be corrected to less than was repaid.
   unless it would take a pickup below what was repaid for it, or the balance past 10^18 pesos.
 - One that counts moves the courier's cash by exactly the difference. Sent again straight away, it's a
   repeat, and changes nothing.
-- It changes no other report or debt, nobody else's cash, and no route, repayment or statement. The
-  report keeps its place among the others, and has still been made, even at zero.
-- It moves the total for its own kind of report by the difference, and no other. The next statement
-  shows whatever part of each total the earlier ones don't.
+- It changes no other report or debt, nobody else's cash, and no route, repayment or earlier statement.
+- A corrected debt is still owed, at the right amount. That it keeps its place in the list is only tested.
+- The difference goes on the next statement, in the total for that kind of report and no other.
 
 **Repayments**
 - Nobody is repaid more for an order than they're owed for it. `Debts` shows what's repaid of each,
@@ -129,15 +127,16 @@ back, so the pickup can't then be corrected to less than was repaid.
   fits in 64 bits. It repays as much of their debts as their cash covers, in order. The statement closes
   with their cash, and with what they were owed less that repayment.
 - Each statement adds up, and opens with the cash that the one before closed with, or that the courier
-  was enrolled with. Once it's made, each of the six totals, added up over all their statements, is all
-  that was ever counted of that kind, as corrected so far. So nothing is missed, or is on two.
+  was enrolled with.
+- Nothing is missed, or is on two statements. After settling, a courier's statements add up to all
+  their handovers, change, pickups, deposits, repayments from cash and transfers, as corrected so far.
 - A name that the courier has used returns its statement, and changes nothing. No call changes or
   removes a statement, and `Statements` lists them oldest first.
 
 **Advice**
 - An enrolled courier always gets advice, short of a balance of 10^18 pesos on their route. They're
-  told to carry on just when the route is safe and ends between their two marks. Off shift, it has to
-  end between zero and what they may hold back, which is what they're still owed, up to their limit.
+  told to carry on just when the route is safe and ends between their `Low` and `High`. Off shift, it
+  has to end between zero and what they may hold back, which is what they're still owed, up to their limit.
 - An errand goes to a point from the last `SetCashPoints` that offers it, and no such point is a
   shorter detour on that leg of the route, on a flat map. It comes before the first unsafe stop, and
   leaves the courier between zero and their limit. The one exception is a deposit by a courier who has
@@ -154,16 +153,22 @@ back, so the pickup can't then be corrected to less than was repaid.
 
 **Every call**
 - A call that would change the state, and fails, has changed nothing.
-- A snapshot loads, in the build that saved it, as the state that was saved.
-- No call with valid arguments panics. Running out of memory isn't covered.
+- A snapshot loads, in the build that saved it, as the state that was saved. That it keeps the order
+  of debts, which decides the one that's repaid first, is only tested.
+- No call with valid arguments panics.
 
 ## Where the proofs stop
 - They're about the Stet library, one call at a time, and not the Go package around it.
-- An approval is judged once. A later cancellation, withdrawal, report or change of terms can make the
-  route unsafe, and it's for dispatch to call `Advise` then.
-- That a route has just the stops that are due, and that only debts are repaid, are proved for a
-  Steward that began with `New`, and was only ever loaded from what `Save` returned. `Load` doesn't
-  check those, or a statement's totals against the reports, or the record of repayments' ids.
+- They don't cover running out of memory. That can stop a call with `ErrStopped`, and if the call was
+  changing the Steward, its whole state is lost and has to be loaded again.
+- An approval is judged once. A later cancellation, withdrawal, report, correction or change of terms
+  can make the route unsafe, and it's for dispatch to call `Advise` then.
+- They take each report to name the right order and courier. One that doesn't has still been made, even
+  if it's corrected to zero. Its stop stays off the route, so later approvals leave out that stop's
+  cash, and its notice's id stays used. REVIEWS.md has examples.
+- They assume that `Load` is only given what `Save` returned. It doesn't check that routes have just the
+  stops that are due, that only debts were repaid, that statements match the reports, or that each
+  repayment's id is on record.
 - The rules about what only one call may change cover each method of Steward, including any that's
   added. A function in steward.stet that isn't a method could go around them. None does.
 
