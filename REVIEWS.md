@@ -52,3 +52,57 @@ a limit of 200,000.
 The owner has already accepted two more, and both are as described. An order that's canceled after its
 handover is still owed in full. A snapshot that's edited and given a new checksum may load, even with
 a higher limit. None of 12,506 such edits that loaded made a later call stop.
+
+## 2027-01-09, at acf0d2b
+**No bug found.** This second review looked where the first didn't, and adds to its list for the owner.
+
+### What I tried
+All of it went through the Go package, on a release build from a clean clone.
+- 300,000 couriers who did just what `Advise` said to the end of their route, on and off shift, most
+  after a cancellation, a stray report or a lower limit. None reached an unsafe stop, or ran two errands
+  with no stop between them. Those off shift settled at zero. About 1% were `Stuck` on the way.
+- 10,000 sets of reports and cancellations, each sent twice over and in six orders, with restarts. The
+  cash, the routes and the amounts owed were the same in every order.
+- Running out of memory, by failing each allocation of 26 kinds of call in turn. Each gave `ErrStopped`.
+  A read left the state as it was. A change lost it, as README.md warns, even one that would be refused.
+- Leaks, over 40,000 of each of those calls and 20,000 threads that ended. There were none.
+- `Close` during reads, and reads straight after `Load`, from 16 goroutines, while the host profiled
+  itself, recovered from nil pointers and started programs.
+- Size: a snapshot of 4.4 GB (17 s to make, save and load), 500,000 ids that differ only at one end or
+  in the middle (1.5 s at most), a million withdrawals (2.5 s), and advice with 200 stops and 50,000
+  cash points (0.5 s).
+- The demo as a module of its own, built static, position-independent, and with `-asan` and `checkptr`.
+
+### For the owner to decide
+None breaks a rule in SPEC.md, README.md or NOTES.md, and I saw each. The worst is first. Terms are
+low 20,000, target 50,000, high 150,000 and limit 200,000.
+
+1. **A statement's name that's used again looks like a new settlement.** Ana is settled as "saturday",
+   the name in README.md's example, and closes with 0. A week later she ends her shift with 80,000, and
+   is settled as "saturday". `Settle` returns the old statement, closing with 0, and no error. Unlike a
+   report, it has no `Repeated` to tell them apart. The 80,000 waits for a statement with a new name.
+   Should it say that it's a repeat, and should the example use a date?
+2. **Settling can repay a debt with cash that's already in the bank.** Ana starts with 100,000, and pays
+   40,000 for an order that's canceled. She deposits her 60,000, and is settled before the notice comes.
+   That marks the 40,000 as repaid from her cash, though she has none. After the notice her cash is
+   -40,000, she's still owed 0, and a transfer is `ErrMoreThanOwed`. She only gets the money by
+   collecting change, which she's told to do. Should finance be warned to wait for notices?
+3. **A mistyped opening cash can't be corrected.** Ana has 100,000, and is enrolled with 1,000,000. She's
+   told to deposit 950,000, and is approved for a purchase of 900,000. Enrolling her again is refused,
+   and corrections only cover reports. So the way out is a made-up deposit or pickup, which then goes
+   on her statement. Should corrections cover enrollment?
+4. **`Rank` favors a courier who has just been sent to deposit.** Ana has 180,000, and is told to deposit
+   130,000. Until the notice comes, she ranks above Beto, who has 100,000, for a purchase of 90,000, and
+   is approved. If she has made the deposit, she can't pay, and is then sent to collect 90,000, urgently.
+   Beto could have paid. Will dispatch leave out couriers whose notice is due?
+5. **Replaying calls from before a snapshot can count a repayment that was refused.** Ana pays 40,000
+   for c, a transfer of 40,000 is refused as she isn't owed it yet, c is canceled, and the state is
+   saved. If those three calls are made again after `Load`, the transfer counts, though no money moved.
+   README.md says to replay only later calls, but `Save` doesn't say which calls it includes, so a
+   service with several goroutines needs a lock of its own to know. Should README.md say so?
+6. **A cancellation with a mistyped id succeeds.** Ana has paid 40,000 for "c". Canceling "C" gives no
+   error, since an order may be canceled before its offer, and she's owed nothing. Should `Cancel` say
+   when it has never heard of the order, as a report does by `Unplanned`?
+7. **A service that vendors its modules can't build.** After `go mod vendor`, the build stops with
+   `lib/steward.h: No such file or directory`. A `replace` line without vendoring works. Does the
+   dispatch service vendor?
