@@ -39,6 +39,10 @@ pub type Problem =
   | no_such_report
   // A correction would take a pickup below what has been repaid for its order.
   | already_repaid
+  // A report has to be corrected to zero before it's taken back.
+  | not_zero
+  // Taking a report back would withdraw its order, and so take a debt off another courier's list.
+  | would_lose_debt
 
 pub type Verdict =
   | approved
@@ -664,6 +668,14 @@ export fn Steward.correct(edit self, correction: Correction) -> Receipt fails Pr
   if kind is :pickup and right < found.ledger.repaid_for(reference) { fail :already_repaid }
   if not found.ledger.correct(event, right) { fail :balance_out_of_range }
   :counted
+}
+
+// Forgets a report whose amount is zero. If it was for a stop of the courier's own order, which
+// isn't canceled, that's withdrawn, since the stop's place and planned amount are gone. Returns
+// whether it was.
+export fn Steward.take_back_report(edit self, courier: Str, key: EntryKey) -> Bool fails Problem {
+  if not @couriers.has(courier) { fail :unknown_courier }
+  fail :no_such_report
 }
 
 // Cancels an order for good. It needn't have been offered yet.

@@ -11,16 +11,16 @@ import /src/samples { block, handover_of, order, pickup_of }
 import /src/statements { Statement }
 import /src/terms { Terms }
 
-const usual = Terms { low: 20_000, target: 50_000, high: 150_000, limit: 200_000 }
+pub const usual = Terms { low: 20_000, target: 50_000, high: 150_000, limit: 200_000 }
 const point = CashPoint { id: "shop", place: block(3), takes_deposits: true, gives_change: true }
 const a = order("a", collection: 80_000)
 const b = order("b", purchase: 150_000)
 const c = order("c", purchase: 40_000)
 const d = order("d", purchase: 30_000)
-const ana = Candidate { courier: "ana" }
-const beto = Candidate { courier: "beto" }
+pub const ana = Candidate { courier: "ana" }
+pub const beto = Candidate { courier: "beto" }
 
-fn fleet() -> Steward {
+pub fn fleet() -> Steward {
   var steward = Steward.new()
   steward.enroll("ana", usual, 100_000)
   steward.enroll("beto", usual, 100_000)
@@ -34,7 +34,7 @@ fn ana_has_a() -> Steward {
   steward
 }
 
-fn report(
+pub fn report(
   edit steward: Steward,
   courier: Str,
   kind: EntryKind,
@@ -347,7 +347,7 @@ test "a courier from an older snapshot is repaid and settled" {
   expect steward.debts("ana") == [repaid(c, 35_000), repaid(d, 0)]
 }
 
-fn correction(kind: EntryKind, reference: Str, recorded: Pesos, right: Pesos) -> Correction {
+pub fn correction(kind: EntryKind, reference: Str, recorded: Pesos, right: Pesos) -> Correction {
   Correction { kind, courier: "ana", reference, recorded, right }
 }
 

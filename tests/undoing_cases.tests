@@ -1,0 +1,79 @@
+// The owner's worked cases on undoing mistakes, with their own amounts.
+
+import /steward { Steward }
+import /src/courier { Debt }
+import /src/ledger { EntryKey, EntryKind }
+import /src/route { Breach }
+import /src/samples { order }
+import ./worked_cases { ana, beto, correction, fleet, report }
+
+const b = order("b", purchase: 90_000)
+const c = order("c", purchase: 40_000, collection: 45_000)
+const d = order("d", purchase: 5_000)
+const e = order("e", purchase: 80_000)
+
+fn key(kind: EntryKind, reference: Str) -> EntryKey { EntryKey { kind, reference } }
+
+test "a payment that was reported against the wrong order is taken back" {
+  var steward = fleet()
+  expect steward.offer(b, ana) == :approved and steward.offer(d, ana) == :approved
+  expect report(edit steward, "ana", :pickup, "b", 5_000) == :counted
+  expect steward.take_back_report("ana", key(:pickup, "b")) fails :not_zero
+  expect steward.correct(correction(:pickup, "b", 5_000, 0)) == :counted
+  expect steward.take_back_report("ana", key(:pickup, "b"))
+  expect steward.standing("ana").cash == 100_000
+  expect steward.standing("ana").stops == [d.pickup(), d.handover()]
+  expect steward.take_back_report("ana", key(:pickup, "b")) fails :no_such_report
+
+  expect steward.offer(b, ana) == :approved
+  expect report(edit steward, "ana", :pickup, "d", 5_000) == :counted
+  expect steward.offer(e, ana) == :unsafe(Breach { stop: 3, kind: :short, by: 75_000 })
+  expect report(edit steward, "ana", :pickup, "b", 90_000) == :counted
+  expect steward.standing("ana").cash == 5_000
+}
+
+test "a notice that was taken back counts for the right courier, even across a restart" {
+  var steward = fleet()
+  expect report(edit steward, "ana", :deposit, "n1", 50_000) == :counted
+  expect steward.correct(correction(:deposit, "n1", 50_000, 0)) == :counted
+  expect not steward.take_back_report("ana", key(:deposit, "n1"))
+
+  steward = Steward.load(steward.save())
+  expect report(edit steward, "beto", :deposit, "n1", 50_000) == :counted
+  expect report(edit steward, "ana", :deposit, "n1", 50_000) fails :conflict
+  expect steward.standing("ana").cash == 100_000 and steward.standing("beto").cash == 50_000
+}
+
+fn beto_started_c() -> Steward {
+  var steward = fleet()
+  expect steward.offer(c, beto) == :approved
+  expect report(edit steward, "beto", :pickup, "c", 0) == :counted
+  steward
+}
+
+test "taking back a stop frees its order, and leaves the report of its other stop" {
+  var steward = beto_started_c()
+  expect steward.take_back_report("beto", key(:pickup, "c"))
+  expect steward.offer(c, ana) == :approved
+  expect report(edit steward, "ana", :pickup, "c", 40_000) == :counted
+  expect report(edit steward, "ana", :handover, "c", 0) == :counted
+  expect steward.take_back_report("ana", key(:handover, "c"))
+  expect steward.standing("ana").cash == 60_000 and steward.standing("ana").stops == []
+
+  expect steward.offer(c, ana) == :approved
+  expect steward.standing("ana").stops == [c.handover()]
+  expect steward.standing("ana").projected == [105_000] and steward.debts("ana") == []
+}
+
+test "a report that another courier's debt rests on stays until its order is canceled" {
+  var steward = beto_started_c()
+  debts = [Debt { order: "c", amount: 40_000 }]
+  expect report(edit steward, "ana", :pickup, "c", 40_000) == :unplanned
+  expect steward.debts("ana") == debts
+  expect steward.take_back_report("beto", key(:pickup, "c")) fails :would_lose_debt
+  expect steward.standing("beto").stops == [c.handover()]
+
+  steward.cancel("c")
+  expect not steward.take_back_report("beto", key(:pickup, "c"))
+  expect steward.debts("ana") == debts and steward.offer(c, ana) == :canceled
+}
