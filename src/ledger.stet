@@ -126,6 +126,23 @@ pub fn Ledger.correct(edit self, key: EntryKey, right: Pesos) -> Bool {
   true
 }
 
+// Whether this is an earlier ledger without one event, and with the others in the same order. Its
+// cash, totals and repayments are as they were.
+pub spec fn Ledger.has_forgotten(self, before: Ledger, key: EntryKey) -> Bool {
+  not @entries.has(key)
+    and @entries.entry_list() == before.entries.entry_list().filter(entry => entry.key != key)
+    and (every other: EntryKey {
+      other == key or @entries.get(other) == before.entries.get(other)
+    })
+    and @cash == before.cash
+    and @opening_cash == before.opening_cash
+    and (every order: Text { @repaid_by_way(order) == before.repaid_by_way(order) })
+    and every figure: Figure { @all_counted(figure) == before.all_counted(figure) }
+}
+
+// What stands repaid for an order, in each way.
+pub fn Ledger.repaid_by_way(self, order: Str) -> Repaid { @repaid.get(order) else Repaid {} }
+
 pub fn Ledger.repaid_for(self, order: Str) -> Pesos {
   repaid = @repaid.get(order) else return 0
   repaid.by_transfer + repaid.from_cash

@@ -2,7 +2,7 @@
 // afresh for each question.
 
 import /steward { Candidate, Correction, Repayment, Report, Steward }
-import /src/ledger { EntryKind, Way }
+import /src/ledger { EntryKey, EntryKind, Way }
 import /src/money { Pesos }
 import /src/orders { Placement }
 import /src/route { StopId }
@@ -52,6 +52,9 @@ type Step =
   | correct(Amendment)
   // A generated amendment seldom names an event that happened, so this picks one, from the latest.
   | correct_recent(Position, Amount)
+  | take_back_report(Who, EntryKind, Id)
+  // Corrects one of the latest events to zero, and then takes it back.
+  | undo_recent(Position)
   | cancel(Id)
   | withdraw(Who, Id)
   | set_terms(Who, Grade)
@@ -231,6 +234,27 @@ fn Model.correct(edit self, amendment: Amendment) -> Text {
   "counted"
 }
 
+fn Model.take_back_report(edit self, who: Who, kind: EntryKind, id: Id) -> Text {
+  if not @has_seen(who, kind, id) { return "no_such_report" }
+  at = @events.find(Event { who, kind, id, amount: 0 }) else return "not_zero"
+
+  var after = copy self
+  _ = after.events.remove(at)
+  for edit closing in after.closings {
+    if at < closing.events { closing.events -= 1 }
+  }
+
+  is_withdrawn = kind is :pickup | :handover and @given.has((who, id)) and not @canceled.has(id)
+  if is_withdrawn {
+    after.given.retain(given => given.1 != id)
+    after.visits.retain(visit => visit.id != id)
+    if Who.all.any(anyone => after.debts(anyone) != @debts(anyone)) { return "would_lose_debt" }
+  }
+
+  self = after
+  if is_withdrawn { "withdrawn" } else { "forgotten" }
+}
+
 fn Model.cancel(edit self, id: Id) {
   @canceled.push(id)
   @visits.retain(visit => visit.id != id)
@@ -382,6 +406,12 @@ fn correct(edit real: Steward, amendment: Amendment) -> Text {
   receipt.name
 }
 
+fn take_back_report(edit real: Steward, who: Who, kind: EntryKind, id: Id) -> Text {
+  key = EntryKey { kind, reference: id.name }
+  is_withdrawn = real.take_back_report(who.name, key) catch problem { return problem.name }
+  if is_withdrawn { "withdrawn" } else { "forgotten" }
+}
+
 fn withdraw(edit real: Steward, who: Who, id: Id) -> Text {
   real.withdraw(who.name, id.name) catch problem { return problem.name }
   "withdrawn"
@@ -432,6 +462,16 @@ fn compare(steps: [Step]) {
         event = model.events.reversed().get(back) else continue
         amendment = Amendment { event, right }
         expect correct(edit real, amendment) == model.correct(amendment)
+      }
+      :take_back_report(who, kind, id) => {
+        expect take_back_report(edit real, who, kind, id) == model.take_back_report(who, kind, id)
+      }
+      :undo_recent(back) => {
+        event = model.events.reversed().get(back) else continue
+        Event { who, kind, id, .. } = event
+        amendment = Amendment { event, right: 0 }
+        expect correct(edit real, amendment) == model.correct(amendment)
+        expect take_back_report(edit real, who, kind, id) == model.take_back_report(who, kind, id)
       }
       :withdraw(who, id) => expect withdraw(edit real, who, id) == model.withdraw(who, id)
       :repay(request) => expect repay(edit real, request) == model.repay(request)
@@ -525,4 +565,22 @@ test "the steward agrees with the model when settled reports are corrected" (ste
 
   end: List<Step> = [:set_shift(:ana, false), :settle(:ana, :d)]
   compare(start + steps + end)
+}
+
+// Generated steps seldom start an order that's given out. Here Ana has started two, and Beto is
+// owed for one of them, between two other debts.
+test "the steward agrees with the model when started orders are undone" (steps: List<Step>) {
+  start: List<Step> = [
+    :offer(Proposal { who: :ana, id: :a, purchase: 1, collection: 2, change: 0, at: none }),
+    :offer(Proposal { who: :ana, id: :b, purchase: 2, collection: 3, change: 0, at: none }),
+    :cancel(:c),
+    :cancel(:d),
+    :report(Event { who: :beto, kind: :pickup, id: :c, amount: 1 }),
+    :report(Event { who: :beto, kind: :pickup, id: :a, amount: 1 }),
+    :report(Event { who: :beto, kind: :pickup, id: :d, amount: 1 }),
+    :report(Event { who: :ana, kind: :pickup, id: :a, amount: 1 }),
+    :report(Event { who: :ana, kind: :handover, id: :b, amount: 3 }),
+  ]
+
+  compare(start + steps)
 }
