@@ -15,7 +15,7 @@
    Its stops go just where dispatch named, whatever was reported since dispatch looked.
 2. The cash that I'm said to carry is what I started with, plus what I took in, less what I paid out
    and what I was repaid from it, to the peso.
-3. A deposit notice that's sent twice counts once.
+3. A deposit notice that's sent twice counts once, unless it was taken back in between.
 4. If I paid for an order that's canceled, or that another courier was given and has started, I'm owed
    that money, once, whichever was reported first. No later call takes what I paid off my list, which
    shows how much of it is repaid. Only correcting that pickup changes what I'm said to have paid.
@@ -32,6 +32,7 @@
 11. A correction that counts moves my cash by exactly the difference, and sending it twice in a row
     moves it once.
 12. A correction changes no other report, and nobody else's cash.
+13. Taking a report back moves nobody's cash, and loses nobody a debt.
 
 ## Other rules
 - The limit applies as a courier leaves each stop, so one who is over it now may take a purchase that
@@ -57,7 +58,7 @@
 - A pickup or a handover counts once for each courier and order. Any repeat with another amount is
   refused as a conflict, and so is a notice that comes back for another courier.
 - A repeat can come at any time, so every order, notice, repayment and statement is remembered for
-  good, and memory and snapshots grow with them.
+  good, short of a report that's taken back, and memory and snapshots grow with them.
 - Ids and statements' names are compared exactly, and can't be empty. Notices from different banks need
   different ids. Deposits, change and repayments have separate ones.
 - A cancellation is final, and may come before the offer. If it comes after the handover, what the
@@ -69,7 +70,7 @@
 - A lost purchase is owed in full, whoever's money paid for it. Collecting change doesn't lower that.
 - Debts are listed in the order of their pickups, so a new one may come before an older one.
 - An order can't be withdrawn once the courier has reported one of its stops. Cancel it, and make a
-  new one.
+  new one, or take the report back if it was a mistake.
 - An errand names the stop that it comes before, or none if it comes after the last. Its position, like
   a breach's, is only right until the route changes.
 - An errand is urgent if a stop would be unsafe without it. For a courier with no stops, it's urgent
@@ -104,12 +105,22 @@
   5. It counts, on or off shift, even if it takes the cash over the limit or below zero.
 - Cash, approvals, advice and debts then go by the right amount, and a debt keeps its place. Routes
   don't change. A report that's corrected to zero has still been made, so its order is still started,
-  and its notice's id is still used.
+  and its notice's id is still used, until it's taken back.
 - A report that's on no statement yet shows on the next with its right amount. Otherwise the difference
   goes into the same total on the next, which may take that total below zero.
 - Corrections have no ids or history. So a report that's sent again with its mistyped amount is a
   conflict, and with the right one a repeat. An old correction that's sent again counts again if the
   amount has since been corrected back.
+
+### Taking a report back
+- It names a courier, a kind of report, and its order or notice, on or off shift. It's refused if the
+  courier is unknown, or else has no such report, or else if its amount on record isn't zero.
+- Afterward it's as if it was never made. Its notice's id is free, and the event can be reported afresh.
+  A pickup that's reported afresh goes last among the debts.
+- If it's a stop of an order that the courier has, and that isn't canceled, the order is withdrawn from
+  them too, even if it's delivered, and the answer says so. Their report of its other stop stays.
+- The whole request is refused if that withdrawal would take a debt off another courier's list, even one
+  that has been repaid.
 
 ### Repaying
 - Dispatch asks before money moves, for an amount above zero, by transfer or from the courier's cash.

@@ -123,16 +123,16 @@ pub type Steward {
     every order in old @canceled { @canceled.has(order) }
   }
 
-  // Nothing that was counted is ever forgotten.
-  claim every method {
+  // Nothing that was counted is forgotten, unless it's taken back.
+  claim every method except [take_back_report] {
     every id, before in old @couriers {
       @couriers.get(id) is some(after)
         and every key, _ in before.ledger.entries { after.ledger.entries.has(key) }
     }
   }
 
-  // Only a correction changes an amount that was counted.
-  claim every method except [correct] {
+  // Only a correction changes an amount that's still counted.
+  claim every method except [correct, take_back_report] {
     every id, before in old @couriers {
       @couriers.get(id) is some(after)
         and every key, amount in before.ledger.entries { after.ledger.entries.get(key) == amount }
@@ -170,9 +170,8 @@ pub type Steward {
   // Only `repay` uses up a repayment's id.
   claim every method except [repay] { identical(@repayments, old @repayments) }
 
-  // Only a report, a correction or a repayment moves a courier's cash, and settling may make a
-  // repayment.
-  claim every method except [report, correct, repay, settle] {
+  // No other call touches a courier's cash, or what it's made of.
+  claim every method except [report, correct, take_back_report, repay, settle] {
     every id, before in old @couriers {
       @couriers.get(id) is some(after) and identical(after.ledger, before.ledger)
     }
@@ -196,13 +195,15 @@ pub type Steward {
   claim every method except [cancel] { identical(@canceled, old @canceled) }
 
   // No other call touches a route, or changes who has an order.
-  claim every method except [offer, report, cancel, withdraw] {
+  claim every method except [offer, report, take_back_report, cancel, withdraw] {
     every id, before in old @couriers {
       @couriers.get(id) is some(after) and after.stops == before.stops
     }
   }
 
-  claim every method except [offer, withdraw] { identical(@holders, old @holders) }
+  claim every method except [offer, take_back_report, withdraw] {
+    identical(@holders, old @holders)
+  }
 
   // No approval overlooks a stop that's still to come, or counts on one that won't be made. This
   // isn't a claim on the state, because `load` would have to test that for every order ever given.
@@ -218,8 +219,8 @@ pub type Steward {
   // Only `set_cash_points` changes where a courier may be sent.
   claim every method except [set_cash_points] { @cash_points == old @cash_points }
 
-  // Only a report uses up a notice's id.
-  claim every method except [report] { identical(@notices, old @notices) }
+  // Only a report uses up a notice's id, and only taking it back frees one.
+  claim every method except [report, take_back_report] { identical(@notices, old @notices) }
 
   // A call that fails has changed nothing.
   claim every method {
@@ -735,8 +736,28 @@ export fn Steward.take_back_report(edit self, courier: Str, key: EntryKey) -> Bo
     @owes(id, order, paid) == (old self).owes(id, order, paid)
   }
 
-  if not @couriers.has(courier) { fail :unknown_courier }
-  fail :no_such_report
+  found = @couriers.get(courier) else fail :unknown_courier
+  amount = found.ledger.entries.get(key) else fail :no_such_report
+  if amount != 0 { fail :not_zero }
+
+  order = key.reference
+  is_withdrawn =
+    not key.kind.is_notice and @holders.get(order) == courier and not @canceled.has(order)
+
+  // Any other courier who paid for the order is owed only because this one has it.
+  if is_withdrawn and @couriers.any((id, other) => id != courier and other.has_paid_for(order)) {
+    fail :would_lose_debt
+  }
+
+  edit reporter = @couriers[courier]
+  reporter.ledger.forget(key)
+  if key.kind.is_notice { @notices.swap_remove(key) }
+  if is_withdrawn {
+    reporter.drop_order(order)
+    @holders.swap_remove(order)
+  }
+
+  is_withdrawn
 }
 
 // Cancels an order for good. It needn't have been offered yet.

@@ -653,6 +653,66 @@ test "a notice that's sent again doesn't undo its correction" {
   expect steward.standing("ana").cash == 50
 }
 
+fn Steward.take_back(edit self, report: Report) -> Bool {
+  @take_back_report(report.courier, EntryKey { kind: report.kind, reference: report.reference })
+}
+
+test "a report that's taken back leaves all as if it had never been made" {
+  var mistaken = fleet(50), exact = fleet(50)
+  mistake = by_ana(each(EntryKind.all), "x", 0)
+  _ = mistaken.report(mistake)
+  for id in ["c", "a", "b"] {
+    mistaken.lose(id, 10)
+    exact.lose(id, 10)
+  }
+
+  expect not mistaken.take_back(mistake)
+  expect mistaken.save() == exact.save()
+}
+
+test "taking back a report that's refused gives the first reason, and changes nothing" {
+  var steward = fleet(50)
+  expect steward.offer(order("a"), ana) == :approved
+  _ = steward.report(by_ana(:pickup, "a", 1))
+  _ = steward.report(by_ana(:handover, "a", 0))
+  _ = steward.report(by_ana(:deposit, "n", 0))
+  _ = steward.report(by_beto(:pickup, "a", 5))
+
+  // A debt that's been repaid is still on the list.
+  _ = steward.repay("r", Repayment { courier: "beto", amount: each(1, 5), way: :by_transfer })
+  before = steward
+  expect steward.take_back(Report {
+    ..by_ana(:deposit, "n", 0),
+    courier: "carla",
+  }) fails :unknown_courier
+
+  expect steward.take_back(by_beto(:deposit, "n", 0)) fails :no_such_report
+  expect steward.take_back(by_ana(:change, "n", 0)) fails :no_such_report
+  expect steward.take_back(by_ana(:pickup, "a", 0)) fails :not_zero
+  expect steward.take_back(by_ana(:handover, "a", 0)) fails :would_lose_debt
+  expect steward == before
+}
+
+test "taking back a notice, or another courier's stop, withdraws no order with its id" {
+  var steward = fleet(50)
+  expect steward.offer(order("a"), ana) == :approved
+  stray = each(by_ana(:deposit, "a", 0), by_ana(:change, "a", 0), by_beto(:pickup, "a", 0))
+  before = steward
+  _ = steward.report(stray)
+  expect not steward.take_back(stray)
+  expect steward == before
+}
+
+test "taking back a report that came before its offer withdraws the order, even off shift" {
+  var steward = fleet(50)
+  early = by_ana(each(:pickup, :handover), "a", 0)
+  _ = steward.report(early)
+  expect steward.offer(order("a"), ana) == :approved
+  steward.set_shift("ana", false)
+  expect steward.take_back(early)
+  expect steward.route("ana") == "" and steward.offer(order("a"), beto) == :approved
+}
+
 fn busy_fleet() -> Steward {
   var steward = fleet(100)
   steward.set_cash_points([bank(1)])

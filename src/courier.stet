@@ -127,6 +127,10 @@ pub fn Courier.has_started(self, order: Str) -> Bool {
     or @ledger.entries.has(EntryKey { kind: :handover, reference: order })
 }
 
+pub fn Courier.has_paid_for(self, order: Str) -> Bool {
+  @ledger.entries.get(pickup_of(order)) is some(paid) and paid > 0
+}
+
 // Money that a courier fronted for an order that was canceled, or that another courier has and has
 // started. The amount stays whole, however much of it is repaid.
 pub data Debt { order: Text, amount: Pesos, repaid: Pesos = 0 } where repaid <= amount

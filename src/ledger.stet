@@ -140,6 +140,16 @@ pub spec fn Ledger.has_forgotten(self, before: Ledger, key: EntryKey) -> Bool {
     and every figure: Figure { @all_counted(figure) == before.all_counted(figure) }
 }
 
+// Forgets an event whose amount is zero.
+pub fn Ledger.forget(edit self, key: EntryKey) {
+  proved require @entries.get(key) == 0
+  claim @has_forgotten(old self, key)
+
+  // `swap_remove` would move the last entry, and so change the order of the debts.
+  @entries.retain((other, _) => other != key)
+  if key.kind is :pickup { @repaid.swap_remove(key.reference) }
+}
+
 // What stands repaid for an order, in each way.
 pub fn Ledger.repaid_by_way(self, order: Str) -> Repaid { @repaid.get(order) else Repaid {} }
 
