@@ -57,6 +57,12 @@ func main() {
 	fmt.Println("notice-19 is corrected to $10000")
 	advise(fleet, "Ana")
 
+	// A notice of Beto's is reported for Ana. Dispatch takes it back, so that it can count for him.
+	must(fleet.ReportDeposit("Ana", "notice-18", 5_000))
+	must(fleet.CorrectDeposit("Ana", "notice-18", 5_000, 0))
+	check(fleet.TakeBackDeposit("Ana", "notice-18"))
+	fmt.Println("notice-18 is reported for Ana, and taken back")
+
 	// Finance transfers most of what Beto is owed. He keeps the rest from his cash, and deposits what's left.
 	must(fleet.Repay("Beto", "transfer-4", 105_000, steward.ByTransfer))
 	check(fleet.EndShift("Beto"))

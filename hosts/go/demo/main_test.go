@@ -18,6 +18,7 @@ func Example() {
 	// Ana: collect change, $100000 at Calle 82
 	// notice-19 is corrected to $10000
 	// Ana: carry on
+	// notice-18 is reported for Ana, and taken back
 	// Beto is repaid $105000 by transfer, and his shift ends
 	// Beto: deposit, $5000 at Calle 63
 	// Beto's statement for Saturday opens with $130000

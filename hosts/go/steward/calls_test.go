@@ -57,6 +57,14 @@ var calls = map[string]struct {
 	"CorrectHandover": {true, "courier id recorded amount", correctBy((*Steward).CorrectHandover)},
 	"CorrectDeposit":  {true, "courier id recorded amount", correctBy((*Steward).CorrectDeposit)},
 	"CorrectChange":   {true, "courier id recorded amount", correctBy((*Steward).CorrectChange)},
+	"TakeBackPickup": {true, "courier id", func(s *Steward, in inputs) error {
+		return errorOf(s.TakeBackPickup(in.courier, in.id))
+	}},
+	"TakeBackHandover": {true, "courier id", func(s *Steward, in inputs) error {
+		return errorOf(s.TakeBackHandover(in.courier, in.id))
+	}},
+	"TakeBackDeposit": {true, "courier id", func(s *Steward, in inputs) error { return s.TakeBackDeposit(in.courier, in.id) }},
+	"TakeBackChange":  {true, "courier id", func(s *Steward, in inputs) error { return s.TakeBackChange(in.courier, in.id) }},
 	"Repay": {true, "courier id amount", func(s *Steward, in inputs) error {
 		return errorOf(s.Repay(in.courier, in.id, in.amount, ByTransfer))
 	}},

@@ -158,6 +158,8 @@ var problems = [...]error{
 	C.steward_Problem_stops_left:           ErrStopsLeft,
 	C.steward_Problem_no_such_report:       ErrNoSuchReport,
 	C.steward_Problem_already_repaid:       ErrAlreadyRepaid,
+	C.steward_Problem_not_zero:             ErrNotZero,
+	C.steward_Problem_would_lose_debt:      ErrWouldLoseDebt,
 }
 
 func goProblem[Union any](union *Union) error { return problems[*member[C.steward_Problem](union)] }

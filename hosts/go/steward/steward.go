@@ -259,6 +259,45 @@ func (s *Steward) correct(kind C.steward_EntryKind, courier, reference string, r
 	return receipts[*member[C.steward_Receipt](&result.anon0)], nil
 }
 
+// TakeBackPickup undoes a pickup whose amount on record is zero, as if it was never reported. If the
+// courier has the order, and it isn't canceled, it's withdrawn from them, and has to be offered again.
+func (s *Steward) TakeBackPickup(courier, order string) (withdrawn bool, err error) {
+	return s.takeBackReport(C.steward_EntryKind_pickup, courier, order)
+}
+
+// TakeBackHandover undoes a handover whose amount on record is zero. It withdraws the order as
+// TakeBackPickup does.
+func (s *Steward) TakeBackHandover(courier, order string) (withdrawn bool, err error) {
+	return s.takeBackReport(C.steward_EntryKind_handover, courier, order)
+}
+
+// TakeBackDeposit undoes a deposit whose amount on record is zero, and frees its notice's id.
+func (s *Steward) TakeBackDeposit(courier, notice string) error {
+	_, err := s.takeBackReport(C.steward_EntryKind_deposit, courier, notice)
+	return err
+}
+
+// TakeBackChange undoes a collection of change whose amount on record is zero, and frees its notice's id.
+func (s *Steward) TakeBackChange(courier, notice string) error {
+	_, err := s.takeBackReport(C.steward_EntryKind_change, courier, notice)
+	return err
+}
+
+func (s *Steward) takeBackReport(kind C.steward_EntryKind, courier, reference string) (bool, error) {
+	var args arguments
+	var result C.steward_BoolOrProblem
+	id, key := args.str(courier), C.steward_EntryKey{kind: kind, reference: args.text(reference)}
+	if err := s.edit(&args, func() C.steward_TryStatus {
+		return C.steward_try_Steward_take_back_report(nil, s.handle, id, &key, &result)
+	}); err != nil {
+		return false, err
+	}
+	if result.kind != C.steward_BoolOrProblem_ok {
+		return false, goProblem(&result.anon0)
+	}
+	return bool(*member[C.bool](&result.anon0)), nil
+}
+
 // Cancel cancels an order for good. What any courier has paid for it, or is later reported to have
 // paid, is owed to them.
 func (s *Steward) Cancel(order string) error {

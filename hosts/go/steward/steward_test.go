@@ -425,6 +425,45 @@ func TestARepaymentThatRacesACorrectionIsNeverMoreThanTheDebt(t *testing.T) {
 	}
 }
 
+func TestTakingReportsBack(t *testing.T) {
+	s := fleet(t, 100_000)
+	before := must(s.Save())
+	must(s.Offer(Order{ID: "a"}, ana))
+	must(s.ReportPickup("ana", "a", 0))
+	must(s.ReportHandover("ana", "a", 0))
+	must(s.ReportDeposit("ana", "n", 0))
+	must(s.ReportChange("ana", "m", 5))
+
+	fails(t, s.TakeBackChange("ana", "m"), ErrNotZero)
+	must(s.CorrectChange("ana", "m", 5, 0))
+	fails(t, s.TakeBackChange("ana", "m"), nil)
+	fails(t, s.TakeBackDeposit("ana", "n"), nil)
+	equal(t, must(s.TakeBackPickup("ana", "a")), true)
+	fails(t, errorOf(s.TakeBackPickup("ana", "a")), ErrNoSuchReport)
+	equal(t, must(s.TakeBackHandover("ana", "a")), false)
+	equal(t, must(s.Save()), before)
+}
+
+func TestTakingBackAReportNeverLosesADebtThatItRaces(t *testing.T) {
+	for range 200 {
+		s := fleet(t, 100_000)
+		must(s.Offer(Order{ID: "c"}, beto))
+		must(s.ReportPickup("beto", "c", 0))
+		var seen []Debt
+		var refusal error
+		together(2, func(i int) {
+			if i == 0 {
+				must(s.ReportPickup("ana", "c", 40_000))
+				seen = must(s.Debts("ana"))
+			} else {
+				refusal = errorOf(s.TakeBackPickup("beto", "c"))
+			}
+		})
+		equal(t, refusal, map[bool]error{true: ErrWouldLoseDebt, false: nil}[seen != nil])
+		equal(t, must(s.Debts("ana")), seen)
+	}
+}
+
 func TestSaveAndLoad(t *testing.T) {
 	s := fleet(t, 80_000)
 	must(s.Offer(Order{ID: "a", Purchase: 30_000}, ana))

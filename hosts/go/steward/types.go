@@ -197,6 +197,8 @@ var (
 	ErrStopsLeft         = errors.New("steward: the courier has stops left")
 	ErrNoSuchReport      = errors.New("steward: the courier has no such report")
 	ErrAlreadyRepaid     = errors.New("steward: more than that has been repaid for the order")
+	ErrNotZero           = errors.New("steward: the report's amount on record isn't zero")
+	ErrWouldLoseDebt     = errors.New("steward: withdrawing the order would take a debt off another courier's list")
 	ErrClosed            = errors.New("steward: closed")
 )
 
