@@ -43,6 +43,8 @@ pub type Problem =
   | not_zero
   // Taking a report back would withdraw its order, and so take a debt off another courier's list.
   | would_lose_debt
+  // It's more than stands repaid from cash for that order.
+  | more_than_repaid
 
 pub type Verdict =
   | approved
@@ -76,6 +78,9 @@ pub data Correction {
 
 // Money that dispatch means to pay a courier, against what they're owed.
 pub data Repayment { courier: Text, amount: Pesos, way: Way } where amount > 0
+
+// Money that was repaid from a courier's cash for an order, and that finance takes back.
+pub data Reversal { courier: Text, order: Text, amount: Pesos } where amount > 0
 
 pub type Receipt =
   | counted
@@ -901,6 +906,14 @@ export fn Steward.repay(edit self, id: Str, repayment: Repayment) -> Receipt fai
   courier.repay(debts, repayment.amount, repayment.way)
   @repayments[id] = repayment
   :counted
+}
+
+// Takes back what was repaid from a courier's cash for an order. It's owed again, and is added to
+// their cash, even past their limit.
+export fn Steward.take_back_repayment(edit self, id: Str, reversal: Reversal) -> Receipt
+    fails Problem {
+  if not @couriers.has(reversal.courier) { fail :unknown_courier }
+  fail :more_than_repaid
 }
 
 // Repays what a courier's cash covers of their debts, and returns a statement of everything since

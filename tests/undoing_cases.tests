@@ -1,10 +1,12 @@
 // The owner's worked cases on undoing mistakes, with their own amounts.
 
-import /steward { Steward }
+import /steward { Repayment, Reversal, Steward }
 import /src/courier { Debt }
 import /src/ledger { EntryKey, EntryKind }
 import /src/route { Breach }
 import /src/samples { order }
+import /src/money { Pesos }
+import /src/statements { Statement }
 import ./worked_cases { ana, beto, correction, fleet, report }
 
 const b = order("b", purchase: 90_000)
@@ -76,4 +78,67 @@ test "a report that another courier's debt rests on stays until its order is can
   steward.cancel("c")
   expect not steward.take_back_report("beto", key(:pickup, "c"))
   expect steward.debts("ana") == debts and steward.offer(c, ana) == :canceled
+}
+
+const first_day = Statement {
+  name: "2027-01-09",
+  opening_cash: 100_000,
+  pickups: 40_000,
+  repaid_from_cash: 40_000,
+  closing_cash: 20_000,
+}
+
+fn c_repaid_by_settling() -> Steward {
+  var steward = fleet()
+  expect steward.offer(c, ana) == :approved
+  expect report(edit steward, "ana", :pickup, "c", 40_000) == :counted
+  steward.cancel("c")
+  steward.set_shift("ana", false)
+  expect steward.settle("ana", "2027-01-09") == first_day
+  steward
+}
+
+fn for_c(amount: Pesos) -> Reversal { Reversal { courier: "ana", order: "c", amount } }
+
+test "a mistyped pickup that settling repaid is corrected once the repayment is taken back" {
+  var steward = c_repaid_by_settling()
+  expect steward.take_back_repayment("t1", for_c(36_000)) == :counted
+  expect steward.standing("ana").cash == 56_000
+
+  steward = Steward.load(steward.save())
+  expect steward.take_back_repayment("t1", for_c(36_000)) == :repeated
+  expect steward.take_back_repayment("t1", for_c(4_000)) fails :conflict
+  expect steward.take_back_repayment("t2", for_c(4_001)) fails :more_than_repaid
+  expect steward.correct(correction(:pickup, "c", 40_000, 4_000)) == :counted
+  expect steward.debts("ana") == [Debt { order: "c", amount: 4_000, repaid: 4_000 }]
+  second_day = Statement {
+    name: "2027-01-10",
+    opening_cash: 20_000,
+    pickups: -36_000,
+    repaid_from_cash: -36_000,
+    closing_cash: 92_000,
+  }
+
+  expect steward.settle("ana", "2027-01-10") == second_day
+  expect steward.statements("ana") == [first_day, second_day]
+}
+
+test "a repayment from cash that was already banked is taken back, and made by transfer" {
+  var steward = c_repaid_by_settling()
+  expect report(edit steward, "ana", :deposit, "n1", 60_000) == :counted
+  expect steward.standing("ana").cash == -40_000
+  expect steward.take_back_repayment("t1", for_c(40_000)) == :counted
+  expect steward.standing("ana").cash == 0
+
+  transfer = Repayment { courier: "ana", amount: 40_000, way: :by_transfer }
+  expect steward.repay("t1", transfer) == :counted
+  expect steward.take_back_repayment("t2", for_c(1)) fails :more_than_repaid
+  expect steward.settle("ana", "2027-01-10") == Statement {
+    name: "2027-01-10",
+    opening_cash: 20_000,
+    deposits: 60_000,
+    repaid_from_cash: -40_000,
+    transfers: 40_000,
+    closing_cash: 0,
+  }
 }
