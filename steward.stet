@@ -108,6 +108,8 @@ pub type Steward {
   cash_points: List<CashPoint>,
   // Each repayment that was counted, by its id.
   repayments: Map<Text, Repayment> = Map(),
+  // Each time that a repayment was taken back, by its own id.
+  reversals: Map<Text, Reversal> = Map(),
 }
   // No notice is in two couriers' cash.
   claim every id, courier in @couriers {
@@ -165,6 +167,16 @@ pub type Steward {
     }
   }
 
+  // A transfer is final.
+  claim every method {
+    every id, before in old @couriers {
+      @couriers.get(id) is some(after) and every order: Text {
+        after.ledger.repaid_by_way(order).by_transfer
+          >= before.ledger.repaid_by_way(order).by_transfer
+      }
+    }
+  }
+
   // Only settling adds a statement, and none is ever changed.
   claim every method except [settle] {
     every id, before in old @couriers {
@@ -174,6 +186,9 @@ pub type Steward {
 
   // Only `repay` uses up a repayment's id.
   claim every method except [repay] { identical(@repayments, old @repayments) }
+
+  // Only `take_back_repayment` uses up a reversal's id.
+  claim every method except [take_back_repayment] { identical(@reversals, old @reversals) }
 
   // No other call touches a courier's cash, or what it's made of.
   claim every method except [report, correct, take_back_report, repay, settle] {
@@ -287,7 +302,7 @@ spec fn Steward.changed_only(self, courier: Str, before: Steward) -> Bool {
 export fn Steward.new() -> Steward {
   claim result.couriers.is_empty() and result.holders.is_empty() and result.notices.is_empty()
   claim result.canceled.is_empty() and result.cash_points.is_empty()
-  claim result.repayments.is_empty()
+  claim result.repayments.is_empty() and result.reversals.is_empty()
   claim result.has_true_routes() and result.repays_only_debts()
 
   Steward { couriers: Map(), holders: Map(), notices: Map(), canceled: Set(), cash_points: [] }
@@ -912,6 +927,44 @@ export fn Steward.repay(edit self, id: Str, repayment: Repayment) -> Receipt fai
 // their cash, even past their limit.
 export fn Steward.take_back_repayment(edit self, id: Str, reversal: Reversal) -> Receipt
     fails Problem {
+  // It's counted unless there's a reason not to, and the reason that's given is the first.
+  claim if (old @couriers).get(reversal.courier) is some(before) {
+    if (old @reversals).get(id) is some(earlier) {
+      if earlier == reversal { succeeds and result is :repeated } else { fails :conflict }
+    } else if reversal.amount > (before.ledger.repaid.get(reversal.order)?.from_cash else 0) {
+      fails :more_than_repaid
+    } else if before.ledger.cash + reversal.amount > max_balance {
+      fails :balance_out_of_range
+    } else {
+      succeeds and result is :counted
+    }
+  } else {
+    fails :unknown_courier
+  }
+
+  // It counts once, and moves just that much from what was repaid for the order to their cash.
+  claim if fails or result is :repeated {
+    identical(self, old self)
+  } else {
+    (old @couriers).get(reversal.courier) is some(before)
+      and @couriers.get(reversal.courier) is some(after)
+      and after.ledger.has_taken_back(before.ledger, reversal.order, reversal.amount)
+  }
+
+  // The courier isn't left with more to hand in and nothing to show for it: it's a debt of theirs.
+  claim if succeeds and result is :counted and (old self).repays_only_debts() {
+    @counted(reversal.courier, EntryKey { kind: :pickup, reference: reversal.order }) is some(paid)
+      and @owes(reversal.courier, reversal.order, paid)
+      and paid - @couriers[reversal.courier].ledger.repaid_for(reversal.order) >= reversal.amount
+  }
+
+  claim if succeeds { @reversals.get(id) == reversal }
+  claim every other: Text {
+    other == id or @reversals.get(other) == (old @reversals).get(other)
+  }
+
+  claim @changed_only(reversal.courier, old self)
+
   if not @couriers.has(reversal.courier) { fail :unknown_courier }
   fail :more_than_repaid
 }

@@ -196,6 +196,15 @@ pub fn Ledger.repay(edit self, order: Str, amount: Pesos, way: Way) {
   }
 }
 
+// Whether this is an earlier ledger with just that much less repaid from cash, all for one order.
+pub spec fn Ledger.has_taken_back(self, before: Ledger, order: Str, amount: Int) -> Bool {
+  @has_repaid_since(before, -amount, :from_cash)
+    and @repaid_for(order) == before.repaid_for(order) - amount
+    and every other: Text {
+      other == order or @repaid.get(other) == before.repaid.get(other)
+    }
+}
+
 spec fn Ledger.all_reported(self, kind: EntryKind) -> Int {
   @entries.entry_list().sum(entry => if entry.key.kind == kind { entry.value } else { 0 })
 }

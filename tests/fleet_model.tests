@@ -1,7 +1,7 @@
 // Compares the steward with a plain model, which keeps lists of what happened and adds them up
 // afresh for each question.
 
-import /steward { Candidate, Correction, Repayment, Report, Steward }
+import /steward { Candidate, Correction, Repayment, Report, Reversal, Steward }
 import /src/ledger { EntryKey, EntryKind, Way }
 import /src/money { Pesos }
 import /src/orders { Placement }
@@ -46,6 +46,9 @@ data Amendment { event: Event, right: Amount }
 
 data Request { who: Who, id: Id, amount: Payout, way: Way }
 
+// Takes back what was repaid from cash for an order.
+data Recall { who: Who, id: Id, order: Id, amount: Payout }
+
 type Step =
   | offer(Proposal)
   | report(Event)
@@ -60,13 +63,20 @@ type Step =
   | set_terms(Who, Grade)
   | set_shift(Who, Bool)
   | repay(Request)
+  | take_back_repayment(Recall)
+  // Takes back one of the latest pesos that were repaid, however that was done.
+  | recall_recent(Position, Id)
   | settle(Who, Id)
   | restart
 
 data Visit { who: Who, kind: EntryKind, id: Id, gain: Int, change: Int }
 
-// One peso that was repaid, and the order that it went to.
-data Coin { who: Who, order: Id, way: Way }
+// One peso that was repaid, and the order that it went to. It's worth -1 if it was taken back.
+data Coin { who: Who, order: Id, way: Way, worth: Int = 1 }
+
+fn worth(coins: [Coin], way: Way) -> Int {
+  coins.filter(coin => coin.way == way).sum(coin => coin.worth)
+}
 
 // What a correction added to an event that was on a statement already.
 data Difference { who: Who, kind: EntryKind, amount: Int }
@@ -86,6 +96,7 @@ type Model {
   grades: List<(Who, Grade)> = [],
   off_shift: List<Who> = [],
   requests: List<Request> = [],
+  recalls: List<Recall> = [],
   coins: List<Coin> = [],
   closings: List<Closing> = [],
   // Those that are waiting for their courier's next statement.
@@ -100,7 +111,7 @@ fn Model.cash(self, who: Who) -> Int {
   theirs = @events.filter(event => event.who == who)
   taken_in = theirs.filter(event => event.kind is :handover | :change).sum(event => event.amount)
   paid_out = theirs.filter(event => event.kind is :pickup | :deposit).sum(event => event.amount)
-  kept = @coins.count(coin => coin.who == who and coin.way is :from_cash)
+  kept = worth(@coins.filter(coin => coin.who == who), :from_cash)
   opening_cash + taken_in - paid_out - kept
 }
 
@@ -285,7 +296,7 @@ fn Model.debts(self, who: Who) -> List<(Id, Int, Int)> {
 }
 
 fn Model.repaid(self, who: Who, id: Id) -> Int {
-  @coins.count(coin => coin.who == who and coin.order == id)
+  @coins.filter(coin => coin.who == who and coin.order == id).sum(coin => coin.worth)
 }
 
 fn Model.owed(self, who: Who) -> Int { @debts(who).sum(((_, amount, repaid)) => amount - repaid) }
@@ -315,6 +326,20 @@ fn Model.repay(edit self, request: Request) -> Text {
   "counted"
 }
 
+fn Model.take_back_repayment(edit self, recall: Recall) -> Text {
+  if @recalls.has(recall) { return "repeated" }
+  if @recalls.any(seen => seen.id == recall.id) { return "conflict" }
+  coins = @coins.filter(coin => coin.who == recall.who and coin.order == recall.order)
+  if recall.amount > worth(coins, :from_cash) { return "more_than_repaid" }
+
+  @recalls.push(recall)
+  for _ in 0..recall.amount {
+    @coins.push(Coin { who: recall.who, order: recall.order, way: :from_cash, worth: -1 })
+  }
+
+  "counted"
+}
+
 fn Model.statements(self, who: Who) -> List<Statement> {
   @closings.filter(closing => closing.who == who).map(closing => closing.statement)
 }
@@ -339,8 +364,8 @@ fn Model.settle(edit self, who: Who, name: Id) -> Text {
     change: total(events, differences, :change),
     pickups: total(events, differences, :pickup),
     deposits: total(events, differences, :deposit),
-    repaid_from_cash: coins.count(coin => coin.way is :from_cash),
-    transfers: coins.count(coin => coin.way is :by_transfer),
+    repaid_from_cash: worth(coins, :from_cash),
+    transfers: worth(coins, :by_transfer),
     closing_cash: @cash(who),
     still_owed: @owed(who),
   }
@@ -423,6 +448,12 @@ fn repay(edit real: Steward, request: Request) -> Text {
   receipt.name
 }
 
+fn take_back_repayment(edit real: Steward, recall: Recall) -> Text {
+  reversal = Reversal { courier: recall.who.name, order: recall.order.name, amount: recall.amount }
+  receipt = real.take_back_repayment(recall.id.name, reversal) catch problem { return problem.name }
+  receipt.name
+}
+
 fn settle(edit real: Steward, who: Who, name: Id) -> Text {
   statement = real.settle(who.name, name.name) catch problem { return problem.name }
   "{statement}"
@@ -475,6 +506,14 @@ fn compare(steps: [Step]) {
       }
       :withdraw(who, id) => expect withdraw(edit real, who, id) == model.withdraw(who, id)
       :repay(request) => expect repay(edit real, request) == model.repay(request)
+      :take_back_repayment(recall) => {
+        expect take_back_repayment(edit real, recall) == model.take_back_repayment(recall)
+      }
+      :recall_recent(back, id) => {
+        coin = model.coins.reversed().get(back) else continue
+        recall = Recall { who: coin.who, id, order: coin.order, amount: 1 }
+        expect take_back_repayment(edit real, recall) == model.take_back_repayment(recall)
+      }
       :settle(who, name) => expect settle(edit real, who, name) == model.settle(who, name)
       :set_terms(who, grade) => {
         real.set_terms(who.name, grade.terms())
@@ -583,4 +622,22 @@ test "the steward agrees with the model when started orders are undone" (steps: 
   ]
 
   compare(start + steps)
+}
+
+// Ana has been repaid one debt by settling, and another in both ways.
+test "the steward agrees with the model when repayments are taken back" (steps: List<Step>) {
+  start: List<Step> = [
+    :report(Event { who: :ana, kind: :change, id: :a, amount: 6 }),
+    :report(Event { who: :ana, kind: :pickup, id: :a, amount: 4 }),
+    :report(Event { who: :ana, kind: :pickup, id: :b, amount: 1 }),
+    :cancel(:a),
+    :cancel(:b),
+    :repay(Request { who: :ana, id: :a, amount: 1, way: :by_transfer }),
+    :repay(Request { who: :ana, id: :b, amount: 2, way: :from_cash }),
+    :set_shift(:ana, false),
+    :settle(:ana, :a),
+  ]
+
+  end: List<Step> = [:set_shift(:ana, false), :settle(:ana, :d)]
+  compare(start + steps + end)
 }
