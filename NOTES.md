@@ -1,20 +1,13 @@
 # Notes
 
 ## Open questions about the spec
-- **A pickup that was repaid for more than its right amount.** If 40,000 was reported and repaid, and
-  the right amount is 4,000, the correction would leave the courier repaid more than they're owed,
-  which breaks rule 8. So it's refused, though the ticket on corrections lists no such refusal. It can
-  be corrected down to what was repaid, and no further. Going lower would need a way to take a
-  repayment back. Should there be one?
-- **A debt that's corrected to zero.** Nothing was paid, so it isn't listed, like any pickup of zero.
-  If it's corrected upward again, it's back in its old place. Listing it for 0 instead would need a
-  history of corrections. Is leaving it out right?
+None.
 
 ## Rules that must always hold
 1. An order is approved only if my cash stays between zero and my limit at every stop that I have left.
    Its stops go just where dispatch named, whatever was reported since dispatch looked.
 2. The cash that I'm said to carry is what I started with, plus what I took in, less what I paid out
-   and what I was repaid from it, to the peso.
+   and what stands repaid from it, to the peso.
 3. A deposit notice that's sent twice counts once, unless it was taken back in between.
 4. If I paid for an order that's canceled, or that another courier was given and has started, I'm owed
    that money, once, whichever was reported first. No later call takes what I paid off my list, which
@@ -33,6 +26,7 @@
     moves it once.
 12. A correction changes no other report, and nobody else's cash.
 13. Taking a report back moves nobody's cash, and loses nobody a debt.
+14. Taking a repayment back raises my cash and what I'm still owed by exactly that amount, once.
 
 ## Other rules
 - The limit applies as a courier leaves each stop, so one who is over it now may take a purchase that
@@ -100,12 +94,13 @@
   1. It's refused if the courier is unknown, or has no such report.
   2. It's a repeat if the report has the right amount already.
   3. It's a conflict if the amount on record isn't the one named.
-  4. It's refused if it would take a pickup below what has been repaid for that order, or the cash
+  4. It's refused if it would take a pickup below what stands repaid for that order, or the cash
      past the 10^18 pesos that can be counted.
   5. It counts, on or off shift, even if it takes the cash over the limit or below zero.
 - Cash, approvals, advice and debts then go by the right amount, and a debt keeps its place. Routes
   don't change. A report that's corrected to zero has still been made, so its order is still started,
   and its notice's id is still used, until it's taken back.
+- A debt that's corrected to zero isn't listed. If it's corrected upward again, it's back in its old place.
 - A report that's on no statement yet shows on the next with its right amount. Otherwise the difference
   goes into the same total on the next, which may take that total below zero.
 - Corrections have no ids or history. So a report that's sent again with its mistyped amount is a
@@ -132,6 +127,16 @@
   the limit doesn't matter.
 - It pays the debts that are listed at that moment, in their order, the last perhaps in part, and never
   moves to another debt afterward.
+
+### Taking a repayment back
+- Finance names an id, a courier, an order and an amount above zero, on or off shift. It covers what was
+  repaid from cash, by settling or otherwise. Transfers are final.
+- Its ids are unique in the fleet, and separate from repayments'. A repeat changes nothing and says so,
+  and one with another courier, order or amount is a conflict. A refusal leaves the id unused.
+- A new one is refused if it's more than now stands repaid from cash for that order, or would take the
+  cash past 10^18 pesos. Otherwise that much is owed again, and is added to their cash, even past their limit.
+- It lowers the next statement's repayments from cash, perhaps below zero. The original repayment's id
+  stays used.
 
 ### Shifts
 - Couriers are enrolled on shift. Ending or starting a shift twice changes nothing.

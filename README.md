@@ -47,6 +47,7 @@ fmt.Println(statement.RepaidFromCash, statement.StillOwed) // 60000 10000
 | Undo a report against the wrong order or courier | Correct it to zero, and then `TakeBackPickup`, `TakeBackHandover`, `TakeBackDeposit` or `TakeBackChange`. The first two say whether the order was withdrawn, for you to `Offer` again. A refusal is `ErrNoSuchReport`, `ErrNotZero` or `ErrWouldLoseDebt`. |
 | Ask about a courier | `Advise` after each change to their cash, route, terms, shift or debts, `Standing`, `Debts` |
 | Pay what they're owed | `Repay`, before the money moves. A refusal is `ErrMoreThanOwed` or `ErrNeedsCash`. |
+| Undo a repayment from cash | `TakeBackRepayment`, with a new id, the order and the amount. A refusal is `ErrMoreThanRepaid`. |
 | Close their day | `EndShift`, `Advise`, `Settle`, and later `StartShift`. `Statements` lists what was settled. |
 | Survive a restart | `Save`, `Load` |
 
@@ -55,7 +56,8 @@ Any number of goroutines may share a Steward. To put an order in the middle of a
 left the route since you read it, the outcome is `RouteChanged`, so read it again.
 
 It writes nothing to disk, so the service has to store a snapshot, and after a restart make the calls
-since then again, in the same order. A build from before shifts can't load this one's snapshots.
+since then again, in the same order. A build from before `TakeBackRepayment` can't load this one's
+snapshots.
 
 A simulated city of 10,000 couriers, 2,000 cash points and a million orders took 37 s on one core,
 with all its calls. Its snapshot was 72 MB, and took 0.4 s to save and 0.7 s to load. `Repay`, `Settle`
@@ -69,8 +71,8 @@ a courier starts with 100,000 of the company's cash, and pays 40,000 for an orde
 now have 60,000 to account for, and are owed 40,000 as well. Once that's repaid from their cash, they
 hand in 20,000. One who paid with their own money may be sent to collect that much, and is still owed it.
 
-Check a pickup's amount before repaying it or settling, which repays too. A repayment can't be taken
-back, so the pickup can't then be corrected to less than was repaid.
+**Check a pickup's amount before a transfer.** A transfer can't be taken back, so the pickup can't then
+be corrected to less than was transferred.
 
 ## What's proved
 A stop is *safe* if the courier can pay there, and leaves with between zero and their limit. A route

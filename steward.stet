@@ -23,8 +23,8 @@ pub type Problem =
   | already_enrolled
   // The placement puts the handover before the pickup.
   | bad_placement
-  // The same event or repayment was counted before, with another amount, courier or way. For a
-  // correction, the amount on record isn't the one that it names.
+  // The same event or repayment was counted before, with another amount, courier, way or order.
+  // For a correction, the amount on record isn't the one that it names.
   | conflict
   | balance_out_of_range
   | not_theirs
@@ -37,7 +37,7 @@ pub type Problem =
   | on_shift
   | stops_left
   | no_such_report
-  // A correction would take a pickup below what has been repaid for its order.
+  // A correction would take a pickup below what stands repaid for its order.
   | already_repaid
   // A report has to be corrected to zero before it's taken back.
   | not_zero
@@ -158,8 +158,8 @@ pub type Steward {
     if (old self).repays_only_debts() { @repays_only_debts() }
   }
 
-  // What has been repaid for an order stays with it.
-  claim every method {
+  // What has been repaid for an order stays with it, unless it's taken back.
+  claim every method except [take_back_repayment] {
     every id, before in old @couriers {
       @couriers.get(id) is some(after) and every order: Text {
         after.ledger.repaid_for(order) >= before.ledger.repaid_for(order)
@@ -170,10 +170,7 @@ pub type Steward {
   // A transfer is final.
   claim every method {
     every id, before in old @couriers {
-      @couriers.get(id) is some(after) and every order: Text {
-        after.ledger.repaid_by_way(order).by_transfer
-          >= before.ledger.repaid_by_way(order).by_transfer
-      }
+      @couriers.get(id) is some(after) and after.ledger.keeps_transfers(before.ledger)
     }
   }
 
@@ -191,7 +188,14 @@ pub type Steward {
   claim every method except [take_back_repayment] { identical(@reversals, old @reversals) }
 
   // No other call touches a courier's cash, or what it's made of.
-  claim every method except [report, correct, take_back_report, repay, settle] {
+  claim every method except [
+    report,
+    correct,
+    take_back_report,
+    repay,
+    take_back_repayment,
+    settle,
+  ] {
     every id, before in old @couriers {
       @couriers.get(id) is some(after) and identical(after.ledger, before.ledger)
     }
@@ -685,7 +689,7 @@ export fn Steward.correct(edit self, correction: Correction) -> Receipt fails Pr
   if amount == right { return :repeated }
   if amount != recorded { fail :conflict }
 
-  // A repayment can't be taken back, and nobody may be repaid more than they're owed.
+  // Nobody may be repaid more than they're owed, so the repayment has to be taken back first.
   if kind is :pickup and right < found.ledger.repaid_for(reference) { fail :already_repaid }
   if not found.ledger.correct(event, right) { fail :balance_out_of_range }
   :counted
@@ -965,8 +969,17 @@ export fn Steward.take_back_repayment(edit self, id: Str, reversal: Reversal) ->
 
   claim @changed_only(reversal.courier, old self)
 
-  if not @couriers.has(reversal.courier) { fail :unknown_courier }
-  fail :more_than_repaid
+  Reversal { courier, order, amount } = reversal
+  edit found = @couriers.get(courier) else fail :unknown_courier
+  if @reversals.get(id) is some(earlier) {
+    if earlier != reversal { fail :conflict }
+    return :repeated
+  }
+
+  if amount > found.ledger.repaid_by_way(order).from_cash { fail :more_than_repaid }
+  if not found.ledger.take_back(order, amount) { fail :balance_out_of_range }
+  @reversals[id] = reversal
+  :counted
 }
 
 // Repays what a courier's cash covers of their debts, and returns a statement of everything since

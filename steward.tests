@@ -713,6 +713,58 @@ test "taking back a report that came before its offer withdraws the order, even 
   expect steward.route("ana") == "" and steward.offer(order("a"), beto) == :approved
 }
 
+fn from_ana(order: Str, amount: Pesos) -> Reversal { Reversal { courier: "ana", order, amount } }
+
+test "only what stands repaid from cash for that order is taken back, even past the limit" {
+  var steward = fleet(260)
+  for id in ["a", "b"] { steward.lose(id, 20) }
+  expect steward.repay("r", to_ana(5, :by_transfer)) == :counted
+  expect steward.repay("s", to_ana(25, :from_cash)) == :counted
+  expect steward.take_back_repayment("t", from_ana(each("a", "b", "c"), 16)) fails :more_than_repaid
+  expect steward.take_back_repayment("t", from_ana("a", 15)) == :counted
+  expect steward.standing("ana").cash == 210
+  expect steward.debts("ana").map(debt => Int(debt.repaid)) == [5, 10]
+  expect steward.correct(amend(:pickup, "a", 20, 4)) fails :already_repaid
+}
+
+test "a reversal's id is used once, and its repayment's id stays used" {
+  var steward = fleet(100)
+  steward.lose("a", 30)
+  expect steward.repay("r", to_ana(30, :from_cash)) == :counted
+  reversal = from_ana("a", 10)
+  expect steward.take_back_repayment("r", reversal) == :counted
+
+  before = steward
+  expect steward.repay("r", to_ana(30, :from_cash)) == :repeated
+  expect steward.take_back_repayment("r", reversal) == :repeated
+  other = each(from_ana("a", 21), from_ana("b", 10), Reversal { ..reversal, courier: "beto" })
+  expect steward.take_back_repayment("r", other) fails :conflict
+  expect steward.take_back_repayment("r", Reversal {
+    ..reversal,
+    courier: "carla",
+  }) fails :unknown_courier
+
+  expect steward == before
+}
+
+test "a pickup that was repaid can be undone altogether, and the snapshot still loads" {
+  var steward = going_home(30, 30)
+  _ = steward.settle("ana", "2027-01-09")
+  expect steward.take_back_repayment("t", from_ana("lost", 30)) == :counted
+  expect steward.correct(amend(:pickup, "lost", 30, 0)) == :counted
+  expect not steward.take_back(by_ana(:pickup, "lost", 0))
+
+  steward = Steward.load(steward.save())
+  expect steward.take_back_repayment("t", from_ana("lost", 30)) == :repeated
+  expect steward.settle("ana", "2027-01-10") == Statement {
+    name: "2027-01-10",
+    opening_cash: 0,
+    pickups: -30,
+    repaid_from_cash: -30,
+    closing_cash: 60,
+  }
+}
+
 fn busy_fleet() -> Steward {
   var steward = fleet(100)
   steward.set_cash_points([bank(1)])

@@ -206,6 +206,7 @@ pub fn Courier.repay(edit self, debts: [Debt], amount: Balance, way: Way) {
   claim @ledger.has_repaid_since(old @ledger, amount, way)
   claim @has_paid_in_order(old self, debts, amount)
   claim every order: Text { @ledger.repaid_for(order) >= (old @ledger).repaid_for(order) }
+  claim @ledger.keeps_transfers(old @ledger)
   claim identical(self, Courier { ..old self, ledger: @ledger })
   claim @ledger.statements == old @ledger.statements
 
@@ -216,6 +217,7 @@ pub fn Courier.repay(edit self, debts: [Debt], amount: Balance, way: Way) {
     invariant @has_paid_in_order(old self, debts[..at], amount)
     invariant every i in at..debts.size { @ledger.repaid_for(debts[i].order) == debts[i].repaid }
     invariant every order: Text { @ledger.repaid_for(order) >= (old @ledger).repaid_for(order) }
+    invariant @ledger.keeps_transfers(old @ledger)
     invariant @ledger.statements == old @ledger.statements
 
     part = min(left, debt.amount - debt.repaid)

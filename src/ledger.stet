@@ -147,6 +147,8 @@ pub fn Ledger.forget(edit self, key: EntryKey) {
 
   // `swap_remove` would move the last entry, and so change the order of the debts.
   @entries.retain((other, _) => other != key)
+
+  // If its repayments were all taken back, the order is still there, with zeros.
   if key.kind is :pickup { @repaid.swap_remove(key.reference) }
 }
 
@@ -176,12 +178,19 @@ pub spec fn Ledger.has_repaid_since(self, before: Ledger, amount: Int, way: Way)
     and identical(@entries, before.entries)
 }
 
+// Whether all that an earlier ledger had repaid by transfer is still there, for the same orders.
+pub spec fn Ledger.keeps_transfers(self, before: Ledger) -> Bool {
+  every order: Text {
+    @repaid_by_way(order).by_transfer >= before.repaid_by_way(order).by_transfer
+  }
+}
+
 pub fn Ledger.repay(edit self, order: Str, amount: Pesos, way: Way) {
   proved require @entries.get(pickup_of(order)) is some(paid)
     and @repaid_for(order) + amount <= paid
   proved require way is :by_transfer or amount <= @cash
   claim @has_repaid_since(old self, amount, way) and @statements == old @statements
-  claim @repaid_for(order) == (old self).repaid_for(order) + amount
+  claim @repaid_for(order) == (old self).repaid_for(order) + amount and @keeps_transfers(old self)
   claim every other: Text {
     other == order or @repaid.get(other) == (old @repaid).get(other)
   }
@@ -203,6 +212,18 @@ pub spec fn Ledger.has_taken_back(self, before: Ledger, order: Str, amount: Int)
     and every other: Text {
       other == order or @repaid.get(other) == before.repaid.get(other)
     }
+}
+
+// Puts back in the cash what was repaid from it for an order. Returns false, and changes nothing,
+// if the cash would be too large to count.
+pub fn Ledger.take_back(edit self, order: Str, amount: Pesos) -> Bool {
+  proved require 0 < amount <= @repaid_by_way(order).from_cash
+  claim result == (old @cash + amount <= max_balance)
+  claim if result { @has_taken_back(old self, order, amount) } else { identical(self, old self) }
+
+  @cash = Balance.of(@cash + amount) else return false
+  @repaid[order].from_cash -= amount
+  true
 }
 
 spec fn Ledger.all_reported(self, kind: EntryKind) -> Int {

@@ -3,7 +3,7 @@
 //
 // Never rewrite a file in snapshots/. If the format has to change, add the next file beside it.
 
-import /steward { Candidate, Repayment, Report, Standing, Steward }
+import /steward { Candidate, Repayment, Report, Reversal, Standing, Steward }
 import /src/courier { Debt }
 import /src/errands { CashPoint }
 import /src/ledger { EntryKind }
@@ -83,6 +83,14 @@ fn state_in(generation: Size) -> Steward {
     _ = steward.settle("elena", "sábado")
     _ = steward.report(event(:deposit, "elena", "n-3", 1_000))
     _ = steward.settle("elena", "domingo")
+  }
+
+  if generation >= 4 {
+    _ = steward.take_back_repayment("r-1", Reversal {
+      courier: "elena",
+      order: "early",
+      amount: 500,
+    })
   }
 
   steward

@@ -68,6 +68,9 @@ var calls = map[string]struct {
 	"Repay": {true, "courier id amount", func(s *Steward, in inputs) error {
 		return errorOf(s.Repay(in.courier, in.id, in.amount, ByTransfer))
 	}},
+	"TakeBackRepayment": {true, "courier id amount", func(s *Steward, in inputs) error {
+		return errorOf(s.TakeBackRepayment(in.courier, in.id, "early", in.amount))
+	}},
 	"Settle":     {true, "courier id", func(s *Steward, in inputs) error { return errorOf(s.Settle(in.courier, in.id)) }},
 	"Statements": {false, "courier", func(s *Steward, in inputs) error { return errorOf(s.Statements(in.courier)) }},
 	"Rank": {false, "courier id place amount", func(s *Steward, in inputs) error {

@@ -102,6 +102,11 @@ func (a *arguments) repayment(courier string, amount Pesos, way Way) *C.steward_
 	return &C.steward_Repayment{courier: a.text(courier), amount: a.pesos(amount), way: C.steward_Way(cWay)}
 }
 
+func (a *arguments) reversal(courier, order string, amount Pesos) *C.steward_Reversal {
+	a.require(amount > 0, "what's taken back must be above zero", amount)
+	return &C.steward_Reversal{courier: a.text(courier), order: a.text(order), amount: a.pesos(amount)}
+}
+
 func (a *arguments) cashPoint(p CashPoint) C.steward_CashPoint {
 	return C.steward_CashPoint{
 		id: a.text(p.ID), place: a.place(p.Place),
@@ -160,6 +165,7 @@ var problems = [...]error{
 	C.steward_Problem_already_repaid:       ErrAlreadyRepaid,
 	C.steward_Problem_not_zero:             ErrNotZero,
 	C.steward_Problem_would_lose_debt:      ErrWouldLoseDebt,
+	C.steward_Problem_more_than_repaid:     ErrMoreThanRepaid,
 }
 
 func goProblem[Union any](union *Union) error { return problems[*member[C.steward_Problem](union)] }

@@ -61,6 +61,7 @@ func evening(t *testing.T) *Steward {
 	must(s.Settle("elena", "sábado"))
 	must(s.ReportDeposit("elena", "n-3", 1_000))
 	must(s.Settle("elena", "domingo"))
+	must(s.TakeBackRepayment("elena", "r-1", "early", 500))
 	return s
 }
 
@@ -244,6 +245,10 @@ func TestTheLibraryKeepsItsOwnCopyOfEachId(t *testing.T) {
 		must(s.Repay(lend("carla"), lend("r"), 1, ByTransfer))
 		fails(t, s.EndShift("ana"), nil)
 		must(s.Settle("ana", lend("sat")))
+		must(s.ReportChange("carla", "m", 10))
+		must(s.CorrectPickup("carla", "b", 1, 2))
+		must(s.Repay("carla", "s", 1, FromCash))
+		must(s.TakeBackRepayment(lend("carla"), lend("t"), lend("b"), 1))
 		reuse()
 		return must(s.Save())
 	}
@@ -258,12 +263,16 @@ func TestTheLibraryKeepsItsOwnCopyOfEachId(t *testing.T) {
 func TestCashThatIsTooLargeToCountIsRefused(t *testing.T) {
 	s := fleet(t, 0)
 	must(s.Offer(Order{ID: "a", Collection: 1}, ana))
+	must(s.ReportHandover("ana", "sold", 2))
+	anaLoses(t, s, "lost", 1)
+	must(s.Repay("ana", "r", 1, FromCash))
 	for i := range 1_000_000 {
 		must(s.ReportChange("ana", strconv.Itoa(i), MaxPesos))
 	}
 	fails(t, errorOf(s.ReportChange("ana", "one more", 1)), ErrBalanceOutOfRange)
 	must(s.ReportChange("ana", "nothing", 0))
 	fails(t, errorOf(s.CorrectChange("ana", "nothing", 0, 1)), ErrBalanceOutOfRange)
+	fails(t, errorOf(s.TakeBackRepayment("ana", "t", "lost", 1)), ErrBalanceOutOfRange)
 	fails(t, errorOf(s.Standing("ana")), ErrBalanceOutOfRange)
 	fails(t, errorOf(s.Advise("ana", chapinero)), ErrBalanceOutOfRange)
 	fails(t, s.Cancel("a"), nil)

@@ -221,7 +221,7 @@ func (s *Steward) report(kind C.steward_EntryKind, courier, reference string, am
 }
 
 // CorrectPickup changes a pickup's amount from the one on record to the right one, which may be zero.
-// A Debt for the order follows it, but can't go below what has been Repaid.
+// A Debt for the order follows it, but can't go below what stands Repaid.
 func (s *Steward) CorrectPickup(courier, order string, recorded, right Pesos) (Receipt, error) {
 	return s.correct(C.steward_EntryKind_pickup, courier, order, recorded, right)
 }
@@ -342,6 +342,24 @@ func (s *Steward) Repay(courier, id string, amount Pesos, way Way) (Receipt, err
 	cID, repayment := args.str(id), args.repayment(courier, amount, way)
 	if err := s.edit(&args, func() C.steward_TryStatus {
 		return C.steward_try_Steward_repay(nil, s.handle, cID, repayment, &result)
+	}); err != nil {
+		return "", err
+	}
+	if result.kind != C.steward_ReceiptOrProblem_ok {
+		return "", goProblem(&result.anon0)
+	}
+	return receipts[*member[C.steward_Receipt](&result.anon0)], nil
+}
+
+// TakeBackRepayment takes back what was repaid from a courier's cash for an order, by Repay or by
+// Settle. It's owed again, and is added to their cash, even past their limit. Its id has to be unique
+// in the whole fleet, but is separate from those of Repay.
+func (s *Steward) TakeBackRepayment(courier, id, order string, amount Pesos) (Receipt, error) {
+	var args arguments
+	var result C.steward_ReceiptOrProblem
+	cID, reversal := args.str(id), args.reversal(courier, order, amount)
+	if err := s.edit(&args, func() C.steward_TryStatus {
+		return C.steward_try_Steward_take_back_repayment(nil, s.handle, cID, reversal, &result)
 	}); err != nil {
 		return "", err
 	}

@@ -464,6 +464,26 @@ func TestTakingBackAReportNeverLosesADebtThatItRaces(t *testing.T) {
 	}
 }
 
+func TestRepaymentsThatAreTakenBackAtTheSameTimeCountOnceEach(t *testing.T) {
+	s := fleet(t, 100_000)
+	anaLoses(t, s, "a", 40_000)
+	must(s.Repay("ana", "r", 10_500, FromCash))
+	fails(t, errorOf(s.TakeBackRepayment("ana", "t", "a", 0)), ErrInvalid)
+	fails(t, errorOf(s.TakeBackRepayment("ana", "t", "\xff", 1)), ErrInvalid)
+	var counted atomic.Int64
+	together(64, func(i int) {
+		receipt, err := s.TakeBackRepayment("ana", fmt.Sprint(i/2), "a", 1_000)
+		if receipt == Counted {
+			counted.Add(1)
+		} else if receipt != Repeated {
+			fails(t, err, ErrMoreThanRepaid)
+		}
+	})
+	equal(t, counted.Load(), 10)
+	equal(t, must(s.Debts("ana")), []Debt{{"a", 40_000, 500}})
+	equal(t, must(s.Standing("ana")).Cash, 59_500)
+}
+
 func TestSaveAndLoad(t *testing.T) {
 	s := fleet(t, 80_000)
 	must(s.Offer(Order{ID: "a", Purchase: 30_000}, ana))

@@ -102,7 +102,7 @@ type Verdict struct {
 	Breach  Breach
 }
 
-// Receipt says what became of a report, a correction or a repayment.
+// Receipt says what became of a report, a correction, or a repayment that's made or taken back.
 type Receipt string
 
 const (
@@ -128,7 +128,8 @@ const (
 
 // Statement is everything that was counted for a courier since their previous one, or since they
 // were enrolled. Transfers don't pass through their cash. Correcting a report that's on an earlier
-// Statement puts the difference into its total, which may then be below zero.
+// Statement puts the difference into its total, which may then be below zero. So does taking back
+// a repayment.
 type Statement struct {
 	Name                              string
 	OpeningCash                       Pesos
@@ -186,7 +187,7 @@ var (
 	ErrUnknownCourier    = errors.New("steward: no such courier")
 	ErrAlreadyEnrolled   = errors.New("steward: the courier is already enrolled")
 	ErrBadPlacement      = errors.New("steward: the placement has the handover before the pickup")
-	ErrConflict          = errors.New("steward: this was counted before, with another amount, courier or way")
+	ErrConflict          = errors.New("steward: this was counted before, with another amount, courier, way or order")
 	ErrBalanceOutOfRange = errors.New("steward: the courier's cash, or a total of it, would be too large to count")
 	ErrNotTheirs         = errors.New("steward: the courier doesn't have that order")
 	ErrAlreadyStarted    = errors.New("steward: the courier has already started that order")
@@ -199,6 +200,7 @@ var (
 	ErrAlreadyRepaid     = errors.New("steward: more than that has been repaid for the order")
 	ErrNotZero           = errors.New("steward: the report's amount on record isn't zero")
 	ErrWouldLoseDebt     = errors.New("steward: withdrawing the order would take a debt off another courier's list")
+	ErrMoreThanRepaid    = errors.New("steward: that's more than stands repaid from cash for the order")
 	ErrClosed            = errors.New("steward: closed")
 )
 
