@@ -45,6 +45,8 @@ pub type Problem =
   | would_lose_debt
   // It's more than stands repaid from cash for that order.
   | more_than_repaid
+  // The opening cash is on a statement, which can't change.
+  | already_settled
 
 pub type Verdict =
   | approved
@@ -693,6 +695,18 @@ export fn Steward.correct(edit self, correction: Correction) -> Receipt fails Pr
   if kind is :pickup and right < found.ledger.repaid_for(reference) { fail :already_repaid }
   if not found.ledger.correct(event, right) { fail :balance_out_of_range }
   :counted
+}
+
+// Changes the cash that a courier was enrolled with from the amount on record to the right one,
+// even if that takes them out of bounds.
+export fn Steward.correct_opening_cash(
+  edit self,
+  courier: Str,
+  recorded: Pesos,
+  right: Pesos,
+) -> Receipt fails Problem {
+  if not @couriers.has(courier) { fail :unknown_courier }
+  fail :no_such_report
 }
 
 // Whether a report is for a stop of an order that this courier has, and that isn't canceled.

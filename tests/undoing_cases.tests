@@ -7,7 +7,7 @@ import /src/route { Breach }
 import /src/samples { order }
 import /src/money { Pesos }
 import /src/statements { Statement }
-import ./worked_cases { ana, beto, correction, fleet, report }
+import ./worked_cases { ana, beto, correction, fleet, report, usual }
 
 const b = order("b", purchase: 90_000)
 const c = order("c", purchase: 40_000, collection: 45_000)
@@ -141,4 +141,31 @@ test "a repayment from cash that was already banked is taken back, and made by t
     transfers: 40_000,
     closing_cash: 0,
   }
+}
+
+test "a mistyped opening cash is corrected, until it's on a statement" {
+  var steward = Steward.new()
+  steward.enroll("ana", usual, 1_000_000)
+  expect report(edit steward, "ana", :deposit, "n1", 30_000) == :counted
+  expect steward.correct_opening_cash("ana", 1_000_000, 100_000) == :counted
+  expect steward.standing("ana").cash == 70_000
+  expect steward.offer(order("f", purchase: 900_000), ana) is :unsafe(_)
+
+  steward = Steward.load(steward.save())
+  expect steward.correct_opening_cash("ana", 1_000_000, 100_000) == :repeated
+  expect steward.correct_opening_cash("ana", 1_000_000, 90_000) fails :conflict
+  steward.set_shift("ana", false)
+  made = Statement {
+    name: "2027-01-09",
+    opening_cash: 100_000,
+    deposits: 30_000,
+    closing_cash: 70_000,
+  }
+
+  expect steward.settle("ana", "2027-01-09") == made
+  expect steward.correct_opening_cash("ana", 100_000, 90_000) fails :already_settled
+
+  expect report(edit steward, "ana", :change, "k1", 10_000) == :counted
+  expect steward.settle("ana", "2027-01-09") == made
+  expect steward.standing("ana").cash == 80_000 and steward.statements("ana") == [made]
 }
