@@ -203,6 +203,13 @@ pub type Steward {
     }
   }
 
+  // Only `correct_opening_cash` changes what a courier started with.
+  claim every method except [correct_opening_cash] {
+    every id, before in old @couriers {
+      @couriers.get(id) is some(after) and after.ledger.opening_cash == before.ledger.opening_cash
+    }
+  }
+
   // Only `set_terms` changes a courier's terms.
   claim every method except [set_terms] {
     every id, before in old @couriers {
@@ -705,6 +712,37 @@ export fn Steward.correct_opening_cash(
   recorded: Pesos,
   right: Pesos,
 ) -> Receipt fails Problem {
+  // It's counted unless there's a reason not to, and the reason that's given is the first.
+  claim if (old @couriers).get(courier) is some(before) {
+    cash = before.ledger.cash + right - recorded
+    if before.ledger.opening_cash == right {
+      succeeds and result is :repeated
+    } else if before.ledger.opening_cash != recorded {
+      fails :conflict
+    } else if not before.ledger.statements.is_empty() {
+      fails :already_settled
+    } else if not -max_balance <= cash <= max_balance {
+      fails :balance_out_of_range
+    } else {
+      succeeds and result is :counted and @couriers[courier].ledger.cash == cash
+    }
+  } else {
+    fails :unknown_courier
+  }
+
+  // It leaves the right amount on record, and changes no report or repayment.
+  claim if fails or result is :repeated {
+    identical(self, old self)
+  } else {
+    (old @couriers).get(courier) is some(before)
+      and @couriers.get(courier) is some(after)
+      and after.ledger.opening_cash == right
+      and identical(after.ledger.entries, before.ledger.entries)
+      and identical(after.ledger.repaid, before.ledger.repaid)
+  }
+
+  claim @changed_only(courier, old self)
+
   if not @couriers.has(courier) { fail :unknown_courier }
   fail :no_such_report
 }

@@ -55,6 +55,8 @@ type Step =
   | correct(Amendment)
   // A generated amendment seldom names an event that happened, so this picks one, from the latest.
   | correct_recent(Position, Amount)
+  // Names the amount on record, if it's given no other, and then the right one.
+  | correct_opening(Who, Amount?, Amount)
   | take_back_report(Who, EntryKind, Id)
   // Corrects one of the latest events to zero, and then takes it back.
   | undo_recent(Position)
@@ -84,7 +86,7 @@ data Difference { who: Who, kind: EntryKind, amount: Int }
 // A statement, and how many events and coins there had been when it was made.
 data Closing { who: Who, statement: Statement, events: Size, coins: Size }
 
-const opening_cash = 5
+const enrolled_with = 5
 
 type Model {
   events: List<Event> = [],
@@ -94,6 +96,7 @@ type Model {
   given: List<(Who, Id)> = [],
   canceled: List<Id> = [],
   grades: List<(Who, Grade)> = [],
+  openings: List<(Who, Amount)> = [],
   off_shift: List<Who> = [],
   requests: List<Request> = [],
   recalls: List<Recall> = [],
@@ -107,12 +110,16 @@ fn Model.grade(self, who: Who) -> Grade {
   if @grades.last_where(set => set.0 == who) is some(set) { set.1 } else { :usual }
 }
 
+fn Model.opening(self, who: Who) -> Amount {
+  if @openings.last_where(set => set.0 == who) is some(set) { set.1 } else { enrolled_with }
+}
+
 fn Model.cash(self, who: Who) -> Int {
   theirs = @events.filter(event => event.who == who)
   taken_in = theirs.filter(event => event.kind is :handover | :change).sum(event => event.amount)
   paid_out = theirs.filter(event => event.kind is :pickup | :deposit).sum(event => event.amount)
   kept = worth(@coins.filter(coin => coin.who == who), :from_cash)
-  opening_cash + taken_in - paid_out - kept
+  @opening(who) + taken_in - paid_out - kept
 }
 
 fn Model.route(self, who: Who) -> List<Visit> { @visits.filter(visit => visit.who == who) }
@@ -245,6 +252,14 @@ fn Model.correct(edit self, amendment: Amendment) -> Text {
   "counted"
 }
 
+fn Model.correct_opening(edit self, who: Who, recorded: Amount, right: Amount) -> Text {
+  if @opening(who) == right { return "repeated" }
+  if @opening(who) != recorded { return "conflict" }
+  if @statements(who).size > 0 { return "already_settled" }
+  @openings.push((who, right))
+  "counted"
+}
+
 fn Model.take_back_report(edit self, who: Who, kind: EntryKind, id: Id) -> Text {
   if not @has_seen(who, kind, id) { return "no_such_report" }
   at = @events.find(Event { who, kind, id, amount: 0 }) else return "not_zero"
@@ -359,7 +374,7 @@ fn Model.settle(edit self, who: Who, name: Id) -> Text {
   differences = @differences.filter(difference => difference.who == who)
   statement = Statement {
     name: name.name,
-    opening_cash: previous?.statement.closing_cash else opening_cash,
+    opening_cash: previous?.statement.closing_cash else @opening(who),
     handovers: total(events, differences, :handover),
     change: total(events, differences, :change),
     pickups: total(events, differences, :pickup),
@@ -431,6 +446,14 @@ fn correct(edit real: Steward, amendment: Amendment) -> Text {
   receipt.name
 }
 
+fn correct_opening(edit real: Steward, who: Who, recorded: Amount, right: Amount) -> Text {
+  receipt = real.correct_opening_cash(who.name, recorded, right) catch problem {
+    return problem.name
+  }
+
+  receipt.name
+}
+
 fn take_back_report(edit real: Steward, who: Who, kind: EntryKind, id: Id) -> Text {
   key = EntryKey { kind, reference: id.name }
   is_withdrawn = real.take_back_report(who.name, key) catch problem { return problem.name }
@@ -477,7 +500,7 @@ fn check_advice(real: Steward, model: Model, who: Who) {
 
 fn compare(steps: [Step]) {
   var real = Steward.new(), model = Model {}
-  for who in Who.all { real.enroll(who.name, Grade.usual.terms(), opening_cash) }
+  for who in Who.all { real.enroll(who.name, Grade.usual.terms(), enrolled_with) }
   real.set_cash_points([bank(1), kiosk(2)])
 
   for step in steps {
@@ -493,6 +516,11 @@ fn compare(steps: [Step]) {
         event = model.events.reversed().get(back) else continue
         amendment = Amendment { event, right }
         expect correct(edit real, amendment) == model.correct(amendment)
+      }
+      :correct_opening(who, named, right) => {
+        recorded = named else model.opening(who)
+        expect correct_opening(edit real, who, recorded, right)
+          == model.correct_opening(who, recorded, right)
       }
       :take_back_report(who, kind, id) => {
         expect take_back_report(edit real, who, kind, id) == model.take_back_report(who, kind, id)
