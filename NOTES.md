@@ -106,6 +106,9 @@ None.
 - Corrections have no ids or history. So a report that's sent again with its mistyped amount is a
   conflict, and with the right one a repeat. An old correction that's sent again counts again if the
   amount has since been corrected back.
+- Opening cash is corrected in the same way, with the same repeats and conflicts. Any other correction of
+  it is refused if the courier has a statement, or else if the cash couldn't be counted. Otherwise their
+  cash moves by the difference, even out of bounds, and their first statement opens with the right amount.
 
 ### Taking a report back
 - It names a courier, a kind of report, and its order or notice, on or off shift. It's refused if the

@@ -44,6 +44,7 @@ fmt.Println(statement.RepaidFromCash, statement.StillOwed) // 60000 10000
 | Take one back | `Withdraw` if the courier declines it, or `Cancel` |
 | Say that cash moved | `ReportPickup`, `ReportHandover`, `ReportDeposit`, `ReportChange` |
 | Fix a mistyped amount | `CorrectPickup`, `CorrectHandover`, `CorrectDeposit`, `CorrectChange`, with the amount on record and the right one. A refusal is `ErrNoSuchReport`, `ErrConflict` or `ErrAlreadyRepaid`. |
+| Fix a mistyped opening cash | `CorrectOpeningCash`, in the same way. A refusal is `ErrConflict` or `ErrAlreadySettled`. |
 | Undo a report against the wrong order or courier | Correct it to zero, and then `TakeBackPickup`, `TakeBackHandover`, `TakeBackDeposit` or `TakeBackChange`. The first two say whether the order was withdrawn, for you to `Offer` again. A refusal is `ErrNoSuchReport`, `ErrNotZero` or `ErrWouldLoseDebt`. |
 | Ask about a courier | `Advise` after each change to their cash, route, terms, shift or debts, `Standing`, `Debts` |
 | Pay what they're owed | `Repay`, before the money moves. A refusal is `ErrMoreThanOwed` or `ErrNeedsCash`. |

@@ -193,6 +193,7 @@ pub type Steward {
   claim every method except [
     report,
     correct,
+    correct_opening_cash,
     take_back_report,
     repay,
     take_back_repayment,
@@ -743,8 +744,12 @@ export fn Steward.correct_opening_cash(
 
   claim @changed_only(courier, old self)
 
-  if not @couriers.has(courier) { fail :unknown_courier }
-  fail :no_such_report
+  edit found = @couriers.get(courier) else fail :unknown_courier
+  if found.ledger.opening_cash == right { return :repeated }
+  if found.ledger.opening_cash != recorded { fail :conflict }
+  if not found.ledger.statements.is_empty() { fail :already_settled }
+  if not found.ledger.correct_opening_cash(right) { fail :balance_out_of_range }
+  :counted
 }
 
 // Whether a report is for a stop of an order that this courier has, and that isn't canceled.

@@ -653,6 +653,27 @@ test "a notice that's sent again doesn't undo its correction" {
   expect steward.standing("ana").cash == 50
 }
 
+test "correcting the opening cash leaves all as if the courier was enrolled with the right amount" {
+  right = each(0, 300)
+  var mistyped = fleet(50), exact = fleet(right)
+  mistyped.lose("a", 30)
+  exact.lose("a", 30)
+  expect mistyped.correct_opening_cash("ana", 50, right) == :counted
+  expect mistyped.save() == exact.save()
+}
+
+test "a correction of opening cash that doesn't count gives the first reason, and changes nothing" {
+  var steward = going_home(50, 0)
+  _ = steward.settle("ana", "2027-01-09")
+  before = steward
+  expect steward.correct_opening_cash("carla", 50, 50) fails :unknown_courier
+  expect steward.correct_opening_cash("ana", each(49, 50), 50) == :repeated
+  expect steward.correct_opening_cash("ana", 49, 5) fails :conflict
+  expect steward.correct_opening_cash("ana", 50, 5) fails :already_settled
+  expect steward == before
+  expect steward.correct_opening_cash("beto", 50, 5) == :counted
+}
+
 fn Steward.take_back(edit self, report: Report) -> Bool {
   @take_back_report(report.courier, EntryKey { kind: report.kind, reference: report.reference })
 }

@@ -126,6 +126,15 @@ pub fn Ledger.correct(edit self, key: EntryKey, right: Pesos) -> Bool {
   true
 }
 
+// Returns false, and changes nothing, if the cash would be too large to count.
+pub fn Ledger.correct_opening_cash(edit self, right: Pesos) -> Bool {
+  proved require @statements.is_empty()
+
+  @cash = Balance.of(@cash + right - @opening_cash) else return false
+  @opening_cash = right
+  true
+}
+
 // Whether this is an earlier ledger without one event, and with the others in the same order. Its
 // cash, totals and repayments are as they were.
 pub spec fn Ledger.has_forgotten(self, before: Ledger, key: EntryKey) -> Bool {

@@ -57,6 +57,9 @@ var calls = map[string]struct {
 	"CorrectHandover": {true, "courier id recorded amount", correctBy((*Steward).CorrectHandover)},
 	"CorrectDeposit":  {true, "courier id recorded amount", correctBy((*Steward).CorrectDeposit)},
 	"CorrectChange":   {true, "courier id recorded amount", correctBy((*Steward).CorrectChange)},
+	"CorrectOpeningCash": {true, "courier recorded amount", func(s *Steward, in inputs) error {
+		return errorOf(s.CorrectOpeningCash(in.courier, in.recorded, in.amount))
+	}},
 	"TakeBackPickup": {true, "courier id", func(s *Steward, in inputs) error {
 		return errorOf(s.TakeBackPickup(in.courier, in.id))
 	}},

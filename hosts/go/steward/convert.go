@@ -166,6 +166,7 @@ var problems = [...]error{
 	C.steward_Problem_not_zero:             ErrNotZero,
 	C.steward_Problem_would_lose_debt:      ErrWouldLoseDebt,
 	C.steward_Problem_more_than_repaid:     ErrMoreThanRepaid,
+	C.steward_Problem_already_settled:      ErrAlreadySettled,
 }
 
 func goProblem[Union any](union *Union) error { return problems[*member[C.steward_Problem](union)] }

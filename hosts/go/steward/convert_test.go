@@ -272,6 +272,7 @@ func TestCashThatIsTooLargeToCountIsRefused(t *testing.T) {
 	fails(t, errorOf(s.ReportChange("ana", "one more", 1)), ErrBalanceOutOfRange)
 	must(s.ReportChange("ana", "nothing", 0))
 	fails(t, errorOf(s.CorrectChange("ana", "nothing", 0, 1)), ErrBalanceOutOfRange)
+	fails(t, errorOf(s.CorrectOpeningCash("ana", 0, 1)), ErrBalanceOutOfRange)
 	fails(t, errorOf(s.TakeBackRepayment("ana", "t", "lost", 1)), ErrBalanceOutOfRange)
 	fails(t, errorOf(s.Standing("ana")), ErrBalanceOutOfRange)
 	fails(t, errorOf(s.Advise("ana", chapinero)), ErrBalanceOutOfRange)

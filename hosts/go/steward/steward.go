@@ -259,6 +259,23 @@ func (s *Steward) correct(kind C.steward_EntryKind, courier, reference string, r
 	return receipts[*member[C.steward_Receipt](&result.anon0)], nil
 }
 
+// CorrectOpeningCash changes the cash that a courier was enrolled with from the amount on record to
+// the right one. It's refused once they have a Statement.
+func (s *Steward) CorrectOpeningCash(courier string, recorded, right Pesos) (Receipt, error) {
+	var args arguments
+	var result C.steward_ReceiptOrProblem
+	id, cRecorded, cRight := args.str(courier), args.pesos(recorded), args.pesos(right)
+	if err := s.edit(&args, func() C.steward_TryStatus {
+		return C.steward_try_Steward_correct_opening_cash(nil, s.handle, id, cRecorded, cRight, &result)
+	}); err != nil {
+		return "", err
+	}
+	if result.kind != C.steward_ReceiptOrProblem_ok {
+		return "", goProblem(&result.anon0)
+	}
+	return receipts[*member[C.steward_Receipt](&result.anon0)], nil
+}
+
 // TakeBackPickup undoes a pickup whose amount on record is zero, as if it was never reported. If the
 // courier has the order, and it isn't canceled, it's withdrawn from them, and has to be offered again.
 func (s *Steward) TakeBackPickup(courier, order string) (withdrawn bool, err error) {

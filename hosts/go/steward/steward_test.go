@@ -425,6 +425,26 @@ func TestARepaymentThatRacesACorrectionIsNeverMoreThanTheDebt(t *testing.T) {
 	}
 }
 
+func TestACorrectionOfOpeningCashThatRacesASettlementIsOnItOrRefused(t *testing.T) {
+	for range 200 {
+		s := fleet(t, 1_000_000)
+		fails(t, s.EndShift("ana"), nil)
+		var refusal error
+		together(2, func(i int) {
+			if i == 0 {
+				refusal = errorOf(s.CorrectOpeningCash("ana", 1_000_000, 100_000))
+			} else {
+				must(s.Settle("ana", "2027-01-09"))
+			}
+		})
+		opening := must(s.Statements("ana"))[0].OpeningCash
+		equal(t, opening, map[error]Pesos{nil: 100_000, ErrAlreadySettled: 1_000_000}[refusal])
+		equal(t, must(s.Standing("ana")).Cash, opening)
+		equal(t, must(s.CorrectOpeningCash("ana", 5, opening)), Repeated)
+		fails(t, errorOf(s.CorrectOpeningCash("ana", 5, 6)), ErrConflict)
+	}
+}
+
 func TestTakingReportsBack(t *testing.T) {
 	s := fleet(t, 100_000)
 	before := must(s.Save())

@@ -201,6 +201,7 @@ var (
 	ErrNotZero           = errors.New("steward: the report's amount on record isn't zero")
 	ErrWouldLoseDebt     = errors.New("steward: withdrawing the order would take a debt off another courier's list")
 	ErrMoreThanRepaid    = errors.New("steward: that's more than stands repaid from cash for the order")
+	ErrAlreadySettled    = errors.New("steward: the courier's opening cash is on a statement already")
 	ErrClosed            = errors.New("steward: closed")
 )
 
