@@ -169,3 +169,12 @@ test "a mistyped opening cash is corrected, until it's on a statement" {
   expect steward.settle("ana", "2027-01-09") == made
   expect steward.standing("ana").cash == 80_000 and steward.statements("ana") == [made]
 }
+
+test "settling under last week's name doesn't look like a new settlement" {
+  var steward = fleet()
+  steward.set_shift("ana", false)
+  expect report(edit steward, "ana", :deposit, "n1", 100_000) == :counted
+  last_week = steward.settle("ana", "saturday")
+  expect report(edit steward, "ana", :change, "k1", 80_000) == :counted
+  expect steward.settle("ana", "saturday") != last_week
+}
