@@ -512,7 +512,7 @@ test "settling is refused on shift, and then with stops left, and that leaves th
   expect steward.statements("ana") == []
   steward.cancel("a")
   expect steward.settle("ana", "sat")
-    == Statement { name: "sat", opening_cash: 50, closing_cash: 50 }
+    == :made(Statement { name: "sat", opening_cash: 50, closing_cash: 50 })
 }
 
 test "each statement has just what was counted since the one before" {
@@ -525,7 +525,7 @@ test "each statement has just what was counted since the one before" {
     _ = steward.report(by_ana(:deposit, "n{day}", 16))
     _ = steward.repay("t{day}", to_ana(10, :by_transfer))
     _ = steward.repay("c{day}", to_ana(5, :from_cash))
-    expect steward.settle("ana", "day {day}") == Statement {
+    expect steward.settle("ana", "day {day}") == :made(Statement {
       name: "day {day}",
       opening_cash: 50 + day,
       handovers: 200,
@@ -535,7 +535,7 @@ test "each statement has just what was counted since the one before" {
       repaid_from_cash: 90,
       transfers: 10,
       closing_cash: 51 + day,
-    }
+    })
   }
 
   expect steward.statements("ana").map(made => made.name) == ["day 0", "day 1", "day 2"]
@@ -544,12 +544,12 @@ test "each statement has just what was counted since the one before" {
 
 test "settling again under a name changes nothing, whatever has happened since" {
   var steward = going_home(10, 0)
-  statement = steward.settle("ana", "sat")
+  :made(statement) = steward.settle("ana", "sat") else panic("it's new")
   steward.lose("a", 4)
   steward.set_shift("ana", true)
   expect steward.offer(order("b"), ana) == :approved
   before = steward
-  expect steward.settle("ana", "sat") == statement
+  expect steward.settle("ana", "sat") == :repeated(statement)
   expect steward == before
 }
 
@@ -558,7 +558,7 @@ test "settling may repay more at once than any one amount" {
   var steward = going_home(0, 0)
   for id in ["a", "b", "c"] { steward.lose(id, most) }
   for id in ["1", "2", "3", "4", "5"] { _ = steward.report(by_ana(:change, id, most)) }
-  statement = steward.settle("ana", "sat")
+  :made(statement) = steward.settle("ana", "sat") else panic("it's new")
   expect statement.repaid_from_cash == 2 * most and statement.still_owed == most
   expect steward.debts("ana").map(debt => Int(debt.repaid)) == [most, most, 0]
 }
@@ -777,13 +777,13 @@ test "a pickup that was repaid can be undone altogether, and the snapshot still 
 
   steward = Steward.load(steward.save())
   expect steward.take_back_repayment("t", from_ana("lost", 30)) == :repeated
-  expect steward.settle("ana", "2027-01-10") == Statement {
+  expect steward.settle("ana", "2027-01-10") == :made(Statement {
     name: "2027-01-10",
     opening_cash: 0,
     pickups: -30,
     repaid_from_cash: -30,
     closing_cash: 60,
-  }
+  })
 }
 
 fn busy_fleet() -> Steward {
@@ -847,7 +847,7 @@ test "a snapshot with a good checksum is refused if a statement doesn't add up" 
   _ = steward.report(by_ana(:change, "n", 0x1100))
   _ = steward.report(by_ana(:change, "m", 0x2200))
   _ = steward.report(by_ana(:deposit, "n", 0x0100))
-  expect steward.settle("ana", "sat").change == 0x3300
+  expect steward.settle("ana", "sat") is :made(made) and made.change == 0x3300
   var body = copy steward.save()[4..]
   expect Steward.load(with_checksum(body)) == steward
 

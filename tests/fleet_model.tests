@@ -361,7 +361,7 @@ fn Model.statements(self, who: Who) -> List<Statement> {
 
 fn Model.settle(edit self, who: Who, name: Id) -> Text {
   for made in @statements(who) {
-    if made.name == name.name { return "{made}" }
+    if made.name == name.name { return "repeated {made}" }
   }
 
   if not @off_shift.has(who) { return "on_shift" }
@@ -387,7 +387,7 @@ fn Model.settle(edit self, who: Who, name: Id) -> Text {
 
   @closings.push(Closing { who, statement, events: @events.size, coins: @coins.size })
   @differences.retain(difference => difference.who != who)
-  "{statement}"
+  "made {statement}"
 }
 
 fn total(events: [Event], differences: [Difference], kind: EntryKind) -> Int {
@@ -478,8 +478,11 @@ fn take_back_repayment(edit real: Steward, recall: Recall) -> Text {
 }
 
 fn settle(edit real: Steward, who: Who, name: Id) -> Text {
-  statement = real.settle(who.name, name.name) catch problem { return problem.name }
-  "{statement}"
+  settlement = real.settle(who.name, name.name) catch problem { return problem.name }
+  match settlement {
+    :made(statement) => "made {statement}"
+    :repeated(statement) => "repeated {statement}"
+  }
 }
 
 fn check_advice(real: Steward, model: Model, who: Who) {

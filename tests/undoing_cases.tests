@@ -94,7 +94,7 @@ fn c_repaid_by_settling() -> Steward {
   expect report(edit steward, "ana", :pickup, "c", 40_000) == :counted
   steward.cancel("c")
   steward.set_shift("ana", false)
-  expect steward.settle("ana", "2027-01-09") == first_day
+  expect steward.settle("ana", "2027-01-09") == :made(first_day)
   steward
 }
 
@@ -119,7 +119,7 @@ test "a mistyped pickup that settling repaid is corrected once the repayment is 
     closing_cash: 92_000,
   }
 
-  expect steward.settle("ana", "2027-01-10") == second_day
+  expect steward.settle("ana", "2027-01-10") == :made(second_day)
   expect steward.statements("ana") == [first_day, second_day]
 }
 
@@ -133,14 +133,14 @@ test "a repayment from cash that was already banked is taken back, and made by t
   transfer = Repayment { courier: "ana", amount: 40_000, way: :by_transfer }
   expect steward.repay("t1", transfer) == :counted
   expect steward.take_back_repayment("t2", for_c(1)) fails :more_than_repaid
-  expect steward.settle("ana", "2027-01-10") == Statement {
+  expect steward.settle("ana", "2027-01-10") == :made(Statement {
     name: "2027-01-10",
     opening_cash: 20_000,
     deposits: 60_000,
     repaid_from_cash: -40_000,
     transfers: 40_000,
     closing_cash: 0,
-  }
+  })
 }
 
 test "a mistyped opening cash is corrected, until it's on a statement" {
@@ -162,11 +162,11 @@ test "a mistyped opening cash is corrected, until it's on a statement" {
     closing_cash: 70_000,
   }
 
-  expect steward.settle("ana", "2027-01-09") == made
+  expect steward.settle("ana", "2027-01-09") == :made(made)
   expect steward.correct_opening_cash("ana", 100_000, 90_000) fails :already_settled
 
   expect report(edit steward, "ana", :change, "k1", 10_000) == :counted
-  expect steward.settle("ana", "2027-01-09") == made
+  expect steward.settle("ana", "2027-01-09") == :repeated(made)
   expect steward.standing("ana").cash == 80_000 and steward.statements("ana") == [made]
 }
 

@@ -271,7 +271,7 @@ fn settled_on_saturday() -> Steward {
   expect steward.advise("ana", block(0)) == :go(errand_now(:deposit, 100_000, false))
   expect report(edit steward, "ana", :deposit, "n", 100_000) == :counted
   expect steward.advise("ana", block(0)) == :carry_on
-  expect steward.settle("ana", "sat") == saturday
+  expect steward.settle("ana", "sat") == :made(saturday)
   steward
 }
 
@@ -280,7 +280,7 @@ test "a courier deposits all but what they're owed, and settling repays them" {
   expect steward.debts("ana") == [repaid(c, 40_000)]
   steward.set_shift("beto", false)
   expect steward.settle("beto", "sat")
-    == Statement { name: "sat", opening_cash: 100_000, closing_cash: 100_000 }
+    == :made(Statement { name: "sat", opening_cash: 100_000, closing_cash: 100_000 })
 }
 
 test "a late report goes on the next statement" {
@@ -288,7 +288,7 @@ test "a late report goes on the next statement" {
   steward.cancel("d")
   expect report(edit steward, "ana", :pickup, "d", 30_000) == :unplanned
   expect steward.advise("ana", block(0)) == :go(errand_now(:collect_change, 30_000, true))
-  expect steward.settle("ana", "sat") == saturday
+  expect steward.settle("ana", "sat") == :repeated(saturday)
   sunday = Statement {
     name: "sun",
     opening_cash: 0,
@@ -297,12 +297,12 @@ test "a late report goes on the next statement" {
     still_owed: 30_000,
   }
 
-  expect steward.settle("ana", "sun") == sunday
+  expect steward.settle("ana", "sun") == :made(sunday)
   steward.set_shift("ana", true)
   expect steward.advise("ana", block(0)) == :go(errand_now(:collect_change, 80_000, true))
 
   steward = Steward.load(steward.save())
-  expect steward.settle("ana", "sat") == saturday
+  expect steward.settle("ana", "sat") == :repeated(saturday)
   expect steward.statements("ana") == [saturday, sunday]
 }
 
@@ -311,13 +311,13 @@ test "a courier holds back no more than their limit, but settling repays all tha
   steward.set_terms("ana", Terms { low: 0, target: 10_000, high: 20_000, limit: 25_000 })
   steward.set_shift("ana", false)
   expect steward.advise("ana", block(0)) == :go(errand_now(:deposit, 35_000, true))
-  expect steward.settle("ana", "sat") == Statement {
+  expect steward.settle("ana", "sat") == :made(Statement {
     name: "sat",
     opening_cash: 100_000,
     pickups: 40_000,
     repaid_from_cash: 40_000,
     closing_cash: 20_000,
-  }
+  })
 
   expect steward.advise("ana", block(0)) == :go(errand_now(:deposit, 20_000, false))
 }
@@ -334,7 +334,7 @@ test "a courier from an older snapshot is repaid and settled" {
   expect steward.repay("r1", to_ana(5_000, :by_transfer)) == :counted
   steward.set_shift("ana", false)
   expect steward.advise("ana", block(0)) == :carry_on
-  expect steward.settle("ana", "sat") == Statement {
+  expect steward.settle("ana", "sat") == :made(Statement {
     name: "sat",
     opening_cash: 100_000,
     pickups: 70_000,
@@ -342,7 +342,7 @@ test "a courier from an older snapshot is repaid and settled" {
     transfers: 5_000,
     closing_cash: 0,
     still_owed: 35_000,
-  }
+  })
 
   expect steward.debts("ana") == [repaid(c, 35_000), repaid(d, 0)]
 }
@@ -431,11 +431,11 @@ test "correcting a report that's on a statement puts the difference on the next"
   steward.set_shift("ana", false)
   expect steward.correct(correction(:deposit, "n1", 600_000, 60_000)) == :counted
   sat = Statement { name: "sat", opening_cash: 100_000, deposits: 60_000, closing_cash: 40_000 }
-  expect steward.settle("ana", "sat") == sat
+  expect steward.settle("ana", "sat") == :made(sat)
 
   expect steward.correct(correction(:deposit, "n1", 60_000, 6_000)) == :counted
   expect report(edit steward, "ana", :deposit, "n2", 10_000) == :counted
   sun = Statement { name: "sun", opening_cash: 40_000, deposits: -44_000, closing_cash: 84_000 }
-  expect steward.settle("ana", "sun") == sun
+  expect steward.settle("ana", "sun") == :made(sun)
   expect Steward.load(steward.save()).statements("ana") == [sat, sun]
 }

@@ -73,7 +73,8 @@ func main() {
 }
 
 func settle(fleet *steward.Steward, courier, name string) {
-	s := must(fleet.Settle(courier, name))
+	s, _, err := fleet.Settle(courier, name)
+	check(err)
 	fmt.Printf("%s's statement for %s opens with $%d\n", courier, s.Name, s.OpeningCash)
 	fmt.Printf("  in: handovers $%d, change $%d\n", s.Handovers, s.Change)
 	fmt.Printf("  out: pickups $%d, deposits $%d, repaid from cash $%d\n", s.Pickups, s.Deposits, s.RepaidFromCash)

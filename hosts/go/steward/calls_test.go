@@ -74,7 +74,7 @@ var calls = map[string]struct {
 	"TakeBackRepayment": {true, "courier id amount", func(s *Steward, in inputs) error {
 		return errorOf(s.TakeBackRepayment(in.courier, in.id, "early", in.amount))
 	}},
-	"Settle":     {true, "courier id", func(s *Steward, in inputs) error { return errorOf(s.Settle(in.courier, in.id)) }},
+	"Settle":     {true, "courier id", func(s *Steward, in inputs) error { return settleError(s, in.courier, in.id) }},
 	"Statements": {false, "courier", func(s *Steward, in inputs) error { return errorOf(s.Statements(in.courier)) }},
 	"Rank": {false, "courier id place amount", func(s *Steward, in inputs) error {
 		return errorOf(s.Rank(in.order(), []Candidate{beto, {Courier: in.courier}}))

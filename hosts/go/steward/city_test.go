@@ -113,7 +113,7 @@ func TestCity(t *testing.T) {
 			advance(courier)
 		}
 		advance(courier)
-		statement := must(s.Settle(courier, "tonight"))
+		statement := settle(t, s, courier, "tonight", Counted)
 		equal(t, statement.RepaidFromCash, pockets[courier])
 		equal(t, statement.ClosingCash, 0)
 		equal(t, statement.StillOwed, owed[courier]-pockets[courier])

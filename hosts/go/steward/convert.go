@@ -224,6 +224,8 @@ func goDebt(d *C.steward_Debt) Debt {
 	return Debt{goString(&d.order), Pesos(d.amount), Pesos(d.repaid)}
 }
 
+var settlements = [...]Receipt{C.steward_Settlement_made: Counted, C.steward_Settlement_repeated: Repeated}
+
 func goStatement(s *C.steward_Statement) Statement {
 	return Statement{
 		Name: goString(&s.name), OpeningCash: Pesos(s.opening_cash),

@@ -58,9 +58,9 @@ func evening(t *testing.T) *Steward {
 	must(s.ReportHandover("elena", "stray", 3_000))
 	must(s.ReportChange("elena", "n-2", 2_000))
 	must(s.ReportDeposit("elena", "n-2", 55_000))
-	must(s.Settle("elena", "sábado"))
+	settle(t, s, "elena", "sábado", Counted)
 	must(s.ReportDeposit("elena", "n-3", 1_000))
-	must(s.Settle("elena", "domingo"))
+	settle(t, s, "elena", "domingo", Counted)
 	must(s.TakeBackRepayment("elena", "r-1", "early", 500))
 	return s
 }
@@ -107,13 +107,13 @@ func TestAStatementsFiguresComeBackInTheirPlaces(t *testing.T) {
 		Deposits: 55_000, RepaidFromCash: 15_000, Transfers: 6_000, ClosingCash: 0, StillOwed: 4_000,
 	}
 	sunday := Statement{Name: "domingo", Deposits: 1_000, ClosingCash: -1_000, StillOwed: 4_000}
-	equal(t, must(s.Settle("elena", "sábado")), saturday)
+	equal(t, settle(t, s, "elena", "sábado", Repeated), saturday)
 	equal(t, must(s.Statements("elena")), []Statement{saturday, sunday})
 	equal(t, must(s.Statements("ana")), nil)
 
-	fails(t, errorOf(s.Settle("ana", "sábado")), ErrOnShift)
+	fails(t, settleError(s, "ana", "sábado"), ErrOnShift)
 	fails(t, s.EndShift("ana"), nil)
-	fails(t, errorOf(s.Settle("ana", "sábado")), ErrStopsLeft)
+	fails(t, settleError(s, "ana", "sábado"), ErrStopsLeft)
 }
 
 func TestAdviceDependsOnWhereTheCourierIs(t *testing.T) {
@@ -244,7 +244,7 @@ func TestTheLibraryKeepsItsOwnCopyOfEachId(t *testing.T) {
 		must(s.ReportPickup("carla", "b", 1))
 		must(s.Repay(lend("carla"), lend("r"), 1, ByTransfer))
 		fails(t, s.EndShift("ana"), nil)
-		must(s.Settle("ana", lend("sat")))
+		settle(t, s, "ana", lend("sat"), Counted)
 		must(s.ReportChange("carla", "m", 10))
 		must(s.CorrectPickup("carla", "b", 1, 2))
 		must(s.Repay("carla", "s", 1, FromCash))

@@ -389,21 +389,21 @@ func (s *Steward) TakeBackRepayment(courier, id, order string, amount Pesos) (Re
 // Settle repays what a courier's cash covers of their debts, and returns their next Statement. They
 // have to be off shift, with no stops left. A name that they have used before gives the same
 // Statement again, and changes nothing.
-func (s *Steward) Settle(courier, name string) (Statement, error) {
+func (s *Steward) Settle(courier, name string) (Statement, Receipt, error) {
 	var args arguments
-	var result C.steward_StatementOrProblem
+	var result C.steward_SettlementOrProblem
 	id, cName := args.str(courier), args.str(name)
 	if err := s.edit(&args, func() C.steward_TryStatus {
 		return C.steward_try_Steward_settle(nil, s.handle, id, cName, &result)
 	}); err != nil {
-		return Statement{}, err
+		return Statement{}, "", err
 	}
-	if result.kind != C.steward_StatementOrProblem_ok {
-		return Statement{}, goProblem(&result.anon0)
+	if result.kind != C.steward_SettlementOrProblem_ok {
+		return Statement{}, "", goProblem(&result.anon0)
 	}
-	statement := member[C.steward_Statement](&result.anon0)
-	defer C.steward_drop_Statement(statement)
-	return goStatement(statement), nil
+	settlement := member[C.steward_Settlement](&result.anon0)
+	defer C.steward_drop_Settlement(settlement)
+	return goStatement(member[C.steward_Statement](&settlement.anon0)), settlements[settlement.kind], nil
 }
 
 // Statements lists a courier's statements, oldest first.

@@ -58,6 +58,20 @@ func fails(t *testing.T, got, want error) {
 	}
 }
 
+// settle returns a statement, which has to come with the given receipt.
+func settle(t *testing.T, s *Steward, courier, name string, want Receipt) Statement {
+	t.Helper()
+	statement, receipt, err := s.Settle(courier, name)
+	fails(t, err, nil)
+	equal(t, receipt, want)
+	return statement
+}
+
+func settleError(s *Steward, courier, name string) error {
+	_, _, err := s.Settle(courier, name)
+	return err
+}
+
 // together runs a function in several goroutines at once.
 func together(count int, work func(i int)) {
 	var group sync.WaitGroup
@@ -328,6 +342,7 @@ func TestWhatRacesASettlementIsOnJustOneStatement(t *testing.T) {
 	s := fleet(t, 100_000)
 	fails(t, s.EndShift("ana"), nil)
 	var returned [8][20]Statement
+	var counted [20]atomic.Int64
 	together(len(returned), func(worker int) {
 		for day := range returned[worker] {
 			id := fmt.Sprint(worker, "-", day)
@@ -336,10 +351,20 @@ func TestWhatRacesASettlementIsOnJustOneStatement(t *testing.T) {
 			if _, err := s.Repay("ana", id, 30, ByTransfer); err != nil {
 				fails(t, err, ErrMoreThanOwed)
 			}
-			returned[worker][day] = must(s.Settle("ana", fmt.Sprint(day)))
+			statement, receipt, err := s.Settle("ana", fmt.Sprint(day))
+			fails(t, err, nil)
+			returned[worker][day] = statement
+			if receipt == Counted {
+				counted[day].Add(1)
+			} else {
+				equal(t, receipt, Repeated)
+			}
 		}
 	})
-	must(s.Settle("ana", "last"))
+	for day := range counted {
+		equal(t, counted[day].Load(), 1)
+	}
+	settle(t, s, "ana", "last", Counted)
 
 	statements := must(s.Statements("ana"))
 	for _, seen := range returned {
@@ -373,13 +398,13 @@ func TestCorrections(t *testing.T) {
 	fails(t, errorOf(s.CorrectChange("beto", "a", 40_000, 5)), ErrNoSuchReport)
 
 	fails(t, s.EndShift("ana"), nil)
-	equal(t, must(s.Settle("ana", "sat")), Statement{
+	equal(t, settle(t, s, "ana", "sat", Counted), Statement{
 		Name: "sat", OpeningCash: 100_000, Handovers: 20_000, Change: 40_000, Pickups: 10_000,
 		Deposits: 30_000, RepaidFromCash: 10_000, ClosingCash: 110_000,
 	})
 	fails(t, errorOf(s.CorrectPickup("ana", "a", 10_000, 9_999)), ErrAlreadyRepaid)
 	must(s.CorrectDeposit("ana", "a", 30_000, 3_000))
-	equal(t, must(s.Settle("ana", "sun")),
+	equal(t, settle(t, s, "ana", "sun", Counted),
 		Statement{Name: "sun", OpeningCash: 110_000, Deposits: -27_000, ClosingCash: 137_000})
 }
 
@@ -434,7 +459,7 @@ func TestACorrectionOfOpeningCashThatRacesASettlementIsOnItOrRefused(t *testing.
 			if i == 0 {
 				refusal = errorOf(s.CorrectOpeningCash("ana", 1_000_000, 100_000))
 			} else {
-				must(s.Settle("ana", "2027-01-09"))
+				settle(t, s, "ana", "2027-01-09", Counted)
 			}
 		})
 		opening := must(s.Statements("ana"))[0].OpeningCash

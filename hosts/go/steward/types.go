@@ -102,7 +102,7 @@ type Verdict struct {
 	Breach  Breach
 }
 
-// Receipt says what became of a report, a correction, or a repayment that's made or taken back.
+// Receipt says what became of a request that may be sent twice.
 type Receipt string
 
 const (
