@@ -157,7 +157,7 @@ None.
   repayment's id. Whatever cash or debt remains is carried over, even cash below zero.
 - A statement has everything counted since the one before, or since enrollment, so a late report goes
   on the next. Its repayments from cash include the one that settling made.
-- A name that the courier has used gives the same statement and changes nothing, even on shift.
-  Different couriers may use the same name.
+- A name that the courier has used gives the same statement, says that it's a repeat, and changes
+  nothing, even on shift. Different couriers may use the same name.
 - A snapshot from before shifts loads with everyone on shift, nothing repaid and no statements, so a
   courier's first statement goes back to their enrollment.

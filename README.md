@@ -33,8 +33,8 @@ fmt.Println(debts) // [{o-1 120000 0}]
 
 fleet.Repay("ana", "r-1", 50_000, steward.ByTransfer)
 fleet.EndShift("ana")
-statement, _ := fleet.Settle("ana", "saturday")
-fmt.Println(statement.RepaidFromCash, statement.StillOwed) // 60000 10000
+statement, receipt, _ := fleet.Settle("ana", "2027-01-09")
+fmt.Println(receipt, statement.RepaidFromCash, statement.StillOwed) // counted 60000 10000
 ```
 
 | To | Call |
@@ -49,7 +49,7 @@ fmt.Println(statement.RepaidFromCash, statement.StillOwed) // 60000 10000
 | Ask about a courier | `Advise` after each change to their cash, route, terms, shift or debts, `Standing`, `Debts` |
 | Pay what they're owed | `Repay`, before the money moves. A refusal is `ErrMoreThanOwed` or `ErrNeedsCash`. |
 | Undo a repayment from cash | `TakeBackRepayment`, with a new id, the order and the amount. A refusal is `ErrMoreThanRepaid`. |
-| Close their day | `EndShift`, `Advise`, `Settle`, and later `StartShift`. `Statements` lists what was settled. |
+| Close their day | `EndShift`, `Advise`, `Settle`, and later `StartShift`. If `Settle` says `Repeated`, the name was used before, and nothing was settled. `Statements` lists what was. |
 | Survive a restart | `Save`, `Load` |
 
 Any number of goroutines may share a Steward. To put an order in the middle of a route, give a

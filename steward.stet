@@ -1046,7 +1046,7 @@ export fn Steward.take_back_repayment(edit self, id: Str, reversal: Reversal) ->
 }
 
 // Repays what a courier's cash covers of their debts, and returns a statement of everything since
-// their last. A name that they have used gives the statement that it gave then.
+// their last. A name that they have used gives the statement that it gave then, as a repeat.
 export fn Steward.settle(edit self, courier: Str, name: Str) -> Settlement fails Problem {
   claim if (old @couriers).get(courier) is some(before) {
     debts = (old self).debts(courier)
@@ -1086,7 +1086,7 @@ export fn Steward.settle(edit self, courier: Str, name: Str) -> Settlement fails
 
   found = @couriers.get(courier) else fail :unknown_courier
   if found.ledger.statements.first_where(made => made.name == name) is some(made) {
-    return :made(made)
+    return :repeated(made)
   }
 
   if found.is_on_shift { fail :on_shift }

@@ -69,12 +69,18 @@ func main() {
 	fmt.Println("Beto is repaid $105000 by transfer, and his shift ends")
 	advise(fleet, "Beto")
 	must(fleet.ReportDeposit("Beto", "notice-18", 5_000))
-	settle(fleet, "Beto", "Saturday")
+	for range 2 {
+		settle(fleet, "Beto", "2027-01-09")
+	}
 }
 
 func settle(fleet *steward.Steward, courier, name string) {
-	s, _, err := fleet.Settle(courier, name)
+	s, receipt, err := fleet.Settle(courier, name)
 	check(err)
+	if receipt == steward.Repeated {
+		fmt.Printf("%s has a statement for %s already, so nothing is settled\n", courier, name)
+		return
+	}
 	fmt.Printf("%s's statement for %s opens with $%d\n", courier, s.Name, s.OpeningCash)
 	fmt.Printf("  in: handovers $%d, change $%d\n", s.Handovers, s.Change)
 	fmt.Printf("  out: pickups $%d, deposits $%d, repaid from cash $%d\n", s.Pickups, s.Deposits, s.RepaidFromCash)

@@ -21,8 +21,9 @@ func Example() {
 	// notice-18 is reported for Ana, and taken back
 	// Beto is repaid $105000 by transfer, and his shift ends
 	// Beto: deposit, $5000 at Calle 63
-	// Beto's statement for Saturday opens with $130000
+	// Beto's statement for 2027-01-09 opens with $130000
 	//   in: handovers $0, change $0
 	//   out: pickups $115000, deposits $5000, repaid from cash $10000
 	//   closes with $0, with $105000 transferred and $0 still owed
+	// Beto has a statement for 2027-01-09 already, so nothing is settled
 }

@@ -387,8 +387,8 @@ func (s *Steward) TakeBackRepayment(courier, id, order string, amount Pesos) (Re
 }
 
 // Settle repays what a courier's cash covers of their debts, and returns their next Statement. They
-// have to be off shift, with no stops left. A name that they have used before gives the same
-// Statement again, and changes nothing.
+// have to be off shift, with no stops left. A name that they have ever used gives that Statement
+// again, as Repeated, and settles nothing. So name statements by date, and check the Receipt.
 func (s *Steward) Settle(courier, name string) (Statement, Receipt, error) {
 	var args arguments
 	var result C.steward_SettlementOrProblem
