@@ -12,6 +12,10 @@ It needs Go 1.22 and a C compiler.
     go run ./demo
     go test ./...
 
+A service names hosts/go in a `replace` line, and may vendor it. Build the library before
+`go mod vendor`, and vendor again after each build. The copy in vendor/ includes lib/libsteward.a, so
+don't let git ignore that, and it only links on the kind of system and processor that it was built for.
+
 ## Use it
 Import `couriercash/steward`, from hosts/go. This leaves out the errors, which hosts/go/demo checks.
 

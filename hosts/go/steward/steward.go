@@ -8,17 +8,18 @@ import "C"
 
 import (
 	"bytes"
-	_ "embed"
+	"embed"
 	"fmt"
 	"runtime"
 	"sync"
 	"unsafe"
 )
 
-// Go's build cache doesn't look at an archive in LDFLAGS. Embedding it makes Go notice a new one.
+// Go only knows that it needs the files in lib/ if they're embedded. Otherwise `go mod vendor` would
+// leave them behind, and the build cache wouldn't notice new ones. The linker drops this unused copy.
 //
-//go:embed lib/libsteward.a
-var _ string
+//go:embed lib
+var _ embed.FS
 
 // Steward holds a fleet's cash and routes. Any number of goroutines may call it at once.
 type Steward struct {
