@@ -1,7 +1,7 @@
 # Courier Cash Steward
 A library for a Go dispatch service. It follows each courier's cash through their remaining stops,
 approves or refuses added orders, steers cash purchases to the couriers who carry the most, and says
-when and where to deposit or collect change. It also corrects mistyped amounts, repays what couriers
+when and where to deposit or collect change. It also undoes mistakes, repays what couriers
 are owed, and settles their shifts. SPEC.md has the brief, and NOTES.md the finer rules.
 
 ## Build and run
@@ -67,7 +67,26 @@ snapshots.
 A simulated city of 10,000 couriers, 2,000 cash points and a million orders took 37 s on one core,
 with all its calls. Its snapshot was 72 MB, and took 0.4 s to save and 0.7 s to load. `Repay`, `Settle`
 and advice off shift read the courier's whole history, as `Debts` does. For one courier with a million
-debts, each took under 0.4 s, and correcting all million took 0.8 s.
+debts, each took under 0.4 s, and correcting all million took 0.8 s. Taking back all their repayments
+took 0.9 s. Taking back one report reads that history too, and took 7 ms. If it withdraws an order, it
+also looks at every courier, which took 0.2 ms for 10,000.
+
+## The limits of undoing
+- **Taking a report back leaves no trace, and has no id.** If the mistaken report is sent again, it
+  counts afresh. If the request is sent again, it's `ErrNoSuchReport`, unless the event has since been
+  reported as zero, which it then takes back too.
+- **A withdrawn order stays free until you offer it again,** even one that's bought or delivered. Until
+  then approvals leave out its cash, and the rest of the route may be unsafe, so call `Advise`. If it
+  goes to another courier who starts it, what the first paid is owed to them.
+- **A report that another courier's debt rests on can't be taken back,** even if the debt is repaid.
+  Cancel the order first, or if that debt is a mistake too, correct its pickup to zero.
+- **Only repayments from cash can be taken back.** `Debts` doesn't say how much was repaid in each way.
+  The next `Settle` repays from cash again, so correct the pickup or make the transfer before that.
+  The original repayment is still `Repeated` if it's sent again, so a new one needs a new id.
+- **Opening cash can't be corrected once the courier has a statement.** Like any correction, it takes
+  back no approval that was given on the wrong amount, so call `Advise`.
+- **No statement ever changes, and its name is never free again.** What's undone shows on the next,
+  where a total may be below zero. Name statements by date, and add to that for a second shift in a day.
 
 ## A warning for finance
 **A lost purchase has already lowered the cash to be handed in, and a repayment comes on top of that.**
@@ -77,7 +96,8 @@ now have 60,000 to account for, and are owed 40,000 as well. Once that's repaid 
 hand in 20,000. One who paid with their own money may be sent to collect that much, and is still owed it.
 
 **Check a pickup's amount before a transfer.** A transfer can't be taken back, so the pickup can't then
-be corrected to less than was transferred.
+be corrected to less than was transferred. Settling repays from cash without being asked, so wait for
+deposits' notices first, or you'll have to take that back.
 
 ## What's proved
 A stop is *safe* if the courier can pay there, and leaves with between zero and their limit. A route
@@ -92,25 +112,25 @@ is safe if all its stops are. An order is *free* if it's neither given out nor c
 - A courier's route is the stops of their orders that they haven't reported, once each. A canceled or
   withdrawn order has none. `Standing` shows the route, with the cash after each stop.
 - A report, a cancellation or a withdrawal takes off just its own stops, and leaves the others in
-  order. An approval only adds its own. Nothing else touches a route.
-- An order can be withdrawn just when it's that courier's and they have reported neither stop.
+  order. An approval only adds its own. Nothing else touches a route, short of taking a report back.
+- `Withdraw` succeeds just when the order is that courier's and they have reported neither stop.
 - Only `SetTerms` changes a courier's terms, and only those of the courier that it names. Couriers are
   enrolled on shift, and only `EndShift` and `StartShift` change that. They change nothing else.
 - `Rank` lists just the candidates who would be approved, once each, in the order that NOTES.md gives.
 
 **Cash and debts**
 - A courier's cash is what they were enrolled with, plus each reported handover and collection of
-  change, less each pickup, deposit and repayment from cash. A corrected report counts at its right
-  amount. Nothing else moves the cash, and a report counts no other event.
-- A deposit notice is counted once, and for one courier. A repeat changes nothing, and is refused if
-  its amount isn't the one on record now, as after a correction. A new report for an enrolled courier
-  is always counted, short of a balance of 10^18 pesos.
+  change, less each pickup and deposit, and what stands repaid from cash. Whatever was corrected counts
+  at its right amount. Nothing else moves the cash, and a report counts no other event.
+- A deposit notice is counted once, and for one courier, unless it's taken back. A repeat changes
+  nothing, and is refused if its amount isn't the one on record now, as after a correction. A new report
+  for an enrolled courier is always counted, short of a balance of 10^18 pesos.
 - A courier is owed just what they paid for orders that are canceled, or that another courier was
   given and has reported a stop of. Each debt is listed once. Only correcting its pickup changes its
   amount, and it leaves the list only if that's corrected to zero.
 - Only `Cancel` makes an order canceled, and only the one that it names.
 
-**Corrections**
+**Correcting a report**
 - A correction is refused if the courier has no such report. Otherwise it's a repeat if the report has
   the right amount, and otherwise a conflict if it hasn't the amount that's named. Any other counts,
   unless it would take a pickup below what was repaid for it, or the balance past 10^18 pesos.
@@ -120,9 +140,23 @@ is safe if all its stops are. An order is *free* if it's neither given out nor c
 - A corrected debt is still owed, at the right amount. That it keeps its place in the list is only tested.
 - The difference goes on the next statement, in the total for that kind of report and no other.
 
+**Correcting opening cash**
+- It's a repeat if the amount on record is right, and otherwise a conflict if that isn't the one named.
+  Any other counts, unless the courier has a statement, or the balance would pass 10^18 pesos.
+- One that counts moves their cash by exactly the difference, and changes no report, repayment or route,
+  and nobody else's cash. No other call changes what a courier started with.
+
+**Taking a report back**
+- It succeeds just when the courier has that report, its amount is zero, and it wouldn't withdraw an
+  order that anyone has a debt for. It's refused for the first of those that fails.
+- That report is gone, and its notice's id is free. Every other report and notice stays as it was.
+- It withdraws the order, and says so, just when the report is a stop of one that the courier has and
+  that isn't canceled. Their route loses just that order's stops.
+- It moves nobody's cash, changes no total of the next statement, and nobody gains or loses a debt.
+
 **Repayments**
 - Nobody is repaid more for an order than they're owed for it. `Debts` shows what's repaid of each,
-  and that never goes down.
+  and only `TakeBackRepayment` lowers that. What was transferred never goes down.
 - A repayment's id counts once in the fleet. A repeat changes nothing, and is refused if it has another
   courier, amount or way. A new one is counted unless it's more than is still owed, or is from cash and
   would leave the courier below zero, or short at a remaining stop. It's refused for the first of those.
@@ -130,16 +164,24 @@ is safe if all its stops are. An order is *free* if it's neither given out nor c
 - No repayment makes a safe route unsafe. Settling takes cash only from a courier with no stops, and
   never takes it below zero.
 
+**Taking a repayment back**
+- Its id counts once in the fleet, apart from repayments' ids, which stay used. A repeat changes nothing,
+  and is refused if it has another courier, order or amount. A new one counts unless it's more than
+  stands repaid from cash for that order, or the balance would pass 10^18 pesos.
+- One that counts raises the courier's cash, and what's still owed for that order, by exactly its amount.
+  It lowers the next statement's repayments from cash by as much, and changes no other debt or courier.
+
 **Statements**
 - Settling under a new name succeeds just when the courier is off shift with no stops, and each figure
   fits in 64 bits. It repays as much of their debts as their cash covers, in order. The statement closes
   with their cash, and with what they were owed less that repayment.
 - Each statement adds up, and opens with the cash that the one before closed with, or that the courier
-  was enrolled with.
+  was enrolled with, as corrected.
 - Nothing is missed, or is on two statements. After settling, a courier's statements add up to all
-  their handovers, change, pickups, deposits, repayments from cash and transfers, as corrected so far.
-- A name that the courier has used returns its statement, and changes nothing. No call changes or
-  removes a statement, and `Statements` lists them oldest first.
+  their handovers, change, pickups, deposits, repayments from cash and transfers, as they stand then.
+- A name that the courier has used returns its statement as a repeat, and changes nothing. An answer is
+  called new just when it added a statement. No call changes or removes one, and `Statements` lists
+  them oldest first.
 
 **Advice**
 - An enrolled courier always gets advice, short of a balance of 10^18 pesos on their route. They're
@@ -170,13 +212,14 @@ is safe if all its stops are. An order is *free* if it's neither given out nor c
 - They don't cover running out of memory. That can stop a call with `ErrStopped`, and if the call was
   changing the Steward, its whole state is lost and has to be loaded again.
 - An approval is judged once. A later cancellation, withdrawal, report, correction or change of terms
-  can make the route unsafe, and it's for dispatch to call `Advise` then.
+  can make the route unsafe, as can taking back a report or a repayment. It's for dispatch to call
+  `Advise` then.
 - They take each report to name the right order and courier. One that doesn't has still been made, even
-  if it's corrected to zero. Its stop stays off the route, so later approvals leave out that stop's
-  cash, and its notice's id stays used. REVIEWS.md has examples.
+  if it's corrected to zero, until it's taken back. Meanwhile its stop stays off the route, so later
+  approvals leave out that stop's cash, and its notice's id stays used.
 - They assume that `Load` is only given what `Save` returned. It doesn't check that routes have just the
-  stops that are due, that only debts were repaid, that statements match the reports, or that each
-  repayment's id is on record.
+  stops that are due, that only debts were repaid, that statements match the reports, or that the id of
+  each repayment, made or taken back, is on record.
 - The rules about what only one call may change cover each method of Steward, including any that's
   added. A function in steward.stet that isn't a method could go around them. None does.
 
@@ -186,12 +229,12 @@ is safe if all its stops are. An order is *free* if it's neither given out nor c
 - Which leg of the route an urgent errand is on, against a search of every errand on small routes.
   Which amount it moves if no one errand can cover the route, and how ties between points are broken.
 - That advice for an unsafe stop is the very same on shift and off. Each is proved to keep the rules above.
-- The order that debts are listed in, and that restarts and corrections keep it. Which error most
-  refused calls give, and that an order that's both canceled and given out is called `Canceled`. A
-  plain model checks these over generated steps, along with cash, terms, routes, ranking, corrections,
-  repayments and statements.
+- The order that debts are listed in, and that restarts, corrections and taking back keep it. Which
+  error most refused calls give, and that an order that's both canceled and given out is called
+  `Canceled`. A plain model checks these over generated steps, along with cash, terms, routes, ranking,
+  corrections, taking back, repayments and statements.
 - The Go package: that each value reaches the library and comes back as it was given, that each method
-  takes the right lock, and that goroutines can share a Steward.
+  takes the right lock, that goroutines can share a Steward, and that a vendored copy builds and runs.
 
 ## What's checked at run time
 - The Go package checks each argument's range before the library sees it.
