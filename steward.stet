@@ -3,6 +3,10 @@
 // A panic would cost the dispatch service every courier's state.
 must not panic
 
+part steward/couriers
+part steward/orders
+part steward/advice
+
 import bytes { Bytes }
 import crc
 import ./src/courier { Courier, Debt, still_owed, unpaid }
@@ -48,23 +52,6 @@ pub type Problem =
   // The opening cash is on a statement, which can't change.
   | already_settled
 
-pub type Verdict =
-  | approved
-  // The order would take the courier out of bounds. The breach's position counts the added stops.
-  | unsafe(Breach)
-  // An earlier offer gave the order to this courier.
-  | already_theirs
-  // An earlier offer gave the order to another courier.
-  | taken
-  | canceled
-  // The placement names a stop that isn't on the courier's route now.
-  | route_changed
-  | off_shift
-
-// A courier who might take an order, and where it would go on their route. With no placement, it
-// goes at the end.
-pub data Candidate { courier: Text, placement: Placement? = none }
-
 // Cash that has changed hands. For a handover, the amount is what the courier kept after giving
 // change. The reference is an order's id for a pickup or a handover, and otherwise a notice's id.
 pub data Report { kind: EntryKind, courier: Text, reference: Text, amount: Pesos }
@@ -96,15 +83,6 @@ pub type Settlement =
   | made(Statement)
   // The courier has a statement of that name already, and nothing changed.
   | repeated(Statement)
-
-pub data Standing {
-  cash: Balance,
-  terms: Terms,
-  stops: List<Stop>,
-  // The cash that the courier will leave each of the stops with.
-  projected: List<Balance>,
-  is_on_shift: Bool,
-}
 
 pub type Steward {
   couriers: Map<Text, Courier>,
@@ -298,20 +276,6 @@ spec fn Steward.repays_only_debts(self) -> Bool {
   }
 }
 
-// Whether each courier's route has, once each, just the stops that they have yet to make for the
-// orders that they were given.
-spec fn Steward.has_true_routes(self) -> Bool {
-  (every _, holder in @holders { @couriers.has(holder) }) and every id, courier in @couriers {
-    every key: EntryKey {
-      is_due = key.kind is :pickup | :handover
-        and @holders.get(key.reference) == id
-        and not @canceled.has(key.reference)
-        and not courier.ledger.entries.has(key)
-      courier.stops.count(stop => stop.is_made_by(key)) == if is_due { 1 } else { 0 }
-    }
-  }
-}
-
 // Whether every courier but this one is just as they were, or still isn't enrolled.
 spec fn Steward.changed_only(self, courier: Str, before: Steward) -> Bool {
   every other: Text {
@@ -326,248 +290,6 @@ export fn Steward.new() -> Steward {
   claim result.has_true_routes() and result.repays_only_debts()
 
   Steward { couriers: Map(), holders: Map(), notices: Map(), canceled: Set(), cash_points: [] }
-}
-
-export fn Steward.enroll(edit self, courier: Str, terms: Terms, cash: Pesos) fails Problem {
-  claim fails == (old @couriers).has(courier)
-  claim if succeeds {
-    @couriers.get(courier) is some(added)
-      and added.ledger.cash == cash
-      and added.terms == terms
-      and added.ledger.entries.is_empty()
-      and added.ledger.repaid.is_empty()
-      and added.ledger.statements.is_empty()
-      and added.stops.is_empty()
-      and added.is_on_shift
-  }
-
-  claim @changed_only(courier, old self)
-
-  if @couriers.has(courier) { fail :already_enrolled }
-  @couriers[courier] = Courier.new(terms, cash)
-}
-
-// Orders that were approved under the old terms stay on the route.
-export fn Steward.set_terms(edit self, courier: Str, terms: Terms) fails Problem {
-  claim if (old @couriers).get(courier) is some(before) {
-    succeeds and identical(@couriers.get(courier), some(Courier { ..before, terms }))
-  } else {
-    fails :unknown_courier
-  }
-
-  claim @changed_only(courier, old self)
-
-  edit found = @couriers.get(courier) else fail :unknown_courier
-  found.terms = terms
-}
-
-// Starts or ends a courier's shift. They keep their stops either way.
-export fn Steward.set_shift(edit self, courier: Str, is_on_shift: Bool) fails Problem {
-  claim if (old @couriers).get(courier) is some(before) {
-    succeeds and identical(@couriers.get(courier), some(Courier { ..before, is_on_shift }))
-  } else {
-    fails :unknown_courier
-  }
-
-  claim @changed_only(courier, old self)
-
-  edit found = @couriers.get(courier) else fail :unknown_courier
-  found.is_on_shift = is_on_shift
-}
-
-export fn Steward.standing(self, courier: Str) -> Standing fails Problem {
-  claim succeeds
-    == (@couriers.get(courier) is some(shown) and is_countable(shown.ledger.cash, shown.stops))
-  claim if succeeds {
-    @couriers.get(courier) is some(shown)
-      and result.cash == shown.ledger.cash
-      and result.terms == shown.terms
-      and result.stops == shown.stops
-      and result.is_on_shift == shown.is_on_shift
-      and result.projected.size == shown.stops.size
-      and every i, cash in result.projected {
-        cash == cash_after(result.cash, shown.stops[..i + 1])
-      }
-  }
-
-  found = @couriers.get(courier) else fail :unknown_courier
-  projected = project(found.ledger.cash, found.stops) else fail :balance_out_of_range
-  Standing {
-    cash: found.ledger.cash,
-    terms: found.terms,
-    stops: found.stops,
-    projected: projected[1..],
-    is_on_shift: found.is_on_shift,
-  }
-}
-
-// Whether an offer names no courier, or puts a free order's handover before its pickup for one who
-// is on shift.
-spec fn Steward.is_malformed(self, order: Order, candidate: Candidate) -> Bool {
-  courier = @couriers.get(candidate.courier) else return true
-  not @canceled.has(order.id)
-    and not @holders.has(order.id)
-    and courier.is_on_shift
-    and courier.locate(candidate.placement) is some((pickup_at, handover_at))
-    and handover_at < pickup_at
-}
-
-// Adds an order to a courier's route, if their cash stays within bounds at every stop.
-export fn Steward.offer(edit self, order: Order, candidate: Candidate) -> Verdict fails Problem {
-  claim if succeeds and result is :approved {
-    @couriers.get(candidate.courier) is some(after)
-      and (old @couriers).get(candidate.courier) is some(before)
-      and before.is_on_shift
-      and is_safe(after.ledger.cash, after.stops, after.terms.limit)
-      and before.route_with(order, candidate.placement) == after.stops
-      and identical(after, Courier { ..before, stops: after.stops })
-  } else {
-    identical(self, old self)
-  }
-
-  // Its stops go just where dispatch named, whenever dispatch read the route.
-  claim if succeeds and result is :approved and @couriers.get(candidate.courier) is some(after) {
-    order.is_placed_on(after.stops, candidate.placement else Placement {})
-  }
-
-  claim @changed_only(candidate.courier, old self)
-  claim if succeeds and result is :approved {
-    not (old @holders).has(order.id) and @holders.get(order.id) == candidate.courier
-  }
-
-  claim every other: Text {
-    other == order.id or @holders.get(other) == (old @holders).get(other)
-  }
-
-  // An order that's free and safe is never refused to a courier who is on shift.
-  claim if (old @couriers).get(candidate.courier) is some(before)
-      and before.is_on_shift
-      and before.route_with(order, candidate.placement) is some(stops)
-      and is_safe(before.ledger.cash, stops, before.terms.limit)
-      and not (old @holders).has(order.id)
-      and not (old @canceled).has(order.id) {
-    succeeds and result is :approved
-  }
-
-  // A refusal gives a true reason.
-  claim if succeeds {
-    holder = (old @holders).get(order.id)
-    match result {
-      :approved => not (old @canceled).has(order.id)
-      :canceled => (old @canceled).has(order.id)
-      :already_theirs => holder == candidate.courier
-      :taken => holder is not none and holder != candidate.courier
-      :off_shift => holder is none
-        and not (old @canceled).has(order.id)
-        and (old @couriers).get(candidate.courier) is some(before)
-        and not before.is_on_shift
-      :route_changed => holder is none
-        and not (old @canceled).has(order.id)
-        and (old @couriers).get(candidate.courier) is some(before)
-        and before.is_on_shift
-        and before.locate(candidate.placement) is none
-      :unsafe(breach) => (old @couriers).get(candidate.courier) is some(before)
-        and before.is_on_shift
-        and before.route_with(order, candidate.placement) is some(stops)
-        and first_breach(before.ledger.cash, stops, before.terms.limit) == breach
-    }
-  }
-
-  claim fails == (old self).is_malformed(order, candidate)
-
-  verdict = @judge(order, candidate)
-  if verdict is :approved {
-    edit courier = @couriers[candidate.courier]
-    courier.stops = courier.route_with(order, candidate.placement) else panic("it was judged")
-    @holders[order.id] = candidate.courier
-  }
-
-  verdict
-}
-
-fn Steward.judge(self, order: Order, candidate: Candidate) -> Verdict fails Problem {
-  claim fails == @is_malformed(order, candidate)
-  claim if succeeds { (result is :approved) == @can_take(order, candidate) }
-
-  courier = @couriers.get(candidate.courier) else fail :unknown_courier
-  if @canceled.has(order.id) { return :canceled }
-  if @holders.get(order.id) is some(holder) {
-    return if holder == candidate.courier { :already_theirs } else { :taken }
-  }
-
-  if not courier.is_on_shift { return :off_shift }
-  if courier.locate(candidate.placement) is none { return :route_changed }
-  stops = courier.route_with(order, candidate.placement) else fail :bad_placement
-  breach = first_breach(courier.ledger.cash, stops, courier.terms.limit) else return :approved
-  :unsafe(breach)
-}
-
-// Whether an order is free, and a candidate is on shift and would stay within bounds with it.
-spec fn Steward.can_take(self, order: Order, candidate: Candidate) -> Bool {
-  @couriers.get(candidate.courier) is some(courier)
-    and courier.is_on_shift
-    and not @canceled.has(order.id)
-    and not @holders.has(order.id)
-    and courier.route_with(order, candidate.placement) is some(stops)
-    and is_safe(courier.ledger.cash, stops, courier.terms.limit)
-}
-
-// How much a candidate's cash needs an order. It's more for a better choice.
-spec fn Steward.need_for(self, order: Order, candidate: Candidate) -> Int {
-  courier = @couriers.get(candidate.courier) else return 0
-  above_target = cash_after(courier.ledger.cash, courier.stops) - courier.terms.target
-  if order.purchase > order.collection { return above_target }
-  if order.purchase < order.collection { -above_target } else { 0 }
-}
-
-// The positions of the candidates who could take an order, best first. An order that drains cash
-// goes to whoever will be furthest above their target, and one that adds cash to whoever will be
-// furthest below it. Ties keep the caller's order.
-export fn Steward.rank(self, order: Order, candidates: [Candidate]) -> List<Size> fails Problem {
-  claim if succeeds {
-    (every position in result { position < candidates.size })
-      and every position, candidate in candidates {
-        result.has(position) == @can_take(order, candidate)
-      }
-  }
-
-  claim if succeeds {
-    every j in 0..result.size, i in 0..j {
-      first = @need_for(order, candidates[result[i]])
-      second = @need_for(order, candidates[result[j]])
-      first > second or (first == second and result[i] < result[j])
-    }
-  }
-
-  claim fails == any candidate in candidates {
-    @is_malformed(order, candidate)
-      or (@can_take(order, candidate)
-        and @couriers.get(candidate.courier) is some(courier)
-        and not is_countable(courier.ledger.cash, courier.stops))
-  }
-
-  direction = (order.collection - order.purchase).sign()
-  var able = List<(Size, Int)>()
-  for position, candidate in candidates {
-    invariant every (at, cost) in able {
-      at < position
-        and @can_take(order, candidates[at])
-        and cost == -@need_for(order, candidates[at])
-    }
-
-    invariant every at in 0..position {
-      if @can_take(order, candidates[at]) { able.any(entry => entry.0 == at) }
-    }
-
-    invariant every j in 0..able.size, i in 0..j { able[i].0 < able[j].0 }
-
-    if @judge(order, candidate) is not :approved { continue }
-    surplus = @couriers[candidate.courier].surplus() else fail :balance_out_of_range
-    able.push((position, direction * surplus))
-  }
-
-  able.sort_by(((_, cost)) => cost)
-  able.map(((position, _)) => position)
 }
 
 // Records cash that has changed hands. It has already happened, so it's recorded even if it takes
@@ -847,54 +569,6 @@ export fn Steward.take_back_report(edit self, courier: Str, key: EntryKey) -> Bo
   is_withdrawn
 }
 
-// Cancels an order for good. It needn't have been offered yet.
-export fn Steward.cancel(edit self, order: Str) {
-  claim every id: Text {
-    @canceled.has(id) == (id == order or (old @canceled).has(id))
-  }
-
-  // Every route loses just this order's stops, and keeps the others in order.
-  claim every id, before in old @couriers {
-    @couriers.get(id) is some(after)
-      and after.stops == before.stops.filter(stop => stop.order != order)
-  }
-
-  @canceled.add(order)
-  if @holders.get(order) is some(holder) and edit @couriers.get(holder) is some(courier) {
-    courier.drop_order(order)
-  }
-}
-
-// Takes back an order that a courier hasn't started, so that it can be offered again.
-export fn Steward.withdraw(edit self, courier: Str, order: Str) fails Problem {
-  claim succeeds
-    == ((old @couriers).has(courier)
-      and (old @holders).get(order) == courier
-      and (old self).counted(courier, EntryKey { kind: :pickup, reference: order }) is none
-      and (old self).counted(courier, EntryKey { kind: :handover, reference: order }) is none)
-
-  // The route loses just this order's stops, and keeps the others in order.
-  claim if succeeds {
-    (old @couriers).get(courier) is some(before)
-      and @couriers.get(courier) is some(after)
-      and after.stops == before.stops.filter(stop => stop.order != order)
-      and not @holders.has(order)
-  }
-
-  claim @changed_only(courier, old self)
-  claim every other: Text {
-    other == order or @holders.get(other) == (old @holders).get(other)
-  }
-
-  edit found = @couriers.get(courier) else fail :unknown_courier
-  if @holders.get(order) != courier { fail :not_theirs }
-
-  // A started order stays with its courier, since another courier may be owed because of it.
-  if found.has_started(order) { fail :already_started }
-  found.drop_order(order)
-  @holders.swap_remove(order)
-}
-
 // Whether an order is canceled, or another courier has it and has started it. Until then, dispatch
 // could still give it to this one.
 fn Steward.is_lost_to(self, courier: Str, order: Str) -> Bool {
@@ -1104,51 +778,6 @@ export fn Steward.statements(self, courier: Str) -> List<Statement> fails Proble
 
   found = @couriers.get(courier) else fail :unknown_courier
   found.ledger.statements
-}
-
-// Replaces the cash points with those that are open now.
-export fn Steward.set_cash_points(edit self, points: [CashPoint]) {
-  claim @cash_points == points
-
-  @cash_points = points
-}
-
-// Says what a courier who is at `here` should do about their cash. Advice reserves nothing, and no
-// offer counts on an errand until its notice is reported.
-export fn Steward.advise(self, courier: Str, here: Place) -> Advice fails Problem {
-  claim succeeds
-    == (@couriers.get(courier) is some(advised)
-      and is_countable(advised.ledger.cash, advised.stops))
-  claim if succeeds and @couriers.get(courier) is some(advised) {
-    Courier { ledger, stops, .. } = advised
-    terms = advised.terms_to_meet(unpaid(@debts(courier)))
-    is_fine = is_safe(ledger.cash, stops, terms.limit)
-      and terms.low <= cash_after(ledger.cash, stops) <= terms.high
-    (result is :carry_on) == is_fine
-      and result.has_true_excuse(ledger.cash, stops, terms, @cash_points)
-      and if result is :go(errand) {
-        errand.is_sound(ledger.cash, stops, terms, @cash_points)
-          and errand.goes_furthest(ledger.cash, stops, terms.limit)
-          and errand.ends_nearest_target(ledger.cash, stops, terms)
-          and errand.is_nearest(here, stops, @cash_points)
-      }
-  }
-
-  // Nobody is told that an errand can wait if they'd get to it over their limit or below zero.
-  claim if succeeds and result is :go(errand) and @couriers.get(courier) is some(advised) {
-    arrival = cash_after(advised.ledger.cash, advised.stops.first_items(errand.before_stop))
-    errand.is_urgent or 0 <= arrival <= advised.terms.limit
-  }
-
-  found = @couriers.get(courier) else fail :unknown_courier
-  goal = if found.is_on_shift {
-    found.terms
-  } else {
-    found.off_shift_terms(still_owed(@debts(courier)))
-  }
-
-  errands.advise(found.ledger.cash, found.stops, goal, here, @cash_points)
-    else fail :balance_out_of_range
 }
 
 // The whole state, for the dispatch service to store. It begins with a checksum, since a damaged
