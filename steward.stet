@@ -6,6 +6,9 @@ must not panic
 part steward/couriers
 part steward/orders
 part steward/advice
+part steward/reports
+part steward/corrections
+part steward/taking_back
 
 import bytes { Bytes }
 import crc
@@ -51,19 +54,6 @@ pub type Problem =
   | more_than_repaid
   // The opening cash is on a statement, which can't change.
   | already_settled
-
-// Cash that has changed hands. For a handover, the amount is what the courier kept after giving
-// change. The reference is an order's id for a pickup or a handover, and otherwise a notice's id.
-pub data Report { kind: EntryKind, courier: Text, reference: Text, amount: Pesos }
-
-// Names one of a courier's reports, the amount that's on record for it, and the right amount.
-pub data Correction {
-  kind: EntryKind,
-  courier: Text,
-  reference: Text,
-  recorded: Pesos,
-  right: Pesos,
-}
 
 // Money that dispatch means to pay a courier, against what they're owed.
 pub data Repayment { courier: Text, amount: Pesos, way: Way } where amount > 0
@@ -247,11 +237,6 @@ pub type Steward {
 
 Steward is Bytes
 
-// The amount that's in a courier's cash for an event, if it has been counted.
-pub spec fn Steward.counted(self, courier: Str, key: EntryKey) -> Int? {
-  try (try @couriers.get(courier)).ledger.entries.get(key)
-}
-
 // Whether a courier paid this much for an order that's canceled, or that's another courier's who
 // has reported one of its stops.
 spec fn Steward.owes(self, courier: Str, order: Str, amount: Int) -> Bool {
@@ -290,283 +275,6 @@ export fn Steward.new() -> Steward {
   claim result.has_true_routes() and result.repays_only_debts()
 
   Steward { couriers: Map(), holders: Map(), notices: Map(), canceled: Set(), cash_points: [] }
-}
-
-// Records cash that has changed hands. It has already happened, so it's recorded even if it takes
-// the courier out of bounds.
-export fn Steward.report(edit self, report: Report) -> Receipt fails Problem {
-  spec key = EntryKey { kind: report.kind, reference: report.reference }
-
-  claim if fails or result is :repeated {
-    identical(self, old self)
-  } else {
-    (old self).counted(report.courier, key) is none
-      and @couriers.get(report.courier) is some(after)
-      and (old @couriers).get(report.courier) is some(before)
-      and after.ledger.cash == before.ledger.cash + effect(report.kind, report.amount)
-  }
-
-  claim if succeeds { @counted(report.courier, key) == report.amount }
-  claim @changed_only(report.courier, old self)
-
-  // It repays nothing.
-  claim if (old @couriers).get(report.courier) is some(before) {
-    @couriers.get(report.courier) is some(after)
-      and identical(after.ledger.repaid, before.ledger.repaid)
-  }
-
-  // A repeat is called one, and is refused if it has another amount.
-  claim if (old self).counted(report.courier, key) is some(amount) {
-    if amount == report.amount { succeeds and result is :repeated } else { fails :conflict }
-  }
-
-  // It counts no other event, and uses up no other notice's id.
-  claim every other: EntryKey {
-    other == key
-      or (@counted(report.courier, other) == (old self).counted(report.courier, other)
-        and @notices.get(other) == (old @notices).get(other))
-  }
-
-  // It takes off its own stop, if that's on the route, and leaves the others in order.
-  claim if succeeds
-      and result is not :repeated
-      and (old @couriers).get(report.courier) is some(before)
-      and @couriers.get(report.courier) is some(after) {
-    if before.stops.find_where(stop => stop.is_made_by(key)) is some(at) {
-      after.stops == before.stops[..at] + before.stops[at + 1..] and result is :counted
-    } else {
-      after.stops == before.stops and (result is :unplanned) == (report.kind is :pickup | :handover)
-    }
-  }
-
-  // A new event is never refused, whatever the courier's route and terms are.
-  claim if (old @couriers).get(report.courier) is some(before)
-      and not before.ledger.entries.has(key)
-      and not (report.kind is :deposit | :change and (old @notices).has(key))
-      and -max_balance <= before.ledger.cash + effect(report.kind, report.amount) <= max_balance {
-    succeeds and result is not :repeated
-  }
-
-  event = EntryKey { kind: report.kind, reference: report.reference }
-  edit courier = @couriers.get(report.courier) else fail :unknown_courier
-  if report.kind.is_notice and @notices.get(event) is some(owner) and owner != report.courier {
-    fail :conflict
-  }
-
-  is_new = courier.ledger.record(event, report.amount) catch problem {
-    match problem {
-      :conflict => fail Problem.conflict
-      :out_of_range => fail Problem.balance_out_of_range
-    }
-  }
-
-  if not is_new { return :repeated }
-  if report.kind.is_notice {
-    @notices[event] = report.courier
-    return :counted
-  }
-
-  if courier.complete_stop(event) { :counted } else { :unplanned }
-}
-
-// Gives a report its right amount, even if that takes the courier out of bounds. Debts and the next
-// statement are worked out from the reports, and so they follow.
-export fn Steward.correct(edit self, correction: Correction) -> Receipt fails Problem {
-  spec key = EntryKey { kind: correction.kind, reference: correction.reference }
-
-  // It's counted unless there's a reason not to, and the reason that's given is the first.
-  claim if (old @couriers).get(correction.courier) is some(before) {
-    cash = before.ledger.cash + effect(key.kind, correction.right - correction.recorded)
-    on_record = before.ledger.entries.get(key)
-    if on_record is none {
-      fails :no_such_report
-    } else if on_record == correction.right {
-      succeeds and result is :repeated
-    } else if on_record != correction.recorded {
-      fails :conflict
-    } else if key.kind is :pickup and correction.right < before.ledger.repaid_for(key.reference) {
-      fails :already_repaid
-    } else if not -max_balance <= cash <= max_balance {
-      fails :balance_out_of_range
-    } else {
-      succeeds and result is :counted and @couriers[correction.courier].ledger.cash == cash
-    }
-  } else {
-    fails :unknown_courier
-  }
-
-  // It leaves the right amount on record, so sending it again is a repeat, which changes nothing.
-  claim if fails or result is :repeated {
-    identical(self, old self)
-  } else {
-    (old @couriers).get(correction.courier) is some(before)
-      and @couriers.get(correction.courier) is some(after)
-      and after.ledger.is_corrected(before.ledger, key, correction.right)
-  }
-
-  claim @changed_only(correction.courier, old self)
-
-  // Nobody gains or loses a debt by it, unless it's that debt's own pickup that's corrected.
-  claim every id: Text, order: Text, paid: Pesos {
-    (id == correction.courier and key == EntryKey { kind: :pickup, reference: order })
-      or @owes(id, order, paid) == (old self).owes(id, order, paid)
-  }
-
-  // A corrected debt is still owed, unless nothing was paid.
-  claim if succeeds
-      and key.kind is :pickup
-      and correction.right > 0
-      and (old self).owes(correction.courier, key.reference, correction.recorded) {
-    @owes(correction.courier, key.reference, correction.right)
-  }
-
-  Correction { kind, courier, reference, recorded, right } = correction
-  event = EntryKey { kind, reference }
-  edit found = @couriers.get(courier) else fail :unknown_courier
-  amount = found.ledger.entries.get(event) else fail :no_such_report
-  if amount == right { return :repeated }
-  if amount != recorded { fail :conflict }
-
-  // Nobody may be repaid more than they're owed, so the repayment has to be taken back first.
-  if kind is :pickup and right < found.ledger.repaid_for(reference) { fail :already_repaid }
-  if not found.ledger.correct(event, right) { fail :balance_out_of_range }
-  :counted
-}
-
-// Changes the cash that a courier was enrolled with from the amount on record to the right one,
-// even if that takes them out of bounds.
-export fn Steward.correct_opening_cash(
-  edit self,
-  courier: Str,
-  recorded: Pesos,
-  right: Pesos,
-) -> Receipt fails Problem {
-  // It's counted unless there's a reason not to, and the reason that's given is the first.
-  claim if (old @couriers).get(courier) is some(before) {
-    cash = before.ledger.cash + right - recorded
-    if before.ledger.opening_cash == right {
-      succeeds and result is :repeated
-    } else if before.ledger.opening_cash != recorded {
-      fails :conflict
-    } else if not before.ledger.statements.is_empty() {
-      fails :already_settled
-    } else if not -max_balance <= cash <= max_balance {
-      fails :balance_out_of_range
-    } else {
-      succeeds and result is :counted and @couriers[courier].ledger.cash == cash
-    }
-  } else {
-    fails :unknown_courier
-  }
-
-  // It leaves the right amount on record, and changes no report or repayment.
-  claim if fails or result is :repeated {
-    identical(self, old self)
-  } else {
-    (old @couriers).get(courier) is some(before)
-      and @couriers.get(courier) is some(after)
-      and after.ledger.opening_cash == right
-      and identical(after.ledger.entries, before.ledger.entries)
-      and identical(after.ledger.repaid, before.ledger.repaid)
-  }
-
-  claim @changed_only(courier, old self)
-
-  edit found = @couriers.get(courier) else fail :unknown_courier
-  if found.ledger.opening_cash == right { return :repeated }
-  if found.ledger.opening_cash != recorded { fail :conflict }
-  if not found.ledger.statements.is_empty() { fail :already_settled }
-  if not found.ledger.correct_opening_cash(right) { fail :balance_out_of_range }
-  :counted
-}
-
-// Whether a report is for a stop of an order that this courier has, and that isn't canceled.
-spec fn Steward.is_own_stop(self, courier: Str, key: EntryKey) -> Bool {
-  key.kind is :pickup | :handover
-    and @holders.get(key.reference) == courier
-    and not @canceled.has(key.reference)
-}
-
-// Whether any courier has a debt for an order.
-spec fn Steward.owes_anyone(self, order: Str) -> Bool {
-  any id, _ in @couriers {
-    @counted(id, EntryKey { kind: :pickup, reference: order }) is some(paid)
-      and @owes(id, order, paid)
-  }
-}
-
-// Forgets a report whose amount is zero. If it was for a stop of the courier's own order, which
-// isn't canceled, that's withdrawn, since the stop's place and planned amount are gone. Returns
-// whether it was.
-export fn Steward.take_back_report(edit self, courier: Str, key: EntryKey) -> Bool fails Problem {
-  spec withdraws = (old self).is_own_stop(courier, key)
-
-  // It's done unless there's a reason not to, and the reason that's given is the first.
-  claim if not (old @couriers).has(courier) {
-    fails :unknown_courier
-  } else if (old self).counted(courier, key) is none {
-    fails :no_such_report
-  } else if (old self).counted(courier, key) != 0 {
-    fails :not_zero
-  } else if withdraws and (old self).owes_anyone(key.reference) {
-    fails :would_lose_debt
-  } else {
-    succeeds and result == withdraws
-  }
-
-  // The report is gone, the cash is as it was, and the route loses just a withdrawn order's stops.
-  claim if succeeds {
-    (old @couriers).get(courier) is some(before)
-      and @couriers.get(courier) is some(after)
-      and after.ledger.has_forgotten(before.ledger, key)
-      and after.stops
-        == if withdraws {
-          before.stops.filter(stop => stop.order != key.reference)
-        } else {
-          before.stops
-        }
-  }
-
-  // It frees its own notice's id or its own order, and no other.
-  claim every other: EntryKey {
-    is_freed = succeeds and key.kind is :deposit | :change and other == key
-    @notices.get(other) == if is_freed { none } else { (old @notices).get(other) }
-  }
-
-  claim every order: Text {
-    is_freed = succeeds and withdraws and order == key.reference
-    @holders.get(order) == if is_freed { none } else { (old @holders).get(order) }
-  }
-
-  claim @changed_only(courier, old self)
-
-  // Nobody gains or loses a debt by it.
-  claim every id: Text, order: Text, paid: Pesos {
-    @owes(id, order, paid) == (old self).owes(id, order, paid)
-  }
-
-  found = @couriers.get(courier) else fail :unknown_courier
-  amount = found.ledger.entries.get(key) else fail :no_such_report
-  if amount != 0 { fail :not_zero }
-
-  order = key.reference
-  is_withdrawn =
-    not key.kind.is_notice and @holders.get(order) == courier and not @canceled.has(order)
-
-  // Any other courier who paid for the order is owed only because this one has it.
-  if is_withdrawn and @couriers.any((id, other) => id != courier and other.has_paid_for(order)) {
-    fail :would_lose_debt
-  }
-
-  edit reporter = @couriers[courier]
-  reporter.ledger.forget(key)
-  if key.kind.is_notice { @notices.swap_remove(key) }
-  if is_withdrawn {
-    reporter.drop_order(order)
-    @holders.swap_remove(order)
-  }
-
-  is_withdrawn
 }
 
 // Whether an order is canceled, or another courier has it and has started it. Until then, dispatch
