@@ -1,4 +1,7 @@
-// Decides which couriers can take cash orders, and when they should deposit or collect change.
+// Decides which couriers can take cash orders, and when they should deposit or collect change. It
+// also keeps count of their cash, records and repays what they're owed, and settles their shifts.
+//
+// This file has the state and the rules that every call keeps. Each part has one subject's calls.
 
 // A panic would cost the dispatch service every courier's state.
 must not panic
@@ -66,6 +69,9 @@ pub type Receipt =
   // It had been counted before, and nothing changed.
   | repeated
 
+// Most of the claims below say which calls may change what. They cover every method, including any
+// that's added later, and Stet only allows such claims here. The rules of each call are with that
+// call, in its part.
 pub type Steward {
   couriers: Map<Text, Courier>,
   // The courier that each order was approved for.
@@ -93,9 +99,89 @@ pub type Steward {
     }
   }
 
+  // ---- Every call ----
+
+  // A call that fails has changed nothing.
+  claim every method {
+    if fails { identical(self, old self) }
+  }
+
+  // ---- Couriers ----
+
+  // Only `enroll` adds a courier.
+  claim every method except [enroll] {
+    every id, _ in @couriers { (old @couriers).has(id) }
+  }
+
+  // Only `set_terms` changes a courier's terms.
+  claim every method except [set_terms] {
+    every id, before in old @couriers {
+      @couriers.get(id) is some(after) and after.terms == before.terms
+    }
+  }
+
+  // Only `set_shift` starts or ends a shift.
+  claim every method except [set_shift] {
+    every id, before in old @couriers {
+      @couriers.get(id) is some(after) and after.is_on_shift == before.is_on_shift
+    }
+  }
+
+  // ---- Orders and routes ----
+
+  // No approval overlooks a stop that's still to come, or counts on one that won't be made. This
+  // isn't a claim on the state, because `load` would have to test that for every order ever given.
+  claim every method {
+    if (old self).has_true_routes() { @has_true_routes() }
+  }
+
+  // No other call touches a route.
+  claim every method except [offer, report, take_back_report, cancel, withdraw] {
+    every id, before in old @couriers {
+      @couriers.get(id) is some(after) and after.stops == before.stops
+    }
+  }
+
+  // No other call changes who has an order.
+  claim every method except [offer, take_back_report, withdraw] {
+    identical(@holders, old @holders)
+  }
+
+  // Only `cancel` makes an order canceled.
+  claim every method except [cancel] { identical(@canceled, old @canceled) }
+
   // A cancellation is never undone.
   claim every method {
     every order in old @canceled { @canceled.has(order) }
+  }
+
+  // ---- Advice ----
+
+  // Only `set_cash_points` changes where a courier may be sent.
+  claim every method except [set_cash_points] { @cash_points == old @cash_points }
+
+  // ---- Cash, reports and corrections ----
+
+  // No other call touches a courier's cash, or what it's made of.
+  claim every method except [
+    report,
+    correct,
+    correct_opening_cash,
+    take_back_report,
+    repay,
+    take_back_repayment,
+    settle,
+  ] {
+    every id, before in old @couriers {
+      @couriers.get(id) is some(after) and identical(after.ledger, before.ledger)
+    }
+  }
+
+  // Only `correct_opening_cash` changes what a courier started with.
+  claim every method except [correct_opening_cash] {
+    every id, before in old @couriers {
+      @couriers.get(id) is some(after) and after.ledger.opening_cash == before.ledger.opening_cash
+    }
   }
 
   // Nothing that was counted is forgotten, unless it's taken back.
@@ -113,6 +199,11 @@ pub type Steward {
         and every key, amount in before.ledger.entries { after.ledger.entries.get(key) == amount }
     }
   }
+
+  // Only a report uses up a notice's id, and only taking it back frees one.
+  claim every method except [report, take_back_report] { identical(@notices, old @notices) }
+
+  // ---- Debts and repayments ----
 
   // Only a correction changes a debt's amount, or takes it away.
   claim every method except [correct] {
@@ -142,89 +233,19 @@ pub type Steward {
     }
   }
 
-  // Only settling adds a statement, and none is ever changed.
-  claim every method except [settle] {
-    every id, before in old @couriers {
-      @couriers.get(id) is some(after) and after.ledger.statements == before.ledger.statements
-    }
-  }
-
   // Only `repay` uses up a repayment's id.
   claim every method except [repay] { identical(@repayments, old @repayments) }
 
   // Only `take_back_repayment` uses up a reversal's id.
   claim every method except [take_back_repayment] { identical(@reversals, old @reversals) }
 
-  // No other call touches a courier's cash, or what it's made of.
-  claim every method except [
-    report,
-    correct,
-    correct_opening_cash,
-    take_back_report,
-    repay,
-    take_back_repayment,
-    settle,
-  ] {
+  // ---- Settling ----
+
+  // Only settling adds a statement, and none is ever changed.
+  claim every method except [settle] {
     every id, before in old @couriers {
-      @couriers.get(id) is some(after) and identical(after.ledger, before.ledger)
+      @couriers.get(id) is some(after) and after.ledger.statements == before.ledger.statements
     }
-  }
-
-  // Only `correct_opening_cash` changes what a courier started with.
-  claim every method except [correct_opening_cash] {
-    every id, before in old @couriers {
-      @couriers.get(id) is some(after) and after.ledger.opening_cash == before.ledger.opening_cash
-    }
-  }
-
-  // Only `set_terms` changes a courier's terms.
-  claim every method except [set_terms] {
-    every id, before in old @couriers {
-      @couriers.get(id) is some(after) and after.terms == before.terms
-    }
-  }
-
-  // Only `set_shift` starts or ends a shift.
-  claim every method except [set_shift] {
-    every id, before in old @couriers {
-      @couriers.get(id) is some(after) and after.is_on_shift == before.is_on_shift
-    }
-  }
-
-  // Only `cancel` makes an order canceled.
-  claim every method except [cancel] { identical(@canceled, old @canceled) }
-
-  // No other call touches a route, or changes who has an order.
-  claim every method except [offer, report, take_back_report, cancel, withdraw] {
-    every id, before in old @couriers {
-      @couriers.get(id) is some(after) and after.stops == before.stops
-    }
-  }
-
-  claim every method except [offer, take_back_report, withdraw] {
-    identical(@holders, old @holders)
-  }
-
-  // No approval overlooks a stop that's still to come, or counts on one that won't be made. This
-  // isn't a claim on the state, because `load` would have to test that for every order ever given.
-  claim every method {
-    if (old self).has_true_routes() { @has_true_routes() }
-  }
-
-  // Only `enroll` adds a courier.
-  claim every method except [enroll] {
-    every id, _ in @couriers { (old @couriers).has(id) }
-  }
-
-  // Only `set_cash_points` changes where a courier may be sent.
-  claim every method except [set_cash_points] { @cash_points == old @cash_points }
-
-  // Only a report uses up a notice's id, and only taking it back frees one.
-  claim every method except [report, take_back_report] { identical(@notices, old @notices) }
-
-  // A call that fails has changed nothing.
-  claim every method {
-    if fails { identical(self, old self) }
   }
 
 // Whether every courier but this one is just as they were, or still isn't enrolled.
