@@ -1,5 +1,5 @@
 import ./src/route { StopId }
-import ./src/samples { bank, block, handover_of, kiosk, order, pickup_of, usual_terms }
+import ./src/samples { bank, block, describe, handover_of, kiosk, order, pickup_of, usual_terms }
 
 // Ana carries the given cash, and Beto carries 50. Both have a limit of 200.
 fn fleet(ana_cash: Pesos) -> Steward {
@@ -448,12 +448,7 @@ test "a repayment can't come from cash that the courier has yet to collect" {
   expect steward.repay("s", to_ana(40, :by_transfer)) == :counted
 }
 
-fn Steward.errand(self) -> Text {
-  advice = @advise("ana", block(0))
-  :go(errand) = advice else return "{advice}"
-  "{errand.kind.name} {errand.amount} {if errand.is_urgent { "before" } else { "after" }} "
-    + "{errand.before_stop}"
-}
+fn Steward.ana_advice(self) -> Text { describe(@advise("ana", block(0))) }
 
 // Ana is off shift, with this cash and this much owed to her.
 fn going_home(cash: Int, owed: Pesos) -> Steward {
@@ -465,17 +460,17 @@ fn going_home(cash: Int, owed: Pesos) -> Steward {
 }
 
 test "off shift, a courier holds back what they're owed, up to their limit, and deposits the rest" {
-  expect going_home(0, 0).errand() == "carry_on"
-  expect going_home(1, 0).errand() == "deposit 1 after 0"
-  expect going_home(each(0, 1, 30), 30).errand() == "carry_on"
-  expect going_home(31, 30).errand() == "deposit 1 after 0"
-  expect going_home(200, 300).errand() == "carry_on"
-  expect going_home(201, 300).errand() == "deposit 1 before 0"
+  expect going_home(0, 0).ana_advice() == "carry on"
+  expect going_home(1, 0).ana_advice() == "can wait: deposit 1 at bank 1, position 0"
+  expect going_home(each(0, 1, 30), 30).ana_advice() == "carry on"
+  expect going_home(31, 30).ana_advice() == "can wait: deposit 1 at bank 1, position 0"
+  expect going_home(200, 300).ana_advice() == "carry on"
+  expect going_home(201, 300).ana_advice() == "urgent: deposit 1 at bank 1, position 0"
 }
 
 test "off shift, a courier who is below zero collects just enough to reach it" {
   var steward = going_home(-7, 30)
-  expect steward.errand() == "collect_change 7 before 0"
+  expect steward.ana_advice() == "urgent: collect_change 7 at kiosk 1, position 0"
   steward.set_cash_points([bank(1)])
   expect steward.advise("ana", block(0)) == :no_cash_point(:collect_change)
 }
@@ -483,7 +478,7 @@ test "off shift, a courier who is below zero collects just enough to reach it" {
 test "off shift, what has been repaid is no longer held back" {
   var steward = going_home(30, 30)
   expect steward.repay("r", to_ana(10, :by_transfer)) == :counted
-  expect steward.errand() == "deposit 10 after 0"
+  expect steward.ana_advice() == "can wait: deposit 10 at bank 1, position 0"
 }
 
 test "off shift, advice goes by the end of the route, and is as on shift while a stop is unsafe" {
@@ -492,13 +487,13 @@ test "off shift, advice goes by the end of the route, and is as on shift while a
   expect steward.offer(order("a", collection: 60), ana) == :approved
   steward.set_shift("ana", false)
   _ = steward.report(by_ana(:deposit, "n", 15))
-  expect steward.errand() == "collect_change 5 before 0"
+  expect steward.ana_advice() == "urgent: collect_change 5 at kiosk 1, position 0"
   _ = steward.report(by_ana(:pickup, "a", 0))
-  expect steward.errand() == "deposit 25 after 1"
+  expect steward.ana_advice() == "can wait: deposit 25 at bank 1, position 1"
 
   steward.set_terms("ana", Terms { low: 0, target: 70, high: 70, limit: 80 })
   _ = steward.report(by_ana(:change, "n", 30))
-  expect steward.errand() == "deposit 15 before 0"
+  expect steward.ana_advice() == "urgent: deposit 15 at bank 1, position 0"
 }
 
 test "settling is refused on shift, and then with stops left, and that leaves the name unused" {

@@ -1,4 +1,4 @@
-import ./samples { bank, block, buy, kiosk, sell, usual_terms }
+import ./samples { bank, block, buy, describe, kiosk, sell, usual_terms }
 
 fn provision(stops: [Stop]) -> (Int, Int) {
   found = provision_for(stops, usual_terms, usual_terms.limit)
@@ -27,34 +27,27 @@ test "nothing covers a stop that's larger than the limit" {
 
 // The courier is at block 0, with marks at 20 and 150, a target of 50 and a limit of 200.
 fn advice(cash: Balance, stops: [Stop], points: [CashPoint] = [bank(5), kiosk(5)]) -> Text {
-  match advise(cash, stops, usual_terms, block(0), points) else panic("the amounts are small") {
-    :carry_on => "carry on"
-    :no_cash_point(kind) => "nowhere to {kind.name}"
-    :stuck(breach) => "stuck at {breach.stop}"
-    :go(errand) => {
-      when = if errand.is_urgent { "before" } else { "after" }
-      "{errand.kind.name} {errand.amount} at {errand.point.id} {when} {errand.before_stop}"
-    }
-  }
+  given = advise(cash, stops, usual_terms, block(0), points) else panic("the amounts are small")
+  describe(given)
 }
 
 test "a courier between the marks carries on, and one past them goes back to the target" {
   expect advice(each(20, 150), []) == "carry on"
-  expect advice(151, []) == "deposit 101 at bank 5 after 0"
-  expect advice(19, []) == "collect_change 31 at kiosk 5 after 0"
-  expect advice(-10, []) == "collect_change 60 at kiosk 5 before 0"
+  expect advice(151, []) == "can wait: deposit 101 at bank 5, position 0"
+  expect advice(19, []) == "can wait: collect_change 31 at kiosk 5, position 0"
+  expect advice(-10, []) == "urgent: collect_change 60 at kiosk 5, position 0"
 }
 
 test "with no stops, an errand is urgent from one peso past either bound" {
-  expect advice(200, []) == "deposit 150 at bank 5 after 0"
-  expect advice(201, []) == "deposit 151 at bank 5 before 0"
-  expect advice(0, []) == "collect_change 50 at kiosk 5 after 0"
-  expect advice(-1, []) == "collect_change 51 at kiosk 5 before 0"
+  expect advice(200, []) == "can wait: deposit 150 at bank 5, position 0"
+  expect advice(201, []) == "urgent: deposit 151 at bank 5, position 0"
+  expect advice(0, []) == "can wait: collect_change 50 at kiosk 5, position 0"
+  expect advice(-1, []) == "urgent: collect_change 51 at kiosk 5, position 0"
 }
 
 test "an errand can wait if the next stop brings the courier back within bounds" {
-  expect advice(240, [buy(60)]) == "deposit 130 at bank 5 after 1"
-  expect advice(-10, [sell(20)]) == "collect_change 40 at kiosk 5 after 1"
+  expect advice(240, [buy(60)]) == "can wait: deposit 130 at bank 5, position 1"
+  expect advice(-10, [sell(20)]) == "can wait: collect_change 40 at kiosk 5, position 1"
 }
 
 test "a purchase saves a deposit, and a handover saves collecting change" {
@@ -64,36 +57,36 @@ test "a purchase saves a deposit, and a handover saves collecting change" {
 
 test "an errand that can wait goes to the point nearest the last stop" {
   expect advice(100, [sell(80, at: 9)], [bank(0), kiosk(9), bank(11), bank(7)])
-    == "deposit 130 at bank 11 after 1"
+    == "can wait: deposit 130 at bank 11, position 1"
 }
 
 test "an urgent deposit is made where it's on the way" {
   stops = [sell(10, at: 4), sell(60, at: 8)]
-  expect advice(180, stops, [bank(2), bank(20)]) == "deposit 180 at bank 2 before 0"
-  expect advice(180, stops, [bank(-2), bank(6)]) == "deposit 190 at bank 6 before 1"
-  expect advice(180, stops, [bank(6), bank(2)]) == "deposit 180 at bank 2 before 0"
+  expect advice(180, stops, [bank(2), bank(20)]) == "urgent: deposit 180 at bank 2, position 0"
+  expect advice(180, stops, [bank(-2), bank(6)]) == "urgent: deposit 190 at bank 6, position 1"
+  expect advice(180, stops, [bank(6), bank(2)]) == "urgent: deposit 180 at bank 2, position 0"
 }
 
 test "a deposit leaves what a later purchase needs" {
-  expect advice(180, [sell(60), buy(190), sell(180)]) == "deposit 50 at bank 5 before 0"
+  expect advice(180, [sell(60), buy(190), sell(180)]) == "urgent: deposit 50 at bank 5, position 0"
 }
 
 test "a deposit waits for the cash to come in, though that means turning back" {
   expect advice(10, [sell(150, at: 4), sell(150, at: 8)], [bank(2)])
-    == "deposit 160 at bank 2 before 1"
+    == "urgent: deposit 160 at bank 2, position 1"
 }
 
 test "a deposit leaves a courier over the limit only if their next stop costs more than it" {
-  expect advice(500, [buy(200)]) == "deposit 300 at bank 5 before 0"
-  expect advice(500, [buy(201)]) == "deposit 249 at bank 5 before 0"
-  expect advice(500, [buy(201), buy(120)]) == "deposit 129 at bank 5 before 0"
+  expect advice(500, [buy(200)]) == "urgent: deposit 300 at bank 5, position 0"
+  expect advice(500, [buy(201)]) == "urgent: deposit 249 at bank 5, position 0"
+  expect advice(500, [buy(201), buy(120)]) == "urgent: deposit 129 at bank 5, position 0"
   expect advice(500, [buy(201)], [kiosk(5)]) == "nowhere to deposit"
   expect advice(each(200, 249), [buy(250)]) == "stuck at 0"
   expect advice(500, [sell(1, change: 201)]) == "stuck at 0"
 }
 
 test "change is collected before the stop that needs it" {
-  expect advice(30, [sell(40, change: 60)]) == "collect_change 30 at kiosk 5 before 0"
+  expect advice(30, [sell(40, change: 60)]) == "urgent: collect_change 30 at kiosk 5, position 0"
 }
 
 test "it says when no errand can help" {

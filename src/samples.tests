@@ -1,6 +1,6 @@
 // Short ways to write the values that several modules' tests need.
 
-import ./errands { CashPoint }
+import ./errands { Advice, CashPoint }
 import ./money { Pesos }
 import ./orders { Order }
 import ./places { Place }
@@ -35,4 +35,17 @@ pub fn bank(at: Int) -> CashPoint {
 
 pub fn kiosk(at: Int) -> CashPoint {
   CashPoint { id: "kiosk {at}", place: block(at), takes_deposits: false, gives_change: true }
+}
+
+pub fn describe(advice: Advice) -> Text {
+  match advice {
+    :carry_on => "carry on"
+    :no_cash_point(kind) => "nowhere to {kind.name}"
+    :stuck(breach) => "stuck at {breach.stop}"
+    :go(errand) => {
+      urgency = if errand.is_urgent { "urgent" } else { "can wait" }
+      "{urgency}: {errand.kind.name} {errand.amount} at {errand.point.id}, "
+        + "position {errand.before_stop}"
+    }
+  }
 }
