@@ -1,23 +1,58 @@
-import ./src/route { StopId }
-import ./src/samples { bank, block, describe, handover_of, kiosk, order, pickup_of, usual_terms }
+// What the tests of several parts share. Each part's own tests are beside it, in steward/.
 
-// Ana carries the given cash, and Beto carries 50. Both have a limit of 200.
-fn fleet(ana_cash: Pesos) -> Steward {
+import ./src/route { StopId }
+import ./src/samples {
+  bank, block, describe, handover_of, key, kiosk, order, pickup_of, usual_terms,
+}
+
+// Unless it's given other amounts, Beto carries 50, and both have a limit of 200.
+fn fleet(ana_cash: Pesos, beto_cash: Pesos = 50, terms: Terms = usual_terms) -> Steward {
   var steward = Steward.new()
-  steward.enroll("ana", usual_terms, ana_cash)
-  steward.enroll("beto", usual_terms, 50)
+  steward.enroll("ana", terms, ana_cash)
+  steward.enroll("beto", terms, beto_cash)
   steward
 }
 
-const ana = Candidate { courier: "ana" }
-const beto = Candidate { courier: "beto" }
+pub const ana = Candidate { courier: "ana" }
+pub const beto = Candidate { courier: "beto" }
 
-fn ana_at(pickup_before: StopId?, handover_before: StopId?) -> Candidate {
+pub fn ana_at(pickup_before: StopId?, handover_before: StopId?) -> Candidate {
   Candidate { courier: "ana", placement: Placement { pickup_before, handover_before } }
+}
+
+pub fn event(courier: Str, kind: EntryKind, reference: Str, amount: Pesos) -> Report {
+  Report { kind, courier, reference, amount }
+}
+
+pub fn correction(kind: EntryKind, reference: Str, recorded: Pesos, right: Pesos) -> Correction {
+  Correction { kind, courier: "ana", reference, recorded, right }
+}
+
+pub fn to_ana(amount: Pesos, way: Way) -> Repayment { Repayment { courier: "ana", amount, way } }
+
+pub fn from_ana(order: Str, amount: Pesos) -> Reversal {
+  Reversal { courier: "ana", order, amount }
 }
 
 fn Steward.route(self, courier: Str) -> Text {
   @standing(courier).stops.map(stop => "{stop.kind.name} {stop.order}").join(", ")
+}
+
+fn Steward.ana_advice(self) -> Text { describe(@advise("ana", block(0))) }
+
+// Ana pays for an order, which is then canceled.
+fn Steward.lose(edit self, order: Str, paid: Pesos) {
+  _ = @report(event("ana", :pickup, order, paid))
+  @cancel(order)
+}
+
+// Ana is off shift, with this cash and this much owed to her.
+fn going_home(cash: Int, owed: Pesos) -> Steward {
+  var steward = fleet(cash + owed)
+  steward.set_cash_points([bank(1), kiosk(1)])
+  steward.lose("lost", owed)
+  steward.set_shift("ana", false)
+  steward
 }
 
 test "a courier is enrolled once" {
@@ -107,20 +142,12 @@ test "new terms apply to the next offer" {
   expect steward.set_terms("carla", usual_terms) fails :unknown_courier
 }
 
-fn by_ana(kind: EntryKind, reference: Str, amount: Pesos) -> Report {
-  Report { kind, courier: "ana", reference, amount }
-}
-
-fn by_beto(kind: EntryKind, reference: Str, amount: Pesos) -> Report {
-  Report { kind, courier: "beto", reference, amount }
-}
-
 test "reports move the cash by what was really paid, and finish their stops" {
   var steward = fleet(50)
   expect steward.offer(order("a", purchase: 30, collection: 40), ana) == :approved
-  expect steward.report(by_ana(:pickup, "a", 35)) == :counted
+  expect steward.report(event("ana", :pickup, "a", 35)) == :counted
   expect steward.standing("ana").cash == 15 and steward.route("ana") == "handover a"
-  expect steward.report(by_ana(:handover, "a", 45)) == :counted
+  expect steward.report(event("ana", :handover, "a", 45)) == :counted
   expect steward.standing("ana").cash == 60 and steward.route("ana") == ""
   expect steward.offer(order("a"), beto) == :taken
 }
@@ -128,21 +155,21 @@ test "reports move the cash by what was really paid, and finish their stops" {
 test "a handover that's reported before its pickup leaves the pickup to come" {
   var steward = fleet(50)
   expect steward.offer(order("a", purchase: 30, collection: 40), ana) == :approved
-  expect steward.report(by_ana(:handover, "a", 40)) == :counted
+  expect steward.report(event("ana", :handover, "a", 40)) == :counted
   expect steward.route("ana") == "pickup a"
 }
 
 test "a repeated deposit notice counts once" {
   var steward = fleet(180)
-  expect steward.report(by_ana(:deposit, "n1", 60)) == :counted
-  expect steward.report(by_ana(:deposit, "n2", 60)) == :counted
-  expect steward.report(by_ana(:deposit, "n1", 60)) == :repeated
+  expect steward.report(event("ana", :deposit, "n1", 60)) == :counted
+  expect steward.report(event("ana", :deposit, "n2", 60)) == :counted
+  expect steward.report(event("ana", :deposit, "n1", 60)) == :repeated
   expect steward.standing("ana").cash == 60
 }
 
 test "a notice that comes back with another amount or courier is refused" {
   var steward = fleet(100)
-  notice = by_ana(each(:deposit, :change), "n", 60)
+  notice = event("ana", each(:deposit, :change), "n", 60)
   expect steward.report(notice) == :counted
   before = steward
   expect steward.report(Report { ..notice, amount: 61 }) fails :conflict
@@ -154,13 +181,13 @@ test "a notice that comes back with another amount or courier is refused" {
 test "a deposit makes room for an order" {
   var steward = fleet(180)
   expect steward.offer(order("a", collection: 100), ana) is :unsafe(_)
-  expect steward.report(by_ana(:deposit, "n", 80)) == :counted
+  expect steward.report(event("ana", :deposit, "n", 80)) == :counted
   expect steward.offer(order("a", collection: 100), ana) == :approved
 }
 
 test "a pickup that was never approved is counted, and isn't projected again" {
   var steward = fleet(50)
-  expect steward.report(by_ana(:pickup, "a", 45)) == :unplanned
+  expect steward.report(event("ana", :pickup, "a", 45)) == :unplanned
   expect steward.offer(order("a", purchase: 45, collection: 60), ana) == :approved
   expect steward.standing("ana").cash == 5 and steward.route("ana") == "handover a"
 }
@@ -171,7 +198,7 @@ test "what was paid for a canceled order is owed, whichever is reported first" {
   is_cancel_first = each(false, true)
   if is_cancel_first { steward.cancel("a") }
   expect steward.debts("ana") == []
-  _ = steward.report(by_ana(:pickup, "a", 32))
+  _ = steward.report(event("ana", :pickup, "a", 32))
   if not is_cancel_first { steward.cancel("a") }
 
   expect steward.debts("ana") == [Debt { order: "a", amount: 32 }] and steward.debts("beto") == []
@@ -181,7 +208,7 @@ test "what was paid for a canceled order is owed, whichever is reported first" {
 test "repeats don't add to a debt" {
   var steward = fleet(50)
   for _ in 0..2 {
-    _ = steward.report(by_ana(:pickup, "a", 30))
+    _ = steward.report(event("ana", :pickup, "a", 30))
     steward.cancel("a")
   }
 
@@ -190,8 +217,8 @@ test "repeats don't add to a debt" {
 
 test "an order that's canceled after its handover is still owed" {
   var steward = fleet(50)
-  _ = steward.report(by_ana(:pickup, "a", 30))
-  _ = steward.report(by_ana(:handover, "a", 40))
+  _ = steward.report(event("ana", :pickup, "a", 30))
+  _ = steward.report(event("ana", :handover, "a", 40))
   expect steward.debts("ana") == []
   steward.cancel("a")
   expect steward.debts("ana") == [Debt { order: "a", amount: 30 }]
@@ -200,8 +227,8 @@ test "an order that's canceled after its handover is still owed" {
 
 test "nothing is owed where nothing was fronted" {
   var steward = fleet(50)
-  _ = steward.report(by_ana(:pickup, "a", 0))
-  _ = steward.report(by_ana(:deposit, "a", 10))
+  _ = steward.report(event("ana", :pickup, "a", 0))
+  _ = steward.report(event("ana", :deposit, "a", 10))
   steward.cancel("a")
   expect steward.debts("ana") == []
 }
@@ -219,7 +246,7 @@ test "an order can be withdrawn until it's started" {
   expect steward.route("beto") == ""
   expect steward.offer(order("a"), ana) == :approved
   expect steward.withdraw("beto", "a") fails :not_theirs
-  _ = steward.report(by_ana(each(:pickup, :handover), "a", 0))
+  _ = steward.report(event("ana", each(:pickup, :handover), "a", 0))
   expect steward.withdraw("ana", "a") fails :already_started
 }
 
@@ -228,20 +255,20 @@ test "two couriers who paid for the same canceled order are both owed" {
   expect steward.offer(order("a", purchase: 30), ana) == :approved
   steward.withdraw("ana", "a")
   expect steward.offer(order("a", purchase: 30), beto) == :approved
-  expect steward.report(by_ana(:pickup, "a", 30)) == :unplanned
-  expect steward.report(by_beto(:pickup, "a", 30)) == :counted
+  expect steward.report(event("ana", :pickup, "a", 30)) == :unplanned
+  expect steward.report(event("beto", :pickup, "a", 30)) == :counted
   steward.cancel("a")
   expect steward.debts(each("ana", "beto")) == [Debt { order: "a", amount: 30 }]
 }
 
 test "a purchase is owed once another courier has the order and has started it, in any order" {
   var steward = fleet(50)
-  start = by_beto(each(:pickup, :handover), "a", 0)
+  start = event("beto", each(:pickup, :handover), "a", 0)
   var steps: List<Text> = ["ana pays", "beto is given it", "beto starts"]
   while not steps.is_empty() {
     expect steward.debts("ana") == []
     match steps.remove(each(0..steps.size)) {
-      "ana pays" => _ = steward.report(by_ana(:pickup, "a", 30))
+      "ana pays" => _ = steward.report(event("ana", :pickup, "a", 30))
       "beto starts" => _ = steward.report(start)
       else => expect steward.offer(order("a"), beto) == :approved
     }
@@ -253,13 +280,13 @@ test "a purchase is owed once another courier has the order and has started it, 
 
 test "nothing is owed for an order that's free, or that its courier hasn't started" {
   var steward = fleet(50)
-  _ = steward.report(by_ana(:pickup, "a", 30))
+  _ = steward.report(event("ana", :pickup, "a", 30))
   expect steward.offer(order("a"), beto) == :approved
-  _ = steward.report(by_beto(each(:deposit, :change), "a", 1))
+  _ = steward.report(event("beto", each(:deposit, :change), "a", 1))
   expect steward.debts("ana") == []
 
   steward.withdraw("beto", "a")
-  _ = steward.report(by_beto(:pickup, "a", 20))
+  _ = steward.report(event("beto", :pickup, "a", 20))
   expect steward.debts("ana") == [] and steward.debts("beto") == []
 
   expect steward.offer(order("a"), ana) == :approved
@@ -268,11 +295,11 @@ test "nothing is owed for an order that's free, or that its courier hasn't start
 
 test "debts of both kinds are listed in the order of their pickups" {
   var steward = fleet(50)
-  for id in ["c", "a", "b"] { _ = steward.report(by_ana(:pickup, id, 10)) }
+  for id in ["c", "a", "b"] { _ = steward.report(event("ana", :pickup, id, 10)) }
   steward.cancel("b")
   steward.cancel("c")
   expect steward.offer(order("a"), beto) == :approved
-  _ = steward.report(by_beto(:pickup, "a", 0))
+  _ = steward.report(event("beto", :pickup, "a", 0))
   expect steward.debts("ana").map(debt => debt.order) == ["c", "a", "b"]
 }
 
@@ -295,7 +322,7 @@ test "when a draining purchase is canceled, the courier is sent to deposit inste
 
   expect steward.offer(order("c"), ana) is :unsafe(_)
 
-  _ = steward.report(by_ana(:deposit, "n", 180))
+  _ = steward.report(event("ana", :deposit, "n", 180))
   expect steward.advise("ana", block(1)) == :carry_on
 }
 
@@ -313,7 +340,7 @@ test "a courier with too much for a purchase that's larger than their limit is s
     is_urgent: true,
   })
 
-  _ = steward.report(by_ana(:deposit, "n", 60))
+  _ = steward.report(event("ana", :deposit, "n", 60))
   expect steward.advise("ana", block(1)) == :carry_on
 }
 
@@ -369,7 +396,7 @@ test "a courier who is off shift keeps their stops, and their reports count" {
   expect steward.offer(order("a", purchase: 30), ana) == :approved
   steward.set_shift("ana", false)
   expect steward.route("ana") == "pickup a, handover a"
-  expect steward.report(by_ana(:pickup, "a", 30)) == :counted
+  expect steward.report(event("ana", :pickup, "a", 30)) == :counted
   expect steward.standing("ana").cash == 20 and steward.route("ana") == "handover a"
 }
 
@@ -391,13 +418,6 @@ test "a free order is refused off shift whatever its placement, and any other is
   expect steward == before
 }
 
-fn Steward.lose(edit self, order: Str, paid: Pesos) {
-  _ = @report(by_ana(:pickup, order, paid))
-  @cancel(order)
-}
-
-fn to_ana(amount: Pesos, way: Way) -> Repayment { Repayment { courier: "ana", amount, way } }
-
 test "a repayment pays the debts in order, and lowers the cash only if it comes from there" {
   var steward = fleet(100)
   for id in ["c", "a", "b"] { steward.lose(id, 10) }
@@ -412,7 +432,7 @@ test "a repayment pays the debts in order, and lowers the cash only if it comes 
 test "a repayment's id is used once, and not by a refusal or a notice" {
   var steward = fleet(100)
   steward.lose("a", 30)
-  _ = steward.report(by_ana(each(:deposit, :change), "r", 1))
+  _ = steward.report(event("ana", each(:deposit, :change), "r", 1))
   expect steward.repay("r", to_ana(31, :by_transfer)) fails :more_than_owed
   repayment = to_ana(30, :by_transfer)
   expect steward.repay("r", repayment) == :counted
@@ -441,22 +461,11 @@ test "a repayment can't come from cash that the courier has yet to collect" {
   var steward = fleet(60)
   steward.lose("a", 50)
   expect steward.offer(order("b", collection: 100), ana) == :approved
-  _ = steward.report(by_ana(:pickup, "b", 0))
+  _ = steward.report(event("ana", :pickup, "b", 0))
   expect steward.repay("r", to_ana(11, :from_cash)) fails :needs_cash
   expect steward.repay("r", to_ana(10, :from_cash)) == :counted
-  _ = steward.report(by_ana(:deposit, "n", 5))
+  _ = steward.report(event("ana", :deposit, "n", 5))
   expect steward.repay("s", to_ana(40, :by_transfer)) == :counted
-}
-
-fn Steward.ana_advice(self) -> Text { describe(@advise("ana", block(0))) }
-
-// Ana is off shift, with this cash and this much owed to her.
-fn going_home(cash: Int, owed: Pesos) -> Steward {
-  var steward = fleet(cash + owed)
-  steward.set_cash_points([bank(1), kiosk(1)])
-  steward.lose("lost", owed)
-  steward.set_shift("ana", false)
-  steward
 }
 
 test "off shift, a courier holds back what they're owed, up to their limit, and deposits the rest" {
@@ -486,13 +495,13 @@ test "off shift, advice goes by the end of the route, and is as on shift while a
   steward.set_shift("ana", true)
   expect steward.offer(order("a", collection: 60), ana) == :approved
   steward.set_shift("ana", false)
-  _ = steward.report(by_ana(:deposit, "n", 15))
+  _ = steward.report(event("ana", :deposit, "n", 15))
   expect steward.ana_advice() == "urgent: collect_change 5 at kiosk 1, position 0"
-  _ = steward.report(by_ana(:pickup, "a", 0))
+  _ = steward.report(event("ana", :pickup, "a", 0))
   expect steward.ana_advice() == "can wait: deposit 25 at bank 1, position 1"
 
   steward.set_terms("ana", Terms { low: 0, target: 70, high: 70, limit: 80 })
-  _ = steward.report(by_ana(:change, "n", 30))
+  _ = steward.report(event("ana", :change, "n", 30))
   expect steward.ana_advice() == "urgent: deposit 15 at bank 1, position 0"
 }
 
@@ -515,9 +524,9 @@ test "each statement has just what was counted since the one before" {
   steward.set_shift("ana", false)
   for day in 0..3 {
     steward.lose("lost {day}", 100)
-    _ = steward.report(by_ana(:handover, "sold {day}", 200))
-    _ = steward.report(by_ana(:change, "n{day}", 7))
-    _ = steward.report(by_ana(:deposit, "n{day}", 16))
+    _ = steward.report(event("ana", :handover, "sold {day}", 200))
+    _ = steward.report(event("ana", :change, "n{day}", 7))
+    _ = steward.report(event("ana", :deposit, "n{day}", 16))
     _ = steward.repay("t{day}", to_ana(10, :by_transfer))
     _ = steward.repay("c{day}", to_ana(5, :from_cash))
     expect steward.settle("ana", "day {day}") == :made(Statement {
@@ -552,14 +561,10 @@ test "settling may repay more at once than any one amount" {
   most = 1_000_000_000_000
   var steward = going_home(0, 0)
   for id in ["a", "b", "c"] { steward.lose(id, most) }
-  for id in ["1", "2", "3", "4", "5"] { _ = steward.report(by_ana(:change, id, most)) }
+  for id in ["1", "2", "3", "4", "5"] { _ = steward.report(event("ana", :change, id, most)) }
   :made(statement) = steward.settle("ana", "sat") else panic("it's new")
   expect statement.repaid_from_cash == 2 * most and statement.still_owed == most
   expect steward.debts("ana").map(debt => Int(debt.repaid)) == [most, most, 0]
-}
-
-fn amend(kind: EntryKind, reference: Str, recorded: Pesos, right: Pesos) -> Correction {
-  Correction { kind, courier: "ana", reference, recorded, right }
 }
 
 test "a correction leaves all as if the right amount had been reported, and counts once" {
@@ -567,13 +572,13 @@ test "a correction leaves all as if the right amount had been reported, and coun
   wrong_kind = each(EntryKind.all)
   (recorded, right) = each((30, 3), (30, 300), (30, 0), (0, 30))
   for kind in EntryKind.all {
-    _ = mistyped.report(by_ana(kind, "a", if kind == wrong_kind { recorded } else { 7 }))
-    _ = exact.report(by_ana(kind, "a", if kind == wrong_kind { right } else { 7 }))
+    _ = mistyped.report(event("ana", kind, "a", if kind == wrong_kind { recorded } else { 7 }))
+    _ = exact.report(event("ana", kind, "a", if kind == wrong_kind { right } else { 7 }))
   }
 
-  expect mistyped.correct(amend(wrong_kind, "a", recorded, right)) == :counted
+  expect mistyped.correct(correction(wrong_kind, "a", recorded, right)) == :counted
   expect mistyped.save() == exact.save()
-  expect mistyped.correct(amend(wrong_kind, "a", recorded, right)) == :repeated
+  expect mistyped.correct(correction(wrong_kind, "a", recorded, right)) == :repeated
   expect mistyped.save() == exact.save()
 }
 
@@ -581,10 +586,10 @@ test "a correction that doesn't count gives the first reason, and changes nothin
   var steward = going_home(0, 30)
   expect steward.repay("r", to_ana(20, :by_transfer)) == :counted
   before = steward
-  too_low = amend(:pickup, "lost", 30, 19)
+  too_low = correction(:pickup, "lost", 30, 19)
   expect steward.correct(Correction { ..too_low, courier: "carla" }) fails :unknown_courier
   expect steward.correct(Correction { ..too_low, courier: "beto" }) fails :no_such_report
-  expect steward.correct(amend(:pickup, "lost", each(29, 30), 30)) == :repeated
+  expect steward.correct(correction(:pickup, "lost", each(29, 30), 30)) == :repeated
   expect steward.correct(Correction { ..too_low, recorded: 29 }) fails :conflict
   expect steward.correct(too_low) fails :already_repaid
   expect steward == before
@@ -598,13 +603,13 @@ test "a pickup can be corrected down to what was repaid for it, and no further" 
     else => _ = steward.settle("ana", "sat")
   }
 
-  expect steward.correct(amend(:pickup, "lost", 30, each(0, 11))) fails :already_repaid
-  expect steward.correct(amend(:pickup, "lost", 30, 12)) == :counted
+  expect steward.correct(correction(:pickup, "lost", 30, each(0, 11))) fails :already_repaid
+  expect steward.correct(correction(:pickup, "lost", 30, 12)) == :counted
   expect steward.debts("ana") == [Debt { order: "lost", amount: 12, repaid: 12 }]
   expect steward.repay("s", to_ana(1, :by_transfer)) fails :more_than_owed
   expect Steward.load(steward.save()) == steward
 
-  expect steward.correct(amend(:pickup, "lost", 12, 13)) == :counted
+  expect steward.correct(correction(:pickup, "lost", 12, 13)) == :counted
   expect steward.repay("s", to_ana(1, :by_transfer)) == :counted
 }
 
@@ -612,28 +617,28 @@ test "a repayment holds up no other report with its order's id" {
   var steward = going_home(0, 30)
   expect steward.repay("r", to_ana(30, :by_transfer)) == :counted
   kind = each(EntryKind.handover, :deposit, :change)
-  _ = steward.report(by_ana(kind, "lost", 30))
-  expect steward.correct(amend(kind, "lost", 30, 0)) == :counted
+  _ = steward.report(event("ana", kind, "lost", 30))
+  expect steward.correct(correction(kind, "lost", 30, 0)) == :counted
 }
 
 test "a debt that's corrected to zero isn't listed, and has its place if it's corrected back" {
   var steward = fleet(100)
   for id in ["c", "a", "b"] { steward.lose(id, 10) }
-  expect steward.correct(amend(:pickup, "c", 10, 0)) == :counted
+  expect steward.correct(correction(:pickup, "c", 10, 0)) == :counted
   expect steward.debts("ana").map(debt => debt.order) == ["a", "b"]
   steward = Steward.load(steward.save())
-  expect steward.correct(amend(:pickup, "c", 0, 5)) == :counted
+  expect steward.correct(correction(:pickup, "c", 0, 5)) == :counted
   expect steward.debts("ana").map(debt => "{debt.order} {debt.amount}") == ["c 5", "a 10", "b 10"]
 }
 
 test "an order is still started once its report is corrected to zero" {
   var steward = fleet(50)
   expect steward.offer(order("a", purchase: 30), ana) == :approved
-  _ = steward.report(by_beto(:pickup, "a", 30))
+  _ = steward.report(event("beto", :pickup, "a", 30))
   kind = each(EntryKind.pickup, :handover)
-  _ = steward.report(by_ana(kind, "a", 30))
+  _ = steward.report(event("ana", kind, "a", 30))
   route = steward.route("ana")
-  expect steward.correct(amend(kind, "a", 30, 0)) == :counted
+  expect steward.correct(correction(kind, "a", 30, 0)) == :counted
   expect steward.route("ana") == route
   expect steward.withdraw("ana", "a") fails :already_started
   expect steward.debts("beto") == [Debt { order: "a", amount: 30 }]
@@ -641,10 +646,10 @@ test "an order is still started once its report is corrected to zero" {
 
 test "a notice that's sent again doesn't undo its correction" {
   var steward = fleet(100)
-  _ = steward.report(by_ana(:deposit, "n", 500))
-  expect steward.correct(amend(:deposit, "n", 500, 50)) == :counted
-  expect steward.report(by_ana(:deposit, "n", 500)) fails :conflict
-  expect steward.report(by_ana(:deposit, "n", 50)) == :repeated
+  _ = steward.report(event("ana", :deposit, "n", 500))
+  expect steward.correct(correction(:deposit, "n", 500, 50)) == :counted
+  expect steward.report(event("ana", :deposit, "n", 500)) fails :conflict
+  expect steward.report(event("ana", :deposit, "n", 50)) == :repeated
   expect steward.standing("ana").cash == 50
 }
 
@@ -669,67 +674,61 @@ test "a correction of opening cash that doesn't count gives the first reason, an
   expect steward.correct_opening_cash("beto", 50, 5) == :counted
 }
 
-fn Steward.take_back(edit self, report: Report) -> Bool {
-  @take_back_report(report.courier, EntryKey { kind: report.kind, reference: report.reference })
-}
-
 test "a report that's taken back leaves all as if it had never been made" {
   var mistaken = fleet(50), exact = fleet(50)
-  mistake = by_ana(each(EntryKind.all), "x", 0)
+  mistake = event("ana", each(EntryKind.all), "x", 0)
   _ = mistaken.report(mistake)
   for id in ["c", "a", "b"] {
     mistaken.lose(id, 10)
     exact.lose(id, 10)
   }
 
-  expect not mistaken.take_back(mistake)
+  expect not mistaken.take_back_report("ana", key(mistake.kind, "x"))
   expect mistaken.save() == exact.save()
 }
 
 test "taking back a report that's refused gives the first reason, and changes nothing" {
   var steward = fleet(50)
   expect steward.offer(order("a"), ana) == :approved
-  _ = steward.report(by_ana(:pickup, "a", 1))
-  _ = steward.report(by_ana(:handover, "a", 0))
-  _ = steward.report(by_ana(:deposit, "n", 0))
-  _ = steward.report(by_beto(:pickup, "a", 5))
+  _ = steward.report(event("ana", :pickup, "a", 1))
+  _ = steward.report(event("ana", :handover, "a", 0))
+  _ = steward.report(event("ana", :deposit, "n", 0))
+  _ = steward.report(event("beto", :pickup, "a", 5))
 
   // A debt that's been repaid is still on the list.
   _ = steward.repay("r", Repayment { courier: "beto", amount: each(1, 5), way: :by_transfer })
   before = steward
-  expect steward.take_back(Report {
-    ..by_ana(:deposit, "n", 0),
-    courier: "carla",
-  }) fails :unknown_courier
-
-  expect steward.take_back(by_beto(:deposit, "n", 0)) fails :no_such_report
-  expect steward.take_back(by_ana(:change, "n", 0)) fails :no_such_report
-  expect steward.take_back(by_ana(:pickup, "a", 0)) fails :not_zero
-  expect steward.take_back(by_ana(:handover, "a", 0)) fails :would_lose_debt
+  expect steward.take_back_report("carla", key(:deposit, "n")) fails :unknown_courier
+  expect steward.take_back_report("beto", key(:deposit, "n")) fails :no_such_report
+  expect steward.take_back_report("ana", key(:change, "n")) fails :no_such_report
+  expect steward.take_back_report("ana", key(:pickup, "a")) fails :not_zero
+  expect steward.take_back_report("ana", key(:handover, "a")) fails :would_lose_debt
   expect steward == before
 }
 
 test "taking back a notice, or another courier's stop, withdraws no order with its id" {
   var steward = fleet(50)
   expect steward.offer(order("a"), ana) == :approved
-  stray = each(by_ana(:deposit, "a", 0), by_ana(:change, "a", 0), by_beto(:pickup, "a", 0))
+  stray = each(
+    event("ana", :deposit, "a", 0),
+    event("ana", :change, "a", 0),
+    event("beto", :pickup, "a", 0),
+  )
   before = steward
   _ = steward.report(stray)
-  expect not steward.take_back(stray)
+  expect not steward.take_back_report(stray.courier, key(stray.kind, "a"))
   expect steward == before
 }
 
 test "taking back a report that came before its offer withdraws the order, even off shift" {
   var steward = fleet(50)
-  early = by_ana(each(:pickup, :handover), "a", 0)
+  early = event("ana", each(:pickup, :handover), "a", 0)
   _ = steward.report(early)
   expect steward.offer(order("a"), ana) == :approved
   steward.set_shift("ana", false)
-  expect steward.take_back(early)
+  expect steward.take_back_report("ana", key(early.kind, "a"))
   expect steward.route("ana") == "" and steward.offer(order("a"), beto) == :approved
 }
-
-fn from_ana(order: Str, amount: Pesos) -> Reversal { Reversal { courier: "ana", order, amount } }
 
 test "only what stands repaid from cash for that order is taken back, even past the limit" {
   var steward = fleet(260)
@@ -740,7 +739,7 @@ test "only what stands repaid from cash for that order is taken back, even past 
   expect steward.take_back_repayment("t", from_ana("a", 15)) == :counted
   expect steward.standing("ana").cash == 210
   expect steward.debts("ana").map(debt => Int(debt.repaid)) == [5, 10]
-  expect steward.correct(amend(:pickup, "a", 20, 4)) fails :already_repaid
+  expect steward.correct(correction(:pickup, "a", 20, 4)) fails :already_repaid
 }
 
 test "a reversal's id is used once, and its repayment's id stays used" {
@@ -767,8 +766,8 @@ test "a pickup that was repaid can be undone altogether, and the snapshot still 
   var steward = going_home(30, 30)
   _ = steward.settle("ana", "2027-01-09")
   expect steward.take_back_repayment("t", from_ana("lost", 30)) == :counted
-  expect steward.correct(amend(:pickup, "lost", 30, 0)) == :counted
-  expect not steward.take_back(by_ana(:pickup, "lost", 0))
+  expect steward.correct(correction(:pickup, "lost", 30, 0)) == :counted
+  expect not steward.take_back_report("ana", key(:pickup, "lost"))
 
   steward = Steward.load(steward.save())
   expect steward.take_back_repayment("t", from_ana("lost", 30)) == :repeated
@@ -786,8 +785,8 @@ fn busy_fleet() -> Steward {
   steward.set_cash_points([bank(1)])
   _ = steward.offer(order("a", purchase: 30), ana)
   _ = steward.offer(order("b", collection: 30), beto)
-  _ = steward.report(by_ana(:pickup, "a", 30))
-  _ = steward.report(by_ana(:deposit, "n", 20))
+  _ = steward.report(event("ana", :pickup, "a", 30))
+  _ = steward.report(event("ana", :deposit, "n", 20))
   steward.cancel("a")
   steward
 }
@@ -795,7 +794,7 @@ fn busy_fleet() -> Steward {
 test "a restart forgets no notice, debt or order" {
   var steward = Steward.load(busy_fleet().save())
   expect steward == busy_fleet()
-  expect steward.report(by_ana(:deposit, "n", 20)) == :repeated
+  expect steward.report(event("ana", :deposit, "n", 20)) == :repeated
   expect steward.debts("ana") == [Debt { order: "a", amount: 30 }]
   expect steward.offer(order("b"), ana) == :taken
 }
@@ -822,7 +821,7 @@ test "a snapshot with a good checksum is refused if it doesn't hold a steward" {
 test "a snapshot with a good checksum is refused if it contradicts itself" {
   var steward = fleet(50)
   _ = steward.offer(order("waiting"), ana)
-  _ = steward.report(by_ana(:deposit, "notice", 10))
+  _ = steward.report(event("ana", :deposit, "notice", 10))
   steward.enroll("carla", usual_terms, 0x4567)
   steward.cancel("Waiting")
   var body = copy steward.save()[4..]
@@ -839,9 +838,9 @@ test "a snapshot with a good checksum is refused if it contradicts itself" {
 
 test "a snapshot with a good checksum is refused if a statement doesn't add up" {
   var steward = going_home(0, 0)
-  _ = steward.report(by_ana(:change, "n", 0x1100))
-  _ = steward.report(by_ana(:change, "m", 0x2200))
-  _ = steward.report(by_ana(:deposit, "n", 0x0100))
+  _ = steward.report(event("ana", :change, "n", 0x1100))
+  _ = steward.report(event("ana", :change, "m", 0x2200))
+  _ = steward.report(event("ana", :deposit, "n", 0x0100))
   expect steward.settle("ana", "sat") is :made(made) and made.change == 0x3300
   var body = copy steward.save()[4..]
   expect Steward.load(with_checksum(body)) == steward

@@ -1,6 +1,5 @@
 import ./money { max_balance, max_pesos }
-
-fn key(kind: EntryKind, reference: Str) -> EntryKey { EntryKey { kind, reference } }
+import ./samples { key }
 
 test "each kind of entry moves the cash its own way" {
   var ledger = Ledger.new(1000)

@@ -1,6 +1,7 @@
 // Short ways to write the values that several modules' tests need.
 
 import ./errands { Advice, CashPoint }
+import ./ledger { EntryKey, EntryKind }
 import ./money { Pesos }
 import ./orders { Order }
 import ./places { Place }
@@ -25,6 +26,8 @@ pub fn sell(price: Pesos, at: Int = 0, change: Pesos = 0) -> Stop {
 pub fn order(id: Str, purchase: Pesos = 0, collection: Pesos = 0, change: Pesos = 0) -> Order {
   Order { id, restaurant: block(1), customer: block(2), purchase, collection, change }
 }
+
+pub fn key(kind: EntryKind, reference: Str) -> EntryKey { EntryKey { kind, reference } }
 
 pub fn pickup_of(id: Str) -> StopId { StopId { order: id, kind: :pickup } }
 pub fn handover_of(id: Str) -> StopId { StopId { order: id, kind: :handover } }

@@ -3,7 +3,7 @@
 //
 // Never rewrite a file in snapshots/. If the format has to change, add the next file beside it.
 
-import /steward { Candidate, Repayment, Report, Reversal, Standing, Steward }
+import /steward { Candidate, Repayment, Reversal, Standing, Steward, event }
 import /src/courier { Debt }
 import /src/errands { CashPoint }
 import /src/ledger { EntryKind }
@@ -29,10 +29,6 @@ fn order(id: Str, purchase: Pesos = 0, collection: Pesos = 0, change: Pesos = 0)
 
 fn to(courier: Str, placement: Placement? = none) -> Candidate { Candidate { courier, placement } }
 
-fn event(kind: EntryKind, courier: Str, reference: Str, amount: Pesos) -> Report {
-  Report { kind, courier, reference, amount }
-}
-
 // This uses every field and case that the first snapshot could hold.
 fn evening() -> Steward {
   var steward = Steward.new()
@@ -43,22 +39,22 @@ fn evening() -> Steward {
   steward.set_cash_points([bank, kiosk])
 
   _ = steward.offer(order("started", 30_000, 37_000, 13_000), to("ana"))
-  _ = steward.report(event(:pickup, "ana", "started", 31_000))
+  _ = steward.report(event("ana", :pickup, "started", 31_000))
   around = Placement { pickup_before: StopId { order: "started", kind: :handover } }
   _ = steward.offer(order("waiting", 20_000), to("ana", around))
   _ = steward.offer(order("spilled", 15_000, 18_000), to("ana"))
-  _ = steward.report(event(:pickup, "ana", "spilled", 15_000))
+  _ = steward.report(event("ana", :pickup, "spilled", 15_000))
   steward.cancel("spilled")
   steward.cancel("early")
-  _ = steward.report(event(:pickup, "ana", "early", 4_000))
+  _ = steward.report(event("ana", :pickup, "early", 4_000))
 
   _ = steward.offer(order("delivered", 0, 42_000), to("iñaki"))
-  _ = steward.report(event(:pickup, "iñaki", "delivered", 0))
-  _ = steward.report(event(:handover, "iñaki", "delivered", 42_000))
+  _ = steward.report(event("iñaki", :pickup, "delivered", 0))
+  _ = steward.report(event("iñaki", :handover, "delivered", 42_000))
   _ = steward.offer(order("declined"), to("iñaki"))
   steward.withdraw("iñaki", "declined")
-  _ = steward.report(event(:deposit, "iñaki", "n-1", 50_000))
-  _ = steward.report(event(:change, "carla", "n-1", 7_000))
+  _ = steward.report(event("iñaki", :deposit, "n-1", 50_000))
+  _ = steward.report(event("carla", :change, "n-1", 7_000))
   steward
 }
 
@@ -71,17 +67,17 @@ fn state_in(generation: Size) -> Steward {
   }
 
   if generation >= 2 {
-    _ = steward.report(event(:pickup, "elena", "early", 25_000))
+    _ = steward.report(event("elena", :pickup, "early", 25_000))
     _ = steward.repay("r-1", Repayment { courier: "elena", amount: 6_000, way: :by_transfer })
     _ = steward.repay("r-2", Repayment { courier: "elena", amount: 8_000, way: :from_cash })
   }
 
   if generation >= 3 {
-    _ = steward.report(event(:handover, "elena", "stray", 3_000))
-    _ = steward.report(event(:change, "elena", "n-2", 2_000))
-    _ = steward.report(event(:deposit, "elena", "n-2", 55_000))
+    _ = steward.report(event("elena", :handover, "stray", 3_000))
+    _ = steward.report(event("elena", :change, "n-2", 2_000))
+    _ = steward.report(event("elena", :deposit, "n-2", 55_000))
     _ = steward.settle("elena", "sábado")
-    _ = steward.report(event(:deposit, "elena", "n-3", 1_000))
+    _ = steward.report(event("elena", :deposit, "n-3", 1_000))
     _ = steward.settle("elena", "domingo")
   }
 
@@ -134,11 +130,11 @@ test "an upgrade keeps the debts, in order" {
 
 test "a report from before an upgrade still counts once" {
   var steward = upgraded(each(0..snapshots.size))
-  expect steward.report(event(:deposit, "iñaki", "n-1", 50_000)) == :repeated
-  expect steward.report(event(:deposit, "ana", "n-1", 50_000)) fails :conflict
-  expect steward.report(event(:change, "carla", "n-1", 7_000)) == :repeated
-  expect steward.report(event(:pickup, "ana", "started", 31_000)) == :repeated
-  expect steward.report(event(:handover, "iñaki", "delivered", 42_000)) == :repeated
+  expect steward.report(event("iñaki", :deposit, "n-1", 50_000)) == :repeated
+  expect steward.report(event("ana", :deposit, "n-1", 50_000)) fails :conflict
+  expect steward.report(event("carla", :change, "n-1", 7_000)) == :repeated
+  expect steward.report(event("ana", :pickup, "started", 31_000)) == :repeated
+  expect steward.report(event("iñaki", :handover, "delivered", 42_000)) == :repeated
 }
 
 test "an upgrade remembers which orders are free, and where the cash points are" {

@@ -1,25 +1,23 @@
 // The owner's worked cases on undoing mistakes, with their own amounts.
 
-import /steward { Repayment, Reversal, Steward }
+import /steward { Steward, ana, beto, correction, event, from_ana, to_ana }
 import /src/courier { Debt }
 import /src/ledger { EntryKey, EntryKind }
 import /src/route { Breach }
-import /src/samples { order }
+import /src/samples { key, order }
 import /src/money { Pesos }
 import /src/statements { Statement }
-import ./worked_cases { ana, beto, correction, fleet, report, usual }
+import ./worked_cases { fleet, usual }
 
 const b = order("b", purchase: 90_000)
 const c = order("c", purchase: 40_000, collection: 45_000)
 const d = order("d", purchase: 5_000)
 const e = order("e", purchase: 80_000)
 
-fn key(kind: EntryKind, reference: Str) -> EntryKey { EntryKey { kind, reference } }
-
 test "a payment that was reported against the wrong order is taken back" {
   var steward = fleet()
   expect steward.offer(b, ana) == :approved and steward.offer(d, ana) == :approved
-  expect report(edit steward, "ana", :pickup, "b", 5_000) == :counted
+  expect steward.report(event("ana", :pickup, "b", 5_000)) == :counted
   expect steward.take_back_report("ana", key(:pickup, "b")) fails :not_zero
   expect steward.correct(correction(:pickup, "b", 5_000, 0)) == :counted
   expect steward.take_back_report("ana", key(:pickup, "b"))
@@ -28,28 +26,28 @@ test "a payment that was reported against the wrong order is taken back" {
   expect steward.take_back_report("ana", key(:pickup, "b")) fails :no_such_report
 
   expect steward.offer(b, ana) == :approved
-  expect report(edit steward, "ana", :pickup, "d", 5_000) == :counted
+  expect steward.report(event("ana", :pickup, "d", 5_000)) == :counted
   expect steward.offer(e, ana) == :unsafe(Breach { stop: 3, kind: :short, by: 75_000 })
-  expect report(edit steward, "ana", :pickup, "b", 90_000) == :counted
+  expect steward.report(event("ana", :pickup, "b", 90_000)) == :counted
   expect steward.standing("ana").cash == 5_000
 }
 
 test "a notice that was taken back counts for the right courier, even across a restart" {
   var steward = fleet()
-  expect report(edit steward, "ana", :deposit, "n1", 50_000) == :counted
+  expect steward.report(event("ana", :deposit, "n1", 50_000)) == :counted
   expect steward.correct(correction(:deposit, "n1", 50_000, 0)) == :counted
   expect not steward.take_back_report("ana", key(:deposit, "n1"))
 
   steward = Steward.load(steward.save())
-  expect report(edit steward, "beto", :deposit, "n1", 50_000) == :counted
-  expect report(edit steward, "ana", :deposit, "n1", 50_000) fails :conflict
+  expect steward.report(event("beto", :deposit, "n1", 50_000)) == :counted
+  expect steward.report(event("ana", :deposit, "n1", 50_000)) fails :conflict
   expect steward.standing("ana").cash == 100_000 and steward.standing("beto").cash == 50_000
 }
 
 fn beto_started_c() -> Steward {
   var steward = fleet()
   expect steward.offer(c, beto) == :approved
-  expect report(edit steward, "beto", :pickup, "c", 0) == :counted
+  expect steward.report(event("beto", :pickup, "c", 0)) == :counted
   steward
 }
 
@@ -57,8 +55,8 @@ test "taking back a stop frees its order, and leaves the report of its other sto
   var steward = beto_started_c()
   expect steward.take_back_report("beto", key(:pickup, "c"))
   expect steward.offer(c, ana) == :approved
-  expect report(edit steward, "ana", :pickup, "c", 40_000) == :counted
-  expect report(edit steward, "ana", :handover, "c", 0) == :counted
+  expect steward.report(event("ana", :pickup, "c", 40_000)) == :counted
+  expect steward.report(event("ana", :handover, "c", 0)) == :counted
   expect steward.take_back_report("ana", key(:handover, "c"))
   expect steward.standing("ana").cash == 60_000 and steward.standing("ana").stops == []
 
@@ -70,7 +68,7 @@ test "taking back a stop frees its order, and leaves the report of its other sto
 test "a report that another courier's debt rests on stays until its order is canceled" {
   var steward = beto_started_c()
   debts = [Debt { order: "c", amount: 40_000 }]
-  expect report(edit steward, "ana", :pickup, "c", 40_000) == :unplanned
+  expect steward.report(event("ana", :pickup, "c", 40_000)) == :unplanned
   expect steward.debts("ana") == debts
   expect steward.take_back_report("beto", key(:pickup, "c")) fails :would_lose_debt
   expect steward.standing("beto").stops == [c.handover()]
@@ -91,24 +89,22 @@ const first_day = Statement {
 fn c_repaid_by_settling() -> Steward {
   var steward = fleet()
   expect steward.offer(c, ana) == :approved
-  expect report(edit steward, "ana", :pickup, "c", 40_000) == :counted
+  expect steward.report(event("ana", :pickup, "c", 40_000)) == :counted
   steward.cancel("c")
   steward.set_shift("ana", false)
   expect steward.settle("ana", "2027-01-09") == :made(first_day)
   steward
 }
 
-fn for_c(amount: Pesos) -> Reversal { Reversal { courier: "ana", order: "c", amount } }
-
 test "a mistyped pickup that settling repaid is corrected once the repayment is taken back" {
   var steward = c_repaid_by_settling()
-  expect steward.take_back_repayment("t1", for_c(36_000)) == :counted
+  expect steward.take_back_repayment("t1", from_ana("c", 36_000)) == :counted
   expect steward.standing("ana").cash == 56_000
 
   steward = Steward.load(steward.save())
-  expect steward.take_back_repayment("t1", for_c(36_000)) == :repeated
-  expect steward.take_back_repayment("t1", for_c(4_000)) fails :conflict
-  expect steward.take_back_repayment("t2", for_c(4_001)) fails :more_than_repaid
+  expect steward.take_back_repayment("t1", from_ana("c", 36_000)) == :repeated
+  expect steward.take_back_repayment("t1", from_ana("c", 4_000)) fails :conflict
+  expect steward.take_back_repayment("t2", from_ana("c", 4_001)) fails :more_than_repaid
   expect steward.correct(correction(:pickup, "c", 40_000, 4_000)) == :counted
   expect steward.debts("ana") == [Debt { order: "c", amount: 4_000, repaid: 4_000 }]
   second_day = Statement {
@@ -125,14 +121,13 @@ test "a mistyped pickup that settling repaid is corrected once the repayment is 
 
 test "a repayment from cash that was already banked is taken back, and made by transfer" {
   var steward = c_repaid_by_settling()
-  expect report(edit steward, "ana", :deposit, "n1", 60_000) == :counted
+  expect steward.report(event("ana", :deposit, "n1", 60_000)) == :counted
   expect steward.standing("ana").cash == -40_000
-  expect steward.take_back_repayment("t1", for_c(40_000)) == :counted
+  expect steward.take_back_repayment("t1", from_ana("c", 40_000)) == :counted
   expect steward.standing("ana").cash == 0
 
-  transfer = Repayment { courier: "ana", amount: 40_000, way: :by_transfer }
-  expect steward.repay("t1", transfer) == :counted
-  expect steward.take_back_repayment("t2", for_c(1)) fails :more_than_repaid
+  expect steward.repay("t1", to_ana(40_000, :by_transfer)) == :counted
+  expect steward.take_back_repayment("t2", from_ana("c", 1)) fails :more_than_repaid
   expect steward.settle("ana", "2027-01-10") == :made(Statement {
     name: "2027-01-10",
     opening_cash: 20_000,
@@ -146,7 +141,7 @@ test "a repayment from cash that was already banked is taken back, and made by t
 test "a mistyped opening cash is corrected, until it's on a statement" {
   var steward = Steward.new()
   steward.enroll("ana", usual, 1_000_000)
-  expect report(edit steward, "ana", :deposit, "n1", 30_000) == :counted
+  expect steward.report(event("ana", :deposit, "n1", 30_000)) == :counted
   expect steward.correct_opening_cash("ana", 1_000_000, 100_000) == :counted
   expect steward.standing("ana").cash == 70_000
   expect steward.offer(order("f", purchase: 900_000), ana) is :unsafe(_)
@@ -165,7 +160,7 @@ test "a mistyped opening cash is corrected, until it's on a statement" {
   expect steward.settle("ana", "2027-01-09") == :made(made)
   expect steward.correct_opening_cash("ana", 100_000, 90_000) fails :already_settled
 
-  expect report(edit steward, "ana", :change, "k1", 10_000) == :counted
+  expect steward.report(event("ana", :change, "k1", 10_000)) == :counted
   expect steward.settle("ana", "2027-01-09") == :repeated(made)
   expect steward.standing("ana").cash == 80_000 and steward.statements("ana") == [made]
 }
@@ -173,8 +168,8 @@ test "a mistyped opening cash is corrected, until it's on a statement" {
 test "settling under last week's name doesn't look like a new settlement" {
   var steward = fleet()
   steward.set_shift("ana", false)
-  expect report(edit steward, "ana", :deposit, "n1", 100_000) == :counted
+  expect steward.report(event("ana", :deposit, "n1", 100_000)) == :counted
   last_week = steward.settle("ana", "saturday")
-  expect report(edit steward, "ana", :change, "k1", 80_000) == :counted
+  expect steward.report(event("ana", :change, "k1", 80_000)) == :counted
   expect steward.settle("ana", "saturday") != last_week
 }

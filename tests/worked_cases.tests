@@ -1,6 +1,6 @@
 // The owner's worked cases, with their own amounts.
 
-import /steward { Candidate, Correction, Receipt, Repayment, Report, Steward }
+import /steward { Correction, Repayment, Steward, ana, ana_at, beto, correction, event, to_ana }
 import /src/courier { Debt }
 import /src/errands { Advice, CashPoint, Errand, ErrandKind }
 import /src/ledger { EntryKind, Way }
@@ -17,8 +17,6 @@ const a = order("a", collection: 80_000)
 const b = order("b", purchase: 150_000)
 const c = order("c", purchase: 40_000)
 const d = order("d", purchase: 30_000)
-pub const ana = Candidate { courier: "ana" }
-pub const beto = Candidate { courier: "beto" }
 
 pub fn fleet() -> Steward {
   var steward = Steward.new()
@@ -34,25 +32,11 @@ fn ana_has_a() -> Steward {
   steward
 }
 
-pub fn report(
-  edit steward: Steward,
-  courier: Str,
-  kind: EntryKind,
-  reference: Str,
-  amount: Pesos,
-) -> Receipt {
-  steward.report(Report { kind, courier, reference, amount })
-}
-
-fn ana_at(pickup_before: StopId?, handover_before: StopId?) -> Candidate {
-  Candidate { courier: "ana", placement: Placement { pickup_before, handover_before } }
-}
-
 test "a report that comes after dispatch has read the route doesn't move a placement" {
   var steward = ana_has_a()
   early = ana_at(handover_of("a"), handover_of("a"))
   expect steward.offer(b, early) == :unsafe(Breach { stop: 1, kind: :short, by: 50_000 })
-  expect report(edit steward, "ana", :pickup, "a", 0) == :counted
+  expect steward.report(event("ana", :pickup, "a", 0)) == :counted
   expect steward.offer(b, early) == :unsafe(Breach { stop: 0, kind: :short, by: 50_000 })
   expect steward.offer(b, ana) == :approved
 }
@@ -63,8 +47,8 @@ test "a placement before a stop that's gone is refused, and left out of a rankin
     "canceled" => steward.cancel("a")
     "withdrawn" => steward.withdraw("ana", "a")
     else => {
-      expect report(edit steward, "ana", :pickup, "a", 0) == :counted
-      expect report(edit steward, "ana", :handover, "a", 80_000) == :counted
+      expect steward.report(event("ana", :pickup, "a", 0)) == :counted
+      expect steward.report(event("ana", :handover, "a", 80_000)) == :counted
     }
   }
 
@@ -77,7 +61,7 @@ test "a placement before a stop that's gone is refused, and left out of a rankin
 test "an order may go around a stop, with its pickup first" {
   var steward = ana_has_a()
   expect steward.offer(d, ana_at(handover_of("a"), pickup_of("a"))) fails :bad_placement
-  expect report(edit steward, "ana", :pickup, "a", 0) == :counted
+  expect steward.report(event("ana", :pickup, "a", 0)) == :counted
   expect steward.offer(d, ana_at(handover_of("a"), none)) == :approved
   expect steward.standing("ana").stops == [d.pickup(), a.handover(), d.handover()]
   expect steward.standing("ana").projected == [70_000, 150_000, 150_000]
@@ -85,7 +69,7 @@ test "an order may go around a stop, with its pickup first" {
 
 test "an errand names the stop that it comes before" {
   var steward = ana_has_a()
-  expect report(edit steward, "ana", :pickup, "a", 0) == :counted
+  expect steward.report(event("ana", :pickup, "a", 0)) == :counted
   expect steward.advise("ana", block(0)) == :go(Errand {
     kind: :deposit,
     amount: 130_000,
@@ -131,7 +115,7 @@ test "what a courier paid is owed once another has the order and has started it"
   var steward = c_passed_to_beto()
   for courier in each(["ana", "beto"], ["beto", "ana"]) {
     expect steward.debts("ana") == []
-    receipt = report(edit steward, courier, :pickup, "c", 40_000)
+    receipt = steward.report(event(courier, :pickup, "c", 40_000))
     expect receipt == if courier == "ana" { :unplanned } else { :counted }
   }
 
@@ -144,12 +128,12 @@ test "a snapshot from before such a debt was owed shows it" {
 
 test "nothing is owed if the order goes back to the courier who paid" {
   var steward = c_passed_to_beto()
-  expect report(edit steward, "ana", :pickup, "c", 40_000) == :unplanned
+  expect steward.report(event("ana", :pickup, "c", 40_000)) == :unplanned
   expect steward.standing("ana").cash == 60_000 and steward.debts("ana") == []
   steward.withdraw("beto", "c")
   expect steward.offer(c, ana) == :approved
   expect steward.standing("ana").stops == [c.handover()]
-  expect report(edit steward, "ana", :handover, "c", 0) == :counted
+  expect steward.report(event("ana", :handover, "c", 0)) == :counted
   expect steward.debts(each("ana", "beto")) == []
 }
 
@@ -163,7 +147,7 @@ test "a courier with no stops is sent urgently if they're over the limit or belo
   steward.enroll("just over", usual, 200_001)
   steward.enroll("full", usual, 200_000)
   steward.enroll("short", usual, 10_000)
-  expect report(edit steward, "short", :deposit, "n", 15_000) == :counted
+  expect steward.report(event("short", :deposit, "n", 15_000)) == :counted
 
   expect steward.advise("far over", block(0)) == :go(errand_now(:deposit, 850_000, true))
   expect steward.advise("just over", block(0)) == :go(errand_now(:deposit, 150_001, true))
@@ -173,7 +157,7 @@ test "a courier with no stops is sent urgently if they're over the limit or belo
 
 fn ana_buys(edit steward: Steward, bought: Order) {
   expect steward.offer(bought, ana) == :approved
-  expect report(edit steward, "ana", :pickup, bought.id, bought.purchase) == :counted
+  expect steward.report(event("ana", :pickup, bought.id, bought.purchase)) == :counted
 }
 
 fn ana_lost_c() -> Steward {
@@ -182,8 +166,6 @@ fn ana_lost_c() -> Steward {
   steward.cancel("c")
   steward
 }
-
-fn to_ana(amount: Pesos, way: Way) -> Repayment { Repayment { courier: "ana", amount, way } }
 
 fn repaid(lost: Order, amount: Pesos) -> Debt {
   Debt { order: lost.id, amount: lost.purchase, repaid: amount }
@@ -205,14 +187,14 @@ test "a repayment counts once, and for no more than is owed" {
 
   steward = Steward.load(steward.save())
   expect steward.repay("r1", r1) == :repeated
-  expect report(edit steward, "ana", :deposit, "r1", 5_000) == :counted
+  expect steward.report(event("ana", :deposit, "r1", 5_000)) == :counted
 }
 
 test "a repayment stays with its debt when an earlier purchase becomes one" {
   var steward = fleet()
   expect steward.offer(c, ana) == :approved and steward.offer(d, ana) == :approved
-  expect report(edit steward, "ana", :pickup, "c", 40_000) == :counted
-  expect report(edit steward, "ana", :pickup, "d", 30_000) == :counted
+  expect steward.report(event("ana", :pickup, "c", 40_000)) == :counted
+  expect steward.report(event("ana", :pickup, "d", 30_000)) == :counted
   steward.cancel("d")
   expect steward.repay("r1", to_ana(20_000, :by_transfer)) == :counted
   steward.cancel("c")
@@ -263,13 +245,13 @@ const saturday = Statement {
 fn settled_on_saturday() -> Steward {
   var steward = ana_lost_c()
   ana_buys(edit steward, a)
-  expect report(edit steward, "ana", :handover, "a", 80_000) == :counted
+  expect steward.report(event("ana", :handover, "a", 80_000)) == :counted
   expect steward.standing("ana").cash == 140_000 and steward.advise("ana", block(0)) == :carry_on
   expect steward.settle("ana", "sat") fails :on_shift
 
   steward.set_shift("ana", false)
   expect steward.advise("ana", block(0)) == :go(errand_now(:deposit, 100_000, false))
-  expect report(edit steward, "ana", :deposit, "n", 100_000) == :counted
+  expect steward.report(event("ana", :deposit, "n", 100_000)) == :counted
   expect steward.advise("ana", block(0)) == :carry_on
   expect steward.settle("ana", "sat") == :made(saturday)
   steward
@@ -286,7 +268,7 @@ test "a courier deposits all but what they're owed, and settling repays them" {
 test "a late report goes on the next statement" {
   var steward = settled_on_saturday()
   steward.cancel("d")
-  expect report(edit steward, "ana", :pickup, "d", 30_000) == :unplanned
+  expect steward.report(event("ana", :pickup, "d", 30_000)) == :unplanned
   expect steward.advise("ana", block(0)) == :go(errand_now(:collect_change, 30_000, true))
   expect steward.settle("ana", "sat") == :repeated(saturday)
   sunday = Statement {
@@ -347,13 +329,9 @@ test "a courier from an older snapshot is repaid and settled" {
   expect steward.debts("ana") == [repaid(c, 35_000), repaid(d, 0)]
 }
 
-pub fn correction(kind: EntryKind, reference: Str, recorded: Pesos, right: Pesos) -> Correction {
-  Correction { kind, courier: "ana", reference, recorded, right }
-}
-
 test "a mistyped deposit is corrected once, even across a restart" {
   var steward = fleet()
-  expect report(edit steward, "ana", :deposit, "n1", 500_000) == :counted
+  expect steward.report(event("ana", :deposit, "n1", 500_000)) == :counted
   expect steward.advise("ana", block(0)) == :go(errand_now(:collect_change, 450_000, true))
   expect steward.correct(correction(:deposit, "n1", 500_000, 50_000)) == :counted
   expect steward.standing("ana").cash == 50_000 and steward.advise("ana", block(0)) == :carry_on
@@ -367,7 +345,7 @@ test "a mistyped deposit is corrected once, even across a restart" {
 test "only a report that the courier has made can be corrected" {
   var steward = fleet()
   expect steward.offer(c, ana) == :approved
-  expect report(edit steward, "ana", :deposit, "n1", 30_000) == :counted
+  expect steward.report(event("ana", :deposit, "n1", 30_000)) == :counted
   for unmatched in [
     Correction { ..correction(:deposit, "n1", 30_000, 3_000), courier: "beto" },
     correction(:change, "n1", 30_000, 3_000),
@@ -379,14 +357,14 @@ test "only a report that the courier has made can be corrected" {
 
   expect steward.standing("ana").cash == 70_000
   expect steward.standing("ana").stops == [c.pickup(), c.handover()]
-  expect report(edit steward, "ana", :deposit, "n2", 5_000) == :counted
+  expect steward.report(event("ana", :deposit, "n2", 5_000)) == :counted
 }
 
 test "a corrected debt keeps its place" {
   var steward = fleet()
   expect steward.offer(c, ana) == :approved and steward.offer(d, ana) == :approved
-  expect report(edit steward, "ana", :pickup, "c", 4_000) == :counted
-  expect report(edit steward, "ana", :pickup, "d", 30_000) == :counted
+  expect steward.report(event("ana", :pickup, "c", 4_000)) == :counted
+  expect steward.report(event("ana", :pickup, "d", 30_000)) == :counted
   steward.cancel("c")
   steward.cancel("d")
 
@@ -401,8 +379,8 @@ test "a corrected debt keeps its place" {
 test "a correction counts even if it takes the cash over the limit, and leaves the route" {
   var steward = ana_has_a()
   expect steward.offer(d, ana) == :approved
-  expect report(edit steward, "ana", :pickup, "a", 0) == :counted
-  expect report(edit steward, "ana", :handover, "a", 14_000) == :counted
+  expect steward.report(event("ana", :pickup, "a", 0)) == :counted
+  expect steward.report(event("ana", :handover, "a", 14_000)) == :counted
 
   expect steward.correct(correction(:handover, "a", 14_000, 140_000)) == :counted
   standing = steward.standing("ana")
@@ -417,24 +395,24 @@ test "a correction counts even if it takes the cash over the limit, and leaves t
 
 test "a report that's corrected to zero has still been made" {
   var steward = fleet()
-  expect report(edit steward, "ana", :change, "k1", 20_000) == :counted
+  expect steward.report(event("ana", :change, "k1", 20_000)) == :counted
   expect steward.correct(correction(:change, "k1", 20_000, 0)) == :counted
   expect steward.standing("ana").cash == 100_000
-  expect report(edit steward, "beto", :change, "k1", each(0, 20_000)) fails :conflict
+  expect steward.report(event("beto", :change, "k1", each(0, 20_000))) fails :conflict
   expect steward.correct(correction(:change, "k1", 0, 25_000)) == :counted
   expect steward.standing("ana").cash == 125_000
 }
 
 test "correcting a report that's on a statement puts the difference on the next" {
   var steward = fleet()
-  expect report(edit steward, "ana", :deposit, "n1", 600_000) == :counted
+  expect steward.report(event("ana", :deposit, "n1", 600_000)) == :counted
   steward.set_shift("ana", false)
   expect steward.correct(correction(:deposit, "n1", 600_000, 60_000)) == :counted
   sat = Statement { name: "sat", opening_cash: 100_000, deposits: 60_000, closing_cash: 40_000 }
   expect steward.settle("ana", "sat") == :made(sat)
 
   expect steward.correct(correction(:deposit, "n1", 60_000, 6_000)) == :counted
-  expect report(edit steward, "ana", :deposit, "n2", 10_000) == :counted
+  expect steward.report(event("ana", :deposit, "n2", 10_000)) == :counted
   sun = Statement { name: "sun", opening_cash: 40_000, deposits: -44_000, closing_cash: 84_000 }
   expect steward.settle("ana", "sun") == :made(sun)
   expect Steward.load(steward.save()).statements("ana") == [sat, sun]
