@@ -55,6 +55,23 @@ fn going_home(cash: Int, owed: Pesos) -> Steward {
   steward
 }
 
+// The owner's worked cases keep the owner's own amounts, which start from these.
+pub const owners_terms = Terms { low: 20_000, target: 50_000, high: 150_000, limit: 200_000 }
+pub const shop = CashPoint { id: "shop", place: block(3), takes_deposits: true, gives_change: true }
+pub const a = order("a", collection: 80_000)
+pub const b = order("b", purchase: 90_000)
+pub const c = order("c", purchase: 40_000, collection: 45_000)
+pub const d = order("d", purchase: 5_000)
+pub const e = order("e", purchase: 80_000)
+pub const f = order("f", purchase: 150_000)
+pub const g = order("g", purchase: 30_000)
+
+pub fn owners_fleet(ana_cash: Pesos = 100_000) -> Steward {
+  var steward = fleet(ana_cash, 100_000, owners_terms)
+  steward.set_cash_points([shop])
+  steward
+}
+
 test "a courier is enrolled once" {
   var steward = fleet(70)
   expect steward.enroll("ana", usual_terms, 0) fails :already_enrolled

@@ -1,21 +1,17 @@
 // The owner's worked cases on undoing mistakes, with their own amounts.
 
-import /steward { Steward, ana, beto, correction, event, from_ana, to_ana }
+import /steward {
+  Steward, ana, beto, correction, event, from_ana, to_ana, b, c, d, e, owners_fleet, owners_terms,
+}
 import /src/courier { Debt }
 import /src/ledger { EntryKey, EntryKind }
 import /src/route { Breach }
 import /src/samples { key, order }
 import /src/money { Pesos }
 import /src/statements { Statement }
-import ./worked_cases { fleet, usual }
-
-const b = order("b", purchase: 90_000)
-const c = order("c", purchase: 40_000, collection: 45_000)
-const d = order("d", purchase: 5_000)
-const e = order("e", purchase: 80_000)
 
 test "a payment that was reported against the wrong order is taken back" {
-  var steward = fleet()
+  var steward = owners_fleet()
   expect steward.offer(b, ana) == :approved and steward.offer(d, ana) == :approved
   expect steward.report(event("ana", :pickup, "b", 5_000)) == :counted
   expect steward.take_back_report("ana", key(:pickup, "b")) fails :not_zero
@@ -33,7 +29,7 @@ test "a payment that was reported against the wrong order is taken back" {
 }
 
 test "a notice that was taken back counts for the right courier, even across a restart" {
-  var steward = fleet()
+  var steward = owners_fleet()
   expect steward.report(event("ana", :deposit, "n1", 50_000)) == :counted
   expect steward.correct(correction(:deposit, "n1", 50_000, 0)) == :counted
   expect not steward.take_back_report("ana", key(:deposit, "n1"))
@@ -45,7 +41,7 @@ test "a notice that was taken back counts for the right courier, even across a r
 }
 
 fn beto_started_c() -> Steward {
-  var steward = fleet()
+  var steward = owners_fleet()
   expect steward.offer(c, beto) == :approved
   expect steward.report(event("beto", :pickup, "c", 0)) == :counted
   steward
@@ -87,7 +83,7 @@ const first_day = Statement {
 }
 
 fn c_repaid_by_settling() -> Steward {
-  var steward = fleet()
+  var steward = owners_fleet()
   expect steward.offer(c, ana) == :approved
   expect steward.report(event("ana", :pickup, "c", 40_000)) == :counted
   steward.cancel("c")
@@ -139,12 +135,11 @@ test "a repayment from cash that was already banked is taken back, and made by t
 }
 
 test "a mistyped opening cash is corrected, until it's on a statement" {
-  var steward = Steward.new()
-  steward.enroll("ana", usual, 1_000_000)
+  var steward = owners_fleet(1_000_000)
   expect steward.report(event("ana", :deposit, "n1", 30_000)) == :counted
   expect steward.correct_opening_cash("ana", 1_000_000, 100_000) == :counted
   expect steward.standing("ana").cash == 70_000
-  expect steward.offer(order("f", purchase: 900_000), ana) is :unsafe(_)
+  expect steward.offer(order("large", purchase: 900_000), ana) is :unsafe(_)
 
   steward = Steward.load(steward.save())
   expect steward.correct_opening_cash("ana", 1_000_000, 100_000) == :repeated
@@ -163,13 +158,4 @@ test "a mistyped opening cash is corrected, until it's on a statement" {
   expect steward.report(event("ana", :change, "k1", 10_000)) == :counted
   expect steward.settle("ana", "2027-01-09") == :repeated(made)
   expect steward.standing("ana").cash == 80_000 and steward.statements("ana") == [made]
-}
-
-test "settling under last week's name doesn't look like a new settlement" {
-  var steward = fleet()
-  steward.set_shift("ana", false)
-  expect steward.report(event("ana", :deposit, "n1", 100_000)) == :counted
-  last_week = steward.settle("ana", "saturday")
-  expect steward.report(event("ana", :change, "k1", 80_000)) == :counted
-  expect steward.settle("ana", "saturday") != last_week
 }

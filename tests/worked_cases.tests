@@ -1,6 +1,9 @@
 // The owner's worked cases, with their own amounts.
 
-import /steward { Correction, Repayment, Steward, ana, ana_at, beto, correction, event, to_ana }
+import /steward {
+  Correction, Repayment, Steward, ana, ana_at, beto, correction, event, to_ana, a, c, f, g,
+  owners_fleet, owners_terms, shop,
+}
 import /src/courier { Debt }
 import /src/errands { Advice, CashPoint, Errand, ErrandKind }
 import /src/ledger { EntryKind, Way }
@@ -11,23 +14,8 @@ import /src/samples { block, handover_of, order, pickup_of }
 import /src/statements { Statement }
 import /src/terms { Terms }
 
-pub const usual = Terms { low: 20_000, target: 50_000, high: 150_000, limit: 200_000 }
-const point = CashPoint { id: "shop", place: block(3), takes_deposits: true, gives_change: true }
-const a = order("a", collection: 80_000)
-const b = order("b", purchase: 150_000)
-const c = order("c", purchase: 40_000)
-const d = order("d", purchase: 30_000)
-
-pub fn fleet() -> Steward {
-  var steward = Steward.new()
-  steward.enroll("ana", usual, 100_000)
-  steward.enroll("beto", usual, 100_000)
-  steward.set_cash_points([point])
-  steward
-}
-
 fn ana_has_a() -> Steward {
-  var steward = fleet()
+  var steward = owners_fleet()
   expect steward.offer(a, ana) == :approved
   steward
 }
@@ -35,10 +23,10 @@ fn ana_has_a() -> Steward {
 test "a report that comes after dispatch has read the route doesn't move a placement" {
   var steward = ana_has_a()
   early = ana_at(handover_of("a"), handover_of("a"))
-  expect steward.offer(b, early) == :unsafe(Breach { stop: 1, kind: :short, by: 50_000 })
+  expect steward.offer(f, early) == :unsafe(Breach { stop: 1, kind: :short, by: 50_000 })
   expect steward.report(event("ana", :pickup, "a", 0)) == :counted
-  expect steward.offer(b, early) == :unsafe(Breach { stop: 0, kind: :short, by: 50_000 })
-  expect steward.offer(b, ana) == :approved
+  expect steward.offer(f, early) == :unsafe(Breach { stop: 0, kind: :short, by: 50_000 })
+  expect steward.offer(f, ana) == :approved
 }
 
 test "a placement before a stop that's gone is refused, and left out of a ranking" {
@@ -53,17 +41,17 @@ test "a placement before a stop that's gone is refused, and left out of a rankin
   }
 
   stale = ana_at(handover_of("a"), handover_of("a"))
-  expect steward.offer(d, stale) == :route_changed
+  expect steward.offer(g, stale) == :route_changed
   expect steward.standing("ana").stops == []
-  expect steward.rank(d, [stale, beto]) == [1]
+  expect steward.rank(g, [stale, beto]) == [1]
 }
 
 test "an order may go around a stop, with its pickup first" {
   var steward = ana_has_a()
-  expect steward.offer(d, ana_at(handover_of("a"), pickup_of("a"))) fails :bad_placement
+  expect steward.offer(g, ana_at(handover_of("a"), pickup_of("a"))) fails :bad_placement
   expect steward.report(event("ana", :pickup, "a", 0)) == :counted
-  expect steward.offer(d, ana_at(handover_of("a"), none)) == :approved
-  expect steward.standing("ana").stops == [d.pickup(), a.handover(), d.handover()]
+  expect steward.offer(g, ana_at(handover_of("a"), none)) == :approved
+  expect steward.standing("ana").stops == [g.pickup(), a.handover(), g.handover()]
   expect steward.standing("ana").projected == [70_000, 150_000, 150_000]
 }
 
@@ -73,17 +61,17 @@ test "an errand names the stop that it comes before" {
   expect steward.advise("ana", block(0)) == :go(Errand {
     kind: :deposit,
     amount: 130_000,
-    point,
+    point: shop,
     before_stop: 1,
     next_stop: none,
     is_urgent: false,
   })
 
-  steward.set_terms("ana", Terms { ..usual, limit: 160_000 })
+  steward.set_terms("ana", Terms { ..owners_terms, limit: 160_000 })
   expect steward.advise("ana", block(0)) == :go(Errand {
     kind: :deposit,
     amount: 100_000,
-    point,
+    point: shop,
     before_stop: 0,
     next_stop: handover_of("a"),
     is_urgent: true,
@@ -97,7 +85,7 @@ const debt_for_c = Debt { order: "c", amount: 40_000 }
 const bought_twice: [u8] = embed "bought_twice.snapshot"
 
 fn c_passed_to_beto() -> Steward {
-  var steward = fleet()
+  var steward = owners_fleet()
   expect steward.offer(c, ana) == :approved
   steward.withdraw("ana", "c")
   expect steward.offer(c, beto) == :approved
@@ -138,15 +126,15 @@ test "nothing is owed if the order goes back to the courier who paid" {
 }
 
 fn errand_now(kind: ErrandKind, amount: Int, is_urgent: Bool) -> Errand {
-  Errand { kind, amount, point, before_stop: 0, next_stop: none, is_urgent }
+  Errand { kind, amount, point: shop, before_stop: 0, next_stop: none, is_urgent }
 }
 
 test "a courier with no stops is sent urgently if they're over the limit or below zero" {
-  var steward = fleet()
-  steward.enroll("far over", usual, 900_000)
-  steward.enroll("just over", usual, 200_001)
-  steward.enroll("full", usual, 200_000)
-  steward.enroll("short", usual, 10_000)
+  var steward = owners_fleet()
+  steward.enroll("far over", owners_terms, 900_000)
+  steward.enroll("just over", owners_terms, 200_001)
+  steward.enroll("full", owners_terms, 200_000)
+  steward.enroll("short", owners_terms, 10_000)
   expect steward.report(event("short", :deposit, "n", 15_000)) == :counted
 
   expect steward.advise("far over", block(0)) == :go(errand_now(:deposit, 850_000, true))
@@ -161,7 +149,7 @@ fn ana_buys(edit steward: Steward, bought: Order) {
 }
 
 fn ana_lost_c() -> Steward {
-  var steward = fleet()
+  var steward = owners_fleet()
   ana_buys(edit steward, c)
   steward.cancel("c")
   steward
@@ -191,21 +179,21 @@ test "a repayment counts once, and for no more than is owed" {
 }
 
 test "a repayment stays with its debt when an earlier purchase becomes one" {
-  var steward = fleet()
-  expect steward.offer(c, ana) == :approved and steward.offer(d, ana) == :approved
+  var steward = owners_fleet()
+  expect steward.offer(c, ana) == :approved and steward.offer(g, ana) == :approved
   expect steward.report(event("ana", :pickup, "c", 40_000)) == :counted
-  expect steward.report(event("ana", :pickup, "d", 30_000)) == :counted
-  steward.cancel("d")
+  expect steward.report(event("ana", :pickup, "g", 30_000)) == :counted
+  steward.cancel("g")
   expect steward.repay("r1", to_ana(20_000, :by_transfer)) == :counted
   steward.cancel("c")
-  expect steward.debts("ana") == [repaid(c, 0), repaid(d, 20_000)]
+  expect steward.debts("ana") == [repaid(c, 0), repaid(g, 20_000)]
   expect steward.repay("r2", to_ana(45_000, :by_transfer)) == :counted
-  expect steward.debts("ana") == [repaid(c, 40_000), repaid(d, 25_000)]
+  expect steward.debts("ana") == [repaid(c, 40_000), repaid(g, 25_000)]
 }
 
 test "a repayment from cash leaves enough for the orders that a courier has" {
   var steward = ana_lost_c()
-  expect steward.offer(d, ana) == :approved
+  expect steward.offer(g, ana) == :approved
   expect steward.repay("r1", to_ana(40_001, :from_cash)) fails :more_than_owed
   expect steward.repay("r1", to_ana(30_001, :from_cash)) fails :needs_cash
   expect steward.repay("r1", to_ana(30_000, :from_cash)) == :counted
@@ -220,16 +208,16 @@ fn deposit_after_a(amount: Int) -> Advice {
 test "a courier whose shift has ended takes no more orders until it starts again" {
   var steward = ana_has_a()
   steward.set_shift("ana", false)
-  expect steward.offer(d, ana) == :off_shift
-  expect steward.offer(d, ana_at(pickup_of("c"), none)) == :off_shift
+  expect steward.offer(g, ana) == :off_shift
+  expect steward.offer(g, ana_at(pickup_of("c"), none)) == :off_shift
   expect steward.offer(a, ana) == :already_theirs
-  expect steward.rank(d, [ana, beto]) == [1]
+  expect steward.rank(g, [ana, beto]) == [1]
   expect steward.advise("ana", block(0)) == deposit_after_a(180_000)
   expect steward.settle("ana", "sat") fails :stops_left
 
   steward.set_shift("ana", true)
   expect steward.advise("ana", block(0)) == deposit_after_a(130_000)
-  expect steward.offer(d, ana) == :approved
+  expect steward.offer(g, ana) == :approved
 }
 
 const saturday = Statement {
@@ -267,8 +255,8 @@ test "a courier deposits all but what they're owed, and settling repays them" {
 
 test "a late report goes on the next statement" {
   var steward = settled_on_saturday()
-  steward.cancel("d")
-  expect steward.report(event("ana", :pickup, "d", 30_000)) == :unplanned
+  steward.cancel("g")
+  expect steward.report(event("ana", :pickup, "g", 30_000)) == :unplanned
   expect steward.advise("ana", block(0)) == :go(errand_now(:collect_change, 30_000, true))
   expect steward.settle("ana", "sat") == :repeated(saturday)
   sunday = Statement {
@@ -310,8 +298,9 @@ const lost_two: [u8] = embed "lost_two.snapshot"
 
 test "a courier from an older snapshot is repaid and settled" {
   var steward = Steward.load(lost_two)
+  debt_for_d = Debt { order: "d", amount: 30_000 }
   expect steward.standing("ana").is_on_shift and steward.standing("ana").cash == 30_000
-  expect steward.debts("ana") == [repaid(c, 0), repaid(d, 0)] and steward.statements("ana") == []
+  expect steward.debts("ana") == [repaid(c, 0), debt_for_d] and steward.statements("ana") == []
 
   expect steward.repay("r1", to_ana(5_000, :by_transfer)) == :counted
   steward.set_shift("ana", false)
@@ -326,11 +315,11 @@ test "a courier from an older snapshot is repaid and settled" {
     still_owed: 35_000,
   })
 
-  expect steward.debts("ana") == [repaid(c, 35_000), repaid(d, 0)]
+  expect steward.debts("ana") == [repaid(c, 35_000), debt_for_d]
 }
 
 test "a mistyped deposit is corrected once, even across a restart" {
-  var steward = fleet()
+  var steward = owners_fleet()
   expect steward.report(event("ana", :deposit, "n1", 500_000)) == :counted
   expect steward.advise("ana", block(0)) == :go(errand_now(:collect_change, 450_000, true))
   expect steward.correct(correction(:deposit, "n1", 500_000, 50_000)) == :counted
@@ -343,7 +332,7 @@ test "a mistyped deposit is corrected once, even across a restart" {
 }
 
 test "only a report that the courier has made can be corrected" {
-  var steward = fleet()
+  var steward = owners_fleet()
   expect steward.offer(c, ana) == :approved
   expect steward.report(event("ana", :deposit, "n1", 30_000)) == :counted
   for unmatched in [
@@ -361,40 +350,40 @@ test "only a report that the courier has made can be corrected" {
 }
 
 test "a corrected debt keeps its place" {
-  var steward = fleet()
-  expect steward.offer(c, ana) == :approved and steward.offer(d, ana) == :approved
+  var steward = owners_fleet()
+  expect steward.offer(c, ana) == :approved and steward.offer(g, ana) == :approved
   expect steward.report(event("ana", :pickup, "c", 4_000)) == :counted
-  expect steward.report(event("ana", :pickup, "d", 30_000)) == :counted
+  expect steward.report(event("ana", :pickup, "g", 30_000)) == :counted
   steward.cancel("c")
-  steward.cancel("d")
+  steward.cancel("g")
 
   expect steward.correct(correction(:pickup, "c", 4_000, 40_000)) == :counted
   expect steward.standing("ana").cash == 30_000
-  expect steward.debts("ana") == [debt_for_c, Debt { order: "d", amount: 30_000 }]
-  expect steward.correct(correction(:pickup, "d", 30_000, 25_000)) == :counted
+  expect steward.debts("ana") == [debt_for_c, Debt { order: "g", amount: 30_000 }]
+  expect steward.correct(correction(:pickup, "g", 30_000, 25_000)) == :counted
   expect steward.standing("ana").cash == 35_000
-  expect steward.debts("ana") == [debt_for_c, Debt { order: "d", amount: 25_000 }]
+  expect steward.debts("ana") == [debt_for_c, Debt { order: "g", amount: 25_000 }]
 }
 
 test "a correction counts even if it takes the cash over the limit, and leaves the route" {
   var steward = ana_has_a()
-  expect steward.offer(d, ana) == :approved
+  expect steward.offer(g, ana) == :approved
   expect steward.report(event("ana", :pickup, "a", 0)) == :counted
   expect steward.report(event("ana", :handover, "a", 14_000)) == :counted
 
   expect steward.correct(correction(:handover, "a", 14_000, 140_000)) == :counted
   standing = steward.standing("ana")
-  expect standing.cash == 240_000 and standing.stops == [d.pickup(), d.handover()]
+  expect standing.cash == 240_000 and standing.stops == [g.pickup(), g.handover()]
   expect standing.projected == [210_000, 210_000]
   expect steward.advise("ana", block(0))
-    == :go(Errand { ..errand_now(:deposit, 160_000, true), next_stop: pickup_of("d") })
+    == :go(Errand { ..errand_now(:deposit, 160_000, true), next_stop: pickup_of("g") })
 
   expect steward.correct(correction(:handover, "a", 140_000, 80_000)) == :counted
   expect steward.standing("ana").cash == 180_000 and steward.advise("ana", block(0)) == :carry_on
 }
 
 test "a report that's corrected to zero has still been made" {
-  var steward = fleet()
+  var steward = owners_fleet()
   expect steward.report(event("ana", :change, "k1", 20_000)) == :counted
   expect steward.correct(correction(:change, "k1", 20_000, 0)) == :counted
   expect steward.standing("ana").cash == 100_000
@@ -404,7 +393,7 @@ test "a report that's corrected to zero has still been made" {
 }
 
 test "correcting a report that's on a statement puts the difference on the next" {
-  var steward = fleet()
+  var steward = owners_fleet()
   expect steward.report(event("ana", :deposit, "n1", 600_000)) == :counted
   steward.set_shift("ana", false)
   expect steward.correct(correction(:deposit, "n1", 600_000, 60_000)) == :counted
