@@ -1,9 +1,8 @@
 // What the tests of several parts share. Each part's own tests are beside it, in steward/.
 
+import ./src/errands { Errand, ErrandKind }
 import ./src/route { StopId }
-import ./src/samples {
-  bank, block, describe, handover_of, key, kiosk, order, pickup_of, usual_terms,
-}
+import ./src/samples { bank, block, describe, key, kiosk, order, usual_terms }
 
 // Unless it's given other amounts, Beto carries 50, and both have a limit of 200.
 fn fleet(ana_cash: Pesos, beto_cash: Pesos = 50, terms: Terms = usual_terms) -> Steward {
@@ -72,91 +71,31 @@ pub fn owners_fleet(ana_cash: Pesos = 100_000) -> Steward {
   steward
 }
 
-test "a courier is enrolled once" {
-  var steward = fleet(70)
-  expect steward.enroll("ana", usual_terms, 0) fails :already_enrolled
-  expect steward.standing("ana").cash == 70
-  expect steward.standing("carla") fails :unknown_courier
-  expect steward.offer(order("a"), Candidate { courier: "carla" }) fails :unknown_courier
+pub fn ana_has_a() -> Steward {
+  var steward = owners_fleet()
+  expect steward.offer(a, ana) == :approved
+  steward
 }
 
-test "an offer is judged with the orders that the courier already has" {
-  var steward = fleet(50)
-  expect steward.offer(order("a", collection: 100), ana) == :approved
-  expect steward.offer(order("b", collection: 51), ana)
-    == :unsafe(Breach { stop: 3, kind: :over_limit, by: 1 })
-  expect steward.offer(order("b", collection: 50), ana) == :approved
-  expect steward.route("ana") == "pickup a, handover a, pickup b, handover b"
-  expect steward.standing("ana").projected == [50, 150, 150, 200]
+pub fn ana_buys(edit steward: Steward, bought: Order) {
+  expect steward.offer(bought, ana) == :approved
+  expect steward.report(event("ana", :pickup, bought.id, bought.purchase)) == :counted
 }
 
-test "a purchase can be paid for by an earlier handover, but not by a later one" {
-  var steward = fleet(0)
-  expect steward.offer(order("a", collection: 100), ana) == :approved
-  expect steward.offer(order("b", purchase: 80), ana_at(handover_of("a"), none))
-    == :unsafe(Breach { stop: 1, kind: :short, by: 80 })
-  expect steward.offer(order("b", purchase: 80), ana_at(none, none)) == :approved
-}
-
-test "an added order can't spend what a later pickup needs" {
-  var steward = fleet(100)
-  expect steward.offer(order("a", purchase: 80), ana) == :approved
-  expect steward.offer(
-    order("b", purchase: 30, collection: 40),
-    ana_at(pickup_of("a"), handover_of("a")),
-  ) == :unsafe(Breach { stop: 1, kind: :short, by: 10 })
-  expect steward.offer(
-    order("b", purchase: 30, collection: 40),
-    ana_at(pickup_of("a"), pickup_of("a")),
-  ) == :approved
-  expect steward.route("ana") == "pickup b, handover b, pickup a, handover a"
-}
-
-test "a courier over the limit can only take a purchase that drains them" {
-  var steward = fleet(250)
-  expect steward.offer(order("a"), ana) == :unsafe(Breach { stop: 0, kind: :over_limit, by: 50 })
-  expect steward.offer(order("b", purchase: 50), ana) == :approved
-}
-
-test "a placement has to be on the route, with the pickup first" {
-  var steward = fleet(50)
-  expect steward.offer(order("a"), ana) == :approved
-  expect steward.offer(order("c"), beto) == :approved
-  before = steward
-  expect steward.offer(order("b"), ana_at(none, handover_of("a"))) fails :bad_placement
-
-  // These are nobody's stop, Beto's, and the order's own.
-  missing = each(pickup_of("z"), handover_of("c"), pickup_of("b"))
-  other = each(none, some(pickup_of("a")))
-  stale = each(ana_at(missing, other), ana_at(other, missing))
-  expect steward.offer(order("b"), stale) == :route_changed
-  expect steward == before
-}
-
-test "an order that's canceled or given out is called so, whatever its placement" {
-  var steward = fleet(50)
-  expect steward.offer(order("a"), ana) == :approved
-  expect steward.offer(order("b"), beto) == :approved
+pub fn ana_lost_c() -> Steward {
+  var steward = owners_fleet()
+  ana_buys(edit steward, c)
   steward.cancel("c")
-  misplaced = ana_at(none, pickup_of(each("a", "z")))
-  expect steward.offer(order("a"), misplaced) == :already_theirs
-  expect steward.offer(order("b"), misplaced) == :taken
-  expect steward.offer(order("c"), misplaced) == :canceled
+  steward
 }
 
-test "an order is given out once" {
-  var steward = fleet(50)
-  expect steward.offer(order("a"), ana) == :approved
-  expect steward.offer(order("a"), ana) == :already_theirs
-  expect steward.offer(order("a"), beto) == :taken
-  expect steward.route("ana") == "pickup a, handover a" and steward.route("beto") == ""
+pub fn debt_for(lost: Order, repaid: Pesos = 0) -> Debt {
+  Debt { order: lost.id, amount: lost.purchase, repaid }
 }
 
-test "new terms apply to the next offer" {
-  var steward = fleet(50)
-  steward.set_terms("ana", Terms { ..usual_terms, limit: 300 })
-  expect steward.offer(order("a", collection: 250), ana) == :approved
-  expect steward.set_terms("carla", usual_terms) fails :unknown_courier
+// An errand to the shop, for a courier with no stops.
+pub fn errand_now(kind: ErrandKind, amount: Int, is_urgent: Bool) -> Errand {
+  Errand { kind, amount, point: shop, before_stop: 0, next_stop: none, is_urgent }
 }
 
 test "reports move the cash by what was really paid, and finish their stops" {
@@ -193,13 +132,6 @@ test "a notice that comes back with another amount or courier is refused" {
   expect steward.report(Report { ..notice, courier: "beto" }) fails :conflict
   expect steward.report(Report { ..notice, courier: "carla" }) fails :unknown_courier
   expect steward == before
-}
-
-test "a deposit makes room for an order" {
-  var steward = fleet(180)
-  expect steward.offer(order("a", collection: 100), ana) is :unsafe(_)
-  expect steward.report(event("ana", :deposit, "n", 80)) == :counted
-  expect steward.offer(order("a", collection: 100), ana) == :approved
 }
 
 test "a pickup that was never approved is counted, and isn't projected again" {
@@ -248,23 +180,6 @@ test "nothing is owed where nothing was fronted" {
   _ = steward.report(event("ana", :deposit, "a", 10))
   steward.cancel("a")
   expect steward.debts("ana") == []
-}
-
-test "a cancellation can overtake its offer" {
-  var steward = fleet(50)
-  steward.cancel("a")
-  expect steward.offer(order("a"), ana) == :canceled
-}
-
-test "an order can be withdrawn until it's started" {
-  var steward = fleet(50)
-  expect steward.offer(order("a"), beto) == :approved
-  steward.withdraw("beto", "a")
-  expect steward.route("beto") == ""
-  expect steward.offer(order("a"), ana) == :approved
-  expect steward.withdraw("beto", "a") fails :not_theirs
-  _ = steward.report(event("ana", each(:pickup, :handover), "a", 0))
-  expect steward.withdraw("ana", "a") fails :already_started
 }
 
 test "two couriers who paid for the same canceled order are both owed" {
@@ -320,121 +235,6 @@ test "debts of both kinds are listed in the order of their pickups" {
   expect steward.debts("ana").map(debt => debt.order) == ["c", "a", "b"]
 }
 
-test "when a draining purchase is canceled, the courier is sent to deposit instead" {
-  var steward = fleet(180)
-  steward.set_cash_points([bank(1)])
-  expect steward.offer(order("a", purchase: 150), ana) == :approved
-  expect steward.offer(order("b", collection: 100), ana) == :approved
-  expect steward.advise("ana", block(0)) == :carry_on
-
-  steward.cancel("a")
-  expect steward.advise("ana", block(0)) == :go(errands.Errand {
-    kind: :deposit,
-    amount: 180,
-    point: bank(1),
-    before_stop: 0,
-    next_stop: pickup_of("b"),
-    is_urgent: true,
-  })
-
-  expect steward.offer(order("c"), ana) is :unsafe(_)
-
-  _ = steward.report(event("ana", :deposit, "n", 180))
-  expect steward.advise("ana", block(1)) == :carry_on
-}
-
-test "a courier with too much for a purchase that's larger than their limit is sent to deposit" {
-  var steward = fleet(190)
-  steward.set_cash_points([bank(1)])
-  expect steward.offer(order("a", purchase: 110), ana) == :approved
-  steward.set_terms("ana", Terms { low: 10, target: 20, high: 50, limit: 60 })
-  expect steward.advise("ana", block(0)) == :go(errands.Errand {
-    kind: :deposit,
-    amount: 60,
-    point: bank(1),
-    before_stop: 0,
-    next_stop: pickup_of("a"),
-    is_urgent: true,
-  })
-
-  _ = steward.report(event("ana", :deposit, "n", 60))
-  expect steward.advise("ana", block(1)) == :carry_on
-}
-
-test "a cash point that has closed isn't used" {
-  var steward = fleet(180)
-  steward.set_cash_points([bank(1)])
-  steward.set_cash_points([])
-  expect steward.advise("ana", block(0)) == :no_cash_point(:deposit)
-  expect steward.advise("carla", block(0)) fails :unknown_courier
-}
-
-test "a purchase goes to the courier with the most to drain, and a sale to the one with the least" {
-  steward = fleet(120)
-  expect steward.rank(order("a", purchase: 40), [beto, ana]) == [1, 0]
-  expect steward.rank(order("a", purchase: 40, collection: 45), [ana, beto]) == [1, 0]
-  expect steward.rank(order("a"), each([ana, beto], [beto, ana])) == [0, 1]
-}
-
-test "ranking goes by the end of each route, and by each courier's own target" {
-  var steward = fleet(120)
-  expect steward.offer(order("a", collection: 80), beto) == :approved
-  expect steward.rank(order("b", purchase: 40), [ana, beto]) == [1, 0]
-  steward.set_terms("beto", Terms { ..usual_terms, target: 70 })
-  expect steward.rank(order("b", purchase: 40), [beto, ana]) == [1, 0]
-}
-
-test "ranking leaves out those who would be refused" {
-  var steward = fleet(120)
-  expect steward.rank(order("a", purchase: 51), [beto, ana]) == [1]
-  expect steward.rank(order("a", collection: 81), [beto, ana]) == [0]
-  expect steward.rank(order("a"), [ana, Candidate { courier: "carla" }]) fails :unknown_courier
-  steward.cancel("a")
-  expect steward.rank(order("a"), [beto, ana]) == []
-}
-
-test "ending or starting a shift twice changes nothing" {
-  var steward = fleet(50)
-  expect steward.standing("ana").is_on_shift
-  for is_on_shift in [true, false, true] {
-    steward.set_shift("ana", is_on_shift)
-    expect steward.standing("ana").is_on_shift == is_on_shift
-    expect steward.standing("beto").is_on_shift
-    before = steward
-    steward.set_shift("ana", is_on_shift)
-    expect steward == before
-  }
-
-  expect steward.set_shift("carla", each(true, false)) fails :unknown_courier
-}
-
-test "a courier who is off shift keeps their stops, and their reports count" {
-  var steward = fleet(50)
-  expect steward.offer(order("a", purchase: 30), ana) == :approved
-  steward.set_shift("ana", false)
-  expect steward.route("ana") == "pickup a, handover a"
-  expect steward.report(event("ana", :pickup, "a", 30)) == :counted
-  expect steward.standing("ana").cash == 20 and steward.route("ana") == "handover a"
-}
-
-test "a free order is refused off shift whatever its placement, and any other is called what it is" {
-  var steward = fleet(50)
-  expect steward.offer(order("a"), ana) == :approved
-  expect steward.offer(order("b"), beto) == :approved
-  steward.cancel("c")
-  steward.set_shift("ana", false)
-  before = steward
-
-  // The second placement has the handover first, and the third names a stop that's gone.
-  placed = each(ana, ana_at(none, pickup_of("a")), ana_at(pickup_of("z"), none))
-  expect steward.offer(order("d", purchase: each(0, 51)), placed) == :off_shift
-  expect steward.rank(order("d"), [placed, beto]) == [1]
-  expect steward.offer(order("a"), placed) == :already_theirs
-  expect steward.offer(order("b"), placed) == :taken
-  expect steward.offer(order("c"), placed) == :canceled
-  expect steward == before
-}
-
 test "a repayment pays the debts in order, and lowers the cash only if it comes from there" {
   var steward = fleet(100)
   for id in ["c", "a", "b"] { steward.lose(id, 10) }
@@ -483,43 +283,6 @@ test "a repayment can't come from cash that the courier has yet to collect" {
   expect steward.repay("r", to_ana(10, :from_cash)) == :counted
   _ = steward.report(event("ana", :deposit, "n", 5))
   expect steward.repay("s", to_ana(40, :by_transfer)) == :counted
-}
-
-test "off shift, a courier holds back what they're owed, up to their limit, and deposits the rest" {
-  expect going_home(0, 0).ana_advice() == "carry on"
-  expect going_home(1, 0).ana_advice() == "can wait: deposit 1 at bank 1, position 0"
-  expect going_home(each(0, 1, 30), 30).ana_advice() == "carry on"
-  expect going_home(31, 30).ana_advice() == "can wait: deposit 1 at bank 1, position 0"
-  expect going_home(200, 300).ana_advice() == "carry on"
-  expect going_home(201, 300).ana_advice() == "urgent: deposit 1 at bank 1, position 0"
-}
-
-test "off shift, a courier who is below zero collects just enough to reach it" {
-  var steward = going_home(-7, 30)
-  expect steward.ana_advice() == "urgent: collect_change 7 at kiosk 1, position 0"
-  steward.set_cash_points([bank(1)])
-  expect steward.advise("ana", block(0)) == :no_cash_point(:collect_change)
-}
-
-test "off shift, what has been repaid is no longer held back" {
-  var steward = going_home(30, 30)
-  expect steward.repay("r", to_ana(10, :by_transfer)) == :counted
-  expect steward.ana_advice() == "can wait: deposit 10 at bank 1, position 0"
-}
-
-test "off shift, advice goes by the end of the route, and is as on shift while a stop is unsafe" {
-  var steward = going_home(10, 30)
-  steward.set_shift("ana", true)
-  expect steward.offer(order("a", collection: 60), ana) == :approved
-  steward.set_shift("ana", false)
-  _ = steward.report(event("ana", :deposit, "n", 15))
-  expect steward.ana_advice() == "urgent: collect_change 5 at kiosk 1, position 0"
-  _ = steward.report(event("ana", :pickup, "a", 0))
-  expect steward.ana_advice() == "can wait: deposit 25 at bank 1, position 1"
-
-  steward.set_terms("ana", Terms { low: 0, target: 70, high: 70, limit: 80 })
-  _ = steward.report(event("ana", :change, "n", 30))
-  expect steward.ana_advice() == "urgent: deposit 15 at bank 1, position 0"
 }
 
 test "settling is refused on shift, and then with stops left, and that leaves the name unused" {

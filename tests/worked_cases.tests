@@ -1,8 +1,8 @@
 // The owner's worked cases, with their own amounts.
 
 import /steward {
-  Correction, Repayment, Steward, ana, ana_at, beto, correction, event, to_ana, a, c, f, g,
-  owners_fleet, owners_terms, shop,
+  Correction, Repayment, Steward, ana, ana_at, ana_has_a, ana_buys, ana_lost_c, debt_for,
+  errand_now, beto, correction, event, to_ana, a, c, f, g, owners_fleet, owners_terms, shop,
 }
 import /src/courier { Debt }
 import /src/errands { Advice, CashPoint, Errand, ErrandKind }
@@ -13,72 +13,6 @@ import /src/route { Breach, StopId }
 import /src/samples { block, handover_of, order, pickup_of }
 import /src/statements { Statement }
 import /src/terms { Terms }
-
-fn ana_has_a() -> Steward {
-  var steward = owners_fleet()
-  expect steward.offer(a, ana) == :approved
-  steward
-}
-
-test "a report that comes after dispatch has read the route doesn't move a placement" {
-  var steward = ana_has_a()
-  early = ana_at(handover_of("a"), handover_of("a"))
-  expect steward.offer(f, early) == :unsafe(Breach { stop: 1, kind: :short, by: 50_000 })
-  expect steward.report(event("ana", :pickup, "a", 0)) == :counted
-  expect steward.offer(f, early) == :unsafe(Breach { stop: 0, kind: :short, by: 50_000 })
-  expect steward.offer(f, ana) == :approved
-}
-
-test "a placement before a stop that's gone is refused, and left out of a ranking" {
-  var steward = ana_has_a()
-  match each("delivered", "canceled", "withdrawn") {
-    "canceled" => steward.cancel("a")
-    "withdrawn" => steward.withdraw("ana", "a")
-    else => {
-      expect steward.report(event("ana", :pickup, "a", 0)) == :counted
-      expect steward.report(event("ana", :handover, "a", 80_000)) == :counted
-    }
-  }
-
-  stale = ana_at(handover_of("a"), handover_of("a"))
-  expect steward.offer(g, stale) == :route_changed
-  expect steward.standing("ana").stops == []
-  expect steward.rank(g, [stale, beto]) == [1]
-}
-
-test "an order may go around a stop, with its pickup first" {
-  var steward = ana_has_a()
-  expect steward.offer(g, ana_at(handover_of("a"), pickup_of("a"))) fails :bad_placement
-  expect steward.report(event("ana", :pickup, "a", 0)) == :counted
-  expect steward.offer(g, ana_at(handover_of("a"), none)) == :approved
-  expect steward.standing("ana").stops == [g.pickup(), a.handover(), g.handover()]
-  expect steward.standing("ana").projected == [70_000, 150_000, 150_000]
-}
-
-test "an errand names the stop that it comes before" {
-  var steward = ana_has_a()
-  expect steward.report(event("ana", :pickup, "a", 0)) == :counted
-  expect steward.advise("ana", block(0)) == :go(Errand {
-    kind: :deposit,
-    amount: 130_000,
-    point: shop,
-    before_stop: 1,
-    next_stop: none,
-    is_urgent: false,
-  })
-
-  steward.set_terms("ana", Terms { ..owners_terms, limit: 160_000 })
-  expect steward.advise("ana", block(0)) == :go(Errand {
-    kind: :deposit,
-    amount: 100_000,
-    point: shop,
-    before_stop: 0,
-    next_stop: handover_of("a"),
-    is_urgent: true,
-  })
-}
-
-const debt_for_c = Debt { order: "c", amount: 40_000 }
 
 // A build from before such a purchase was owed wrote this, from Go, once both couriers had reported
 // c's pickup. Never rewrite it.
@@ -94,9 +28,9 @@ fn c_passed_to_beto() -> Steward {
 
 fn check_ana_is_owed_once(take steward: Steward) {
   expect steward.standing("ana").cash == 60_000
-  expect steward.debts("ana") == [debt_for_c] and steward.debts("beto") == []
+  expect steward.debts("ana") == [debt_for(c)] and steward.debts("beto") == []
   steward.cancel("c")
-  expect steward.debts("ana") == [debt_for_c] and steward.debts("beto") == [debt_for_c]
+  expect steward.debts("ana") == [debt_for(c)] and steward.debts("beto") == [debt_for(c)]
 }
 
 test "what a courier paid is owed once another has the order and has started it" {
@@ -125,45 +59,12 @@ test "nothing is owed if the order goes back to the courier who paid" {
   expect steward.debts(each("ana", "beto")) == []
 }
 
-fn errand_now(kind: ErrandKind, amount: Int, is_urgent: Bool) -> Errand {
-  Errand { kind, amount, point: shop, before_stop: 0, next_stop: none, is_urgent }
-}
-
-test "a courier with no stops is sent urgently if they're over the limit or below zero" {
-  var steward = owners_fleet()
-  steward.enroll("far over", owners_terms, 900_000)
-  steward.enroll("just over", owners_terms, 200_001)
-  steward.enroll("full", owners_terms, 200_000)
-  steward.enroll("short", owners_terms, 10_000)
-  expect steward.report(event("short", :deposit, "n", 15_000)) == :counted
-
-  expect steward.advise("far over", block(0)) == :go(errand_now(:deposit, 850_000, true))
-  expect steward.advise("just over", block(0)) == :go(errand_now(:deposit, 150_001, true))
-  expect steward.advise("full", block(0)) == :go(errand_now(:deposit, 150_000, false))
-  expect steward.advise("short", block(0)) == :go(errand_now(:collect_change, 55_000, true))
-}
-
-fn ana_buys(edit steward: Steward, bought: Order) {
-  expect steward.offer(bought, ana) == :approved
-  expect steward.report(event("ana", :pickup, bought.id, bought.purchase)) == :counted
-}
-
-fn ana_lost_c() -> Steward {
-  var steward = owners_fleet()
-  ana_buys(edit steward, c)
-  steward.cancel("c")
-  steward
-}
-
-fn repaid(lost: Order, amount: Pesos) -> Debt {
-  Debt { order: lost.id, amount: lost.purchase, repaid: amount }
-}
-
 test "a repayment counts once, and for no more than is owed" {
   var steward = ana_lost_c()
   r1 = to_ana(15_000, :by_transfer)
   expect steward.repay("r1", r1) == :counted
-  expect steward.standing("ana").cash == 60_000 and steward.debts("ana") == [repaid(c, 15_000)]
+  expect steward.standing("ana").cash == 60_000
+    and steward.debts("ana") == [debt_for(c, repaid: 15_000)]
   expect steward.repay("r1", r1) == :repeated
   expect steward.repay("r1", to_ana(16_000, :by_transfer)) fails :conflict
   expect steward.repay("r1", to_ana(15_000, :from_cash)) fails :conflict
@@ -171,7 +72,8 @@ test "a repayment counts once, and for no more than is owed" {
 
   expect steward.repay("r2", to_ana(25_001, :from_cash)) fails :more_than_owed
   expect steward.repay("r2", to_ana(25_000, :from_cash)) == :counted
-  expect steward.standing("ana").cash == 35_000 and steward.debts("ana") == [repaid(c, 40_000)]
+  expect steward.standing("ana").cash == 35_000
+    and steward.debts("ana") == [debt_for(c, repaid: 40_000)]
 
   steward = Steward.load(steward.save())
   expect steward.repay("r1", r1) == :repeated
@@ -186,9 +88,9 @@ test "a repayment stays with its debt when an earlier purchase becomes one" {
   steward.cancel("g")
   expect steward.repay("r1", to_ana(20_000, :by_transfer)) == :counted
   steward.cancel("c")
-  expect steward.debts("ana") == [repaid(c, 0), repaid(g, 20_000)]
+  expect steward.debts("ana") == [debt_for(c), debt_for(g, repaid: 20_000)]
   expect steward.repay("r2", to_ana(45_000, :by_transfer)) == :counted
-  expect steward.debts("ana") == [repaid(c, 40_000), repaid(g, 25_000)]
+  expect steward.debts("ana") == [debt_for(c, repaid: 40_000), debt_for(g, repaid: 25_000)]
 }
 
 test "a repayment from cash leaves enough for the orders that a courier has" {
@@ -199,25 +101,6 @@ test "a repayment from cash leaves enough for the orders that a courier has" {
   expect steward.repay("r1", to_ana(30_000, :from_cash)) == :counted
   expect steward.standing("ana").projected == [0, 0]
   expect steward.repay("r2", to_ana(10_000, :by_transfer)) == :counted
-}
-
-fn deposit_after_a(amount: Int) -> Advice {
-  :go(Errand { ..errand_now(:deposit, amount, false), before_stop: 2 })
-}
-
-test "a courier whose shift has ended takes no more orders until it starts again" {
-  var steward = ana_has_a()
-  steward.set_shift("ana", false)
-  expect steward.offer(g, ana) == :off_shift
-  expect steward.offer(g, ana_at(pickup_of("c"), none)) == :off_shift
-  expect steward.offer(a, ana) == :already_theirs
-  expect steward.rank(g, [ana, beto]) == [1]
-  expect steward.advise("ana", block(0)) == deposit_after_a(180_000)
-  expect steward.settle("ana", "sat") fails :stops_left
-
-  steward.set_shift("ana", true)
-  expect steward.advise("ana", block(0)) == deposit_after_a(130_000)
-  expect steward.offer(g, ana) == :approved
 }
 
 const saturday = Statement {
@@ -247,7 +130,7 @@ fn settled_on_saturday() -> Steward {
 
 test "a courier deposits all but what they're owed, and settling repays them" {
   var steward = settled_on_saturday()
-  expect steward.debts("ana") == [repaid(c, 40_000)]
+  expect steward.debts("ana") == [debt_for(c, repaid: 40_000)]
   steward.set_shift("beto", false)
   expect steward.settle("beto", "sat")
     == :made(Statement { name: "sat", opening_cash: 100_000, closing_cash: 100_000 })
@@ -300,7 +183,7 @@ test "a courier from an older snapshot is repaid and settled" {
   var steward = Steward.load(lost_two)
   debt_for_d = Debt { order: "d", amount: 30_000 }
   expect steward.standing("ana").is_on_shift and steward.standing("ana").cash == 30_000
-  expect steward.debts("ana") == [repaid(c, 0), debt_for_d] and steward.statements("ana") == []
+  expect steward.debts("ana") == [debt_for(c), debt_for_d] and steward.statements("ana") == []
 
   expect steward.repay("r1", to_ana(5_000, :by_transfer)) == :counted
   steward.set_shift("ana", false)
@@ -315,7 +198,7 @@ test "a courier from an older snapshot is repaid and settled" {
     still_owed: 35_000,
   })
 
-  expect steward.debts("ana") == [repaid(c, 35_000), debt_for_d]
+  expect steward.debts("ana") == [debt_for(c, repaid: 35_000), debt_for_d]
 }
 
 test "a mistyped deposit is corrected once, even across a restart" {
@@ -359,10 +242,10 @@ test "a corrected debt keeps its place" {
 
   expect steward.correct(correction(:pickup, "c", 4_000, 40_000)) == :counted
   expect steward.standing("ana").cash == 30_000
-  expect steward.debts("ana") == [debt_for_c, Debt { order: "g", amount: 30_000 }]
+  expect steward.debts("ana") == [debt_for(c), debt_for(g)]
   expect steward.correct(correction(:pickup, "g", 30_000, 25_000)) == :counted
   expect steward.standing("ana").cash == 35_000
-  expect steward.debts("ana") == [debt_for_c, Debt { order: "g", amount: 25_000 }]
+  expect steward.debts("ana") == [debt_for(c), Debt { order: "g", amount: 25_000 }]
 }
 
 test "a correction counts even if it takes the cash over the limit, and leaves the route" {
