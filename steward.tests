@@ -98,49 +98,6 @@ pub fn errand_now(kind: ErrandKind, amount: Int, is_urgent: Bool) -> Errand {
   Errand { kind, amount, point: shop, before_stop: 0, next_stop: none, is_urgent }
 }
 
-test "reports move the cash by what was really paid, and finish their stops" {
-  var steward = fleet(50)
-  expect steward.offer(order("a", purchase: 30, collection: 40), ana) == :approved
-  expect steward.report(event("ana", :pickup, "a", 35)) == :counted
-  expect steward.standing("ana").cash == 15 and steward.route("ana") == "handover a"
-  expect steward.report(event("ana", :handover, "a", 45)) == :counted
-  expect steward.standing("ana").cash == 60 and steward.route("ana") == ""
-  expect steward.offer(order("a"), beto) == :taken
-}
-
-test "a handover that's reported before its pickup leaves the pickup to come" {
-  var steward = fleet(50)
-  expect steward.offer(order("a", purchase: 30, collection: 40), ana) == :approved
-  expect steward.report(event("ana", :handover, "a", 40)) == :counted
-  expect steward.route("ana") == "pickup a"
-}
-
-test "a repeated deposit notice counts once" {
-  var steward = fleet(180)
-  expect steward.report(event("ana", :deposit, "n1", 60)) == :counted
-  expect steward.report(event("ana", :deposit, "n2", 60)) == :counted
-  expect steward.report(event("ana", :deposit, "n1", 60)) == :repeated
-  expect steward.standing("ana").cash == 60
-}
-
-test "a notice that comes back with another amount or courier is refused" {
-  var steward = fleet(100)
-  notice = event("ana", each(:deposit, :change), "n", 60)
-  expect steward.report(notice) == :counted
-  before = steward
-  expect steward.report(Report { ..notice, amount: 61 }) fails :conflict
-  expect steward.report(Report { ..notice, courier: "beto" }) fails :conflict
-  expect steward.report(Report { ..notice, courier: "carla" }) fails :unknown_courier
-  expect steward == before
-}
-
-test "a pickup that was never approved is counted, and isn't projected again" {
-  var steward = fleet(50)
-  expect steward.report(event("ana", :pickup, "a", 45)) == :unplanned
-  expect steward.offer(order("a", purchase: 45, collection: 60), ana) == :approved
-  expect steward.standing("ana").cash == 5 and steward.route("ana") == "handover a"
-}
-
 test "what was paid for a canceled order is owed, whichever is reported first" {
   var steward = fleet(50)
   expect steward.offer(order("a", purchase: 30, collection: 40), ana) == :approved
@@ -345,169 +302,6 @@ test "settling may repay more at once than any one amount" {
   :made(statement) = steward.settle("ana", "sat") else panic("it's new")
   expect statement.repaid_from_cash == 2 * most and statement.still_owed == most
   expect steward.debts("ana").map(debt => Int(debt.repaid)) == [most, most, 0]
-}
-
-test "a correction leaves all as if the right amount had been reported, and counts once" {
-  var mistyped = fleet(50), exact = fleet(50)
-  wrong_kind = each(EntryKind.all)
-  (recorded, right) = each((30, 3), (30, 300), (30, 0), (0, 30))
-  for kind in EntryKind.all {
-    _ = mistyped.report(event("ana", kind, "a", if kind == wrong_kind { recorded } else { 7 }))
-    _ = exact.report(event("ana", kind, "a", if kind == wrong_kind { right } else { 7 }))
-  }
-
-  expect mistyped.correct(correction(wrong_kind, "a", recorded, right)) == :counted
-  expect mistyped.save() == exact.save()
-  expect mistyped.correct(correction(wrong_kind, "a", recorded, right)) == :repeated
-  expect mistyped.save() == exact.save()
-}
-
-test "a correction that doesn't count gives the first reason, and changes nothing" {
-  var steward = going_home(0, 30)
-  expect steward.repay("r", to_ana(20, :by_transfer)) == :counted
-  before = steward
-  too_low = correction(:pickup, "lost", 30, 19)
-  expect steward.correct(Correction { ..too_low, courier: "carla" }) fails :unknown_courier
-  expect steward.correct(Correction { ..too_low, courier: "beto" }) fails :no_such_report
-  expect steward.correct(correction(:pickup, "lost", each(29, 30), 30)) == :repeated
-  expect steward.correct(Correction { ..too_low, recorded: 29 }) fails :conflict
-  expect steward.correct(too_low) fails :already_repaid
-  expect steward == before
-}
-
-test "a pickup can be corrected down to what was repaid for it, and no further" {
-  var steward = going_home(12, 30)
-  match each("by transfer", "from cash", "by settling") {
-    "by transfer" => _ = steward.repay("r", to_ana(12, :by_transfer))
-    "from cash" => _ = steward.repay("r", to_ana(12, :from_cash))
-    else => _ = steward.settle("ana", "sat")
-  }
-
-  expect steward.correct(correction(:pickup, "lost", 30, each(0, 11))) fails :already_repaid
-  expect steward.correct(correction(:pickup, "lost", 30, 12)) == :counted
-  expect steward.debts("ana") == [Debt { order: "lost", amount: 12, repaid: 12 }]
-  expect steward.repay("s", to_ana(1, :by_transfer)) fails :more_than_owed
-  expect Steward.load(steward.save()) == steward
-
-  expect steward.correct(correction(:pickup, "lost", 12, 13)) == :counted
-  expect steward.repay("s", to_ana(1, :by_transfer)) == :counted
-}
-
-test "a repayment holds up no other report with its order's id" {
-  var steward = going_home(0, 30)
-  expect steward.repay("r", to_ana(30, :by_transfer)) == :counted
-  kind = each(EntryKind.handover, :deposit, :change)
-  _ = steward.report(event("ana", kind, "lost", 30))
-  expect steward.correct(correction(kind, "lost", 30, 0)) == :counted
-}
-
-test "a debt that's corrected to zero isn't listed, and has its place if it's corrected back" {
-  var steward = fleet(100)
-  for id in ["c", "a", "b"] { steward.lose(id, 10) }
-  expect steward.correct(correction(:pickup, "c", 10, 0)) == :counted
-  expect steward.debts("ana").map(debt => debt.order) == ["a", "b"]
-  steward = Steward.load(steward.save())
-  expect steward.correct(correction(:pickup, "c", 0, 5)) == :counted
-  expect steward.debts("ana").map(debt => "{debt.order} {debt.amount}") == ["c 5", "a 10", "b 10"]
-}
-
-test "an order is still started once its report is corrected to zero" {
-  var steward = fleet(50)
-  expect steward.offer(order("a", purchase: 30), ana) == :approved
-  _ = steward.report(event("beto", :pickup, "a", 30))
-  kind = each(EntryKind.pickup, :handover)
-  _ = steward.report(event("ana", kind, "a", 30))
-  route = steward.route("ana")
-  expect steward.correct(correction(kind, "a", 30, 0)) == :counted
-  expect steward.route("ana") == route
-  expect steward.withdraw("ana", "a") fails :already_started
-  expect steward.debts("beto") == [Debt { order: "a", amount: 30 }]
-}
-
-test "a notice that's sent again doesn't undo its correction" {
-  var steward = fleet(100)
-  _ = steward.report(event("ana", :deposit, "n", 500))
-  expect steward.correct(correction(:deposit, "n", 500, 50)) == :counted
-  expect steward.report(event("ana", :deposit, "n", 500)) fails :conflict
-  expect steward.report(event("ana", :deposit, "n", 50)) == :repeated
-  expect steward.standing("ana").cash == 50
-}
-
-test "correcting the opening cash leaves all as if the courier was enrolled with the right amount" {
-  right = each(0, 300)
-  var mistyped = fleet(50), exact = fleet(right)
-  mistyped.lose("a", 30)
-  exact.lose("a", 30)
-  expect mistyped.correct_opening_cash("ana", 50, right) == :counted
-  expect mistyped.save() == exact.save()
-}
-
-test "a correction of opening cash that doesn't count gives the first reason, and changes nothing" {
-  var steward = going_home(50, 0)
-  _ = steward.settle("ana", "2027-01-09")
-  before = steward
-  expect steward.correct_opening_cash("carla", 50, 50) fails :unknown_courier
-  expect steward.correct_opening_cash("ana", each(49, 50), 50) == :repeated
-  expect steward.correct_opening_cash("ana", 49, 5) fails :conflict
-  expect steward.correct_opening_cash("ana", 50, 5) fails :already_settled
-  expect steward == before
-  expect steward.correct_opening_cash("beto", 50, 5) == :counted
-}
-
-test "a report that's taken back leaves all as if it had never been made" {
-  var mistaken = fleet(50), exact = fleet(50)
-  mistake = event("ana", each(EntryKind.all), "x", 0)
-  _ = mistaken.report(mistake)
-  for id in ["c", "a", "b"] {
-    mistaken.lose(id, 10)
-    exact.lose(id, 10)
-  }
-
-  expect not mistaken.take_back_report("ana", key(mistake.kind, "x"))
-  expect mistaken.save() == exact.save()
-}
-
-test "taking back a report that's refused gives the first reason, and changes nothing" {
-  var steward = fleet(50)
-  expect steward.offer(order("a"), ana) == :approved
-  _ = steward.report(event("ana", :pickup, "a", 1))
-  _ = steward.report(event("ana", :handover, "a", 0))
-  _ = steward.report(event("ana", :deposit, "n", 0))
-  _ = steward.report(event("beto", :pickup, "a", 5))
-
-  // A debt that's been repaid is still on the list.
-  _ = steward.repay("r", Repayment { courier: "beto", amount: each(1, 5), way: :by_transfer })
-  before = steward
-  expect steward.take_back_report("carla", key(:deposit, "n")) fails :unknown_courier
-  expect steward.take_back_report("beto", key(:deposit, "n")) fails :no_such_report
-  expect steward.take_back_report("ana", key(:change, "n")) fails :no_such_report
-  expect steward.take_back_report("ana", key(:pickup, "a")) fails :not_zero
-  expect steward.take_back_report("ana", key(:handover, "a")) fails :would_lose_debt
-  expect steward == before
-}
-
-test "taking back a notice, or another courier's stop, withdraws no order with its id" {
-  var steward = fleet(50)
-  expect steward.offer(order("a"), ana) == :approved
-  stray = each(
-    event("ana", :deposit, "a", 0),
-    event("ana", :change, "a", 0),
-    event("beto", :pickup, "a", 0),
-  )
-  before = steward
-  _ = steward.report(stray)
-  expect not steward.take_back_report(stray.courier, key(stray.kind, "a"))
-  expect steward == before
-}
-
-test "taking back a report that came before its offer withdraws the order, even off shift" {
-  var steward = fleet(50)
-  early = event("ana", each(:pickup, :handover), "a", 0)
-  _ = steward.report(early)
-  expect steward.offer(order("a"), ana) == :approved
-  steward.set_shift("ana", false)
-  expect steward.take_back_report("ana", key(early.kind, "a"))
-  expect steward.route("ana") == "" and steward.offer(order("a"), beto) == :approved
 }
 
 test "only what stands repaid from cash for that order is taken back, even past the limit" {

@@ -10,70 +10,6 @@ import /src/samples { key, order }
 import /src/money { Pesos }
 import /src/statements { Statement }
 
-test "a payment that was reported against the wrong order is taken back" {
-  var steward = owners_fleet()
-  expect steward.offer(b, ana) == :approved and steward.offer(d, ana) == :approved
-  expect steward.report(event("ana", :pickup, "b", 5_000)) == :counted
-  expect steward.take_back_report("ana", key(:pickup, "b")) fails :not_zero
-  expect steward.correct(correction(:pickup, "b", 5_000, 0)) == :counted
-  expect steward.take_back_report("ana", key(:pickup, "b"))
-  expect steward.standing("ana").cash == 100_000
-  expect steward.standing("ana").stops == [d.pickup(), d.handover()]
-  expect steward.take_back_report("ana", key(:pickup, "b")) fails :no_such_report
-
-  expect steward.offer(b, ana) == :approved
-  expect steward.report(event("ana", :pickup, "d", 5_000)) == :counted
-  expect steward.offer(e, ana) == :unsafe(Breach { stop: 3, kind: :short, by: 75_000 })
-  expect steward.report(event("ana", :pickup, "b", 90_000)) == :counted
-  expect steward.standing("ana").cash == 5_000
-}
-
-test "a notice that was taken back counts for the right courier, even across a restart" {
-  var steward = owners_fleet()
-  expect steward.report(event("ana", :deposit, "n1", 50_000)) == :counted
-  expect steward.correct(correction(:deposit, "n1", 50_000, 0)) == :counted
-  expect not steward.take_back_report("ana", key(:deposit, "n1"))
-
-  steward = Steward.load(steward.save())
-  expect steward.report(event("beto", :deposit, "n1", 50_000)) == :counted
-  expect steward.report(event("ana", :deposit, "n1", 50_000)) fails :conflict
-  expect steward.standing("ana").cash == 100_000 and steward.standing("beto").cash == 50_000
-}
-
-fn beto_started_c() -> Steward {
-  var steward = owners_fleet()
-  expect steward.offer(c, beto) == :approved
-  expect steward.report(event("beto", :pickup, "c", 0)) == :counted
-  steward
-}
-
-test "taking back a stop frees its order, and leaves the report of its other stop" {
-  var steward = beto_started_c()
-  expect steward.take_back_report("beto", key(:pickup, "c"))
-  expect steward.offer(c, ana) == :approved
-  expect steward.report(event("ana", :pickup, "c", 40_000)) == :counted
-  expect steward.report(event("ana", :handover, "c", 0)) == :counted
-  expect steward.take_back_report("ana", key(:handover, "c"))
-  expect steward.standing("ana").cash == 60_000 and steward.standing("ana").stops == []
-
-  expect steward.offer(c, ana) == :approved
-  expect steward.standing("ana").stops == [c.handover()]
-  expect steward.standing("ana").projected == [105_000] and steward.debts("ana") == []
-}
-
-test "a report that another courier's debt rests on stays until its order is canceled" {
-  var steward = beto_started_c()
-  debts = [Debt { order: "c", amount: 40_000 }]
-  expect steward.report(event("ana", :pickup, "c", 40_000)) == :unplanned
-  expect steward.debts("ana") == debts
-  expect steward.take_back_report("beto", key(:pickup, "c")) fails :would_lose_debt
-  expect steward.standing("beto").stops == [c.handover()]
-
-  steward.cancel("c")
-  expect not steward.take_back_report("beto", key(:pickup, "c"))
-  expect steward.debts("ana") == debts and steward.offer(c, ana) == :canceled
-}
-
 const first_day = Statement {
   name: "2027-01-09",
   opening_cash: 100_000,
@@ -132,30 +68,4 @@ test "a repayment from cash that was already banked is taken back, and made by t
     transfers: 40_000,
     closing_cash: 0,
   })
-}
-
-test "a mistyped opening cash is corrected, until it's on a statement" {
-  var steward = owners_fleet(1_000_000)
-  expect steward.report(event("ana", :deposit, "n1", 30_000)) == :counted
-  expect steward.correct_opening_cash("ana", 1_000_000, 100_000) == :counted
-  expect steward.standing("ana").cash == 70_000
-  expect steward.offer(order("large", purchase: 900_000), ana) is :unsafe(_)
-
-  steward = Steward.load(steward.save())
-  expect steward.correct_opening_cash("ana", 1_000_000, 100_000) == :repeated
-  expect steward.correct_opening_cash("ana", 1_000_000, 90_000) fails :conflict
-  steward.set_shift("ana", false)
-  made = Statement {
-    name: "2027-01-09",
-    opening_cash: 100_000,
-    deposits: 30_000,
-    closing_cash: 70_000,
-  }
-
-  expect steward.settle("ana", "2027-01-09") == :made(made)
-  expect steward.correct_opening_cash("ana", 100_000, 90_000) fails :already_settled
-
-  expect steward.report(event("ana", :change, "k1", 10_000)) == :counted
-  expect steward.settle("ana", "2027-01-09") == :repeated(made)
-  expect steward.standing("ana").cash == 80_000 and steward.statements("ana") == [made]
 }

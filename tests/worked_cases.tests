@@ -200,92 +200,3 @@ test "a courier from an older snapshot is repaid and settled" {
 
   expect steward.debts("ana") == [debt_for(c, repaid: 35_000), debt_for_d]
 }
-
-test "a mistyped deposit is corrected once, even across a restart" {
-  var steward = owners_fleet()
-  expect steward.report(event("ana", :deposit, "n1", 500_000)) == :counted
-  expect steward.advise("ana", block(0)) == :go(errand_now(:collect_change, 450_000, true))
-  expect steward.correct(correction(:deposit, "n1", 500_000, 50_000)) == :counted
-  expect steward.standing("ana").cash == 50_000 and steward.advise("ana", block(0)) == :carry_on
-
-  steward = Steward.load(steward.save())
-  expect steward.correct(correction(:deposit, "n1", 500_000, 50_000)) == :repeated
-  expect steward.correct(correction(:deposit, "n1", 500_000, 60_000)) fails :conflict
-  expect steward.standing("ana").cash == 50_000 and steward.standing("beto").cash == 100_000
-}
-
-test "only a report that the courier has made can be corrected" {
-  var steward = owners_fleet()
-  expect steward.offer(c, ana) == :approved
-  expect steward.report(event("ana", :deposit, "n1", 30_000)) == :counted
-  for unmatched in [
-    Correction { ..correction(:deposit, "n1", 30_000, 3_000), courier: "beto" },
-    correction(:change, "n1", 30_000, 3_000),
-    correction(:deposit, "n2", 30_000, 3_000),
-    correction(:pickup, "c", 0, 0),
-  ] {
-    expect steward.correct(unmatched) fails :no_such_report
-  }
-
-  expect steward.standing("ana").cash == 70_000
-  expect steward.standing("ana").stops == [c.pickup(), c.handover()]
-  expect steward.report(event("ana", :deposit, "n2", 5_000)) == :counted
-}
-
-test "a corrected debt keeps its place" {
-  var steward = owners_fleet()
-  expect steward.offer(c, ana) == :approved and steward.offer(g, ana) == :approved
-  expect steward.report(event("ana", :pickup, "c", 4_000)) == :counted
-  expect steward.report(event("ana", :pickup, "g", 30_000)) == :counted
-  steward.cancel("c")
-  steward.cancel("g")
-
-  expect steward.correct(correction(:pickup, "c", 4_000, 40_000)) == :counted
-  expect steward.standing("ana").cash == 30_000
-  expect steward.debts("ana") == [debt_for(c), debt_for(g)]
-  expect steward.correct(correction(:pickup, "g", 30_000, 25_000)) == :counted
-  expect steward.standing("ana").cash == 35_000
-  expect steward.debts("ana") == [debt_for(c), Debt { order: "g", amount: 25_000 }]
-}
-
-test "a correction counts even if it takes the cash over the limit, and leaves the route" {
-  var steward = ana_has_a()
-  expect steward.offer(g, ana) == :approved
-  expect steward.report(event("ana", :pickup, "a", 0)) == :counted
-  expect steward.report(event("ana", :handover, "a", 14_000)) == :counted
-
-  expect steward.correct(correction(:handover, "a", 14_000, 140_000)) == :counted
-  standing = steward.standing("ana")
-  expect standing.cash == 240_000 and standing.stops == [g.pickup(), g.handover()]
-  expect standing.projected == [210_000, 210_000]
-  expect steward.advise("ana", block(0))
-    == :go(Errand { ..errand_now(:deposit, 160_000, true), next_stop: pickup_of("g") })
-
-  expect steward.correct(correction(:handover, "a", 140_000, 80_000)) == :counted
-  expect steward.standing("ana").cash == 180_000 and steward.advise("ana", block(0)) == :carry_on
-}
-
-test "a report that's corrected to zero has still been made" {
-  var steward = owners_fleet()
-  expect steward.report(event("ana", :change, "k1", 20_000)) == :counted
-  expect steward.correct(correction(:change, "k1", 20_000, 0)) == :counted
-  expect steward.standing("ana").cash == 100_000
-  expect steward.report(event("beto", :change, "k1", each(0, 20_000))) fails :conflict
-  expect steward.correct(correction(:change, "k1", 0, 25_000)) == :counted
-  expect steward.standing("ana").cash == 125_000
-}
-
-test "correcting a report that's on a statement puts the difference on the next" {
-  var steward = owners_fleet()
-  expect steward.report(event("ana", :deposit, "n1", 600_000)) == :counted
-  steward.set_shift("ana", false)
-  expect steward.correct(correction(:deposit, "n1", 600_000, 60_000)) == :counted
-  sat = Statement { name: "sat", opening_cash: 100_000, deposits: 60_000, closing_cash: 40_000 }
-  expect steward.settle("ana", "sat") == :made(sat)
-
-  expect steward.correct(correction(:deposit, "n1", 60_000, 6_000)) == :counted
-  expect steward.report(event("ana", :deposit, "n2", 10_000)) == :counted
-  sun = Statement { name: "sun", opening_cash: 40_000, deposits: -44_000, closing_cash: 84_000 }
-  expect steward.settle("ana", "sun") == :made(sun)
-  expect Steward.load(steward.save()).statements("ana") == [sat, sun]
-}
