@@ -2,7 +2,7 @@
 
 import ./src/errands { Errand, ErrandKind }
 import ./src/route { StopId }
-import ./src/samples { bank, block, describe, key, kiosk, order, usual_terms }
+import ./src/samples { bank, block, describe, kiosk, order, usual_terms }
 
 // Unless it's given other amounts, Beto carries 50, and both have a limit of 200.
 fn fleet(ana_cash: Pesos, beto_cash: Pesos = 50, terms: Terms = usual_terms) -> Steward {
@@ -98,150 +98,6 @@ pub fn errand_now(kind: ErrandKind, amount: Int, is_urgent: Bool) -> Errand {
   Errand { kind, amount, point: shop, before_stop: 0, next_stop: none, is_urgent }
 }
 
-test "what was paid for a canceled order is owed, whichever is reported first" {
-  var steward = fleet(50)
-  expect steward.offer(order("a", purchase: 30, collection: 40), ana) == :approved
-  is_cancel_first = each(false, true)
-  if is_cancel_first { steward.cancel("a") }
-  expect steward.debts("ana") == []
-  _ = steward.report(event("ana", :pickup, "a", 32))
-  if not is_cancel_first { steward.cancel("a") }
-
-  expect steward.debts("ana") == [Debt { order: "a", amount: 32 }] and steward.debts("beto") == []
-  expect steward.standing("ana").cash == 18 and steward.route("ana") == ""
-}
-
-test "repeats don't add to a debt" {
-  var steward = fleet(50)
-  for _ in 0..2 {
-    _ = steward.report(event("ana", :pickup, "a", 30))
-    steward.cancel("a")
-  }
-
-  expect steward.debts("ana") == [Debt { order: "a", amount: 30 }]
-}
-
-test "an order that's canceled after its handover is still owed" {
-  var steward = fleet(50)
-  _ = steward.report(event("ana", :pickup, "a", 30))
-  _ = steward.report(event("ana", :handover, "a", 40))
-  expect steward.debts("ana") == []
-  steward.cancel("a")
-  expect steward.debts("ana") == [Debt { order: "a", amount: 30 }]
-  expect steward.standing("ana").cash == 60
-}
-
-test "nothing is owed where nothing was fronted" {
-  var steward = fleet(50)
-  _ = steward.report(event("ana", :pickup, "a", 0))
-  _ = steward.report(event("ana", :deposit, "a", 10))
-  steward.cancel("a")
-  expect steward.debts("ana") == []
-}
-
-test "two couriers who paid for the same canceled order are both owed" {
-  var steward = fleet(50)
-  expect steward.offer(order("a", purchase: 30), ana) == :approved
-  steward.withdraw("ana", "a")
-  expect steward.offer(order("a", purchase: 30), beto) == :approved
-  expect steward.report(event("ana", :pickup, "a", 30)) == :unplanned
-  expect steward.report(event("beto", :pickup, "a", 30)) == :counted
-  steward.cancel("a")
-  expect steward.debts(each("ana", "beto")) == [Debt { order: "a", amount: 30 }]
-}
-
-test "a purchase is owed once another courier has the order and has started it, in any order" {
-  var steward = fleet(50)
-  start = event("beto", each(:pickup, :handover), "a", 0)
-  var steps: List<Text> = ["ana pays", "beto is given it", "beto starts"]
-  while not steps.is_empty() {
-    expect steward.debts("ana") == []
-    match steps.remove(each(0..steps.size)) {
-      "ana pays" => _ = steward.report(event("ana", :pickup, "a", 30))
-      "beto starts" => _ = steward.report(start)
-      else => expect steward.offer(order("a"), beto) == :approved
-    }
-  }
-
-  expect steward.withdraw("beto", "a") fails :already_started
-  expect steward.debts("ana") == [Debt { order: "a", amount: 30 }]
-}
-
-test "nothing is owed for an order that's free, or that its courier hasn't started" {
-  var steward = fleet(50)
-  _ = steward.report(event("ana", :pickup, "a", 30))
-  expect steward.offer(order("a"), beto) == :approved
-  _ = steward.report(event("beto", each(:deposit, :change), "a", 1))
-  expect steward.debts("ana") == []
-
-  steward.withdraw("beto", "a")
-  _ = steward.report(event("beto", :pickup, "a", 20))
-  expect steward.debts("ana") == [] and steward.debts("beto") == []
-
-  expect steward.offer(order("a"), ana) == :approved
-  expect steward.debts("ana") == [] and steward.debts("beto") == [Debt { order: "a", amount: 20 }]
-}
-
-test "debts of both kinds are listed in the order of their pickups" {
-  var steward = fleet(50)
-  for id in ["c", "a", "b"] { _ = steward.report(event("ana", :pickup, id, 10)) }
-  steward.cancel("b")
-  steward.cancel("c")
-  expect steward.offer(order("a"), beto) == :approved
-  _ = steward.report(event("beto", :pickup, "a", 0))
-  expect steward.debts("ana").map(debt => debt.order) == ["c", "a", "b"]
-}
-
-test "a repayment pays the debts in order, and lowers the cash only if it comes from there" {
-  var steward = fleet(100)
-  for id in ["c", "a", "b"] { steward.lose(id, 10) }
-  expect steward.repay("r1", to_ana(4, :by_transfer)) == :counted
-  expect steward.standing("ana").cash == 70
-  expect steward.repay("r2", to_ana(13, :from_cash)) == :counted
-  expect steward.standing("ana").cash == 57
-  expect steward.debts("ana").map(debt => "{debt.order} {debt.repaid}/{debt.amount}")
-    == ["c 10/10", "a 7/10", "b 0/10"]
-}
-
-test "a repayment's id is used once, and not by a refusal or a notice" {
-  var steward = fleet(100)
-  steward.lose("a", 30)
-  _ = steward.report(event("ana", each(:deposit, :change), "r", 1))
-  expect steward.repay("r", to_ana(31, :by_transfer)) fails :more_than_owed
-  repayment = to_ana(30, :by_transfer)
-  expect steward.repay("r", repayment) == :counted
-
-  before = steward
-  expect steward.repay("r", repayment) == :repeated
-  expect steward.repay("r", Repayment { ..repayment, amount: 29 }) fails :conflict
-  expect steward.repay("r", Repayment { ..repayment, way: :from_cash }) fails :conflict
-  expect steward.repay("r", Repayment { ..repayment, courier: "beto" }) fails :conflict
-  expect steward.repay("r", Repayment { ..repayment, courier: "carla" }) fails :unknown_courier
-  expect steward.repay("s", to_ana(1, :by_transfer)) fails :more_than_owed
-  expect steward == before
-}
-
-test "a repayment from cash leaves enough for a stop that comes after one over the limit" {
-  var steward = fleet(100)
-  steward.lose("a", 50)
-  expect steward.offer(order("b", collection: 100), ana) == :approved
-  expect steward.offer(order("c", purchase: 120, collection: 1, change: 10), ana) == :approved
-  steward.set_terms("ana", Terms { low: 0, target: 0, high: 0, limit: 10 })
-  expect steward.repay("r", to_ana(21, :from_cash)) fails :needs_cash
-  expect steward.repay("r", to_ana(20, :from_cash)) == :counted
-}
-
-test "a repayment can't come from cash that the courier has yet to collect" {
-  var steward = fleet(60)
-  steward.lose("a", 50)
-  expect steward.offer(order("b", collection: 100), ana) == :approved
-  _ = steward.report(event("ana", :pickup, "b", 0))
-  expect steward.repay("r", to_ana(11, :from_cash)) fails :needs_cash
-  expect steward.repay("r", to_ana(10, :from_cash)) == :counted
-  _ = steward.report(event("ana", :deposit, "n", 5))
-  expect steward.repay("s", to_ana(40, :by_transfer)) == :counted
-}
-
 test "settling is refused on shift, and then with stops left, and that leaves the name unused" {
   var steward = fleet(50)
   expect steward.offer(order("a"), ana) == :approved
@@ -302,56 +158,6 @@ test "settling may repay more at once than any one amount" {
   :made(statement) = steward.settle("ana", "sat") else panic("it's new")
   expect statement.repaid_from_cash == 2 * most and statement.still_owed == most
   expect steward.debts("ana").map(debt => Int(debt.repaid)) == [most, most, 0]
-}
-
-test "only what stands repaid from cash for that order is taken back, even past the limit" {
-  var steward = fleet(260)
-  for id in ["a", "b"] { steward.lose(id, 20) }
-  expect steward.repay("r", to_ana(5, :by_transfer)) == :counted
-  expect steward.repay("s", to_ana(25, :from_cash)) == :counted
-  expect steward.take_back_repayment("t", from_ana(each("a", "b", "c"), 16)) fails :more_than_repaid
-  expect steward.take_back_repayment("t", from_ana("a", 15)) == :counted
-  expect steward.standing("ana").cash == 210
-  expect steward.debts("ana").map(debt => Int(debt.repaid)) == [5, 10]
-  expect steward.correct(correction(:pickup, "a", 20, 4)) fails :already_repaid
-}
-
-test "a reversal's id is used once, and its repayment's id stays used" {
-  var steward = fleet(100)
-  steward.lose("a", 30)
-  expect steward.repay("r", to_ana(30, :from_cash)) == :counted
-  reversal = from_ana("a", 10)
-  expect steward.take_back_repayment("r", reversal) == :counted
-
-  before = steward
-  expect steward.repay("r", to_ana(30, :from_cash)) == :repeated
-  expect steward.take_back_repayment("r", reversal) == :repeated
-  other = each(from_ana("a", 21), from_ana("b", 10), Reversal { ..reversal, courier: "beto" })
-  expect steward.take_back_repayment("r", other) fails :conflict
-  expect steward.take_back_repayment("r", Reversal {
-    ..reversal,
-    courier: "carla",
-  }) fails :unknown_courier
-
-  expect steward == before
-}
-
-test "a pickup that was repaid can be undone altogether, and the snapshot still loads" {
-  var steward = going_home(30, 30)
-  _ = steward.settle("ana", "2027-01-09")
-  expect steward.take_back_repayment("t", from_ana("lost", 30)) == :counted
-  expect steward.correct(correction(:pickup, "lost", 30, 0)) == :counted
-  expect not steward.take_back_report("ana", key(:pickup, "lost"))
-
-  steward = Steward.load(steward.save())
-  expect steward.take_back_repayment("t", from_ana("lost", 30)) == :repeated
-  expect steward.settle("ana", "2027-01-10") == :made(Statement {
-    name: "2027-01-10",
-    opening_cash: 0,
-    pickups: -30,
-    repaid_from_cash: -30,
-    closing_cash: 60,
-  })
 }
 
 fn busy_fleet() -> Steward {

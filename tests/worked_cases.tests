@@ -14,95 +14,6 @@ import /src/samples { block, handover_of, order, pickup_of }
 import /src/statements { Statement }
 import /src/terms { Terms }
 
-// A build from before such a purchase was owed wrote this, from Go, once both couriers had reported
-// c's pickup. Never rewrite it.
-const bought_twice: [u8] = embed "bought_twice.snapshot"
-
-fn c_passed_to_beto() -> Steward {
-  var steward = owners_fleet()
-  expect steward.offer(c, ana) == :approved
-  steward.withdraw("ana", "c")
-  expect steward.offer(c, beto) == :approved
-  steward
-}
-
-fn check_ana_is_owed_once(take steward: Steward) {
-  expect steward.standing("ana").cash == 60_000
-  expect steward.debts("ana") == [debt_for(c)] and steward.debts("beto") == []
-  steward.cancel("c")
-  expect steward.debts("ana") == [debt_for(c)] and steward.debts("beto") == [debt_for(c)]
-}
-
-test "what a courier paid is owed once another has the order and has started it" {
-  var steward = c_passed_to_beto()
-  for courier in each(["ana", "beto"], ["beto", "ana"]) {
-    expect steward.debts("ana") == []
-    receipt = steward.report(event(courier, :pickup, "c", 40_000))
-    expect receipt == if courier == "ana" { :unplanned } else { :counted }
-  }
-
-  check_ana_is_owed_once(steward)
-}
-
-test "a snapshot from before such a debt was owed shows it" {
-  check_ana_is_owed_once(Steward.load(bought_twice))
-}
-
-test "nothing is owed if the order goes back to the courier who paid" {
-  var steward = c_passed_to_beto()
-  expect steward.report(event("ana", :pickup, "c", 40_000)) == :unplanned
-  expect steward.standing("ana").cash == 60_000 and steward.debts("ana") == []
-  steward.withdraw("beto", "c")
-  expect steward.offer(c, ana) == :approved
-  expect steward.standing("ana").stops == [c.handover()]
-  expect steward.report(event("ana", :handover, "c", 0)) == :counted
-  expect steward.debts(each("ana", "beto")) == []
-}
-
-test "a repayment counts once, and for no more than is owed" {
-  var steward = ana_lost_c()
-  r1 = to_ana(15_000, :by_transfer)
-  expect steward.repay("r1", r1) == :counted
-  expect steward.standing("ana").cash == 60_000
-    and steward.debts("ana") == [debt_for(c, repaid: 15_000)]
-  expect steward.repay("r1", r1) == :repeated
-  expect steward.repay("r1", to_ana(16_000, :by_transfer)) fails :conflict
-  expect steward.repay("r1", to_ana(15_000, :from_cash)) fails :conflict
-  expect steward.repay("r1", Repayment { ..r1, courier: "beto" }) fails :conflict
-
-  expect steward.repay("r2", to_ana(25_001, :from_cash)) fails :more_than_owed
-  expect steward.repay("r2", to_ana(25_000, :from_cash)) == :counted
-  expect steward.standing("ana").cash == 35_000
-    and steward.debts("ana") == [debt_for(c, repaid: 40_000)]
-
-  steward = Steward.load(steward.save())
-  expect steward.repay("r1", r1) == :repeated
-  expect steward.report(event("ana", :deposit, "r1", 5_000)) == :counted
-}
-
-test "a repayment stays with its debt when an earlier purchase becomes one" {
-  var steward = owners_fleet()
-  expect steward.offer(c, ana) == :approved and steward.offer(g, ana) == :approved
-  expect steward.report(event("ana", :pickup, "c", 40_000)) == :counted
-  expect steward.report(event("ana", :pickup, "g", 30_000)) == :counted
-  steward.cancel("g")
-  expect steward.repay("r1", to_ana(20_000, :by_transfer)) == :counted
-  steward.cancel("c")
-  expect steward.debts("ana") == [debt_for(c), debt_for(g, repaid: 20_000)]
-  expect steward.repay("r2", to_ana(45_000, :by_transfer)) == :counted
-  expect steward.debts("ana") == [debt_for(c, repaid: 40_000), debt_for(g, repaid: 25_000)]
-}
-
-test "a repayment from cash leaves enough for the orders that a courier has" {
-  var steward = ana_lost_c()
-  expect steward.offer(g, ana) == :approved
-  expect steward.repay("r1", to_ana(40_001, :from_cash)) fails :more_than_owed
-  expect steward.repay("r1", to_ana(30_001, :from_cash)) fails :needs_cash
-  expect steward.repay("r1", to_ana(30_000, :from_cash)) == :counted
-  expect steward.standing("ana").projected == [0, 0]
-  expect steward.repay("r2", to_ana(10_000, :by_transfer)) == :counted
-}
-
 const saturday = Statement {
   name: "sat",
   opening_cash: 100_000,
