@@ -1,18 +1,68 @@
-// The owner's worked cases, with their own amounts.
+import /src/samples { block, order }
 
-import /steward {
-  Correction, Repayment, Steward, ana, ana_at, ana_has_a, ana_buys, ana_lost_c, debt_for,
-  errand_now, beto, correction, event, to_ana, a, c, f, g, owners_fleet, owners_terms, shop,
+test "settling is refused on shift, and then with stops left, and that leaves the name unused" {
+  var steward = fleet(50)
+  expect steward.offer(order("a"), ana) == :approved
+  expect steward.settle("ana", "sat") fails :on_shift
+  steward.set_shift("ana", false)
+  expect steward.settle("ana", "sat") fails :stops_left
+  expect steward.settle("carla", "sat") fails :unknown_courier
+  expect steward.statements("carla") fails :unknown_courier
+  expect steward.statements("ana") == []
+  steward.cancel("a")
+  expect steward.settle("ana", "sat")
+    == :made(Statement { name: "sat", opening_cash: 50, closing_cash: 50 })
 }
-import /src/courier { Debt }
-import /src/errands { Advice, CashPoint, Errand, ErrandKind }
-import /src/ledger { EntryKind, Way }
-import /src/money { Pesos }
-import /src/orders { Order, Placement }
-import /src/route { Breach, StopId }
-import /src/samples { block, handover_of, order, pickup_of }
-import /src/statements { Statement }
-import /src/terms { Terms }
+
+test "each statement has just what was counted since the one before" {
+  var steward = fleet(50)
+  steward.set_shift("ana", false)
+  for day in 0..3 {
+    steward.lose("lost {day}", 100)
+    _ = steward.report(event("ana", :handover, "sold {day}", 200))
+    _ = steward.report(event("ana", :change, "n{day}", 7))
+    _ = steward.report(event("ana", :deposit, "n{day}", 16))
+    _ = steward.repay("t{day}", to_ana(10, :by_transfer))
+    _ = steward.repay("c{day}", to_ana(5, :from_cash))
+    expect steward.settle("ana", "day {day}") == :made(Statement {
+      name: "day {day}",
+      opening_cash: 50 + day,
+      handovers: 200,
+      change: 7,
+      pickups: 100,
+      deposits: 16,
+      repaid_from_cash: 90,
+      transfers: 10,
+      closing_cash: 51 + day,
+    })
+  }
+
+  expect steward.statements("ana").map(made => made.name) == ["day 0", "day 1", "day 2"]
+  expect steward.statements("beto") == []
+}
+
+test "settling again under a name changes nothing, whatever has happened since" {
+  var steward = going_home(10, 0)
+  :made(statement) = steward.settle("ana", "sat") else panic("it's new")
+  steward.lose("a", 4)
+  steward.set_shift("ana", true)
+  expect steward.offer(order("b"), ana) == :approved
+  before = steward
+  expect steward.settle("ana", "sat") == :repeated(statement)
+  expect steward == before
+}
+
+test "settling may repay more at once than any one amount" {
+  most = 1_000_000_000_000
+  var steward = going_home(0, 0)
+  for id in ["a", "b", "c"] { steward.lose(id, most) }
+  for id in ["1", "2", "3", "4", "5"] { _ = steward.report(event("ana", :change, id, most)) }
+  :made(statement) = steward.settle("ana", "sat") else panic("it's new")
+  expect statement.repaid_from_cash == 2 * most and statement.still_owed == most
+  expect steward.debts("ana").map(debt => Int(debt.repaid)) == [most, most, 0]
+}
+
+// ---- The owner's worked cases ----
 
 const saturday = Statement {
   name: "sat",
@@ -88,7 +138,7 @@ test "a courier holds back no more than their limit, but settling repays all tha
 
 // A build from before shifts and repayments wrote this, from Go, once Ana had lost c and then d.
 // Never rewrite it.
-const lost_two: [u8] = embed "lost_two.snapshot"
+const lost_two: [u8] = embed "../tests/lost_two.snapshot"
 
 test "a courier from an older snapshot is repaid and settled" {
   var steward = Steward.load(lost_two)
