@@ -123,6 +123,16 @@ test "a mistyped deposit is corrected once, even across a restart" {
   expect steward.standing("ana").cash == 50_000 and steward.standing("beto").cash == 100_000
 }
 
+test "an old correction counts again if the amount has since been corrected back" {
+  var steward = owners_fleet()
+  expect steward.report(event("ana", :deposit, "n1", 50_000)) == :counted
+  first = correction(:deposit, "n1", 50_000, 5_000)
+  expect steward.correct(first) == :counted
+  expect steward.correct(correction(:deposit, "n1", 5_000, 50_000)) == :counted
+  expect steward.correct(first) == :counted
+  expect steward.standing("ana").cash == 95_000
+}
+
 test "only a report that the courier has made can be corrected" {
   var steward = owners_fleet()
   expect steward.offer(c, ana) == :approved

@@ -1,4 +1,5 @@
-import /src/samples { handover_of, order, pickup_of, usual_terms }
+import /src/errands { Errand }
+import /src/samples { block, handover_of, order, pickup_of, usual_terms }
 
 test "an offer is judged with the orders that the courier already has" {
   var steward = fleet(50)
@@ -155,4 +156,15 @@ test "an order may go around a stop, with its pickup first" {
   expect steward.offer(g, ana_at(handover_of("a"), none)) == :approved
   expect steward.standing("ana").stops == [g.pickup(), a.handover(), g.handover()]
   expect steward.standing("ana").projected == [70_000, 150_000, 150_000]
+}
+
+test "ranking and approvals don't know of a deposit until its notice comes" {
+  var steward = owners_fleet(180_000)
+  expect steward.advise("ana", block(0)) == :go(errand_now(:deposit, 130_000, false))
+  expect steward.rank(b, [beto, ana]) == [1, 0]
+  expect steward.offer(b, ana) == :approved
+
+  expect steward.report(event("ana", :deposit, "n1", 130_000)) == :counted
+  expect steward.advise("ana", block(0))
+    == :go(Errand { ..errand_now(:collect_change, 90_000, true), next_stop: pickup_of("b") })
 }

@@ -205,3 +205,15 @@ test "a repayment from cash that was already banked is taken back, and made by t
     closing_cash: 0,
   })
 }
+
+test "the next settlement repays from cash again what was taken back" {
+  var steward = c_repaid_by_settling()
+  expect steward.take_back_repayment("t1", from_ana("c", 40_000)) == :counted
+  expect steward.standing("ana").cash == 60_000 and steward.debts("ana") == [debt_for(c)]
+  expect steward.settle("ana", "2027-01-10")
+    == :made(Statement { name: "2027-01-10", opening_cash: 20_000, closing_cash: 20_000 })
+
+  expect steward.take_back_repayment("t1", from_ana("c", 40_000)) == :repeated
+  expect steward.standing("ana").cash == 20_000
+  expect steward.debts("ana") == [debt_for(c, repaid: 40_000)]
+}

@@ -1,4 +1,5 @@
-import /src/samples { order }
+import /src/errands { Errand }
+import /src/samples { block, order, pickup_of }
 
 test "reports move the cash by what was really paid, and finish their stops" {
   var steward = fleet(50)
@@ -41,4 +42,19 @@ test "a pickup that was never approved is counted, and isn't projected again" {
   expect steward.report(event("ana", :pickup, "a", 45)) == :unplanned
   expect steward.offer(order("a", purchase: 45, collection: 60), ana) == :approved
   expect steward.standing("ana").cash == 5 and steward.route("ana") == "handover a"
+}
+
+// ---- The owner's worked cases ----
+
+test "a route counts on a handover that another courier reported, until its own is reported" {
+  var steward = ana_has_a()
+  expect steward.report(event("ana", :pickup, "a", 0)) == :counted
+  expect steward.report(event("beto", :handover, "a", 80_000)) == :unplanned
+  expect steward.standing("beto").cash == 180_000
+  expect steward.offer(f, ana) == :approved and steward.advise("ana", block(0)) == :carry_on
+
+  expect steward.report(event("ana", :handover, "a", 0)) == :counted
+  expect steward.standing("ana").cash == 100_000
+  expect steward.advise("ana", block(0))
+    == :go(Errand { ..errand_now(:collect_change, 100_000, true), next_stop: pickup_of("f") })
 }

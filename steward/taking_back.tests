@@ -121,3 +121,33 @@ test "a report that another courier's debt rests on stays until its order is can
   expect not steward.take_back_report("beto", key(:pickup, "c"))
   expect steward.debts("ana") == debts and steward.offer(c, ana) == :canceled
 }
+
+test "a pickup that's taken back and reported afresh is repaid last, even across a restart" {
+  var steward = owners_fleet()
+  expect steward.report(event("ana", :pickup, "c", 40_000)) == :unplanned
+  expect steward.report(event("ana", :pickup, "d", 5_000)) == :unplanned
+  steward.cancel("c")
+  steward.cancel("d")
+  expect steward.correct(correction(:pickup, "c", 40_000, 0)) == :counted
+  expect not steward.take_back_report("ana", key(:pickup, "c"))
+  expect steward.report(event("ana", :pickup, "c", 40_000)) == :unplanned
+
+  steward = Steward.load(steward.save())
+  expect steward.repay("r1", to_ana(6_000, :by_transfer)) == :counted
+  expect steward.debts("ana") == [debt_for(d, repaid: 5_000), debt_for(c, repaid: 1_000)]
+  expect steward.standing("ana").cash == 55_000
+}
+
+test "what was paid for an order that taking back withdrew is owed once another starts it" {
+  var steward = owners_fleet()
+  ana_buys(edit steward, c)
+  expect steward.report(event("ana", :handover, "c", 45_000)) == :counted
+  expect steward.correct(correction(:handover, "c", 45_000, 0)) == :counted
+  expect steward.take_back_report("ana", key(:handover, "c"))
+  expect steward.standing("ana").cash == 60_000 and steward.standing("ana").stops == []
+
+  expect steward.offer(c, beto) == :approved and steward.debts("ana") == []
+  expect steward.report(event("beto", :handover, "c", 45_000)) == :counted
+  expect steward.debts("ana") == [debt_for(c)]
+  expect steward.standing("beto").cash == 145_000 and steward.standing("beto").stops == [c.pickup()]
+}
