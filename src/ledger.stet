@@ -1,7 +1,7 @@
 // One courier's cash, the reports and repayments that it's made of, and their statements.
 
 import bytes { Bytes }
-import ./money { Balance, Pesos, max_balance }
+import ./money { Balance, Pesos, max_balance, max_pesos }
 import ./statements { Figure, Statement }
 
 pub table EntryKind | is_inflow: Bool | is_notice: Bool {
@@ -9,6 +9,12 @@ pub table EntryKind | is_inflow: Bool | is_notice: Bool {
   handover          | true            | false
   deposit           | false           | true
   change            | true            | true
+}
+
+fn EntryKind.signed(self, amount: Int) -> Int {
+  require -max_pesos <= amount <= max_pesos
+
+  if @is_inflow { amount } else { -amount }
 }
 
 // Reports with the same key are about the same event. The reference is an order's id for a pickup
@@ -51,8 +57,11 @@ pub type Ledger {
 
 pub Ledger is Bytes
 
-pub type LedgerProblem = conflict | out_of_range
+// The cash would be too large to count. A method that fails with this has changed nothing.
+pub data CashOutOfRange {}
 
+// What the claims say that a report does to the cash. It's kept apart from `signed`, which the code
+// uses, so that one slip can't change both.
 pub spec fn effect(kind: EntryKind, amount: Int) -> Int {
   match kind {
     :handover | :change => amount
@@ -64,13 +73,11 @@ pub fn Ledger.new(opening_cash: Pesos) -> Ledger {
   Ledger { opening_cash, cash: opening_cash, entries: Map() }
 }
 
-// Returns false for a repeat. The money has already moved, so no limit of the courier's applies
-// here.
-pub fn Ledger.record(edit self, key: EntryKey, amount: Pesos) -> Bool fails LedgerProblem {
-  claim if (old @entries).get(key) is some(recorded) {
-    identical(self, old self) and if recorded == amount { succeeds and not result } else { fails }
-  } else if -max_balance <= old @cash + effect(key.kind, amount) <= max_balance {
-    succeeds and result and @cash == old @cash + effect(key.kind, amount)
+// Counts a new event. The money has already moved, so no limit of the courier's applies here.
+pub fn Ledger.record(edit self, key: EntryKey, amount: Pesos) fails CashOutOfRange {
+  proved require not @entries.has(key)
+  claim if -max_balance <= old @cash + effect(key.kind, amount) <= max_balance {
+    succeeds and @cash == old @cash + effect(key.kind, amount)
   } else {
     fails and identical(self, old self)
   }
@@ -80,15 +87,8 @@ pub fn Ledger.record(edit self, key: EntryKey, amount: Pesos) -> Bool fails Ledg
     other == key or @entries.get(other) == (old @entries).get(other)
   }
 
-  if @entries.get(key) is some(recorded) {
-    if recorded != amount { fail :conflict }
-    return false
-  }
-
-  moved = if key.kind.is_inflow { amount } else { -amount }
-  @cash = Balance.of(@cash + moved) else fail :out_of_range
+  @cash = Balance.of(@cash + key.kind.signed(amount)) else fail CashOutOfRange {}
   @entries[key] = amount
-  true
 }
 
 // Whether this is an earlier ledger with just one event's amount changed, and with the difference
@@ -111,28 +111,24 @@ pub spec fn Ledger.is_corrected(self, before: Ledger, key: EntryKey, right: Int)
 }
 
 // Gives an event that was counted its right amount. It keeps its place among the entries, and so
-// among the debts. Returns false, and changes nothing, if the cash would be too large to count.
-pub fn Ledger.correct(edit self, key: EntryKey, right: Pesos) -> Bool {
+// among the debts.
+pub fn Ledger.correct(edit self, key: EntryKey, right: Pesos) fails CashOutOfRange {
   proved require @entries.has(key)
   proved require key.kind is not :pickup or right >= @repaid_for(key.reference)
-  claim result
+  claim succeeds
     == (-max_balance <= old @cash + effect(key.kind, right - (old @entries)[key]) <= max_balance)
-  claim if result { @is_corrected(old self, key, right) } else { identical(self, old self) }
+  claim if succeeds { @is_corrected(old self, key, right) } else { identical(self, old self) }
 
   difference = right - @entries[key]
-  moved = if key.kind.is_inflow { difference } else { -difference }
-  @cash = Balance.of(@cash + moved) else return false
+  @cash = Balance.of(@cash + key.kind.signed(difference)) else fail CashOutOfRange {}
   @entries[key] = right
-  true
 }
 
-// Returns false, and changes nothing, if the cash would be too large to count.
-pub fn Ledger.correct_opening_cash(edit self, right: Pesos) -> Bool {
+pub fn Ledger.correct_opening_cash(edit self, right: Pesos) fails CashOutOfRange {
   proved require @statements.is_empty()
 
-  @cash = Balance.of(@cash + right - @opening_cash) else return false
+  @cash = Balance.of(@cash + right - @opening_cash) else fail CashOutOfRange {}
   @opening_cash = right
-  true
 }
 
 // Whether this is an earlier ledger without one event, and with the others in the same order. Its
@@ -223,16 +219,14 @@ pub spec fn Ledger.has_taken_back(self, before: Ledger, order: Str, amount: Int)
     }
 }
 
-// Puts back in the cash what was repaid from it for an order. Returns false, and changes nothing,
-// if the cash would be too large to count.
-pub fn Ledger.take_back(edit self, order: Str, amount: Pesos) -> Bool {
+// Puts back in the cash what was repaid from it for an order.
+pub fn Ledger.take_back(edit self, order: Str, amount: Pesos) fails CashOutOfRange {
   proved require 0 < amount <= @repaid_by_way(order).from_cash
-  claim result == (old @cash + amount <= max_balance)
-  claim if result { @has_taken_back(old self, order, amount) } else { identical(self, old self) }
+  claim succeeds == (old @cash + amount <= max_balance)
+  claim if succeeds { @has_taken_back(old self, order, amount) } else { identical(self, old self) }
 
-  @cash = Balance.of(@cash + amount) else return false
+  @cash = Balance.of(@cash + amount) else fail CashOutOfRange {}
   @repaid[order].from_cash -= amount
-  true
 }
 
 spec fn Ledger.all_reported(self, kind: EntryKind) -> Int {

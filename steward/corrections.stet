@@ -71,7 +71,7 @@ export fn Steward.correct(edit self, correction: Correction) -> Receipt fails Pr
 
   // Nobody may be repaid more than they're owed, so the repayment has to be taken back first.
   if kind is :pickup and right < found.ledger.repaid_for(reference) { fail :already_repaid }
-  if not found.ledger.correct(event, right) { fail :balance_out_of_range }
+  found.ledger.correct(event, right) catch _ { fail :balance_out_of_range }
   :counted
 }
 
@@ -118,6 +118,6 @@ export fn Steward.correct_opening_cash(
   if found.ledger.opening_cash == right { return :repeated }
   if found.ledger.opening_cash != recorded { fail :conflict }
   if not found.ledger.statements.is_empty() { fail :already_settled }
-  if not found.ledger.correct_opening_cash(right) { fail :balance_out_of_range }
+  found.ledger.correct_opening_cash(right) catch _ { fail :balance_out_of_range }
   :counted
 }

@@ -134,7 +134,7 @@ export fn Steward.take_back_repayment(edit self, id: Str, reversal: Reversal) ->
   }
 
   if amount > found.ledger.repaid_by_way(order).from_cash { fail :more_than_repaid }
-  if not found.ledger.take_back(order, amount) { fail :balance_out_of_range }
+  found.ledger.take_back(order, amount) catch _ { fail :balance_out_of_range }
   @reversals[id] = reversal
   :counted
 }

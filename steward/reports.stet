@@ -72,14 +72,12 @@ export fn Steward.report(edit self, report: Report) -> Receipt fails Problem {
     fail :conflict
   }
 
-  is_new = courier.ledger.record(event, report.amount) catch problem {
-    match problem {
-      :conflict => fail Problem.conflict
-      :out_of_range => fail Problem.balance_out_of_range
-    }
+  if courier.ledger.entries.get(event) is some(recorded) {
+    if recorded != report.amount { fail :conflict }
+    return :repeated
   }
 
-  if not is_new { return :repeated }
+  courier.ledger.record(event, report.amount) catch _ { fail :balance_out_of_range }
   if report.kind.is_notice {
     @notices[event] = report.courier
     return :counted

@@ -26,6 +26,16 @@ test "a repeated deposit notice counts once" {
   expect steward.standing("ana").cash == 60
 }
 
+test "a repeat of any kind counts once, and one with another amount is refused" {
+  var steward = fleet(1000)
+  report = event("ana", each(EntryKind.all), "a", 300)
+  expect steward.report(report) is not :repeated
+  before = steward
+  expect steward.report(report) == :repeated
+  expect steward.report(Report { ..report, amount: 301 }) fails :conflict
+  expect steward == before
+}
+
 test "a notice that comes back with another amount or courier is refused" {
   var steward = fleet(100)
   notice = event("ana", each(:deposit, :change), "n", 60)
