@@ -221,7 +221,7 @@ pub type Steward {
   claim every method except [take_back_repayment] {
     every id, before in old @couriers {
       @couriers.get(id) is some(after) and every order: Text {
-        after.ledger.repaid_for(order) >= before.ledger.repaid_for(order)
+        after.ledger.repaid_for(order).total() >= before.ledger.repaid_for(order).total()
       }
     }
   }

@@ -154,7 +154,7 @@ spec fn Courier.has_paid(self, order: Str, amount: Int) -> Bool {
 spec fn Courier.agrees_with(self, debts: [Debt]) -> Bool {
   (every j in 0..debts.size, i in 0..j { debts[i].order != debts[j].order })
     and every debt in debts {
-      @has_paid(debt.order, debt.amount) and debt.repaid == @ledger.repaid_for(debt.order)
+      @has_paid(debt.order, debt.amount) and debt.repaid == @ledger.repaid_for(debt.order).total()
     }
 }
 
@@ -178,7 +178,7 @@ pub fn Courier.debts(self, is_lost: pure fn(Str) -> Bool) -> List<Debt> {
     }
 
     if key.kind is :pickup and paid > 0 and is_lost(key.reference) {
-      repaid = @ledger.repaid_for(key.reference)
+      repaid = @ledger.repaid_for(key.reference).total()
       debts.push(Debt { order: key.reference, amount: paid, repaid })
     }
   }
@@ -190,7 +190,7 @@ pub fn Courier.debts(self, is_lost: pure fn(Str) -> Bool) -> List<Debt> {
 // and no other order has been paid anything.
 pub spec fn Courier.has_paid_in_order(self, before: Courier, debts: [Debt], amount: Int) -> Bool {
   (every i, debt in debts {
-    @ledger.repaid_for(debt.order)
+    @ledger.repaid_for(debt.order).total()
       == min(debt.amount, debt.repaid + max(0, amount - unpaid(debts[..i])))
   })
     and every order: Text {
@@ -205,7 +205,10 @@ pub fn Courier.repay(edit self, debts: [Debt], amount: Balance, way: Way) {
   proved require way is :by_transfer or amount <= max(@ledger.cash, 0)
   claim @ledger.has_repaid_since(old @ledger, amount, way)
   claim @has_paid_in_order(old self, debts, amount)
-  claim every order: Text { @ledger.repaid_for(order) >= (old @ledger).repaid_for(order) }
+  claim every order: Text {
+    @ledger.repaid_for(order).total() >= (old @ledger).repaid_for(order).total()
+  }
+
   claim @ledger.keeps_transfers(old @ledger)
   claim identical(self, Courier { ..old self, ledger: @ledger })
   claim @ledger.statements == old @ledger.statements
@@ -215,8 +218,14 @@ pub fn Courier.repay(edit self, debts: [Debt], amount: Balance, way: Way) {
     invariant left == max(0, amount - unpaid(debts[..at])) and left <= amount
     invariant @ledger.has_repaid_since(old @ledger, amount - left, way)
     invariant @has_paid_in_order(old self, debts[..at], amount)
-    invariant every i in at..debts.size { @ledger.repaid_for(debts[i].order) == debts[i].repaid }
-    invariant every order: Text { @ledger.repaid_for(order) >= (old @ledger).repaid_for(order) }
+    invariant every i in at..debts.size {
+      @ledger.repaid_for(debts[i].order).total() == debts[i].repaid
+    }
+
+    invariant every order: Text {
+      @ledger.repaid_for(order).total() >= (old @ledger).repaid_for(order).total()
+    }
+
     invariant @ledger.keeps_transfers(old @ledger)
     invariant @ledger.statements == old @ledger.statements
 

@@ -29,6 +29,8 @@ pub type Way = by_transfer | from_cash
 // How much of one order's purchase has been repaid, in each way.
 pub data Repaid { by_transfer: Pesos = 0, from_cash: Pesos = 0 }
 
+pub fn Repaid.total(self) -> Int { @by_transfer + @from_cash }
+
 pub type Ledger {
   pub readonly opening_cash: Pesos,
   pub readonly cash: Balance,
@@ -114,7 +116,7 @@ pub spec fn Ledger.is_corrected(self, before: Ledger, key: EntryKey, right: Int)
 // among the debts.
 pub fn Ledger.correct(edit self, key: EntryKey, right: Pesos) fails CashOutOfRange {
   proved require @entries.has(key)
-  proved require key.kind is not :pickup or right >= @repaid_for(key.reference)
+  proved require key.kind is not :pickup or right >= @repaid_for(key.reference).total()
   claim succeeds
     == (-max_balance <= old @cash + effect(key.kind, right - (old @entries)[key]) <= max_balance)
   claim if succeeds { @is_corrected(old self, key, right) } else { identical(self, old self) }
@@ -141,7 +143,7 @@ pub spec fn Ledger.has_forgotten(self, before: Ledger, key: EntryKey) -> Bool {
     })
     and @cash == before.cash
     and @opening_cash == before.opening_cash
-    and (every order: Text { @repaid_by_way(order) == before.repaid_by_way(order) })
+    and (every order: Text { @repaid_for(order) == before.repaid_for(order) })
     and every figure: Figure { @all_counted(figure) == before.all_counted(figure) }
 }
 
@@ -158,12 +160,7 @@ pub fn Ledger.forget(edit self, key: EntryKey) {
 }
 
 // What stands repaid for an order, in each way.
-pub fn Ledger.repaid_by_way(self, order: Str) -> Repaid { @repaid.get(order) else Repaid {} }
-
-pub fn Ledger.repaid_for(self, order: Str) -> Pesos {
-  repaid = @repaid.get(order) else return 0
-  repaid.by_transfer + repaid.from_cash
-}
+pub fn Ledger.repaid_for(self, order: Str) -> Repaid { @repaid.get(order) else Repaid {} }
 
 // All that has been repaid in one way, whichever orders it was for.
 pub spec fn Ledger.all_repaid(self, way: Way) -> Int {
@@ -186,16 +183,17 @@ pub spec fn Ledger.has_repaid_since(self, before: Ledger, amount: Int, way: Way)
 // Whether all that an earlier ledger had repaid by transfer is still there, for the same orders.
 pub spec fn Ledger.keeps_transfers(self, before: Ledger) -> Bool {
   every order: Text {
-    @repaid_by_way(order).by_transfer >= before.repaid_by_way(order).by_transfer
+    @repaid_for(order).by_transfer >= before.repaid_for(order).by_transfer
   }
 }
 
 pub fn Ledger.repay(edit self, order: Str, amount: Pesos, way: Way) {
   proved require @entries.get(pickup_of(order)) is some(paid)
-    and @repaid_for(order) + amount <= paid
+    and @repaid_for(order).total() + amount <= paid
   proved require way is :by_transfer or amount <= @cash
   claim @has_repaid_since(old self, amount, way) and @statements == old @statements
-  claim @repaid_for(order) == (old self).repaid_for(order) + amount and @keeps_transfers(old self)
+  claim @repaid_for(order).total() == (old self).repaid_for(order).total() + amount
+    and @keeps_transfers(old self)
   claim every other: Text {
     other == order or @repaid.get(other) == (old @repaid).get(other)
   }
@@ -213,7 +211,7 @@ pub fn Ledger.repay(edit self, order: Str, amount: Pesos, way: Way) {
 // Whether this is an earlier ledger with just that much less repaid from cash, all for one order.
 pub spec fn Ledger.has_taken_back(self, before: Ledger, order: Str, amount: Int) -> Bool {
   @has_repaid_since(before, -amount, :from_cash)
-    and @repaid_for(order) == before.repaid_for(order) - amount
+    and @repaid_for(order).total() == before.repaid_for(order).total() - amount
     and every other: Text {
       other == order or @repaid.get(other) == before.repaid.get(other)
     }
@@ -221,7 +219,7 @@ pub spec fn Ledger.has_taken_back(self, before: Ledger, order: Str, amount: Int)
 
 // Puts back in the cash what was repaid from it for an order.
 pub fn Ledger.take_back(edit self, order: Str, amount: Pesos) fails CashOutOfRange {
-  proved require 0 < amount <= @repaid_by_way(order).from_cash
+  proved require 0 < amount <= @repaid_for(order).from_cash
   claim succeeds == (old @cash + amount <= max_balance)
   claim if succeeds { @has_taken_back(old self, order, amount) } else { identical(self, old self) }
 
@@ -255,16 +253,16 @@ fn Ledger.lifetime_total(self, figure: Figure) -> i128 {
   claim result == @all_counted(figure) and 0 <= result <= 1 << 100
 
   match figure {
-    :handovers => @reported(:handover)
-    :change => @reported(:change)
-    :pickups => @reported(:pickup)
-    :deposits => @reported(:deposit)
-    :repaid_from_cash => @repaid_by(:from_cash)
-    :transfers => @repaid_by(:by_transfer)
+    :handovers => @lifetime_reported(:handover)
+    :change => @lifetime_reported(:change)
+    :pickups => @lifetime_reported(:pickup)
+    :deposits => @lifetime_reported(:deposit)
+    :repaid_from_cash => @lifetime_repaid(:from_cash)
+    :transfers => @lifetime_repaid(:by_transfer)
   }
 }
 
-fn Ledger.reported(self, kind: EntryKind) -> i128 {
+fn Ledger.lifetime_reported(self, kind: EntryKind) -> i128 {
   claim result == @all_reported(kind)
 
   var total = i128(0)
@@ -275,7 +273,7 @@ fn Ledger.reported(self, kind: EntryKind) -> i128 {
   total
 }
 
-fn Ledger.repaid_by(self, way: Way) -> i128 {
+fn Ledger.lifetime_repaid(self, way: Way) -> i128 {
   claim result == @all_repaid(way)
 
   var total = i128(0)

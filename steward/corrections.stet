@@ -26,7 +26,8 @@ export fn Steward.correct(edit self, correction: Correction) -> Receipt fails Pr
       succeeds and result is :repeated
     } else if on_record != correction.recorded {
       fails :conflict
-    } else if key.kind is :pickup and correction.right < before.ledger.repaid_for(key.reference) {
+    } else if key.kind is :pickup
+        and correction.right < before.ledger.repaid_for(key.reference).total() {
       fails :already_repaid
     } else if not -max_balance <= cash <= max_balance {
       fails :balance_out_of_range
@@ -70,7 +71,7 @@ export fn Steward.correct(edit self, correction: Correction) -> Receipt fails Pr
   if amount != recorded { fail :conflict }
 
   // Nobody may be repaid more than they're owed, so the repayment has to be taken back first.
-  if kind is :pickup and right < found.ledger.repaid_for(reference) { fail :already_repaid }
+  if kind is :pickup and right < found.ledger.repaid_for(reference).total() { fail :already_repaid }
   found.ledger.correct(event, right) catch _ { fail :balance_out_of_range }
   :counted
 }

@@ -37,7 +37,7 @@ export fn Steward.debts(self, courier: Str) -> List<Debt> fails Problem {
 
   claim if succeeds {
     every debt in result {
-      debt.repaid == @couriers[courier].ledger.repaid_for(debt.order)
+      debt.repaid == @couriers[courier].ledger.repaid_for(debt.order).total()
     }
   }
 

@@ -9,7 +9,7 @@ pub data Repayment { courier: Text, amount: Pesos, way: Way } where amount > 0
 spec fn Steward.repays_only_debts(self) -> Bool {
   every id, courier in @couriers {
     every order: Text {
-      repaid = courier.ledger.repaid_for(order)
+      repaid = courier.ledger.repaid_for(order).total()
       paid = courier.ledger.entries.get(EntryKey { kind: :pickup, reference: order }) else 0
       repaid == 0 or (repaid <= paid and @owes(id, order, paid))
     }
@@ -116,7 +116,8 @@ export fn Steward.take_back_repayment(edit self, id: Str, reversal: Reversal) ->
   claim if succeeds and result is :counted and (old self).repays_only_debts() {
     @counted(reversal.courier, EntryKey { kind: :pickup, reference: reversal.order }) is some(paid)
       and @owes(reversal.courier, reversal.order, paid)
-      and paid - @couriers[reversal.courier].ledger.repaid_for(reversal.order) >= reversal.amount
+      and paid - @couriers[reversal.courier].ledger.repaid_for(reversal.order).total()
+        >= reversal.amount
   }
 
   claim if succeeds { @reversals.get(id) == reversal }
@@ -133,7 +134,7 @@ export fn Steward.take_back_repayment(edit self, id: Str, reversal: Reversal) ->
     return :repeated
   }
 
-  if amount > found.ledger.repaid_by_way(order).from_cash { fail :more_than_repaid }
+  if amount > found.ledger.repaid_for(order).from_cash { fail :more_than_repaid }
   found.ledger.take_back(order, amount) catch _ { fail :balance_out_of_range }
   @reversals[id] = reversal
   :counted
