@@ -21,14 +21,13 @@ import bytes { Bytes }
 import crc
 import ./src/courier { Courier, Debt, still_owed, unpaid }
 import ./src/errands { Advice, CashPoint }
-import ./src/ledger { EntryKey, EntryKind, Way, effect }
+import ./src/ledger { EntryKey, EntryKind, Statement, Way, effect }
 import ./src/money { Balance, Pesos, max_balance }
 import ./src/orders { Order, Placement }
 import ./src/places { Place }
 import ./src/route {
   Breach, Stop, can_spare, cash_after, first_breach, is_countable, is_never_short, is_safe, project,
 }
-import ./src/statements { Statement }
 import ./src/terms { Terms }
 
 // A call that fails has changed nothing.

@@ -1,10 +1,9 @@
 // One courier's cash and route.
 
-import ./ledger { EntryKey, Ledger, Way, fits, pickup_of }
+import ./ledger { EntryKey, Figure, Ledger, Statement, Way, fits, pickup_of }
 import ./money { Balance, Pesos }
 import ./orders { Order, Placement }
 import ./route { Stop, StopId, cash_after, first_breach, is_countable, is_safe, project }
-import ./statements { Figure, Statement }
 import ./terms { Terms }
 
 pub data Courier { terms: Terms, ledger: Ledger, stops: List<Stop>, is_on_shift: Bool = true }

@@ -2,12 +2,11 @@
 // afresh for each question.
 
 import /steward { Candidate, Correction, Repayment, Report, Reversal, Steward }
-import /src/ledger { EntryKey, EntryKind, Way }
+import /src/ledger { EntryKey, EntryKind, Statement, Way }
 import /src/money { Pesos }
 import /src/orders { Placement }
 import /src/route { StopId }
 import /src/samples { bank, block, kiosk, order }
-import /src/statements { Statement }
 import /src/terms { Terms }
 
 // There are few ids and amounts, so that steps often meet each other and the bounds.
