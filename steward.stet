@@ -2,6 +2,9 @@
 // also keeps count of their cash, records and repays what they're owed, and settles their shifts.
 //
 // This file has the state and the rules that every call keeps. Each part has one subject's calls.
+//
+// Three things can be undone, and each has its own word. An order is withdrawn, a report is taken
+// back, and a repayment is reversed.
 
 // A panic would cost the dispatch service every courier's state.
 must not panic
@@ -81,7 +84,7 @@ pub type Steward {
   cash_points: List<CashPoint>,
   // Each repayment that was counted, by its id.
   repayments: Map<Text, Repayment> = Map(),
-  // Each time that a repayment was taken back, by its own id.
+  // Each reversal of a repayment, by its own id.
   reversals: Map<Text, Reversal> = Map(),
 }
   // No notice is in two couriers' cash.
@@ -168,7 +171,7 @@ pub type Steward {
     correct_opening_cash,
     take_back_report,
     repay,
-    take_back_repayment,
+    reverse_repayment,
     settle,
   ] {
     every id, before in old @couriers {
@@ -183,7 +186,7 @@ pub type Steward {
     }
   }
 
-  // Nothing that was counted is forgotten, unless it's taken back.
+  // A report that was counted stays on record, unless it's taken back.
   claim every method except [take_back_report] {
     every id, before in old @couriers {
       @couriers.get(id) is some(after)
@@ -216,8 +219,8 @@ pub type Steward {
     if (old self).repays_only_debts() { @repays_only_debts() }
   }
 
-  // What has been repaid for an order stays with it, unless it's taken back.
-  claim every method except [take_back_repayment] {
+  // What has been repaid for an order stays with it, unless it's reversed.
+  claim every method except [reverse_repayment] {
     every id, before in old @couriers {
       @couriers.get(id) is some(after) and every order: Text {
         after.ledger.repaid_for(order).total() >= before.ledger.repaid_for(order).total()
@@ -235,8 +238,8 @@ pub type Steward {
   // Only `repay` uses up a repayment's id.
   claim every method except [repay] { identical(@repayments, old @repayments) }
 
-  // Only `take_back_repayment` uses up a reversal's id.
-  claim every method except [take_back_repayment] { identical(@reversals, old @reversals) }
+  // Only `reverse_repayment` uses up a reversal's id.
+  claim every method except [reverse_repayment] { identical(@reversals, old @reversals) }
 
   // ---- Settling ----
 

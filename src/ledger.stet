@@ -141,7 +141,7 @@ pub fn Ledger.correct_opening_cash(edit self, right: Pesos) fails CashOutOfRange
 
 // Whether this is an earlier ledger without one event, and with the others in the same order. Its
 // cash, totals and repayments are as they were.
-pub spec fn Ledger.has_forgotten(self, before: Ledger, key: EntryKey) -> Bool {
+pub spec fn Ledger.has_taken_back(self, before: Ledger, key: EntryKey) -> Bool {
   not @entries.has(key)
     and @entries.entry_list() == before.entries.entry_list().filter(entry => entry.key != key)
     and (every other: EntryKey {
@@ -153,15 +153,15 @@ pub spec fn Ledger.has_forgotten(self, before: Ledger, key: EntryKey) -> Bool {
     and every figure: Figure { @all_counted(figure) == before.all_counted(figure) }
 }
 
-// Forgets an event whose amount is zero.
-pub fn Ledger.forget(edit self, key: EntryKey) {
+// Removes an event whose amount is zero.
+pub fn Ledger.take_back_report(edit self, key: EntryKey) {
   proved require @entries.get(key) == 0
-  claim @has_forgotten(old self, key)
+  claim @has_taken_back(old self, key)
 
   // `swap_remove` would move the last entry, and so change the order of the debts.
   @entries.retain((other, _) => other != key)
 
-  // If its repayments were all taken back, the order is still there, with zeros.
+  // If its repayments were all reversed, the order is still there, with zeros.
   if key.kind is :pickup { @repaid.swap_remove(key.reference) }
 }
 
@@ -215,7 +215,7 @@ pub fn Ledger.repay(edit self, order: Str, amount: Pesos, way: Way) {
 }
 
 // Whether this is an earlier ledger with just that much less repaid from cash, all for one order.
-pub spec fn Ledger.has_taken_back(self, before: Ledger, order: Str, amount: Int) -> Bool {
+pub spec fn Ledger.has_reversed(self, before: Ledger, order: Str, amount: Int) -> Bool {
   @has_repaid_since(before, -amount, :from_cash)
     and @repaid_for(order).total() == before.repaid_for(order).total() - amount
     and every other: Text {
@@ -224,10 +224,10 @@ pub spec fn Ledger.has_taken_back(self, before: Ledger, order: Str, amount: Int)
 }
 
 // Puts back in the cash what was repaid from it for an order.
-pub fn Ledger.take_back(edit self, order: Str, amount: Pesos) fails CashOutOfRange {
+pub fn Ledger.reverse_repayment(edit self, order: Str, amount: Pesos) fails CashOutOfRange {
   proved require 0 < amount <= @repaid_for(order).from_cash
   claim succeeds == (old @cash + amount <= max_balance)
-  claim if succeeds { @has_taken_back(old self, order, amount) } else { identical(self, old self) }
+  claim if succeeds { @has_reversed(old self, order, amount) } else { identical(self, old self) }
 
   @cash = Balance.of(@cash + amount) else fail CashOutOfRange {}
   @repaid[order].from_cash -= amount

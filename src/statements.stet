@@ -4,7 +4,7 @@ part of ledger
 
 // Everything that was counted for a courier since their previous statement, or since they were
 // enrolled. Transfers don't pass through their cash. Correcting a report that's on an earlier
-// statement puts the difference into its total, which may then be below zero. So does taking back
+// statement puts the difference into its total, which may then be below zero. So does reversing
 // a repayment.
 pub data Statement {
   name: Text,

@@ -70,7 +70,7 @@ export fn Steward.correct(edit self, correction: Correction) -> Receipt fails Pr
   if amount == right { return :repeated }
   if amount != recorded { fail :conflict }
 
-  // Nobody may be repaid more than they're owed, so the repayment has to be taken back first.
+  // Nobody may be repaid more than they're owed, so the repayment has to be reversed first.
   if kind is :pickup and right < found.ledger.repaid_for(reference).total() { fail :already_repaid }
   found.ledger.correct(event, right) catch _ { fail :balance_out_of_range }
   :counted

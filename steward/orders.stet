@@ -220,7 +220,7 @@ export fn Steward.cancel(edit self, order: Str) {
   }
 }
 
-// Takes back an order that a courier hasn't started, so that it can be offered again.
+// Frees an order that its courier hasn't started, so that it can be offered again.
 export fn Steward.withdraw(edit self, courier: Str, order: Str) fails Problem {
   claim succeeds
     == ((old @couriers).has(courier)
@@ -244,7 +244,8 @@ export fn Steward.withdraw(edit self, courier: Str, order: Str) fails Problem {
   edit found = @couriers.get(courier) else fail :unknown_courier
   if @holders.get(order) != courier { fail :not_theirs }
 
-  // A started order stays with its courier, since another courier may be owed because of it.
+  // Another courier may be owed because this one has started it. Only `take_back_report` withdraws
+  // a started order, and it checks first that nobody would lose a debt.
   if found.has_started(order) { fail :already_started }
   found.drop_order(order)
   @holders.swap_remove(order)

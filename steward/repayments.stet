@@ -1,4 +1,4 @@
-// Repaying what couriers are owed, and undoing a repayment from their cash.
+// Repaying what couriers are owed, and reversing a repayment from their cash.
 
 part of steward
 
@@ -81,12 +81,12 @@ export fn Steward.repay(edit self, id: Str, repayment: Repayment) -> Receipt fai
   :counted
 }
 
-// Money that was repaid from a courier's cash for an order, and that finance takes back.
+// Money that was repaid from a courier's cash for an order, and that finance reverses.
 pub data Reversal { courier: Text, order: Text, amount: Pesos } where amount > 0
 
-// Takes back what was repaid from a courier's cash for an order. It's owed again, and is added to
+// Reverses what was repaid from a courier's cash for an order. It's owed again, and is added to
 // their cash, even past their limit.
-export fn Steward.take_back_repayment(edit self, id: Str, reversal: Reversal) -> Receipt
+export fn Steward.reverse_repayment(edit self, id: Str, reversal: Reversal) -> Receipt
     fails Problem {
   // It's counted unless there's a reason not to, and the reason that's given is the first.
   claim if (old @couriers).get(reversal.courier) is some(before) {
@@ -109,7 +109,7 @@ export fn Steward.take_back_repayment(edit self, id: Str, reversal: Reversal) ->
   } else {
     (old @couriers).get(reversal.courier) is some(before)
       and @couriers.get(reversal.courier) is some(after)
-      and after.ledger.has_taken_back(before.ledger, reversal.order, reversal.amount)
+      and after.ledger.has_reversed(before.ledger, reversal.order, reversal.amount)
   }
 
   // The courier isn't left with more to hand in and nothing to show for it: it's a debt of theirs.
@@ -135,7 +135,7 @@ export fn Steward.take_back_repayment(edit self, id: Str, reversal: Reversal) ->
   }
 
   if amount > found.ledger.repaid_for(order).from_cash { fail :more_than_repaid }
-  found.ledger.take_back(order, amount) catch _ { fail :balance_out_of_range }
+  found.ledger.reverse_repayment(order, amount) catch _ { fail :balance_out_of_range }
   @reversals[id] = reversal
   :counted
 }

@@ -50,13 +50,13 @@ test "a repayment can't come from cash that the courier has yet to collect" {
   expect steward.repay("s", to_ana(40, :by_transfer)) == :counted
 }
 
-test "only what stands repaid from cash for that order is taken back, even past the limit" {
+test "only what stands repaid from cash for that order is reversed, even past the limit" {
   var steward = fleet(260)
   for id in ["a", "b"] { steward.lose(id, 20) }
   expect steward.repay("r", to_ana(5, :by_transfer)) == :counted
   expect steward.repay("s", to_ana(25, :from_cash)) == :counted
-  expect steward.take_back_repayment("t", from_ana(each("a", "b", "c"), 16)) fails :more_than_repaid
-  expect steward.take_back_repayment("t", from_ana("a", 15)) == :counted
+  expect steward.reverse_repayment("t", from_ana(each("a", "b", "c"), 16)) fails :more_than_repaid
+  expect steward.reverse_repayment("t", from_ana("a", 15)) == :counted
   expect steward.standing("ana").cash == 210
   expect steward.debts("ana").map(debt => Int(debt.repaid)) == [5, 10]
   expect steward.correct(correction(:pickup, "a", 20, 4)) fails :already_repaid
@@ -67,14 +67,14 @@ test "a reversal's id is used once, and its repayment's id stays used" {
   steward.lose("a", 30)
   expect steward.repay("r", to_ana(30, :from_cash)) == :counted
   reversal = from_ana("a", 10)
-  expect steward.take_back_repayment("r", reversal) == :counted
+  expect steward.reverse_repayment("r", reversal) == :counted
 
   before = steward
   expect steward.repay("r", to_ana(30, :from_cash)) == :repeated
-  expect steward.take_back_repayment("r", reversal) == :repeated
+  expect steward.reverse_repayment("r", reversal) == :repeated
   other = each(from_ana("a", 21), from_ana("b", 10), Reversal { ..reversal, courier: "beto" })
-  expect steward.take_back_repayment("r", other) fails :conflict
-  expect steward.take_back_repayment("r", Reversal {
+  expect steward.reverse_repayment("r", other) fails :conflict
+  expect steward.reverse_repayment("r", Reversal {
     ..reversal,
     courier: "carla",
   }) fails :unknown_courier
@@ -85,12 +85,12 @@ test "a reversal's id is used once, and its repayment's id stays used" {
 test "a pickup that was repaid can be undone altogether, and the snapshot still loads" {
   var steward = going_home(30, 30)
   _ = steward.settle("ana", "2027-01-09")
-  expect steward.take_back_repayment("t", from_ana("lost", 30)) == :counted
+  expect steward.reverse_repayment("t", from_ana("lost", 30)) == :counted
   expect steward.correct(correction(:pickup, "lost", 30, 0)) == :counted
   expect not steward.take_back_report("ana", key(:pickup, "lost"))
 
   steward = Steward.load(steward.save())
-  expect steward.take_back_repayment("t", from_ana("lost", 30)) == :repeated
+  expect steward.reverse_repayment("t", from_ana("lost", 30)) == :repeated
   expect steward.settle("ana", "2027-01-10") == :made(Statement {
     name: "2027-01-10",
     opening_cash: 0,
@@ -164,15 +164,15 @@ fn c_repaid_by_settling() -> Steward {
   steward
 }
 
-test "a mistyped pickup that settling repaid is corrected once the repayment is taken back" {
+test "a mistyped pickup that settling repaid is corrected once the repayment is reversed" {
   var steward = c_repaid_by_settling()
-  expect steward.take_back_repayment("t1", from_ana("c", 36_000)) == :counted
+  expect steward.reverse_repayment("t1", from_ana("c", 36_000)) == :counted
   expect steward.standing("ana").cash == 56_000
 
   steward = Steward.load(steward.save())
-  expect steward.take_back_repayment("t1", from_ana("c", 36_000)) == :repeated
-  expect steward.take_back_repayment("t1", from_ana("c", 4_000)) fails :conflict
-  expect steward.take_back_repayment("t2", from_ana("c", 4_001)) fails :more_than_repaid
+  expect steward.reverse_repayment("t1", from_ana("c", 36_000)) == :repeated
+  expect steward.reverse_repayment("t1", from_ana("c", 4_000)) fails :conflict
+  expect steward.reverse_repayment("t2", from_ana("c", 4_001)) fails :more_than_repaid
   expect steward.correct(correction(:pickup, "c", 40_000, 4_000)) == :counted
   expect steward.debts("ana") == [Debt { order: "c", amount: 4_000, repaid: 4_000 }]
   second_day = Statement {
@@ -187,15 +187,15 @@ test "a mistyped pickup that settling repaid is corrected once the repayment is 
   expect steward.statements("ana") == [first_day, second_day]
 }
 
-test "a repayment from cash that was already banked is taken back, and made by transfer" {
+test "a repayment from cash that was already banked is reversed, and made by transfer" {
   var steward = c_repaid_by_settling()
   expect steward.report(event("ana", :deposit, "n1", 60_000)) == :counted
   expect steward.standing("ana").cash == -40_000
-  expect steward.take_back_repayment("t1", from_ana("c", 40_000)) == :counted
+  expect steward.reverse_repayment("t1", from_ana("c", 40_000)) == :counted
   expect steward.standing("ana").cash == 0
 
   expect steward.repay("t1", to_ana(40_000, :by_transfer)) == :counted
-  expect steward.take_back_repayment("t2", from_ana("c", 1)) fails :more_than_repaid
+  expect steward.reverse_repayment("t2", from_ana("c", 1)) fails :more_than_repaid
   expect steward.settle("ana", "2027-01-10") == :made(Statement {
     name: "2027-01-10",
     opening_cash: 20_000,
@@ -206,14 +206,14 @@ test "a repayment from cash that was already banked is taken back, and made by t
   })
 }
 
-test "the next settlement repays from cash again what was taken back" {
+test "the next settlement repays from cash again what was reversed" {
   var steward = c_repaid_by_settling()
-  expect steward.take_back_repayment("t1", from_ana("c", 40_000)) == :counted
+  expect steward.reverse_repayment("t1", from_ana("c", 40_000)) == :counted
   expect steward.standing("ana").cash == 60_000 and steward.debts("ana") == [debt_for(c)]
   expect steward.settle("ana", "2027-01-10")
     == :made(Statement { name: "2027-01-10", opening_cash: 20_000, closing_cash: 20_000 })
 
-  expect steward.take_back_repayment("t1", from_ana("c", 40_000)) == :repeated
+  expect steward.reverse_repayment("t1", from_ana("c", 40_000)) == :repeated
   expect steward.standing("ana").cash == 20_000
   expect steward.debts("ana") == [debt_for(c, repaid: 40_000)]
 }

@@ -17,7 +17,7 @@ spec fn Steward.owes_anyone(self, order: Str) -> Bool {
   }
 }
 
-// Forgets a report whose amount is zero. If it was for a stop of the courier's own order, which
+// Takes back a report whose amount is zero. If it was for a stop of the courier's own order, which
 // isn't canceled, that's withdrawn, since the stop's place and planned amount are gone. Returns
 // whether it was.
 export fn Steward.take_back_report(edit self, courier: Str, key: EntryKey) -> Bool fails Problem {
@@ -40,7 +40,7 @@ export fn Steward.take_back_report(edit self, courier: Str, key: EntryKey) -> Bo
   claim if succeeds {
     (old @couriers).get(courier) is some(before)
       and @couriers.get(courier) is some(after)
-      and after.ledger.has_forgotten(before.ledger, key)
+      and after.ledger.has_taken_back(before.ledger, key)
       and after.stops
         == if withdraws {
           before.stops.filter(stop => stop.order != key.reference)
@@ -81,7 +81,7 @@ export fn Steward.take_back_report(edit self, courier: Str, key: EntryKey) -> Bo
   }
 
   edit reporter = @couriers[courier]
-  reporter.ledger.forget(key)
+  reporter.ledger.take_back_report(key)
   if key.kind.is_notice { @notices.swap_remove(key) }
   if is_withdrawn {
     reporter.drop_order(order)

@@ -45,8 +45,8 @@ data Amendment { event: Event, right: Amount }
 
 data Request { who: Who, id: Id, amount: Payout, way: Way }
 
-// Takes back what was repaid from cash for an order.
-data Recall { who: Who, id: Id, order: Id, amount: Payout }
+// Reverses what was repaid from cash for an order.
+data ReversalRequest { who: Who, id: Id, order: Id, amount: Payout }
 
 type Step =
   | offer(Proposal)
@@ -64,15 +64,15 @@ type Step =
   | set_terms(Who, Grade)
   | set_shift(Who, Bool)
   | repay(Request)
-  | take_back_repayment(Recall)
-  // Takes back one of the latest pesos that were repaid, however that was done.
-  | recall_recent(Position, Id)
+  | reverse_repayment(ReversalRequest)
+  // Reverses one of the latest pesos that were repaid, however that was done.
+  | reverse_recent(Position, Id)
   | settle(Who, Id)
   | restart
 
 data Visit { who: Who, kind: EntryKind, id: Id, gain: Int, change: Int }
 
-// One peso that was repaid, and the order that it went to. It's worth -1 if it was taken back.
+// One peso that was repaid, and the order that it went to. It's worth -1 if it was reversed.
 data Coin { who: Who, order: Id, way: Way, worth: Int = 1 }
 
 fn worth(coins: [Coin], way: Way) -> Int {
@@ -98,7 +98,7 @@ type Model {
   openings: List<(Who, Amount)> = [],
   off_shift: List<Who> = [],
   requests: List<Request> = [],
-  recalls: List<Recall> = [],
+  reversals: List<ReversalRequest> = [],
   coins: List<Coin> = [],
   closings: List<Closing> = [],
   // Those that are waiting for their courier's next statement.
@@ -277,7 +277,7 @@ fn Model.take_back_report(edit self, who: Who, kind: EntryKind, id: Id) -> Text 
   }
 
   self = after
-  if is_withdrawn { "withdrawn" } else { "forgotten" }
+  if is_withdrawn { "withdrawn" } else { "taken_back" }
 }
 
 fn Model.cancel(edit self, id: Id) {
@@ -340,15 +340,15 @@ fn Model.repay(edit self, request: Request) -> Text {
   "counted"
 }
 
-fn Model.take_back_repayment(edit self, recall: Recall) -> Text {
-  if @recalls.has(recall) { return "repeated" }
-  if @recalls.any(seen => seen.id == recall.id) { return "conflict" }
-  coins = @coins.filter(coin => coin.who == recall.who and coin.order == recall.order)
-  if recall.amount > worth(coins, :from_cash) { return "more_than_repaid" }
+fn Model.reverse_repayment(edit self, reversal: ReversalRequest) -> Text {
+  if @reversals.has(reversal) { return "repeated" }
+  if @reversals.any(seen => seen.id == reversal.id) { return "conflict" }
+  coins = @coins.filter(coin => coin.who == reversal.who and coin.order == reversal.order)
+  if reversal.amount > worth(coins, :from_cash) { return "more_than_repaid" }
 
-  @recalls.push(recall)
-  for _ in 0..recall.amount {
-    @coins.push(Coin { who: recall.who, order: recall.order, way: :from_cash, worth: -1 })
+  @reversals.push(reversal)
+  for _ in 0..reversal.amount {
+    @coins.push(Coin { who: reversal.who, order: reversal.order, way: :from_cash, worth: -1 })
   }
 
   "counted"
@@ -456,7 +456,7 @@ fn correct_opening(edit real: Steward, who: Who, recorded: Amount, right: Amount
 fn take_back_report(edit real: Steward, who: Who, kind: EntryKind, id: Id) -> Text {
   key = EntryKey { kind, reference: id.name }
   is_withdrawn = real.take_back_report(who.name, key) catch problem { return problem.name }
-  if is_withdrawn { "withdrawn" } else { "forgotten" }
+  if is_withdrawn { "withdrawn" } else { "taken_back" }
 }
 
 fn withdraw(edit real: Steward, who: Who, id: Id) -> Text {
@@ -470,9 +470,14 @@ fn repay(edit real: Steward, request: Request) -> Text {
   receipt.name
 }
 
-fn take_back_repayment(edit real: Steward, recall: Recall) -> Text {
-  reversal = Reversal { courier: recall.who.name, order: recall.order.name, amount: recall.amount }
-  receipt = real.take_back_repayment(recall.id.name, reversal) catch problem { return problem.name }
+fn reverse_repayment(edit real: Steward, request: ReversalRequest) -> Text {
+  reversal = Reversal {
+    courier: request.who.name,
+    order: request.order.name,
+    amount: request.amount,
+  }
+
+  receipt = real.reverse_repayment(request.id.name, reversal) catch problem { return problem.name }
   receipt.name
 }
 
@@ -536,13 +541,13 @@ fn compare(steps: [Step]) {
       }
       :withdraw(who, id) => expect withdraw(edit real, who, id) == model.withdraw(who, id)
       :repay(request) => expect repay(edit real, request) == model.repay(request)
-      :take_back_repayment(recall) => {
-        expect take_back_repayment(edit real, recall) == model.take_back_repayment(recall)
+      :reverse_repayment(reversal) => {
+        expect reverse_repayment(edit real, reversal) == model.reverse_repayment(reversal)
       }
-      :recall_recent(back, id) => {
+      :reverse_recent(back, id) => {
         coin = model.coins.reversed().get(back) else continue
-        recall = Recall { who: coin.who, id, order: coin.order, amount: 1 }
-        expect take_back_repayment(edit real, recall) == model.take_back_repayment(recall)
+        reversal = ReversalRequest { who: coin.who, id, order: coin.order, amount: 1 }
+        expect reverse_repayment(edit real, reversal) == model.reverse_repayment(reversal)
       }
       :settle(who, name) => expect settle(edit real, who, name) == model.settle(who, name)
       :set_terms(who, grade) => {
@@ -655,7 +660,7 @@ test "the steward agrees with the model when started orders are undone" (steps: 
 }
 
 // Ana has been repaid one debt by settling, and another in both ways.
-test "the steward agrees with the model when repayments are taken back" (steps: List<Step>) {
+test "the steward agrees with the model when repayments are reversed" (steps: List<Step>) {
   start: List<Step> = [
     :report(Event { who: :ana, kind: :change, id: :a, amount: 6 }),
     :report(Event { who: :ana, kind: :pickup, id: :a, amount: 4 }),

@@ -82,11 +82,7 @@ fn state_in(generation: Size) -> Steward {
   }
 
   if generation >= 4 {
-    _ = steward.take_back_repayment("r-1", Reversal {
-      courier: "elena",
-      order: "early",
-      amount: 500,
-    })
+    _ = steward.reverse_repayment("r-1", Reversal { courier: "elena", order: "early", amount: 500 })
   }
 
   steward

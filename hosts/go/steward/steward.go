@@ -277,25 +277,26 @@ func (s *Steward) CorrectOpeningCash(courier string, recorded, right Pesos) (Rec
 	return receipts[*member[C.steward_Receipt](&result.anon0)], nil
 }
 
-// TakeBackPickup undoes a pickup whose amount on record is zero, as if it was never reported. If the
-// courier has the order, and it isn't canceled, it's withdrawn from them, and has to be offered again.
+// TakeBackPickup takes back a pickup whose amount on record is zero, as if it was never reported. If
+// the courier has the order, and it isn't canceled, it's withdrawn, and has to be offered again.
 func (s *Steward) TakeBackPickup(courier, order string) (withdrawn bool, err error) {
 	return s.takeBackReport(C.steward_EntryKind_pickup, courier, order)
 }
 
-// TakeBackHandover undoes a handover whose amount on record is zero. It withdraws the order as
+// TakeBackHandover takes back a handover whose amount on record is zero. It withdraws the order as
 // TakeBackPickup does.
 func (s *Steward) TakeBackHandover(courier, order string) (withdrawn bool, err error) {
 	return s.takeBackReport(C.steward_EntryKind_handover, courier, order)
 }
 
-// TakeBackDeposit undoes a deposit whose amount on record is zero, and frees its notice's id.
+// TakeBackDeposit takes back a deposit whose amount on record is zero, and frees its notice's id.
 func (s *Steward) TakeBackDeposit(courier, notice string) error {
 	_, err := s.takeBackReport(C.steward_EntryKind_deposit, courier, notice)
 	return err
 }
 
-// TakeBackChange undoes a collection of change whose amount on record is zero, and frees its notice's id.
+// TakeBackChange takes back a collection of change whose amount on record is zero, and frees its
+// notice's id.
 func (s *Steward) TakeBackChange(courier, notice string) error {
 	_, err := s.takeBackReport(C.steward_EntryKind_change, courier, notice)
 	return err
@@ -324,7 +325,7 @@ func (s *Steward) Cancel(order string) error {
 	return s.edit(&args, func() C.steward_TryStatus { return C.steward_try_Steward_cancel(nil, s.handle, id) })
 }
 
-// Withdraw takes back an order that a courier hasn't started, so that it can be offered again.
+// Withdraw frees an order that its courier hasn't started, so that it can be offered again.
 func (s *Steward) Withdraw(courier, order string) error {
 	var args arguments
 	courierID, orderID := args.str(courier), args.str(order)
@@ -369,7 +370,7 @@ func (s *Steward) Repay(courier, id string, amount Pesos, way Way) (Receipt, err
 	return receipts[*member[C.steward_Receipt](&result.anon0)], nil
 }
 
-// TakeBackRepayment takes back what was repaid from a courier's cash for an order, by Repay or by
+// TakeBackRepayment reverses what was repaid from a courier's cash for an order, by Repay or by
 // Settle. It's owed again, and is added to their cash, even past their limit. Its id has to be unique
 // in the whole fleet, but is separate from those of Repay.
 func (s *Steward) TakeBackRepayment(courier, id, order string, amount Pesos) (Receipt, error) {
@@ -377,7 +378,7 @@ func (s *Steward) TakeBackRepayment(courier, id, order string, amount Pesos) (Re
 	var result C.steward_ReceiptOrProblem
 	cID, reversal := args.str(id), args.reversal(courier, order, amount)
 	if err := s.edit(&args, func() C.steward_TryStatus {
-		return C.steward_try_Steward_take_back_repayment(nil, s.handle, cID, reversal, &result)
+		return C.steward_try_Steward_reverse_repayment(nil, s.handle, cID, reversal, &result)
 	}); err != nil {
 		return "", err
 	}

@@ -509,7 +509,7 @@ func TestTakingBackAReportNeverLosesADebtThatItRaces(t *testing.T) {
 	}
 }
 
-func TestRepaymentsThatAreTakenBackAtTheSameTimeCountOnceEach(t *testing.T) {
+func TestReversalsAtTheSameTimeCountOnceEach(t *testing.T) {
 	s := fleet(t, 100_000)
 	anaLoses(t, s, "a", 40_000)
 	must(s.Repay("ana", "r", 10_500, FromCash))

@@ -128,7 +128,7 @@ const (
 
 // Statement is everything that was counted for a courier since their previous one, or since they
 // were enrolled. Transfers don't pass through their cash. Correcting a report that's on an earlier
-// Statement puts the difference into its total, which may then be below zero. So does taking back
+// Statement puts the difference into its total, which may then be below zero. So does reversing
 // a repayment.
 type Statement struct {
 	Name                              string
