@@ -1,6 +1,7 @@
-// One courier's cash and route.
+// One courier's terms, shift, cash and route, with their debts and how those are repaid and
+// settled.
 
-import ./ledger { EntryKey, Figure, Ledger, Statement, Way, fits, pickup_of }
+import ./ledger { EntryKey, Figure, Ledger, Statement, Way, fits, pickup_key }
 import ./money { Balance, Pesos }
 import ./orders { Order, Placement }
 import ./route { Stop, StopId, cash_after, first_breach, is_countable, is_safe, project }
@@ -122,12 +123,12 @@ pub fn Courier.drop_order(edit self, order: Str) {
 }
 
 pub fn Courier.has_started(self, order: Str) -> Bool {
-  @ledger.entries.has(pickup_of(order))
+  @ledger.entries.has(pickup_key(order))
     or @ledger.entries.has(EntryKey { kind: :handover, reference: order })
 }
 
 pub fn Courier.has_paid_for(self, order: Str) -> Bool {
-  @ledger.entries.get(pickup_of(order)) is some(paid) and paid > 0
+  @ledger.entries.get(pickup_key(order)) is some(paid) and paid > 0
 }
 
 // Money that a courier fronted for an order that was canceled, or that another courier has and has
@@ -146,7 +147,7 @@ pub fn still_owed(debts: [Debt]) -> i128 {
 }
 
 spec fn Courier.has_paid(self, order: Str, amount: Int) -> Bool {
-  amount > 0 and @ledger.entries.get(pickup_of(order)) == amount
+  amount > 0 and @ledger.entries.get(pickup_key(order)) == amount
 }
 
 // Whether each of these debts is for another order, and has the amounts that are in the ledger.
@@ -169,9 +170,12 @@ pub fn Courier.debts(self, is_lost: pure fn(Str) -> Bool) -> List<Debt> {
   var debts = List<Debt>()
   for key, paid in @ledger.entries {
     invariant @agrees_with(debts)
-    invariant every debt in debts { is_lost(debt.order) and not _rest.has(pickup_of(debt.order)) }
+    invariant every debt in debts {
+      is_lost(debt.order) and not _rest.has(pickup_key(debt.order))
+    }
+
     invariant every order: Text, amount: Pesos {
-      is_listed = @has_paid(order, amount) and is_lost(order) and not _rest.has(pickup_of(order))
+      is_listed = @has_paid(order, amount) and is_lost(order) and not _rest.has(pickup_key(order))
       debts.count(debt => debt.order == order and debt.amount == amount)
         == if is_listed { 1 } else { 0 }
     }

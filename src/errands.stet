@@ -252,6 +252,7 @@ fn Trip.errand_before(self, breach: Breach, terms: Terms, points: [CashPoint]) -
     provision = provision_for(@stops[before_stop..], terms, ceiling)
     if before_stop + provision.stops_covered < covered_until { continue }
 
+    // Every leg has the same points to choose from, so if none offers the errand, no leg will do.
     point = @nearest(points, kind, before_stop) else break
     length = @detour_to(point, before_stop)
     if length < shortest {

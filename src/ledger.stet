@@ -22,7 +22,7 @@ fn EntryKind.signed(self, amount: Int) -> Int {
 // or a handover, and a notice's id for a deposit or for change.
 pub data EntryKey { kind: EntryKind, reference: Text }
 
-pub fn pickup_of(order: Str) -> EntryKey { EntryKey { kind: :pickup, reference: order } }
+pub fn pickup_key(order: Str) -> EntryKey { EntryKey { kind: :pickup, reference: order } }
 
 // How a courier is repaid. `from_cash` has them keep some of the cash that they carry.
 pub type Way = by_transfer | from_cash
@@ -194,7 +194,7 @@ pub spec fn Ledger.keeps_transfers(self, before: Ledger) -> Bool {
 }
 
 pub fn Ledger.repay(edit self, order: Str, amount: Pesos, way: Way) {
-  proved require @entries.get(pickup_of(order)) is some(paid)
+  proved require @entries.get(pickup_key(order)) is some(paid)
     and @repaid_for(order).total() + amount <= paid
   proved require way is :by_transfer or amount <= @cash
   claim @has_repaid_since(old self, amount, way) and @statements == old @statements

@@ -66,6 +66,8 @@ func (a *arguments) terms(t Terms) *C.steward_Terms {
 }
 
 func (a *arguments) order(o Order) *C.steward_Order {
+	// This is called only for its check. The courier receives both amounts at the handover, so the
+	// library requires their sum to be in range too.
 	a.pesos(o.Collection + o.Change)
 	return &C.steward_Order{
 		id: a.text(o.ID), restaurant: a.place(o.Restaurant), customer: a.place(o.Customer),

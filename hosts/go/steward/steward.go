@@ -1,5 +1,6 @@
 // Package steward decides which couriers can take cash orders, and when they should deposit or
-// collect change. The decisions are made by the Stet library in lib/, which this package wraps.
+// collect change. It also keeps count of their cash, records and repays what they're owed, and
+// settles their shifts. The decisions are made by the Stet library in lib/, which this package wraps.
 package steward
 
 // #cgo LDFLAGS: ${SRCDIR}/lib/libsteward.a
@@ -21,7 +22,8 @@ import (
 //go:embed lib
 var _ embed.FS
 
-// Steward holds a fleet's cash and routes. Any number of goroutines may call it at once.
+// Steward holds a fleet's cash, routes, debts and statements. Any number of goroutines may call it
+// at once.
 type Steward struct {
 	mutex  sync.RWMutex
 	handle *C.steward_Steward // It's nil once the Steward is closed.
