@@ -12,9 +12,6 @@ import (
 	"unsafe"
 )
 
-// MaxPesos is the largest amount that a call accepts. It's max_pesos in src/money.stet.
-const MaxPesos Pesos = 1_000_000_000_000
-
 // arguments converts one call's arguments, and keeps the first reason to refuse them. The library
 // tests them too, but it answers a bad one by stopping the call, which would cost us its state.
 type arguments struct {
@@ -142,6 +139,8 @@ func goSlice[From, To any](data **From, size C.size_t, convert func(*From) To) [
 	return converted
 }
 
+func goBool(b *C.bool) bool { return bool(*b) }
+
 func goString(text *C.steward_Text) string {
 	return string(goSlice(&text.data, text.size, func(c *C.char) byte { return byte(*c) }))
 }
@@ -171,8 +170,6 @@ var problems = [...]error{
 	C.steward_Problem_already_settled:      ErrAlreadySettled,
 }
 
-func goProblem[Union any](union *Union) error { return problems[*member[C.steward_Problem](union)] }
-
 var stopKinds = [...]StopKind{C.steward_StopKind_pickup: Pickup, C.steward_StopKind_handover: Handover}
 
 func goStop(s *C.steward_Stop) Stop {
@@ -186,7 +183,8 @@ func goStopID(id *C.steward_StopIdOrNone) StopID {
 	return StopID{goString(&id.value.order), stopKinds[id.value.kind]}
 }
 
-func goStanding(s *C.steward_Standing) Standing {
+func consumeStanding(s *C.steward_Standing) Standing {
+	defer C.steward_drop_Standing(s)
 	terms := Terms{Pesos(s.terms.low), Pesos(s.terms.target), Pesos(s.terms.high), Pesos(s.terms.limit)}
 	projected := goSlice(&s.projected.data, s.projected.size, func(cash *C.int64_t) Pesos { return Pesos(*cash) })
 	return Standing{Pesos(s.cash), terms, goSlice(&s.stops.data, s.stops.size, goStop), projected, bool(s.is_on_shift)}
@@ -222,8 +220,15 @@ var receipts = [...]Receipt{
 	C.steward_Receipt_repeated:  Repeated,
 }
 
+func goReceipt(r *C.steward_Receipt) Receipt { return receipts[*r] }
+
 func goDebt(d *C.steward_Debt) Debt {
 	return Debt{goString(&d.order), Pesos(d.amount), Pesos(d.repaid)}
+}
+
+func consumeDebts(debts *C.steward_DebtList) []Debt {
+	defer C.steward_drop_DebtList(debts)
+	return goSlice(&debts.data, debts.size, goDebt)
 }
 
 var settlements = [...]Receipt{C.steward_Settlement_made: Counted, C.steward_Settlement_repeated: Repeated}
@@ -235,6 +240,11 @@ func goStatement(s *C.steward_Statement) Statement {
 		Pickups: Pesos(s.pickups), Deposits: Pesos(s.deposits), RepaidFromCash: Pesos(s.repaid_from_cash),
 		Transfers: Pesos(s.transfers), ClosingCash: Pesos(s.closing_cash), StillOwed: Pesos(s.still_owed),
 	}
+}
+
+func consumeStatements(statements *C.steward_StatementList) []Statement {
+	defer C.steward_drop_StatementList(statements)
+	return goSlice(&statements.data, statements.size, goStatement)
 }
 
 var errandKinds = [...]ErrandKind{
@@ -256,7 +266,8 @@ var actions = [...]Action{
 	C.steward_Advice_stuck:         Stuck,
 }
 
-func goAdvice(a *C.steward_Advice) Advice {
+func consumeAdvice(a *C.steward_Advice) Advice {
+	defer C.steward_drop_Advice(a)
 	advice := Advice{Action: actions[a.kind]}
 	switch advice.Action {
 	case Go:
@@ -267,4 +278,10 @@ func goAdvice(a *C.steward_Advice) Advice {
 		advice.Breach = goBreach(member[C.steward_Breach](&a.anon0))
 	}
 	return advice
+}
+
+// goSteward takes over a handle, whose memory is then for Close to free.
+func goSteward(loaded *C.steward_Steward) *Steward {
+	handle := *loaded
+	return &Steward{handle: &handle}
 }

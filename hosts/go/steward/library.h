@@ -4,3 +4,5 @@
 #undef steward_Str
 #undef steward_Text
 #undef steward_IntList
+#undef steward_DebtList
+#undef steward_StatementList

@@ -10,8 +10,6 @@ import "C"
 import (
 	"bytes"
 	"embed"
-	"fmt"
-	"runtime"
 	"sync"
 	"unsafe"
 )
@@ -44,58 +42,6 @@ func (s *Steward) Close() {
 		C.steward_drop_Steward(s.handle)
 		s.handle = nil
 	}
-}
-
-// run makes one call of the library, unless its arguments were refused.
-func (s *Steward) run(args *arguments, call func() C.steward_TryStatus) error {
-	defer args.pins.Unpin()
-	if s.handle == nil {
-		return ErrClosed
-	}
-	if args.err != nil {
-		return args.err
-	}
-	return try(call)
-}
-
-func try(call func() C.steward_TryStatus) error {
-	// The reason that a call stopped belongs to its thread.
-	runtime.LockOSThread()
-	defer runtime.UnlockOSThread()
-	if call() != C.steward_RETURNED {
-		return fmt.Errorf("%w: %s", ErrStopped, C.GoString(C.steward_stopped()))
-	}
-	return nil
-}
-
-func (s *Steward) read(args *arguments, call func() C.steward_TryStatus) error {
-	s.mutex.RLock()
-	defer s.mutex.RUnlock()
-	return s.run(args, call)
-}
-
-func (s *Steward) edit(args *arguments, call func() C.steward_TryStatus) error {
-	s.mutex.Lock()
-	defer s.mutex.Unlock()
-	return s.run(args, func() C.steward_TryStatus {
-		status := call()
-		if status != C.steward_RETURNED {
-			s.handle = nil // A half-edited handle can't be used, or even freed.
-		}
-		return status
-	})
-}
-
-// editOrFail is edit, for a call that returns nothing but its problem.
-func (s *Steward) editOrFail(args *arguments, call func(*C.steward_NothingOrProblem) C.steward_TryStatus) error {
-	var result C.steward_NothingOrProblem
-	if err := s.edit(args, func() C.steward_TryStatus { return call(&result) }); err != nil {
-		return err
-	}
-	if result.kind != C.steward_NothingOrProblem_ok {
-		return goProblem(&result.anon0)
-	}
-	return nil
 }
 
 // Enroll adds a courier, with the cash that they carry now.
@@ -135,17 +81,10 @@ func (s *Steward) Standing(courier string) (Standing, error) {
 	var args arguments
 	var result C.steward_StandingOrProblem
 	id := args.str(courier)
-	if err := s.read(&args, func() C.steward_TryStatus {
+	err := s.read(&args, func() C.steward_TryStatus {
 		return C.steward_try_Steward_standing(nil, s.handle, id, &result)
-	}); err != nil {
-		return Standing{}, err
-	}
-	if result.kind != C.steward_StandingOrProblem_ok {
-		return Standing{}, goProblem(&result.anon0)
-	}
-	standing := member[C.steward_Standing](&result.anon0)
-	defer C.steward_drop_Standing(standing)
-	return goStanding(standing), nil
+	})
+	return unwrap(err, result.kind == C.steward_StandingOrProblem_ok, &result.anon0, consumeStanding)
 }
 
 // Offer adds an order to a courier's route, if their cash stays within bounds at every stop.
@@ -153,15 +92,10 @@ func (s *Steward) Offer(order Order, candidate Candidate) (Verdict, error) {
 	var args arguments
 	var result C.steward_VerdictOrProblem
 	cOrder, cCandidate := args.order(order), args.candidate(candidate)
-	if err := s.edit(&args, func() C.steward_TryStatus {
+	err := s.edit(&args, func() C.steward_TryStatus {
 		return C.steward_try_Steward_offer(nil, s.handle, cOrder, &cCandidate, &result)
-	}); err != nil {
-		return Verdict{}, err
-	}
-	if result.kind != C.steward_VerdictOrProblem_ok {
-		return Verdict{}, goProblem(&result.anon0)
-	}
-	return goVerdict(member[C.steward_Verdict](&result.anon0)), nil
+	})
+	return unwrap(err, result.kind == C.steward_VerdictOrProblem_ok, &result.anon0, goVerdict)
 }
 
 // Rank returns the candidates who could take an order, best first. An order that drains cash goes
@@ -173,17 +107,14 @@ func (s *Steward) Rank(order Order, candidates []Candidate) ([]Candidate, error)
 	var cCandidates C.steward_CandidateSlice
 	cOrder := args.order(order)
 	cCandidates.data, cCandidates.size = cSlice(&args, candidates, args.candidate)
-	if err := s.read(&args, func() C.steward_TryStatus {
+	err := s.read(&args, func() C.steward_TryStatus {
 		return C.steward_try_Steward_rank(nil, s.handle, cOrder, cCandidates, &result)
-	}); err != nil {
-		return nil, err
+	})
+	consumeRanking := func(positions *C.steward_IntList) []Candidate {
+		defer C.steward_drop_IntList(positions)
+		return goSlice(&positions.data, positions.size, func(at *C.int64_t) Candidate { return candidates[*at] })
 	}
-	if result.kind != C.steward_IntListOrProblem_ok {
-		return nil, goProblem(&result.anon0)
-	}
-	positions := member[C.steward_IntList](&result.anon0)
-	defer C.steward_drop_IntList(positions)
-	return goSlice(&positions.data, positions.size, func(at *C.int64_t) Candidate { return candidates[*at] }), nil
+	return unwrap(err, result.kind == C.steward_IntListOrProblem_ok, &result.anon0, consumeRanking)
 }
 
 // ReportPickup records the cash that a courier paid a restaurant, which may be zero.
@@ -208,19 +139,12 @@ func (s *Steward) ReportChange(courier, notice string, amount Pesos) (Receipt, e
 
 func (s *Steward) report(kind C.steward_EntryKind, courier, reference string, amount Pesos) (Receipt, error) {
 	var args arguments
-	var result C.steward_ReceiptOrProblem
 	report := C.steward_Report{
 		kind: kind, courier: args.text(courier), reference: args.text(reference), amount: args.pesos(amount),
 	}
-	if err := s.edit(&args, func() C.steward_TryStatus {
-		return C.steward_try_Steward_report(nil, s.handle, &report, &result)
-	}); err != nil {
-		return "", err
-	}
-	if result.kind != C.steward_ReceiptOrProblem_ok {
-		return "", goProblem(&result.anon0)
-	}
-	return receipts[*member[C.steward_Receipt](&result.anon0)], nil
+	return s.editForReceipt(&args, func(result *C.steward_ReceiptOrProblem) C.steward_TryStatus {
+		return C.steward_try_Steward_report(nil, s.handle, &report, result)
+	})
 }
 
 // CorrectPickup changes a pickup's amount from the one on record to the right one, which may be zero.
@@ -246,37 +170,23 @@ func (s *Steward) CorrectChange(courier, notice string, recorded, right Pesos) (
 
 func (s *Steward) correct(kind C.steward_EntryKind, courier, reference string, recorded, right Pesos) (Receipt, error) {
 	var args arguments
-	var result C.steward_ReceiptOrProblem
 	correction := C.steward_Correction{
 		kind: kind, courier: args.text(courier), reference: args.text(reference),
 		recorded: args.pesos(recorded), right: args.pesos(right),
 	}
-	if err := s.edit(&args, func() C.steward_TryStatus {
-		return C.steward_try_Steward_correct(nil, s.handle, &correction, &result)
-	}); err != nil {
-		return "", err
-	}
-	if result.kind != C.steward_ReceiptOrProblem_ok {
-		return "", goProblem(&result.anon0)
-	}
-	return receipts[*member[C.steward_Receipt](&result.anon0)], nil
+	return s.editForReceipt(&args, func(result *C.steward_ReceiptOrProblem) C.steward_TryStatus {
+		return C.steward_try_Steward_correct(nil, s.handle, &correction, result)
+	})
 }
 
 // CorrectOpeningCash changes the cash that a courier was enrolled with from the amount on record to
 // the right one. It's refused once they have a Statement.
 func (s *Steward) CorrectOpeningCash(courier string, recorded, right Pesos) (Receipt, error) {
 	var args arguments
-	var result C.steward_ReceiptOrProblem
 	id, cRecorded, cRight := args.str(courier), args.pesos(recorded), args.pesos(right)
-	if err := s.edit(&args, func() C.steward_TryStatus {
-		return C.steward_try_Steward_correct_opening_cash(nil, s.handle, id, cRecorded, cRight, &result)
-	}); err != nil {
-		return "", err
-	}
-	if result.kind != C.steward_ReceiptOrProblem_ok {
-		return "", goProblem(&result.anon0)
-	}
-	return receipts[*member[C.steward_Receipt](&result.anon0)], nil
+	return s.editForReceipt(&args, func(result *C.steward_ReceiptOrProblem) C.steward_TryStatus {
+		return C.steward_try_Steward_correct_opening_cash(nil, s.handle, id, cRecorded, cRight, result)
+	})
 }
 
 // TakeBackPickup takes back a pickup whose amount on record is zero, as if it was never reported. If
@@ -308,15 +218,10 @@ func (s *Steward) takeBackReport(kind C.steward_EntryKind, courier, reference st
 	var args arguments
 	var result C.steward_BoolOrProblem
 	id, key := args.str(courier), C.steward_EntryKey{kind: kind, reference: args.text(reference)}
-	if err := s.edit(&args, func() C.steward_TryStatus {
+	err := s.edit(&args, func() C.steward_TryStatus {
 		return C.steward_try_Steward_take_back_report(nil, s.handle, id, &key, &result)
-	}); err != nil {
-		return false, err
-	}
-	if result.kind != C.steward_BoolOrProblem_ok {
-		return false, goProblem(&result.anon0)
-	}
-	return bool(*member[C.bool](&result.anon0)), nil
+	})
+	return unwrap(err, result.kind == C.steward_BoolOrProblem_ok, &result.anon0, goBool)
 }
 
 // Cancel cancels an order for good. What any courier has paid for it, or is later reported to have
@@ -342,34 +247,20 @@ func (s *Steward) Debts(courier string) ([]Debt, error) {
 	var args arguments
 	var result C.steward_DebtListOrProblem
 	id := args.str(courier)
-	if err := s.read(&args, func() C.steward_TryStatus {
+	err := s.read(&args, func() C.steward_TryStatus {
 		return C.steward_try_Steward_debts(nil, s.handle, id, &result)
-	}); err != nil {
-		return nil, err
-	}
-	if result.kind != C.steward_DebtListOrProblem_ok {
-		return nil, goProblem(&result.anon0)
-	}
-	debts := member[C.steward_DebtList](&result.anon0)
-	defer C.steward_drop_DebtList(debts)
-	return goSlice(&debts.data, debts.size, goDebt), nil
+	})
+	return unwrap(err, result.kind == C.steward_DebtListOrProblem_ok, &result.anon0, consumeDebts)
 }
 
 // Repay counts a repayment against a courier's debts, in the order that they're listed now. Call it
 // before the money moves, since it may be refused. Its id has to be unique in the whole fleet.
 func (s *Steward) Repay(courier, id string, amount Pesos, way Way) (Receipt, error) {
 	var args arguments
-	var result C.steward_ReceiptOrProblem
 	cID, repayment := args.str(id), args.repayment(courier, amount, way)
-	if err := s.edit(&args, func() C.steward_TryStatus {
-		return C.steward_try_Steward_repay(nil, s.handle, cID, repayment, &result)
-	}); err != nil {
-		return "", err
-	}
-	if result.kind != C.steward_ReceiptOrProblem_ok {
-		return "", goProblem(&result.anon0)
-	}
-	return receipts[*member[C.steward_Receipt](&result.anon0)], nil
+	return s.editForReceipt(&args, func(result *C.steward_ReceiptOrProblem) C.steward_TryStatus {
+		return C.steward_try_Steward_repay(nil, s.handle, cID, repayment, result)
+	})
 }
 
 // TakeBackRepayment reverses what was repaid from a courier's cash for an order, by Repay or by
@@ -377,17 +268,10 @@ func (s *Steward) Repay(courier, id string, amount Pesos, way Way) (Receipt, err
 // in the whole fleet, but is separate from those of Repay.
 func (s *Steward) TakeBackRepayment(courier, id, order string, amount Pesos) (Receipt, error) {
 	var args arguments
-	var result C.steward_ReceiptOrProblem
 	cID, reversal := args.str(id), args.reversal(courier, order, amount)
-	if err := s.edit(&args, func() C.steward_TryStatus {
-		return C.steward_try_Steward_reverse_repayment(nil, s.handle, cID, reversal, &result)
-	}); err != nil {
-		return "", err
-	}
-	if result.kind != C.steward_ReceiptOrProblem_ok {
-		return "", goProblem(&result.anon0)
-	}
-	return receipts[*member[C.steward_Receipt](&result.anon0)], nil
+	return s.editForReceipt(&args, func(result *C.steward_ReceiptOrProblem) C.steward_TryStatus {
+		return C.steward_try_Steward_reverse_repayment(nil, s.handle, cID, reversal, result)
+	})
 }
 
 // Settle repays what a courier's cash covers of their debts, and returns their next Statement. They
@@ -397,13 +281,11 @@ func (s *Steward) Settle(courier, name string) (Statement, Receipt, error) {
 	var args arguments
 	var result C.steward_SettlementOrProblem
 	id, cName := args.str(courier), args.str(name)
-	if err := s.edit(&args, func() C.steward_TryStatus {
+	err := s.edit(&args, func() C.steward_TryStatus {
 		return C.steward_try_Steward_settle(nil, s.handle, id, cName, &result)
-	}); err != nil {
+	})
+	if err := failure(err, result.kind == C.steward_SettlementOrProblem_ok, &result.anon0); err != nil {
 		return Statement{}, "", err
-	}
-	if result.kind != C.steward_SettlementOrProblem_ok {
-		return Statement{}, "", goProblem(&result.anon0)
 	}
 	settlement := member[C.steward_Settlement](&result.anon0)
 	defer C.steward_drop_Settlement(settlement)
@@ -415,17 +297,10 @@ func (s *Steward) Statements(courier string) ([]Statement, error) {
 	var args arguments
 	var result C.steward_StatementListOrProblem
 	id := args.str(courier)
-	if err := s.read(&args, func() C.steward_TryStatus {
+	err := s.read(&args, func() C.steward_TryStatus {
 		return C.steward_try_Steward_statements(nil, s.handle, id, &result)
-	}); err != nil {
-		return nil, err
-	}
-	if result.kind != C.steward_StatementListOrProblem_ok {
-		return nil, goProblem(&result.anon0)
-	}
-	statements := member[C.steward_StatementList](&result.anon0)
-	defer C.steward_drop_StatementList(statements)
-	return goSlice(&statements.data, statements.size, goStatement), nil
+	})
+	return unwrap(err, result.kind == C.steward_StatementListOrProblem_ok, &result.anon0, consumeStatements)
 }
 
 // SetCashPoints replaces the cash points with those that are open now.
@@ -445,17 +320,10 @@ func (s *Steward) Advise(courier string, here Place) (Advice, error) {
 	var args arguments
 	var result C.steward_AdviceOrProblem
 	id, place := args.str(courier), args.place(here)
-	if err := s.read(&args, func() C.steward_TryStatus {
+	err := s.read(&args, func() C.steward_TryStatus {
 		return C.steward_try_Steward_advise(nil, s.handle, id, &place, &result)
-	}); err != nil {
-		return Advice{}, err
-	}
-	if result.kind != C.steward_AdviceOrProblem_ok {
-		return Advice{}, goProblem(&result.anon0)
-	}
-	advice := member[C.steward_Advice](&result.anon0)
-	defer C.steward_drop_Advice(advice)
-	return goAdvice(advice), nil
+	})
+	return unwrap(err, result.kind == C.steward_AdviceOrProblem_ok, &result.anon0, consumeAdvice)
 }
 
 // Save returns the whole state, for Load. Calls that change the Steward wait until it's done.
@@ -474,12 +342,6 @@ func (s *Steward) Save() ([]byte, error) {
 func Load(snapshot []byte) (*Steward, error) {
 	var result C.steward_StewardOrProblem
 	input := C.steward_Bytes{data: (*C.uint8_t)(unsafe.SliceData(snapshot)), size: C.size_t(len(snapshot))}
-	if err := try(func() C.steward_TryStatus { return C.steward_try_Steward_load(nil, input, &result) }); err != nil {
-		return nil, err
-	}
-	if result.kind != C.steward_StewardOrProblem_ok {
-		return nil, goProblem(&result.anon0)
-	}
-	handle := *member[C.steward_Steward](&result.anon0)
-	return &Steward{handle: &handle}, nil
+	err := try(func() C.steward_TryStatus { return C.steward_try_Steward_load(nil, input, &result) })
+	return unwrap(err, result.kind == C.steward_StewardOrProblem_ok, &result.anon0, goSteward)
 }

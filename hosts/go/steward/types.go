@@ -5,6 +5,9 @@ import "errors"
 // Pesos is an amount of whole Colombian pesos.
 type Pesos int64
 
+// MaxPesos is the largest amount that a call accepts. It's max_pesos in src/money.stet.
+const MaxPesos Pesos = 1_000_000_000_000
+
 // Place is a position in degrees. It's kept to a millionth of a degree.
 type Place struct{ Latitude, Longitude float64 }
 
