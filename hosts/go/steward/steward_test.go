@@ -1,89 +1,11 @@
 package steward
 
 import (
-	"errors"
 	"fmt"
 	"math"
-	"reflect"
-	"sync"
 	"sync/atomic"
 	"testing"
 )
-
-var (
-	terms      = Terms{Low: 20_000, Target: 50_000, High: 150_000, Limit: 200_000}
-	restaurant = Place{4.648283, -74.062841}
-	customer   = Place{4.656, -74.059}
-	ana        = Candidate{Courier: "ana"}
-	beto       = Candidate{Courier: "beto"}
-	end        = StopID{}
-)
-
-// fleet has Ana with the given cash, and Beto with 50,000.
-func fleet(t *testing.T, anaCash Pesos) *Steward {
-	s := New()
-	t.Cleanup(s.Close)
-	fails(t, s.Enroll("ana", terms, anaCash), nil)
-	fails(t, s.Enroll("beto", terms, 50_000), nil)
-	return s
-}
-
-func pickupOf(order string) StopID   { return StopID{order, Pickup} }
-func handoverOf(order string) StopID { return StopID{order, Handover} }
-
-func anaAt(pickupBefore, handoverBefore StopID) Candidate {
-	return Candidate{"ana", &Placement{pickupBefore, handoverBefore}}
-}
-
-func must[T any](value T, err error) T {
-	if err != nil {
-		panic(err)
-	}
-	return value
-}
-
-func errorOf[T any](_ T, err error) error { return err }
-
-func equal[T any](t *testing.T, got, want T) {
-	t.Helper()
-	if !reflect.DeepEqual(got, want) {
-		t.Errorf("got %+v, want %+v", got, want)
-	}
-}
-
-func fails(t *testing.T, got, want error) {
-	t.Helper()
-	if !errors.Is(got, want) {
-		t.Errorf("got error %v, want %v", got, want)
-	}
-}
-
-// settle returns a statement, which has to come with the given receipt.
-func settle(t *testing.T, s *Steward, courier, name string, want Receipt) Statement {
-	t.Helper()
-	statement, receipt, err := s.Settle(courier, name)
-	fails(t, err, nil)
-	equal(t, receipt, want)
-	return statement
-}
-
-func settleError(s *Steward, courier, name string) error {
-	_, _, err := s.Settle(courier, name)
-	return err
-}
-
-// together runs a function in several goroutines at once.
-func together(count int, work func(i int)) {
-	var group sync.WaitGroup
-	for i := range count {
-		group.Add(1)
-		go func() {
-			defer group.Done()
-			work(i)
-		}()
-	}
-	group.Wait()
-}
 
 func TestOffer(t *testing.T) {
 	s := fleet(t, 80_000)
@@ -281,12 +203,6 @@ func TestShifts(t *testing.T) {
 	fails(t, s.StartShift("ana"), nil)
 	equal(t, must(s.Standing("ana")).OnShift, true)
 	equal(t, must(s.Offer(Order{ID: "a"}, ana)).Outcome, Approved)
-}
-
-// anaLoses has Ana pay for an order that's then canceled.
-func anaLoses(t *testing.T, s *Steward, order string, paid Pesos) {
-	must(s.ReportPickup("ana", order, paid))
-	fails(t, s.Cancel(order), nil)
 }
 
 func TestRepay(t *testing.T) {
