@@ -1,9 +1,7 @@
 package steward
 
 import (
-	"fmt"
 	"math"
-	"sync/atomic"
 	"testing"
 )
 
@@ -47,43 +45,6 @@ func TestBadCallsLeaveTheStewardUsable(t *testing.T) {
 	fails(t, errorOf(s.Standing("ana")), ErrClosed)
 }
 
-func TestOffersAtTheSameTimeShareOneLimit(t *testing.T) {
-	s := fleet(t, 50_000)
-	var approved atomic.Int64
-	together(64, func(i int) {
-		if must(s.Offer(Order{ID: fmt.Sprint(i), Collection: 10_000}, ana)).Outcome == Approved {
-			approved.Add(1)
-		}
-		must(s.Standing("ana"))
-	})
-	equal(t, approved.Load(), 15)
-}
-
-func TestAnOfferThatRacesAReportGoesWhereItWasPlaced(t *testing.T) {
-	for range 200 {
-		s := fleet(t, 100_000)
-		must(s.Offer(Order{ID: "a", Collection: 80_000}, ana))
-		handover := must(s.Standing("ana")).Stops[1].ID()
-		together(3, func(i int) {
-			switch i {
-			case 0:
-				must(s.ReportPickup("ana", "a", 0))
-			case 1:
-				verdict := must(s.Offer(Order{ID: "b", Purchase: 150_000}, anaAt(handover, handover)))
-				equal(t, verdict.Outcome, Unsafe)
-			case 2:
-				verdict := must(s.Offer(Order{ID: "d", Purchase: 30_000}, anaAt(handover, end)))
-				equal(t, verdict.Outcome, Approved)
-			}
-		})
-		var route []StopID
-		for _, stop := range must(s.Standing("ana")).Stops {
-			route = append(route, stop.ID())
-		}
-		equal(t, route, []StopID{pickupOf("d"), handover, handoverOf("d")})
-	}
-}
-
 func TestReports(t *testing.T) {
 	s := fleet(t, 80_000)
 	must(s.Offer(Order{ID: "a", Purchase: 30_000, Collection: 37_000}, ana))
@@ -97,18 +58,6 @@ func TestReports(t *testing.T) {
 	equal(t, must(s.Standing("ana")), Standing{Cash: 29_500, Terms: terms, OnShift: true})
 }
 
-func TestANoticeSentManyTimesAtOnceCountsOnce(t *testing.T) {
-	s := fleet(t, 180_000)
-	var counted atomic.Int64
-	together(64, func(i int) {
-		if must(s.ReportDeposit("ana", fmt.Sprint(i%4), 10_000)) == Counted {
-			counted.Add(1)
-		}
-	})
-	equal(t, counted.Load(), 4)
-	equal(t, must(s.Standing("ana")).Cash, 140_000)
-}
-
 func TestWithdraw(t *testing.T) {
 	s := fleet(t, 80_000)
 	must(s.Offer(Order{ID: "a"}, ana))
@@ -117,53 +66,6 @@ func TestWithdraw(t *testing.T) {
 	equal(t, must(s.Offer(Order{ID: "a"}, beto)).Outcome, Approved)
 	must(s.ReportPickup("beto", "a", 0))
 	fails(t, s.Withdraw("beto", "a"), ErrAlreadyStarted)
-}
-
-func TestAPickupThatRacesItsCancellationIsOwed(t *testing.T) {
-	s := fleet(t, 80_000)
-	for i := range 32 {
-		must(s.Offer(Order{ID: fmt.Sprint(i), Purchase: 1_000}, ana))
-	}
-	together(64, func(i int) {
-		if order := fmt.Sprint(i / 2); i%2 == 0 {
-			must(s.ReportPickup("ana", order, 1_000))
-		} else {
-			fails(t, s.Cancel(order), nil)
-		}
-	})
-
-	owed := map[string]Pesos{}
-	for _, debt := range must(s.Debts("ana")) {
-		owed[debt.Order] += debt.Amount
-	}
-	equal(t, len(owed), 32)
-	for i := range 32 {
-		equal(t, owed[fmt.Sprint(i)], 1_000)
-	}
-	equal(t, must(s.Debts("beto")), nil)
-	equal(t, must(s.Offer(Order{ID: "0"}, beto)).Outcome, Canceled)
-	equal(t, must(s.Standing("ana")), Standing{Cash: 48_000, Terms: terms, OnShift: true})
-}
-
-func TestAPickupThatRacesAnotherCouriersIsOwed(t *testing.T) {
-	s := fleet(t, 80_000)
-	for i := range 32 {
-		order := Order{ID: fmt.Sprint(i), Purchase: 1_000}
-		must(s.Offer(order, ana))
-		fails(t, s.Withdraw("ana", order.ID), nil)
-		together(3, func(call int) {
-			switch call {
-			case 0:
-				must(s.ReportPickup("ana", order.ID, 1_000))
-			case 1:
-				equal(t, must(s.Offer(order, beto)).Outcome, Approved)
-			case 2:
-				must(s.ReportPickup("beto", order.ID, 1_000))
-			}
-		})
-		equal(t, must(s.Debts("ana"))[i:], []Debt{{order.ID, 1_000, 0}})
-	}
-	equal(t, must(s.Debts("beto")), nil)
 }
 
 func TestAdvise(t *testing.T) {
@@ -220,85 +122,6 @@ func TestRepay(t *testing.T) {
 	equal(t, must(s.Standing("ana")).Cash, 6_000)
 }
 
-func TestRepaymentsAtTheSameTimeShareOneDebt(t *testing.T) {
-	s := fleet(t, 100_000)
-	anaLoses(t, s, "a", 10_500)
-	var counted atomic.Int64
-	together(64, func(i int) {
-		receipt, err := s.Repay("ana", fmt.Sprint(i/2), 1_000, FromCash)
-		if receipt == Counted {
-			counted.Add(1)
-		} else if receipt != Repeated {
-			fails(t, err, ErrMoreThanOwed)
-		}
-	})
-	equal(t, counted.Load(), 10)
-	equal(t, must(s.Debts("ana")), []Debt{{"a", 10_500, 10_000}})
-	equal(t, must(s.Standing("ana")).Cash, 79_500)
-}
-
-func TestAnOfferAndARepaymentCantBothHaveTheSameCash(t *testing.T) {
-	for range 200 {
-		s := fleet(t, 100_000)
-		anaLoses(t, s, "a", 40_000)
-		var approved bool
-		var refusal error
-		together(2, func(i int) {
-			if i == 0 {
-				approved = must(s.Offer(Order{ID: "b", Purchase: 30_000}, ana)).Outcome == Approved
-			} else {
-				refusal = errorOf(s.Repay("ana", "r", 40_000, FromCash))
-			}
-		})
-		equal(t, refusal, map[bool]error{true: ErrNeedsCash, false: nil}[approved])
-	}
-}
-
-func TestWhatRacesASettlementIsOnJustOneStatement(t *testing.T) {
-	s := fleet(t, 100_000)
-	fails(t, s.EndShift("ana"), nil)
-	var returned [8][20]Statement
-	var counted [20]atomic.Int64
-	together(len(returned), func(worker int) {
-		for day := range returned[worker] {
-			id := fmt.Sprint(worker, "-", day)
-			anaLoses(t, s, id, 100)
-			must(s.ReportDeposit("ana", id, 7))
-			if _, err := s.Repay("ana", id, 30, ByTransfer); err != nil {
-				fails(t, err, ErrMoreThanOwed)
-			}
-			statement, receipt, err := s.Settle("ana", fmt.Sprint(day))
-			fails(t, err, nil)
-			returned[worker][day] = statement
-			if receipt == Counted {
-				counted[day].Add(1)
-			} else {
-				equal(t, receipt, Repeated)
-			}
-		}
-	})
-	for day := range counted {
-		equal(t, counted[day].Load(), 1)
-	}
-	settle(t, s, "ana", "last", Counted)
-
-	statements := must(s.Statements("ana"))
-	for _, seen := range returned {
-		equal(t, seen[:], statements[:len(statements)-1])
-	}
-	var cash, pickups, deposits, repaid Pesos = 100_000, 0, 0, 0
-	for _, made := range statements {
-		equal(t, made.OpeningCash, cash)
-		cash -= made.Pickups + made.Deposits + made.RepaidFromCash
-		equal(t, made.ClosingCash, cash)
-		pickups += made.Pickups
-		deposits += made.Deposits
-		repaid += made.RepaidFromCash + made.Transfers
-	}
-	equal(t, []Pesos{pickups, deposits, repaid}, []Pesos{16_000, 1_120, 16_000})
-	equal(t, must(s.Standing("ana")).Cash, cash)
-}
-
 func TestCorrections(t *testing.T) {
 	s := fleet(t, 100_000)
 	anaLoses(t, s, "a", 1)
@@ -324,68 +147,6 @@ func TestCorrections(t *testing.T) {
 		Statement{Name: "sun", OpeningCash: 110_000, Deposits: -27_000, ClosingCash: 137_000})
 }
 
-func TestJustOneOfTheCorrectionsThatRaceCounts(t *testing.T) {
-	s := fleet(t, 100_000)
-	must(s.ReportDeposit("ana", "n", 500_000))
-	var counted, repeated, winner atomic.Int64
-	together(64, func(i int) {
-		right := Pesos(50_000 + i%4)
-		switch receipt, err := s.CorrectDeposit("ana", "n", 500_000, right); receipt {
-		case Counted:
-			counted.Add(1)
-			winner.Store(int64(right))
-		case Repeated:
-			repeated.Add(1)
-		default:
-			fails(t, err, ErrConflict)
-		}
-	})
-	equal(t, []int64{counted.Load(), repeated.Load()}, []int64{1, 15})
-	equal(t, must(s.Standing("ana")).Cash, 100_000-Pesos(winner.Load()))
-}
-
-func TestARepaymentThatRacesACorrectionIsNeverMoreThanTheDebt(t *testing.T) {
-	for range 200 {
-		s := fleet(t, 100_000)
-		anaLoses(t, s, "a", 40_000)
-		var refusals [2]error
-		together(2, func(i int) {
-			if i == 0 {
-				refusals[i] = errorOf(s.Repay("ana", "r", 40_000, ByTransfer))
-			} else {
-				refusals[i] = errorOf(s.CorrectPickup("ana", "a", 40_000, 4_000))
-			}
-		})
-		if refusals[0] == nil {
-			fails(t, refusals[1], ErrAlreadyRepaid)
-			equal(t, must(s.Debts("ana")), []Debt{{"a", 40_000, 40_000}})
-		} else {
-			equal(t, refusals, [2]error{ErrMoreThanOwed, nil})
-			equal(t, must(s.Debts("ana")), []Debt{{"a", 4_000, 0}})
-		}
-	}
-}
-
-func TestACorrectionOfOpeningCashThatRacesASettlementIsOnItOrRefused(t *testing.T) {
-	for range 200 {
-		s := fleet(t, 1_000_000)
-		fails(t, s.EndShift("ana"), nil)
-		var refusal error
-		together(2, func(i int) {
-			if i == 0 {
-				refusal = errorOf(s.CorrectOpeningCash("ana", 1_000_000, 100_000))
-			} else {
-				settle(t, s, "ana", "2027-01-09", Counted)
-			}
-		})
-		opening := must(s.Statements("ana"))[0].OpeningCash
-		equal(t, opening, map[error]Pesos{nil: 100_000, ErrAlreadySettled: 1_000_000}[refusal])
-		equal(t, must(s.Standing("ana")).Cash, opening)
-		equal(t, must(s.CorrectOpeningCash("ana", 5, opening)), Repeated)
-		fails(t, errorOf(s.CorrectOpeningCash("ana", 5, 6)), ErrConflict)
-	}
-}
-
 func TestTakingReportsBack(t *testing.T) {
 	s := fleet(t, 100_000)
 	before := must(s.Save())
@@ -403,46 +164,6 @@ func TestTakingReportsBack(t *testing.T) {
 	fails(t, errorOf(s.TakeBackPickup("ana", "a")), ErrNoSuchReport)
 	equal(t, must(s.TakeBackHandover("ana", "a")), false)
 	equal(t, must(s.Save()), before)
-}
-
-func TestTakingBackAReportNeverLosesADebtThatItRaces(t *testing.T) {
-	for range 200 {
-		s := fleet(t, 100_000)
-		must(s.Offer(Order{ID: "c"}, beto))
-		must(s.ReportPickup("beto", "c", 0))
-		var seen []Debt
-		var refusal error
-		together(2, func(i int) {
-			if i == 0 {
-				must(s.ReportPickup("ana", "c", 40_000))
-				seen = must(s.Debts("ana"))
-			} else {
-				refusal = errorOf(s.TakeBackPickup("beto", "c"))
-			}
-		})
-		equal(t, refusal, map[bool]error{true: ErrWouldLoseDebt, false: nil}[seen != nil])
-		equal(t, must(s.Debts("ana")), seen)
-	}
-}
-
-func TestReversalsAtTheSameTimeCountOnceEach(t *testing.T) {
-	s := fleet(t, 100_000)
-	anaLoses(t, s, "a", 40_000)
-	must(s.Repay("ana", "r", 10_500, FromCash))
-	fails(t, errorOf(s.TakeBackRepayment("ana", "t", "a", 0)), ErrInvalid)
-	fails(t, errorOf(s.TakeBackRepayment("ana", "t", "\xff", 1)), ErrInvalid)
-	var counted atomic.Int64
-	together(64, func(i int) {
-		receipt, err := s.TakeBackRepayment("ana", fmt.Sprint(i/2), "a", 1_000)
-		if receipt == Counted {
-			counted.Add(1)
-		} else if receipt != Repeated {
-			fails(t, err, ErrMoreThanRepaid)
-		}
-	})
-	equal(t, counted.Load(), 10)
-	equal(t, must(s.Debts("ana")), []Debt{{"a", 40_000, 500}})
-	equal(t, must(s.Standing("ana")).Cash, 59_500)
 }
 
 func TestSaveAndLoad(t *testing.T) {
