@@ -109,6 +109,13 @@ fn Model.grade(self, who: Who) -> Grade {
   if @grades.last_where(set => set.0 == who) is some(set) { set.1 } else { :usual }
 }
 
+fn Model.set_terms(edit self, who: Who, grade: Grade) { @grades.push((who, grade)) }
+
+fn Model.set_shift(edit self, who: Who, is_on_shift: Bool) {
+  @off_shift.retain(other => other != who)
+  if not is_on_shift { @off_shift.push(who) }
+}
+
 fn Model.opening(self, who: Who) -> Amount {
   if @openings.last_where(set => set.0 == who) is some(set) { set.1 } else { enrolled_with }
 }
@@ -122,6 +129,9 @@ fn Model.cash(self, who: Who) -> Int {
 }
 
 fn Model.route(self, who: Who) -> List<Visit> { @visits.filter(visit => visit.who == who) }
+
+// Keeps the routes as they are before a step, for a later proposal to be placed by.
+fn Model.remember_routes(edit self) { @history.push(@visits) }
 
 // The route that dispatch read before it made a proposal.
 fn Model.route_read_for(self, proposal: Proposal) -> List<Visit> {
@@ -489,6 +499,74 @@ fn settle(edit real: Steward, who: Who, name: Id) -> Text {
   }
 }
 
+// Takes one step in both, and expects the same answer from each.
+fn play(edit real: Steward, edit model: Model, step: Step) {
+  match step {
+    :offer(proposal) => {
+      expect rank(real, proposal) == model.rank(proposal)
+      expect offer(edit real, proposal, model.route_read_for(proposal)) == model.offer(proposal)
+    }
+    :report(event) => expect report(edit real, event) == model.report(event)
+    :correct(amendment) => expect correct(edit real, amendment) == model.correct(amendment)
+    :correct_recent(back, right) => {
+      event = model.events.reversed().get(back) else return
+      amendment = Amendment { event, right }
+      expect correct(edit real, amendment) == model.correct(amendment)
+    }
+    :correct_opening(who, named, right) => {
+      recorded = named else model.opening(who)
+      expect correct_opening(edit real, who, recorded, right)
+        == model.correct_opening(who, recorded, right)
+    }
+    :take_back_report(who, kind, id) => {
+      expect take_back_report(edit real, who, kind, id) == model.take_back_report(who, kind, id)
+    }
+    :undo_recent(back) => {
+      event = model.events.reversed().get(back) else return
+      Event { who, kind, id, .. } = event
+      amendment = Amendment { event, right: 0 }
+      expect correct(edit real, amendment) == model.correct(amendment)
+      expect take_back_report(edit real, who, kind, id) == model.take_back_report(who, kind, id)
+    }
+    :withdraw(who, id) => expect withdraw(edit real, who, id) == model.withdraw(who, id)
+    :repay(request) => expect repay(edit real, request) == model.repay(request)
+    :reverse_repayment(reversal) => {
+      expect reverse_repayment(edit real, reversal) == model.reverse_repayment(reversal)
+    }
+    :reverse_recent(back, id) => {
+      coin = model.coins.reversed().get(back) else return
+      reversal = ReversalRequest { who: coin.who, id, order: coin.order, amount: 1 }
+      expect reverse_repayment(edit real, reversal) == model.reverse_repayment(reversal)
+    }
+    :settle(who, name) => expect settle(edit real, who, name) == model.settle(who, name)
+    :set_terms(who, grade) => {
+      real.set_terms(who.name, grade.terms())
+      model.set_terms(who, grade)
+    }
+    :set_shift(who, is_on_shift) => {
+      real.set_shift(who.name, is_on_shift)
+      model.set_shift(who, is_on_shift)
+    }
+    :restart => real = Steward.load(real.save())
+    :cancel(id) => {
+      real.cancel(id.name)
+      model.cancel(id)
+    }
+  }
+}
+
+fn check_state(real: Steward, model: Model, who: Who) {
+  standing = real.standing(who.name)
+  expect standing.cash == model.cash(who)
+  expect standing.terms == model.grade(who).terms()
+  expect standing.is_on_shift == not model.off_shift.has(who)
+  expect real.statements(who.name) == model.statements(who)
+  expect standing.stops.map(stop => "{stop.kind} {stop.order} {stop.receives - stop.pays}")
+    == model.route(who).map(visit => "{visit.kind} {visit.id} {visit.gain}")
+  expect real.debts(who.name).map(debt => "{debt.order} {debt.amount} {debt.repaid}")
+    == model.debts(who).map(((id, amount, repaid)) => "{id} {amount} {repaid}")
+}
+
 fn check_advice(real: Steward, model: Model, who: Who) {
   advice = real.advise(who.name, block(0))
   if not model.can_make(who, model.route(who)) {
@@ -505,78 +583,18 @@ fn check_advice(real: Steward, model: Model, who: Who) {
   }
 }
 
+// Plays the steps from a new fleet, and checks all that can be seen of each courier after each one.
 fn compare(steps: [Step]) {
   var real = Steward.new(), model = Model {}
   for who in Who.all { real.enroll(who.name, Grade.usual.terms(), enrolled_with) }
   real.set_cash_points([bank(1), kiosk(2)])
 
   for step in steps {
-    model.history.push(model.visits)
-    match step {
-      :offer(proposal) => {
-        expect rank(real, proposal) == model.rank(proposal)
-        expect offer(edit real, proposal, model.route_read_for(proposal)) == model.offer(proposal)
-      }
-      :report(event) => expect report(edit real, event) == model.report(event)
-      :correct(amendment) => expect correct(edit real, amendment) == model.correct(amendment)
-      :correct_recent(back, right) => {
-        event = model.events.reversed().get(back) else continue
-        amendment = Amendment { event, right }
-        expect correct(edit real, amendment) == model.correct(amendment)
-      }
-      :correct_opening(who, named, right) => {
-        recorded = named else model.opening(who)
-        expect correct_opening(edit real, who, recorded, right)
-          == model.correct_opening(who, recorded, right)
-      }
-      :take_back_report(who, kind, id) => {
-        expect take_back_report(edit real, who, kind, id) == model.take_back_report(who, kind, id)
-      }
-      :undo_recent(back) => {
-        event = model.events.reversed().get(back) else continue
-        Event { who, kind, id, .. } = event
-        amendment = Amendment { event, right: 0 }
-        expect correct(edit real, amendment) == model.correct(amendment)
-        expect take_back_report(edit real, who, kind, id) == model.take_back_report(who, kind, id)
-      }
-      :withdraw(who, id) => expect withdraw(edit real, who, id) == model.withdraw(who, id)
-      :repay(request) => expect repay(edit real, request) == model.repay(request)
-      :reverse_repayment(reversal) => {
-        expect reverse_repayment(edit real, reversal) == model.reverse_repayment(reversal)
-      }
-      :reverse_recent(back, id) => {
-        coin = model.coins.reversed().get(back) else continue
-        reversal = ReversalRequest { who: coin.who, id, order: coin.order, amount: 1 }
-        expect reverse_repayment(edit real, reversal) == model.reverse_repayment(reversal)
-      }
-      :settle(who, name) => expect settle(edit real, who, name) == model.settle(who, name)
-      :set_terms(who, grade) => {
-        real.set_terms(who.name, grade.terms())
-        model.grades.push((who, grade))
-      }
-      :set_shift(who, is_on_shift) => {
-        real.set_shift(who.name, is_on_shift)
-        model.off_shift.retain(other => other != who)
-        if not is_on_shift { model.off_shift.push(who) }
-      }
-      :restart => real = Steward.load(real.save())
-      :cancel(id) => {
-        real.cancel(id.name)
-        model.cancel(id)
-      }
-    }
-
+    model.remember_routes()
+    play(edit real, edit model, step)
     for who in Who.all {
-      standing = real.standing(who.name)
-      expect standing.cash == model.cash(who)
-      expect standing.terms == model.grade(who).terms()
-      expect standing.is_on_shift == not model.off_shift.has(who)
-      expect real.statements(who.name) == model.statements(who)
+      check_state(real, model, who)
       check_advice(real, model, who)
-      expect standing.stops.map(stop => "{stop.kind} {stop.order} {stop.receives - stop.pays}")
-        == model.route(who).map(visit => "{visit.kind} {visit.id} {visit.gain}")
-      expect real.debts(who.name).map(debt => "{debt.order} {debt.amount} {debt.repaid}")
-        == model.debts(who).map(((id, amount, repaid)) => "{id} {amount} {repaid}")
     }
   }
 }
