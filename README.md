@@ -1,45 +1,90 @@
 # Courier Cash Steward
-A library for a Go dispatch service. It follows each courier's cash through their remaining stops,
-approves or refuses added orders, steers cash purchases to the couriers who carry the most, and says
-when and where to deposit or collect change. It also undoes mistakes, repays what couriers
-are owed, and settles their shifts. SPEC.md has the brief, and NOTES.md the finer rules.
+Many customers of a delivery app pay in cash, and some restaurants have to be paid in cash too. This
+library helps a Go dispatch service keep each courier carrying enough to work, but little to lose.
+
+The service tells it about offers, pickups, handovers and deposits. The library follows each courier's
+cash through their remaining stops, approves or refuses added orders, steers cash purchases to those
+who carry the most, and says when and where to deposit or collect change. It also records and repays
+what couriers are owed, undoes mistakes, and settles shifts. It's written in Stet, whose compiler
+proves its main rules. SPEC.md has the brief, and NOTES.md has the finer rules.
 
 ## Build and run
-It needs Go 1.22 and a C compiler.
+You need Stet, Go 1.22 and a C compiler. These commands build the library and run a first program.
 
     stet release steward.stet --lib c -o hosts/go/steward/lib
     cd hosts/go
-    go run ./demo
-    go test ./...
+    go run ./example
 
-A service names hosts/go in a `replace` line, and may vendor it. Build the library before
-`go mod vendor`, and vendor again after each build. The copy in vendor/ includes lib/libsteward.a, so
-don't let git ignore that, and it only links on the kind of system and processor that it was built for.
-
-## Use it
-Import `couriercash/steward`, from hosts/go. This leaves out the errors, which hosts/go/demo checks.
+This is the whole of that program. All amounts are whole Colombian pesos.
 
 ```go
-fleet := steward.New()
-defer fleet.Close()
-fleet.Enroll("ana", steward.Terms{Low: 20_000, Target: 50_000, High: 150_000, Limit: 200_000}, 180_000)
+// Example takes one courier from enrolling to an approved order and a deposit.
+package main
 
-here := steward.Place{Latitude: 4.6486, Longitude: -74.0628}
-order := steward.Order{ID: "o-1", Restaurant: here, Customer: here, Purchase: 120_000}
-verdict, _ := fleet.Offer(order, steward.Candidate{Courier: "ana"})
-advice, _ := fleet.Advise("ana", here)
-fmt.Println(verdict.Outcome, advice.Action) // approved carry on
+import (
+	"fmt"
+	"log"
 
-fleet.ReportPickup("ana", "o-1", 120_000)
-fleet.Cancel("o-1")
-debts, _ := fleet.Debts("ana")
-fmt.Println(debts) // [{o-1 120000 0}]
+	"couriercash/steward"
+)
 
-fleet.Repay("ana", "r-1", 50_000, steward.ByTransfer)
-fleet.EndShift("ana")
-statement, receipt, _ := fleet.Settle("ana", "2027-01-09")
-fmt.Println(receipt, statement.RepaidFromCash, statement.StillOwed) // counted 60000 10000
+func main() {
+	fleet := steward.New()
+	defer fleet.Close()
+
+	// Ana starts with 100,000 pesos. She should carry 20,000 to 150,000, and never over 200,000.
+	terms := steward.Terms{Low: 20_000, Target: 50_000, High: 150_000, Limit: 200_000}
+	check(fleet.Enroll("ana", terms, 100_000))
+	here := steward.Place{Latitude: 4.6486, Longitude: -74.0628}
+	check(fleet.SetCashPoints([]steward.CashPoint{{ID: "Calle 63", Place: here, TakesDeposits: true}}))
+
+	// The customer will pay 80,000 in cash, which keeps her within her limit.
+	order := steward.Order{ID: "order-1", Restaurant: here, Customer: here, Collection: 80_000}
+	verdict := must(fleet.Offer(order, steward.Candidate{Courier: "ana"}))
+	fmt.Println("The order is", verdict.Outcome)
+	must(fleet.ReportPickup("ana", "order-1", 0))
+	must(fleet.ReportHandover("ana", "order-1", 80_000))
+
+	// She now carries more than she should, so she's sent to get back to her target.
+	errand := must(fleet.Advise("ana", here)).Errand
+	fmt.Println("Ana should", errand.Kind, errand.Amount, "at", errand.Point.ID)
+
+	// The bank sends its notice twice.
+	for range 2 {
+		receipt := must(fleet.ReportDeposit("ana", "notice-1", errand.Amount))
+		fmt.Printf("The notice is %s, and Ana carries %d\n", receipt, must(fleet.Standing("ana")).Cash)
+	}
+}
+
+func check(err error) {
+	if err != nil {
+		log.Fatal(err)
+	}
+}
+
+func must[T any](value T, err error) T {
+	check(err)
+	return value
+}
 ```
+
+It prints these lines.
+
+```text
+The order is approved
+Ana should deposit 130000 at Calle 63
+The notice is counted, and Ana carries 50000
+The notice is repeated, and Ana carries 50000
+```
+
+`go run ./demo` plays a longer evening, with ranking, a canceled order, mistakes and a settlement.
+`go test ./...` runs the Go tests. From the project's top, `stet prove` checks the proofs, and
+`stet test --scripts` runs all the tests.
+
+## Use it in a service
+Name hosts/go in a `replace` line, and import `couriercash/steward`. If you vendor it, build the library
+before `go mod vendor`, and vendor again after each build. The copy in vendor/ includes lib/libsteward.a,
+so don't let git ignore that. It only links on the kind of system and processor that it was built for.
 
 | To | Call |
 |-|-|
